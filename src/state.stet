@@ -2,6 +2,7 @@
 // response is sent.
 import server/saved_state { Tx }
 import server/store
+import ./times { Hours }
 
 // The id that the office gives a room or an instrument, such as "hall-1".
 pub type Slug = Text
@@ -9,7 +10,7 @@ pub type Slug = Text
 
 pub type Name = Text where not it.is_blank() and it.size <= 200
 
-pub data Room { name: Name }
+pub data Room { name: Name, hours: Hours }
 
 pub type State { pub rooms: store.Table<Text, Room> = store.Table() }
 pub State is store.Tables

@@ -31,7 +31,7 @@ def call(token, method, path, body=None, status=200):
 server = start()
 try:
     office = call(None, "POST", "/login", {"name": "office", "password": "office password"})["token"]
-    room = call(office, "PUT", "/rooms/hall", {"name": "Hall"})
+    room = call(office, "PUT", "/rooms/hall", {"name": "Hall", "hours": []})
     server.kill()
     server.wait()
     server = start()
