@@ -9,12 +9,14 @@ import server/http
 import server/members
 import server/saved_state
 import ./accounts
+import ./faculty
 import ./rooms
 import ./state { database, office_role }
 
 fn add_routes(edit router: http.Router<Text>) {
   accounts.add_routes(edit router)
   rooms.add_routes(edit router)
+  faculty.add_routes(edit router)
   router.health("/healthz", () => true)
 }
 
@@ -26,11 +28,12 @@ pub fn main() {
   system.private_file_modes()  // so that this machine's other users can't read what it saves
   host = settings.host("HOST") else "127.0.0.1"
   port = settings.port("PORT") else 8080
+  options = saved_state.Options { members: members.Options { max_members: 50_000 } }
   http_config = http.Config { max_body: 65_536, staff_role: office_role }
 
   // Check the settings first, since opening the data may upgrade it, and that can't be undone.
   http_config.validate(host)
-  with saved_state.Store = database.open() {
+  with saved_state.Store = database.open(options) {
     members.add_admin_from_env("OFFICE_NAME", "OFFICE_PASSWORD", database, role: office_role)
     cores.each(config.core_count(port), _ => {
       http.serve(

@@ -31,3 +31,5 @@ pub fn span(start: Str, end: Str) -> Text { "\{\"start\":\"{at(start)}\",\"end\"
 pub fn room_form(start: Str, end: Str) -> Text {
   `{"name":"Room","hours":[` + span(start, end) + "]}"
 }
+
+pub fn hours_form(start: Str, end: Str) -> Text { `{"hours":[` + span(start, end) + "]}" }

@@ -2,6 +2,8 @@
 // response is sent.
 import server/saved_state { Tx }
 import server/store
+import ./music { Piece }
+import ./safeguards
 import ./times { Hours }
 
 // The id that the office gives a room or an instrument, such as "hall-1".
@@ -12,8 +14,29 @@ pub type Name = Text where not it.is_blank() and it.size <= 200
 
 pub data Room { name: Name, hours: Hours }
 
-pub type State { pub rooms: store.Table<Text, Room> = store.Table() }
+// `other_names` are those that a former pupil might know them by, such as a maiden name.
+pub type OtherNames = List<Name> where it.size <= 5, "can have at most 5 names"
+pub data Judge { name: Name, other_names: OtherNames = [] }
+
+pub type PieceCount = Int where 0 <= it <= 10_000
+pub data Pianist { name: Name, knows: List<Piece> = [], max_new_pieces: PieceCount = 0 }
+
+// People are kept under their member ids, so one person may be both a judge and a pianist.
+pub type State {
+  pub rooms: store.Table<Text, Room> = store.Table(),
+  pub judges: store.Table<Text, Judge> = store.Table(),
+  pub pianists: store.Table<Text, Pianist> = store.Table(),
+  pub availability: store.Table<Text, Hours> = store.Table(),
+}
+
 pub State is store.Tables
+
+pub fn State.is_appointed(self, member: Str) -> Bool {
+  @judges.has(member) or @pianists.has(member)
+}
+
+// Someone who hasn't entered their availability has none.
+pub fn State.hours_of(self, member: Str) -> Hours { @availability.get(member) else [] }
 
 pub const database = saved_state.Database<State>.new()
 
@@ -23,19 +46,5 @@ pub const office_role = 1
 pub State is saved_state.Stored {
   keeps_members = true
 
-  fn rules(before: State, after: State, edit tx: Tx) {
-    // A new table won't compile until it's listed here.
-    State { rooms } = after
-
-    is_office = tx.role >= office_role
-    tx.guard_rule(
-      "only the office changes rooms",
-      rooms.all_changes(before.rooms, (_, _, _) => is_office),
-    )
-    tx.guard_rule(
-      "at most 200 rooms",
-      rooms.size() <= 200,
-      message: "There can be at most 200 rooms.",
-    )
-  }
+  fn rules(before: State, after: State, edit tx: Tx) { safeguards.guard(before, after, edit tx) }
 }

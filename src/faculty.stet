@@ -1,0 +1,130 @@
+// The routes for judges and pianists. Each signs up like anyone else, and the office appoints them.
+import error
+import json { Json }
+import server/http { Request, Response, SignedIn, Staff }
+import server/verbs { Verbs }
+import ./access
+import ./music { Title }
+import ./state { database, Judge, Name, OtherNames, Pianist, PieceCount, State }
+import ./times { Hours }
+
+pub fn add_routes(edit router: http.Router<Text>) {
+  router.read("GET /judges", list_judges)
+  router.write("PUT /judges/:member", appoint_judge)
+  router.read("GET /pianists", list_pianists)
+  router.write("PUT /pianists/:member", appoint_pianist)
+  router.read("GET /pianists/:member", show_pianist)
+  router.with(http.Options { max_body: 1 << 20 }, group => {
+    group.write("PUT /pianists/:member/repertoire", set_repertoire)
+  })
+
+  router.read("GET /availability/:member", show_availability)
+  router.write("PUT /availability/:member", set_availability)
+}
+
+data JudgeForm is Json { name: Name, other_names: OtherNames = [] }
+data JudgeView is Json { id: Text, name: Text }
+data JudgeList is Json { judges: List<JudgeView> }
+
+// Applicants read this, to find their former teachers.
+fn list_judges(_: SignedIn<Text>, request: Request) -> JudgeList {
+  database.read(request, state => {
+    JudgeList {
+      judges: state.judges.all().to_list().map(((id, judge)) => JudgeView { id, name: judge.name }),
+    }
+  })
+}
+
+fn appoint_judge(caller: Staff<Text>, request: Request, member: Str, form: JudgeForm) -> Response {
+  database.write(request, caller, (state, tx) => {
+    _ = error.found(tx.members.get(member))
+    state.judges.put(member, Judge { name: form.name, other_names: form.other_names })
+    http.json_of(200, JudgeView { id: member, name: form.name })
+  })
+}
+
+data PianistForm is Json { name: Name }
+data PianistView is Json { id: Text, name: Text, knows: List<Text>, max_new_pieces: Int }
+data PianistEntry is Json { id: Text, name: Text }
+data PianistList is Json { pianists: List<PianistEntry> }
+
+fn pianist_view(state: State, id: Str) -> PianistView {
+  Pianist { name, knows, max_new_pieces } = error.found(state.pianists.get(id))
+  PianistView { id, name, knows: music.titles_of(knows), max_new_pieces }
+}
+
+fn list_pianists(_: Staff<Text>, request: Request) -> PianistList {
+  database.read(request, state => {
+    var pianists = List<PianistEntry>()
+    for row in state.pianists.all() {
+      pianists.push(PianistEntry { id: row.key(), name: row.value().name })
+    }
+
+    PianistList { pianists }
+  })
+}
+
+fn appoint_pianist(
+  caller: Staff<Text>,
+  request: Request,
+  member: Str,
+  form: PianistForm,
+) -> Response {
+  database.write(request, caller, (state, tx) => {
+    _ = error.found(tx.members.get(member))
+    if not state.pianists.update(member, pianist => { pianist.name = form.name }) {
+      state.pianists.insert(member, Pianist { name: form.name })
+    }
+
+    http.json_of(200, pianist_view(state, member))
+  })
+}
+
+fn show_pianist(caller: SignedIn<Text>, request: Request, member: Str) -> PianistView {
+  access.permit(caller, member)
+  database.read(request, state => pianist_view(state, member))
+}
+
+type KnownTitles = List<Title> where it.size <= 2_000, "can have at most 2,000 pieces"
+data RepertoireForm is Json { knows: KnownTitles, max_new_pieces: PieceCount }
+
+fn set_repertoire(
+  caller: SignedIn<Text>,
+  request: Request,
+  member: Str,
+  form: RepertoireForm,
+) -> Response {
+  access.permit(caller, member)
+  if caller.id != member { fail error.forbidden("only the pianist can agree to this") }
+  knows = music.distinct_pieces(form.knows)
+  database.write(request, caller, (state, _) => {
+    pianist = error.found(state.pianists.get(member))
+    state.pianists.put(member, Pianist { ..pianist, knows, max_new_pieces: form.max_new_pieces })
+    http.json_of(200, pianist_view(state, member))
+  })
+}
+
+data Availability is Json { hours: Hours }
+
+fn show_availability(caller: SignedIn<Text>, request: Request, member: Str) -> Availability {
+  access.permit(caller, member)
+  database.read(request, state => {
+    if not state.is_appointed(member) { fail error.not_found() }
+    Availability { hours: state.hours_of(member) }
+  })
+}
+
+fn set_availability(
+  caller: SignedIn<Text>,
+  request: Request,
+  member: Str,
+  form: Availability,
+) -> Response {
+  access.permit(caller, member)
+  hours = times.joined(form.hours)
+  database.write(request, caller, (state, _) => {
+    if not state.is_appointed(member) { fail error.not_found() }
+    state.availability.put(member, hours)
+    http.json_of(200, Availability { hours })
+  })
+}

@@ -1,0 +1,38 @@
+import server/scenarios
+import ./scenes { log_in, sign_up, span, with_server }
+
+test "the office finds a member and appoints them, and they enter their availability"
+    with scenarios {
+  with_server(() => {
+    (office, rossi, ann) = (log_in("office"), sign_up("rossi"), sign_up("ann"))
+    hours = `{"hours":[` + span("10:00", "12:00") + "," + span("09:00", "10:00") + "]}"
+    expect rossi.client.put("/availability/{rossi.id}", hours).status() == 404
+    expect rossi.client.put("/judges/{rossi.id}", `{"name":"Maria Rossi"}`).status() == 403
+    expect office.put("/judges/nobody", `{"name":"Maria Rossi"}`).status() == 404
+
+    expect office.get("/members").text_at("members.1.id") == rossi.id
+    expect office.put("/judges/{rossi.id}", `{"name":"Maria Rossi"}`).status() == 200
+    expect ann.client.get("/judges").text_at("judges.0.name") == "Maria Rossi"
+
+    expect ann.client.put("/availability/{rossi.id}", hours).status() == 404
+    expect rossi.client.put("/availability/{rossi.id}", hours).status() == 200
+    expect office.get("/availability/{rossi.id}").json_at("hours") == "[{span("09:00", "12:00")}]"
+  })
+}
+
+test "only a pianist says what they know and will learn, and a new name keeps that" with scenarios {
+  with_server(() => {
+    (office, pat) = (log_in("office"), sign_up("pat"))
+    (path, form) = ("/pianists/{pat.id}", `{"knows":["Elegy","elegy "],"max_new_pieces":2}`)
+    expect pat.client.put("{path}/repertoire", form).status() == 404
+    expect office.put(path, `{"name":"Pat"}`).int_at("max_new_pieces") == 0
+    expect office.put("{path}/repertoire", form).status() == 403
+    expect pat.client.put("{path}/repertoire", form.replace("2", "-1")).status() == 400
+    expect pat.client.put("{path}/repertoire", form).status() == 200
+
+    expect office.put(path, `{"name":"Patricia"}`).status() == 200
+    expect office.get("/pianists").text_at("pianists.0.name") == "Patricia"
+    shown = pat.client.get(path)
+    expect shown.json_at("knows") == `["Elegy"]` and shown.int_at("max_new_pieces") == 2
+  })
+}

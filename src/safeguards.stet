@@ -1,0 +1,46 @@
+// The rules that every change to the stored data has to pass, whichever route made it.
+import server/saved_state { Tx }
+import ./state { office_role, State }
+
+pub fn guard(before: State, after: State, edit tx: Tx) {
+  guard_owners(before, after, edit tx)
+  guard_quotas(after, edit tx)
+}
+
+fn guard_owners(before: State, after: State, edit tx: Tx) {
+  // A new table won't compile until it's listed here.
+  State { rooms, judges, pianists, availability } = after
+  is_office = tx.role >= office_role
+
+  set_up_by_office = rooms.all_changes(before.rooms, (_, _, _) => is_office)
+    and judges.all_changes(before.judges, (_, _, _) => is_office)
+    and pianists.all_changes(
+      before.pianists,
+      (id, was, _) => is_office or (id == tx.user_id and was is not none),
+    )
+  tx.guard_rule("only the office sets up rooms and appoints people", set_up_by_office)
+
+  own_hours =
+    availability.all_changes(before.availability, (id, _, _) => is_office or id == tx.user_id)
+  tx.guard_rule("only its owner or the office changes availability", own_hours)
+
+  own_agreement = pianists.all_changes(before.pianists, (id, was, now) => {
+    id == tx.user_id or (now?.max_new_pieces else 0) <= (was?.max_new_pieces else 0)
+  })
+
+  tx.guard_rule("only a pianist can agree to learn more", own_agreement)
+}
+
+fn guard_quotas(after: State, edit tx: Tx) {
+  tx.guard_rule("room quota", after.rooms.size() <= 200, message: "There can be at most 200 rooms.")
+  tx.guard_rule(
+    "judge quota",
+    after.judges.size() <= 500,
+    message: "There can be at most 500 judges.",
+  )
+  tx.guard_rule(
+    "pianist quota",
+    after.pianists.size() <= 100,
+    message: "There can be at most 100 pianists.",
+  )
+}
