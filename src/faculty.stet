@@ -19,6 +19,7 @@ pub fn add_routes(edit router: http.Router<Text>) {
   })
 
   router.read("GET /availability/:member", show_availability)
+
   // allow(mass-assignment): The sender sets both ends of a Span.
   router.write("PUT /availability/:member", set_availability)
 }

@@ -7,6 +7,7 @@ import ./times { Hours }
 
 pub fn add_routes(edit router: http.Router<Text>) {
   router.read("GET /rooms", list)
+
   // allow(mass-assignment): The sender sets both ends of a Span.
   router.write("PUT /rooms/:room", save)
 }

@@ -1,0 +1,67 @@
+// Which panels may hear an applicant. Judges are named by their member ids.
+import json { Json }
+
+fn has_no_repeats(judges: [Text]) -> Bool {
+  judges.all(judge => judges.count(each => each == judge) == 1)
+}
+
+pub type Panel = List<Text>
+  where 1 <= it.size <= 9 and has_no_repeats(it), "has to be 1 to 9 different judges"
+
+pub type Substitutes = List<Text>
+  where it.size <= 10 and has_no_repeats(it), "has to be at most 10 different judges"
+
+// An instrument's judges, with the substitutes in order of preference. Each panel keeps `min_core`
+// of the usual judges, and has `min_shared` in common with every other panel. As the second is at
+// most the first, the usual panel itself is always fair.
+pub data Bench { usual: Panel, substitutes: Substitutes = [], min_core: Int, min_shared: Int }
+  where 1 <= min_shared <= min_core <= usual.size,
+    "needs 1 <= min_shared <= min_core <= the size of the usual panel",
+    not substitutes.any(judge => usual.has(judge)), "can't have a usual judge as a substitute"
+
+pub Bench is Json
+
+// Returns the panels that could hear an applicant whom the `barred` judges may not, best first.
+// `others` are the panels of the instrument's other applicants.
+pub fn fair_panels(bench: Bench, barred: [Text], others: [Panel]) -> List<List<Text>> {
+  claim every panel in result {
+    every judge in panel {
+      not barred.has(judge) and (bench.usual.has(judge) or bench.substitutes.has(judge))
+    }
+  }
+
+  claim every panel in result {
+    panel.size == bench.usual.size
+      and bench.usual.count(judge => panel.has(judge)) >= bench.min_core
+  }
+
+  claim every panel in result {
+    every other in others { other.count(judge => panel.has(judge)) >= bench.min_shared }
+  }
+
+  full_panels(bench, barred).filter(panel => {
+    in_common(bench.usual, panel) >= bench.min_core
+      and others.all(other => in_common(other, panel) >= bench.min_shared)
+  })
+}
+
+fn in_common(first: [Text], second: [Text]) -> Int { first.count(judge => second.has(judge)) }
+
+// Returns every way to give the barred judges' seats to substitutes. Those that use only earlier
+// substitutes come first, so applicants tend to get the same ones, and share more judges.
+fn full_panels(bench: Bench, barred: [Text]) -> List<List<Text>> {
+  claim every panel in result {
+    panel.size == bench.usual.size and every judge in panel {
+      not barred.has(judge) and (bench.usual.has(judge) or bench.substitutes.has(judge))
+    }
+  }
+
+  var panels: List<List<Text>> = [bench.usual.filter(judge => not barred.has(judge))]
+  for substitute in bench.substitutes {
+    if barred.has(substitute) { continue }
+    with_room = panels.filter(panel => panel.size < bench.usual.size)
+    panels.append(with_room.map(panel => panel + [substitute]))
+  }
+
+  panels.filter(panel => panel.size == bench.usual.size)
+}

@@ -1,0 +1,40 @@
+// Each judge is a letter. The usual panel is abc, and the substitutes are x and y.
+fn judges(letters: Str) -> List<Text> { letters.char_list().map(letter => "{letter}") }
+
+fn offered(barred: Str, others: [Str], min_core: Int = 2, min_shared: Int = 2) -> List<Text> {
+  bench = Bench { usual: judges("abc"), substitutes: judges("xy"), min_core, min_shared }
+  var panels = List<Panel>()
+  for other in others { panels.push(judges(other)) }
+  fair_panels(bench, judges(barred), panels).map(panel => panel.join(""))
+}
+
+test "only a former teacher is replaced, and never by another" {
+  expect offered("", ["bcx"]) == ["abc"]
+  expect offered("a", []) == ["bcx", "bcy"]
+  expect offered("ax", []) == ["bcy"]
+  expect offered("axy", []).is_empty()
+}
+
+test "the core is kept" {
+  expect offered("ab", []).is_empty()
+  expect offered("ab", [], min_core: 1, min_shared: 1) == ["cxy"]
+}
+
+test "keeping the core isn't enough, since bcx and acy share only one judge" {
+  expect offered("b", ["abc", "bcx"]) == ["acx"]
+  expect offered("bx", ["bcx"]).is_empty()
+  expect offered("bx", ["bcx"], min_shared: 1) == ["acy"]
+}
+
+test "the largest bench gives every choice of substitutes once" {
+  bench = Bench {
+    usual: judges("abcdefghi"),
+    substitutes: judges("0123456789"),
+    min_core: 1,
+    min_shared: 1,
+  }
+
+  panels = fair_panels(bench, judges("abcde"), [])
+  expect panels.size == 252 and Set.of(panels).size == 252
+  expect panels.all(panel => has_no_repeats(panel))
+}
