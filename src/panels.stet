@@ -24,12 +24,7 @@ pub Bench is Json
 // Returns the panels that could hear an applicant whom the `barred` judges may not, best first.
 // `others` are the panels of the instrument's other applicants.
 pub fn fair_panels(bench: Bench, barred: [Text], others: [Panel]) -> List<List<Text>> {
-  claim every panel in result {
-    every judge in panel {
-      not barred.has(judge) and (bench.usual.has(judge) or bench.substitutes.has(judge))
-    }
-  }
-
+  claim every panel in result { may_all_sit(bench, barred, panel) }
   claim every panel in result {
     panel.size == bench.usual.size
       and bench.usual.count(judge => panel.has(judge)) >= bench.min_core
@@ -51,17 +46,26 @@ fn in_common(first: [Text], second: [Text]) -> Int { first.count(judge => second
 // substitutes come first, so applicants tend to get the same ones, and share more judges.
 fn full_panels(bench: Bench, barred: [Text]) -> List<List<Text>> {
   claim every panel in result {
-    panel.size == bench.usual.size and every judge in panel {
-      not barred.has(judge) and (bench.usual.has(judge) or bench.substitutes.has(judge))
-    }
+    panel.size == bench.usual.size and may_all_sit(bench, barred, panel)
   }
 
   var panels: List<List<Text>> = [bench.usual.filter(judge => not barred.has(judge))]
   for substitute in bench.substitutes {
+    invariant every panel in panels { may_all_sit(bench, barred, panel) }
+
     if barred.has(substitute) { continue }
-    with_room = panels.filter(panel => panel.size < bench.usual.size)
-    panels.append(with_room.map(panel => panel + [substitute]))
+    for panel in panels.filter(each => each.size < bench.usual.size) {
+      invariant every each in panels { may_all_sit(bench, barred, each) }
+
+      panels.push(panel + [substitute])
+    }
   }
 
   panels.filter(panel => panel.size == bench.usual.size)
+}
+
+spec fn may_all_sit(bench: Bench, barred: [Text], panel: [Text]) -> Bool {
+  every judge in panel {
+    not barred.has(judge) and (bench.usual.has(judge) or bench.substitutes.has(judge))
+  }
 }
