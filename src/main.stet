@@ -10,6 +10,7 @@ import server/members
 import server/saved_state
 import ./accounts
 import ./faculty
+import ./instruments
 import ./rooms
 import ./state { database, office_role }
 
@@ -17,6 +18,7 @@ fn add_routes(edit router: http.Router<Text>) {
   accounts.add_routes(edit router)
   rooms.add_routes(edit router)
   faculty.add_routes(edit router)
+  instruments.add_routes(edit router)
   router.health("/healthz", () => true)
 }
 

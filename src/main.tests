@@ -19,6 +19,7 @@ fn set_up_customer(name: Str) -> Customer {
     staff_only: [
       "/rooms/*",
       "/members",
+      "PUT /instruments/:instrument",
       "PUT /judges/:member",
       "/pianists",
       "PUT /pianists/:member",
@@ -29,7 +30,10 @@ fn set_up_customer(name: Str) -> Customer {
 
 test "each route keeps applicants apart" with scenarios {
   set_time_limit(5m)
-  access_test.run(with_server, set_up_customer, [:shared("GET /judges")])
+  access_test.run(with_server, set_up_customer, [
+    :shared("GET /judges"),
+    :shared("GET /instruments"),
+  ])
 }
 
 test "no sequence of requests breaks a rule" (seed: request_search.Seed) with scenarios {

@@ -5,20 +5,26 @@ import ./state { office_role, State }
 pub fn guard(before: State, after: State, edit tx: Tx) {
   guard_owners(before, after, edit tx)
   guard_quotas(after, edit tx)
+  tx.guard_rule(
+    "references hold",
+    references_hold(before, after),
+    message: "An instrument can only list judges and rooms that exist.",
+  )
 }
 
 fn guard_owners(before: State, after: State, edit tx: Tx) {
   // A new table won't compile until it's listed here.
-  State { rooms, judges, pianists, availability } = after
+  State { rooms, judges, pianists, availability, instruments } = after
   is_office = tx.role >= office_role
 
   set_up_by_office = rooms.all_changes(before.rooms, (_, _, _) => is_office)
+    and instruments.all_changes(before.instruments, (_, _, _) => is_office)
     and judges.all_changes(before.judges, (_, _, _) => is_office)
     and pianists.all_changes(
       before.pianists,
       (id, was, _) => is_office or (id == tx.user_id and was is not none),
     )
-  tx.guard_rule("only the office sets up rooms and appoints people", set_up_by_office)
+  tx.guard_rule("only the office sets up rooms, instruments and people", set_up_by_office)
 
   own_hours =
     availability.all_changes(before.availability, (id, _, _) => is_office or id == tx.user_id)
@@ -31,7 +37,23 @@ fn guard_owners(before: State, after: State, edit tx: Tx) {
   tx.guard_rule("only a pianist can agree to learn more", own_agreement)
 }
 
+fn references_hold(before: State, after: State) -> Bool {
+  after.instruments.all_new_values(
+    before.instruments,
+    each => each,
+    instrument => {
+      (instrument.bench.usual + instrument.bench.substitutes).all(judge => after.judges.has(judge))
+        and (instrument.audition_rooms + instrument.warmup_rooms).all(room => after.rooms.has(room))
+    },
+  )
+}
+
 fn guard_quotas(after: State, edit tx: Tx) {
+  tx.guard_rule(
+    "instrument quota",
+    after.instruments.size() <= 200,
+    message: "There can be at most 200 instruments.",
+  )
   tx.guard_rule("room quota", after.rooms.size() <= 200, message: "There can be at most 200 rooms.")
   tx.guard_rule(
     "judge quota",

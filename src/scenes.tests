@@ -1,6 +1,7 @@
 // Helpers for the tests that run the real server on a simulated network, disk and clock. That clock
 // starts on 2027-03-01, just after 09:00.
-import server/scenarios { TestClient, anonymous, as_user }
+import json
+import server/scenarios { Reply, TestClient, anonymous, as_user }
 import ./main as server
 
 pub fn with_server(scene: fn()) {
@@ -33,3 +34,63 @@ pub fn room_form(start: Str, end: Str) -> Text {
 }
 
 pub fn hours_form(start: Str, end: Str) -> Text { `{"hours":[` + span(start, end) + "]}" }
+
+// The first three judges are the usual panel, and the other two are substitutes.
+pub data School { office: TestClient, judges: List<Person>, pianist: Person }
+
+// Opens a school that hears the violin in "hall", after a warmup in "studio". Everyone and
+// everything is available from 09:00 to 12:00. The pianist knows Air, and will learn two pieces.
+pub fn open_school() -> School {
+  office = log_in("office")
+  for room in ["hall", "studio"] {
+    expect office.put("/rooms/{room}", room_form("09:00", "12:00")).status() == 200
+  }
+
+  names = ["Adler", "Brandt", "Costa", "Xu", "Young"]
+  judges = names.map(name => appoint(office, "judges", name))
+  school = School { office, judges, pianist: add_pianist(office, "Pat", ["Air"], 2) }
+  expect office.put("/instruments/violin", school.instrument_form()).status() == 200
+  school
+}
+
+fn appoint(office: TestClient, post: Str, name: Str) -> Person {
+  person = sign_up(name)
+  expect office.put("/{post}/{person.id}", json.object().put("name", name).finish()).status() == 200
+  expect person.client.put("/availability/{person.id}", hours_form("09:00", "12:00")).status()
+    == 200
+  person
+}
+
+pub fn add_pianist(
+  office: TestClient,
+  name: Str,
+  knows: List<Text>,
+  max_new_pieces: Int,
+) -> Person {
+  pianist = appoint(office, "pianists", name)
+  expect pianist.agree(knows, max_new_pieces).status() == 200
+  pianist
+}
+
+pub fn Person.agree(self, knows: List<Text>, max_new_pieces: Int) -> Reply {
+  form = json.object().put("knows", knows).put("max_new_pieces", max_new_pieces).finish()
+  @client.put("/pianists/{@id}/repertoire", form)
+}
+
+pub fn School.instrument_form(self) -> Text {
+  ids = @judges.map(judge => copy judge.id)
+  form_for_instrument(copy ids[..3], copy ids[3..], 2)
+}
+
+pub fn form_for_instrument(usual: List<Text>, substitutes: List<Text>, required: Int) -> Text {
+  panel = json.object()
+    .put("usual", usual)
+    .put("substitutes", substitutes)
+    .put("min_core", required)
+    .put("min_shared", required)
+    .finish()
+  `{"name":"Violin","audition_minutes":20,"warmup_minutes":15,"audition_rooms":["hall"],`
+    + `"warmup_rooms":["studio"],"panel":`
+    + panel
+    + "}"
+}

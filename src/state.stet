@@ -3,8 +3,9 @@
 import server/saved_state { Tx }
 import server/store
 import ./music { Piece }
+import ./panels { Bench }
 import ./safeguards
-import ./times { Hours }
+import ./times { Hours, Minutes }
 
 // The id that the office gives a room or an instrument, such as "hall-1".
 pub type Slug = Text
@@ -21,12 +22,25 @@ pub data Judge { name: Name, other_names: OtherNames = [] }
 pub type PieceCount = Int where 0 <= it <= 10_000
 pub data Pianist { name: Name, knows: List<Piece> = [], max_new_pieces: PieceCount = 0 }
 
+// Rooms in order of preference.
+pub type RoomIds = List<Text> where 1 <= it.size <= 50, "has to be 1 to 50 rooms"
+
+pub data Instrument {
+  name: Name,
+  bench: Bench,
+  audition_minutes: Minutes,
+  warmup_minutes: Minutes,
+  audition_rooms: RoomIds,
+  warmup_rooms: RoomIds,
+}
+
 // People are kept under their member ids, so one person may be both a judge and a pianist.
 pub type State {
   pub rooms: store.Table<Text, Room> = store.Table(),
   pub judges: store.Table<Text, Judge> = store.Table(),
   pub pianists: store.Table<Text, Pianist> = store.Table(),
   pub availability: store.Table<Text, Hours> = store.Table(),
+  pub instruments: store.Table<Text, Instrument> = store.Table(),
 }
 
 pub State is store.Tables

@@ -1,6 +1,10 @@
 // Spans of time, and the hours during which a person or a room is available.
 import json { Json }
 
+// The length of an audition or a warmup.
+pub type Minutes = Int
+  where 5 <= it <= 120 and it % 5 == 0, "has to be a multiple of 5, from 5 to 120"
+
 // A span includes its start but not its end, so one may begin just as another ends.
 pub data Span { start: Moment, end: Moment } where start < end, "has to end after it starts"
 pub Span is Json

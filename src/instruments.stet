@@ -1,0 +1,68 @@
+// The routes by which the office says how each instrument is auditioned.
+import format
+import json { Json }
+import server/http { Request, Response, SignedIn, Staff }
+import server/verbs { Verbs }
+import ./panels { Bench }
+import ./state { database, Instrument, Name, RoomIds, Slug }
+import ./times { Minutes }
+
+pub fn add_routes(edit router: http.Router<Text>) {
+  router.read("GET /instruments", list)
+
+  // allow(mass-assignment): The office sets every field of a Bench.
+  router.write("PUT /instruments/:instrument", save)
+}
+
+data InstrumentForm is Json {
+  name: Name,
+  panel: Bench,
+  audition_minutes: Minutes,
+  warmup_minutes: Minutes,
+  audition_rooms: RoomIds,
+  warmup_rooms: RoomIds,
+}
+
+data InstrumentView is Json { id: Text, form: format.Flat<InstrumentForm> }
+data InstrumentList is Json { instruments: List<InstrumentView> }
+
+fn view(id: Str, instrument: Instrument) -> InstrumentView {
+  Instrument { name, bench, audition_minutes, warmup_minutes, audition_rooms, warmup_rooms } =
+    instrument
+  form = InstrumentForm {
+    name,
+    panel: bench,
+    audition_minutes,
+    warmup_minutes,
+    audition_rooms,
+    warmup_rooms,
+  }
+
+  InstrumentView { id, form: format.Flat(form) }
+}
+
+fn list(_: SignedIn<Text>, request: Request) -> InstrumentList {
+  database.read(request, state => {
+    InstrumentList {
+      instruments: state.instruments.all().to_list().map(((id, each)) => view(id, each)),
+    }
+  })
+}
+
+fn save(caller: Staff<Text>, request: Request, instrument: Slug, form: InstrumentForm) -> Response {
+  InstrumentForm { name, panel, audition_minutes, warmup_minutes, audition_rooms, warmup_rooms } =
+    form
+  saved = Instrument {
+    name,
+    bench: panel,
+    audition_minutes,
+    warmup_minutes,
+    audition_rooms,
+    warmup_rooms,
+  }
+
+  database.write(request, caller, (state, _) => {
+    state.instruments.put(instrument, saved)
+    http.json_of(200, view(instrument, saved))
+  })
+}
