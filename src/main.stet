@@ -9,6 +9,7 @@ import server/http
 import server/members
 import server/saved_state
 import ./accounts
+import ./applicants
 import ./faculty
 import ./instruments
 import ./rooms
@@ -19,6 +20,7 @@ fn add_routes(edit router: http.Router<Text>) {
   rooms.add_routes(edit router)
   faculty.add_routes(edit router)
   instruments.add_routes(edit router)
+  applicants.add_routes(edit router)
   router.health("/healthz", () => true)
 }
 

@@ -1,28 +1,34 @@
 // Tests that cover every route. Each feature's own scenes are beside its routes.
-import json
 import server/access_test { Customer }
 import server/request_search
 import server/scenarios
-import ./scenes { hours_form, log_in, sign_up, with_server }
+import ./scenes { appoint, form_for_instrument, log_in, room_form, sign_up, with_server }
 
 // The next two tests find each route by themselves. If one of them can't make a request work, send
 // that route one here.
 fn set_up_customer(name: Str) -> Customer {
-  (person, spare, office) = (sign_up(name), log_in(name), log_in("office"))
-  _ = office.put("/judges/{person.id}", `{"name":"Judge"}`)
-  _ = office.put("/pianists/{person.id}", json.object().put("name", name).finish())
-  _ = person.client.put("/pianists/{person.id}/repertoire", `{"knows":["Air"],"max_new_pieces":1}`)
-  _ = person.client.put("/availability/{person.id}", hours_form("09:00", "12:00"))
+  (applicant, spare, office) = (sign_up(name), log_in(name), log_in("office"))
+  judges = [1, 2, 3].map(number => appoint(office, "judges", "judge{number}-{name}", "Judge"))
+  pianist = appoint(office, "pianists", "pianist-{name}", "Pianist")
+  _ = pianist.agree(["Air"], 1)
+  for room in ["hall", "studio"] { _ = office.put("/rooms/{room}", room_form("09:00", "12:00")) }
+  instrument = "violin-{name}"
+  form = form_for_instrument([judges[0].id, judges[1].id], [judges[2].id], 1)
+  _ = office.put("/instruments/{instrument}", form)
+
+  _ = applicant.list_teachers([])
+  _ = judges[0].client.put("/judges/{judges[0].id}/pupils/{applicant.id}", "")
+  _ = judges[0].client.delete("/judges/{judges[0].id}/pupils/{applicant.id}")
   Customer {
-    people: [person.client],
-    staff: [office],
+    people: [applicant.client],
+    staff: [office, judges[0].client, pianist.client],
     staff_only: [
       "/rooms/*",
       "/members",
       "PUT /instruments/:instrument",
-      "PUT /judges/:member",
-      "/pianists",
-      "PUT /pianists/:member",
+      "PUT DELETE /judges/*",
+      "/pianists/*",
+      "/availability/*",
     ],
     leavers: [(spare, spare.new_request("POST", "/logout", ""))],
   }

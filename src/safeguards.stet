@@ -1,6 +1,6 @@
 // The rules that every change to the stored data has to pass, whichever route made it.
 import server/saved_state { Tx }
-import ./state { office_role, State }
+import ./state { Applicant, office_role, State }
 
 pub fn guard(before: State, after: State, edit tx: Tx) {
   guard_owners(before, after, edit tx)
@@ -14,7 +14,7 @@ pub fn guard(before: State, after: State, edit tx: Tx) {
 
 fn guard_owners(before: State, after: State, edit tx: Tx) {
   // A new table won't compile until it's listed here.
-  State { rooms, judges, pianists, availability, instruments } = after
+  State { rooms, judges, pianists, availability, instruments, applicants } = after
   is_office = tx.role >= office_role
 
   set_up_by_office = rooms.all_changes(before.rooms, (_, _, _) => is_office)
@@ -29,6 +29,20 @@ fn guard_owners(before: State, after: State, edit tx: Tx) {
   own_hours =
     availability.all_changes(before.availability, (id, _, _) => is_office or id == tx.user_id)
   tx.guard_rule("only its owner or the office changes availability", own_hours)
+
+  own_details = applicants.all_changes(before.applicants, (id, was, now) => {
+    is_office
+      or id == tx.user_id
+      or (was is some(earlier)
+        and now is some(later)
+        and judges.has(tx.user_id)
+        and later == Applicant { ..earlier, declared_teachers: later.declared_teachers })
+  })
+
+  tx.guard_rule(
+    "a judge can only declare a pupil, and other applicants can change nothing",
+    own_details,
+  )
 
   own_agreement = pianists.all_changes(before.pianists, (id, was, now) => {
     id == tx.user_id or (now?.max_new_pieces else 0) <= (was?.max_new_pieces else 0)

@@ -47,14 +47,14 @@ pub fn open_school() -> School {
   }
 
   names = ["Adler", "Brandt", "Costa", "Xu", "Young"]
-  judges = names.map(name => appoint(office, "judges", name))
+  judges = names.map(name => appoint(office, "judges", name, name))
   school = School { office, judges, pianist: add_pianist(office, "Pat", ["Air"], 2) }
   expect office.put("/instruments/violin", school.instrument_form()).status() == 200
   school
 }
 
-fn appoint(office: TestClient, post: Str, name: Str) -> Person {
-  person = sign_up(name)
+pub fn appoint(office: TestClient, post: Str, account: Str, name: Str) -> Person {
+  person = sign_up(account)
   expect office.put("/{post}/{person.id}", json.object().put("name", name).finish()).status() == 200
   expect person.client.put("/availability/{person.id}", hours_form("09:00", "12:00")).status()
     == 200
@@ -67,7 +67,7 @@ pub fn add_pianist(
   knows: List<Text>,
   max_new_pieces: Int,
 ) -> Person {
-  pianist = appoint(office, "pianists", name)
+  pianist = appoint(office, "pianists", name, name)
   expect pianist.agree(knows, max_new_pieces).status() == 200
   pianist
 }
@@ -93,4 +93,12 @@ pub fn form_for_instrument(usual: List<Text>, substitutes: List<Text>, required:
     + `"warmup_rooms":["studio"],"panel":`
     + panel
     + "}"
+}
+
+pub fn Person.list_teachers(self, faculty: List<Text>, others: List<Text> = []) -> Reply {
+  form = json.object()
+    .put("name", @client.name)
+    .put("faculty_teachers", faculty)
+    .put("other_teachers", others)
+  @client.put("/applicants/{@id}", form.finish())
 }

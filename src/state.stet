@@ -34,6 +34,18 @@ pub data Instrument {
   warmup_rooms: RoomIds,
 }
 
+pub type FacultyTeachers = List<Text> where it.size <= 20, "can have at most 20 teachers"
+pub type OtherTeachers = List<Name> where it.size <= 20, "can have at most 20 teachers"
+
+// `faculty_teachers` are the judges whom the applicant listed, and `declared_teachers` are those
+// who said so themselves. They're kept apart so that an applicant can't undo a judge's word.
+pub data Applicant {
+  name: Name,
+  faculty_teachers: FacultyTeachers = [],
+  other_teachers: OtherTeachers = [],
+  declared_teachers: List<Text> = [],
+}
+
 // People are kept under their member ids, so one person may be both a judge and a pianist.
 pub type State {
   pub rooms: store.Table<Text, Room> = store.Table(),
@@ -41,6 +53,7 @@ pub type State {
   pub pianists: store.Table<Text, Pianist> = store.Table(),
   pub availability: store.Table<Text, Hours> = store.Table(),
   pub instruments: store.Table<Text, Instrument> = store.Table(),
+  pub applicants: store.Table<Text, Applicant> = store.Table(),
 }
 
 pub State is store.Tables
