@@ -10,6 +10,7 @@ import server/members
 import server/saved_state
 import ./accounts
 import ./applicants
+import ./applications
 import ./faculty
 import ./instruments
 import ./rooms
@@ -21,6 +22,7 @@ fn add_routes(edit router: http.Router<Text>) {
   faculty.add_routes(edit router)
   instruments.add_routes(edit router)
   applicants.add_routes(edit router)
+  applications.add_routes(edit router)
   router.health("/healthz", () => true)
 }
 

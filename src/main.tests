@@ -2,30 +2,33 @@
 import server/access_test { Customer }
 import server/request_search
 import server/scenarios
-import ./scenes { appoint, form_for_instrument, log_in, room_form, sign_up, with_server }
+import ./scenes { enter, log_in, open_school, sign_up, with_server }
+
+fn with_school(scene: fn()) {
+  with_server(() => {
+    _ = open_school()
+    scene()
+  })
+}
 
 // The next two tests find each route by themselves. If one of them can't make a request work, send
 // that route one here.
 fn set_up_customer(name: Str) -> Customer {
-  (applicant, spare, office) = (sign_up(name), log_in(name), log_in("office"))
-  judges = [1, 2, 3].map(number => appoint(office, "judges", "judge{number}-{name}", "Judge"))
-  pianist = appoint(office, "pianists", "pianist-{name}", "Pianist")
-  _ = pianist.agree(["Air"], 1)
-  for room in ["hall", "studio"] { _ = office.put("/rooms/{room}", room_form("09:00", "12:00")) }
-  instrument = "violin-{name}"
-  form = form_for_instrument([judges[0].id, judges[1].id], [judges[2].id], 1)
-  _ = office.put("/instruments/{instrument}", form)
-
+  (applicant, spare) = (sign_up(name), log_in(name))
+  (adler, xu) = (enter("/login", "Adler"), enter("/login", "Xu"))
+  _ = applicant.list_teachers([adler.id, xu.id], others: ["{name} one", "{name} two"])
   _ = applicant.list_teachers([])
-  _ = judges[0].client.put("/judges/{judges[0].id}/pupils/{applicant.id}", "")
-  _ = judges[0].client.delete("/judges/{judges[0].id}/pupils/{applicant.id}")
+  _ = applicant.apply(["Air", "{name} waltz"])
+  _ = adler.client.put("/judges/{adler.id}/pupils/{applicant.id}", "")
+  _ = adler.client.delete("/judges/{adler.id}/pupils/{applicant.id}")
   Customer {
     people: [applicant.client],
-    staff: [office, judges[0].client, pianist.client],
+    staff: [log_in("office"), adler.client, log_in("Pat")],
     staff_only: [
       "/rooms/*",
       "/members",
       "PUT /instruments/:instrument",
+      "/instruments/:instrument/applications",
       "PUT DELETE /judges/*",
       "/pianists/*",
       "/availability/*",
@@ -36,12 +39,14 @@ fn set_up_customer(name: Str) -> Customer {
 
 test "each route keeps applicants apart" with scenarios {
   set_time_limit(5m)
-  access_test.run(with_server, set_up_customer, [
+
+  // Judges and instruments belong to the school, so any applicant may see them.
+  access_test.run(with_school, set_up_customer, [
     :shared("GET /judges"),
     :shared("GET /instruments"),
   ])
 }
 
 test "no sequence of requests breaks a rule" (seed: request_search.Seed) with scenarios {
-  request_search.run(with_server, seed, set_up_customer)
+  request_search.run(with_school, seed, set_up_customer)
 }

@@ -4,7 +4,7 @@ import ./state { Applicant, office_role, State }
 
 pub fn guard(before: State, after: State, edit tx: Tx) {
   guard_owners(before, after, edit tx)
-  guard_quotas(after, edit tx)
+  guard_quotas(before, after, edit tx)
   tx.guard_rule(
     "references hold",
     references_hold(before, after),
@@ -14,7 +14,7 @@ pub fn guard(before: State, after: State, edit tx: Tx) {
 
 fn guard_owners(before: State, after: State, edit tx: Tx) {
   // A new table won't compile until it's listed here.
-  State { rooms, judges, pianists, availability, instruments, applicants } = after
+  State { rooms, judges, pianists, availability, instruments, applicants, applications } = after
   is_office = tx.role >= office_role
 
   set_up_by_office = rooms.all_changes(before.rooms, (_, _, _) => is_office)
@@ -44,6 +44,12 @@ fn guard_owners(before: State, after: State, edit tx: Tx) {
     own_details,
   )
 
+  own_application = applications.all_changes(
+    before.applications,
+    (key, _, _) => is_office or key.applicant == tx.user_id,
+  )
+  tx.guard_rule("only its applicant or the office changes an application", own_application)
+
   own_agreement = pianists.all_changes(before.pianists, (id, was, now) => {
     id == tx.user_id or (now?.max_new_pieces else 0) <= (was?.max_new_pieces else 0)
   })
@@ -62,7 +68,18 @@ fn references_hold(before: State, after: State) -> Bool {
   )
 }
 
-fn guard_quotas(after: State, edit tx: Tx) {
+fn guard_quotas(before: State, after: State, edit tx: Tx) {
+  tx.guard_rule(
+    "application quota",
+    after.applications.size() <= 10_000,
+    message: "There can be at most 10,000 applications.",
+  )
+
+  few_each = after.applications.all_changes(
+    before.applications,
+    (key, _, _) => after.keys_of(key.applicant).size <= 5,
+  )
+  tx.guard_rule("applicant's quota", few_each, message: "You can apply for at most 5 instruments.")
   tx.guard_rule(
     "instrument quota",
     after.instruments.size() <= 200,

@@ -15,7 +15,7 @@ pub fn with_server(scene: fn()) {
 // Someone who is signed in, with the id that paths name them by.
 pub data Person { id: Text, client: TestClient }
 
-fn enter(path: Str, name: Str) -> Person {
+pub fn enter(path: Str, name: Str) -> Person {
   reply = anonymous().post(path, "name={name}&password={name}+password", :form)
   Person { id: reply.text_at("id"), client: as_user(name).with_login(reply) }
 }
@@ -101,4 +101,13 @@ pub fn Person.list_teachers(self, faculty: List<Text>, others: List<Text> = []) 
     .put("faculty_teachers", faculty)
     .put("other_teachers", others)
   @client.put("/applicants/{@id}", form.finish())
+}
+
+// The path of this person's application.
+pub fn Person.path(self, instrument: Str = "violin") -> Text {
+  "/applicants/{@id}/applications/{instrument}"
+}
+
+pub fn Person.apply(self, repertoire: List<Text>, instrument: Str = "violin") -> Reply {
+  @client.put(@path(instrument), json.object().put("repertoire", repertoire).finish())
 }

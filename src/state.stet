@@ -46,6 +46,21 @@ pub data Applicant {
   declared_teachers: List<Text> = [],
 }
 
+// Which application: the applicant's member id, and the instrument's id.
+pub data Key { applicant: Text, instrument: Text }
+pub Key is Ordered
+
+pub data Application { repertoire: List<Piece> }
+
+pub data ApplicationIndexes { applicant: store.Index<Text>, instrument: store.Index<Text> }
+
+pub ApplicationIndexes is store.Indexes<Key, Application> {
+  fn add_keys(edit self, key: Key, _application: Application) {
+    @applicant.add(key.applicant)
+    @instrument.add(key.instrument)
+  }
+}
+
 // People are kept under their member ids, so one person may be both a judge and a pianist.
 pub type State {
   pub rooms: store.Table<Text, Room> = store.Table(),
@@ -54,6 +69,8 @@ pub type State {
   pub availability: store.Table<Text, Hours> = store.Table(),
   pub instruments: store.Table<Text, Instrument> = store.Table(),
   pub applicants: store.Table<Text, Applicant> = store.Table(),
+  pub applications: store.Table<Key, Application, store.InMemory, ApplicationIndexes> =
+    store.Table(),
 }
 
 pub State is store.Tables
@@ -64,6 +81,14 @@ pub fn State.is_appointed(self, member: Str) -> Bool {
 
 // Someone who hasn't entered their availability has none.
 pub fn State.hours_of(self, member: Str) -> Hours { @availability.get(member) else [] }
+
+pub fn State.applicant_of(self, key: Key) -> Applicant {
+  @applicants.get(key.applicant) else panic("an application's applicant exists")
+}
+
+pub fn State.keys_of(self, applicant: Str) -> List<Key> {
+  @applications.all_with_key(it => it.applicant, applicant).keys()
+}
 
 pub const database = saved_state.Database<State>.new()
 

@@ -1,0 +1,90 @@
+// The routes for applications. An applicant has one for each instrument that they play.
+import error
+import json { Json }
+import server/http { Request, Response, SignedIn, Staff }
+import server/verbs { Verbs }
+import ./access
+import ./music { Title }
+import ./state { database, Application, Key, State }
+
+pub fn add_routes(edit router: http.Router<Text>) {
+  router.read("GET /instruments/:instrument/applications", list_for_instrument)
+  router.read("GET /applicants/:member/applications", list_for_applicant)
+  router.write("PUT /applicants/:member/applications/:instrument", save)
+  router.write("DELETE /applicants/:member/applications/:instrument", withdraw)
+}
+
+pub data ApplicationView is Json {
+  applicant: Text,
+  name: Text,
+  instrument: Text,
+  repertoire: List<Text>,
+}
+
+pub fn view(state: State, key: Key) -> ApplicationView {
+  application = error.found(state.applications.get(key))
+  ApplicationView {
+    applicant: key.applicant,
+    name: state.applicant_of(key).name,
+    instrument: key.instrument,
+    repertoire: music.titles_of(application.repertoire),
+  }
+}
+
+data Wanted is http.Query { cursor: Text = "" }
+data ApplicationPage is Json { applications: List<ApplicationView>, next: Text? = none }
+
+fn list_for_instrument(
+  _: Staff<Text>,
+  request: Request,
+  instrument: Str,
+  wanted: Wanted,
+) -> ApplicationPage {
+  database.read(request, state => {
+    if not state.instruments.has(instrument) { fail error.not_found() }
+    rows = state.applications.all_with_key(it => it.instrument, instrument)
+    page = rows.page(wanted.cursor, 200, (key, _) => some(view(state, key)))
+    ApplicationPage { applications: page.items, next: page.next }
+  })
+}
+
+fn list_for_applicant(caller: SignedIn<Text>, request: Request, member: Str) -> ApplicationPage {
+  access.permit(caller, member)
+  database.read(request, state => {
+    ApplicationPage { applications: state.keys_of(member).map(key => view(state, key)) }
+  })
+}
+
+type Repertoire = List<Title> where 1 <= it.size <= 20, "has to be 1 to 20 pieces"
+data ApplicationForm is Json { repertoire: Repertoire }
+
+fn save(
+  caller: SignedIn<Text>,
+  request: Request,
+  member: Str,
+  instrument: Str,
+  form: ApplicationForm,
+) -> Response {
+  access.permit(caller, member)
+  key = Key { applicant: member, instrument }
+  repertoire = music.distinct_pieces(form.repertoire)
+  database.write(request, caller, (state, _) => {
+    if not state.instruments.has(instrument) { fail error.not_found() }
+    if not state.applicants.has(member) {
+      fail error.conflict("List your name and former teachers first.", code: "no_teachers_listed")
+    }
+
+    state.applications.put(key, Application { repertoire })
+    http.json_of(200, view(state, key))
+  })
+}
+
+fn withdraw(caller: SignedIn<Text>, request: Request, member: Str, instrument: Str) -> Response {
+  access.permit(caller, member)
+  key = Key { applicant: member, instrument }
+  database.write(request, caller, (state, _) => {
+    _ = error.found(state.applications.get(key))
+    state.applications.remove(key)
+    http.empty(204)
+  })
+}
