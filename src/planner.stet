@@ -22,6 +22,8 @@ pub data Audition { warmup: Slot, stage: Slot, panel: Panel, pianist: Text }
 // The applicant is needed from the start of the warmup to the end of the audition.
 pub fn Audition.visit(self) -> Span { Span { start: @warmup.time.start, end: @stage.time.end } }
 
+pub fn Audition.has_begun(self, now: Moment) -> Bool { @stage.time.start <= now }
+
 // When a person or a room is available, and what they're already booked for.
 pub data Diary { open: List<Span> = [], taken: List<Span> = [] }
 

@@ -1,5 +1,6 @@
 // The rules that every change to the stored data has to pass, whichever route made it.
 import server/saved_state { Tx }
+import ./audition_rules
 import ./state { Applicant, office_role, State }
 
 pub fn guard(before: State, after: State, edit tx: Tx) {
@@ -10,6 +11,8 @@ pub fn guard(before: State, after: State, edit tx: Tx) {
     references_hold(before, after),
     message: "An instrument can only list judges and rooms that exist.",
   )
+
+  audition_rules.guard(before, after, edit tx)
 }
 
 fn guard_owners(before: State, after: State, edit tx: Tx) {

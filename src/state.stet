@@ -4,6 +4,7 @@ import server/saved_state { Tx }
 import server/store
 import ./music { Piece }
 import ./panels { Bench }
+import ./planner { Audition }
 import ./safeguards
 import ./times { Hours, Minutes }
 
@@ -50,14 +51,27 @@ pub data Applicant {
 pub data Key { applicant: Text, instrument: Text }
 pub Key is Ordered
 
-pub data Application { repertoire: List<Piece> }
+pub data Application { repertoire: List<Piece>, audition: Audition? = none }
 
-pub data ApplicationIndexes { applicant: store.Index<Text>, instrument: store.Index<Text> }
+pub data ApplicationIndexes {
+  applicant: store.Index<Text>,
+  instrument: store.Index<Text>,
+  judge: store.Index<Text>,
+  pianist: store.Index<Text>,
+  room: store.Index<Text>,
+  start: store.Index<Moment>,  // of the warmup
+}
 
 pub ApplicationIndexes is store.Indexes<Key, Application> {
-  fn add_keys(edit self, key: Key, _application: Application) {
+  fn add_keys(edit self, key: Key, application: Application) {
     @applicant.add(key.applicant)
     @instrument.add(key.instrument)
+    audition = application.audition else return
+    for judge in audition.panel { @judge.add(judge) }
+    @pianist.add(audition.pianist)
+    @room.add(audition.stage.room)
+    if audition.warmup.room != audition.stage.room { @room.add(audition.warmup.room) }
+    @start.add(audition.warmup.time.start)
   }
 }
 
@@ -82,12 +96,36 @@ pub fn State.is_appointed(self, member: Str) -> Bool {
 // Someone who hasn't entered their availability has none.
 pub fn State.hours_of(self, member: Str) -> Hours { @availability.get(member) else [] }
 
+// A room that doesn't exist is never open.
+pub fn State.room_hours(self, room: Str) -> Hours { @rooms.get(room)?.hours else [] }
+
+pub fn State.audition_of(self, key: Key) -> Audition? {
+  try @applications.read(key, application => copy application.audition)
+}
+
+pub fn State.instrument_of(self, key: Key) -> Instrument {
+  @instruments.get(key.instrument) else panic("an application's instrument exists")
+}
+
 pub fn State.applicant_of(self, key: Key) -> Applicant {
   @applicants.get(key.applicant) else panic("an application's applicant exists")
 }
 
 pub fn State.keys_of(self, applicant: Str) -> List<Key> {
   @applications.all_with_key(it => it.applicant, applicant).keys()
+}
+
+pub fn State.judged_by(self, judge: Str) -> List<Key> {
+  @applications.all_with_key(it => it.judge, judge).keys()
+}
+
+pub fn State.accompanied_by(self, pianist: Str) -> List<Key> {
+  @applications.all_with_key(it => it.pianist, pianist).keys()
+}
+
+// The applications whose warmup or audition is in this room.
+pub fn State.held_in(self, room: Str) -> List<Key> {
+  @applications.all_with_key(it => it.room, room).keys()
 }
 
 pub const database = saved_state.Database<State>.new()

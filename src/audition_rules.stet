@@ -1,0 +1,198 @@
+// The rules that booked auditions have to keep, whichever side of them changes. They're written
+// apart from the code that chooses panels, pianists and times, so that they also check its work.
+// Each looks only at the auditions that a change could affect.
+import server/saved_state { Tx }
+import ./panels { Bench }
+import ./planner { Audition, longest_visit, Slot }
+import ./state { Key, office_role, State }
+import ./teachers
+import ./times { Span }
+
+pub fn guard(before: State, after: State, edit tx: Tx) {
+  tx.guard_rule(
+    "an audition that has begun is fixed",
+    keeps_history(before, after, tx.now, tx.role),
+    message: "That audition has begun, so it can't be changed. Only the office can cancel it.",
+  )
+  tx.guard_rule(
+    "nobody judges a former pupil",
+    is_impartial(before, after),
+    message: "A judge would be on a former pupil's panel. If the audition has begun, the office has to cancel it first.",
+  )
+  tx.guard_rule(
+    "panels are comparable",
+    is_comparable(before, after),
+    message: "A booked panel would be the wrong size, lose its core, or share too few judges with another.",
+  )
+  tx.guard_rule(
+    "no pianist is overworked",
+    keeps_agreements(before, after),
+    message: "A pianist would have more new pieces than they agreed to learn.",
+  )
+  tx.guard_rule(
+    "nothing is booked twice",
+    has_no_clash(before, after),
+    message: "A person or a room would be booked for two things at once.",
+  )
+  tx.guard_rule(
+    "bookings are within hours",
+    is_within_hours(before, after, tx.now),
+    message: "An audition would be booked at a time when a person or a room isn't available.",
+  )
+}
+
+// Tests each audition whose application this change has added or edited.
+fn all_edited(before: State, after: State, rule: fn(Key, Audition) -> Bool) -> Bool {
+  after.applications.all_changes(before.applications, (key, _, application) => {
+    application?.audition is not some(audition) or rule(key, audition)
+  })
+}
+
+fn all_booked(state: State, keys: [Key], rule: fn(Key, Audition) -> Bool) -> Bool {
+  keys.all(key => state.audition_of(key) is not some(audition) or rule(key, audition))
+}
+
+fn keeps_history(before: State, after: State, now: Moment, role: Int) -> Bool {
+  after.applications.all_changes(before.applications, (_, earlier, later) => {
+    has_begun = earlier?.audition is some(audition) and audition.has_begun(now)
+    not has_begun or later == earlier or (role >= office_role and later?.audition is none)
+  })
+}
+
+fn is_impartial(before: State, after: State) -> Bool {
+  all_edited(before, after, (key, audition) => has_no_teacher(after, key, audition.panel))
+    and after.applicants.all_changes(before.applicants, (id, _, _) => {
+      all_booked(
+        after,
+        after.keys_of(id),
+        (key, audition) => has_no_teacher(after, key, audition.panel),
+      )
+    })
+    and after.judges.all_changes(before.judges, (id, _, _) => {
+      after.judged_by(id).all(key => has_no_teacher(after, key, [id]))
+    })
+}
+
+fn has_no_teacher(state: State, key: Key, judges: [Text]) -> Bool {
+  teachers.barred_among(state, judges, key.applicant, state.applicant_of(key)).is_empty()
+}
+
+fn is_comparable(before: State, after: State) -> Bool {
+  edited_panels_fit = all_edited(before, after, (key, audition) => {
+    fits(audition.panel, after.instrument_of(key).bench, booked_panels(after, key.instrument))
+  })
+
+  edited_panels_fit and after.instruments.all_changes(before.instruments, (id, _, instrument) => {
+    booked = booked_panels(after, id)
+    instrument?.bench is not some(bench) or booked.all(panel => fits(panel, bench, booked))
+  })
+}
+
+fn booked_panels(state: State, instrument: Str) -> Set<List<Text>> {
+  var booked = Set<List<Text>>()
+  for row in state.applications.all_with_key(it => it.instrument, instrument) {
+    if row.value().audition is some(audition) { _ = booked.add(audition.panel) }
+  }
+
+  booked
+}
+
+fn fits(panel: [Text], bench: Bench, booked: Set<List<Text>>) -> Bool {
+  judges = Set.of(panel)
+  judges.size == bench.usual.size
+    and bench.usual.count(judge => judges.has(judge)) >= bench.min_core
+    and booked.all(other => other.count(judge => judges.has(judge)) >= bench.min_shared)
+}
+
+fn keeps_agreements(before: State, after: State) -> Bool {
+  all_edited(before, after, (_, audition) => is_within_agreement(after, audition.pianist))
+    and after.pianists.all_changes(before.pianists, (id, _, _) => is_within_agreement(after, id))
+}
+
+fn is_within_agreement(state: State, id: Str) -> Bool {
+  // Someone who isn't a pianist has agreed to nothing.
+  pianist = state.pianists.get(id) else return state.accompanied_by(id).is_empty()
+  var to_learn = Set<Text>()
+  for row in state.applications.all_with_key(it => it.pianist, id) {
+    for piece in row.value().repertoire { _ = to_learn.add(piece.key) }
+  }
+
+  for piece in pianist.knows { _ = to_learn.swap_remove(piece.key) }
+  to_learn.size <= pianist.max_new_pieces
+}
+
+fn has_no_clash(before: State, after: State) -> Bool {
+  all_edited(before, after, (key, audition) => {
+    visit = audition.visit()
+    nearby = after.applications
+      .all_by(it => it.start)
+      .from(visit.start - longest_visit)
+      .before(visit.end)
+      .keys()
+    not audition.panel.has(key.applicant)
+      and audition.pianist != key.applicant
+      and all_booked(
+        after,
+        nearby,
+        (other_key, other) => other_key == key or not clash(key, audition, other_key, other),
+      )
+  })
+}
+
+fn clash(key: Key, audition: Audition, other_key: Key, other: Audition) -> Bool {
+  share_room = [audition.warmup, audition.stage].any(slot => {
+    [other.warmup, other.stage].any(
+      each => each.room == slot.room and each.time.overlaps(slot.time)
+    )
+  })
+
+  others = people_at(other_key, other)
+  share_room or people_at(key, audition).any(((person, time)) => {
+    others.any(((each, when)) => when.overlaps(time) and each == person)
+  })
+}
+
+fn people_at(key: Key, audition: Audition) -> List<(Text, Span)> {
+  var people: List<(Text, Span)> = [
+    (key.applicant, audition.visit()),
+    (audition.pianist, audition.stage.time),
+  ]
+  for judge in audition.panel { people.push((judge, audition.stage.time)) }
+  people
+}
+
+// Hours that have passed needn't be entered again.
+fn is_within_hours(before: State, after: State, now: Moment) -> Bool {
+  edited_fit = all_edited(before, after, (_, audition) => {
+    (audition.panel + [audition.pianist]).all(
+      id => is_open(after.hours_of(id), audition.stage.time, now)
+    )
+      and [audition.warmup, audition.stage].all(
+        slot => is_open(after.room_hours(slot.room), slot.time, now)
+      )
+  })
+
+  people_fit = after.availability.all_changes(before.availability, (id, _, _) => {
+    hours = after.hours_of(id)
+    all_booked(
+      after,
+      after.judged_by(id) + after.accompanied_by(id),
+      (_, audition) => is_open(hours, audition.stage.time, now),
+    )
+  })
+
+  rooms_fit = after.rooms.all_changes(before.rooms, (id, _, _) => {
+    hours = after.room_hours(id)
+    all_booked(after, after.held_in(id), (_, audition) => {
+      [audition.warmup, audition.stage].all(
+        slot => slot.room != id or is_open(hours, slot.time, now)
+      )
+    })
+  })
+
+  edited_fit and people_fit and rooms_fit
+}
+
+fn is_open(hours: [Span], time: Span, now: Moment) -> Bool {
+  time.end <= now or times.covers(hours, time)
+}

@@ -1,0 +1,71 @@
+// These tests break each rule on purpose, from each side that can break it.
+import server/saved_state
+import ./fixtures { during, letters, minute, pencil_in, small_school, violin }
+
+// Returns why the rules refuse this edit, or "" if they don't. Before it, Ann is booked from minute
+// 60 to 80, with the panel bcx, and the pianist p is learning the piece "m" for her.
+fn refusal(make_edit: fn(edit State), now: Int = 0, role: Int = office_role) -> Text {
+  var before = small_school()
+  pencil_in(edit before, violin("ann"), 60, panel: "bcx", pieces: "km")
+  var after = copy before, tx = saved_state.fake_tx("ann", minute(now), role)
+  make_edit(edit after)
+  guard(before, after, edit tx)
+  if tx.broken_rule is some(broken) { "{broken.text()}" } else { "" }
+}
+
+test "nobody judges a former pupil" {
+  why = "former pupil"
+  expect refusal(state => _ = state.applicants.update("ann", ann => ann.faculty_teachers = ["a"]))
+    == ""
+  expect refusal(state => _ = state.applicants.update("ann", ann => ann.faculty_teachers = ["x"]))
+    .contains(why)
+  expect refusal(state => pencil_in(edit state, violin("a"), 100)).contains(why)
+}
+
+test "panels keep their size and core, and share enough judges" {
+  why = "too few judges"
+  expect refusal(state => pencil_in(edit state, violin("bo"), 100, panel: "acx")) == ""
+  for panel in ["acy", "cxy", "bc", "abcx"] {
+    expect refusal(state => pencil_in(edit state, violin("bo"), 100, panel)).contains(why)
+  }
+
+  expect refusal(state => _ = state.instruments.update("violin", it => it.bench.min_core = 3))
+    .contains(why)
+}
+
+test "no pianist is overworked" {
+  why = "agreed to learn"
+  expect refusal(state => pencil_in(edit state, violin("bo"), 100, pieces: "kmn")) == ""
+  expect refusal(state => pencil_in(edit state, violin("bo"), 100, pieces: "no")).contains(why)
+  expect refusal(state => _ = state.pianists.update("p", p => p.knows.clear())) == ""
+  expect refusal(state => _ = state.pianists.update("p", p => p.max_new_pieces = 0)).contains(why)
+}
+
+test "nothing is booked twice" {
+  why = "two things at once"
+  expect refusal(state => pencil_in(edit state, violin("bo"), each(40, 80))) == ""
+  expect refusal(state => pencil_in(edit state, violin("bo"), 75, pianist: "q", room: "annex"))
+    .contains(why)
+  expect refusal(state => pencil_in(edit state, violin("bo"), 80, warmup_room: "hall"))
+    .contains(why)
+  expect refusal(state => pencil_in(edit state, violin("p"), 80, pianist: "q")).contains(why)
+  expect refusal(state => pencil_in(edit state, violin("q"), 120, pianist: "q")).contains(why)
+}
+
+test "bookings that are still to come are within hours" {
+  why = "isn't available"
+  expect refusal(state => pencil_in(edit state, violin("bo"), each(15, 165))).contains(why)
+  expect refusal(state => state.availability.put(each("x", "p"), [during(0, 75)])).contains(why)
+  expect refusal(state => _ = state.rooms.update(each("hall", "studio"), room => room.hours = []))
+    .contains(why)
+  expect refusal(state => state.availability.put("a", [])) == ""
+  expect refusal(state => state.availability.put("x", []), now: 80) == ""
+}
+
+test "an audition that has begun can only be canceled, and by the office" {
+  why = "has begun"
+  expect refusal(state => state.applications.remove(violin("ann")), now: 59, role: 0) == ""
+  expect refusal(state => state.applications.remove(violin("ann")), now: 60, role: 0).contains(why)
+  expect refusal(state => state.applications.remove(violin("ann")), now: 60) == ""
+  expect refusal(state => pencil_in(edit state, violin("ann"), 120), now: 60).contains(why)
+}
