@@ -6,6 +6,7 @@ import server/verbs { Verbs }
 import ./access
 import ./music { Title }
 import ./state { database, Application, Key, State }
+import ./views { AuditionView }
 
 pub fn add_routes(edit router: http.Router<Text>) {
   router.read("GET /instruments/:instrument/applications", list_for_instrument)
@@ -19,6 +20,7 @@ pub data ApplicationView is Json {
   name: Text,
   instrument: Text,
   repertoire: List<Text>,
+  audition: AuditionView?,
 }
 
 pub fn view(state: State, key: Key) -> ApplicationView {
@@ -28,6 +30,7 @@ pub fn view(state: State, key: Key) -> ApplicationView {
     name: state.applicant_of(key).name,
     instrument: key.instrument,
     repertoire: music.titles_of(application.repertoire),
+    audition: application.audition.map(audition => views.audition(state, audition)),
   }
 }
 
@@ -74,7 +77,7 @@ fn save(
       fail error.conflict("List your name and former teachers first.", code: "no_teachers_listed")
     }
 
-    state.applications.put(key, Application { repertoire })
+    state.applications.put(key, Application { repertoire, audition: state.audition_of(key) })
     http.json_of(200, view(state, key))
   })
 }

@@ -11,6 +11,7 @@ import server/saved_state
 import ./accounts
 import ./applicants
 import ./applications
+import ./bookings
 import ./faculty
 import ./instruments
 import ./rooms
@@ -23,6 +24,7 @@ fn add_routes(edit router: http.Router<Text>) {
   instruments.add_routes(edit router)
   applicants.add_routes(edit router)
   applications.add_routes(edit router)
+  bookings.add_routes(edit router)
   router.health("/healthz", () => true)
 }
 

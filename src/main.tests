@@ -18,9 +18,13 @@ fn set_up_customer(name: Str) -> Customer {
   (adler, xu) = (enter("/login", "Adler"), enter("/login", "Xu"))
   _ = applicant.list_teachers([adler.id, xu.id], others: ["{name} one", "{name} two"])
   _ = applicant.list_teachers([])
-  _ = applicant.apply(["Air", "{name} waltz"])
   _ = adler.client.put("/judges/{adler.id}/pupils/{applicant.id}", "")
   _ = adler.client.delete("/judges/{adler.id}/pupils/{applicant.id}")
+  _ = applicant.apply(["Air", "{name} waltz"])
+  for time in ["09:30", "10:00", "10:30", "11:00"] {
+    if applicant.book(time).status() == 200 { break }
+  }
+
   Customer {
     people: [applicant.client],
     staff: [log_in("office"), adler.client, log_in("Pat")],

@@ -20,6 +20,8 @@ pub fn distinct_pieces(titles: [Title]) -> List<Piece> {
 
 pub fn titles_of(pieces: [Piece]) -> List<Text> { pieces.map(piece => copy piece.title) }
 
+pub fn keys_of(pieces: [Piece]) -> Set<Text> { Set.of(pieces.map(piece => copy piece.key)) }
+
 expect titles_of(distinct_pieces([
   "Fauré: Élégie", " FAURÉ:  élégie", "Op. 1 No. 10", "Op. 10 No. 1",
 ])) == ["Fauré: Élégie", "Op. 1 No. 10", "Op. 10 No. 1"]

@@ -29,6 +29,23 @@ pub data Diary { open: List<Span> = [], taken: List<Span> = [] }
 
 pub data Diaries { people: Map<Text, Diary> = Map(), rooms: Map<Text, Diary> = Map() }
 
+// Adds another applicant's audition to whichever of these diaries it concerns.
+pub fn Diaries.record(edit self, applicant: Str, audition: Audition) {
+  for slot in [audition.warmup, audition.stage] { mark_taken(edit @rooms, slot.room, slot.time) }
+  for judge in audition.panel { mark_taken(edit @people, judge, audition.stage.time) }
+  mark_taken(edit @people, audition.pianist, audition.stage.time)
+  mark_taken(edit @people, applicant, audition.visit())
+}
+
+fn mark_taken(edit diaries: Map<Text, Diary>, id: Str, time: Span) {
+  if edit diaries.get(id) is some(diary) { diary.taken.push(time) }
+}
+
+pub fn Diaries.taken_by(self, person: Str) -> List<Span> {
+  diary = @people.get(person) else panic("this person's diary was gathered")
+  copy diary.taken
+}
+
 pub fn is_free(diaries: Map<Text, Diary>, id: Str, time: Span) -> Bool {
   claim result == has_time(diaries, id, time)
 

@@ -111,3 +111,32 @@ pub fn Person.path(self, instrument: Str = "violin") -> Text {
 pub fn Person.apply(self, repertoire: List<Text>, instrument: Str = "violin") -> Reply {
   @client.put(@path(instrument), json.object().put("repertoire", repertoire).finish())
 }
+
+// Signs someone up who has applied for the violin. `taught_by` has positions in `judges`.
+pub fn School.applicant(
+  self,
+  name: Str,
+  taught_by: List<Int> = [],
+  plays: List<Text> = ["Air"],
+) -> Person {
+  person = sign_up(name)
+  expect person.list_teachers(taught_by.map(index => copy @judges[index].id)).status() == 200
+  expect person.apply(plays).status() == 200
+  person
+}
+
+pub fn Person.book(self, time: Str) -> Reply {
+  @client.put("{@path()}/audition", json.object().put("start", at(time)).finish())
+}
+
+pub fn Person.application(self) -> Reply { @client.get("/applicants/{@id}/applications") }
+
+pub fn Person.start(self) -> Text {
+  @application().text_at("applications.0.audition.stage.start")
+}
+
+// The names of this person's judges.
+pub fn Person.panel(self) -> List<Text> {
+  (reply, path) = (@application(), "applications.0.audition.panel")
+  List.filled_by(reply.int_at("{path}.size"), i => reply.text_at("{path}.{i}.name"))
+}

@@ -103,6 +103,11 @@ pub fn State.audition_of(self, key: Key) -> Audition? {
   try @applications.read(key, application => copy application.audition)
 }
 
+pub fn State.set_audition(edit self, key: Key, take audition: Audition?) {
+  application = @applications.get(key) else panic("an audition's application exists")
+  @applications.put(key, Application { ..application, audition })
+}
+
 pub fn State.instrument_of(self, key: Key) -> Instrument {
   @instruments.get(key.instrument) else panic("an application's instrument exists")
 }

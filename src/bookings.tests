@@ -1,0 +1,101 @@
+import tasks
+import server/scenarios { kill, start, wait }
+import ./scenes { at, hours_form, open_school, with_server }
+
+test "a booking has a warmup, a pianist and a panel without the former teacher" with scenarios {
+  with_server(() => {
+    school = open_school()
+    ann = school.applicant("ann", taught_by: [0])
+    expect ann.book("10:01").status() == 400
+    expect ann.book("09:15").text_at("error") == "time_unavailable"
+    expect ann.book("10:00").status() == 200
+
+    kill()
+    start([])
+    booked = ann.application()
+    expect booked.text_at("applications.0.audition.warmup.start") == at("09:40")
+    expect booked.text_at("applications.0.audition.warmup.end") == at("09:55")
+    expect booked.text_at("applications.0.audition.warmup.room") == "studio"
+    expect booked.text_at("applications.0.audition.stage.end") == at("10:20")
+    expect booked.text_at("applications.0.audition.pianist.name") == "Pat"
+    expect ann.panel() == ["Brandt", "Costa", "Xu"]
+  })
+}
+
+test "a refusal says whether it's the panel or the pianist that can't be had" with scenarios {
+  with_server(() => {
+    school = open_school()
+    expect school.applicant("ann", taught_by: [0], plays: ["Jig", "Reel"]).book("10:00").status()
+      == 200
+    expect school.applicant("bo", taught_by: [1, 3]).book("11:00").text_at("error")
+      == "no_fair_panel"
+    expect school.applicant("cy", plays: ["Waltz"]).book("11:00").text_at("error") == "no_pianist"
+    expect school.applicant("di", plays: ["Air", "JIG"]).book("11:00").status() == 200
+  })
+}
+
+test "a move may overlap its own time, a failed one keeps it, and canceling frees it"
+    with scenarios {
+  with_server(() => {
+    school = open_school()
+    (ann, bo) = (school.applicant("ann"), school.applicant("bo"))
+    expect ann.book("10:00").status() == 200 and ann.book("10:05").status() == 200
+    expect bo.book("11:00").status() == 200 and bo.book("10:20").status() == 409
+    expect bo.start() == at("11:00")
+    expect ann.client.delete("{ann.path()}/audition").status() == 204
+    expect ann.client.delete("{ann.path()}/audition").status() == 404
+    expect bo.book("10:20").status() == 200
+  })
+}
+
+test "what a booking relies on can't be withdrawn" with scenarios {
+  with_server(() => {
+    school = open_school()
+    expect school.applicant("ann", plays: ["Jig"]).book("10:00").status() == 200
+    judge = school.judges[0]
+    expect judge.client.put("/availability/{judge.id}", hours_form("10:05", "12:00")).status()
+      == 409
+    expect judge.client.put("/availability/{judge.id}", hours_form("10:00", "10:20")).status()
+      == 200
+    expect school.pianist.agree([], 0).status() == 409
+    expect school.pianist.agree(["Jig"], 0).status() == 200
+  })
+}
+
+test "once an audition has begun, the applicant can't have another try" with scenarios {
+  with_server(() => {
+    school = open_school()
+    ann = school.applicant("ann")
+    expect ann.book("10:00").status() == 200
+    wait(25h + 5m)
+    expect school.applicant("bo").book("10:20").text_at("error") == "time_unavailable"
+    expect ann.book("11:00").status() == 409 and ann.client.delete(ann.path()).status() == 409
+    expect ann.client.delete("{ann.path()}/audition").status() == 409
+    expect school.office.delete("{ann.path()}/audition").status() == 204
+    expect ann.book("11:00").status() == 200
+  })
+}
+
+test "of those who race for one time, or for a pianist's last pieces, just one wins"
+    with scenarios {
+  with_server(() => {
+    school = open_school()
+    rivals =
+      ["ann", "bo", "cy"].map(name => school.applicant(name, plays: ["{name} 1", "{name} 2"]))
+    times = each(["10:00", "10:00", "10:00"], ["10:00", "10:30", "11:00"])
+    statuses = simulate(only: [], () => tasks.map_index(3, i => rivals[i].book(times[i]).status()))
+    expect statuses.sorted() == [200, 409, 409]
+  })
+}
+
+test "whatever fails, a confirmed booking is kept" with scenarios {
+  with_server(() => {
+    school = open_school()
+    (people, times) = ([school.applicant("ann"), school.applicant("bo")], ["10:00", "11:00"])
+    replies = simulate(() => tasks.map_index(2, i => people[i].book(times[i])))
+    for i, reply in replies {
+      if reply.end is :status(200) { expect people[i].start() == at(times[i]) }
+      expect people[i].book(times[i]).status() == 200
+    }
+  })
+}

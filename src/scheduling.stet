@@ -1,0 +1,121 @@
+// Gathers what the planner needs from the stored data. An application's own booking is always left
+// out, so that it doesn't stand in the way of a move.
+import error
+import ./accompanists { Workload }
+import ./music { Piece }
+import ./panels { Panel }
+import ./planner { Audition, Choices, Diaries, Diary, longest_visit }
+import ./state { Key, State }
+import ./teachers
+import ./times { Span }
+
+// Returns the audition that this application could have at `start`, or fails with the reason.
+pub fn propose(state: State, key: Key, start: Moment, now: Moment) -> Audition {
+  choices = choices_for(state, key)
+  diaries = diaries_for(state, key, choices, Span { start, end: start + planner.step })
+  planner.plan(choices, diaries, diaries.taken_by(key.applicant), start, now)
+    else fail error.conflict("That time isn't on offer.", code: "time_unavailable")
+}
+
+// Fails if no time at all would do.
+fn choices_for(state: State, key: Key) -> Choices {
+  application = error.found(state.applications.get(key))
+  instrument = state.instrument_of(key)
+  fair = panels_for(state, key)
+  if fair.is_empty() {
+    fail error.conflict(
+      "No panel without a former teacher has enough judges in common with the others.",
+      code: "no_fair_panel",
+    )
+  }
+
+  pianists = pianists_for(state, key, application.repertoire)
+  if pianists.is_empty() {
+    fail error.conflict(
+      "No pianist knows these pieces, or has agreed to learn enough of them.",
+      code: "no_pianist",
+    )
+  }
+
+  Choices {
+    panels: fair,
+    pianists,
+    audition_rooms: instrument.audition_rooms,
+    warmup_rooms: instrument.warmup_rooms,
+    audition_minutes: instrument.audition_minutes,
+    warmup_minutes: instrument.warmup_minutes,
+  }
+}
+
+fn panels_for(state: State, key: Key) -> List<Panel> {
+  bench = state.instrument_of(key).bench
+  barred = teachers.barred_among(
+    state,
+    bench.usual + bench.substitutes,
+    key.applicant,
+    state.applicant_of(key),
+  )
+  var others = Set<Panel>()
+  for row in state.applications.all_with_key(it => it.instrument, key.instrument) {
+    if row.key() != key and row.value().audition is some(audition) {
+      _ = others.add(audition.panel)
+    }
+  }
+
+  var fair = List<Panel>()
+  for panel in panels.fair_panels(bench, barred, others.keys()) { fair.push(panel) }
+  fair
+}
+
+fn pianists_for(state: State, key: Key, repertoire: [Piece]) -> List<Text> {
+  var workloads = List<Workload>()
+  for entry in state.pianists.all() {
+    (id, pianist) = (entry.key(), entry.value())
+    if id == key.applicant { continue }
+    var assigned = Set<Text>()
+    for row in state.applications.all_with_key(it => it.pianist, id) {
+      if row.key() == key { continue }
+      for piece in row.value().repertoire { _ = assigned.add(piece.key) }
+    }
+
+    workloads.push(Workload {
+      pianist: id,
+      knows: music.keys_of(pianist.knows),
+      assigned,
+      max_new_pieces: pianist.max_new_pieces,
+    })
+  }
+
+  accompanists.willing_pianists(workloads, music.keys_of(repertoire))
+}
+
+// Returns the diaries of the applicant and of all the choices, as far as they bear on an audition
+// that starts during `starts`.
+fn diaries_for(state: State, key: Key, choices: Choices, starts: Span) -> Diaries {
+  period = Span { start: starts.start - longest_visit, end: starts.end + longest_visit }
+  var diaries = Diaries {}
+  for id in Set.of(
+    choices.panels.flat_map(panel => copy panel) + choices.pianists + [key.applicant]
+  ) {
+    diaries.people[id] = open_during(state.hours_of(id), period)
+  }
+
+  for id in choices.audition_rooms + choices.warmup_rooms {
+    diaries.rooms[id] = open_during(state.room_hours(id), period)
+  }
+
+  for row in state.applications
+      .all_by(it => it.start)
+      .from(period.start - longest_visit)
+      .before(period.end) {
+    if row.key() != key and row.value().audition is some(audition) {
+      diaries.record(row.key().applicant, audition)
+    }
+  }
+
+  diaries
+}
+
+fn open_during(hours: [Span], period: Span) -> Diary {
+  Diary { open: hours.filter(span => span.overlaps(period)) }
+}
