@@ -1,4 +1,4 @@
-// The routes that book, move and cancel auditions.
+// The routes that offer times, and that book, move and cancel auditions.
 import error
 import json { Json }
 import server/http { Request, Response, SignedIn }
@@ -8,10 +8,34 @@ import ./applications
 import ./planner
 import ./scheduling
 import ./state { database, Key }
+import ./views { AuditionView }
 
 pub fn add_routes(edit router: http.Router<Text>) {
+  router.read("GET /applicants/:member/applications/:instrument/offers", list_offers)
   router.write("PUT /applicants/:member/applications/:instrument/audition", book)
   router.write("DELETE /applicants/:member/applications/:instrument/audition", cancel)
+}
+
+type PageSize = Int where 1 <= it <= 200
+data Wanted is http.Query { from: Moment? = none, limit: PageSize = 50 }
+data OfferPage is Json { offers: List<AuditionView>, next: Moment? }
+
+fn list_offers(
+  caller: SignedIn<Text>,
+  request: Request,
+  member: Str,
+  instrument: Str,
+  wanted: Wanted,
+) -> OfferPage {
+  access.permit(caller, member)
+  (key, now) = (Key { applicant: member, instrument }, Clock.now())
+  database.read(request, state => {
+    found = scheduling.offers(state, key, wanted.from else now, wanted.limit, now)
+    OfferPage {
+      offers: found.auditions.map(audition => views.audition(state, audition)),
+      next: found.next,
+    }
+  })
 }
 
 type Start = Moment where it.round_down(planner.step) == it, "has to be on a five-minute mark"

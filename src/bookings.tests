@@ -22,6 +22,39 @@ test "a booking has a warmup, a pianist and a panel without the former teacher" 
   })
 }
 
+test "offers come in pages, and go around other bookings" with scenarios {
+  with_server(() => {
+    school = open_school()
+    (ann, bo) = (school.applicant("ann"), school.applicant("bo"))
+    expect bo.book("09:45").status() == 200
+
+    first = ann.client.get("{ann.path()}/offers?limit=2")
+    expect first.int_at("offers.size") == 2
+    expect first.text_at("offers.0.stage.start") == at("09:20")
+    expect first.text_at("offers.1.stage.start") == at("09:25")
+
+    rest = ann.client.get("{ann.path()}/offers?from={first.text_at("next")}")
+    expect rest.text_at("offers.0.stage.start") == at("10:05") and not rest.contains("next")
+    expect rest.int_at("offers.size") == 20 and rest.text_at("offers.19.stage.end") == at("12:00")
+    expect ann.book("10:05").json_at("audition") == rest.json_at("offers.0")
+  })
+}
+
+test "a search of endless hours stops, and says where to go on" with scenarios {
+  with_server(() => {
+    school = open_school()
+    (ann, judge) = (school.applicant("ann"), school.judges[0])
+    always = `{"hours":[{"start":"0000-01-01T00:00:00Z","end":"9999-12-31T23:59:59Z"}]}`
+    expect judge.client.put("/availability/{judge.id}", always).status() == 200
+
+    empty = ann.client.get("{ann.path()}/offers?from=2030-01-01T00:00:00Z")
+    expect empty.int_at("offers.size") == 0 and empty.text_at("next") == "2030-01-15T00:00:00.000Z"
+    expect not ann.client.get("{ann.path()}/offers?from=9999-12-31T23:00:00Z").contains("next")
+    last = `{"start":"9999-12-31T23:55:00Z"}`
+    expect ann.client.put("{ann.path()}/audition", last).text_at("error") == "time_unavailable"
+  })
+}
+
 test "a refusal says whether it's the panel or the pianist that can't be had" with scenarios {
   with_server(() => {
     school = open_school()
@@ -80,9 +113,12 @@ test "of those who race for one time, or for a pianist's last pieces, just one w
     with scenarios {
   with_server(() => {
     school = open_school()
-    rivals =
-      ["ann", "bo", "cy"].map(name => school.applicant(name, plays: ["{name} 1", "{name} 2"]))
-    times = each(["10:00", "10:00", "10:00"], ["10:00", "10:30", "11:00"])
+    is_one_time = each(true, false)
+    times = if is_one_time { ["10:00", "10:00", "10:00"] } else { ["10:00", "10:30", "11:00"] }
+    rivals = ["ann", "bo", "cy"].map(name => {
+      school.applicant(name, plays: if is_one_time { ["Air"] } else { ["{name} 1", "{name} 2"] })
+    })
+
     statuses = simulate(only: [], () => tasks.map_index(3, i => rivals[i].book(times[i]).status()))
     expect statuses.sorted() == [200, 409, 409]
   })
