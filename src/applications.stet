@@ -5,7 +5,8 @@ import server/http { Request, Response, SignedIn, Staff }
 import server/verbs { Verbs }
 import ./access
 import ./music { Title }
-import ./state { database, Application, Key, State }
+import ./repairs
+import ./state { database, Application, Cancellation, Key, State }
 import ./views { AuditionView }
 
 pub fn add_routes(edit router: http.Router<Text>) {
@@ -21,6 +22,7 @@ pub data ApplicationView is Json {
   instrument: Text,
   repertoire: List<Text>,
   audition: AuditionView?,
+  canceled: Cancellation?,
 }
 
 pub fn view(state: State, key: Key) -> ApplicationView {
@@ -31,6 +33,7 @@ pub fn view(state: State, key: Key) -> ApplicationView {
     instrument: key.instrument,
     repertoire: music.titles_of(application.repertoire),
     audition: application.audition.map(audition => views.audition(state, audition)),
+    canceled: application.canceled,
   }
 }
 
@@ -77,7 +80,9 @@ fn save(
       fail error.conflict("List your name and former teachers first.", code: "no_teachers_listed")
     }
 
-    state.applications.put(key, Application { repertoire, audition: state.audition_of(key) })
+    was = state.applications.get(key) else Application { repertoire }
+    state.applications.put(key, Application { ..was, repertoire })
+    repairs.keep_accompanied(edit state, key)
     http.json_of(200, view(state, key))
   })
 }

@@ -67,7 +67,7 @@ fn cancel(caller: SignedIn<Text>, request: Request, member: Str, instrument: Str
   key = Key { applicant: member, instrument }
   database.write(request, caller, (state, _) => {
     _ = error.found(state.audition_of(key))
-    state.set_audition(key, none)
+    state.cancel_audition(key, if caller.id == member { :by_applicant } else { :by_office })
     http.empty(204)
   })
 }

@@ -5,6 +5,7 @@ import server/http { Request, Response, SignedIn, Staff }
 import server/verbs { Verbs }
 import ./access
 import ./music { Title }
+import ./repairs
 import ./state { database, Judge, Name, OtherNames, Pianist, PieceCount, State }
 import ./times { Hours }
 
@@ -41,6 +42,9 @@ fn appoint_judge(caller: Staff<Text>, request: Request, member: Str, form: Judge
   database.write(request, caller, (state, tx) => {
     _ = error.found(tx.members.get(member))
     state.judges.put(member, Judge { name: form.name, other_names: form.other_names })
+
+    // A new name may be one that an applicant wrote down as a teacher's.
+    repairs.keep_impartial(edit state, state.judged_by(member), tx.now)
     http.json_of(200, JudgeView { id: member, name: form.name })
   })
 }

@@ -47,11 +47,17 @@ fn guard_owners(before: State, after: State, edit tx: Tx) {
     own_details,
   )
 
-  own_application = applications.all_changes(
-    before.applications,
-    (key, _, _) => is_office or key.applicant == tx.user_id,
+  own_application = applications.all_changes(before.applications, (key, was, now) => {
+    is_stepping_down = was?.audition is some(audition)
+      and audition.panel.has(tx.user_id)
+      and now?.repertoire == was?.repertoire
+    is_office or key.applicant == tx.user_id or is_stepping_down
+  })
+
+  tx.guard_rule(
+    "only its applicant, its judges or the office change an application",
+    own_application,
   )
-  tx.guard_rule("only its applicant or the office changes an application", own_application)
 
   own_agreement = pianists.all_changes(before.pianists, (id, was, now) => {
     id == tx.user_id or (now?.max_new_pieces else 0) <= (was?.max_new_pieces else 0)

@@ -65,7 +65,7 @@ fn next_start(hours: [Span], from: Moment) -> Moment? {
 fn choices_for(state: State, key: Key) -> Choices {
   application = error.found(state.applications.get(key))
   instrument = state.instrument_of(key)
-  fair = panels_for(state, key)
+  fair = panels_for(state, key, absent: [])
   if fair.is_empty() {
     fail error.conflict(
       "No panel without a former teacher has enough judges in common with the others.",
@@ -91,14 +91,15 @@ fn choices_for(state: State, key: Key) -> Choices {
   }
 }
 
-fn panels_for(state: State, key: Key) -> List<Panel> {
+// Returns the judges among `judges` who may not hear this application.
+pub fn barred_for(state: State, key: Key, judges: [Text]) -> List<Text> {
+  teachers.barred_among(state, judges, key.applicant, state.applicant_of(key))
+}
+
+// Returns the fair panels for this application that can do without the `absent` judges.
+pub fn panels_for(state: State, key: Key, absent: [Text]) -> List<Panel> {
   bench = state.instrument_of(key).bench
-  barred = teachers.barred_among(
-    state,
-    bench.usual + bench.substitutes,
-    key.applicant,
-    state.applicant_of(key),
-  )
+  barred = barred_for(state, key, bench.usual + bench.substitutes) + absent
   var others = Set<Panel>()
   for row in state.applications.all_with_key(it => it.instrument, key.instrument) {
     if row.key() != key and row.value().audition is some(audition) {
@@ -111,7 +112,7 @@ fn panels_for(state: State, key: Key) -> List<Panel> {
   fair
 }
 
-fn pianists_for(state: State, key: Key, repertoire: [Piece]) -> List<Text> {
+pub fn pianists_for(state: State, key: Key, repertoire: [Piece]) -> List<Text> {
   var workloads = List<Workload>()
   for entry in state.pianists.all() {
     (id, pianist) = (entry.key(), entry.value())
@@ -133,25 +134,30 @@ fn pianists_for(state: State, key: Key, repertoire: [Piece]) -> List<Text> {
   accompanists.willing_pianists(workloads, music.keys_of(repertoire))
 }
 
-// Returns the diaries of the applicant and of all the choices, as far as they bear on an audition
-// that starts during `starts`.
+// Returns those of `people` who could be at this application's audition, at `time`.
+pub fn free_among(state: State, key: Key, people: [Text], time: Span) -> List<Text> {
+  diaries = diaries_of(state, key, people, [], time)
+  people.filter(id => planner.is_free(diaries.people, id, time))
+}
+
+// Returns the diaries of the applicant and of all the choices.
 fn diaries_for(state: State, key: Key, choices: Choices, starts: Span) -> Diaries {
+  judges = Set.of(choices.panels.flat_map(panel => copy panel)).keys()
+  people = judges + choices.pianists + [key.applicant]
+  diaries_of(state, key, people, choices.audition_rooms + choices.warmup_rooms, starts)
+}
+
+// The diaries go only as far as they bear on an audition that starts during `starts`.
+fn diaries_of(state: State, key: Key, people: [Text], rooms: [Text], starts: Span) -> Diaries {
   period = Span { start: starts.start - longest_visit, end: starts.end + longest_visit }
   var diaries = Diaries {}
-  for id in Set.of(
-    choices.panels.flat_map(panel => copy panel) + choices.pianists + [key.applicant]
-  ) {
-    diaries.people[id] = open_during(state.hours_of(id), period)
-  }
-
-  for id in choices.audition_rooms + choices.warmup_rooms {
+  for id in people { diaries.people[id] = open_during(state.hours_of(id), period) }
+  for id in rooms {
     diaries.rooms[id] = open_during(state.room_hours(id), period)
   }
 
-  for row in state.applications
-      .all_by(it => it.start)
-      .from(period.start - longest_visit)
-      .before(period.end) {
+  nearby = state.applications.all_by(it => it.start).from(period.start - longest_visit)
+  for row in nearby.before(period.end) {
     if row.key() != key and row.value().audition is some(audition) {
       diaries.record(row.key().applicant, audition)
     }

@@ -51,7 +51,14 @@ pub data Applicant {
 pub data Key { applicant: Text, instrument: Text }
 pub Key is Ordered
 
-pub data Application { repertoire: List<Piece>, audition: Audition? = none }
+pub type Cancellation = by_applicant | by_office | former_teacher
+
+// `canceled` says what became of the last booking, until there's another.
+pub data Application {
+  repertoire: List<Piece>,
+  audition: Audition? = none,
+  canceled: Cancellation? = none,
+} where audition is none or canceled is none
 
 pub data ApplicationIndexes {
   applicant: store.Index<Text>,
@@ -103,9 +110,14 @@ pub fn State.audition_of(self, key: Key) -> Audition? {
   try @applications.read(key, application => copy application.audition)
 }
 
-pub fn State.set_audition(edit self, key: Key, take audition: Audition?) {
+pub fn State.set_audition(edit self, key: Key, take audition: Audition) {
   application = @applications.get(key) else panic("an audition's application exists")
-  @applications.put(key, Application { ..application, audition })
+  @applications.put(key, Application { ..application, audition, canceled: none })
+}
+
+pub fn State.cancel_audition(edit self, key: Key, why: Cancellation) {
+  application = @applications.get(key) else panic("an audition's application exists")
+  @applications.put(key, Application { ..application, audition: none, canceled: why })
 }
 
 pub fn State.instrument_of(self, key: Key) -> Instrument {

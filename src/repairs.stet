@@ -1,0 +1,42 @@
+// Mends a booking after what it was based on has changed. Its time and rooms stay as they are.
+import error
+import ./planner { Audition }
+import ./scheduling
+import ./state { Key, State }
+
+// Replaces any former teacher on these applications' panels, and cancels an audition where that
+// can't be done. One that has begun is left alone, so the rules will refuse the change.
+pub fn keep_impartial(edit state: State, keys: [Key], now: Moment) {
+  for key in keys {
+    audition = state.audition_of(key) else continue
+    if audition.has_begun(now) or scheduling.barred_for(state, key, audition.panel).is_empty() {
+      continue
+    }
+
+    bench = state.instrument_of(key).bench
+    judges = bench.usual + bench.substitutes
+    free = scheduling.free_among(state, key, judges, audition.stage.time)
+    absent = judges.filter(judge => not free.has(judge) or judge == audition.pianist)
+    fair = scheduling.panels_for(state, key, absent)
+    match fair.min_by(panel => panel.count(judge => not audition.panel.has(judge))) {
+      some(panel) => state.set_audition(key, Audition { ..audition, panel })
+      none => state.cancel_audition(key, :former_teacher)
+    }
+  }
+}
+
+// Finds another pianist if this application's can't take its new repertoire, and fails if there's
+// none.
+pub fn keep_accompanied(edit state: State, key: Key) {
+  application = state.applications.get(key) else panic("the application was just saved")
+  audition = application.audition else return
+  willing = scheduling.pianists_for(state, key, application.repertoire)
+  if willing.has(audition.pianist) { return }
+
+  free = scheduling.free_among(state, key, willing, audition.stage.time)
+  pianist = free.first_where(id => not audition.panel.has(id)) else fail error.conflict(
+    "No pianist can take these pieces at the booked time.",
+    code: "no_pianist",
+  )
+  state.set_audition(key, Audition { ..audition, pianist })
+}

@@ -1,0 +1,65 @@
+import server/scenarios { wait }
+import ./scenes { add_pianist, at, hours_form, open_school, with_server }
+
+test "a teacher who comes to light is replaced, whoever says so" with scenarios {
+  with_server(() => {
+    school = open_school()
+    (ann, adler) = (school.applicant("ann"), school.judges[0])
+    expect ann.list_teachers([], others: ["Eva Weiss"]).status() == 200
+    expect ann.book("10:00").status() == 200 and ann.panel() == ["Adler", "Brandt", "Costa"]
+
+    renamed = `{"name":"Adler","other_names":["Weiss"]}`
+    match each(0..3) {
+      0 => expect ann.list_teachers([adler.id]).status() == 200
+      1 => expect adler.client.put("/judges/{adler.id}/pupils/{ann.id}", "").status() == 204
+      else => expect school.office.put("/judges/{adler.id}", renamed).status() == 200
+    }
+
+    expect ann.panel() == ["Brandt", "Costa", "Xu"] and ann.start() == at("10:00")
+  })
+}
+
+test "a busy substitute is passed over, and with none left the audition is canceled"
+    with scenarios {
+  with_server(() => {
+    school = open_school()
+    ann = school.applicant("ann")
+    (adler, xu, young) = (school.judges[0], school.judges[3], school.judges[4])
+    expect ann.book("10:00").status() == 200
+    expect xu.client.put("/availability/{xu.id}", hours_form("11:00", "12:00")).status() == 200
+    expect ann.list_teachers([adler.id]).status() == 200
+    expect ann.panel() == ["Brandt", "Costa", "Young"]
+
+    expect young.client.put("/judges/{young.id}/pupils/{ann.id}", "").status() == 204
+    expect ann.application().text_at("applications.0.canceled") == "former_teacher"
+    expect not ann.application().contains("audition")
+    expect not ann.book("11:00").contains("canceled") and ann.panel() == ["Brandt", "Costa", "Xu"]
+  })
+}
+
+test "naming a judge afterward doesn't void an audition" with scenarios {
+  with_server(() => {
+    school = open_school()
+    (ann, adler) = (school.applicant("ann"), school.judges[0])
+    expect ann.book("10:00").status() == 200
+    wait(26h)
+    expect ann.list_teachers([adler.id]).status() == 409 and ann.start() == at("10:00")
+    expect school.office.delete("{ann.path()}/audition").status() == 204
+    expect ann.application().text_at("applications.0.canceled") == "by_office"
+    expect ann.list_teachers([adler.id]).status() == 200
+  })
+}
+
+test "new pieces keep their time, with another pianist if need be" with scenarios {
+  with_server(() => {
+    school = open_school()
+    ann = school.applicant("ann", plays: ["Jig", "Reel"])
+    expect ann.book("10:00").status() == 200
+    _ = add_pianist(school.office, "Quinn", ["Polka", "Tango", "Waltz"], 0)
+    expect ann.apply(["Polka", "Tango"]).text_at("audition.pianist.name") == "Pat"
+    expect ann.apply(["Polka", "Tango", "Waltz"]).text_at("audition.pianist.name") == "Quinn"
+    expect ann.apply(["Jig", "Reel", "Waltz"]).text_at("error") == "no_pianist"
+    expect ann.application().text_at("applications.0.repertoire.0") == "Polka"
+    expect ann.start() == at("10:00")
+  })
+}
