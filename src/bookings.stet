@@ -1,11 +1,12 @@
 // The routes that offer times, and that book, move and cancel auditions.
 import error
 import json { Json }
-import server/http { Request, Response, SignedIn }
+import server/http { Request, Response, SignedIn, Staff }
 import server/verbs { Verbs }
 import ./access
 import ./applications
-import ./planner
+import ./panels { Panel }
+import ./planner { Audition }
 import ./scheduling
 import ./state { database, Key }
 import ./views { AuditionView }
@@ -14,6 +15,7 @@ pub fn add_routes(edit router: http.Router<Text>) {
   router.read("GET /applicants/:member/applications/:instrument/offers", list_offers)
   router.write("PUT /applicants/:member/applications/:instrument/audition", book)
   router.write("DELETE /applicants/:member/applications/:instrument/audition", cancel)
+  router.write("PUT /applicants/:member/applications/:instrument/audition/people", set_people)
 }
 
 type PageSize = Int where 1 <= it <= 200
@@ -69,5 +71,41 @@ fn cancel(caller: SignedIn<Text>, request: Request, member: Str, instrument: Str
     _ = error.found(state.audition_of(key))
     state.cancel_audition(key, if caller.id == member { :by_applicant } else { :by_office })
     http.empty(204)
+  })
+}
+
+data PeopleForm is Json { panel: Panel, pianist: Text }
+
+// For when a judge or a pianist falls ill, or another substitute would suit later applicants
+// better. The rules on every change decide whether these people are fair, willing and free.
+fn set_people(
+  caller: Staff<Text>,
+  request: Request,
+  member: Str,
+  instrument: Str,
+  form: PeopleForm,
+) -> Response {
+  key = Key { applicant: member, instrument }
+  PeopleForm { panel, pianist } = form
+  database.write(request, caller, (state, _) => {
+    audition = error.found(state.audition_of(key))
+    bench = state.instrument_of(key).bench
+    eligible = bench.usual + bench.substitutes + audition.panel
+    if not panel.all(judge => eligible.has(judge)) {
+      fail error.with_field(
+        error.bad_request("has someone who doesn't judge this instrument"),
+        "panel",
+      )
+    }
+
+    if not state.pianists.has(pianist) or panel.has(pianist) {
+      fail error.with_field(
+        error.bad_request("has to be a pianist who isn't on the panel"),
+        "pianist",
+      )
+    }
+
+    state.set_audition(key, Audition { ..audition, panel, pianist })
+    http.json_of(200, applications.view(state, key))
   })
 }

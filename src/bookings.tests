@@ -1,6 +1,6 @@
 import tasks
 import server/scenarios { kill, start, wait }
-import ./scenes { at, hours_form, open_school, with_server }
+import ./scenes { add_pianist, at, hours_form, open_school, with_server }
 
 test "a booking has a warmup, a pianist and a panel without the former teacher" with scenarios {
   with_server(() => {
@@ -92,6 +92,26 @@ test "what a booking relies on can't be withdrawn" with scenarios {
       == 200
     expect school.pianist.agree([], 0).status() == 409
     expect school.pianist.agree(["Jig"], 0).status() == 200
+  })
+}
+
+test "the office can change who attends, but only within the rules" with scenarios {
+  with_server(() => {
+    school = open_school()
+    (pat, quinn) = (school.pianist, add_pianist(school.office, "Quinn", [], 0))
+    (ann, bo) = (school.applicant("ann", taught_by: [0]), school.applicant("bo", taught_by: [1, 3]))
+    expect ann.book("10:00").status() == 200 and bo.book("11:00").status() == 409
+
+    expect school.seat(ann, [0, 1, 2], pat).contains("former pupil")
+    expect school.seat(ann, [2, 3, 4], pat).contains("lose its core")
+    expect school.seat(ann, [1, 2, 4], quinn).contains("agreed to learn")
+    expect school.seat(ann, [1, 2, 4], school.judges[0]).status() == 400
+    expect school.seat(ann, [1, 2, 4], pat).status() == 200
+
+    // Bo needs Young too, so now their panels have two judges in common.
+    expect bo.book("11:00").status() == 200 and bo.panel() == ["Adler", "Costa", "Young"]
+    expect school.seat(ann, [1, 2, 3], pat).contains("too few judges")
+    expect ann.book("10:00").status() == 200 and ann.panel() == ["Brandt", "Costa", "Young"]
   })
 }
 

@@ -35,6 +35,7 @@ fn set_up_customer(name: Str) -> Customer {
       "/instruments/:instrument/applications",
       "PUT DELETE /judges/*",
       "/pianists/*",
+      "/applicants/:member/applications/:instrument/audition/people",
       "/availability/*",
     ],
     leavers: [(spare, spare.new_request("POST", "/logout", ""))],

@@ -140,3 +140,11 @@ pub fn Person.panel(self) -> List<Text> {
   (reply, path) = (@application(), "applications.0.audition.panel")
   List.filled_by(reply.int_at("{path}.size"), i => reply.text_at("{path}.{i}.name"))
 }
+
+// Has the office choose an applicant's panel, by positions in `judges`, and their pianist.
+pub fn School.seat(self, applicant: Person, panel: List<Int>, pianist: Person) -> Reply {
+  form = json.object()
+    .put("panel", panel.map(index => copy @judges[index].id))
+    .put("pianist", pianist.id)
+  @office.put("{applicant.path()}/audition/people", form.finish())
+}
