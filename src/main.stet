@@ -14,6 +14,7 @@ import ./applications
 import ./bookings
 import ./faculty
 import ./instruments
+import ./reports
 import ./rooms
 import ./state { database, office_role }
 
@@ -25,6 +26,7 @@ fn add_routes(edit router: http.Router<Text>) {
   applicants.add_routes(edit router)
   applications.add_routes(edit router)
   bookings.add_routes(edit router)
+  reports.add_routes(edit router)
   router.health("/healthz", () => true)
 }
 

@@ -33,7 +33,7 @@ fn set_up_customer(name: Str) -> Customer {
       "/members",
       "PUT /instruments/:instrument",
       "/instruments/:instrument/applications",
-      "PUT DELETE /judges/*",
+      "/judges/* except /judges",
       "/pianists/*",
       "/applicants/:member/applications/:instrument/audition/people",
       "/availability/*",

@@ -28,9 +28,8 @@ pub fn keep_impartial(edit state: State, keys: [Key], now: Moment) {
 // Finds another pianist if this application's can't take its new repertoire, and fails if there's
 // none.
 pub fn keep_accompanied(edit state: State, key: Key) {
-  application = state.applications.get(key) else panic("the application was just saved")
-  audition = application.audition else return
-  willing = scheduling.pianists_for(state, key, application.repertoire)
+  audition = state.audition_of(key) else return
+  willing = scheduling.pianists_for(state, key, state.repertoire_of(key))
   if willing.has(audition.pianist) { return }
 
   free = scheduling.free_among(state, key, willing, audition.stage.time)

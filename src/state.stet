@@ -120,6 +120,11 @@ pub fn State.cancel_audition(edit self, key: Key, why: Cancellation) {
   @applications.put(key, Application { ..application, audition: none, canceled: why })
 }
 
+pub fn State.repertoire_of(self, key: Key) -> List<Piece> {
+  @applications.read(key, application => copy application.repertoire)
+    else panic("the application exists")
+}
+
 pub fn State.instrument_of(self, key: Key) -> Instrument {
   @instruments.get(key.instrument) else panic("an application's instrument exists")
 }

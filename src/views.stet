@@ -1,7 +1,7 @@
 // How an audition is shown in a reply.
 import json { Json }
 import ./planner { Audition, Slot }
-import ./state { State }
+import ./state { Key, State }
 
 pub data PersonView is Json { id: Text, name: Text }
 pub data SlotView is Json { room: Text, start: Moment, end: Moment }
@@ -35,4 +35,8 @@ pub fn pianist(state: State, id: Str) -> PersonView {
   name =
     state.pianists.read(id, found => copy found.name) else panic("an audition's pianist exists")
   PersonView { id, name }
+}
+
+pub fn applicant(state: State, key: Key) -> PersonView {
+  PersonView { id: key.applicant, name: state.applicant_of(key).name }
 }
