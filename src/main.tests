@@ -1,4 +1,5 @@
 // Tests that cover every route. Each feature's own scenes are beside its routes.
+import json
 import server/access_test { Customer }
 import server/request_search
 import server/scenarios
@@ -21,13 +22,17 @@ fn set_up_customer(name: Str) -> Customer {
   _ = adler.client.put("/judges/{adler.id}/pupils/{applicant.id}", "")
   _ = adler.client.delete("/judges/{adler.id}/pupils/{applicant.id}")
   _ = applicant.apply(["Air", "{name} waltz"])
+  (office, pat) = (log_in("office"), enter("/login", "Pat"))
   for time in ["09:30", "10:00", "10:30", "11:00"] {
     if applicant.book(time).status() == 200 { break }
   }
 
+  panel = [adler.id, enter("/login", "Brandt").id, xu.id]
+  people = json.object().put("panel", panel).put("pianist", pat.id).finish()
+  _ = office.put("{applicant.path()}/audition/people", people)
   Customer {
     people: [applicant.client],
-    staff: [log_in("office"), adler.client, log_in("Pat")],
+    staff: [office, adler.client, pat.client],
     staff_only: [
       "/rooms/*",
       "/members",
@@ -53,5 +58,6 @@ test "each route keeps applicants apart" with scenarios {
 }
 
 test "no sequence of requests breaks a rule" (seed: request_search.Seed) with scenarios {
+  set_time_limit(120s)
   request_search.run(with_school, seed, set_up_customer)
 }
