@@ -12,8 +12,10 @@ import ./times { Hours }
 pub fn add_routes(edit router: http.Router<Text>) {
   router.read("GET /judges", list_judges)
   router.write("PUT /judges/:member", appoint_judge)
+  router.write("DELETE /judges/:member", dismiss_judge)
   router.read("GET /pianists", list_pianists)
   router.write("PUT /pianists/:member", appoint_pianist)
+  router.write("DELETE /pianists/:member", dismiss_pianist)
   router.read("GET /pianists/:member", show_pianist)
   router.with(http.Options { max_body: 1 << 20 }, group => {
     group.write("PUT /pianists/:member/repertoire", set_repertoire)
@@ -46,6 +48,16 @@ fn appoint_judge(caller: Staff<Text>, request: Request, member: Str, form: Judge
     // A new name may be one that an applicant wrote down as a teacher's.
     repairs.keep_impartial(edit state, state.judged_by(member), tx.now)
     http.json_of(200, JudgeView { id: member, name: form.name })
+  })
+}
+
+// Applicants still have them as a former teacher, in case they come back.
+fn dismiss_judge(caller: Staff<Text>, request: Request, member: Str) -> Response {
+  database.write(request, caller, (state, _) => {
+    if not state.judges.has(member) { fail error.not_found() }
+    state.judges.remove(member)
+    if not state.is_appointed(member) { state.availability.remove(member) }
+    http.empty(204)
   })
 }
 
@@ -83,6 +95,15 @@ fn appoint_pianist(
     }
 
     http.json_of(200, pianist_view(state, member))
+  })
+}
+
+fn dismiss_pianist(caller: Staff<Text>, request: Request, member: Str) -> Response {
+  database.write(request, caller, (state, _) => {
+    if not state.pianists.has(member) { fail error.not_found() }
+    state.pianists.remove(member)
+    if not state.is_appointed(member) { state.availability.remove(member) }
+    http.empty(204)
   })
 }
 

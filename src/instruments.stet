@@ -1,4 +1,5 @@
 // The routes by which the office says how each instrument is auditioned.
+import error
 import format
 import json { Json }
 import server/http { Request, Response, SignedIn, Staff }
@@ -12,6 +13,7 @@ pub fn add_routes(edit router: http.Router<Text>) {
 
   // allow(mass-assignment): The office sets every field of a Bench.
   router.write("PUT /instruments/:instrument", save)
+  router.write("DELETE /instruments/:instrument", remove)
 }
 
 data InstrumentForm is Json {
@@ -64,5 +66,13 @@ fn save(caller: Staff<Text>, request: Request, instrument: Slug, form: Instrumen
   database.write(request, caller, (state, _) => {
     state.instruments.put(instrument, saved)
     http.json_of(200, view(instrument, saved))
+  })
+}
+
+fn remove(caller: Staff<Text>, request: Request, instrument: Str) -> Response {
+  database.write(request, caller, (state, _) => {
+    if not state.instruments.has(instrument) { fail error.not_found() }
+    state.instruments.remove(instrument)
+    http.empty(204)
   })
 }

@@ -1,5 +1,5 @@
 import server/scenarios
-import ./scenes { open_school, with_server }
+import ./scenes { form_for_instrument, open_school, with_server }
 
 test "an instrument needs judges and rooms that exist, and numbers that can be met" with scenarios {
   with_server(() => {
@@ -24,5 +24,35 @@ test "an instrument needs judges and rooms that exist, and numbers that can be m
     }
 
     expect office.get("/instruments").int_at("instruments.size") == 1
+  })
+}
+
+test "a room, a person or an instrument can be removed only once nothing uses it" with scenarios {
+  with_server(() => {
+    school = open_school()
+    (office, ann) = (school.office, school.applicant("ann", taught_by: [0]))
+    ids = school.judges.map(judge => copy judge.id)
+    expect ann.book("10:00").status() == 200
+    expect office.delete("/judges/{ids[4]}").status() == 409
+
+    // Xu is no longer a substitute, but is still on Ann's panel.
+    expect office.put("/instruments/violin", form_for_instrument(copy ids[..3], [], 2)).status()
+      == 200
+    expect office.delete("/judges/{ids[4]}").status() == 204
+    paths = [
+      "/instruments/violin",
+      "/judges/{ids[0]}",
+      "/judges/{ids[3]}",
+      "/pianists/{school.pianist.id}",
+      "/rooms/studio",
+    ]
+    for path in paths { expect office.delete(path).status() == 409 }
+
+    expect ann.client.delete(ann.path()).status() == 204
+    for path in paths {
+      expect office.delete(path).status() == 204 and office.delete(path).status() == 404
+    }
+
+    expect ann.list_teachers([ids[0]]).status() == 200
   })
 }

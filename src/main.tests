@@ -36,7 +36,7 @@ fn set_up_customer(name: Str) -> Customer {
     staff_only: [
       "/rooms/*",
       "/members",
-      "PUT /instruments/:instrument",
+      "PUT DELETE /instruments/:instrument",
       "/instruments/:instrument/applications",
       "/judges/* except /judges",
       "/pianists/*",

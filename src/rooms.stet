@@ -1,4 +1,5 @@
 // The routes by which the office lists its rooms.
+import error
 import json { Json }
 import server/http { Request, Response, Staff }
 import server/verbs { Verbs }
@@ -10,6 +11,7 @@ pub fn add_routes(edit router: http.Router<Text>) {
 
   // allow(mass-assignment): The sender sets both ends of a Span.
   router.write("PUT /rooms/:room", save)
+  router.write("DELETE /rooms/:room", remove)
 }
 
 data RoomForm is Json { name: Name, hours: Hours }
@@ -29,5 +31,13 @@ fn save(caller: Staff<Text>, request: Request, room: Slug, form: RoomForm) -> Re
   database.write(request, caller, (state, _) => {
     state.rooms.put(room, saved)
     http.json_of(200, view(room, saved))
+  })
+}
+
+fn remove(caller: Staff<Text>, request: Request, room: Str) -> Response {
+  database.write(request, caller, (state, _) => {
+    if not state.rooms.has(room) { fail error.not_found() }
+    state.rooms.remove(room)
+    http.empty(204)
   })
 }

@@ -12,7 +12,15 @@ pub fn guard(before: State, after: State, edit tx: Tx) {
     message: "An instrument can only list judges and rooms that exist.",
   )
 
-  audition_rules.guard(before, after, edit tx)
+  removes_only_unused = removes_nothing_in_use(before, after)
+  tx.guard_rule(
+    "nothing in use is removed",
+    removes_only_unused,
+    message: "That's still used by an instrument or an application.",
+  )
+
+  // These look up what an application refers to, so they need the references to hold.
+  if removes_only_unused { audition_rules.guard(before, after, edit tx) }
 }
 
 fn guard_owners(before: State, after: State, edit tx: Tx) {
@@ -75,6 +83,38 @@ fn references_hold(before: State, after: State) -> Bool {
         and (instrument.audition_rooms + instrument.warmup_rooms).all(room => after.rooms.has(room))
     },
   )
+}
+
+fn removes_nothing_in_use(before: State, after: State) -> Bool {
+  after.rooms.all_changes(
+    before.rooms,
+    (id, _, room) => room is not none or not uses_room(after, id),
+  )
+    and after.judges.all_changes(
+      before.judges,
+      (id, _, judge) => judge is not none or not uses_judge(after, id),
+    )
+    and after.pianists.all_changes(
+      before.pianists,
+      (id, _, pianist) => pianist is not none or after.accompanied_by(id).is_empty(),
+    )
+    and after.instruments.all_changes(before.instruments, (id, _, instrument) => {
+      instrument is not none or after.applications.count_by(it => it.instrument, id) == 0
+    })
+}
+
+fn uses_room(state: State, id: Str) -> Bool {
+  not state.held_in(id).is_empty()
+    or state.instruments.all()
+      .values()
+      .any(each => each.audition_rooms.has(id) or each.warmup_rooms.has(id))
+}
+
+fn uses_judge(state: State, id: Str) -> Bool {
+  not state.judged_by(id).is_empty()
+    or state.instruments.all()
+      .values()
+      .any(each => each.bench.usual.has(id) or each.bench.substitutes.has(id))
 }
 
 fn guard_quotas(before: State, after: State, edit tx: Tx) {

@@ -1,0 +1,48 @@
+// These tests break the rules on purpose. The routes never break most of them, so nothing else
+// would notice if one were weakened.
+import server/saved_state
+import ./fixtures { minute, pencil_in, small_school, violin }
+import ./state { Application, Key, Room }
+
+// Returns whether the rules let `user` make this edit, in a school where Ann is booked.
+fn is_allowed(user: Str, make_edit: fn(edit State)) -> Bool {
+  var before = small_school()
+  pencil_in(edit before, violin("ann"), 60)
+  role = if user == "office" { office_role } else { 0 }
+  var after = copy before, tx = saved_state.fake_tx(user, minute(0), role)
+  make_edit(edit after)
+  saved_state.run_rules(before, after, edit tx)
+  tx.broken_rule is none
+}
+
+// Returns those who may make this edit, out of the office, two applicants, one of Ann's judges, a
+// substitute and a pianist.
+fn who_may(make_edit: fn(edit State)) -> Text {
+  ["office", "ann", "bo", "a", "x", "q"].filter(user => is_allowed(user, make_edit)).join(" ")
+}
+
+test "each row is changed only by those whom it concerns" {
+  expect who_may(state => state.rooms.put("attic", Room { name: "Attic", hours: [] })) == "office"
+  expect who_may(state => _ = state.judges.update("x", judge => judge.name = "Xu")) == "office"
+  expect who_may(state => _ = state.instruments.update("violin", it => it.name = "Fiddle"))
+    == "office"
+  expect who_may(state => state.availability.put("x", [])) == "office x"
+  expect who_may(state => _ = state.pianists.update("q", it => it.max_new_pieces = 9)) == "q"
+  expect who_may(state => _ = state.applicants.update("ann", it => it.name = "Anne"))
+    == "office ann"
+  expect who_may(state => state.applications.remove(violin("ann"))) == "office ann"
+  expect who_may(state => state.cancel_audition(violin("ann"), :former_teacher)) == "office ann a"
+}
+
+fn add_applications(edit state: State, count: Int) {
+  for number in 0..count {
+    key = Key { applicant: "ann", instrument: "viol-{number}" }
+    state.instruments.put(key.instrument, state.instrument_of(violin("ann")))
+    state.applications.put(key, Application { repertoire: [] })
+  }
+}
+
+test "an applicant has at most five applications" {
+  expect is_allowed("office", state => add_applications(edit state, 4))
+  expect not is_allowed("office", state => add_applications(edit state, 5))
+}
