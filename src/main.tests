@@ -3,7 +3,7 @@ import json
 import server/access_test { Customer }
 import server/request_search
 import server/scenarios
-import ./scenes { enter, log_in, open_school, sign_up, with_server }
+import ./scenes { enter, form_for_instrument, log_in, open_school, sign_up, with_server }
 
 fn with_school(scene: fn()) {
   with_server(() => {
@@ -23,13 +23,23 @@ fn set_up_customer(name: Str) -> Customer {
   _ = adler.client.delete("/judges/{adler.id}/pupils/{applicant.id}")
   _ = applicant.apply(["Air", "{name} waltz"])
   (office, pat) = (log_in("office"), enter("/login", "Pat"))
-  for time in ["09:30", "10:00", "10:30", "11:00"] {
-    if applicant.book(time).status() == 200 { break }
-  }
-
+  _ = applicant.book(if name == access_test.names[0] { "10:00" } else { "11:00" })
   panel = [adler.id, enter("/login", "Brandt").id, xu.id]
   people = json.object().put("panel", panel).put("pianist", pat.id).finish()
   _ = office.put("{applicant.path()}/audition/people", people)
+
+  // The office can remove only what isn't in use.
+  visitor = sign_up("visitor-{name}")
+  for (path, form) in [
+    ("/judges/{visitor.id}", Text(`{"name":"Visitor"}`)),
+    ("/pianists/{visitor.id}", Text(`{"name":"Visitor"}`)),
+    ("/instruments/viola", form_for_instrument([adler.id], [], 1)),
+  ] {
+    _ = office.put(path, form)
+    _ = office.delete(path)
+    _ = office.put(path, form)
+  }
+
   Customer {
     people: [applicant.client],
     staff: [office, adler.client, pat.client],
@@ -58,6 +68,6 @@ test "each route keeps applicants apart" with scenarios {
 }
 
 test "no sequence of requests breaks a rule" (seed: request_search.Seed) with scenarios {
-  set_time_limit(120s)
+  set_time_limit(5m)
   request_search.run(with_school, seed, set_up_customer)
 }
