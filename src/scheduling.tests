@@ -1,0 +1,268 @@
+// Compares scheduling with a slow model, which is written from the spec and tries every
+// combination.
+import random
+import server/saved_state
+import ./audition_rules
+import ./fixtures { during, letters, minute, small_school }
+import ./panels { Bench }
+import ./repairs
+import ./state { Applicant, Application, Instrument, Pianist }
+
+// An audition in the model. Times are in minutes.
+data Booking {
+  key: Key,
+  pieces: List<Text>,
+  panel: List<Text>,
+  pianist: Text,
+  room: Text,
+  start: Int,
+  end: Int,
+  warmup_room: Text,
+  warmup_start: Int,
+  warmup_end: Int,
+}
+
+fn in_minutes(moment: Moment) -> Int { moment.seconds() / 60 }
+
+fn booking_of(state: State, key: Key, audition: Audition) -> Booking {
+  Booking {
+    key,
+    pieces: pieces_of(state, key),
+    panel: audition.panel,
+    pianist: audition.pianist,
+    room: audition.stage.room,
+    start: in_minutes(audition.stage.time.start),
+    end: in_minutes(audition.stage.time.end),
+    warmup_room: audition.warmup.room,
+    warmup_start: in_minutes(audition.warmup.time.start),
+    warmup_end: in_minutes(audition.warmup.time.end),
+  }
+}
+
+fn pieces_of(state: State, key: Key) -> List<Text> {
+  state.repertoire_of(key).map(piece => copy piece.title)
+}
+
+fn all_bookings(state: State) -> List<Booking> {
+  state.applications.all()
+    .to_list()
+    .filter_map(((key, each)) => booking_of(state, key, try each.audition))
+}
+
+// Who and what a booking needs, from when until when.
+fn needs(booking: Booking) -> List<(Text, Int, Int)> {
+  var needed = (booking.panel + [booking.pianist, booking.room]).map(
+    id => (copy id, booking.start, booking.end)
+  )
+  needed.push((booking.warmup_room, booking.warmup_start, booking.warmup_end))
+  needed
+}
+
+fn is_legal(state: State, booking: Booking, others: [Booking]) -> Bool {
+  for (id, start, end) in needs(booking) {
+    hours = state.availability.get(id) else state.room_hours(id)
+    if not hours.any(open => open.start <= minute(start) and minute(end) <= open.end) {
+      return false
+    }
+  }
+
+  everyone = (others + [booking]).flat_map(
+    each => needs(each) + [(copy each.key.applicant, each.warmup_start, each.end)]
+  )
+  for i, (id, start, end) in everyone {
+    if everyone[..i].any(other => other.0 == id and max(start, other.1) < min(end, other.2)) {
+      return false
+    }
+  }
+
+  (bench, pianist) =
+    (state.instrument_of(booking.key).bench, state.pianists.get(booking.pianist) else return false)
+  played = (others + [booking])
+    .filter(each => each.pianist == booking.pianist)
+    .flat_map(each => copy each.pieces)
+  judges = Set.of(booking.panel)
+  5 <= booking.start - booking.warmup_end <= 15
+    and not judges.has_any(Set.of(state.applicant_of(booking.key).faculty_teachers))
+    and judges.size == bench.usual.size
+    and judges.intersection(Set.of(bench.usual)).size >= bench.min_core
+    and others.all(
+      other => other.key.instrument != booking.key.instrument
+        or judges.intersection(Set.of(other.panel)).size >= bench.min_shared
+    )
+    and Set.of(played.filter(title => title != "k")).size <= pianist.max_new_pieces
+}
+
+// Every panel that keeps the usual judges who neither taught the applicant nor are the applicant.
+fn possible_panels(state: State, key: Key) -> List<List<Text>> {
+  bench = state.instrument_of(key).bench
+  ruled_out = state.applicant_of(key).faculty_teachers + [key.applicant]
+  kept = bench.usual.filter(judge => not ruled_out.has(judge))
+  (first, second) = (bench.substitutes[..1], bench.substitutes[1..])
+  all: List<List<Text>> = [kept, kept + first, kept + second, kept + bench.substitutes]
+  all.filter(panel => panel.size == bench.usual.size)
+}
+
+fn is_possible(state: State, key: Key, start: Int, others: [Booking]) -> Bool {
+  instrument = state.instrument_of(key)
+  for panel in possible_panels(state, key) {
+    for pianist in state.pianists.all().keys() {
+      for room in instrument.audition_rooms {
+        for warmup_room in instrument.warmup_rooms {
+          for gap in 5..=15 by 5 {
+            booking = Booking {
+              key,
+              pieces: pieces_of(state, key),
+              panel,
+              pianist,
+              room,
+              start,
+              end: start + instrument.audition_minutes,
+              warmup_room,
+              warmup_start: start - gap - instrument.warmup_minutes,
+              warmup_end: start - gap,
+            }
+
+            if is_legal(state, booking, others) { return true }
+          }
+        }
+      }
+    }
+  }
+
+  false
+}
+
+// The cello shares a judge, substitutes and rooms with the violin, and its judge y is a pianist
+// too. The pianist q and the judge x are also applicants.
+type Who = ann | bo | q | x
+type Played = violin | cello
+type Teacher = a | b | c | x | y
+type Resource = a | c | x | y | p | hall | studio
+type Work = k | l | m | n
+type Mark = Int where 0 <= it <= 36
+
+type Step =
+  | book(Who, Played, Mark)
+  | cancel(Who, Played)
+  | name_teacher(Who, Teacher)
+  | play(Who, Played, Work, Work)
+  | close(Resource, Mark)
+
+type Steps = List<Step> where it.size <= 24
+
+fn key_of(who: Who, played: Played) -> Key { Key { applicant: who.name, instrument: played.name } }
+
+fn crowded_school() -> State {
+  var state = small_school()
+  state.pianists.put("y", Pianist {
+    name: "y",
+    knows: music.distinct_pieces(["k"]),
+    max_new_pieces: 1,
+  })
+
+  state.instruments.put("cello", Instrument {
+    name: "Cello",
+    bench: Bench { usual: letters("cy"), substitutes: letters("xb"), min_core: 1, min_shared: 1 },
+    audition_minutes: 30,
+    warmup_minutes: 10,
+    audition_rooms: ["annex"],
+    warmup_rooms: ["studio", "hall"],
+  })
+
+  for who in Who.all {
+    state.applicants.put(who.name, Applicant { name: who.name })
+    for played in Played.all {
+      state.applications.put(key_of(who, played), Application {
+        repertoire: music.distinct_pieces(["k"]),
+      })
+    }
+  }
+
+  state
+}
+
+// Checks the offers against the model, and books the first that's at `mark` or later.
+fn book_an_offer(edit state: State, key: Key, mark: Int) {
+  others = all_bookings(state).filter(booking => booking.key != key)
+  offered = offers(
+    state,
+    key,
+    minute(0),
+    200,
+    minute(0),
+  ).auditions catch error.Error { status: 409, .. } {
+    List<Audition>()
+  }
+
+  possible = List.filled_by(37, i => 5 * i).filter(start => is_possible(state, key, start, others))
+  expect offered.map(audition => in_minutes(audition.stage.time.start)) == possible
+  expect offered.all(audition => is_legal(state, booking_of(state, key, audition), others))
+
+  chosen =
+    offered.first_where(audition => audition.stage.time.start >= minute(5 * mark)) else return
+  expect propose(state, key, chosen.stage.time.start, minute(0)) == chosen
+  state.set_audition(key, chosen)
+}
+
+fn take_step(edit state: State, step: Step) {
+  match step {
+    :book(who, played, mark) => book_an_offer(edit state, key_of(who, played), mark)
+    :cancel(who, played) => state.cancel_audition(key_of(who, played), :by_applicant)
+    :name_teacher(who, teacher) => {
+      _ = state.applicants.update(who.name, it => it.faculty_teachers.push_unique(teacher.name))
+      repairs.keep_impartial(edit state, state.keys_of(who.name), minute(0))
+    }
+    :play(who, played, first, second) => {
+      repertoire = music.distinct_pieces([first.name, second.name])
+      _ = state.applications.update(key_of(who, played), it => it.repertoire = repertoire)
+      repairs.keep_accompanied(edit state, key_of(who, played))
+    }
+    :close(resource, mark) => {
+      hours: List<Span> = [during(-1, 5 * mark), during(5 * mark + 12, 195)]
+      if not state.rooms.update(resource.name, room => room.hours = hours) {
+        state.availability.put(resource.name, hours)
+      }
+    }
+  }
+}
+
+// Expects that the offers are just the model's, and that the rules refuse just what it does.
+fn compare_with_model(steps: [Step]) {
+  var state = crowded_school()
+  for step in steps {
+    var after = copy state, tx = saved_state.fake_tx("office", minute(0))
+    take_step(edit after, step) catch error.Error { status: 409, .. } { continue }
+    audition_rules.guard(state, after, edit tx)
+    booked = all_bookings(after)
+    is_all_legal = booked.all(
+      booking => is_legal(after, booking, booked.filter(other => other.key != booking.key))
+    )
+    expect is_all_legal == (tx.broken_rule is none)
+    expect is_all_legal or step is :close(_, _)
+    if is_all_legal { state = after }
+  }
+}
+
+test "scheduling agrees with the model" (steps: Steps) {
+  set_time_limit(120s)
+  compare_with_model(steps)
+}
+
+fn one_of<T: Copy>(edit rng: random.Rng, items: [T]) -> T { copy items[rng.below(items.size)] }
+
+// Generated steps seldom fill the day, so here half of the steps are bookings.
+test "scheduling agrees with the model on a busy day" {
+  set_time_limit(120s)
+  var rng = random.new(u64(each(0..20))), steps = List<Step>()
+  for _ in 0..30 {
+    (who, played, mark) = (one_of(edit rng, Who.all), one_of(edit rng, Played.all), rng.below(37))
+    steps.push(match rng.below(10) {
+      0 | 1 => :name_teacher(who, one_of(edit rng, Teacher.all))
+      2 | 3 => :play(who, played, one_of(edit rng, Work.all), one_of(edit rng, Work.all))
+      4 => :close(one_of(edit rng, Resource.all), mark)
+      else => :book(who, played, mark)
+    })
+  }
+
+  compare_with_model(steps)
+}
