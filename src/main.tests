@@ -24,6 +24,7 @@ fn set_up_customer(name: Str) -> Customer {
   _ = applicant.apply(["Air", "{name} waltz"])
   (office, pat) = (log_in("office"), enter("/login", "Pat"))
   _ = applicant.book(if name == access_test.names[0] { "10:00" } else { "11:00" })
+  _ = pat.agree(["Air", "Minuet"], 2)
   panel = [adler.id, enter("/login", "Brandt").id, xu.id]
   people = json.object().put("panel", panel).put("pianist", pat.id).finish()
   _ = office.put("{applicant.path()}/audition/people", people)
@@ -33,7 +34,10 @@ fn set_up_customer(name: Str) -> Customer {
   for (path, form) in [
     ("/judges/{visitor.id}", Text(`{"name":"Visitor"}`)),
     ("/pianists/{visitor.id}", Text(`{"name":"Visitor"}`)),
-    ("/instruments/viola", form_for_instrument([adler.id], [], 1)),
+    (
+      "/instruments/viola",
+      form_for_instrument(copy panel[..2], [xu.id, enter("/login", "Young").id], 1),
+    ),
   ] {
     _ = office.put(path, form)
     _ = office.delete(path)

@@ -1,4 +1,5 @@
 import server/scenarios { wait }
+import ./fixtures { letters, minute, pencil_in, small_school, violin }
 import ./scenes { add_pianist, at, hours_form, open_school, with_server }
 
 test "a teacher who comes to light is replaced, whoever says so" with scenarios {
@@ -35,6 +36,14 @@ test "a busy substitute is passed over, and with none left the audition is cance
     expect not ann.application().contains("audition")
     expect not ann.book("11:00").contains("canceled") and ann.panel() == ["Brandt", "Costa", "Xu"]
   })
+}
+
+test "a substitute who is playing for the applicant is passed over" {
+  var state = small_school()
+  pencil_in(edit state, violin("ann"), 60, pianist: "x")
+  _ = state.applicants.update("ann", ann => ann.faculty_teachers = ["a"])
+  keep_impartial(edit state, [violin("ann")], minute(0))
+  expect state.audition_of(violin("ann")) is some(audition) and audition.panel == letters("bcy")
 }
 
 test "naming a judge afterward doesn't void an audition" with scenarios {
