@@ -1,7 +1,12 @@
 // Which pianists can take on an applicant's pieces. Pieces are named by their keys.
 
 // `assigned` has the pieces of every other applicant whom the pianist accompanies.
-pub data Workload { pianist: Text, knows: Set<Text>, assigned: Set<Text>, max_new_pieces: Int }
+pub data Workload {
+  pianist: Text,
+  knows: Frozen<Set<Text>>,
+  assigned: Set<Text>,
+  max_new_pieces: Int,
+}
 
 fn Workload.can_take(self, repertoire: Set<Text>) -> Bool {
   claim result == stays_in_limit(self, repertoire)

@@ -2,7 +2,7 @@
 fn pieces(letters: Str) -> Set<Text> { Set.of(letters.char_list().map(letter => "{letter}")) }
 
 fn workload(pianist: Str, knows: Str, assigned: Str, max_new_pieces: Int) -> Workload {
-  Workload { pianist, knows: pieces(knows), assigned: pieces(assigned), max_new_pieces }
+  Workload { pianist, knows: Frozen.of(pieces(knows)), assigned: pieces(assigned), max_new_pieces }
 }
 
 test "a piece that's known, or is already being learned, doesn't count again" {

@@ -117,7 +117,7 @@ fn is_within_agreement(state: State, id: Str) -> Bool {
     for piece in row.value().repertoire { _ = to_learn.add(piece.key) }
   }
 
-  for piece in pianist.knows { _ = to_learn.swap_remove(piece.key) }
+  to_learn.retain(piece => not pianist.knows.keys.has(piece))
   to_learn.size <= pianist.max_new_pieces
 }
 

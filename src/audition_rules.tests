@@ -1,6 +1,7 @@
 // These tests break each rule on purpose, from each side that can break it.
 import server/saved_state
 import ./fixtures { during, letters, minute, pencil_in, small_school, violin }
+import ./music
 
 // Returns why the rules refuse this edit, or "" if they don't. Before it, Ann is booked from minute
 // 60 to 80, with the panel bcx, and the pianist p is learning the piece "m" for her.
@@ -37,7 +38,7 @@ test "no pianist is overworked" {
   why = "agreed to learn"
   expect refusal(state => pencil_in(edit state, violin("bo"), 100, pieces: "kmn")) == ""
   expect refusal(state => pencil_in(edit state, violin("bo"), 100, pieces: "no")).contains(why)
-  expect refusal(state => _ = state.pianists.update("p", p => p.knows.clear())) == ""
+  expect refusal(state => _ = state.pianists.update("p", p => p.knows = music.library([]))) == ""
   expect refusal(state => _ = state.pianists.update("p", p => p.max_new_pieces = 0)).contains(why)
 }
 

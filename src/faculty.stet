@@ -6,12 +6,15 @@ import server/verbs { Verbs }
 import ./access
 import ./music { Title }
 import ./repairs
+import ./scheduling
 import ./state { database, Judge, Name, OtherNames, Pianist, PieceCount, State }
 import ./times { Hours }
 
 pub fn add_routes(edit router: http.Router<Text>) {
   router.read("GET /judges", list_judges)
-  router.write("PUT /judges/:member", appoint_judge)
+
+  // A judge's names are compared with the teachers of everyone whom they're booked to hear.
+  router.with(http.Options { cpu: 20s }, group => group.write("PUT /judges/:member", appoint_judge))
   router.write("DELETE /judges/:member", dismiss_judge)
   router.read("GET /pianists", list_pianists)
   router.write("PUT /pianists/:member", appoint_pianist)
@@ -46,7 +49,9 @@ fn appoint_judge(caller: Staff<Text>, request: Request, member: Str, form: Judge
     state.judges.put(member, Judge { name: form.name, other_names: form.other_names })
 
     // A new name may be one that an applicant wrote down as a teacher's.
-    repairs.keep_impartial(edit state, state.judged_by(member), tx.now)
+    pupils = state.judged_by(member)
+      .filter(key => not scheduling.barred_for(state, key, [member]).is_empty())
+    repairs.keep_impartial(edit state, pupils, tx.now)
     http.json_of(200, JudgeView { id: member, name: form.name })
   })
 }
@@ -68,7 +73,7 @@ data PianistList is Json { pianists: List<PianistEntry> }
 
 fn pianist_view(state: State, id: Str) -> PianistView {
   Pianist { name, knows, max_new_pieces } = error.found(state.pianists.get(id))
-  PianistView { id, name, knows: music.titles_of(knows), max_new_pieces }
+  PianistView { id, name, knows: knows.titles.value, max_new_pieces }
 }
 
 fn list_pianists(_: Staff<Text>, request: Request) -> PianistList {
@@ -123,7 +128,7 @@ fn set_repertoire(
 ) -> Response {
   access.permit(caller, member)
   if caller.id != member { fail error.forbidden("only the pianist can agree to this") }
-  knows = music.distinct_pieces(form.knows)
+  knows = music.library(form.knows)
   database.write(request, caller, (state, _) => {
     pianist = error.found(state.pianists.get(member))
     state.pianists.put(member, Pianist { ..pianist, knows, max_new_pieces: form.max_new_pieces })

@@ -20,11 +20,7 @@ pub fn small_school() -> State {
   hours: List<Span> = [during(0, 180)]
   for id in letters("abcxy") { state.judges.put(id, Judge { name: "Judge {id}{id}" }) }
   for id in letters("pq") {
-    state.pianists.put(id, Pianist {
-      name: id,
-      knows: music.distinct_pieces(["k"]),
-      max_new_pieces: 2,
-    })
+    state.pianists.put(id, Pianist { name: id, knows: music.library(["k"]), max_new_pieces: 2 })
   }
 
   for id in letters("abcxypq") { state.availability.put(id, hours) }

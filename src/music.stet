@@ -18,6 +18,14 @@ pub fn distinct_pieces(titles: [Title]) -> List<Piece> {
   pieces
 }
 
+// The pieces that a pianist knows. It's shared, since every booking reads every pianist's.
+pub data Library { keys: Frozen<Set<Text>>, titles: Frozen<List<Text>> }
+
+pub fn library(titles: [Title]) -> Library {
+  pieces = distinct_pieces(titles)
+  Library { keys: Frozen.of(keys_of(pieces)), titles: Frozen.of(titles_of(pieces)) }
+}
+
 pub fn titles_of(pieces: [Piece]) -> List<Text> { pieces.map(piece => copy piece.title) }
 
 pub fn keys_of(pieces: [Piece]) -> Set<Text> { Set.of(pieces.map(piece => copy piece.key)) }

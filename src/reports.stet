@@ -175,14 +175,14 @@ fn music_list(caller: SignedIn<Text>, request: Request, member: Str, period: Per
   access.permit(caller, member)
   database.read(request, state => {
     pianist = error.found(state.pianists.get(member))
-    (keys, knows) = (state.accompanied_by(member), music.keys_of(pianist.knows))
+    keys = state.accompanied_by(member)
     var pieces = List<ListedPiece>(), seen = Set<Text>()
     for (key, audition) in in_order(state, keys) {
       for piece in state.repertoire_of(key) {
         if not seen.add(piece.key) { continue }
         pieces.push(ListedPiece {
           title: piece.title,
-          is_new: not knows.has(piece.key),
+          is_new: not pianist.knows.keys.has(piece.key),
           first_needed: audition.stage.time.start,
         })
       }

@@ -125,7 +125,7 @@ pub fn pianists_for(state: State, key: Key, repertoire: [Piece]) -> List<Text> {
 
     workloads.push(Workload {
       pianist: id,
-      knows: music.keys_of(pianist.knows),
+      knows: pianist.knows.keys,
       assigned,
       max_new_pieces: pianist.max_new_pieces,
     })

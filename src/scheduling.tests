@@ -154,11 +154,7 @@ fn key_of(who: Who, played: Played) -> Key { Key { applicant: who.name, instrume
 
 fn crowded_school() -> State {
   var state = small_school()
-  state.pianists.put("y", Pianist {
-    name: "y",
-    knows: music.distinct_pieces(["k"]),
-    max_new_pieces: 1,
-  })
+  state.pianists.put("y", Pianist { name: "y", knows: music.library(["k"]), max_new_pieces: 1 })
 
   state.instruments.put("cello", Instrument {
     name: "Cello",

@@ -2,7 +2,7 @@
 // response is sent.
 import server/saved_state { Tx }
 import server/store
-import ./music { Piece }
+import ./music { Library, Piece }
 import ./panels { Bench }
 import ./planner { Audition }
 import ./safeguards
@@ -21,7 +21,7 @@ pub type OtherNames = List<Name> where it.size <= 5, "can have at most 5 names"
 pub data Judge { name: Name, other_names: OtherNames = [] }
 
 pub type PieceCount = Int where 0 <= it <= 10_000
-pub data Pianist { name: Name, knows: List<Piece> = [], max_new_pieces: PieceCount = 0 }
+pub data Pianist { name: Name, knows: Library = music.library([]), max_new_pieces: PieceCount = 0 }
 
 // Rooms in order of preference.
 pub type RoomIds = List<Text> where 1 <= it.size <= 50, "has to be 1 to 50 rooms"
