@@ -11,10 +11,39 @@ import ./times { Span }
 
 // Returns the audition that this application could have at `start`, or fails with the reason.
 pub fn propose(state: State, key: Key, start: Moment, now: Moment) -> Audition {
+  claim if succeeds {
+    is_impartial(state, key, result.panel) and is_comparable(state, key, result.panel)
+  }
+
   choices = choices_for(state, key)
   diaries = diaries_for(state, key, choices, Span { start, end: start + planner.step })
   planner.plan(choices, diaries, diaries.taken_by(key.applicant), start, now)
     else fail error.conflict("That time isn't on offer.", code: "time_unavailable")
+}
+
+// The panel has neither the applicant nor anyone who's on record, by id, as their teacher.
+spec fn is_impartial(state: State, key: Key, panel: [Text]) -> Bool {
+  state.applicants.row(key.applicant) is some(applicant) and every judge in panel {
+    judge != key.applicant
+      and not applicant.faculty_teachers.has(judge)
+      and not applicant.declared_teachers.has(judge)
+  }
+}
+
+// The panel keeps the core, and shares enough judges with each other stored audition for the
+// instrument.
+spec fn is_comparable(state: State, key: Key, panel: [Text]) -> Bool {
+  state.instruments.row(key.instrument) is some(instrument)
+    and instrument.bench.usual.count(judge => panel.has(judge)) >= instrument.bench.min_core
+    and every other: Key {
+      if is_rival(key, other) and state.applications.row(other)?.audition is some(audition) {
+        audition.panel.count(judge => panel.has(judge)) >= instrument.bench.min_shared
+      }
+    }
+}
+
+spec fn is_rival(key: Key, other: Key) -> Bool {
+  other.instrument == key.instrument and other.applicant != key.applicant
 }
 
 // How many days one page of offers searches, not counting those that it can skip.
@@ -63,6 +92,12 @@ fn next_start(hours: [Span], from: Moment) -> Moment? {
 
 // Fails if no time at all would do.
 fn choices_for(state: State, key: Key) -> Choices {
+  claim if succeeds {
+    every panel in result.panels {
+      is_impartial(state, key, panel) and is_comparable(state, key, panel)
+    }
+  }
+
   application = error.found(state.applications.get(key))
   instrument = state.instrument_of(key)
   fair = panels_for(state, key, absent: [])
@@ -98,18 +133,35 @@ pub fn barred_for(state: State, key: Key, judges: [Text]) -> List<Text> {
 
 // Returns the fair panels for this application that can do without the `absent` judges.
 pub fn panels_for(state: State, key: Key, absent: [Text]) -> List<Panel> {
+  claim every panel in result { is_impartial(state, key, panel) }
+  claim every panel in result { is_comparable(state, key, panel) }
+
   bench = state.instrument_of(key).bench
   barred = barred_for(state, key, bench.usual + bench.substitutes) + absent
-  var others = Set<Panel>()
-  for row in state.applications.all_with_key(it => it.instrument, key.instrument) {
-    if row.key() != key and row.value().audition is some(audition) {
-      _ = others.add(audition.panel)
+  panels.fair_panels(bench, barred, rival_panels(state, key).keys()).map(panel => Panel(panel))
+}
+
+// Returns the panels of the instrument's other applicants.
+fn rival_panels(state: State, key: Key) -> Set<Panel> {
+  claim every other: Key {
+    if is_rival(key, other) and state.applications.row(other)?.audition is some(audition) {
+      result.has(audition.panel)
     }
   }
 
-  var fair = List<Panel>()
-  for panel in panels.fair_panels(bench, barred, others.keys()) { fair.push(panel) }
-  fair
+  var found = Set<Panel>()
+  rivals = state.applications.all_with_key(it => it.instrument, key.instrument).keys()
+  for done, rival in rivals {
+    invariant every i in 0..done {
+      if rivals[i] != key and state.applications.row(rivals[i])?.audition is some(audition) {
+        found.has(audition.panel)
+      }
+    }
+
+    if rival != key and state.audition_of(rival) is some(audition) { _ = found.add(audition.panel) }
+  }
+
+  found
 }
 
 pub fn pianists_for(state: State, key: Key, repertoire: [Piece]) -> List<Text> {

@@ -71,6 +71,8 @@ pub data ApplicationIndexes {
 
 pub ApplicationIndexes is store.Indexes<Key, Application> {
   fn add_keys(edit self, key: Key, application: Application) {
+    claim @instrument.has(key.instrument)
+
     @applicant.add(key.applicant)
     @instrument.add(key.instrument)
     audition = application.audition else return
