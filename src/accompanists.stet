@@ -11,10 +11,7 @@ pub data Workload {
 fn Workload.can_take(self, repertoire: Set<Text>) -> Bool {
   claim result == stays_in_limit(self, repertoire)
 
-  // However the pianist lists what they'd have to learn, it's no more than they agreed to.
-  claim every pieces: List<Text> {
-    if result and are_all_to_learn(self, repertoire, pieces) { pieces.size <= @max_new_pieces }
-  }
+  claim if result { is_never_overworked(self, repertoire) }
 
   new_pieces = @assigned.union(repertoire).difference(@knows)
   prove every pieces: List<Text> {
@@ -24,6 +21,13 @@ fn Workload.can_take(self, repertoire: Set<Text>) -> Bool {
   }
 
   new_pieces.size <= @max_new_pieces
+}
+
+// However the pianist lists what they'd have to learn, it's no more than they agreed to.
+pub spec fn is_never_overworked(workload: Workload, repertoire: Set<Text>) -> Bool {
+  every pieces: List<Text> {
+    if are_all_to_learn(workload, repertoire, pieces) { pieces.size <= workload.max_new_pieces }
+  }
 }
 
 spec fn are_all_to_learn(workload: Workload, repertoire: Set<Text>, pieces: [Text]) -> Bool {
@@ -42,7 +46,9 @@ pub spec fn stays_in_limit(workload: Workload, repertoire: Set<Text>) -> Bool {
 pub fn willing_pianists(workloads: [Workload], repertoire: Set<Text>) -> List<Text> {
   claim every pianist in result {
     any workload in workloads {
-      workload.pianist == pianist and stays_in_limit(workload, repertoire)
+      workload.pianist == pianist
+        and stays_in_limit(workload, repertoire)
+        and is_never_overworked(workload, repertoire)
     }
   }
 
@@ -52,7 +58,12 @@ pub fn willing_pianists(workloads: [Workload], repertoire: Set<Text>) -> List<Te
 
   var willing = List<Size>()
   for at, workload in workloads {
-    invariant every i in willing { i < at and stays_in_limit(workloads[i], repertoire) }
+    invariant every i in willing {
+      i < at
+        and stays_in_limit(workloads[i], repertoire)
+        and is_never_overworked(workloads[i], repertoire)
+    }
+
     invariant every i in 0..at {
       if stays_in_limit(workloads[i], repertoire) { willing.has(i) }
     }

@@ -28,7 +28,11 @@ pub fn library(titles: [Title]) -> Library {
 
 pub fn titles_of(pieces: [Piece]) -> List<Text> { pieces.map(piece => copy piece.title) }
 
-pub fn keys_of(pieces: [Piece]) -> Set<Text> { Set.of(pieces.map(piece => copy piece.key)) }
+pub fn keys_of(pieces: [Piece]) -> Set<Text> {
+  claim every piece in pieces { result.has(piece.key) }
+
+  Set.of(pieces.map(piece => copy piece.key))
+}
 
 expect titles_of(distinct_pieces([
   "Fauré: Élégie", " FAURÉ:  élégie", "Op. 1 No. 10", "Op. 10 No. 1",

@@ -5,6 +5,7 @@ import ./accompanists { Workload }
 import ./music { Piece }
 import ./panels { Panel }
 import ./planner { Audition, Choices, Diaries, Diary, longest_visit }
+import ./promises { has_agreed, is_comparable, is_impartial, is_rival, plays_elsewhere, plays_for }
 import ./state { Key, State }
 import ./teachers
 import ./times { Span }
@@ -15,35 +16,15 @@ pub fn propose(state: State, key: Key, start: Moment, now: Moment) -> Audition {
     is_impartial(state, key, result.panel) and is_comparable(state, key, result.panel)
   }
 
+  claim if succeeds {
+    state.applications.row(key) is some(application)
+      and has_agreed(state, key, application.repertoire, result.pianist)
+  }
+
   choices = choices_for(state, key)
   diaries = diaries_for(state, key, choices, Span { start, end: start + planner.step })
   planner.plan(choices, diaries, diaries.taken_by(key.applicant), start, now)
     else fail error.conflict("That time isn't on offer.", code: "time_unavailable")
-}
-
-// The panel has neither the applicant nor anyone who's on record, by id, as their teacher.
-spec fn is_impartial(state: State, key: Key, panel: [Text]) -> Bool {
-  state.applicants.row(key.applicant) is some(applicant) and every judge in panel {
-    judge != key.applicant
-      and not applicant.faculty_teachers.has(judge)
-      and not applicant.declared_teachers.has(judge)
-  }
-}
-
-// The panel keeps the core, and shares enough judges with each other stored audition for the
-// instrument.
-spec fn is_comparable(state: State, key: Key, panel: [Text]) -> Bool {
-  state.instruments.row(key.instrument) is some(instrument)
-    and instrument.bench.usual.count(judge => panel.has(judge)) >= instrument.bench.min_core
-    and every other: Key {
-      if is_rival(key, other) and state.applications.row(other)?.audition is some(audition) {
-        audition.panel.count(judge => panel.has(judge)) >= instrument.bench.min_shared
-      }
-    }
-}
-
-spec fn is_rival(key: Key, other: Key) -> Bool {
-  other.instrument == key.instrument and other.applicant != key.applicant
 }
 
 // How many days one page of offers searches, not counting those that it can skip.
@@ -96,6 +77,11 @@ fn choices_for(state: State, key: Key) -> Choices {
     every panel in result.panels {
       is_impartial(state, key, panel) and is_comparable(state, key, panel)
     }
+  }
+
+  claim if succeeds {
+    state.applications.row(key) is some(saved)
+      and every id in result.pianists { has_agreed(state, key, saved.repertoire, id) }
   }
 
   application = error.found(state.applications.get(key))
@@ -165,25 +151,43 @@ fn rival_panels(state: State, key: Key) -> Set<Panel> {
 }
 
 pub fn pianists_for(state: State, key: Key, repertoire: [Piece]) -> List<Text> {
-  var workloads = List<Workload>()
-  for entry in state.pianists.all() {
-    (id, pianist) = (entry.key(), entry.value())
-    if id == key.applicant { continue }
-    var assigned = Set<Text>()
-    for row in state.applications.all_with_key(it => it.pianist, id) {
-      if row.key() == key { continue }
-      for piece in row.value().repertoire { _ = assigned.add(piece.key) }
-    }
+  claim every id in result { has_agreed(state, key, repertoire, id) }
 
-    workloads.push(Workload {
-      pianist: id,
-      knows: pianist.knows.keys,
-      assigned,
-      max_new_pieces: pianist.max_new_pieces,
-    })
+  ids = state.pianists.all().keys().filter(id => id != key.applicant)
+  accompanists.willing_pianists(
+    ids.map(id => workload_of(state, key, id)),
+    music.keys_of(repertoire),
+  )
+}
+
+fn workload_of(state: State, key: Key, id: Str) -> Workload {
+  claim result.pianist == id
+    and state.pianists.row(id) is some(saved)
+    and identical(result.knows, saved.knows.keys)
+    and result.max_new_pieces == saved.max_new_pieces
+  claim every piece: Text {
+    if plays_elsewhere(state, key, id, piece) { result.assigned.has(piece) }
   }
 
-  accompanists.willing_pianists(workloads, music.keys_of(repertoire))
+  var assigned = Set<Text>()
+  others = state.accompanied_by(id)
+  for done, other in others {
+    invariant every piece: Text {
+      every i in 0..done {
+        if others[i] != key and plays_for(state, others[i], id, piece) { assigned.has(piece) }
+      }
+    }
+
+    if other != key { assigned.add_all(music.keys_of(state.repertoire_of(other))) }
+  }
+
+  pianist = state.pianists.get(id) else panic("this is a pianist's id")
+  Workload {
+    pianist: id,
+    knows: pianist.knows.keys,
+    assigned,
+    max_new_pieces: pianist.max_new_pieces,
+  }
 }
 
 // Returns those of `people` who could be at this application's audition, at `time`.

@@ -72,6 +72,7 @@ pub data ApplicationIndexes {
 pub ApplicationIndexes is store.Indexes<Key, Application> {
   fn add_keys(edit self, key: Key, application: Application) {
     claim @instrument.has(key.instrument)
+    claim if application.audition is some(booked) { @pianist.has(booked.pianist) }
 
     @applicant.add(key.applicant)
     @instrument.add(key.instrument)
