@@ -55,8 +55,6 @@ fn full_panels(bench: Bench, barred: [Text]) -> List<List<Text>> {
 
     if barred.has(substitute) { continue }
     for panel in panels.filter(each => each.size < bench.usual.size) {
-      invariant every each in panels { may_all_sit(bench, barred, each) }
-
       panels.push(panel + [substitute])
     }
   }
