@@ -122,6 +122,7 @@ test "once an audition has begun, the applicant can't have another try" with sce
     expect ann.book("10:00").status() == 200
     wait(25h + 5m)
     expect school.applicant("bo").book("10:20").text_at("error") == "time_unavailable"
+    expect ann.client.get("{ann.path()}/offers").text_at("error") == "has_begun"
     expect ann.book("11:00").status() == 409 and ann.client.delete(ann.path()).status() == 409
     expect ann.client.delete("{ann.path()}/audition").status() == 409
     expect school.office.delete("{ann.path()}/audition").status() == 204

@@ -35,6 +35,10 @@ pub data Offers { auditions: List<Audition>, next: Moment? }
 
 // Returns the earliest auditions that this application could have, starting at `from` or later.
 pub fn offers(state: State, key: Key, from: Moment, limit: Int, now: Moment) -> Offers {
+  if state.audition_of(key) is some(booked) and booked.has_begun(now) {
+    fail error.conflict("That audition has begun, so it can't be moved.", code: "has_begun")
+  }
+
   choices = choices_for(state, key)
 
   // No time will do unless it suits a judge who is on every panel.
