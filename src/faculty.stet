@@ -20,7 +20,7 @@ pub fn add_routes(edit router: http.Router<Text>) {
   router.write("PUT /pianists/:member", appoint_pianist)
   router.write("DELETE /pianists/:member", dismiss_pianist)
   router.read("GET /pianists/:member", show_pianist)
-  router.with(http.Options { max_body: 1 << 20 }, group => {
+  router.with(http.Options { max_body: 2 << 20 }, group => {
     group.write("PUT /pianists/:member/repertoire", set_repertoire)
   })
 
