@@ -21,6 +21,12 @@ pub fn propose(state: State, key: Key, start: Moment, now: Moment) -> Audition {
       and has_agreed(state, key, application.repertoire, result.pianist)
   }
 
+  claim if succeeds {
+    result.stage.time.start == start
+      and now <= result.warmup.time.start
+      and 5m <= start - result.warmup.time.end <= 15m
+  }
+
   choices = choices_for(state, key)
   diaries = diaries_for(state, key, choices, Span { start, end: start + planner.step })
   planner.plan(choices, diaries, diaries.taken_by(key.applicant), start, now)
