@@ -15,4 +15,23 @@
 4. A pianist is never assigned more distinct new pieces than they agreed to learn.
 5. No person or room is booked for two things at once, or for a time that they didn't offer.
 6. No other applicant can see or change my application.
-7. A booking that was confirmed is never lost without a trace.
+7. My confirmed time is kept, unless my application says why it was canceled.
+
+## Other rules
+- An offer holds nothing. The first to book a time gets it, and other people's bookings are never rearranged to make room.
+- Auditions start on five-minute marks. Warmup is as late as it can be, and rooms and substitutes are tried in the order that the instrument lists them.
+- The pianist is whoever is free and has least to add to what they're already learning. Every listed piece counts as accompanied.
+- A pianist's limit covers all of their stored auditions, past ones too. Canceling an audition frees its pieces.
+- Two titles are the same piece if they differ only in case or spacing.
+- A written teacher's name bars a judge if either name has all of the other's words, ignoring case, accents, order, initials and titles such as "Prof.". A misspelled name doesn't match, so faculty should be listed by id.
+- One person may be a judge, a pianist and an applicant, but has only one part in any audition, and one set of hours. No time is allowed for moving between auditions.
+- If a former teacher comes to light before the audition, it keeps its time and gets another fair panel. If there's none, it's canceled, and the application says `"canceled": "former_teacher"`. No mail is sent.
+- A change of pieces keeps the time, with another pianist if need be, and is refused if there's none.
+- Any other change that would break a booking, such as withdrawing hours or lowering a limit, gets 409. Hours that have passed needn't be entered again.
+- Changing an instrument's lengths, rooms or substitutes leaves its bookings as they are. Its usual panel, `min_core` and `min_shared` have to suit all of them, so each season needs a new instrument id.
+- Once an audition has begun, nothing about it can change, except that the office may cancel it.
+- A judge stays in the room only between auditions of theirs that are back to back.
+- A room, a judge, a pianist or an instrument can't be removed while something uses it.
+- An id for a room or an instrument is 1 to 40 lower-case letters, digits and hyphens. A name or a title is at most 200 bytes. Auditions and warmups last 5 to 120 minutes.
+- A list has at most 9 usual judges, 10 substitutes, 50 rooms of each kind, 500 spans of hours, 20 teachers of each kind, 5 other names, 20 pieces to play or 2,000 known pieces.
+- There are at most 50,000 accounts, 500 judges, 100 pianists, 200 rooms, 200 instruments and 10,000 applications, of which one applicant may have 5.
