@@ -120,7 +120,9 @@ def book_everyone(judges):
 
 def make_late_changes(office, judges, pianists, form, applicant):
     path = f"/applicants/{applicant['id']}"
-    assert len(call(office, "GET", f"{path}/applications/viol-0/offers?limit=200")["offers"]) == 200
+    page = {"offers": [], "next": at(0)}
+    while len(page["offers"]) < 200:  # A page that searches days which are fully booked is short.
+        page = call(office, "GET", f"{path}/applications/viol-0/offers?limit=200&from={page['next']}")
     call(office, "PUT", f"/judges/{judges[0]['id']}/pupils/{applicant['id']}", status=204)
     call(office, "PUT", f"{path}/applications/viol-0", {"repertoire": [title(1, 0)]})
     names = [long_name(f"renamed{n}") for n in range(6)]
