@@ -73,7 +73,7 @@ fn save(
 ) -> Response {
   access.permit(caller, member)
   key = Key { applicant: member, instrument }
-  repertoire = music.distinct_pieces(form.repertoire)
+  repertoire = Frozen.of(music.distinct_pieces(form.repertoire))
   database.write(request, caller, (state, _) => {
     if not state.instruments.has(instrument) { fail error.not_found() }
     if not state.applicants.has(member) {

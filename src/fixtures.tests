@@ -60,5 +60,5 @@ pub fn pencil_in(
   }
 
   repertoire = music.distinct_pieces(pieces.char_list().map(piece => "{piece}"))
-  state.applications.put(key, Application { repertoire, audition })
+  state.applications.put(key, Application { repertoire: Frozen.of(repertoire), audition })
 }

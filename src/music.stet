@@ -34,6 +34,12 @@ pub fn keys_of(pieces: [Piece]) -> Set<Text> {
   Set.of(pieces.map(piece => copy piece.key))
 }
 
+pub fn add_keys(edit keys: Set<Text>, pieces: [Piece]) {
+  claim keys.has_all(old keys) and every piece in pieces { keys.has(piece.key) }
+
+  for piece in pieces { _ = keys.add(piece.key) }
+}
+
 expect titles_of(distinct_pieces([
   "Fauré: Élégie", " FAURÉ:  élégie", "Op. 1 No. 10", "Op. 10 No. 1",
 ])) == ["Fauré: Élégie", "Op. 1 No. 10", "Op. 10 No. 1"]

@@ -38,7 +38,7 @@ fn add_applications(edit state: State, count: Int) {
   for number in 0..count {
     key = Key { applicant: "ann", instrument: "viol-{number}" }
     state.instruments.put(key.instrument, state.instrument_of(violin("ann")))
-    state.applications.put(key, Application { repertoire: [] })
+    state.applications.put(key, Application { repertoire: Frozen.of([]) })
   }
 }
 

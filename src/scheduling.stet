@@ -188,7 +188,7 @@ fn workload_of(state: State, key: Key, id: Str) -> Workload {
       }
     }
 
-    if other != key { assigned.add_all(music.keys_of(state.repertoire_of(other))) }
+    if other != key { music.add_keys(edit assigned, state.repertoire_of(other)) }
   }
 
   pianist = state.pianists.get(id) else panic("this is a pianist's id")

@@ -169,7 +169,7 @@ fn crowded_school() -> State {
     state.applicants.put(who.name, Applicant { name: who.name })
     for played in Played.all {
       state.applications.put(key_of(who, played), Application {
-        repertoire: music.distinct_pieces(["k"]),
+        repertoire: Frozen.of(music.distinct_pieces(["k"])),
       })
     }
   }
@@ -209,7 +209,7 @@ fn take_step(edit state: State, step: Step) {
       repairs.keep_impartial(edit state, state.keys_of(who.name), minute(0))
     }
     :play(who, played, first, second) => {
-      repertoire = music.distinct_pieces([first.name, second.name])
+      repertoire = Frozen.of(music.distinct_pieces([first.name, second.name]))
       _ = state.applications.update(key_of(who, played), it => it.repertoire = repertoire)
       repairs.keep_accompanied(edit state, key_of(who, played))
     }

@@ -55,7 +55,7 @@ pub type Cancellation = by_applicant | by_office | former_teacher
 
 // `canceled` says what became of the last booking, until there's another.
 pub data Application {
-  repertoire: List<Piece>,
+  repertoire: Frozen<List<Piece>>,  // shared, since every booking reads every other's
   audition: Audition? = none,
   canceled: Cancellation? = none,
 } where audition is none or canceled is none
@@ -123,7 +123,7 @@ pub fn State.cancel_audition(edit self, key: Key, why: Cancellation) {
   @applications.put(key, Application { ..application, audition: none, canceled: why })
 }
 
-pub fn State.repertoire_of(self, key: Key) -> List<Piece> {
+pub fn State.repertoire_of(self, key: Key) -> Frozen<List<Piece>> {
   @applications.read(key, application => copy application.repertoire)
     else panic("the application exists")
 }
