@@ -15,7 +15,7 @@
 4. A pianist is never assigned more distinct new pieces than they agreed to learn.
 5. No person or room is booked for two things at once, or for a time that they didn't offer.
 6. No other applicant can see or change my application.
-7. My confirmed time is kept, unless my application says why it was canceled.
+7. My confirmed time survives a crash. If it is canceled, my application says why, unless it was withdrawn.
 
 ## Other rules
 - An offer holds nothing. The first to book a time gets it, and other people's bookings are never rearranged to make room.
