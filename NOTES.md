@@ -23,7 +23,7 @@
 - The pianist is whoever is free and has least to add to what they're already learning. Every listed piece counts as accompanied.
 - A pianist's limit covers all of their stored auditions, past ones too. Canceling an audition frees its pieces.
 - Two titles are the same piece if they differ only in case or spacing.
-- A written teacher's name bars a judge if either name has all of the other's words, ignoring case, accents, order, initials and titles such as "Prof.". A misspelled name doesn't match, so faculty should be listed by id.
+- A written teacher's name bars a judge if either name has all of the other's words, ignoring case, accents, order, initials in any alphabet, and the titles that src/names.stet lists, such as "Prof." and "Mme". A misspelled name doesn't match, so faculty should be listed by id.
 - One person may be a judge, a pianist and an applicant, but has only one part in any audition, and one set of hours. No time is allowed for moving between auditions.
 - If a former teacher comes to light before the audition, it keeps its time and gets another fair panel. If there's none, it's canceled, and the application says `"canceled": "former_teacher"`. No mail is sent.
 - A change of pieces keeps the time, with another pianist if need be, and is refused if there's none.

@@ -1,0 +1,44 @@
+// Whether two written names may be one person's.
+import text_search
+import unicode
+
+// A name's words, without case or accents. Those that are `telling` aren't initials or titles.
+pub data Words { all: List<Text>, telling: List<Text> }
+
+// A false match only costs a substitution, so it's enough that one name is part of the other.
+pub fn may_be_same_person(first: Words, second: Words) -> Bool {
+  first.is_part_of(second) or second.is_part_of(first)
+}
+
+fn Words.is_part_of(self, other: Words) -> Bool {
+  not @telling.is_empty() and @telling.all(word => other.all.has(word))
+}
+
+const titles: Set<Text> = Set.of([
+  "dame", "doctor", "dott", "dr", "dra", "frau", "herr", "madam", "madame", "maestra", "maestro",
+  "maitre", "miss", "mlle", "mme", "monsieur", "mr", "mrs", "ms", "mx", "phd", "prof", "profesor",
+  "profesora", "professeur", "professor", "professore", "professoressa", "professorin", "senor",
+  "senora", "signor", "signora", "sir", "проф", "профессор",
+])
+
+pub fn words_of(name: Str) -> Words {
+  folded = text_search.fold(name)
+  all = unicode.split_where(folded, is_separator)
+    .filter(word => not word.is_empty())
+    .map(word => Text(word))
+  spelled_out = all.filter(word => not is_initial(word))
+  var telling = spelled_out.filter(word => not titles.has(word))
+
+  // What looks like a title may be a surname, as in "Dr. Maestro".
+  if telling.is_empty() { telling = spelled_out.last_items(1) }
+  if telling.is_empty() { telling = all }
+  Words { all, telling }
+}
+
+// A name that was pasted may come with marks that can't be seen.
+fn is_separator(c: Char) -> Bool {
+  c.is_space() or unicode.is_punctuation_or_symbol(c) or unicode.is_default_ignorable(c)
+}
+
+// A wide character, such as 王, is a whole name.
+fn is_initial(word: Str) -> Bool { word.char_count() == 1 and unicode.display_width(word) < 2 }

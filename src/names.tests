@@ -1,0 +1,99 @@
+fn matches(first: Str, second: Str) -> Bool {
+  may_be_same_person(words_of(first), words_of(second))
+}
+
+test "a title is ignored, on either side" {
+  title = each([
+    "Dame", "Doctor", "Dott.", "Dr.", "Dra.", "Frau", "Herr", "Madam", "Madame", "Maestra",
+    "Maestro", "Maître", "Miss", "Mlle", "Mme", "Monsieur", "Mr", "Mrs.", "Ms.", "Mx", "PhD",
+    "Prof.", "Profesor", "Profesora", "Professeur", "Professor", "Professore", "Professoressa",
+    "Professorin", "Señor", "Señora", "Signor", "Signora", "Sir", "Проф.", "Профессор",
+    "Frau Prof. Dr.",
+  ])
+  expect matches("{title} Rossi", "Maria Rossi") and matches("Maria Rossi", "Rossi, {title}")
+  expect not matches("{title} Rossi", "{title} Neri") and not matches(title, "Maria Rossi")
+}
+
+test matches {
+  "А. Иванова", "Анна Иванова"           => true
+  "\u{202a}Rossi\u{202c}", "Maria Rossi" => true
+  "Dr. Maestro", "Luis Maestro"          => true
+  "Herr, A.", "Anna Herr"                => true
+  "Li", "Li Wei"                         => true
+  "Li Wei", "Xu Wei"                     => false
+  "王 芳", "李 芳"                       => false
+  "김 민수", "이 민수"                   => false
+  "J. S.", "j s"                         => true
+  "J. S.", "Johann Strauss"              => false
+  "-", "-"                               => false
+}
+
+// Each has a plain spelling, as typed by someone who leaves out accents. No two share a word.
+table Given | written: Str   | plain: Str | initial: Str {
+  maria     | "María"        | "Maria"    | "M"
+  marco     | "Marco"        | "Marco"    | "M"
+  emile     | "E\u{301}mile" | "Emile"    | "É"
+  lukasz    | "Łukasz"       | "Lukasz"   | "Ł"
+  pyotr     | "Пётр"         | "Петр"     | "П"
+  eleni     | "Ελένη"        | "Ελενη"    | "Ε"
+  david     | "דוד"          | "דוד"      | "ד"
+}
+
+table Family  | written: Str  | plain: Str {
+  rossi       | "Rossi"       | "Rossi"
+  rossini     | "Rossini"     | "Rossini"
+  dvorak      | "Dvořák"      | "Dvorak"
+  strauss     | "Strauß"      | "Strauss"
+  obrien      | "O’Brien"     | "O'Brien"
+  saint_saens | "Saint-Saëns" | "Saint Saens"
+  isik        | "Işık"        | "Isik"
+  ivanov      | "Иванов"      | "Иванов"
+}
+
+type Layout = given_first | family_first | middle_initial | initial | family_alone
+type Casing = as_written | upper | lower
+data Style { layout: Layout, casing: Casing, is_plain: Bool, has_title: Bool, is_padded: Bool }
+
+fn Style.has_given_name(self) -> Bool { @layout is not (:initial | :family_alone) }
+
+fn Style.write(self, given: Given, family: Family) -> Text {
+  (first, last) = if @is_plain {
+    (given.plain, family.plain)
+  } else {
+    (given.written, family.written)
+  }
+
+  var name: Text = match @layout {
+    :given_first => "{first} {last}"
+    :family_first => "{last}, {first}"
+    :middle_initial => "{first} Ж. {last}"
+    :initial => "{given.initial}.{last}"
+    :family_alone => "{last}"
+  }
+
+  if @has_title { name = "Dr. {name}" }
+  if @is_padded { name = " {name}\t".replace(" ", " \u{a0}") }
+  match @casing {
+    :as_written => name
+    :upper => unicode.upper(name)
+    :lower => unicode.lower(name)
+  }
+}
+
+// The answer comes from whose names they are, so nothing here splits or compares words.
+test "a name matches its owner's in any style, and nobody else's" (
+  given: Given,
+  family: Family,
+  style: Style,
+  roster_style: Style,
+) {
+  written = style.write(given, family)
+  in_full = Style { ..roster_style, layout: :given_first }
+  for other_given in Given.all {
+    for other_family in Family.all {
+      may_be_them = other_family == family and (other_given == given or not style.has_given_name())
+      listed = in_full.write(other_given, other_family)
+      expect matches(written, listed) == may_be_them and matches(listed, written) == may_be_them
+    }
+  }
+}
