@@ -14,8 +14,8 @@
 3. My warmup ends shortly before my audition.
 4. A pianist is never assigned more distinct new pieces than they agreed to learn.
 5. No person or room is booked for two things at once, or for a time that they didn't offer.
-6. No other applicant can see or change my application.
-7. My confirmed time survives a crash. If it is canceled, my application says why, unless it was withdrawn.
+6. No other applicant can see or change my application. A judge can only give up their own seat, by declaring me a pupil.
+7. My confirmed time and rooms survive a crash, and stay as they are until I or the office move that audition. If it is canceled, my application says why, unless it was withdrawn.
 
 ## Other rules
 - An offer holds nothing. The first to book a time gets it, and other people's bookings are never rearranged to make room.

@@ -20,6 +20,10 @@ pub fn guard(before: State, after: State, edit tx: Tx) {
     message: "A judge would be on a former pupil's panel. If the audition has begun, the office has to cancel it first.",
   )
   tx.guard_rule(
+    "an audition is lost to a former teacher only if one sat",
+    blames_truly(before, after),
+  )
+  tx.guard_rule(
     "panels are comparable",
     is_comparable(before, after),
     message: "A booked panel would be the wrong size, lose its core, or share too few judges with another.",
@@ -71,6 +75,13 @@ fn is_impartial(before: State, after: State) -> Bool {
     and after.judges.all_changes(before.judges, (id, _, _) => {
       after.judged_by(id).all(key => has_no_teacher(after, key, [id]))
     })
+}
+
+fn blames_truly(before: State, after: State) -> Bool {
+  after.applications.all_changes(before.applications, (key, was, now) => {
+    lost = was?.audition else return true
+    now?.canceled != :former_teacher or not has_no_teacher(after, key, lost.panel)
+  })
 }
 
 fn has_no_teacher(state: State, key: Key, judges: [Text]) -> Bool {

@@ -1,10 +1,12 @@
 // The rules that every change to the stored data has to pass, whichever route made it.
 import server/saved_state { Tx }
 import ./audition_rules
-import ./state { Applicant, office_role, State }
+import ./confirmations
+import ./state { Applicant, Application, office_role, Pianist, State }
 
 pub fn guard(before: State, after: State, edit tx: Tx) {
   guard_owners(before, after, edit tx)
+  confirmations.guard(before, after, edit tx)
   guard_quotas(before, after, edit tx)
   tx.guard_rule(
     "references hold",
@@ -55,23 +57,60 @@ fn guard_owners(before: State, after: State, edit tx: Tx) {
     own_details,
   )
 
+  own_word = applicants.all_changes(before.applicants, (_, was, now) => {
+    (earlier, later) = (was?.declared_teachers else [], now?.declared_teachers else [])
+    is_office
+      or (earlier + later).all(
+        judge => judge == tx.user_id or earlier.has(judge) == later.has(judge)
+      )
+  })
+
+  tx.guard_rule("only that judge or the office declares a pupil, or takes it back", own_word)
+
   own_application = applications.all_changes(before.applications, (key, was, now) => {
-    is_stepping_down = was?.audition is some(audition)
-      and audition.panel.has(tx.user_id)
-      and now?.repertoire == was?.repertoire
+    is_stepping_down = was is some(earlier)
+      and now is some(later)
+      and only_unseats(tx.user_id, earlier, later)
+      and after.applicant_of(key).declared_teachers.has(tx.user_id)
     is_office or key.applicant == tx.user_id or is_stepping_down
   })
 
   tx.guard_rule(
-    "only its applicant, its judges or the office change an application",
+    "only its applicant or the office changes an application, unless a judge steps down",
     own_application,
   )
 
-  own_agreement = pianists.all_changes(before.pianists, (id, was, now) => {
-    id == tx.user_id or (now?.max_new_pieces else 0) <= (was?.max_new_pieces else 0)
+  names_who_canceled = applications.all_changes(before.applications, (key, was, now) => {
+    if now?.canceled == was?.canceled { return true }
+    match now?.canceled {
+      some(:by_applicant) => key.applicant == tx.user_id
+      some(:by_office) => is_office
+      some(:former_teacher) | none => true
+    }
   })
 
-  tx.guard_rule("only a pianist can agree to learn more", own_agreement)
+  tx.guard_rule("a cancellation says who made it", names_who_canceled)
+
+  own_agreement = pianists.all_changes(before.pianists, (id, was, now) => {
+    later = now else return true
+    earlier = was else Pianist { name: later.name }
+    id == tx.user_id
+      or (later.max_new_pieces <= earlier.max_new_pieces and later.knows == earlier.knows)
+  })
+
+  tx.guard_rule("only a pianist says what they know, or agrees to learn more", own_agreement)
+}
+
+// Whether the edit just gives the audition a panel without this judge, or cancels it for want of
+// one.
+fn only_unseats(judge: Str, was: Application, now: Application) -> Bool {
+  booked = was.audition else return false
+  booked.panel.has(judge) and now.repertoire == was.repertoire and match now.audition {
+    some(audition) => not audition.panel.has(judge)
+      and (audition.warmup, audition.stage) == (booked.warmup, booked.stage)
+      and audition.pianist == booked.pianist
+    none => now.canceled == :former_teacher
+  }
 }
 
 fn references_hold(before: State, after: State) -> Bool {

@@ -2,12 +2,15 @@
 // would notice if one were weakened.
 import server/saved_state
 import ./fixtures { minute, pencil_in, small_school, violin }
+import ./music
 import ./state { Application, Key, Room }
 
-// Returns whether the rules let `user` make this edit, in a school where Ann is booked.
+// Returns whether the rules let `user` make this edit, in a school where Ann is booked, and
+// the substitute y has declared her a pupil.
 fn is_allowed(user: Str, make_edit: fn(edit State)) -> Bool {
   var before = small_school()
   pencil_in(edit before, violin("ann"), 60)
+  declare(edit before, "y")
   role = if user == "office" { office_role } else { 0 }
   var after = copy before, tx = saved_state.fake_tx(user, minute(0), role)
   make_edit(edit after)
@@ -31,7 +34,49 @@ test "each row is changed only by those whom it concerns" {
   expect who_may(state => _ = state.applicants.update("ann", it => it.name = "Anne"))
     == "office ann"
   expect who_may(state => state.applications.remove(violin("ann"))) == "office ann"
-  expect who_may(state => state.cancel_audition(violin("ann"), :former_teacher)) == "office ann a"
+  expect who_may(state => _ = state.pianists.update("q", it => it.knows = music.library(["m"])))
+    == "q"
+  expect who_may(state => pencil_in(edit state, violin("ann"), 80)) == "office ann"
+}
+
+fn declare(edit state: State, judge: Str) {
+  _ = state.applicants.update("ann", ann => ann.declared_teachers.push(judge))
+}
+
+test "a judge's word about a pupil is their own" {
+  expect who_may(state => declare(edit state, "x")) == "office x"
+  expect who_may(state => _ = state.applicants.update("ann", it => it.declared_teachers = []))
+    == "office"
+}
+
+test "a cancellation gives the true reason" {
+  expect who_may(state => state.cancel_audition(violin("ann"), :by_applicant)) == "ann"
+  expect who_may(state => state.cancel_audition(violin("ann"), :by_office)) == "office"
+  expect who_may(state => state.cancel_audition(violin("ann"), :former_teacher)) == ""
+}
+
+fn may_step_down(make_edit: fn(edit State)) -> Bool {
+  is_allowed("a", state => {
+    declare(edit state, "a")
+    make_edit(edit state)
+  })
+}
+
+test "a judge who declares a pupil can give up their seat, and change nothing else" {
+  ann = violin("ann")
+  expect may_step_down(state => pencil_in(edit state, ann, 60, panel: "bcx"))
+  expect may_step_down(state => state.cancel_audition(ann, :former_teacher))
+
+  expect not is_allowed("a", state => pencil_in(edit state, ann, 60, panel: "bcx"))
+  expect not may_step_down(state => match each(0..7) {
+    0 => pencil_in(edit state, ann, 80, panel: "bcx")
+    1 => pencil_in(edit state, ann, 60, panel: "bcx", pianist: "q")
+    2 => pencil_in(edit state, ann, 60, panel: "bcx", pieces: "m")
+    3 => pencil_in(edit state, ann, 60, panel: "bcx", room: "annex")
+    4 => state.cancel_audition(ann, :by_applicant)
+    5 => state.cancel_audition(ann, :by_office)
+    else => state.applications.remove(ann)
+  })
 }
 
 fn add_applications(edit state: State, count: Int) {

@@ -1,0 +1,42 @@
+// The rules on what may become of a confirmed audition. safeguards.stet says who may do it.
+import server/saved_state { Tx }
+import ./state { Key, State }
+
+pub fn guard(before: State, after: State, edit tx: Tx) {
+  tx.guard_rule("no other change moves a confirmed time", keeps_times(before, after))
+  tx.guard_rule("an audition that goes leaves its reason", leaves_reasons(before, after))
+}
+
+// A time or a room changes only by a move, and an audition goes only by a cancellation or a
+// withdrawal. Each of those is a change that does nothing else, unless a teacher came to light.
+fn keeps_times(before: State, after: State) -> Bool {
+  after.applications.all_changes(before.applications, (key, was, now) => {
+    booked = was?.audition else return true
+    is_kept = now?.audition is some(audition)
+      and audition.warmup == booked.warmup
+      and audition.stage == booked.stage
+    is_kept
+      or now?.canceled == :former_teacher
+      or ((now is none or now?.repertoire == was?.repertoire) and edits_only(before, after, key))
+  })
+}
+
+fn edits_only(before: State, after: State, key: Key) -> Bool {
+  // A new table won't compile until it's listed here.
+  State { rooms, judges, pianists, availability, instruments, applicants, applications } = after
+  rooms.all_changes(before.rooms, (_, _, _) => false)
+    and judges.all_changes(before.judges, (_, _, _) => false)
+    and pianists.all_changes(before.pianists, (_, _, _) => false)
+    and availability.all_changes(before.availability, (_, _, _) => false)
+    and instruments.all_changes(before.instruments, (_, _, _) => false)
+    and applicants.all_changes(before.applicants, (_, _, _) => false)
+    and applications.all_changes(before.applications, (other, _, _) => other == key)
+}
+
+// The reason stays until there's another booking, or the application is withdrawn.
+fn leaves_reasons(before: State, after: State) -> Bool {
+  after.applications.all_changes(before.applications, (_, was, now) => {
+    if now is none or now?.audition is not none { return true }
+    if was?.audition is none { now?.canceled == was?.canceled } else { now?.canceled is not none }
+  })
+}

@@ -1,0 +1,62 @@
+// These tests break each rule on purpose, as the office, which may do the most.
+import server/saved_state
+import ./fixtures { minute, pencil_in, small_school, violin }
+import ./state { office_role }
+
+// Returns why the rules refuse this edit, or "" if they don't. Before it, Ann is booked for minute
+// 60 and Bo for 120, and Cy has canceled.
+fn refusal(make_edit: fn(edit State)) -> Text {
+  var before = small_school()
+  for (applicant, start) in [("ann", 60), ("bo", 120), ("cy", 140)] {
+    pencil_in(edit before, violin(applicant), start)
+  }
+
+  before.cancel_audition(violin("cy"), :by_applicant)
+  var after = copy before, tx = saved_state.fake_tx("office", minute(0), office_role)
+  make_edit(edit after)
+  saved_state.run_rules(before, after, edit tx)
+  if tx.broken_rule is some(broken) { "{broken.text()}" } else { "" }
+}
+
+fn disturb_ann(edit state: State, how: Int) {
+  match how {
+    0 => pencil_in(edit state, violin("ann"), 80)
+    1 => pencil_in(edit state, violin("ann"), 60, room: "annex")
+    2 => pencil_in(edit state, violin("ann"), 60, warmup_room: "annex")
+    3 => state.cancel_audition(violin("ann"), :by_office)
+    else => state.applications.remove(violin("ann"))
+  }
+}
+
+test "a confirmed time can be moved or canceled, but never as part of another change" {
+  (how, why) = (each(0..5), "moves a confirmed time")
+  expect refusal(state => disturb_ann(edit state, how)) == ""
+  expect refusal(state => {
+    disturb_ann(edit state, how)
+    match each(0..7) {
+      0 => _ = state.rooms.update("hall", room => room.name = "Great Hall")
+      1 => _ = state.judges.update("a", judge => judge.name = "Adler")
+      2 => _ = state.pianists.update("p", pianist => pianist.name = "Pat")
+      3 => state.availability.put("y", [])
+      4 => _ = state.instruments.update("violin", it => it.audition_minutes = 30)
+      5 => _ = state.applicants.update("ann", ann => ann.name = "Anne")
+      else => pencil_in(edit state, violin("cy"), 140)
+    }
+  }).contains(why)
+}
+
+test "new pieces can't move a confirmed time" {
+  expect refusal(state => pencil_in(edit state, violin("ann"), 60, pianist: "q", pieces: "m")) == ""
+  expect refusal(state => pencil_in(edit state, violin("ann"), 80, pieces: "m"))
+    .contains("moves a confirmed time")
+}
+
+test "an audition that goes leaves its reason, until there's another" {
+  why = "leaves its reason"
+  expect refusal(state => _ = state.applications.update(violin("ann"), it => it.audition = none))
+    .contains(why)
+  expect refusal(state => _ = state.applications.update(violin("cy"), it => it.canceled = none))
+    .contains(why)
+  expect refusal(state => state.cancel_audition(violin("cy"), :by_office)).contains(why)
+  expect refusal(state => pencil_in(edit state, violin("cy"), 140)) == ""
+}
