@@ -6,7 +6,6 @@ import server/verbs { Verbs }
 import ./access
 import ./music { Title }
 import ./repairs
-import ./scheduling
 import ./state { database, Judge, Name, OtherNames, Pianist, PieceCount, State }
 import ./times { Hours }
 
@@ -47,11 +46,7 @@ fn appoint_judge(caller: Staff<Text>, request: Request, member: Str, form: Judge
   database.write(request, caller, (state, tx) => {
     _ = error.found(tx.members.get(member))
     state.judges.put(member, Judge { name: form.name, other_names: form.other_names })
-
-    // A new name may be one that an applicant wrote down as a teacher's.
-    pupils = state.judged_by(member)
-      .filter(key => not scheduling.barred_for(state, key, [member]).is_empty())
-    repairs.keep_impartial(edit state, pupils, tx.now)
+    repairs.keep_from_pupils(edit state, member, tx.now)
     http.json_of(200, JudgeView { id: member, name: form.name })
   })
 }

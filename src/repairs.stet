@@ -25,6 +25,14 @@ pub fn keep_impartial(edit state: State, keys: [Key], now: Moment) {
   }
 }
 
+// Does the same after a judge is given new names, which an applicant may have written as a
+// teacher's.
+pub fn keep_from_pupils(edit state: State, judge: Str, now: Moment) {
+  pupils =
+    state.judged_by(judge).filter(key => not scheduling.barred_for(state, key, [judge]).is_empty())
+  keep_impartial(edit state, pupils, now)
+}
+
 // Finds another pianist if this application's can't take its new repertoire, and fails if there's
 // none.
 pub fn keep_accompanied(edit state: State, key: Key) {

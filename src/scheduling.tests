@@ -6,7 +6,7 @@ import ./audition_rules
 import ./fixtures { during, letters, minute, small_school }
 import ./panels { Bench }
 import ./repairs
-import ./state { Applicant, Application, Instrument, Pianist }
+import ./state { Applicant, Application, Instrument, Judge, Pianist }
 
 // An audition in the model. Times are in minutes.
 data Booking {
@@ -58,6 +58,19 @@ fn needs(booking: Booking) -> List<(Text, Int, Int)> {
   needed
 }
 
+// The names in these tests are one person's if they end in the same word.
+fn teachers_of(state: State, key: Key) -> List<Text> {
+  applicant = state.applicant_of(key)
+  written = applicant.other_teachers.map(name => last_word(name))
+  named = state.judges.all().to_list().filter(((_, judge)) => {
+    (judge.other_names + [judge.name]).any(name => written.has(last_word(name)))
+  })
+
+  applicant.faculty_teachers + applicant.declared_teachers + named.map(((id, _)) => copy id)
+}
+
+fn last_word(name: Str) -> Text { name.cut_last(' ').1 else name }
+
 fn is_legal(state: State, booking: Booking, others: [Booking]) -> Bool {
   for (id, start, end) in needs(booking) {
     hours = state.availability.get(id) else state.room_hours(id)
@@ -82,24 +95,30 @@ fn is_legal(state: State, booking: Booking, others: [Booking]) -> Bool {
     .flat_map(each => copy each.pieces)
   judges = Set.of(booking.panel)
   5 <= booking.start - booking.warmup_end <= 15
-    and not judges.has_any(Set.of(state.applicant_of(booking.key).faculty_teachers))
+    and not judges.has_any(Set.of(teachers_of(state, booking.key)))
     and judges.size == bench.usual.size
     and judges.intersection(Set.of(bench.usual)).size >= bench.min_core
     and others.all(
       other => other.key.instrument != booking.key.instrument
         or judges.intersection(Set.of(other.panel)).size >= bench.min_shared
     )
-    and Set.of(played.filter(title => title != "k")).size <= pianist.max_new_pieces
+    and Set.of(played.filter(title => not pianist.knows.titles.has(title))).size
+      <= pianist.max_new_pieces
+}
+
+// Every panel of the right size that can be drawn from `judges`.
+fn panels_from(bench: Bench, judges: [Text]) -> List<List<Text>> {
+  var subsets: List<List<Text>> = [[]]
+  for judge in Set.of(judges) { subsets += subsets.map(subset => subset + [judge]) }
+  subsets.filter(panel => panel.size == bench.usual.size)
 }
 
 // Every panel that keeps the usual judges who neither taught the applicant nor are the applicant.
 fn possible_panels(state: State, key: Key) -> List<List<Text>> {
   bench = state.instrument_of(key).bench
-  ruled_out = state.applicant_of(key).faculty_teachers + [key.applicant]
-  kept = bench.usual.filter(judge => not ruled_out.has(judge))
-  (first, second) = (bench.substitutes[..1], bench.substitutes[1..])
-  all: List<List<Text>> = [kept, kept + first, kept + second, kept + bench.substitutes]
-  all.filter(panel => panel.size == bench.usual.size)
+  ruled_out = teachers_of(state, key) + [key.applicant]
+  panels_from(bench, (bench.usual + bench.substitutes).filter(judge => not ruled_out.has(judge)))
+    .filter(panel => bench.usual.all(judge => panel.has(judge) or ruled_out.has(judge)))
 }
 
 fn is_possible(state: State, key: Key, start: Int, others: [Booking]) -> Bool {
@@ -140,13 +159,47 @@ type Teacher = a | b | c | x | y
 type Resource = a | c | x | y | p | hall | studio
 type Work = k | l | m | n
 type Mark = Int where 0 <= it <= 36
+type Surname = weiss | neri
+type Accompanist = p | q | y
+type Few = Int where 0 <= it <= 3
 
 type Step =
   | book(Who, Played, Mark)
   | cancel(Who, Played)
   | name_teacher(Who, Teacher)
+  | write_teacher(Who, Surname)
+  | declare_pupil(Teacher, Who)
+  | forget_teachers(Who)
+  | rename(Teacher, Surname, is_other_name: Bool)
   | play(Who, Played, Work, Work)
   | close(Resource, Mark)
+  | agree(Accompanist, knows: Work, max_new_pieces: Few)
+  | set_bench(Played, Lineup)
+  | rearrange(Played, audition: Few, warmup: Few)
+  | reseat(booking: Mark, panel: Mark, Accompanist)
+
+table Lineup | usual: Str | substitutes: Str | min_core: Int | min_shared: Int {
+  strict     | "abc"      | "xy"             | 3             | 3
+  normal     | "abc"      | "xy"             | 2             | 2
+  loose      | "abc"      | "yx"             | 1             | 1
+  without_x  | "abc"      | "y"              | 1             | 1
+  reshuffled | "abx"      | "cy"             | 2             | 1
+  duo        | "cy"       | "xba"            | 1             | 1
+}
+
+fn Lineup.bench(self) -> Bench {
+  Bench {
+    usual: letters(@usual),
+    substitutes: letters(@substitutes),
+    min_core: @min_core,
+    min_shared: @min_shared,
+  }
+}
+
+// The other steps make their own choices, which the rules never have cause to refuse.
+fn Step.may_be_refused(self) -> Bool {
+  self is :close(_, _) | :agree(_, _, _) | :set_bench(_, _) | :reseat(_, _, _)
+}
 
 type Steps = List<Step> where it.size <= 24
 
@@ -200,13 +253,45 @@ fn book_an_offer(edit state: State, key: Key, mark: Int) {
   state.set_audition(key, chosen)
 }
 
+// Gives one of the bookings any panel that the office could ask for.
+fn reseat(edit state: State, booking: Int, panel: Int, pianist: Str) {
+  booked = all_bookings(state)
+  if booked.is_empty() { return }
+  key = booked[booking % booked.size].key
+  (bench, audition) =
+    (state.instrument_of(key).bench, state.audition_of(key) else panic("it's booked"))
+  judges = (bench.usual + bench.substitutes + audition.panel).filter(judge => judge != pianist)
+  choices = panels_from(bench, judges)
+  state.set_audition(key, Audition { ..audition, panel: choices[panel % choices.size], pianist })
+}
+
+fn change_teachers(edit state: State, who: Who, change: fn(edit Applicant)) {
+  _ = state.applicants.update(who.name, change)
+  repairs.keep_impartial(edit state, state.keys_of(who.name), minute(0))
+}
+
 fn take_step(edit state: State, step: Step) {
   match step {
     :book(who, played, mark) => book_an_offer(edit state, key_of(who, played), mark)
     :cancel(who, played) => state.cancel_audition(key_of(who, played), :by_applicant)
-    :name_teacher(who, teacher) => {
-      _ = state.applicants.update(who.name, it => it.faculty_teachers.push_unique(teacher.name))
-      repairs.keep_impartial(edit state, state.keys_of(who.name), minute(0))
+    :name_teacher(who, teacher) =>
+      change_teachers(edit state, who, it => it.faculty_teachers.push_unique(teacher.name))
+    :write_teacher(who, surname) =>
+      change_teachers(edit state, who, it => it.other_teachers = ["Dr. {surname.name}"])
+    :declare_pupil(teacher, who) =>
+      change_teachers(edit state, who, it => it.declared_teachers.push_unique(teacher.name))
+    :forget_teachers(who) => state.applicants.put(who.name, Applicant { name: who.name })
+    :rename(judge, surname, is_other_name) => {
+      state.judges.put(
+        judge.name,
+        if is_other_name {
+          Judge { name: "Eva Adler", other_names: ["Eva {surname.name}"] }
+        } else {
+          Judge { name: "Eva {surname.name}" }
+        },
+      )
+
+      repairs.keep_from_pupils(edit state, judge.name, minute(0))
     }
     :play(who, played, first, second) => {
       repertoire = Frozen.of(music.distinct_pieces([first.name, second.name]))
@@ -219,6 +304,18 @@ fn take_step(edit state: State, step: Step) {
         state.availability.put(resource.name, hours)
       }
     }
+    :agree(pianist, work, max_new_pieces) => {
+      knows = music.library([work.name])
+      state.pianists.put(pianist.name, Pianist { name: pianist.name, knows, max_new_pieces })
+    }
+    :set_bench(played, lineup) =>
+      _ = state.instruments.update(played.name, it => it.bench = lineup.bench())
+    :rearrange(played, audition, warmup) => _ = state.instruments.update(played.name, it => {
+      it.audition_minutes = 5 + 15 * audition
+      it.warmup_minutes = 5 + 15 * warmup
+      swap(edit it.audition_rooms, edit it.warmup_rooms)
+    })
+    :reseat(booking, panel, pianist) => reseat(edit state, booking, panel, pianist.name)
   }
 }
 
@@ -234,7 +331,7 @@ fn compare_with_model(steps: [Step]) {
       booking => is_legal(after, booking, booked.filter(other => other.key != booking.key))
     )
     expect is_all_legal == (tx.broken_rule is none)
-    expect is_all_legal or step is :close(_, _)
+    expect is_all_legal or step.may_be_refused()
     if is_all_legal { state = after }
   }
 }
@@ -257,6 +354,32 @@ test "scheduling agrees with the model on a busy day" {
       2 | 3 => :play(who, played, one_of(edit rng, Work.all), one_of(edit rng, Work.all))
       4 => :close(one_of(edit rng, Resource.all), mark)
       else => :book(who, played, mark)
+    })
+  }
+
+  compare_with_model(steps)
+}
+
+// This day begins with bookings, and then changes what they rest on.
+test "scheduling agrees with the model as the school changes around its bookings" {
+  set_time_limit(120s)
+  var rng = random.new(u64(each(0..40))), steps = List<Step>()
+  for count in 0..40 {
+    (who, played, mark) = (one_of(edit rng, Who.all), one_of(edit rng, Played.all), rng.below(37))
+    (judge, surname) = (one_of(edit rng, Teacher.all), one_of(edit rng, Surname.all))
+    (pianist, work) = (one_of(edit rng, Accompanist.all), one_of(edit rng, Work.all))
+    steps.push(match if count < 4 { 0 } else { rng.below(18) } {
+      0..=2 => :book(who, played, mark / 2)
+      3 => :name_teacher(who, judge)
+      4 | 5 => :write_teacher(who, surname)
+      6 => :declare_pupil(judge, who)
+      7 => :forget_teachers(who)
+      8 | 9 => :rename(judge, surname, mark % 2 == 0)
+      10 | 11 => :play(who, played, work, one_of(edit rng, Work.all))
+      12 => :agree(pianist, work, rng.below(4))
+      13 => :set_bench(played, one_of(edit rng, Lineup.all))
+      14 => :rearrange(played, rng.below(4), rng.below(4))
+      else => :reseat(mark, rng.below(37), pianist)
     })
   }
 
