@@ -40,6 +40,25 @@ pub fn fair_panels(bench: Bench, barred: [Text], others: [Panel]) -> List<List<T
   })
 }
 
+// Returns a fair panel that has the `seated` judges, if the `candidates` can complete one. Each is
+// passed over only if no fair panel would have them along with those who were chosen before.
+pub fn complete(bench: Bench, seated: [Text], candidates: [Text], others: [Panel]) -> Panel? {
+  seats = bench.usual.size - seated.size
+  may_be_fair = 0 <= seats <= candidates.size
+    and most_in_common(bench.usual, seated, candidates, seats) >= bench.min_core
+    and others.all(other => most_in_common(other, seated, candidates, seats) >= bench.min_shared)
+  if not may_be_fair { return none }
+  if seats == 0 { return Panel(copy seated) }
+
+  complete(bench, seated + candidates[..1], candidates[1..], others)
+    else complete(bench, seated, candidates[1..], others)
+}
+
+// The most judges that `other` could share with `seated`, once that has `seats` more.
+fn most_in_common(other: [Text], seated: [Text], candidates: [Text], seats: Int) -> Int {
+  in_common(other, seated) + min(seats, in_common(other, candidates))
+}
+
 fn in_common(first: [Text], second: [Text]) -> Int { first.count(judge => second.has(judge)) }
 
 // Returns every way to give the barred judges' seats to substitutes. Those that use only earlier

@@ -13,12 +13,7 @@ pub fn keep_impartial(edit state: State, keys: [Key], now: Moment) {
       continue
     }
 
-    bench = state.instrument_of(key).bench
-    judges = bench.usual + bench.substitutes
-    free = scheduling.free_among(state, key, judges, audition.stage.time)
-    absent = judges.filter(judge => not free.has(judge) or judge == audition.pianist)
-    fair = scheduling.panels_for(state, key, absent)
-    match fair.min_by(panel => panel.count(judge => not audition.panel.has(judge))) {
+    match scheduling.relief_panel(state, key, audition) {
       some(panel) => state.set_audition(key, Audition { ..audition, panel })
       none => state.cancel_audition(key, :former_teacher)
     }

@@ -1,6 +1,8 @@
 import server/scenarios { wait }
 import ./fixtures { letters, minute, pencil_in, small_school, violin }
+import ./panels { Bench }
 import ./scenes { add_pianist, at, hours_form, open_school, with_server }
+import ./state { Judge }
 
 test "a teacher who comes to light is replaced, whoever says so" with scenarios {
   with_server(() => {
@@ -44,6 +46,37 @@ test "a substitute who is playing for the applicant is passed over" {
   _ = state.applicants.update("ann", ann => ann.faculty_teachers = ["a"])
   keep_impartial(edit state, [violin("ann")], minute(0))
   expect state.audition_of(violin("ann")) is some(audition) and audition.panel == letters("bcy")
+}
+
+fn panel_of(state: State, applicant: Str) -> Text? {
+  (try state.audition_of(violin(applicant))).panel.sorted().join("")
+}
+
+fn name_teacher(edit state: State, applicant: Str, judge: Str) {
+  _ = state.applicants.update(applicant, it => it.faculty_teachers.push(judge))
+  keep_impartial(edit state, [violin(applicant)], minute(0))
+}
+
+test "a judge who is no longer a substitute can stay on a panel that's mended" {
+  var state = small_school()
+  pencil_in(edit state, violin("ann"), 60, panel: "bcx")
+  _ = state.instruments.update("violin", it => it.bench.substitutes = [])
+  name_teacher(edit state, "ann", "b")
+  expect panel_of(state, "ann") == "acx"
+}
+
+test "a usual judge whom the office unseated isn't forced back onto a panel that's mended" {
+  var state = small_school()
+  bench = Bench { usual: letters("abc"), substitutes: letters("xyz"), min_core: 1, min_shared: 1 }
+  _ = state.instruments.update("violin", it => it.bench = bench)
+  state.judges.put("z", Judge { name: "Zorn" })
+  pencil_in(edit state, violin("ann"), 60, panel: "abx")
+  pencil_in(edit state, violin("bo"), 80, panel: "axz")
+  pencil_in(edit state, violin("cy"), 100, panel: "ayz")
+
+  // Neither bcx nor bcy shares a judge with both of the others.
+  name_teacher(edit state, "ann", "a")
+  expect panel_of(state, "ann") == "bxy"
 }
 
 test "naming a judge afterward doesn't void an audition" with scenarios {

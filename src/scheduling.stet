@@ -96,7 +96,7 @@ fn choices_for(state: State, key: Key) -> Choices {
 
   application = error.found(state.applications.get(key))
   instrument = state.instrument_of(key)
-  fair = panels_for(state, key, absent: [])
+  fair = panels_for(state, key)
   if fair.is_empty() {
     fail error.conflict(
       "No panel without a former teacher has enough judges in common with the others.",
@@ -127,14 +127,27 @@ pub fn barred_for(state: State, key: Key, judges: [Text]) -> List<Text> {
   teachers.barred_among(state, judges, key.applicant, state.applicant_of(key))
 }
 
-// Returns the fair panels for this application that can do without the `absent` judges.
-pub fn panels_for(state: State, key: Key, absent: [Text]) -> List<Panel> {
+// Returns the fair panels for this application.
+fn panels_for(state: State, key: Key) -> List<Panel> {
   claim every panel in result { is_impartial(state, key, panel) }
   claim every panel in result { is_comparable(state, key, panel) }
 
   bench = state.instrument_of(key).bench
-  barred = barred_for(state, key, bench.usual + bench.substitutes) + absent
+  barred = barred_for(state, key, bench.usual + bench.substitutes)
   panels.fair_panels(bench, barred, rival_panels(state, key).keys()).map(panel => Panel(panel))
+}
+
+// Returns a fair panel that's free for this booked audition, if there is one. The usual judges who
+// sit on it stay, unless they're barred. The others who sit on it come next, and then the bench.
+pub fn relief_panel(state: State, key: Key, audition: Audition) -> Panel? {
+  bench = state.instrument_of(key).bench
+  judges = Set.of(audition.panel + bench.usual + bench.substitutes).keys()
+  barred = barred_for(state, key, judges)
+  able = free_among(state, key, judges, audition.stage.time)
+    .filter(judge => not barred.has(judge) and judge != audition.pianist)
+  staying = able.filter(judge => audition.panel.has(judge) and bench.usual.has(judge))
+  candidates = able.filter(judge => not staying.has(judge))
+  panels.complete(bench, staying, candidates, rival_panels(state, key).keys())
 }
 
 // Returns the panels of the instrument's other applicants.

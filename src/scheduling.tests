@@ -232,7 +232,7 @@ fn crowded_school() -> State {
 
 // Checks the offers against the model, and books the first that's at `mark` or later.
 fn book_an_offer(edit state: State, key: Key, mark: Int) {
-  others = all_bookings(state).filter(booking => booking.key != key)
+  others = all_but(state, key)
   offered = offers(
     state,
     key,
@@ -319,12 +319,84 @@ fn take_step(edit state: State, step: Step) {
   }
 }
 
-// Expects that the offers are just the model's, and that the rules refuse just what it does.
+fn all_but(state: State, key: Key) -> List<Booking> {
+  all_bookings(state).filter(booking => booking.key != key)
+}
+
+fn find_booking(state: State, key: Key) -> Booking? {
+  booking_of(state, key, try state.audition_of(key))
+}
+
+// The panels that could take over a booking. Only the office may unseat a usual judge who didn't
+// teach the applicant.
+fn relief_panels(state: State, was: Booking, others: [Booking]) -> List<List<Text>> {
+  (bench, taught) = (state.instrument_of(was.key).bench, teachers_of(state, was.key))
+  staying = was.panel.filter(judge => bench.usual.has(judge) and not taught.has(judge))
+  panels_from(bench, bench.usual + bench.substitutes + was.panel).filter(panel => {
+    staying.all(judge => panel.has(judge)) and is_legal(state, Booking { ..was, panel }, others)
+  })
+}
+
+// Expects that a booking with a teacher on its panel changes only its panel, or else is canceled
+// because no other would do.
+fn expect_relieved(before: State, after: State, was: Booking) {
+  relief = relief_panels(after, was, all_but(after, was.key))
+  if find_booking(after, was.key) is some(now) {
+    expect now == Booking { ..was, panel: now.panel }
+    expect relief.any(panel => panel.sorted() == now.panel.sorted())
+    return
+  }
+
+  // A judge who was to be auditioning then isn't free, even if this change goes on to cancel that.
+  auditioning = all_bookings(before)
+    .filter(other => other.warmup_start < was.end and was.start < other.end)
+    .map(other => copy other.key.applicant)
+  expect relief.filter(panel => not panel.any(judge => auditioning.has(judge))) == []
+  expect after.applications.get(was.key)?.canceled == :former_teacher
+}
+
+// The pianists who could play these pieces at this booking.
+fn able_pianists(state: State, was: Booking, pieces: List<Text>) -> List<Text> {
+  others = all_but(state, was.key)
+  state.pianists.all()
+    .keys()
+    .filter(pianist => is_legal(state, Booking { ..was, pieces, pianist }, others))
+}
+
+// Expects that the step has changed this booking no more than it had to.
+fn expect_least_change(before: State, after: State, step: Step, was: Booking) {
+  match step {
+    :book(who, played, _) | :cancel(who, played) if key_of(who, played) == was.key => {}
+    :reseat(_, _, _) => {}
+    :play(who, played, _, _) if key_of(who, played) == was.key => {
+      pieces = pieces_of(after, was.key)
+      able = able_pianists(before, was, pieces)
+      expect find_booking(after, was.key) is some(now)
+        and now == Booking { ..was, pieces, pianist: now.pianist }
+        and (now.pianist == was.pianist) == able.has(was.pianist)
+    }
+    else => if teachers_of(after, was.key).any(judge => was.panel.has(judge)) {
+      expect_relieved(before, after, was)
+    } else {
+      expect find_booking(after, was.key) == was
+    }
+  }
+}
+
+// Expects that the offers and the repairs are just the model's, and that the rules refuse just what
+// it does.
 fn compare_with_model(steps: [Step]) {
   var state = crowded_school()
   for step in steps {
     var after = copy state, tx = saved_state.fake_tx("office", minute(0))
-    take_step(edit after, step) catch error.Error { status: 409, .. } { continue }
+    take_step(edit after, step) catch error.Error { status: 409, .. } {
+      expect step is :play(who, played, first, second)
+        and find_booking(state, key_of(who, played)) is some(was)
+        and able_pianists(state, was, [first.name, second.name]).is_empty()
+      continue
+    }
+
+    for was in all_bookings(state) { expect_least_change(state, after, step, was) }
     audition_rules.guard(state, after, edit tx)
     booked = all_bookings(after)
     is_all_legal = booked.all(
@@ -363,7 +435,7 @@ test "scheduling agrees with the model on a busy day" {
 // This day begins with bookings, and then changes what they rest on.
 test "scheduling agrees with the model as the school changes around its bookings" {
   set_time_limit(120s)
-  var rng = random.new(u64(each(0..40))), steps = List<Step>()
+  var rng = random.new(u64(each(0..400))), steps = List<Step>()
   for count in 0..40 {
     (who, played, mark) = (one_of(edit rng, Who.all), one_of(edit rng, Played.all), rng.below(37))
     (judge, surname) = (one_of(edit rng, Teacher.all), one_of(edit rng, Surname.all))
