@@ -26,6 +26,7 @@
 - A written teacher's name bars a judge if either name has all of the other's words, ignoring case, accents, order, initials in any alphabet, and the titles that src/names.stet lists, such as "Prof." and "Mme". A misspelled name doesn't match, so faculty should be listed by id.
 - One person may be a judge, a pianist and an applicant, but has only one part in any audition, and one set of hours. No time is allowed for moving between auditions.
 - If a former teacher comes to light before the audition, it keeps its time and gets another fair panel. Its other usual judges stay, and so do its substitutes where that's fair, even ones no longer listed. An empty seat goes to a usual judge before a substitute. If no such panel is free, it's canceled, and the application says `"canceled": "former_teacher"`. No mail is sent.
+- If a judge's new name makes them the teacher of several applicants, those panels are mended one at a time. One that's still to be mended never costs another its audition.
 - A change of pieces keeps the time, with another pianist if need be, and is refused if there's none.
 - Any other change that would break a booking, such as withdrawing hours or lowering a limit, gets 409. Hours that have passed needn't be entered again.
 - Changing an instrument's lengths, rooms or substitutes leaves its bookings as they are. Its usual panel, `min_core` and `min_shared` have to suit all of them, so each season needs a new instrument id.

@@ -7,16 +7,28 @@ import ./state { Key, State }
 // Replaces any former teacher on these applications' panels, and cancels an audition where that
 // can't be done. One that has begun is left alone, so the rules will refuse the change.
 pub fn keep_impartial(edit state: State, keys: [Key], now: Moment) {
-  for key in keys {
-    audition = state.audition_of(key) else continue
-    if audition.has_begun(now) or scheduling.barred_for(state, key, audition.panel).is_empty() {
-      continue
-    }
+  affected = keys.filter(key => {
+    state.audition_of(key) is some(audition)
+      and not audition.has_begun(now)
+      and not scheduling.barred_for(state, key, audition.panel).is_empty()
+  })
 
-    match scheduling.relief_panel(state, key, audition) {
-      some(panel) => state.set_audition(key, Audition { ..audition, panel })
-      none => state.cancel_audition(key, :former_teacher)
-    }
+  var waiting = Set.of(affected)
+  for key in affected {
+    _ = waiting.swap_remove(key)
+    relieve(edit state, key, waiting)
+  }
+}
+
+// The panels that are `waiting` are about to change too, so it's best to suit them, but they're no
+// reason to cancel.
+fn relieve(edit state: State, key: Key, waiting: Set<Key>) {
+  audition = state.audition_of(key) else return
+  relief = scheduling.relief_panel(state, key, audition, ignored: Set())
+    else scheduling.relief_panel(state, key, audition, ignored: waiting)
+  match relief {
+    some(panel) => state.set_audition(key, Audition { ..audition, panel })
+    none => state.cancel_audition(key, :former_teacher)
   }
 }
 

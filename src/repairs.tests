@@ -2,7 +2,7 @@ import server/scenarios { wait }
 import ./fixtures { letters, minute, pencil_in, small_school, violin }
 import ./panels { Bench }
 import ./scenes { add_pianist, at, hours_form, open_school, with_server }
-import ./state { Judge }
+import ./state { Applicant, Judge }
 
 test "a teacher who comes to light is replaced, whoever says so" with scenarios {
   with_server(() => {
@@ -77,6 +77,22 @@ test "a usual judge whom the office unseated isn't forced back onto a panel that
   // Neither bcx nor bcy shares a judge with both of the others.
   name_teacher(edit state, "ann", "a")
   expect panel_of(state, "ann") == "bxy"
+}
+
+test "two applicants who lose the judge that they share can both keep their times" {
+  var state = small_school()
+  for (applicant, start, panel, teacher) in [("ann", 60, "bcx", "a"), ("bo", 80, "acx", "b")] {
+    pencil_in(edit state, violin(applicant), start, panel)
+    state.applicants.put(applicant, Applicant {
+      name: applicant,
+      faculty_teachers: [teacher],
+      other_teachers: ["Weiss"],
+    })
+  }
+
+  state.judges.put("x", Judge { name: "Eva Weiss" })
+  keep_from_pupils(edit state, "x", minute(0))
+  expect panel_of(state, "ann") == "bcy" and panel_of(state, "bo") == "acy"
 }
 
 test "naming a judge afterward doesn't void an audition" with scenarios {

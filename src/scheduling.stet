@@ -134,12 +134,13 @@ fn panels_for(state: State, key: Key) -> List<Panel> {
 
   bench = state.instrument_of(key).bench
   barred = barred_for(state, key, bench.usual + bench.substitutes)
-  panels.fair_panels(bench, barred, rival_panels(state, key).keys()).map(panel => Panel(panel))
+  panels.fair_panels(bench, barred, rival_panels(state, key, ignored: Set()).keys())
+    .map(panel => Panel(panel))
 }
 
 // Returns a fair panel that's free for this booked audition, if there is one. The usual judges who
 // sit on it stay, unless they're barred. The others who sit on it come next, and then the bench.
-pub fn relief_panel(state: State, key: Key, audition: Audition) -> Panel? {
+pub fn relief_panel(state: State, key: Key, audition: Audition, ignored: Set<Key>) -> Panel? {
   bench = state.instrument_of(key).bench
   judges = Set.of(audition.panel + bench.usual + bench.substitutes).keys()
   barred = barred_for(state, key, judges)
@@ -147,13 +148,15 @@ pub fn relief_panel(state: State, key: Key, audition: Audition) -> Panel? {
     .filter(judge => not barred.has(judge) and judge != audition.pianist)
   staying = able.filter(judge => audition.panel.has(judge) and bench.usual.has(judge))
   candidates = able.filter(judge => not staying.has(judge))
-  panels.complete(bench, staying, candidates, rival_panels(state, key).keys())
+  panels.complete(bench, staying, candidates, rival_panels(state, key, ignored).keys())
 }
 
-// Returns the panels of the instrument's other applicants.
-fn rival_panels(state: State, key: Key) -> Set<Panel> {
+// Returns the panels of the instrument's other applicants, apart from those that are `ignored`.
+fn rival_panels(state: State, key: Key, ignored: Set<Key>) -> Set<Panel> {
   claim every other: Key {
-    if is_rival(key, other) and state.applications.row(other)?.audition is some(audition) {
+    if is_rival(key, other)
+        and not ignored.has(other)
+        and state.applications.row(other)?.audition is some(audition) {
       result.has(audition.panel)
     }
   }
@@ -162,12 +165,15 @@ fn rival_panels(state: State, key: Key) -> Set<Panel> {
   rivals = state.applications.all_with_key(it => it.instrument, key.instrument).keys()
   for done, rival in rivals {
     invariant every i in 0..done {
-      if rivals[i] != key and state.applications.row(rivals[i])?.audition is some(audition) {
+      if rivals[i] != key
+          and not ignored.has(rivals[i])
+          and state.applications.row(rivals[i])?.audition is some(audition) {
         found.has(audition.panel)
       }
     }
 
-    if rival != key and state.audition_of(rival) is some(audition) { _ = found.add(audition.panel) }
+    if rival == key or ignored.has(rival) { continue }
+    if state.audition_of(rival) is some(audition) { _ = found.add(audition.panel) }
   }
 
   found
