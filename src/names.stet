@@ -7,7 +7,18 @@ pub data Words { all: List<Text>, telling: List<Text> }
 
 // A false match only costs a substitution, so it's enough that one name is part of the other.
 pub fn may_be_same_person(first: Words, second: Words) -> Bool {
+  claim result == (is_within(first, second) or is_within(second, first))
+
   first.is_part_of(second) or second.is_part_of(first)
+}
+
+spec fn is_within(part: Words, whole: Words) -> Bool {
+  part.telling.size > 0 and every word in part.telling { whole.all.has(word) }
+}
+
+// Either name has all of the other's telling words.
+pub spec fn are_alike(first: Str, second: Str) -> Bool {
+  is_within(words_of(first), words_of(second)) or is_within(words_of(second), words_of(first))
 }
 
 fn Words.is_part_of(self, other: Words) -> Bool {
@@ -22,6 +33,9 @@ const titles: Set<Text> = Set.of([
 ])
 
 pub fn words_of(name: Str) -> Words {
+  // A name that has any words at all matches itself.
+  claim result.all.is_empty() or is_within(result, result)
+
   folded = text_search.fold(name)
   all = unicode.split_where(folded, is_separator)
     .filter(word => not word.is_empty())

@@ -43,6 +43,8 @@ pub fn fair_panels(bench: Bench, barred: [Text], others: [Panel]) -> List<List<T
 // Returns a fair panel that has the `seated` judges, if the `candidates` can complete one. Each is
 // passed over only if no fair panel would have them along with those who were chosen before.
 pub fn complete(bench: Bench, seated: [Text], candidates: [Text], others: [Panel]) -> Panel? {
+  decreases candidates.size
+
   seats = bench.usual.size - seated.size
   may_be_fair = 0 <= seats <= candidates.size
     and most_in_common(bench.usual, seated, candidates, seats) >= bench.min_core

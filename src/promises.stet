@@ -1,13 +1,12 @@
 // What a proposed audition promises, in terms of the stored rows. Only proofs use these.
 import ./music { Piece }
 import ./state { Key, State }
+import ./teachers
 
-// The panel has neither the applicant nor anyone who's on record, by id, as their teacher.
+// The panel has neither the applicant nor anyone who's on record as their teacher.
 pub spec fn is_impartial(state: State, key: Key, panel: [Text]) -> Bool {
   state.applicants.row(key.applicant) is some(applicant) and every judge in panel {
-    judge != key.applicant
-      and not applicant.faculty_teachers.has(judge)
-      and not applicant.declared_teachers.has(judge)
+    not teachers.is_barred(judge, state.judges.row(judge), key.applicant, applicant)
   }
 }
 
