@@ -2,35 +2,56 @@
 // apart from the code that chooses panels, pianists and times, so that they also check its work.
 // Each looks only at the auditions that a change could affect.
 import server/saved_state { Tx }
-import ./panels { Bench }
+import ./edits { changed }
+import ./music
+import ./panels { Bench, Panel }
 import ./planner { Audition, longest_visit, Slot }
+import ./promises {
+  all_panels_compare, are_all_new, is_within_limit, no_pianist_is_overworked, nobody_judges_a_pupil,
+  plays_for,
+}
 import ./state { Key, office_role, State }
 import ./teachers
 import ./times { Span }
 
 pub fn guard(before: State, after: State, edit tx: Tx) {
+  claim if tx.broken_rule is none and after.comes_from(before) and promises.are_kept(before) {
+    promises.are_kept(after)
+  }
+
   tx.guard_rule(
     "an audition that has begun is fixed",
     keeps_history(before, after, tx.now, tx.role),
     message: "That audition has begun, so it can't be changed. Only the office can cancel it.",
   )
   tx.guard_rule(
-    "nobody judges a former pupil",
-    is_impartial(before, after),
-    message: "A judge would be on a former pupil's panel. If the audition has begun, the office has to cancel it first.",
-  )
-  tx.guard_rule(
     "an audition is lost to a former teacher only if one sat",
     blames_truly(before, after),
   )
+
+  (impartial, comparable, agreed) =
+    (is_impartial(before, after), is_comparable(before, after), keeps_agreements(before, after))
+  prove if impartial
+      and comparable
+      and agreed
+      and after.comes_from(before)
+      and promises.are_kept(before) {
+    promises.are_kept(after)
+  }
+
+  tx.guard_rule(
+    "nobody judges a former pupil",
+    impartial,
+    message: "A judge would be on a former pupil's panel. If the audition has begun, the office has to cancel it first.",
+  )
   tx.guard_rule(
     "panels are comparable",
-    is_comparable(before, after),
+    comparable,
     message: "A booked panel would be the wrong size, lose its core, or share too few judges with another.",
   )
   tx.guard_rule(
     "no pianist is overworked",
-    keeps_agreements(before, after),
+    agreed,
     message: "A pianist would have more new pieces than they agreed to learn.",
   )
   tx.guard_rule(
@@ -47,9 +68,7 @@ pub fn guard(before: State, after: State, edit tx: Tx) {
 
 // Tests each audition whose application this change has added or edited.
 fn all_edited(before: State, after: State, rule: fn(Key, Audition) -> Bool) -> Bool {
-  after.applications.all_changes(before.applications, (key, _, application) => {
-    application?.audition is not some(audition) or rule(key, audition)
-  })
+  all_booked(after, changed(before.applications, after.applications), rule)
 }
 
 fn all_booked(state: State, keys: [Key], rule: fn(Key, Audition) -> Bool) -> Bool {
@@ -64,17 +83,41 @@ fn keeps_history(before: State, after: State, now: Moment, role: Int) -> Bool {
 }
 
 fn is_impartial(before: State, after: State) -> Bool {
+  claim if result and after.comes_from(before) and nobody_judges_a_pupil(before) {
+    nobody_judges_a_pupil(after)
+  }
+
   all_edited(before, after, (key, audition) => has_no_teacher(after, key, audition.panel))
-    and after.applicants.all_changes(before.applicants, (id, _, _) => {
-      all_booked(
-        after,
-        after.keys_of(id),
-        (key, audition) => has_no_teacher(after, key, audition.panel),
-      )
-    })
-    and after.judges.all_changes(before.judges, (id, _, _) => {
-      after.judged_by(id).all(key => has_no_teacher(after, key, [id]))
-    })
+    and changed(before.applicants, after.applicants).all(id => meets_no_teacher(after, id))
+    and changed(before.judges, after.judges).all(id => hears_no_pupil(after, id))
+}
+
+fn meets_no_teacher(state: State, applicant: Str) -> Bool {
+  claim every key: Key {
+    if result
+        and key.applicant == applicant
+        and state.applications.row(key)?.audition is some(audition) {
+      promises.is_impartial(state, key, audition.panel)
+    }
+  }
+
+  all_booked(
+    state,
+    state.keys_of(applicant),
+    (key, audition) => has_no_teacher(state, key, audition.panel),
+  )
+}
+
+fn hears_no_pupil(state: State, judge: Str) -> Bool {
+  claim every key: Key {
+    if result
+        and state.applications.row(key)?.audition is some(audition)
+        and audition.panel.has(judge) {
+      promises.may_hear(state, judge, key.applicant)
+    }
+  }
+
+  state.judged_by(judge).all(key => has_no_teacher(state, key, [judge]))
 }
 
 fn blames_truly(before: State, after: State) -> Bool {
@@ -85,50 +128,109 @@ fn blames_truly(before: State, after: State) -> Bool {
 }
 
 fn has_no_teacher(state: State, key: Key, judges: [Text]) -> Bool {
+  claim result == promises.is_impartial(state, key, judges)
+
   teachers.barred_among(state, judges, key.applicant, state.applicant_of(key)).is_empty()
 }
 
 fn is_comparable(before: State, after: State) -> Bool {
-  edited_panels_fit = all_edited(before, after, (key, audition) => {
-    fits(audition.panel, after.instrument_of(key).bench, booked_panels(after, key.instrument))
-  })
+  claim if result and after.comes_from(before) and all_panels_compare(before) {
+    all_panels_compare(after)
+  }
 
-  edited_panels_fit and after.instruments.all_changes(before.instruments, (id, _, instrument) => {
-    booked = booked_panels(after, id)
-    instrument?.bench is not some(bench) or booked.all(panel => fits(panel, bench, booked))
-  })
+  all_edited(before, after, (key, audition) => panel_fits(after, key, audition.panel))
+    and changed(before.instruments, after.instruments).all(id => all_panels_fit(after, id))
 }
 
-fn booked_panels(state: State, instrument: Str) -> Set<List<Text>> {
-  var booked = Set<List<Text>>()
-  for row in state.applications.all_with_key(it => it.instrument, instrument) {
-    if row.value().audition is some(audition) { _ = booked.add(audition.panel) }
+fn panel_fits(state: State, key: Key, panel: Panel) -> Bool {
+  claim if result { promises.is_comparable(state, key, panel) }
+
+  fits(panel, state.instrument_of(key).bench, booked_panels(state, key.instrument))
+}
+
+fn all_panels_fit(state: State, instrument: Str) -> Bool {
+  claim every key: Key {
+    if result
+        and key.instrument == instrument
+        and state.applications.row(key)?.audition is some(audition) {
+      promises.is_comparable(state, key, audition.panel)
+    }
+  }
+
+  booked = booked_panels(state, instrument)
+  bench = state.instruments.get(instrument)?.bench else return booked.is_empty()
+  booked.all(panel => fits(panel, bench, booked))
+}
+
+fn booked_panels(state: State, instrument: Str) -> Set<Panel> {
+  claim every key: Key {
+    if key.instrument == instrument and state.applications.row(key)?.audition is some(audition) {
+      result.has(audition.panel)
+    }
+  }
+
+  var booked = Set<Panel>()
+  keys = state.applications.all_with_key(it => it.instrument, instrument).keys()
+  for done, key in keys {
+    invariant every i in 0..done {
+      if state.applications.row(keys[i])?.audition is some(audition) { booked.has(audition.panel) }
+    }
+
+    if state.audition_of(key) is some(audition) { _ = booked.add(audition.panel) }
   }
 
   booked
 }
 
-fn fits(panel: [Text], bench: Bench, booked: Set<List<Text>>) -> Bool {
-  judges = Set.of(panel)
-  judges.size == bench.usual.size
-    and bench.usual.count(judge => judges.has(judge)) >= bench.min_core
-    and booked.all(other => other.count(judge => judges.has(judge)) >= bench.min_shared)
+fn fits(panel: Panel, bench: Bench, booked: Set<Panel>) -> Bool {
+  claim if result {
+    panel.size == bench.usual.size and panels.overlap(bench.usual, panel) >= bench.min_core
+  }
+
+  claim if result {
+    every other: Panel {
+      if booked.has(other) { panels.overlap(other, panel) >= bench.min_shared }
+    }
+  }
+
+  panel.size == bench.usual.size
+    and bench.usual.count(judge => panel.has(judge)) >= bench.min_core
+    and booked.all(other => other.count(judge => panel.has(judge)) >= bench.min_shared)
 }
 
 fn keeps_agreements(before: State, after: State) -> Bool {
+  claim if result and after.comes_from(before) and no_pianist_is_overworked(before) {
+    no_pianist_is_overworked(after)
+  }
+
   all_edited(before, after, (_, audition) => is_within_agreement(after, audition.pianist))
-    and after.pianists.all_changes(before.pianists, (id, _, _) => is_within_agreement(after, id))
+    and changed(before.pianists, after.pianists).all(id => is_within_agreement(after, id))
 }
 
 fn is_within_agreement(state: State, id: Str) -> Bool {
+  claim if result { is_within_limit(state, id) }
+
   // Someone who isn't a pianist has agreed to nothing.
   pianist = state.pianists.get(id) else return state.accompanied_by(id).is_empty()
   var to_learn = Set<Text>()
-  for row in state.applications.all_with_key(it => it.pianist, id) {
-    for piece in row.value().repertoire { _ = to_learn.add(piece.key) }
+  keys = state.accompanied_by(id)
+  for done, key in keys {
+    invariant every piece: Text {
+      every i in 0..done {
+        if plays_for(state, keys[i], id, piece) { to_learn.has(piece) }
+      }
+    }
+
+    music.add_keys(edit to_learn, state.repertoire_of(key))
   }
 
   to_learn.retain(piece => not pianist.knows.keys.has(piece))
+  prove every pieces: List<Text> {
+    if are_all_new(state, id, pieces) { pieces.size <= to_learn.size }
+  } by {
+    pigeonhole(pieces, piece => piece, to_learn.keys())
+  }
+
   to_learn.size <= pianist.max_new_pieces
 }
 

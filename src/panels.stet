@@ -52,6 +52,7 @@ pub fn complete(bench: Bench, seated: [Text], candidates: [Text], others: [Panel
   if not may_be_fair { return none }
   if seats == 0 { return Panel(copy seated) }
 
+  // allow(deep-input): It goes one call deeper for each judge on a bench or a panel.
   complete(bench, seated + candidates[..1], candidates[1..], others)
     else complete(bench, seated, candidates[1..], others)
 }
@@ -87,4 +88,29 @@ spec fn may_all_sit(bench: Bench, barred: [Text], panel: [Text]) -> Bool {
   every judge in panel {
     not barred.has(judge) and (bench.usual.has(judge) or bench.substitutes.has(judge))
   }
+}
+
+// How many judges two panels share.
+pub spec fn overlap(first: [Text], second: [Text]) -> Int {
+  first.count(judge => second.has(judge))
+}
+
+pub proof fn sharing_is_mutual(first: Panel, second: Panel) {
+  about overlap(first, second)
+  claim overlap(first, second) == overlap(second, first)
+
+  shares_no_more(first, second)
+  shares_no_more(second, first)
+}
+
+proof fn shares_no_more(first: Panel, second: Panel) {
+  claim overlap(first, second) <= overlap(second, first)
+
+  prove first.all_distinct(judge => judge)
+
+  pigeonhole(
+    first.filter(judge => second.has(judge)),
+    judge => judge,
+    second.filter(judge => first.has(judge)),
+  )
 }

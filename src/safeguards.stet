@@ -2,9 +2,16 @@
 import server/saved_state { Tx }
 import ./audition_rules
 import ./confirmations
+import ./promises
 import ./state { Applicant, Application, office_role, Pianist, State }
 
 pub fn guard(before: State, after: State, edit tx: Tx) {
+  // The guards read only the rows near a change, but whatever they let through keeps the promises
+  // of every row.
+  claim if tx.broken_rule is none and after.comes_from(before) and promises.are_kept(before) {
+    promises.are_kept(after)
+  }
+
   guard_owners(before, after, edit tx)
   confirmations.guard(before, after, edit tx)
   guard_quotas(before, after, edit tx)

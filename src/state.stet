@@ -5,6 +5,7 @@ import server/store
 import ./music { Library, Piece }
 import ./panels { Bench }
 import ./planner { Audition }
+import ./promises
 import ./safeguards
 import ./times { Hours, Minutes }
 
@@ -71,8 +72,10 @@ pub data ApplicationIndexes {
 
 pub ApplicationIndexes is store.Indexes<Key, Application> {
   fn add_keys(edit self, key: Key, application: Application) {
-    claim @instrument.has(key.instrument)
-    claim if application.audition is some(booked) { @pianist.has(booked.pianist) }
+    claim @applicant.has(key.applicant) and @instrument.has(key.instrument)
+    claim if application.audition is some(booked) {
+      @pianist.has(booked.pianist) and every judge in booked.panel { @judge.has(judge) }
+    }
 
     @applicant.add(key.applicant)
     @instrument.add(key.instrument)
@@ -98,6 +101,17 @@ pub type State {
 }
 
 pub State is store.Tables
+
+// Whether this is what one change has made of `before`, which `all_changes` takes for granted.
+pub spec fn State.comes_from(self, before: State) -> Bool {
+  @rooms.has_same_origin(before.rooms)
+    and @judges.has_same_origin(before.judges)
+    and @pianists.has_same_origin(before.pianists)
+    and @availability.has_same_origin(before.availability)
+    and @instruments.has_same_origin(before.instruments)
+    and @applicants.has_same_origin(before.applicants)
+    and @applications.has_same_origin(before.applications)
+}
 
 pub fn State.is_appointed(self, member: Str) -> Bool {
   @judges.has(member) or @pianists.has(member)
@@ -137,14 +151,30 @@ pub fn State.applicant_of(self, key: Key) -> Applicant {
 }
 
 pub fn State.keys_of(self, applicant: Str) -> List<Key> {
+  claim every key: Key {
+    if key.applicant == applicant and @applications.row(key) is not none { result.has(key) }
+  }
+
   @applications.all_with_key(it => it.applicant, applicant).keys()
 }
 
 pub fn State.judged_by(self, judge: Str) -> List<Key> {
+  claim every key: Key {
+    if @applications.row(key)?.audition is some(booked) and booked.panel.has(judge) {
+      result.has(key)
+    }
+  }
+
   @applications.all_with_key(it => it.judge, judge).keys()
 }
 
 pub fn State.accompanied_by(self, pianist: Str) -> List<Key> {
+  claim every key: Key {
+    if @applications.row(key)?.audition is some(booked) and booked.pianist == pianist {
+      result.has(key)
+    }
+  }
+
   @applications.all_with_key(it => it.pianist, pianist).keys()
 }
 
@@ -161,5 +191,12 @@ pub const office_role = 1
 pub State is saved_state.Stored {
   keeps_members = true
 
-  fn rules(before: State, after: State, edit tx: Tx) { safeguards.guard(before, after, edit tx) }
+  fn rules(before: State, after: State, edit tx: Tx) {
+    // Every route meets this, which the claim on `safeguards.guard` depends on.
+    if not tx.skips_proof {
+      proved require after.comes_from(before)
+    }
+
+    safeguards.guard(before, after, edit tx)
+  }
 }
