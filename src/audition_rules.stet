@@ -7,16 +7,18 @@ import ./music
 import ./panels { Bench, Panel }
 import ./planner { Audition, longest_visit, Slot }
 import ./promises {
-  all_panels_compare, are_all_new, is_within_limit, no_pianist_is_overworked, nobody_judges_a_pupil,
-  plays_for,
+  all_are_in_hours, nothing_is_booked_twice, all_panels_compare, are_all_new, is_within_limit,
+  no_pianist_is_overworked, nobody_judges_a_pupil, plays_for,
 }
 import ./state { Key, office_role, State }
 import ./teachers
 import ./times { Span }
 
 pub fn guard(before: State, after: State, edit tx: Tx) {
-  claim if tx.broken_rule is none and after.comes_from(before) and promises.are_kept(before) {
-    promises.are_kept(after)
+  claim if tx.broken_rule is none
+      and after.comes_from(before)
+      and promises.are_kept(before, tx.now) {
+    promises.are_kept(after, tx.now)
   }
 
   tx.guard_rule(
@@ -29,14 +31,19 @@ pub fn guard(before: State, after: State, edit tx: Tx) {
     blames_truly(before, after),
   )
 
-  (impartial, comparable, agreed) =
-    (is_impartial(before, after), is_comparable(before, after), keeps_agreements(before, after))
+  impartial = is_impartial(before, after)
+  comparable = is_comparable(before, after)
+  agreed = keeps_agreements(before, after)
+  apart = has_no_clash(before, after)
+  in_hours = is_within_hours(before, after, tx.now)
   prove if impartial
       and comparable
       and agreed
+      and apart
+      and in_hours
       and after.comes_from(before)
-      and promises.are_kept(before) {
-    promises.are_kept(after)
+      and promises.are_kept(before, tx.now) {
+    promises.are_kept(after, tx.now)
   }
 
   tx.guard_rule(
@@ -56,12 +63,12 @@ pub fn guard(before: State, after: State, edit tx: Tx) {
   )
   tx.guard_rule(
     "nothing is booked twice",
-    has_no_clash(before, after),
+    apart,
     message: "A person or a room would be booked for two things at once.",
   )
   tx.guard_rule(
     "bookings are within hours",
-    is_within_hours(before, after, tx.now),
+    in_hours,
     message: "An audition would be booked at a time when a person or a room isn't available.",
   )
 }
@@ -235,24 +242,28 @@ fn is_within_agreement(state: State, id: Str) -> Bool {
 }
 
 fn has_no_clash(before: State, after: State) -> Bool {
-  all_edited(before, after, (key, audition) => {
-    visit = audition.visit()
-    nearby = after.applications
-      .all_by(it => it.start)
-      .from(visit.start - longest_visit)
-      .before(visit.end)
-      .keys()
-    not audition.panel.has(key.applicant)
-      and audition.pianist != key.applicant
-      and all_booked(
-        after,
-        nearby,
-        (other_key, other) => other_key == key or not clash(key, audition, other_key, other),
-      )
-  })
+  claim if result and after.comes_from(before) and nothing_is_booked_twice(before) {
+    nothing_is_booked_twice(after)
+  }
+
+  all_edited(before, after, (key, audition) => is_clear(after, key, audition))
+}
+
+fn is_clear(state: State, key: Key, audition: Audition) -> Bool {
+  claim if result { promises.stands_alone(state, key, audition) }
+
+  not audition.panel.has(key.applicant)
+    and audition.pianist != key.applicant
+    and all_booked(
+      state,
+      state.booked_around(audition.visit()),
+      (other_key, other) => other_key == key or not clash(key, audition, other_key, other),
+    )
 }
 
 fn clash(key: Key, audition: Audition, other_key: Key, other: Audition) -> Bool {
+  claim result or promises.are_apart(key, audition, other_key, other)
+
   share_room = [audition.warmup, audition.stage].any(slot => {
     [other.warmup, other.stage].any(
       each => each.room == slot.room and each.time.overlaps(slot.time)
@@ -266,44 +277,74 @@ fn clash(key: Key, audition: Audition, other_key: Key, other: Audition) -> Bool 
 }
 
 fn people_at(key: Key, audition: Audition) -> List<(Text, Span)> {
-  var people: List<(Text, Span)> = [
-    (key.applicant, audition.visit()),
-    (audition.pianist, audition.stage.time),
-  ]
-  for judge in audition.panel { people.push((judge, audition.stage.time)) }
+  claim every id: Text {
+    every moment: Moment {
+      if promises.needs_person(key, audition, id, moment) {
+        any need in result { need.0 == id and need.1.includes(moment) }
+      }
+    }
+  }
+
+  var people = audition.panel.map(judge => (copy judge, audition.stage.time))
+  people.push((audition.pianist, audition.stage.time))
+  people.push((key.applicant, audition.visit()))
   people
 }
 
 // Hours that have passed needn't be entered again.
 fn is_within_hours(before: State, after: State, now: Moment) -> Bool {
-  edited_fit = all_edited(before, after, (_, audition) => {
-    (audition.panel + [audition.pianist]).all(
-      id => is_open(after.hours_of(id), audition.stage.time, now)
+  claim if result and after.comes_from(before) and all_are_in_hours(before, now) {
+    all_are_in_hours(after, now)
+  }
+
+  all_edited(before, after, (_, audition) => suits_everyone(after, audition, now))
+    and changed(before.availability, after.availability).all(id => can_attend_all(after, id, now))
+    and changed(before.rooms, after.rooms).all(id => can_host_all(after, id, now))
+}
+
+fn suits_everyone(state: State, audition: Audition, now: Moment) -> Bool {
+  claim if result { promises.is_in_hours(state, audition, now) }
+
+  (audition.panel + [audition.pianist]).all(
+    id => is_open(state.hours_of(id), audition.stage.time, now)
+  )
+    and [audition.warmup, audition.stage].all(
+      slot => is_open(state.room_hours(slot.room), slot.time, now)
     )
-      and [audition.warmup, audition.stage].all(
-        slot => is_open(after.room_hours(slot.room), slot.time, now)
-      )
-  })
+}
 
-  people_fit = after.availability.all_changes(before.availability, (id, _, _) => {
-    hours = after.hours_of(id)
-    all_booked(
-      after,
-      after.judged_by(id) + after.accompanied_by(id),
-      (_, audition) => is_open(hours, audition.stage.time, now),
+fn can_attend_all(state: State, id: Str, now: Moment) -> Bool {
+  claim every key: Key {
+    if result
+        and state.applications.row(key)?.audition is some(audition)
+        and (audition.panel.has(id) or audition.pianist == id) {
+      promises.suits_person(state, id, audition.stage.time, now)
+    }
+  }
+
+  hours = state.hours_of(id)
+  all_booked(
+    state,
+    state.judged_by(id) + state.accompanied_by(id),
+    (_, audition) => is_open(hours, audition.stage.time, now),
+  )
+}
+
+fn can_host_all(state: State, room: Str, now: Moment) -> Bool {
+  claim every key: Key {
+    if result and state.applications.row(key)?.audition is some(audition) {
+      (audition.warmup.room != room or promises.suits_room(state, room, audition.warmup.time, now))
+        and (audition.stage.room != room
+          or promises.suits_room(state, room, audition.stage.time, now))
+    }
+  }
+
+  hours = state.room_hours(room)
+  all_booked(state, state.held_in(room), (_, audition) => {
+    [audition.warmup, audition.stage].all(
+      slot => slot.room != room or is_open(hours, slot.time, now)
     )
   })
-
-  rooms_fit = after.rooms.all_changes(before.rooms, (id, _, _) => {
-    hours = after.room_hours(id)
-    all_booked(after, after.held_in(id), (_, audition) => {
-      [audition.warmup, audition.stage].all(
-        slot => slot.room != id or is_open(hours, slot.time, now)
-      )
-    })
-  })
-
-  edited_fit and people_fit and rooms_fit
 }
 
 fn is_open(hours: [Span], time: Span, now: Moment) -> Bool {

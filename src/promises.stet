@@ -2,15 +2,25 @@
 // row and trust no index.
 import ./music { Piece }
 import ./panels { overlap }
+import ./planner { Audition }
 import ./state { Key, State }
 import ./teachers
+import ./times { Span }
 
-pub spec fn are_kept(state: State) -> Bool {
+pub spec fn are_kept(state: State, now: Moment) -> Bool {
   opaque
-  nobody_judges_a_pupil(state) and all_panels_compare(state) and no_pianist_is_overworked(state)
+  nobody_judges_a_pupil(state)
+    and all_panels_compare(state)
+    and no_pianist_is_overworked(state)
+    and nothing_is_booked_twice(state)
+    and all_are_in_hours(state, now)
 }
 
-pub proof fn are_kept_by_a_new_server() { claim are_kept(State {}) }
+pub proof fn are_kept_by_a_new_server(now: Moment) { claim are_kept(State {}, now) }
+
+pub proof fn are_kept_as_time_passes(state: State, earlier: Moment, later: Moment) {
+  claim if are_kept(state, earlier) and earlier <= later { are_kept(state, later) }
+}
 
 pub spec fn nobody_judges_a_pupil(state: State) -> Bool {
   opaque
@@ -103,4 +113,64 @@ pub spec fn plays_for(state: State, key: Key, pianist: Str, piece: Str) -> Bool 
     and application.audition is some(audition)
     and audition.pianist == pianist
     and application.repertoire.any(each => each.key == piece)
+}
+
+pub spec fn nothing_is_booked_twice(state: State) -> Bool {
+  opaque
+  every key: Key {
+    if state.applications.row(key)?.audition is some(audition) {
+      stands_alone(state, key, audition)
+    }
+  }
+}
+
+pub spec fn stands_alone(state: State, key: Key, audition: Audition) -> Bool {
+  every other: Key {
+    if other != key and state.applications.row(other)?.audition is some(booked) {
+      are_apart(key, audition, other, booked)
+    }
+  }
+}
+
+// At no moment do both need the same person, or the same room.
+pub spec fn are_apart(key: Key, audition: Audition, other_key: Key, other: Audition) -> Bool {
+  every id: Text {
+    every moment: Moment {
+      not (needs_person(key, audition, id, moment) and needs_person(other_key, other, id, moment))
+        and not (needs_room(audition, id, moment) and needs_room(other, id, moment))
+    }
+  }
+}
+
+pub spec fn needs_person(key: Key, audition: Audition, id: Str, moment: Moment) -> Bool {
+  (id == key.applicant and audition.warmup.time.start <= moment < audition.stage.time.end)
+    or ((id == audition.pianist or audition.panel.has(id)) and audition.stage.time.includes(moment))
+}
+
+pub spec fn needs_room(audition: Audition, id: Str, moment: Moment) -> Bool {
+  (id == audition.warmup.room and audition.warmup.time.includes(moment))
+    or (id == audition.stage.room and audition.stage.time.includes(moment))
+}
+
+pub spec fn all_are_in_hours(state: State, now: Moment) -> Bool {
+  opaque
+  every key: Key {
+    if state.applications.row(key)?.audition is some(audition) { is_in_hours(state, audition, now) }
+  }
+}
+
+// Whatever hasn't ended is at a time that its people and its rooms offered.
+pub spec fn is_in_hours(state: State, audition: Audition, now: Moment) -> Bool {
+  (every judge in audition.panel { suits_person(state, judge, audition.stage.time, now) })
+    and suits_person(state, audition.pianist, audition.stage.time, now)
+    and suits_room(state, audition.stage.room, audition.stage.time, now)
+    and suits_room(state, audition.warmup.room, audition.warmup.time, now)
+}
+
+pub spec fn suits_person(state: State, id: Str, time: Span, now: Moment) -> Bool {
+  time.end <= now or (state.availability.row(id) is some(hours) and time.is_within(hours))
+}
+
+pub spec fn suits_room(state: State, id: Str, time: Span, now: Moment) -> Bool {
+  time.end <= now or (state.rooms.row(id) is some(room) and time.is_within(room.hours))
 }

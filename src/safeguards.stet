@@ -8,8 +8,10 @@ import ./state { Applicant, Application, office_role, Pianist, State }
 pub fn guard(before: State, after: State, edit tx: Tx) {
   // The guards read only the rows near a change, but whatever they let through keeps the promises
   // of every row.
-  claim if tx.broken_rule is none and after.comes_from(before) and promises.are_kept(before) {
-    promises.are_kept(after)
+  claim if tx.broken_rule is none
+      and after.comes_from(before)
+      and promises.are_kept(before, tx.now) {
+    promises.are_kept(after, tx.now)
   }
 
   guard_owners(before, after, edit tx)

@@ -4,10 +4,10 @@ import server/saved_state { Tx }
 import server/store
 import ./music { Library, Piece }
 import ./panels { Bench }
-import ./planner { Audition }
+import ./planner { Audition, longest_visit }
 import ./promises
 import ./safeguards
-import ./times { Hours, Minutes }
+import ./times { Hours, Minutes, Span }
 
 // The id that the office gives a room or an instrument, such as "hall-1".
 pub type Slug = Text
@@ -74,18 +74,29 @@ pub ApplicationIndexes is store.Indexes<Key, Application> {
   fn add_keys(edit self, key: Key, application: Application) {
     claim @applicant.has(key.applicant) and @instrument.has(key.instrument)
     claim if application.audition is some(booked) {
-      @pianist.has(booked.pianist) and every judge in booked.panel { @judge.has(judge) }
+      @room.has(booked.warmup.room)
+        and @room.has(booked.stage.room)
+        and @start.has(booked.warmup.time.start)
+        and @pianist.has(booked.pianist)
+        and every judge in booked.panel { @judge.has(judge) }
     }
 
     @applicant.add(key.applicant)
     @instrument.add(key.instrument)
     audition = application.audition else return
-    for judge in audition.panel { @judge.add(judge) }
+    add_each(edit @judge, audition.panel)
     @pianist.add(audition.pianist)
     @room.add(audition.stage.room)
     if audition.warmup.room != audition.stage.room { @room.add(audition.warmup.room) }
     @start.add(audition.warmup.time.start)
   }
+}
+
+// A proof can't follow `all_by` if this loop is in `add_keys` itself.
+fn add_each(edit index: store.Index<Text>, ids: [Text]) {
+  claim every id in ids { index.has(id) }
+
+  for id in ids { index.add(id) }
 }
 
 // People are kept under their member ids, so one person may be both a judge and a pianist.
@@ -180,7 +191,27 @@ pub fn State.accompanied_by(self, pianist: Str) -> List<Key> {
 
 // The applications whose warmup or audition is in this room.
 pub fn State.held_in(self, room: Str) -> List<Key> {
+  claim every key: Key {
+    if @applications.row(key)?.audition is some(booked)
+        and (booked.warmup.room == room or booked.stage.room == room) {
+      result.has(key)
+    }
+  }
+
   @applications.all_with_key(it => it.room, room).keys()
+}
+
+// The applications whose visits overlap `period`, and some that end before it.
+pub fn State.booked_around(self, period: Span) -> List<Key> {
+  claim every key: Key {
+    if @applications.row(key)?.audition is some(booked)
+        and booked.warmup.time.start < period.end
+        and period.start < booked.stage.time.end {
+      result.has(key)
+    }
+  }
+
+  @applications.all_by(it => it.start).from(period.start - longest_visit).before(period.end).keys()
 }
 
 pub const database = saved_state.Database<State>.new()

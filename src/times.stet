@@ -12,6 +12,12 @@ pub Span is Json
 pub fn Span.overlaps(self, other: Span) -> Bool { @start < other.end and other.start < @end }
 pub fn Span.contains(self, other: Span) -> Bool { @start <= other.start and other.end <= @end }
 
+pub spec fn Span.includes(self, moment: Moment) -> Bool { @start <= moment < @end }
+
+pub spec fn Span.is_within(self, hours: [Span]) -> Bool {
+  any open in hours { open.start <= @start and @end <= open.end }
+}
+
 pub type Hours = List<Span> where it.size <= 500, "can have at most 500 spans"
 
 // Sorts the spans, and joins those that touch or overlap, so that a booking can run across the
