@@ -279,7 +279,7 @@ fn clash(key: Key, audition: Audition, other_key: Key, other: Audition) -> Bool 
 fn people_at(key: Key, audition: Audition) -> List<(Text, Span)> {
   claim every id: Text {
     every moment: Moment {
-      if promises.needs_person(key, audition, id, moment) {
+      if audition.needs_person(key.applicant, id, moment) {
         any need in result { need.0 == id and need.1.includes(moment) }
       }
     }

@@ -24,6 +24,16 @@ pub fn Audition.visit(self) -> Span { Span { start: @warmup.time.start, end: @st
 
 pub fn Audition.has_begun(self, now: Moment) -> Bool { @stage.time.start <= now }
 
+pub spec fn Audition.needs_person(self, applicant: Str, id: Str, moment: Moment) -> Bool {
+  (id == applicant and @warmup.time.start <= moment < @stage.time.end)
+    or ((id == @pianist or @panel.has(id)) and @stage.time.includes(moment))
+}
+
+pub spec fn Audition.needs_room(self, id: Str, moment: Moment) -> Bool {
+  (id == @warmup.room and @warmup.time.includes(moment))
+    or (id == @stage.room and @stage.time.includes(moment))
+}
+
 // When a person or a room is available, and what they're already booked for.
 pub data Diary { open: List<Span> = [], taken: List<Span> = [] }
 
@@ -31,14 +41,51 @@ pub data Diaries { people: Map<Text, Diary> = Map(), rooms: Map<Text, Diary> = M
 
 // Adds another applicant's audition to whichever of these diaries it concerns.
 pub fn Diaries.record(edit self, applicant: Str, audition: Audition) {
-  for slot in [audition.warmup, audition.stage] { mark_taken(edit @rooms, slot.room, slot.time) }
-  for judge in audition.panel { mark_taken(edit @people, judge, audition.stage.time) }
+  claim only_fills(old @people, @people) and only_fills(old @rooms, @rooms)
+  claim every id: Text {
+    every moment: Moment {
+      (not audition.needs_person(applicant, id, moment) or is_taken(@people, id, moment))
+        and (not audition.needs_room(id, moment) or is_taken(@rooms, id, moment))
+    }
+  }
+
+  mark_taken(edit @rooms, audition.warmup.room, audition.warmup.time)
+  mark_taken(edit @rooms, audition.stage.room, audition.stage.time)
+  for done, judge in audition.panel {
+    invariant only_fills(old @people, @people)
+    invariant every i in 0..done {
+      every moment: Moment {
+        if audition.stage.time.includes(moment) { is_taken(@people, audition.panel[i], moment) }
+      }
+    }
+
+    mark_taken(edit @people, judge, audition.stage.time)
+  }
+
   mark_taken(edit @people, audition.pianist, audition.stage.time)
   mark_taken(edit @people, applicant, audition.visit())
 }
 
 fn mark_taken(edit diaries: Map<Text, Diary>, id: Str, time: Span) {
+  claim only_fills(old diaries, diaries)
+  claim every moment: Moment {
+    if time.includes(moment) { is_taken(diaries, id, moment) }
+  }
+
   if edit diaries.get(id) is some(diary) { diary.taken.push(time) }
+}
+
+// Whoever has no diary is never free.
+pub spec fn is_taken(diaries: Map<Text, Diary>, id: Str, moment: Moment) -> Bool {
+  diaries.get(id) is not some(diary) or any taken in diary.taken { taken.includes(moment) }
+}
+
+pub spec fn only_fills(was: Map<Text, Diary>, now: Map<Text, Diary>) -> Bool {
+  every id: Text {
+    now.get(id)?.open == was.get(id)?.open and every moment: Moment {
+      if is_taken(was, id, moment) { is_taken(now, id, moment) }
+    }
+  }
 }
 
 pub fn Diaries.taken_by(self, person: Str) -> List<Span> {
@@ -53,7 +100,7 @@ pub fn is_free(diaries: Map<Text, Diary>, id: Str, time: Span) -> Bool {
   times.covers(diary.open, time) and not diary.taken.any(taken => taken.overlaps(time))
 }
 
-spec fn has_time(diaries: Map<Text, Diary>, id: Str, time: Span) -> Bool {
+pub spec fn has_time(diaries: Map<Text, Diary>, id: Str, time: Span) -> Bool {
   diaries.get(id) is some(diary)
     and (any open in diary.open { open.start <= time.start and time.end <= open.end })
     and (every taken in diary.taken { taken.end <= time.start or time.end <= taken.start })

@@ -136,20 +136,11 @@ pub spec fn stands_alone(state: State, key: Key, audition: Audition) -> Bool {
 pub spec fn are_apart(key: Key, audition: Audition, other_key: Key, other: Audition) -> Bool {
   every id: Text {
     every moment: Moment {
-      not (needs_person(key, audition, id, moment) and needs_person(other_key, other, id, moment))
-        and not (needs_room(audition, id, moment) and needs_room(other, id, moment))
+      not (audition.needs_person(key.applicant, id, moment)
+          and other.needs_person(other_key.applicant, id, moment))
+        and not (audition.needs_room(id, moment) and other.needs_room(id, moment))
     }
   }
-}
-
-pub spec fn needs_person(key: Key, audition: Audition, id: Str, moment: Moment) -> Bool {
-  (id == key.applicant and audition.warmup.time.start <= moment < audition.stage.time.end)
-    or ((id == audition.pianist or audition.panel.has(id)) and audition.stage.time.includes(moment))
-}
-
-pub spec fn needs_room(audition: Audition, id: Str, moment: Moment) -> Bool {
-  (id == audition.warmup.room and audition.warmup.time.includes(moment))
-    or (id == audition.stage.room and audition.stage.time.includes(moment))
 }
 
 pub spec fn all_are_in_hours(state: State, now: Moment) -> Bool {
@@ -173,4 +164,31 @@ pub spec fn suits_person(state: State, id: Str, time: Span, now: Moment) -> Bool
 
 pub spec fn suits_room(state: State, id: Str, time: Span, now: Moment) -> Bool {
   time.end <= now or (state.rooms.row(id) is some(room) and time.is_within(room.hours))
+}
+
+// No other application's audition needs this person at any moment of `time`.
+pub spec fn is_unengaged(state: State, key: Key, id: Str, time: Span) -> Bool {
+  every other: Key {
+    if other != key and state.applications.row(other)?.audition is some(booked) {
+      every moment: Moment {
+        not (time.includes(moment) and booked.needs_person(other.applicant, id, moment))
+      }
+    }
+  }
+}
+
+pub spec fn can_attend(state: State, key: Key, id: Str, time: Span) -> Bool {
+  state.availability.row(id) is some(hours)
+    and time.is_within(hours)
+    and is_unengaged(state, key, id, time)
+}
+
+pub spec fn can_host(state: State, key: Key, id: Str, time: Span) -> Bool {
+  state.rooms.row(id) is some(room) and time.is_within(room.hours) and every other: Key {
+    if other != key and state.applications.row(other)?.audition is some(booked) {
+      every moment: Moment {
+        not (time.includes(moment) and booked.needs_room(id, moment))
+      }
+    }
+  }
 }

@@ -4,8 +4,13 @@ import error
 import ./accompanists { Workload }
 import ./music { Piece }
 import ./panels { Panel }
-import ./planner { Audition, Choices, Diaries, Diary, longest_visit }
-import ./promises { has_agreed, is_comparable, is_impartial, is_rival, plays_elsewhere, plays_for }
+import ./planner {
+  has_time, is_taken, only_fills, Audition, Choices, Diaries, Diary, longest_visit,
+}
+import ./promises {
+  can_attend, can_host, has_agreed, is_comparable, is_impartial, is_rival, plays_elsewhere,
+  plays_for,
+}
 import ./state { Key, State }
 import ./teachers
 import ./times { Span }
@@ -26,6 +31,9 @@ pub fn propose(state: State, key: Key, start: Moment, now: Moment) -> Audition {
       and now <= result.warmup.time.start
       and 5m <= start - result.warmup.time.end <= 15m
   }
+
+  claim if succeeds { promises.stands_alone(state, key, result) }
+  claim if succeeds { promises.is_in_hours(state, result, now) }
 
   choices = choices_for(state, key)
   diaries = diaries_for(state, key, choices, Span { start, end: start + planner.step })
@@ -221,6 +229,8 @@ fn workload_of(state: State, key: Key, id: Str) -> Workload {
 
 // Returns those of `people` who could be at this application's audition, at `time`.
 pub fn free_among(state: State, key: Key, people: [Text], time: Span) -> List<Text> {
+  claim every id in result { people.has(id) and can_attend(state, key, id, time) }
+
   diaries = diaries_of(state, key, people, [], time)
   people.filter(id => planner.is_free(diaries.people, id, time))
 }
@@ -234,18 +244,66 @@ fn diaries_for(state: State, key: Key, choices: Choices, starts: Span) -> Diarie
 
 // The diaries go only as far as they bear on an audition that starts during `starts`.
 fn diaries_of(state: State, key: Key, people: [Text], rooms: [Text], starts: Span) -> Diaries {
+  claim are_open_as_offered(state, result)
+  claim every other: Key { other == key or is_recorded(state, other, result, starts) }
+
   period = Span { start: starts.start - longest_visit, end: starts.end + longest_visit }
-  var diaries = Diaries {}
-  for id in people { diaries.people[id] = open_during(state.hours_of(id), period) }
-  for id in rooms {
-    diaries.rooms[id] = open_during(state.room_hours(id), period)
+  var diaries = blank_diaries(state, people, rooms, period)
+  nearby = state.booked_around(period)
+  for done, other in nearby {
+    invariant are_open_as_offered(state, diaries)
+    invariant every i in 0..done {
+      nearby[i] == key or is_recorded(state, nearby[i], diaries, starts)
+    }
+
+    if other != key and state.audition_of(other) is some(audition) {
+      diaries.record(other.applicant, audition)
+    }
   }
 
-  nearby = state.applications.all_by(it => it.start).from(period.start - longest_visit)
-  for row in nearby.before(period.end) {
-    if row.key() != key and row.value().audition is some(audition) {
-      diaries.record(row.key().applicant, audition)
+  diaries
+}
+
+spec fn is_recorded(state: State, key: Key, diaries: Diaries, starts: Span) -> Bool {
+  state.applications.row(key)?.audition is not some(booked) or every id: Text {
+    every moment: Moment {
+      if starts.start - moment <= longest_visit and moment - starts.end < longest_visit {
+        (not booked.needs_person(key.applicant, id, moment) or is_taken(diaries.people, id, moment))
+          and (not booked.needs_room(id, moment) or is_taken(diaries.rooms, id, moment))
+      }
     }
+  }
+}
+
+spec fn are_open_as_offered(state: State, diaries: Diaries) -> Bool {
+  (every id: Text {
+    if diaries.people.get(id) is some(diary) {
+      every span in diary.open {
+        state.availability.row(id) is some(hours) and hours.has(span)
+      }
+    }
+  })
+    and every id: Text {
+      if diaries.rooms.get(id) is some(diary) {
+        every span in diary.open { state.rooms.row(id) is some(room) and room.hours.has(span) }
+      }
+    }
+}
+
+fn blank_diaries(state: State, people: [Text], rooms: [Text], period: Span) -> Diaries {
+  claim are_open_as_offered(state, result)
+
+  var diaries = Diaries {}
+  for id in people {
+    invariant are_open_as_offered(state, diaries)
+
+    diaries.people[id] = open_during(state.hours_of(id), period)
+  }
+
+  for id in rooms {
+    invariant are_open_as_offered(state, diaries)
+
+    diaries.rooms[id] = open_during(state.room_hours(id), period)
   }
 
   diaries
