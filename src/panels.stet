@@ -44,6 +44,16 @@ pub fn fair_panels(bench: Bench, barred: [Text], others: [Panel]) -> List<List<T
 // passed over only if no fair panel would have them along with those who were chosen before.
 pub fn complete(bench: Bench, seated: [Text], candidates: [Text], others: [Panel]) -> Panel? {
   decreases candidates.size
+  claim if result is some(panel) {
+    (every judge in seated { panel.has(judge) })
+      and every judge in panel { seated.has(judge) or candidates.has(judge) }
+  }
+
+  claim if result is some(panel) {
+    panel.size == bench.usual.size
+      and overlap(bench.usual, panel) >= bench.min_core
+      and every other in others { overlap(other, panel) >= bench.min_shared }
+  }
 
   seats = bench.usual.size - seated.size
   may_be_fair = 0 <= seats <= candidates.size

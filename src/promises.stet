@@ -53,11 +53,23 @@ pub spec fn all_panels_compare(state: State) -> Bool {
 // The panel keeps the core, and shares enough judges with each other stored audition for the
 // instrument.
 pub spec fn is_comparable(state: State, key: Key, panel: [Text]) -> Bool {
+  is_comparable_without(state, key, panel, Set())
+}
+
+// The same, but for the applications that are `ignored`.
+pub spec fn is_comparable_without(
+  state: State,
+  key: Key,
+  panel: [Text],
+  ignored: Set<Key>,
+) -> Bool {
   state.instruments.row(key.instrument) is some(instrument)
     and panel.size == instrument.bench.usual.size
     and overlap(instrument.bench.usual, panel) >= instrument.bench.min_core
     and every other: Key {
-      if is_rival(key, other) and state.applications.row(other)?.audition is some(audition) {
+      if is_rival(key, other)
+          and not ignored.has(other)
+          and state.applications.row(other)?.audition is some(audition) {
         overlap(audition.panel, panel) >= instrument.bench.min_shared
       }
     }

@@ -1,12 +1,23 @@
 // Mends a booking after what it was based on has changed. Its time and rooms stay as they are.
 import error
 import ./planner { Audition }
+import ./promises { all_are_in_hours, all_panels_compare, is_impartial, nothing_is_booked_twice }
 import ./scheduling
-import ./state { Key, State }
+import ./state { Application, Key, State }
 
 // Replaces any former teacher on these applications' panels, and cancels an audition where that
 // can't be done. One that has begun is left alone, so the rules will refuse the change.
 pub fn keep_impartial(edit state: State, keys: [Key], now: Moment) {
+  claim every key in keys {
+    state.applications.row(key)?.audition is not some(audition)
+      or audition.stage.time.start <= now
+      or is_impartial(state, key, audition.panel)
+  }
+
+  claim only_reseats(old state, state)
+  claim if all_panels_compare(old state) { all_panels_compare(state) }
+  claim if fits_timetable(old state, now) { fits_timetable(state, now) }
+
   affected = keys.filter(key => {
     state.audition_of(key) is some(audition)
       and not audition.has_begun(now)
@@ -14,15 +25,47 @@ pub fn keep_impartial(edit state: State, keys: [Key], now: Moment) {
   })
 
   var waiting = Set.of(affected)
-  for key in affected {
-    _ = waiting.swap_remove(key)
-    relieve(edit state, key, waiting)
+  for done, key in affected {
+    invariant only_reseats(old state, state)
+    invariant every other: Key {
+      if waiting.has(other) { affected[done..].has(other) }
+    }
+
+    invariant every other in keys {
+      waiting.has(other)
+        or state.applications.row(other)?.audition is not some(audition)
+        or audition.stage.time.start <= now
+        or is_impartial(state, other, audition.panel)
+    }
+
+    invariant if all_panels_compare(old state) { the_rest_compare(state, waiting) }
+    invariant if fits_timetable(old state, now) { fits_timetable(state, now) }
+
+    relieve(edit state, key, edit waiting)
   }
 }
 
 // The panels that are `waiting` are about to change too, so it's best to suit them, but they're no
 // reason to cancel.
-fn relieve(edit state: State, key: Key, waiting: Set<Key>) {
+fn relieve(edit state: State, key: Key, edit waiting: Set<Key>) {
+  claim every other: Key {
+    waiting.has(other) == (other != key and (old waiting).has(other))
+  }
+
+  claim only_reseats(old state, state) and every other: Key {
+    other == key or identical(state.applications.row(other), (old state).applications.row(other))
+  }
+
+  claim if state.applications.row(key)?.audition is some(booked) {
+    is_impartial(state, key, booked.panel)
+  }
+
+  claim if the_rest_compare(old state, old waiting) { the_rest_compare(state, waiting) }
+  claim every now: Moment {
+    if fits_timetable(old state, now) { fits_timetable(state, now) }
+  }
+
+  _ = waiting.swap_remove(key)
   audition = state.audition_of(key) else return
   relief = scheduling.relief_panel(state, key, audition, ignored: Set())
     else scheduling.relief_panel(state, key, audition, ignored: waiting)
@@ -35,6 +78,16 @@ fn relieve(edit state: State, key: Key, waiting: Set<Key>) {
 // Does the same after a judge is given new names, which an applicant may have written as a
 // teacher's.
 pub fn keep_from_pupils(edit state: State, judge: Str, now: Moment) {
+  claim only_reseats(old state, state)
+  claim every key: Key {
+    if (old state).applications.row(key)?.audition is some(was)
+        and was.panel.has(judge)
+        and state.applications.row(key)?.audition is some(audition)
+        and audition.panel.has(judge) {
+      audition.stage.time.start <= now or promises.may_hear(state, judge, key.applicant)
+    }
+  }
+
   pupils =
     state.judged_by(judge).filter(key => not scheduling.barred_for(state, key, [judge]).is_empty())
   keep_impartial(edit state, pupils, now)
@@ -43,6 +96,14 @@ pub fn keep_from_pupils(edit state: State, judge: Str, now: Moment) {
 // Finds another pianist if this application's can't take its new repertoire, and fails if there's
 // none.
 pub fn keep_accompanied(edit state: State, key: Key) {
+  claim if succeeds and state.applications.row(key)?.audition is some(booked) {
+    promises.is_within_limit(state, booked.pianist)
+  }
+
+  claim every now: Moment {
+    if fits_timetable(old state, now) { fits_timetable(state, now) }
+  }
+
   audition = state.audition_of(key) else return
   willing = scheduling.pianists_for(state, key, state.repertoire_of(key))
   if willing.has(audition.pianist) { return }
@@ -53,4 +114,35 @@ pub fn keep_accompanied(edit state: State, key: Key) {
     code: "no_pianist",
   )
   state.set_audition(key, Audition { ..audition, pianist })
+}
+
+spec fn fits_timetable(state: State, now: Moment) -> Bool {
+  nothing_is_booked_twice(state) and all_are_in_hours(state, now)
+}
+
+spec fn the_rest_compare(state: State, waiting: Set<Key>) -> Bool {
+  every key: Key {
+    if not waiting.has(key) and state.applications.row(key)?.audition is some(audition) {
+      promises.is_comparable_without(state, key, audition.panel, waiting)
+    }
+  }
+}
+
+// Nothing has changed but panels, apart from auditions that say they were lost to a former teacher.
+spec fn only_reseats(before: State, after: State) -> Bool {
+  identical(after, State { ..before, applications: after.applications })
+    and after.applications.has_same_origin(before.applications)
+    and every key: Key {
+      is_reseated(before.applications.row(key), after.applications.row(key))
+    }
+}
+
+spec fn is_reseated(was: Application?, now: Application?) -> Bool {
+  booked = was?.audition else return now == was
+  now?.repertoire == was?.repertoire and match now?.audition {
+    some(audition) => audition.warmup == booked.warmup
+      and audition.stage == booked.stage
+      and audition.pianist == booked.pianist
+    none => now?.canceled == :former_teacher
+  }
 }

@@ -149,6 +149,12 @@ fn panels_for(state: State, key: Key) -> List<Panel> {
 // Returns a fair panel that's free for this booked audition, if there is one. The usual judges who
 // sit on it stay, unless they're barred. The others who sit on it come next, and then the bench.
 pub fn relief_panel(state: State, key: Key, audition: Audition, ignored: Set<Key>) -> Panel? {
+  claim if result is some(panel) { is_impartial(state, key, panel) }
+  claim if result is some(panel) { promises.is_comparable_without(state, key, panel, ignored) }
+  claim if result is some(panel) {
+    every judge in panel { can_attend(state, key, judge, audition.stage.time) }
+  }
+
   bench = state.instrument_of(key).bench
   judges = Set.of(audition.panel + bench.usual + bench.substitutes).keys()
   barred = barred_for(state, key, judges)
