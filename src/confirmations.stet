@@ -3,8 +3,12 @@ import server/saved_state { Tx }
 import ./state { Key, State }
 
 pub fn guard(before: State, after: State, edit tx: Tx) {
-  tx.guard_rule("no other change moves a confirmed time", keeps_times(before, after))
-  tx.guard_rule("an audition that goes leaves its reason", leaves_reasons(before, after))
+  kept_times = tx.keeps_rule("no other change moves a confirmed time", keeps_times(before, after))
+  proved require kept_times
+
+  left_reasons =
+    tx.keeps_rule("an audition that goes leaves its reason", leaves_reasons(before, after))
+  proved require left_reasons
 }
 
 // A time or a room changes only by a move, and an audition goes only by a cancellation or a

@@ -1,7 +1,6 @@
 // The rules that every change to the stored data has to pass, whichever route made it.
 import server/saved_state { Tx }
 import ./audition_rules
-import ./confirmations
 import ./promises
 import ./state { Applicant, Application, office_role, Pianist, State }
 
@@ -15,7 +14,6 @@ pub fn guard(before: State, after: State, edit tx: Tx) {
   }
 
   guard_owners(before, after, edit tx)
-  confirmations.guard(before, after, edit tx)
   guard_quotas(before, after, edit tx)
   tx.guard_rule(
     "references hold",

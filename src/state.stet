@@ -2,10 +2,10 @@
 // response is sent.
 import server/saved_state { Tx }
 import server/store
+import ./confirmations
 import ./music { Library, Piece }
 import ./panels { Bench }
 import ./planner { Audition, longest_visit }
-import ./promises
 import ./safeguards
 import ./times { Hours, Minutes, Span }
 
@@ -223,6 +223,8 @@ pub State is saved_state.Stored {
   keeps_members = true
 
   fn rules(before: State, after: State, edit tx: Tx) {
+    confirmations.guard(before, after, edit tx)
+
     // Every route meets this, which the claim on `safeguards.guard` depends on.
     if not tx.skips_proof {
       proved require after.comes_from(before)
