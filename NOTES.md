@@ -6,6 +6,7 @@
 - **How soon is "shortly"?** Warmup ends 5 to 15 minutes before the audition.
 - **What if a former teacher comes to light after the audition?** Recording it is refused until the office cancels that audition. Otherwise an applicant who played badly could void their own audition by naming a judge.
 - **Does the pianist attend the warmup?** No. They're booked for the audition alone.
+- **May offers hint at other people's bookings?** They have to. A time that's missing, the substitute who's offered, or a refusal can show that someone has booked, with which judges, or that a pianist is learning a piece. None of those says who.
 - **Who may apply?** Anyone who signs up. The office doesn't vet an application before it can be booked.
 
 ## Rules that must always hold

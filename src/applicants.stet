@@ -22,7 +22,7 @@ data ApplicantForm is Json {
   other_teachers: OtherTeachers,
 }
 
-data ApplicantView is Json {
+pub data ApplicantView is Json {
   id: Text,
   name: Text,
   faculty_teachers: List<Text>,
@@ -30,7 +30,7 @@ data ApplicantView is Json {
   barred_judges: List<Text>,
 }
 
-fn view(state: State, member: Str) -> ApplicantView {
+pub fn view(state: State, member: Str) -> ApplicantView {
   applicant = error.found(state.applicants.get(member))
   ApplicantView {
     id: member,

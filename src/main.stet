@@ -14,6 +14,7 @@ import ./applications
 import ./bookings
 import ./faculty
 import ./instruments
+import ./privacy
 import ./reports
 import ./rooms
 import ./state { database, office_role }
