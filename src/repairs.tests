@@ -1,8 +1,9 @@
-import server/scenarios { wait }
+import tasks
+import server/scenarios { power_loss, start, wait }
 import ./fixtures { letters, minute, pencil_in, small_school, violin }
 import ./panels { Bench }
 import ./scenes { add_pianist, at, hours_form, open_school, with_server }
-import ./state { Applicant, Judge }
+import ./state { Applicant, Cancellation, Judge }
 
 test "a teacher who comes to light is replaced, whoever says so" with scenarios {
   with_server(() => {
@@ -81,8 +82,8 @@ test "a usual judge whom the office unseated isn't forced back onto a panel that
 
 test "two applicants who lose the judge that they share can both keep their times" {
   var state = small_school()
-  for (applicant, start, panel, teacher) in [("ann", 60, "bcx", "a"), ("bo", 80, "acx", "b")] {
-    pencil_in(edit state, violin(applicant), start, panel)
+  for (applicant, time, panel, teacher) in [("ann", 60, "bcx", "a"), ("bo", 80, "acx", "b")] {
+    pencil_in(edit state, violin(applicant), time, panel)
     state.applicants.put(applicant, Applicant {
       name: applicant,
       faculty_teachers: [teacher],
@@ -119,5 +120,42 @@ test "new pieces keep their time, with another pianist if need be" with scenario
     expect ann.apply(["Jig", "Reel", "Waltz"]).text_at("error") == "no_pianist"
     expect ann.application().text_at("applications.0.repertoire.0") == "Polka"
     expect ann.start() == at("10:00")
+  })
+}
+
+test "a teacher doesn't sit, whether they speak up just before a booking or just after"
+    with scenarios {
+  with_server(() => {
+    school = open_school()
+    (ann, adler, xu) = (school.applicant("ann"), school.judges[0], school.judges[3])
+    statuses = simulate(only: [], () => tasks.map_index(3, i => match i {
+      0 => ann.book("10:00").status()
+      1 => adler.client.put("/judges/{adler.id}/pupils/{ann.id}", "").status()
+      else => ann.list_teachers([xu.id]).status()
+    }))
+
+    expect statuses == [200, 204, 200]
+    expect ann.panel() == ["Brandt", "Costa", "Young"] and ann.start() == at("10:00")
+  })
+}
+
+test "the reason for a lost audition outlasts new pieces and a power failure" with scenarios {
+  with_server(() => {
+    school = open_school()
+    (ann, bo) = (school.applicant("ann", taught_by: [1]), school.applicant("bo"))
+    expect ann.book("10:00").status() == 200 and bo.book("11:00").status() == 200
+    (adler, confirmed) = (school.judges[0], bo.application().body)
+    reason = each(Cancellation.all)
+    reply = match reason {
+      :by_applicant => ann.client.delete("{ann.path()}/audition")
+      :by_office => school.office.delete("{ann.path()}/audition")
+      :former_teacher => adler.client.put("/judges/{adler.id}/pupils/{ann.id}", "")
+    }
+
+    expect reply.status() == 204 and ann.apply(["Jig"]).status() == 200
+    power_loss()
+    start([])
+    expect ann.application().text_at("applications.0.canceled") == reason.name
+    expect bo.application().body == confirmed
   })
 }
