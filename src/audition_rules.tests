@@ -4,10 +4,12 @@ import ./fixtures { during, letters, minute, pencil_in, small_school, violin }
 import ./music
 
 // Returns why the rules refuse this edit, or "" if they don't. Before it, Ann is booked from minute
-// 60 to 80, with the panel bcx, and the pianist p is learning the piece "m" for her.
+// 60 to 80, with the panel bcx, and the pianist p is learning the piece "m" for her. Dr. Weiss
+// taught her.
 fn refusal(make_edit: fn(edit State), now: Int = 0, role: Int = office_role) -> Text {
   var before = small_school()
   pencil_in(edit before, violin("ann"), 60, panel: "bcx", pieces: "km")
+  _ = before.applicants.update("ann", ann => ann.other_teachers = ["Dr. Weiss"])
   var after = copy before, tx = saved_state.fake_tx("ann", minute(now), role)
   make_edit(edit after)
   guard(before, after, edit tx)
@@ -21,6 +23,14 @@ test "nobody judges a former pupil" {
   expect refusal(state => _ = state.applicants.update("ann", ann => ann.faculty_teachers = ["x"]))
     .contains(why)
   expect refusal(state => pencil_in(edit state, violin("a"), 100)).contains(why)
+  expect refusal(state => _ =
+      state.applicants.update("ann", ann => ann.other_teachers = ["Mme Xx"]))
+    .contains(why)
+  expect refusal(state => _ = state.judges.update("a", judge => judge.name = "Eva Weiss")) == ""
+  expect refusal(state => _ = state.judges.update("x", judge => judge.name = "Eva Weiss"))
+    .contains(why)
+  expect refusal(state => _ = state.judges.update("x", judge => judge.other_names = ["Weiß"]))
+    .contains(why)
 }
 
 test "panels keep their size and core, and share enough judges" {

@@ -19,6 +19,11 @@ pub data Audition { warmup: Slot, stage: Slot, panel: Panel, pianist: Text }
     stage.time.end - warmup.time.start <= longest_visit,
     not panel.has(pianist)
 
+// This covers every audition that can be stored, and has its own copy of the limits.
+pub proof fn warmup_ends_shortly_before(audition: Audition) {
+  claim 5m <= audition.stage.time.start - audition.warmup.time.end <= 15m
+}
+
 // The applicant is needed from the start of the warmup to the end of the audition.
 pub fn Audition.visit(self) -> Span { Span { start: @warmup.time.start, end: @stage.time.end } }
 
