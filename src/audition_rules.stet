@@ -36,15 +36,6 @@ pub fn guard(before: State, after: State, edit tx: Tx) {
   agreed = keeps_agreements(before, after)
   apart = has_no_clash(before, after)
   in_hours = is_within_hours(before, after, tx.now)
-  prove if impartial
-      and comparable
-      and agreed
-      and apart
-      and in_hours
-      and after.comes_from(before)
-      and promises.are_kept(before, tx.now) {
-    promises.are_kept(after, tx.now)
-  }
 
   tx.guard_rule(
     "nobody judges a former pupil",

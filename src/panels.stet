@@ -109,8 +109,9 @@ pub proof fn sharing_is_mutual(first: Panel, second: Panel) {
   about overlap(first, second)
   claim overlap(first, second) == overlap(second, first)
 
+  // The first count is no more than the second,
   shares_no_more(first, second)
-  shares_no_more(second, first)
+  shares_no_more(second, first)  // and the other way around
 }
 
 proof fn shares_no_more(first: Panel, second: Panel) {

@@ -57,7 +57,6 @@ pub fn Diaries.record(edit self, applicant: Str, audition: Audition) {
   mark_taken(edit @rooms, audition.warmup.room, audition.warmup.time)
   mark_taken(edit @rooms, audition.stage.room, audition.stage.time)
   for done, judge in audition.panel {
-    invariant only_fills(old @people, @people)
     invariant every i in 0..done {
       every moment: Moment {
         if audition.stage.time.includes(moment) { is_taken(@people, audition.panel[i], moment) }

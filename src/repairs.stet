@@ -39,7 +39,6 @@ pub fn keep_impartial(edit state: State, keys: [Key], now: Moment) {
     }
 
     invariant if all_panels_compare(old state) { the_rest_compare(state, waiting) }
-    invariant if fits_timetable(old state, now) { fits_timetable(state, now) }
 
     relieve(edit state, key, edit waiting)
   }

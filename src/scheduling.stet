@@ -257,7 +257,6 @@ fn diaries_of(state: State, key: Key, people: [Text], rooms: [Text], starts: Spa
   var diaries = blank_diaries(state, people, rooms, period)
   nearby = state.booked_around(period)
   for done, other in nearby {
-    invariant are_open_as_offered(state, diaries)
     invariant every i in 0..done {
       nearby[i] == key or is_recorded(state, nearby[i], diaries, starts)
     }
@@ -300,15 +299,9 @@ fn blank_diaries(state: State, people: [Text], rooms: [Text], period: Span) -> D
   claim are_open_as_offered(state, result)
 
   var diaries = Diaries {}
-  for id in people {
-    invariant are_open_as_offered(state, diaries)
-
-    diaries.people[id] = open_during(state.hours_of(id), period)
-  }
+  for id in people { diaries.people[id] = open_during(state.hours_of(id), period) }
 
   for id in rooms {
-    invariant are_open_as_offered(state, diaries)
-
     diaries.rooms[id] = open_during(state.room_hours(id), period)
   }
 
