@@ -38,3 +38,13 @@ test "the largest bench gives every choice of substitutes once" {
   expect panels.size == 252 and Set.of(panels).size == 252
   expect panels.all(panel => has_no_repeats(panel))
 }
+
+// Five judges from each of two panels won't fit in nine seats, but that shows only near the end.
+test "a search of the largest bench backs up to find a panel, or ends without one" {
+  usual: Panel = judges("abcdefghi")
+  bench = Bench { usual, substitutes: judges("0123456789"), min_core: 5, min_shared: 5 }
+  candidates = judges("a0b1c2d3e4f5g6h7i89")
+  expect complete(bench, [], candidates, [judges("012345678")]) is none
+  expect complete(bench, [], candidates, [judges("i12345678")]) is some(panel)
+    and panel == judges("ab1c2d34i")
+}
