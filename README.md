@@ -86,20 +86,33 @@ time would do, and a booking gets `time_unavailable` if just that time won't.
 
 ## How sure it is
 
-**Proved,** of the audition that the service chooses when someone books, whatever is stored:
-- No judge is the applicant, or a teacher whom the applicant listed by id, or one who declared them a pupil.
-- The panel keeps the required core, and shares the required number of judges with every other stored audition for the instrument.
-- The pianist's distinct new pieces, over this and all their other auditions, are no more than they agreed to learn.
-- Warmup ends 5 to 15 minutes before the audition, and doesn't start in the past.
-- The judges, the pianist and the rooms are free in the diaries that were gathered for it. Gathering those is only tested.
+**Checked on every change, and the checks are proved to be enough.** A change that would break one of
+these is refused. So they hold for all stored auditions, whether a change books, mends or reseats one,
+or alters teachers, names, pieces, limits, hours or an instrument.
+- No judge is the applicant, a teacher whom they listed by id or by a matching name, or one who declared them a pupil.
+- Each panel is full, keeps the required core, and shares the required number of judges with every other for its instrument.
+- No pianist has more distinct new pieces than they agreed to learn.
+- No two auditions need the same person or room at the same moment.
+- Whatever hasn't ended is within the hours of its judges, its pianist and its rooms, provided that the clock isn't set back.
 
-The proofs trust the store to return the rows that it holds.
+**Proved, without relying on those checks:**
+- The audition that's chosen at booking keeps all five, starts when it was asked to, and has a warmup that's still to come and ends 5 to 15 minutes before it. That gap is also checked whenever an audition is made.
+- A mended panel has no former teacher, is free, and compares fairly with the rest. Mending changes nothing but panels, unless it cancels an audition and says `former_teacher`.
+- When new pieces are accepted, the pianist who's left with them is free and within their limit.
+- No route moves or drops a confirmed audition as part of another change, unless it says `former_teacher`. One that goes leaves a reason, which stays until the application is booked again or withdrawn.
+- The view of an applicant's details, and of each of their applications, doesn't depend on another applicant's rows.
 
-**Checked at run time,** on every change from any route, before it's saved: the same rules about panels, pianists and
-the warmup's gap, that nobody sits twice on a panel, that nothing is booked twice or outside its hours, and who may change each row.
-That's what covers later changes to teachers, pieces, hours and panels.
+**Where the proofs stop:**
+- Two names are proved to match just when one has all the telling words of the other. Finding a name's words, and leaving out its titles and initials, is only tested, and the proofs and the checks share that code. So is deciding that two titles are one piece.
+- They'd allow a service that refused or canceled too much. That it doesn't is only tested.
+- They start from an empty server, and trust the store to return its rows and to discard a change that fails a check. Older bookings aren't looked at again when an upgrade matches more names, so save each judge again after one, which mends their panels.
 
-**Only tested:** that no possible time is left out of the offers (against a model that tries every
-combination), matching teachers by their written names and pieces by their titles, mending a booking,
-the reports, keeping applicants' data apart, races, and surviving crashes. test/run.py runs the built
-server, and slow/full_size.sh does so with 10,000 auditions.
+**Only checked at run time,** on every change: who may change each row (so only the applicant or the
+office moves an audition, and a judge only gives up their seat), that a cancellation's reason is the
+true one, that an audition which has begun is fixed, that nobody has two parts in one audition, that
+nothing in use is removed, and the quotas.
+
+**Only tested:**
+- Against a model that tries every combination: the offers are just the possible times, a repair leaves other bookings alone and gives up only if no panel or pianist would do, and the checks of the five rules refuse nothing that's fair.
+- That each route shows a caller only what's theirs, and that no reply tells another applicant of someone's teachers or application before they book, or who has booked. NOTES.md says what a booking does show.
+- The reports, races, and surviving crashes. test/run.py runs the built server, and slow/full_size.sh does so with 10,000 auditions.
