@@ -69,6 +69,7 @@ fn relieve(edit state: State, key: Key, edit waiting: Set<Key>) {
   relief = scheduling.relief_panel(state, key, audition, ignored: Set())
     else scheduling.relief_panel(state, key, audition, ignored: waiting)
   match relief {
+    // allow(slow-guard): A panel has at most nine judges.
     some(panel) => state.set_audition(key, Audition { ..audition, panel })
     none => state.cancel_audition(key, :former_teacher)
   }
