@@ -99,7 +99,7 @@ or alters teachers, names, pieces, limits, hours or an instrument.
 - The audition that's chosen at booking keeps all five, starts when it was asked to, and has a warmup that's still to come and ends 5 to 15 minutes before it. That gap is also checked whenever an audition is made.
 - A mended panel has no former teacher, is free, and compares fairly with the rest. Mending changes nothing but panels, unless it cancels an audition and says `former_teacher`.
 - When new pieces are accepted, the pianist who's left with them is free and within their limit.
-- No route moves or drops a confirmed audition as part of another change, unless it says `former_teacher`. One that goes leaves a reason, which stays until the application is booked again or withdrawn.
+- No route moves or drops a confirmed audition while changing its pieces or any other row, except to cancel it as `former_teacher`. One that goes leaves a reason, which stays until the application is booked again or withdrawn.
 - The view of an applicant's details, and of each of their applications, doesn't depend on another applicant's rows.
 
 **Where the proofs stop:**
@@ -115,4 +115,5 @@ nothing in use is removed, and the quotas.
 **Only tested:**
 - Against a model that tries every combination: the offers are just the possible times, a repair leaves other bookings alone and gives up only if no panel or pianist would do, and the checks of the five rules refuse nothing that's fair.
 - That each route shows a caller only what's theirs, and that no reply tells another applicant of someone's teachers or application before they book, or who has booked. NOTES.md says what a booking does show.
+- That reseating by the office keeps the time and the rooms.
 - The reports, races, and surviving crashes. test/run.py runs the built server, and slow/full_size.sh does so with 10,000 auditions.

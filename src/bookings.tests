@@ -115,6 +115,18 @@ test "the office can change who attends, but only within the rules" with scenari
   })
 }
 
+test "changing who attends keeps the time and the rooms" with scenarios {
+  with_server(() => {
+    school = open_school()
+    (ann, quinn) = (school.applicant("ann"), add_pianist(school.office, "Quinn", ["Air"], 0))
+    booked = ann.book("10:00")
+    reseated = school.seat(ann, [0, 1, 3], quinn)
+    for slot in ["audition.warmup", "audition.stage"] {
+      expect reseated.json_at(slot) == booked.json_at(slot)
+    }
+  })
+}
+
 test "once an audition has begun, the applicant can't have another try" with scenarios {
   with_server(() => {
     school = open_school()
