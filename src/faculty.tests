@@ -1,5 +1,5 @@
 import server/scenarios
-import ./scenes { log_in, sign_up, span, with_server }
+import ./scenes { log_in, open_school, sign_up, span, with_server }
 
 test "the office finds a member and appoints them, and they enter their availability"
     with scenarios {
@@ -34,5 +34,22 @@ test "only a pianist says what they know and will learn, and a new name keeps th
     expect office.get("/pianists").text_at("pianists.0.name") == "Patricia"
     shown = pat.client.get(path)
     expect shown.json_at("knows") == `["Elegy"]` and shown.int_at("max_new_pieces") == 2
+  })
+}
+
+test "a judge keeps their other names until the office sends new ones" with scenarios {
+  with_server(() => {
+    school = open_school()
+    (ann, adler) = (school.applicant("ann"), "/judges/{school.judges[0].id}")
+    expect school.office.put(adler, `{"name":"Adler","other_names":["Weiss"]}`).status() == 200
+    expect ann.list_teachers([], others: ["Eva Weiss"]).int_at("barred_judges.size") == 1
+
+    renamed = school.office.put(adler, `{"name":"Eva Adler"}`)
+    expect ann.book("10:00").status() == 200 and ann.panel() == ["Brandt", "Costa", "Xu"]
+    expect renamed.json_at("other_names") == `["Weiss"]`
+    expect not ann.client.get("/judges").contains("Weiss")
+
+    expect school.office.put(adler, `{"name":"Eva Adler","other_names":[]}`).status() == 200
+    expect ann.client.get("/applicants/{ann.id}").int_at("barred_judges.size") == 0
   })
 }
