@@ -2,7 +2,7 @@
 import json
 import server/access_test { Customer }
 import server/request_search
-import server/scenarios
+import server/scenarios { Reply, TestClient }
 import ./scenes { enter, form_for_instrument, log_in, open_school, sign_up, with_server }
 
 fn with_school(scene: fn()) {
@@ -74,4 +74,66 @@ test "each route keeps applicants apart" with scenarios {
 test "no sequence of requests breaks a rule" (seed: request_search.Seed) with scenarios {
   set_time_limit(5m)
   request_search.run(with_school, seed, set_up_customer)
+}
+
+// A client edits a row by reading it and sending it back, so that mustn't lose what it wasn't
+// shown.
+test "saving a row as it's shown changes nothing" with scenarios {
+  with_server(() => {
+    school = open_school()
+    (office, pat, ann) = (school.office, school.pianist, school.applicant("ann", plays: ["Jig"]))
+    (adler, young) = (school.judges[0].id, school.judges[4].id)
+    expect office.put("/judges/{adler}", `{"name":"Adler","other_names":["Weiss"]}`).status() == 200
+    expect office.put("/judges/{young}/pupils/{ann.id}", "").status() == 204
+    expect ann.list_teachers([], others: ["Weiss"]).int_at("barred_judges.size") == 2
+    expect ann.book("10:00").status() == 200
+
+    (details, pianist) = ("/applicants/{ann.id}", "/pianists/{pat.id}")
+    edits = [
+      Resave { shown_by: "/rooms", at: "rooms.0", saved_by: "/rooms/hall", fields: "name hours" },
+      Resave { shown_by: "/judges", at: "judges.0", saved_by: "/judges/{adler}", fields: "name" },
+      Resave {
+        shown_by: "/instruments",
+        at: "instruments.0",
+        saved_by: "/instruments/violin",
+        fields: "name panel audition_minutes warmup_minutes audition_rooms warmup_rooms",
+      },
+      Resave { shown_by: "/availability/{adler}", fields: "hours" },
+      Resave { shown_by: pianist, fields: "name" },
+      Resave {
+        shown_by: pianist,
+        saved_by: "{pianist}/repertoire",
+        fields: "knows max_new_pieces",
+        sender: pat.client,
+      },
+      Resave { shown_by: details, fields: "name faculty_teachers other_teachers" },
+      Resave {
+        shown_by: "{details}/applications",
+        at: "applications.0",
+        saved_by: ann.path(),
+        fields: "repertoire",
+      },
+    ]
+
+    before = edits.map(it => copy office.get(it.shown_by).body)
+    for resave in edits {
+      expect resave.send(office).status() == 200
+      expect edits.map(it => copy office.get(it.shown_by).body) == before
+    }
+  })
+}
+
+// Where a row is shown, and which of its fields are sent back to save it.
+data Resave {
+  shown_by: Text,
+  at: Text? = none,
+  fields: Text,
+  saved_by: Text? = none,
+  sender: TestClient? = none,
+}
+
+fn Resave.send(self, office: TestClient) -> Reply {
+  (shown, prefix) = (office.get(@shown_by), @at.map(path => "{path}.") else "")
+  members = @fields.words().map(field => json.quote(field) + ":" + shown.json_at(prefix + field))
+  (@sender else office).put(@saved_by else @shown_by, `{` + members.join(",") + "}")
 }
