@@ -60,7 +60,7 @@ means that person or the office, and anyone else gets 404. `APP` stands for
 | `GET /members`, `/rooms`, `/pianists` | office | lists |
 | `GET /judges`, `/instruments` | signed in | lists |
 | `PUT`, `DELETE /rooms/:room` | office | `name`, `hours` |
-| `PUT`, `DELETE /judges/:id` | office | `name`, and optionally `other_names` |
+| `PUT`, `DELETE /judges/:id` | office | `name`, and `other_names`, which are kept if they're left out. The reply has both |
 | `PUT`, `DELETE /pianists/:id` | office | `name` |
 | `PUT`, `DELETE /instruments/:instrument` | office | as above |
 | `GET`, `PUT /availability/:id` | own | `hours`, which replace the earlier ones |

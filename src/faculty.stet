@@ -29,15 +29,19 @@ pub fn add_routes(edit router: http.Router<Text>) {
   router.write("PUT /availability/:member", set_availability)
 }
 
-data JudgeForm is Json { name: Name, other_names: OtherNames = [] }
-data JudgeView is Json { id: Text, name: Text }
-data JudgeList is Json { judges: List<JudgeView> }
+// Other names that aren't sent are kept, since losing one could seat a former teacher.
+data JudgeForm is Json { name: Name, other_names: OtherNames? = none }
+data JudgeView is Json { id: Text, name: Text, other_names: List<Text> }
+data JudgeEntry is Json { id: Text, name: Text }
+data JudgeList is Json { judges: List<JudgeEntry> }
 
 // Applicants read this, to find their former teachers.
 fn list_judges(_: SignedIn<Text>, request: Request) -> JudgeList {
   database.read(request, state => {
     JudgeList {
-      judges: state.judges.all().to_list().map(((id, judge)) => JudgeView { id, name: judge.name }),
+      judges: state.judges.all()
+        .to_list()
+        .map(((id, judge)) => JudgeEntry { id, name: judge.name }),
     }
   })
 }
@@ -45,9 +49,10 @@ fn list_judges(_: SignedIn<Text>, request: Request) -> JudgeList {
 fn appoint_judge(caller: Staff<Text>, request: Request, member: Str, form: JudgeForm) -> Response {
   database.write(request, caller, (state, tx) => {
     _ = error.found(tx.members.get(member))
-    state.judges.put(member, Judge { name: form.name, other_names: form.other_names })
+    other_names = form.other_names else state.judges.get(member)?.other_names else []
+    state.judges.put(member, Judge { name: form.name, other_names })
     repairs.keep_from_pupils(edit state, member, tx.now)
-    http.json_of(200, JudgeView { id: member, name: form.name })
+    http.json_of(200, JudgeView { id: member, name: form.name, other_names })
   })
 }
 
