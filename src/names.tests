@@ -28,6 +28,19 @@ test matches {
   "-", "-"                               => false
 }
 
+test "a name matches itself with its words joined or split" {
+  (first, second) = each([
+    ("山田太郎", "山田 太郎"),
+    ("Prof. 王", "王芳"),
+    ("김민수", "김 민수"),
+    ("Dorothy De Lay", "Dorothy DeLay"),
+    ("O'Brien", "Mary OBrien"),
+    ("Kyungwha Chung", "Kyung-Wha Chung"),
+    ("Ros\u{2060}si", "Maria Rossi"),
+  ])
+  expect matches(first, second) and matches(second, first)
+}
+
 // Each has a plain spelling, as typed by someone who leaves out accents. No two share a word.
 table Given | written: Str   | plain: Str | initial: Str {
   maria     | "María"        | "Maria"    | "M"
