@@ -110,3 +110,34 @@ test "a name matches its owner's in any style, and nobody else's" (
     }
   }
 }
+
+test "a gap anywhere in either name doesn't stop a match, or make one with another family" (
+  given: Given,
+  family: Family,
+) {
+  (gap, full) = (each(" ", "-", "'", "\u{200d}"), "{given.plain} {family.plain}")
+  chars = family.plain.char_list().map(c => "{c}")
+  for at in 1..chars.size {
+    split = chars[..at].join("") + gap + chars[at..].join("")
+    expect matches(split, full) and matches(family.plain, "{given.plain} {split}")
+    expect not matches(split, "{given.plain} Neri")
+  }
+
+  expect matches(full.replace(" ", "").replace("'", ""), full)
+}
+
+test "a name in a script without spaces matches its owner's, and nobody else's" {
+  people = [
+    ("田中", "太郎"),
+    ("中田", "太郎"),
+    ("田中", "花子"),
+    ("王", "芳"),
+    ("김", "민수"),
+    ("김", "수민"),
+  ]
+  ((family, given), (other_family, other_given)) = (each(people), each(people))
+  listed = other_family + each("", " ", "\u{3000}") + other_given
+  expect matches(family, listed) == (family == other_family)
+  expect matches(family + each("", " ") + given, listed)
+    == (family == other_family and given == other_given)
+}
