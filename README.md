@@ -103,7 +103,7 @@ or alters teachers, names, pieces, limits, hours or an instrument.
 - The view of an applicant's details, and of each of their applications, doesn't depend on another applicant's rows.
 
 **Where the proofs stop:**
-- Two names are proved to match just when one has all the telling words of the other. Finding a name's words, and leaving out its titles and initials, is only tested, and the proofs and the checks share that code. So is deciding that two titles are one piece.
+- Two names are proved to match just when one has all the telling words of the other. Finding a name's words, leaving out its titles and initials, and finding a word that the other name joins or splits are only tested, and the proofs and the checks share that code. The same goes for deciding that two titles are one piece.
 - They'd allow a service that refused or canceled too much. That it doesn't is only tested.
 - They start from an empty server, and trust the store to return its rows and to discard a change that fails a check. Older bookings aren't looked at again when an upgrade matches more names, so save each judge again after one, which mends their panels.
 

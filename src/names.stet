@@ -13,7 +13,9 @@ pub fn may_be_same_person(first: Words, second: Words) -> Bool {
 }
 
 spec fn is_within(part: Words, whole: Words) -> Bool {
-  part.telling.size > 0 and every word in part.telling { whole.all.has(word) }
+  part.telling.size > 0 and every word in part.telling {
+    whole.all.has(word) or is_respaced(word, part.all, whole.all)
+  }
 }
 
 // Either name has all of the other's telling words.
@@ -22,7 +24,30 @@ pub spec fn are_alike(first: Str, second: Str) -> Bool {
 }
 
 fn Words.is_part_of(self, other: Words) -> Bool {
-  not @telling.is_empty() and @telling.all(word => other.all.has(word))
+  not @telling.is_empty()
+    and @telling.all(word => other.all.has(word) or is_respaced(word, @all, other.all))
+}
+
+// Whether `word`, which is one of `own`, is in `other` with its breaks elsewhere, as "De Lay" is in
+// "DeLay". Wide scripts need no breaks, so there any part of a word may be a name.
+fn is_respaced(word: Str, own: [Text], other: [Text]) -> Bool {
+  run_spelling(word, other) is not none or other.any(joined => {
+    joined.contains(word)
+      and (is_wide(word) or (run_spelling(joined, own) is some(run) and run.has(word)))
+  })
+}
+
+// Returns neighboring words that together spell `joined`.
+fn run_spelling(joined: Str, words: [Text]) -> [Text]? {
+  for first in 0..words.size {
+    var rest: Str = joined
+    for last in first..words.size {
+      rest = rest.strip_prefix(words[last]) else break
+      if rest.is_empty() { return words[first..=last] }
+    }
+  }
+
+  none
 }
 
 const titles: Set<Text> = Set.of([
@@ -55,4 +80,5 @@ fn is_separator(c: Char) -> Bool {
 }
 
 // A wide character, such as 王, is a whole name.
-fn is_initial(word: Str) -> Bool { word.char_count() == 1 and unicode.display_width(word) < 2 }
+fn is_initial(word: Str) -> Bool { word.char_count() == 1 and not is_wide(word) }
+fn is_wide(word: Str) -> Bool { unicode.display_width(word) > word.char_count() }
