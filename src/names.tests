@@ -41,6 +41,11 @@ test "a name matches itself with its words joined or split" {
   expect matches(first, second) and matches(second, first)
 }
 
+test "a title isn't taken for the name of someone who has only a letter" {
+  expect matches("Prof. O", "Sehun O")
+  expect not matches("Dr. K.", "Dr. Maria Rossi")
+}
+
 // Each has a plain spelling, as typed by someone who leaves out accents. No two share a word.
 table Given | written: Str   | plain: Str | initial: Str {
   maria     | "María"        | "Maria"    | "M"
