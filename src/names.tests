@@ -2,16 +2,34 @@ fn matches(first: Str, second: Str) -> Bool {
   may_be_same_person(words_of(first), words_of(second))
 }
 
+const plain_titles: List<Text> = [
+  "Dr.", "Dra.", "Madam", "Madame", "Miss", "Mlle", "Mme", "Monsieur", "Mr", "Mrs.", "Ms.", "Mx",
+  "PhD", "Prof.", "Profesor", "Profesora", "Professeur", "Professor", "Professore", "Professoressa",
+  "Professorin", "Señora", "Signora", "Проф.", "Профессор", "Frau Prof. Dr.",
+]
+
+const titles_that_are_surnames: List<Text> = [
+  "Dame", "Doctor", "Dott.", "Frau", "Herr", "Maestra", "Maestro", "Maître", "Señor", "Signor",
+  "Sir",
+]
+
 test "a title is ignored, on either side" {
-  title = each([
-    "Dame", "Doctor", "Dott.", "Dr.", "Dra.", "Frau", "Herr", "Madam", "Madame", "Maestra",
-    "Maestro", "Maître", "Miss", "Mlle", "Mme", "Monsieur", "Mr", "Mrs.", "Ms.", "Mx", "PhD",
-    "Prof.", "Profesor", "Profesora", "Professeur", "Professor", "Professore", "Professoressa",
-    "Professorin", "Señor", "Señora", "Signor", "Signora", "Sir", "Проф.", "Профессор",
-    "Frau Prof. Dr.",
-  ])
+  title = each(plain_titles + titles_that_are_surnames)
   expect matches("{title} Rossi", "Maria Rossi") and matches("Maria Rossi", "Rossi, {title}")
   expect not matches("{title} Rossi", "{title} Neri") and not matches(title, "Maria Rossi")
+}
+
+test "giving two names a title doesn't change whether they match, however short they are" {
+  names = [
+    "O", "K.", "J. S.", "Sehun O", "Li", "王", "Maria Rossi", "K. Rossi", "Maestro", "Herr, A.",
+  ]
+  title = each(plain_titles)
+  for first in names {
+    for second in names {
+      expect matches("{title} {first}", second) == matches(first, second)
+      expect matches("{title} {first}", "{title} {second}") == matches(first, second)
+    }
+  }
 }
 
 test matches {
