@@ -50,11 +50,15 @@ fn run_spelling(joined: Str, words: [Text]) -> [Text]? {
   none
 }
 
-const titles: Set<Text> = Set.of([
-  "dame", "doctor", "dott", "dr", "dra", "frau", "herr", "madam", "madame", "maestra", "maestro",
-  "maitre", "miss", "mlle", "mme", "monsieur", "mr", "mrs", "ms", "mx", "phd", "prof", "profesor",
-  "profesora", "professeur", "professor", "professore", "professoressa", "professorin", "senor",
-  "senora", "signor", "signora", "sir", "проф", "профессор",
+const mere_titles: Set<Text> = Set.of([
+  "dr", "dra", "madam", "madame", "miss", "mlle", "mme", "monsieur", "mr", "mrs", "ms", "mx", "phd",
+  "prof", "profesor", "profesora", "professeur", "professor", "professore", "professoressa",
+  "professorin", "senora", "signora", "проф", "профессор",
+])
+
+const titles_or_surnames: Set<Text> = Set.of([
+  "dame", "doctor", "dott", "frau", "herr", "maestra", "maestro", "maitre", "senor", "signor",
+  "sir",
 ])
 
 pub fn words_of(name: Str) -> Words {
@@ -65,14 +69,26 @@ pub fn words_of(name: Str) -> Words {
   all = unicode.split_where(folded, is_separator)
     .filter(word => not word.is_empty())
     .map(word => Text(word))
-  spelled_out = all.filter(word => not is_initial(word))
-  var telling = spelled_out.filter(word => not titles.has(word))
-
-  // What looks like a title may be a surname, as in "Dr. Maestro".
-  if telling.is_empty() { telling = spelled_out.last_items(1) }
+  var telling = all.filter(word => not is_initial(word) and not is_title(word))
+  if telling.is_empty() { telling = possible_surname(all) }
   if telling.is_empty() { telling = all }
   Words { all, telling }
 }
+
+// What looks like a title or an initial may be a surname, as in "Maestro, Dr." or "Dr. O".
+fn possible_surname(words: [Text]) -> List<Text> {
+  claim every word in result { words.has(word) }
+
+  end = words.find_last_where(word => not mere_titles.has(word)) else return []
+  if words[..=end].last_where(word => is_title(word)) is some(title)
+      and titles_or_surnames.has(title) {
+    return [title]
+  }
+
+  words.filter(word => is_initial(word))
+}
+
+fn is_title(word: Str) -> Bool { mere_titles.has(word) or titles_or_surnames.has(word) }
 
 // A name that was pasted may come with marks that can't be seen.
 fn is_separator(c: Char) -> Bool {

@@ -37,6 +37,7 @@ test matches {
   "\u{202a}Rossi\u{202c}", "Maria Rossi" => true
   "Dr. Maestro", "Luis Maestro"          => true
   "Herr, A.", "Anna Herr"                => true
+  "Herr, A., PhD", "Anna Herr"           => true
   "Li", "Li Wei"                         => true
   "Li Wei", "Xu Wei"                     => false
   "王 芳", "李 芳"                       => false
