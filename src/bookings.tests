@@ -81,6 +81,17 @@ test "a move may overlap its own time, a failed one keeps it, and canceling free
   })
 }
 
+test "a move keeps the pianist who is already learning the pieces" with scenarios {
+  with_server(() => {
+    school = open_school()
+    (ann, pat) = (school.applicant("ann", plays: ["Jig", "Reel"]), school.pianist)
+    _ = add_pianist(school.office, "Quinn", [], 2)
+    expect pat.client.put("/availability/{pat.id}", hours_form("11:00", "12:00")).status() == 200
+    expect ann.book("10:00").text_at("audition.pianist.name") == "Quinn"
+    expect ann.book("11:00").text_at("audition.pianist.name") == "Quinn"
+  })
+}
+
 test "what a booking relies on can't be withdrawn" with scenarios {
   with_server(() => {
     school = open_school()
