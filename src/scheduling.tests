@@ -230,6 +230,19 @@ fn crowded_school() -> State {
   state
 }
 
+// How many of these pieces the pianist neither knows nor is learning for a stored booking.
+fn extra_work(state: State, pianist: Str, pieces: [Text]) -> Int {
+  knows = state.pianists.get(pianist)?.knows else panic("this is a pianist's id")
+  theirs = all_bookings(state).filter(booking => booking.pianist == pianist)
+  pieces.count(title => not knows.titles.has(title) and not theirs.any(it => it.pieces.has(title)))
+}
+
+fn expect_least_extra_work(state: State, booking: Booking) {
+  able = able_pianists(state, booking, booking.pieces)
+  expect able.map(pianist => extra_work(state, pianist, booking.pieces)).min()
+    == extra_work(state, booking.pianist, booking.pieces)
+}
+
 // Checks the offers against the model, and books the first that's at `mark` or later.
 fn book_an_offer(edit state: State, key: Key, mark: Int) {
   others = all_but(state, key)
@@ -250,6 +263,7 @@ fn book_an_offer(edit state: State, key: Key, mark: Int) {
   chosen =
     offered.first_where(audition => audition.stage.time.start >= minute(5 * mark)) else return
   expect propose(state, key, chosen.stage.time.start, minute(0)) == chosen
+  expect_least_extra_work(state, booking_of(state, key, chosen))
   state.set_audition(key, chosen)
 }
 
