@@ -1,6 +1,6 @@
 // Which pianists can take on an applicant's pieces. Pieces are named by their keys.
 
-// `assigned` has the pieces of every other applicant whom the pianist accompanies.
+// `assigned` has the pieces of every audition that the pianist accompanies, even one being moved.
 pub data Workload {
   pianist: Text,
   knows: Frozen<Set<Text>>,

@@ -1,5 +1,5 @@
-// Gathers what the planner needs from the stored data. An application's own booking is always left
-// out, so that it doesn't stand in the way of a move.
+// Gathers what the planner needs from the stored data. An application's own booking is left out of
+// the diaries and the rival panels, so that it doesn't stand in the way of a move.
 import error
 import ./accompanists { Workload }
 import ./music { Piece }
@@ -8,8 +8,7 @@ import ./planner {
   has_time, is_taken, only_fills, Audition, Choices, Diaries, Diary, longest_visit,
 }
 import ./promises {
-  can_attend, can_host, has_agreed, is_comparable, is_impartial, is_rival, plays_elsewhere,
-  plays_for,
+  can_attend, can_host, has_agreed, is_comparable, is_impartial, is_rival, plays_for,
 }
 import ./state { Key, State }
 import ./teachers
@@ -197,31 +196,30 @@ pub fn pianists_for(state: State, key: Key, repertoire: [Piece]) -> List<Text> {
   claim every id in result { has_agreed(state, key, repertoire, id) }
 
   ids = state.pianists.all().keys().filter(id => id != key.applicant)
-  accompanists.willing_pianists(
-    ids.map(id => workload_of(state, key, id)),
-    music.keys_of(repertoire),
-  )
+  accompanists.willing_pianists(ids.map(id => workload_of(state, id)), music.keys_of(repertoire))
 }
 
-fn workload_of(state: State, key: Key, id: Str) -> Workload {
+fn workload_of(state: State, id: Str) -> Workload {
   claim result.pianist == id
     and state.pianists.row(id) is some(saved)
     and identical(result.knows, saved.knows.keys)
     and result.max_new_pieces == saved.max_new_pieces
   claim every piece: Text {
-    if plays_elsewhere(state, key, id, piece) { result.assigned.has(piece) }
+    every key: Key {
+      if plays_for(state, key, id, piece) { result.assigned.has(piece) }
+    }
   }
 
   var assigned = Set<Text>()
-  others = state.accompanied_by(id)
-  for done, other in others {
+  keys = state.accompanied_by(id)
+  for done, key in keys {
     invariant every piece: Text {
       every i in 0..done {
-        if others[i] != key and plays_for(state, others[i], id, piece) { assigned.has(piece) }
+        if plays_for(state, keys[i], id, piece) { assigned.has(piece) }
       }
     }
 
-    if other != key { music.add_keys(edit assigned, state.repertoire_of(other)) }
+    music.add_keys(edit assigned, state.repertoire_of(key))
   }
 
   pianist = state.pianists.get(id) else panic("this is a pianist's id")
