@@ -67,6 +67,14 @@ test "a refusal says whether it's the panel or the pianist that can't be had" wi
   })
 }
 
+test "a pianist knows a piece whose title is spaced another way" with scenarios {
+  with_server(() => {
+    school = open_school()
+    expect school.pianist.agree(["Fauré: Élégie, Op. 24"], 0).status() == 200
+    expect school.applicant("ann", plays: ["Fauré : Élégie, Op.24"]).book("10:00").status() == 200
+  })
+}
+
 test "a move may overlap its own time, a failed one keeps it, and canceling frees it"
     with scenarios {
   with_server(() => {
