@@ -1,0 +1,41 @@
+// A work's title, in the parts between which people may or may not leave a space.
+const works: List<Text> = [
+  "Fauré|:|Élégie|,|Op|.|24",
+  "Suite BWV|1007",
+  "Op|.|1|No|.|10",
+  "Op|.|10|No|.|1",
+  "Sonata|1 2|nd movement",
+  "Sonata|12|nd movement",
+  "Sonata I I",
+  "Sonata II",
+  "Prelude in C|#|minor",
+  "Prelude in C minor",
+]
+
+type Gaps = [Gap; 7]
+
+table Gap  | typed: Str {
+  tight    | ""
+  space    | " "
+  doubled  | " \t"
+  no_break | "\u{a0}"
+  pasted   | "\u{200e} \u{200b}"
+}
+
+fn write(work: Str, gaps: Gaps) -> Title {
+  var title = ""
+  for at, part in work.split('|').list() { title.add("{part}{gaps[at].typed}") }
+  title
+}
+
+test "two titles are one piece just when they're the same work, however they're spaced" (
+  gaps: Gaps,
+  other_gaps: Gaps,
+) {
+  for work in works {
+    for other in works {
+      pieces = distinct_pieces([write(work, gaps), write(unicode.upper(other), other_gaps)])
+      expect (pieces.size == 1) == (work == other)
+    }
+  }
+}
