@@ -23,7 +23,7 @@
 - Auditions start on five-minute marks. Warmup is as late as it can be, and rooms and substitutes are tried in the order that the instrument lists them.
 - The pianist is whoever is free and has least to add to what they're already learning. Every listed piece counts as accompanied.
 - A pianist's limit covers all of their stored auditions, past ones too. Canceling an audition frees its pieces.
-- Two titles are the same piece if they differ only in case or spacing.
+- Two titles are the same piece if they differ only in case, spacing or unseen marks, as "Op.24" and "op. 24" do. Running two words or two numbers together makes another piece, and so does any other spelling.
 - A written teacher's name bars a judge if either name has all of the other's words, ignoring case, accents, order, whether words are joined or split ("DeLay" and "De Lay"), initials in any alphabet, and the titles that src/names.stet lists, such as "Prof." and "Mme". In Chinese, Japanese and Korean, part of a word counts too. A name with nothing else goes by a title that can be a surname ("Dr. Maestro"), or else by its initials ("Dr. O"). A misspelled name doesn't match, so faculty should be listed by id.
 - One person may be a judge, a pianist and an applicant, but has only one part in any audition, and one set of hours. No time is allowed for moving between auditions.
 - If a former teacher comes to light before the audition, it keeps its time and gets another fair panel. Its other usual judges stay, and so do its substitutes where that's fair, even ones no longer listed. An empty seat goes to a usual judge before a substitute. If no such panel is free, it's canceled, and the application says `"canceled": "former_teacher"`. No mail is sent.

@@ -1,5 +1,6 @@
 // Pieces of music.
 import unicode
+import server/store
 
 pub type Title = Text where not unicode.trim(it).is_empty() and it.size <= 200
 
@@ -7,11 +8,42 @@ pub type Title = Text where not unicode.trim(it).is_empty() and it.size <= 200
 // spacing. Anything looser could count two pieces as one, and overwork a pianist.
 pub data Piece { title: Text, key: Text }
 
+// Keys are stored, so a change to this needs new versions of Piece and Library.
+fn key_of(title: Str) -> Text {
+  var key = "", last = Kind.mark, is_after_space = false
+  for c in unicode.name_key(title).chars {
+    if c.is_space() {
+      is_after_space = true
+    } else if not unicode.is_default_ignorable(c) {
+      // A space counts only if two words or two numbers would run together without it.
+      kind = kind_of(c)
+      if is_after_space and kind == last and kind is not :mark { key.push(' ') }
+      key.push_char(c)
+      last = kind
+      is_after_space = false
+    }
+  }
+
+  key
+}
+
+type Kind = letter | digit | mark
+
+fn kind_of(c: Char) -> Kind {
+  if unicode.is_digit(c) {
+    :digit
+  } else if unicode.is_punctuation_or_symbol(c) {
+    :mark
+  } else {
+    :letter
+  }
+}
+
 // Returns each of the pieces once, under the first title that it was given.
 pub fn distinct_pieces(titles: [Title]) -> List<Piece> {
   var pieces = List<Piece>(), seen = Set<Text>()
   for title in titles {
-    key = unicode.name_key(unicode.words(title).join(" "))
+    key = key_of(title)
     if seen.add(key) { pieces.push(Piece { title, key }) }
   }
 
@@ -38,6 +70,28 @@ pub fn add_keys(edit keys: Set<Text>, pieces: [Piece]) {
   claim keys.has_all(old keys) and every piece in pieces { keys.has(piece.key) }
 
   for piece in pieces { _ = keys.add(piece.key) }
+}
+
+// Version 1's keys kept more spaces, so they're made again from the titles.
+data PieceV1 { title: Text, key: Text }
+data LibraryV1 { keys: Frozen<Set<Text>>, titles: Frozen<List<Text>> }
+pub PieceV1 is store.Row
+pub LibraryV1 is store.Row
+
+pub Piece is store.Row {
+  version = 2
+  fn upgrade(take old: PieceV1) -> Piece {
+    _ = old.key
+    Piece { title: old.title, key: key_of(old.title) }
+  }
+}
+
+pub Library is store.Row {
+  version = 2
+  fn upgrade(take old: LibraryV1) -> Library {
+    _ = old.keys
+    Library { keys: Frozen.of(Set.of(old.titles.map(title => key_of(title)))), titles: old.titles }
+  }
 }
 
 expect titles_of(distinct_pieces([

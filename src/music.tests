@@ -39,3 +39,10 @@ test "two titles are one piece just when they're the same work, however they're 
     }
   }
 }
+
+test "pieces that were saved with version 1's keys are the same as new ones" {
+  (title, key) = ("Élégie, Op. 24", "élégie, op. 24")
+  expect distinct_pieces([title]) == [Piece.upgrade(PieceV1 { title, key })]
+  saved = LibraryV1 { keys: Frozen.of(Set.of([Text(key)])), titles: Frozen.of([title]) }
+  expect Library.upgrade(saved) == library([title])
+}
