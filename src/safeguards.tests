@@ -1,8 +1,9 @@
 // These tests break the rules on purpose. The routes never break most of them, so nothing else
 // would notice if one were weakened.
 import server/saved_state
-import ./fixtures { minute, pencil_in, small_school, violin }
+import ./fixtures { letters, minute, pencil_in, small_school, violin }
 import ./music
+import ./panels { Bench }
 import ./state { Application, Key, Room }
 
 // Returns whether the rules let `user` make this edit, in a school where Ann is booked, and
@@ -77,6 +78,20 @@ test "a judge who declares a pupil can give up their seat, and change nothing el
     5 => state.cancel_audition(ann, :by_office)
     else => state.applications.remove(ann)
   })
+}
+
+test "a judge who steps down can't take another usual judge's seat away" {
+  var before = small_school()
+  bench = Bench { usual: letters("abc"), substitutes: letters("xy"), min_core: 1, min_shared: 1 }
+  _ = before.instruments.update("violin", it => it.bench = bench)
+  pencil_in(edit before, violin("ann"), 60)
+
+  panel = each("bcx", "bxy", "cxy")
+  var after = copy before, tx = saved_state.fake_tx("a", minute(0), 0)
+  declare(edit after, "a")
+  pencil_in(edit after, violin("ann"), 60, panel)
+  saved_state.run_rules(before, after, edit tx)
+  expect (tx.broken_rule is none) == (panel == "bcx")
 }
 
 fn add_applications(edit state: State, count: Int) {
