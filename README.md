@@ -108,7 +108,8 @@ or alters teachers, names, pieces, limits, hours or an instrument.
 - They start from an empty server, and trust the store to return its rows and to discard a change that fails a check. Older bookings aren't looked at again when an upgrade matches more names, so save each judge again after one, which mends their panels.
 
 **Only checked at run time,** on every change: who may change each row (so only the applicant or the
-office moves an audition, and a judge only gives up their seat), that a cancellation's reason is the
+office moves an audition, and a judge only gives up their seat, which may change the
+substitutes but unseats no usual judge who isn't barred), that a cancellation's reason is the
 true one, that an audition which has begun is fixed, that nobody has two parts in one audition, that
 nothing in use is removed, and the quotas.
 

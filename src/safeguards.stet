@@ -2,7 +2,8 @@
 import server/saved_state { Tx }
 import ./audition_rules
 import ./promises
-import ./state { Applicant, Application, office_role, Pianist, State }
+import ./state { Applicant, Application, Key, office_role, Pianist, State }
+import ./teachers
 
 pub fn guard(before: State, after: State, edit tx: Tx) {
   // The guards read only the rows near a change, but whatever they let through keeps the promises
@@ -79,6 +80,7 @@ fn guard_owners(before: State, after: State, edit tx: Tx) {
       and now is some(later)
       and only_unseats(tx.user_id, earlier, later)
       and after.applicant_of(key).declared_teachers.has(tx.user_id)
+      and keeps_usual_judges(after, key, earlier, later)
     is_office or key.applicant == tx.user_id or is_stepping_down
   })
 
@@ -118,6 +120,15 @@ fn only_unseats(judge: Str, was: Application, now: Application) -> Bool {
       and audition.pianist == booked.pianist
     none => now.canceled == :former_teacher
   }
+}
+
+// A substitute may have to make way for a fair panel, but a usual judge goes only if they're
+// barred.
+fn keeps_usual_judges(state: State, key: Key, was: Application, now: Application) -> Bool {
+  (some(booked), some(audition)) = (was.audition, now.audition) else return true
+  usual = state.instrument_of(key).bench.usual
+  unseated = booked.panel.filter(judge => usual.has(judge) and not audition.panel.has(judge))
+  teachers.barred_among(state, unseated, key.applicant, state.applicant_of(key)) == unseated
 }
 
 fn references_hold(before: State, after: State) -> Bool {
