@@ -32,6 +32,7 @@ fn set_up_customer(name: Str) -> Customer {
   // The office can remove only what isn't in use.
   visitor = sign_up("visitor-{name}")
   for (path, form) in [
+    ("/rooms/attic", Text(`{"name":"Attic","hours":[]}`)),
     ("/judges/{visitor.id}", Text(`{"name":"Visitor"}`)),
     ("/pianists/{visitor.id}", Text(`{"name":"Visitor"}`)),
     (
@@ -56,6 +57,18 @@ fn set_up_customer(name: Str) -> Customer {
       "/pianists/*",
       "/applicants/:member/applications/:instrument/audition/people",
       "/availability/*",
+    ],
+    refused: [
+      (adler.client, "/applicants/*"),
+      (adler.client, "/rooms/*"),
+      (adler.client, "/pianists/*"),
+      (adler.client, "/instruments/* except /instruments"),
+      (adler.client, "/members"),
+      (pat.client, "/applicants/*"),
+      (pat.client, "/rooms/*"),
+      (pat.client, "/judges/* except /judges"),
+      (pat.client, "/instruments/* except /instruments"),
+      (pat.client, "/members"),
     ],
     leavers: [(spare, spare.new_request("POST", "/logout", ""))],
   }
