@@ -1,13 +1,17 @@
 # Notes
 
 ## Open questions
-- **Are "the required core" and "the required number of judges" one number?** Two panels that each keep two of three usual judges may share only one. So an instrument has both, `min_core` and `min_shared`, and both are enforced.
+- **May an applicant take a teacher off their list?** Yes, so that a mistake can be undone, and no record is kept. So that teacher can then sit, unless they've declared the pupil. An applicant can also avoid a judge by listing them, booking and taking them off again. The alternative is that only the office removes a teacher.
+- **Do a canceled audition's pieces still count against its pianist?** No, even if it had been played. So over a season, a pianist may learn more pieces than they agreed to. The alternative is to count every piece that was played, or that was ever assigned, which would let one applicant use up a limit by changing pieces.
+- **Should the office confirm written teachers?** It doesn't, so a teacher is missed if the name is misspelled, transliterated ("Mueller" for "Müller"), or has an extra word and lacks one ("Sra. Rossi", "MJ Rossi" or "Rossi (cello)" for "Maria Rossi"). The alternatives are that check, or barring every judge who shares a word, which would leave more applicants with no panel.
+- **Should the office's choice of panel and pianist survive a move?** It doesn't, since a move chooses afresh. So a judge whom the office unseated comes back, unless they're declared a teacher or have withdrawn those hours. The alternative is to offer only times that suit the office's choice.
+- **Are "the required core" and "the required number of judges" one number?** Two panels that each keep two of three usual judges may share only one. So an instrument has both, `min_core` and `min_shared`, and both are enforced. `min_shared` can't be more than `min_core`, so that the usual panel is always fair.
 - **May a judge who is only busy be replaced?** The spec replaces former teachers. So offers wait for the other usual judges, and only the office can seat a substitute for another reason.
 - **How soon is "shortly"?** Warmup ends 5 to 15 minutes before the audition.
-- **What if a former teacher comes to light after the audition?** Recording it is refused until the office cancels that audition. Otherwise an applicant who played badly could void their own audition by naming a judge.
+- **What if a former teacher comes to light after the audition?** Recording it is refused until the office cancels that audition. Otherwise an applicant who played badly could void their own audition by naming a judge. Until then, that judge also stays on the applicant's later auditions. The alternative is to record the teacher, mend the later ones and let the past one stand.
 - **Does the pianist attend the warmup?** No. They're booked for the audition alone.
 - **May offers hint at other people's bookings?** They have to. A time that's missing, the substitute who's offered, or a refusal can show that someone has booked, with which judges, or that a pianist is learning a piece. None of those says who.
-- **Who may apply?** Anyone who signs up. The office doesn't vet an application before it can be booked.
+- **Who may apply?** Anyone who signs up. The office doesn't vet an application before it can be booked, so one account can use up 100 of the pianists' new pieces, and 2,000 can take all the applications. The office can withdraw those, but no route closes an account or changes a password. The alternative is that the office admits each applicant.
 
 ## Rules that must always hold
 1. Nobody judges a former pupil.
@@ -21,12 +25,13 @@
 ## Other rules
 - An offer holds nothing. The first to book a time gets it, and other people's bookings are never rearranged to make room.
 - Auditions start on five-minute marks. Warmup is as late as it can be, and rooms and substitutes are tried in the order that the instrument lists them.
-- The pianist is whoever is free and has least to add to what they're already learning. Every listed piece counts as accompanied.
+- The pianist is whoever is free and has least to add to what they're already learning, which includes the pieces of an audition that's being moved. Every listed piece counts as accompanied.
 - A pianist's limit covers all of their stored auditions, past ones too. Canceling an audition frees its pieces.
 - Two titles are the same piece if they differ only in case, spacing or unseen marks, as "Op.24" and "op. 24" do. Running two words or two numbers together makes another piece, and so does any other spelling.
 - A written teacher's name bars a judge if either name has all of the other's words, ignoring case, accents, order, whether words are joined or split ("DeLay" and "De Lay"), initials in any alphabet, and the titles that src/names.stet lists, such as "Prof." and "Mme". In Chinese, Japanese and Korean, part of a word counts too. A name with nothing else goes by a title that can be a surname ("Dr. Maestro"), or else by its initials ("Dr. O"). A misspelled name doesn't match, so faculty should be listed by id.
 - One person may be a judge, a pianist and an applicant, but has only one part in any audition, and one set of hours. No time is allowed for moving between auditions.
 - If a former teacher comes to light before the audition, it keeps its time and gets another fair panel. Its other usual judges stay, and so do its substitutes where that's fair, even ones no longer listed. An empty seat goes to a usual judge before a substitute. If no such panel is free, it's canceled, and the application says `"canceled": "former_teacher"`. No mail is sent.
+- A judge's old name stops counting when they're renamed, unless the office adds it to `other_names`.
 - If a judge's new name makes them the teacher of several applicants, those panels are mended one at a time. One that's still to be mended never costs another its audition.
 - A change of pieces keeps the time, with another pianist if need be, and is refused if there's none.
 - Any other change that would break a booking, such as withdrawing hours or lowering a limit, gets 409. Hours that have passed needn't be entered again.

@@ -48,6 +48,17 @@ api $token PUT $cello/audition '{"start": "2040-03-01T10:00:00Z"}'
 for report in rooms/hall/schedule rooms/hall/movements pianists/$pat/music; do api $office GET /$report; done
 ```
 
+### Upgrading
+
+Back up data/ first, since an earlier build may refuse what a later one has written. Afterward, save
+each judge again, which takes them off the panels of pupils whose written teacher only now matches.
+Until then they stay seated, and other changes that concern those applicants may fail.
+
+```sh
+api $office GET /judges | jq -r '.judges[] | .id + " " + ({name} | tojson)' |
+  while read -r id form; do api $office PUT /judges/$id "$form"; done
+```
+
 ## Routes
 
 Bodies are JSON, and times are RFC 3339. People are named by the `id` that signing up returns. *Own*
@@ -91,7 +102,7 @@ these is refused. So they hold for all stored auditions, whether a change books,
 or alters teachers, names, pieces, limits, hours or an instrument.
 - No judge is the applicant, a teacher whom they listed by id or by a matching name, or one who declared them a pupil.
 - Each panel is full, keeps the required core, and shares the required number of judges with every other for its instrument.
-- No pianist has more distinct new pieces than they agreed to learn.
+- No pianist has more distinct new pieces than they agreed to learn. A canceled audition's don't count, even if it was played.
 - No two auditions need the same person or room at the same moment.
 - Whatever hasn't ended is within the hours of its judges, its pianist and its rooms, provided that the clock isn't set back.
 
@@ -105,7 +116,7 @@ or alters teachers, names, pieces, limits, hours or an instrument.
 **Where the proofs stop:**
 - Two names are proved to match just when one has all the telling words of the other. Finding a name's words, leaving out its titles and initials, and finding a word that the other name joins or splits are only tested, and the proofs and the checks share that code. The same goes for deciding that two titles are one piece.
 - They'd allow a service that refused or canceled too much. That it doesn't is only tested.
-- They start from an empty server, and trust the store to return its rows and to discard a change that fails a check. Older bookings aren't looked at again when an upgrade matches more names, so save each judge again after one, which mends their panels.
+- They start from an empty server, and trust the store to return its rows and to discard a change that fails a check. Older bookings aren't looked at again when an upgrade matches more names (see Upgrading).
 
 **Only checked at run time,** on every change: who may change each row (so only the applicant or the
 office moves an audition, and a judge only gives up their seat, which may change the
@@ -114,7 +125,7 @@ true one, that an audition which has begun is fixed, that nobody has two parts i
 nothing in use is removed, and the quotas.
 
 **Only tested:**
-- Against a model that tries every combination: the offers are just the possible times, a repair leaves other bookings alone and gives up only if no panel or pianist would do, and the checks of the five rules refuse nothing that's fair.
+- Against a model that tries every combination: the offers are just the possible times, a booking's pianist has least to add, a repair leaves other bookings alone and gives up only if no panel or pianist would do, and the checks of the five rules refuse nothing that's fair.
 - That each route shows a caller only what's theirs, and that no reply tells another applicant of someone's teachers or application before they book, or who has booked. NOTES.md says what a booking does show.
 - That reseating by the office keeps the time and the rooms.
 - The reports, races, and surviving crashes. test/run.py runs the built server, and slow/full_size.sh does so with 10,000 auditions.

@@ -5,7 +5,7 @@ import unicode
 // A name's words, without case or accents. Those that are `telling` aren't initials or titles.
 pub data Words { all: List<Text>, telling: List<Text> }
 
-// A false match only costs a substitution, so it's enough that one name is part of the other.
+// A false match costs less than a missed one, so it's enough that one name is part of the other.
 pub fn may_be_same_person(first: Words, second: Words) -> Bool {
   claim result == (is_within(first, second) or is_within(second, first))
 
