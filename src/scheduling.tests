@@ -6,7 +6,7 @@ import ./audition_rules
 import ./fixtures { during, letters, minute, small_school }
 import ./panels { Bench }
 import ./repairs
-import ./state { Applicant, Application, Instrument, Judge, Pianist }
+import ./state { Applicant, Application, Instrument, Judge, office_role, Pianist }
 
 // An audition in the model. Times are in minutes.
 data Booking {
@@ -21,6 +21,11 @@ data Booking {
   warmup_start: Int,
   warmup_end: Int,
 }
+
+// What the model keeps for itself, and doesn't read from the State.
+data Past { now: Int = 0 }
+
+fn Past.has_begun(self, booking: Booking) -> Bool { booking.start <= @now }
 
 fn in_minutes(moment: Moment) -> Int { moment.seconds() / 60 }
 
@@ -71,10 +76,11 @@ fn teachers_of(state: State, key: Key) -> List<Text> {
 
 fn last_word(name: Str) -> Text { name.cut_last(' ').1 else name }
 
-fn is_legal(state: State, booking: Booking, others: [Booking]) -> Bool {
+fn is_legal(state: State, past: Past, booking: Booking, others: [Booking]) -> Bool {
   for (id, start, end) in needs(booking) {
     hours = state.availability.get(id) else state.room_hours(id)
-    if not hours.any(open => open.start <= minute(start) and minute(end) <= open.end) {
+    if past.now < end
+        and not hours.any(open => open.start <= minute(start) and minute(end) <= open.end) {
       return false
     }
   }
@@ -95,7 +101,7 @@ fn is_legal(state: State, booking: Booking, others: [Booking]) -> Bool {
     .flat_map(each => copy each.pieces)
   judges = Set.of(booking.panel)
   5 <= booking.start - booking.warmup_end <= 15
-    and not judges.has_any(Set.of(teachers_of(state, booking.key)))
+    and (past.has_begun(booking) or not judges.has_any(Set.of(teachers_of(state, booking.key))))
     and judges.size == bench.usual.size
     and judges.intersection(Set.of(bench.usual)).size >= bench.min_core
     and others.all(
@@ -121,7 +127,8 @@ fn possible_panels(state: State, key: Key) -> List<List<Text>> {
     .filter(panel => bench.usual.all(judge => panel.has(judge) or ruled_out.has(judge)))
 }
 
-fn is_possible(state: State, key: Key, start: Int, others: [Booking]) -> Bool {
+fn is_possible(state: State, past: Past, key: Key, start: Int, others: [Booking]) -> Bool {
+  if find_booking(state, key) is some(booked) and past.has_begun(booked) { return false }
   instrument = state.instrument_of(key)
   for panel in possible_panels(state, key) {
     for pianist in state.pianists.all().keys() {
@@ -141,7 +148,9 @@ fn is_possible(state: State, key: Key, start: Int, others: [Booking]) -> Bool {
               warmup_end: start - gap,
             }
 
-            if is_legal(state, booking, others) { return true }
+            if past.now <= booking.warmup_start and is_legal(state, past, booking, others) {
+              return true
+            }
           }
         }
       }
@@ -177,6 +186,7 @@ type Step =
   | set_bench(Played, Lineup)
   | rearrange(Played, audition: Few, warmup: Few)
   | reseat(booking: Mark, panel: Mark, Accompanist)
+  | wait(Few)
 
 table Lineup | usual: Str | substitutes: Str | min_core: Int | min_shared: Int {
   strict     | "abc"      | "xy"             | 3             | 3
@@ -196,8 +206,10 @@ fn Lineup.bench(self) -> Bench {
   }
 }
 
-// The other steps make their own choices, which the rules never have cause to refuse.
-fn Step.may_be_refused(self) -> Bool {
+// The other steps make their own choices, which the rules never have cause to refuse. So news of a
+// teacher is accepted however and whenever it comes.
+fn Step.may_be_refused(self, begun: [Booking]) -> Bool {
+  if self is :play(who, played, _, _) { return begun.any(it => it.key == key_of(who, played)) }
   self is :close(_, _) | :agree(_, _, _) | :set_bench(_, _) | :reseat(_, _, _)
 }
 
@@ -237,33 +249,34 @@ fn extra_work(state: State, pianist: Str, pieces: [Text]) -> Int {
   pieces.count(title => not knows.titles.has(title) and not theirs.any(it => it.pieces.has(title)))
 }
 
-fn expect_least_extra_work(state: State, booking: Booking) {
-  able = able_pianists(state, booking, booking.pieces)
+fn expect_least_extra_work(state: State, past: Past, booking: Booking) {
+  able = able_pianists(state, past, booking, booking.pieces)
   expect able.map(pianist => extra_work(state, pianist, booking.pieces)).min()
     == extra_work(state, booking.pianist, booking.pieces)
 }
 
 // Checks the offers against the model, and books the first that's at `mark` or later.
-fn book_an_offer(edit state: State, key: Key, mark: Int) {
+fn book_an_offer(edit state: State, past: Past, key: Key, mark: Int) {
   others = all_but(state, key)
   offered = offers(
     state,
     key,
-    minute(0),
+    minute(past.now),
     200,
-    minute(0),
+    minute(past.now),
   ).auditions catch error.Error { status: 409, .. } {
     List<Audition>()
   }
 
-  possible = List.filled_by(37, i => 5 * i).filter(start => is_possible(state, key, start, others))
+  possible =
+    List.filled_by(37, i => 5 * i).filter(start => is_possible(state, past, key, start, others))
   expect offered.map(audition => in_minutes(audition.stage.time.start)) == possible
-  expect offered.all(audition => is_legal(state, booking_of(state, key, audition), others))
+  expect offered.all(audition => is_legal(state, past, booking_of(state, key, audition), others))
 
   chosen =
     offered.first_where(audition => audition.stage.time.start >= minute(5 * mark)) else return
-  expect propose(state, key, chosen.stage.time.start, minute(0)) == chosen
-  expect_least_extra_work(state, booking_of(state, key, chosen))
+  expect propose(state, key, chosen.stage.time.start, minute(past.now)) == chosen
+  expect_least_extra_work(state, past, booking_of(state, key, chosen))
   state.set_audition(key, chosen)
 }
 
@@ -279,21 +292,21 @@ fn reseat(edit state: State, booking: Int, panel: Int, pianist: Str) {
   state.set_audition(key, Audition { ..audition, panel: choices[panel % choices.size], pianist })
 }
 
-fn change_teachers(edit state: State, who: Who, change: fn(edit Applicant)) {
+fn change_teachers(edit state: State, past: Past, who: Who, change: fn(edit Applicant)) {
   _ = state.applicants.update(who.name, change)
-  repairs.keep_impartial(edit state, state.keys_of(who.name), minute(0))
+  repairs.keep_impartial(edit state, state.keys_of(who.name), minute(past.now))
 }
 
-fn take_step(edit state: State, step: Step) {
+fn take_step(edit state: State, past: Past, step: Step) {
   match step {
-    :book(who, played, mark) => book_an_offer(edit state, key_of(who, played), mark)
+    :book(who, played, mark) => book_an_offer(edit state, past, key_of(who, played), mark)
     :cancel(who, played) => state.cancel_audition(key_of(who, played), :by_applicant)
     :name_teacher(who, teacher) =>
-      change_teachers(edit state, who, it => it.faculty_teachers.push_unique(teacher.name))
+      change_teachers(edit state, past, who, it => it.faculty_teachers.push_unique(teacher.name))
     :write_teacher(who, surname) =>
-      change_teachers(edit state, who, it => it.other_teachers = ["Dr. {surname.name}"])
+      change_teachers(edit state, past, who, it => it.other_teachers = ["Dr. {surname.name}"])
     :declare_pupil(teacher, who) =>
-      change_teachers(edit state, who, it => it.declared_teachers.push_unique(teacher.name))
+      change_teachers(edit state, past, who, it => it.declared_teachers.push_unique(teacher.name))
     :forget_teachers(who) => state.applicants.put(who.name, Applicant { name: who.name })
     :rename(judge, surname, is_other_name) => {
       state.judges.put(
@@ -305,7 +318,7 @@ fn take_step(edit state: State, step: Step) {
         },
       )
 
-      repairs.keep_from_pupils(edit state, judge.name, minute(0))
+      repairs.keep_from_pupils(edit state, judge.name, minute(past.now))
     }
     :play(who, played, first, second) => {
       repertoire = Frozen.of(music.distinct_pieces([first.name, second.name]))
@@ -330,6 +343,7 @@ fn take_step(edit state: State, step: Step) {
       swap(edit it.audition_rooms, edit it.warmup_rooms)
     })
     :reseat(booking, panel, pianist) => reseat(edit state, booking, panel, pianist.name)
+    :wait(_) => {}
   }
 }
 
@@ -343,18 +357,19 @@ fn find_booking(state: State, key: Key) -> Booking? {
 
 // The panels that could take over a booking. Only the office may unseat a usual judge who didn't
 // teach the applicant.
-fn relief_panels(state: State, was: Booking, others: [Booking]) -> List<List<Text>> {
+fn relief_panels(state: State, past: Past, was: Booking, others: [Booking]) -> List<List<Text>> {
   (bench, taught) = (state.instrument_of(was.key).bench, teachers_of(state, was.key))
   staying = was.panel.filter(judge => bench.usual.has(judge) and not taught.has(judge))
   panels_from(bench, bench.usual + bench.substitutes + was.panel).filter(panel => {
-    staying.all(judge => panel.has(judge)) and is_legal(state, Booking { ..was, panel }, others)
+    staying.all(judge => panel.has(judge))
+      and is_legal(state, past, Booking { ..was, panel }, others)
   })
 }
 
 // Expects that a booking with a teacher on its panel changes only its panel, or else is canceled
 // because no other would do.
-fn expect_relieved(before: State, after: State, was: Booking) {
-  relief = relief_panels(after, was, all_but(after, was.key))
+fn expect_relieved(before: State, after: State, past: Past, was: Booking) {
+  relief = relief_panels(after, past, was, all_but(after, was.key))
   if find_booking(after, was.key) is some(now) {
     expect now == Booking { ..was, panel: now.panel }
     expect relief.any(panel => panel.sorted() == now.panel.sorted())
@@ -370,27 +385,28 @@ fn expect_relieved(before: State, after: State, was: Booking) {
 }
 
 // The pianists who could play these pieces at this booking.
-fn able_pianists(state: State, was: Booking, pieces: List<Text>) -> List<Text> {
+fn able_pianists(state: State, past: Past, was: Booking, pieces: List<Text>) -> List<Text> {
   others = all_but(state, was.key)
   state.pianists.all()
     .keys()
-    .filter(pianist => is_legal(state, Booking { ..was, pieces, pianist }, others))
+    .filter(pianist => is_legal(state, past, Booking { ..was, pieces, pianist }, others))
 }
 
 // Expects that the step has changed this booking no more than it had to.
-fn expect_least_change(before: State, after: State, step: Step, was: Booking) {
+fn expect_least_change(before: State, after: State, past: Past, step: Step, was: Booking) {
   match step {
     :book(who, played, _) | :cancel(who, played) if key_of(who, played) == was.key => {}
     :reseat(_, _, _) => {}
     :play(who, played, _, _) if key_of(who, played) == was.key => {
       pieces = pieces_of(after, was.key)
-      able = able_pianists(before, was, pieces)
+      able = able_pianists(before, past, was, pieces)
       expect find_booking(after, was.key) is some(now)
         and now == Booking { ..was, pieces, pianist: now.pianist }
         and (now.pianist == was.pianist) == able.has(was.pianist)
     }
-    else => if teachers_of(after, was.key).any(judge => was.panel.has(judge)) {
-      expect_relieved(before, after, was)
+    else => if not past.has_begun(was)
+        and teachers_of(after, was.key).any(judge => was.panel.has(judge)) {
+      expect_relieved(before, after, past, was)
     } else {
       expect find_booking(after, was.key) == was
     }
@@ -400,24 +416,29 @@ fn expect_least_change(before: State, after: State, step: Step, was: Booking) {
 // Expects that the offers and the repairs are just the model's, and that the rules refuse just what
 // it does.
 fn compare_with_model(steps: [Step]) {
-  var state = crowded_school()
+  var state = crowded_school(), past = Past {}
   for step in steps {
-    var after = copy state, tx = saved_state.fake_tx("office", minute(0))
-    take_step(edit after, step) catch error.Error { status: 409, .. } {
+    if step is :wait(marks) { past.now += 5 * marks }
+    var after = copy state, tx = saved_state.fake_tx("office", minute(past.now), office_role)
+    take_step(edit after, past, step) catch error.Error { status: 409, .. } {
       expect step is :play(who, played, first, second)
         and find_booking(state, key_of(who, played)) is some(was)
-        and able_pianists(state, was, [first.name, second.name]).is_empty()
+        and (able_pianists(state, past, was, [first.name, second.name]).is_empty()
+          or (past.has_begun(was) and was.pieces != [first.name, second.name]))
       continue
     }
 
-    for was in all_bookings(state) { expect_least_change(state, after, step, was) }
+    for was in all_bookings(state) { expect_least_change(state, after, past, step, was) }
     audition_rules.guard(state, after, edit tx)
     booked = all_bookings(after)
-    is_all_legal = booked.all(
-      booking => is_legal(after, booking, booked.filter(other => other.key != booking.key))
-    )
+    begun = all_bookings(state).filter(booking => past.has_begun(booking))
+    keeps_begun = step is :cancel(_, _) or begun.all(booking => booked.has(booking))
+    is_all_legal = keeps_begun
+      and booked.all(
+        booking => is_legal(after, past, booking, booked.filter(other => other.key != booking.key))
+      )
     expect is_all_legal == (tx.broken_rule is none)
-    expect is_all_legal or step.may_be_refused()
+    expect is_all_legal or step.may_be_refused(begun)
     if is_all_legal { state = after }
   }
 }
@@ -466,6 +487,33 @@ test "scheduling agrees with the model as the school changes around its bookings
       13 => :set_bench(played, one_of(edit rng, Lineup.all))
       14 => :rearrange(played, rng.below(4), rng.below(4))
       else => :reseat(mark, rng.below(37), pianist)
+    })
+  }
+
+  compare_with_model(steps)
+}
+
+// This day begins with early bookings, which start while the changes come.
+test "scheduling agrees with the model as auditions begin" {
+  set_time_limit(120s)
+  var rng = random.new(u64(each(0..200))), steps = List<Step>()
+  for count in 0..50 {
+    (who, played, mark) = (one_of(edit rng, Who.all), one_of(edit rng, Played.all), rng.below(37))
+    (judge, surname) = (one_of(edit rng, Teacher.all), one_of(edit rng, Surname.all))
+    (pianist, work) = (one_of(edit rng, Accompanist.all), one_of(edit rng, Work.all))
+    steps.push(match if count < 5 { 0 } else { rng.below(20) } {
+      0..=2 => :book(who, played, mark / 4)
+      3 => :name_teacher(who, judge)
+      4 => :write_teacher(who, surname)
+      5 => :declare_pupil(judge, who)
+      6 => :forget_teachers(who)
+      7 => :rename(judge, surname, mark % 2 == 0)
+      8 | 9 => :play(who, played, work, one_of(edit rng, Work.all))
+      10 => :agree(pianist, work, rng.below(4))
+      11 => :reseat(mark, rng.below(37), pianist)
+      12 => :close(one_of(edit rng, Resource.all), mark)
+      13..=15 => :cancel(who, played)
+      else => :wait(1 + rng.below(3))
     })
   }
 
