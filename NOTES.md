@@ -8,19 +8,19 @@
 - **Are "the required core" and "the required number of judges" one number?** Two panels that each keep two of three usual judges may share only one. So an instrument has both, `min_core` and `min_shared`, and both are enforced. `min_shared` can't be more than `min_core`, so that the usual panel is always fair.
 - **May a judge who is only busy be replaced?** The spec replaces former teachers. So offers wait for the other usual judges, and only the office can seat a substitute for another reason.
 - **How soon is "shortly"?** Warmup ends 5 to 15 minutes before the audition.
-- **What if a former teacher comes to light after the audition?** Recording it is refused until the office cancels that audition. Otherwise an applicant who played badly could void their own audition by naming a judge. Until then, that judge also stays on the applicant's later auditions. The alternative is to record the teacher, mend the later ones and let the past one stand.
 - **Does the pianist attend the warmup?** No. They're booked for the audition alone.
 - **May offers hint at other people's bookings?** They have to. A time that's missing, the substitute who's offered, or a refusal can show that someone has booked, with which judges, or that a pianist is learning a piece. None of those says who.
 - **Who may apply?** Anyone who signs up. The office doesn't vet an application before it can be booked, so one account can use up 100 of the pianists' new pieces, and 2,000 can take all the applications. The office can withdraw those, but no route closes an account or changes a password. The alternative is that the office admits each applicant.
 
 ## Rules that must always hold
-1. Nobody judges a former pupil.
+1. No audition that has yet to begin has a known former teacher on its panel. One that has begun has one only if that came to light after its start, and then its application says who.
 2. Any two applicants for the same instrument share at least the required number of judges, and each panel keeps the required core of the usual one.
 3. My warmup ends shortly before my audition.
 4. A pianist is never assigned more distinct new pieces than they agreed to learn.
 5. No person or room is booked for two things at once, or for a time that they didn't offer.
 6. No other applicant can see or change my application. A judge can only give up their own seat, by declaring me a pupil.
 7. My confirmed time and rooms survive a crash, and stay as they are until I or the office move that audition. If it is canceled, my application says why, unless it was withdrawn.
+8. Once an audition has begun, nothing about it changes, except that the office may cancel it.
 
 ## Other rules
 - An offer holds nothing. The first to book a time gets it, and other people's bookings are never rearranged to make room.
@@ -31,12 +31,12 @@
 - A written teacher's name bars a judge if either name has all of the other's words, ignoring case, accents, order, whether words are joined or split ("DeLay" and "De Lay"), initials in any alphabet, and the titles that src/names.stet lists, such as "Prof." and "Mme". In Chinese, Japanese and Korean, part of a word counts too. A name with nothing else goes by a title that can be a surname ("Dr. Maestro"), or else by its initials ("Dr. O"). A misspelled name doesn't match, so faculty should be listed by id.
 - One person may be a judge, a pianist and an applicant, but has only one part in any audition, and one set of hours. No time is allowed for moving between auditions.
 - If a former teacher comes to light before the audition, it keeps its time and gets another fair panel. Its other usual judges stay, and so do its substitutes where that's fair, even ones no longer listed. An empty seat goes to a usual judge before a substitute. If no such panel is free, it's canceled, and the application says `"canceled": "former_teacher"`. No mail is sent.
+- News of a former teacher is accepted even after an audition has begun, which is at its own start and not its warmup's. That audition stands until the office cancels it, and causes no refusal on account of that teacher. Its whole panel still counts toward `min_shared`.
 - A judge's old name stops counting when they're renamed, unless the office adds it to `other_names`.
 - If a judge's new name makes them the teacher of several applicants, those panels are mended one at a time. One that's still to be mended never costs another its audition.
 - A change of pieces keeps the time, with another pianist if need be, and is refused if there's none.
 - Any other change that would break a booking, such as withdrawing hours or lowering a limit, gets 409. Hours that have passed needn't be entered again.
 - Changing an instrument's lengths, rooms or substitutes leaves its bookings as they are. Its usual panel, `min_core` and `min_shared` have to suit all of them, so each season needs a new instrument id.
-- Once an audition has begun, nothing about it can change, except that the office may cancel it.
 - A judge stays in the room only between auditions of theirs that are back to back.
 - A room, a judge, a pianist or an instrument can't be removed while something uses it.
 - An id for a room or an instrument is 1 to 40 lower-case letters, digits and hyphens. A name or a title is at most 200 bytes. Auditions and warmups last 5 to 120 minutes.

@@ -79,7 +79,7 @@ means that person or the office, and anyone else gets 404. `APP` stands for
 | `PUT /pianists/:id/repertoire` | that pianist | `knows`, `max_new_pieces` |
 | `GET`, `PUT /applicants/:id` | own | `name`, `faculty_teachers` (ids), `other_teachers` (names). The reply has `barred_judges` |
 | `PUT`, `DELETE /judges/:id/pupils/:applicant` | own | a judge declares a former pupil |
-| `GET /applicants/:id/applications` | own | each with its `audition`, or why it was `canceled` |
+| `GET /applicants/:id/applications` | own | each with its `audition`, or why it was `canceled`, and `teachers_on_panel` |
 | `GET /instruments/:instrument/applications` | office | the same, for an instrument |
 | `PUT`, `DELETE APP` | own | `repertoire` |
 | `GET APP/offers?from=&limit=` | own | the earliest auditions that could be booked |
@@ -95,12 +95,16 @@ offers, even if the page was empty, and otherwise as `cursor`. A refusal is
 `{"error": …, "message": …}`. Offers and bookings get 409 with `no_fair_panel` or `no_pianist` if no
 time would do, and a booking gets `time_unavailable` if just that time won't.
 
+Wherever an application is shown, `teachers_on_panel` has the ids of the judges on its panel who are
+now barred for that applicant, in the panel's order, or is `[]`. A teacher who comes to light once an
+audition has begun stays on that panel, and the office decides whether to cancel it.
+
 ## How sure it is
 
 **Checked on every change, and the checks are proved to be enough.** A change that would break one of
 these is refused. So they hold for all stored auditions, whether a change books, mends or reseats one,
 or alters teachers, names, pieces, limits, hours or an instrument.
-- No judge is the applicant, a teacher whom they listed by id or by a matching name, or one who declared them a pupil.
+- No judge of an audition that has yet to begin is the applicant, a teacher whom they listed by id or by a matching name, or one who declared them a pupil, provided that the clock isn't set back. A change leaves such a judge on a panel only if that audition has begun and is just as it was.
 - Each panel is full, keeps the required core, and shares the required number of judges with every other for its instrument.
 - No pianist has more distinct new pieces than they agreed to learn. A canceled audition's don't count, even if it was played.
 - No two auditions need the same person or room at the same moment.
@@ -111,6 +115,7 @@ or alters teachers, names, pieces, limits, hours or an instrument.
 - A mended panel has no former teacher, is free, and compares fairly with the rest. Mending changes nothing but panels, unless it cancels an audition and says `former_teacher`.
 - When new pieces are accepted, the pianist who's left with them is free and within their limit.
 - No route moves or drops a confirmed audition while changing its pieces or any other row, except to cancel it as `former_teacher`. One that goes leaves a reason, which stays until the application is booked again or withdrawn.
+- `teachers_on_panel` has just those of the panel who are barred. Their order is only tested.
 - The view of an applicant's details, and of each of their applications, doesn't depend on another applicant's rows.
 
 **Where the proofs stop:**

@@ -5,7 +5,9 @@ import server/http { Request, Response, SignedIn, Staff }
 import server/verbs { Verbs }
 import ./access
 import ./music { Title }
+import ./promises
 import ./repairs
+import ./scheduling
 import ./state { database, Application, Cancellation, Key, State }
 import ./views { AuditionView }
 
@@ -16,6 +18,7 @@ pub fn add_routes(edit router: http.Router<Text>) {
   router.write("DELETE /applicants/:member/applications/:instrument", withdraw)
 }
 
+// This is for the applicant and the office alone.
 pub data ApplicationView is Json {
   applicant: Text,
   name: Text,
@@ -23,9 +26,19 @@ pub data ApplicationView is Json {
   repertoire: List<Text>,
   audition: AuditionView?,
   canceled: Cancellation?,
+  teachers_on_panel: List<Text>,
 }
 
 pub fn view(state: State, key: Key) -> ApplicationView {
+  claim if succeeds {
+    every judge: Text {
+      result.teachers_on_panel.has(judge)
+        == (state.applications.row(key)?.audition is some(booked)
+          and booked.panel.has(judge)
+          and not promises.may_hear(state, judge, key.applicant))
+    }
+  }
+
   application = error.found(state.applications.get(key))
   ApplicationView {
     applicant: key.applicant,
@@ -34,6 +47,7 @@ pub fn view(state: State, key: Key) -> ApplicationView {
     repertoire: music.titles_of(application.repertoire),
     audition: application.audition.map(audition => views.audition(state, audition)),
     canceled: application.canceled,
+    teachers_on_panel: scheduling.barred_for(state, key, application.audition?.panel else []),
   }
 }
 

@@ -8,7 +8,7 @@ import ./panels { Bench, Panel }
 import ./planner { Audition, longest_visit, Slot }
 import ./promises {
   all_are_in_hours, nothing_is_booked_twice, all_panels_compare, are_all_new, is_within_limit,
-  no_pianist_is_overworked, nobody_judges_a_pupil, plays_for,
+  no_pianist_is_overworked, nobody_will_judge_a_pupil, plays_for,
 }
 import ./state { Key, office_role, State }
 import ./teachers
@@ -18,7 +18,7 @@ pub fn guard(before: State, after: State, edit tx: Tx) {
   claim if tx.broken_rule is none
       and after.comes_from(before)
       and promises.are_kept(before, tx.now) {
-    promises.are_kept(after, tx.now)
+    promises.are_kept(after, tx.now) and promises.seats_no_teacher(before, after, tx.now)
   }
 
   tx.guard_rule(
@@ -31,7 +31,7 @@ pub fn guard(before: State, after: State, edit tx: Tx) {
     blames_truly(before, after),
   )
 
-  impartial = is_impartial(before, after)
+  impartial = is_impartial(before, after, tx.now)
   comparable = is_comparable(before, after)
   agreed = keeps_agreements(before, after)
   apart = has_no_clash(before, after)
@@ -40,7 +40,7 @@ pub fn guard(before: State, after: State, edit tx: Tx) {
   tx.guard_rule(
     "nobody judges a former pupil",
     impartial,
-    message: "A judge would be on a former pupil's panel. If the audition has begun, the office has to cancel it first.",
+    message: "A judge would be on a former pupil's panel.",
   )
   tx.guard_rule(
     "panels are comparable",
@@ -80,42 +80,47 @@ fn keeps_history(before: State, after: State, now: Moment, role: Int) -> Bool {
   })
 }
 
-fn is_impartial(before: State, after: State) -> Bool {
-  claim if result and after.comes_from(before) and nobody_judges_a_pupil(before) {
-    nobody_judges_a_pupil(after)
+// A teacher who comes to light once an audition has begun stays on its panel.
+fn is_impartial(before: State, after: State, now: Moment) -> Bool {
+  claim if result and after.comes_from(before) and nobody_will_judge_a_pupil(before, now) {
+    nobody_will_judge_a_pupil(after, now) and promises.seats_no_teacher(before, after, now)
   }
 
   all_edited(before, after, (key, audition) => has_no_teacher(after, key, audition.panel))
-    and changed(before.applicants, after.applicants).all(id => meets_no_teacher(after, id))
-    and changed(before.judges, after.judges).all(id => hears_no_pupil(after, id))
+    and changed(before.applicants, after.applicants).all(id => meets_no_teacher(after, id, now))
+    and changed(before.judges, after.judges).all(id => hears_no_pupil(after, id, now))
 }
 
-fn meets_no_teacher(state: State, applicant: Str) -> Bool {
+fn meets_no_teacher(state: State, applicant: Str, now: Moment) -> Bool {
   claim every key: Key {
     if result
         and key.applicant == applicant
         and state.applications.row(key)?.audition is some(audition) {
-      promises.is_impartial(state, key, audition.panel)
+      audition.has_begun(now) or promises.is_impartial(state, key, audition.panel)
     }
   }
 
   all_booked(
     state,
     state.keys_of(applicant),
-    (key, audition) => has_no_teacher(state, key, audition.panel),
+    (key, audition) => audition.has_begun(now) or has_no_teacher(state, key, audition.panel),
   )
 }
 
-fn hears_no_pupil(state: State, judge: Str) -> Bool {
+fn hears_no_pupil(state: State, judge: Str, now: Moment) -> Bool {
   claim every key: Key {
     if result
         and state.applications.row(key)?.audition is some(audition)
         and audition.panel.has(judge) {
-      promises.may_hear(state, judge, key.applicant)
+      audition.has_begun(now) or promises.may_hear(state, judge, key.applicant)
     }
   }
 
-  state.judged_by(judge).all(key => has_no_teacher(state, key, [judge]))
+  all_booked(
+    state,
+    state.judged_by(judge),
+    (key, audition) => audition.has_begun(now) or has_no_teacher(state, key, [judge]),
+  )
 }
 
 fn blames_truly(before: State, after: State) -> Bool {

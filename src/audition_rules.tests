@@ -33,6 +33,18 @@ test "nobody judges a former pupil" {
     .contains(why)
 }
 
+test "a teacher may come to light on a panel from the moment it begins, but can't be seated then" {
+  now = each(59, 60)
+  expect refusal(
+    state => _ = state.applicants.update("ann", ann => ann.faculty_teachers = ["x"]),
+    now,
+  ).is_empty() == (now == 60)
+  expect refusal(state => _ = state.judges.update("x", judge => judge.name = "Eva Weiss"), now)
+      .is_empty()
+    == (now == 60)
+  expect refusal(state => pencil_in(edit state, violin("a"), 30), now).contains("former pupil")
+}
+
 test "panels keep their size and core, and share enough judges" {
   why = "too few judges"
   expect refusal(state => pencil_in(edit state, violin("bo"), 100, panel: "acx")) == ""

@@ -9,7 +9,7 @@ import ./times { Span }
 
 pub spec fn are_kept(state: State, now: Moment) -> Bool {
   opaque
-  nobody_judges_a_pupil(state)
+  nobody_will_judge_a_pupil(state, now)
     and all_panels_compare(state)
     and no_pianist_is_overworked(state)
     and nothing_is_booked_twice(state)
@@ -22,11 +22,23 @@ pub proof fn are_kept_as_time_passes(state: State, earlier: Moment, later: Momen
   claim if are_kept(state, earlier) and earlier <= later { are_kept(state, later) }
 }
 
-pub spec fn nobody_judges_a_pupil(state: State) -> Bool {
+pub spec fn nobody_will_judge_a_pupil(state: State, now: Moment) -> Bool {
   opaque
   every key: Key {
-    if state.applications.row(key)?.audition is some(audition) {
+    if state.applications.row(key)?.audition is some(audition) and now < audition.stage.time.start {
       is_impartial(state, key, audition.panel)
+    }
+  }
+}
+
+// A change leaves a teacher on a panel only if that audition has begun, and is just as it was.
+pub spec fn seats_no_teacher(before: State, after: State, now: Moment) -> Bool {
+  opaque
+  every key: Key {
+    if after.applications.row(key)?.audition is some(audition)
+        and not is_impartial(after, key, audition.panel) {
+      audition.stage.time.start <= now
+        and after.applications.row(key) == before.applications.row(key)
     }
   }
 }

@@ -6,7 +6,7 @@ import ./scheduling
 import ./state { Application, Key, State }
 
 // Replaces any former teacher on these applications' panels, and cancels an audition where that
-// can't be done. One that has begun is left alone, so the rules will refuse the change.
+// can't be done. One that has begun stands, so that nobody can void it by naming a judge.
 pub fn keep_impartial(edit state: State, keys: [Key], now: Moment) {
   claim every key in keys {
     state.applications.row(key)?.audition is not some(audition)

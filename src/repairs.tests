@@ -102,7 +102,7 @@ test "naming a judge afterward doesn't void an audition" with scenarios {
     (ann, adler) = (school.applicant("ann"), school.judges[0])
     expect ann.book("10:00").status() == 200
     wait(26h)
-    expect ann.list_teachers([adler.id]).status() == 409 and ann.start() == at("10:00")
+    expect ann.list_teachers([adler.id]).status() == 200 and ann.start() == at("10:00")
     expect school.office.delete("{ann.path()}/audition").status() == 204
     expect ann.application().text_at("applications.0.canceled") == "by_office"
     expect ann.list_teachers([adler.id]).status() == 200

@@ -11,7 +11,7 @@ pub fn guard(before: State, after: State, edit tx: Tx) {
   claim if tx.broken_rule is none
       and after.comes_from(before)
       and promises.are_kept(before, tx.now) {
-    promises.are_kept(after, tx.now)
+    promises.are_kept(after, tx.now) and promises.seats_no_teacher(before, after, tx.now)
   }
 
   guard_owners(before, after, edit tx)
