@@ -1,6 +1,6 @@
 // Scenes about what may still happen once an audition has begun.
 import json
-import server/scenarios { kill, Reply, start, TestClient, wait }
+import server/scenarios { kill, power_loss, Reply, start, TestClient, wait }
 import ./scenes { add_pianist, appoint, form_for_instrument, log_in, Person, sign_up, with_server }
 
 fn today(time: Str) -> Text { "2027-03-01T{time}:00.000Z" }
@@ -142,5 +142,80 @@ test "a judge's new name mends one pupil's panel, though another's has begun" wi
 
     expect bob.panel() == ["Brandt", "Costa", "Xu"] and ann.panel() == ["Adler", "Brandt", "Costa"]
     expect ann.application().json_at("{cello}.teachers_on_panel") == json.encode([adler.id])
+  })
+}
+
+fn music_list(pianist: Person) -> Reply { pianist.client.get("/pianists/{pianist.id}/music") }
+
+fn lacks_pianist(reply: Reply) -> Bool {
+  reply.status() == 409 and reply.text_at("error") == "no_pianist"
+}
+
+// The JSON for new pieces on a music list.
+fn to_learn(titles: [Str], first_needed: Str) -> Text {
+  pieces = titles.map(title => {
+    json.object().put("title", title).put("is_new", true).put("first_needed", first_needed).finish()
+  })
+
+  "[{pieces.join(",")}]"
+}
+
+test "the pieces of an audition that began still count once it's canceled" with scenarios {
+  with_server(() => {
+    Cast { office, pat, ann, bob, .. } = open_school()
+    wait(1h)
+    expect office.delete("{ann.path("cello")}/audition").status() == 204
+    power_loss()
+    start([])
+
+    expect lacks_pianist(book(bob, "cello", ["C", "D"], tomorrow("10:00")))
+    expect lacks_pianist(bob.client.get("{bob.path("cello")}/offers"))
+    list = music_list(pat)
+    expect list.int_at("new_pieces") == 2 and list.json_at("auditions") == "[]"
+    expect list.json_at("pieces") == to_learn(["A", "B"], today("10:00"))
+    expect pat.agree([], 1).status() == 409
+
+    expect book(bob, "cello", ["A"], tomorrow("10:00")).status() == 200
+    expect music_list(pat).int_at("new_pieces") == 2
+    expect music_list(pat).json_at("pieces") == list.json_at("pieces")
+    expect lacks_pianist(bob.apply(["C"], "cello"))
+  })
+}
+
+test "a withdrawn application's pieces count until the pianist lists them as known" with scenarios {
+  with_server(() => {
+    Cast { office, pat, ann, bob, .. } = open_school()
+    wait(1h)
+    expect office.delete(ann.path("cello")).status() == 204
+    expect lacks_pianist(book(bob, "cello", ["C", "D"], tomorrow("10:00")))
+
+    expect pat.agree(["a", "b"], 2).status() == 200
+    expect book(bob, "cello", ["C", "D"], tomorrow("10:00")).status() == 200
+    expect music_list(pat).json_at("pieces") == to_learn(["C", "D"], tomorrow("10:00"))
+    expect pat.agree([], 2).status() == 200
+  })
+}
+
+test "those pieces outlast a pianist's new name, and go when the pianist is removed"
+    with scenarios {
+  with_server(() => {
+    Cast { office, pat, ann, .. } = open_school()
+    (path, form) = ("/pianists/{pat.id}", `{"name":"Patricia"}`)
+    wait(1h)
+    expect office.delete(ann.path("cello")).status() == 204
+    expect office.put(path, form).status() == 200 and music_list(pat).int_at("new_pieces") == 2
+
+    expect office.delete(path).status() == 204
+    expect office.put(path, form).status() == 200 and music_list(pat).json_at("pieces") == "[]"
+  })
+}
+
+test "canceling or withdrawing before the start frees the pieces, even during the warmup"
+    with scenarios {
+  with_server(() => {
+    Cast { office, ann, bob, .. } = open_school()
+    wait(55m)
+    expect office.delete(ann.path("cello") + each("/audition", "")).status() == 204
+    expect book(bob, "cello", ["C", "D"], tomorrow("10:00")).status() == 200
   })
 }
