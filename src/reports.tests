@@ -1,5 +1,5 @@
-import server/scenarios { Reply }
-import ./scenes { at, open_school, School, with_server }
+import server/scenarios { Reply, wait }
+import ./scenes { at, open_school, Person, School, with_server }
 
 // Ann, Bo and Cy play back to back from 10:00, and Di at 11:30. Adler taught Bo.
 fn busy_morning() -> School {
@@ -71,5 +71,32 @@ test "a music list has each piece once, and says which are new" with scenarios {
     expect list.json_at("auditions.3.repertoire") == `["Reel","jig"]`
     expect school.office.get(path).body == list.body
     expect school.judges[0].client.get(path).status() == 404
+  })
+}
+
+test "new pieces stay listed as they were, in whatever order their begun auditions go"
+    with scenarios {
+  with_server(() => {
+    school = open_school()
+    var applicants: List<Person> = [
+      school.applicant("ann", plays: ["Reel", "Jig", "Air"]),
+      school.applicant("bo", plays: ["JIG", "REEL"]),
+    ]
+    expect applicants[0].book("10:00").status() == 200
+      and applicants[1].book("11:00").status() == 200
+    wait(26h)
+
+    (path, part) = ("/pianists/{school.pianist.id}/music", each("/audition", ""))
+    if each(false, true) { applicants.reverse() }
+    for applicant in applicants {
+      expect school.office.delete(applicant.path() + part).status() == 204
+      expect lines(school.office.get(path), "pieces", "first_needed", ["title", "is_new"])
+          .first_items(2)
+        == ["10:00 Reel true", "10:00 Jig true"]
+    }
+
+    // Air wasn't new when its audition went, so it doesn't count now.
+    expect school.pianist.agree([], 2).status() == 200
+    expect school.office.get(path).int_at("pieces.size") == 2
   })
 }

@@ -22,10 +22,27 @@ data Booking {
   warmup_end: Int,
 }
 
-// What the model keeps for itself, and doesn't read from the State.
-data Past { now: Int = 0 }
+// What the model keeps for itself, and doesn't read from the State. `learned` has each pianist and
+// title that still counts from an audition that began and is gone.
+data Past { now: Int = 0, learned: List<(Text, Text)> = [] }
 
 fn Past.has_begun(self, booking: Booking) -> Bool { booking.start <= @now }
+
+fn Past.learned_by(self, pianist: Str) -> List<Text> {
+  @learned.filter(each => each.0 == pianist).map(each => copy each.1)
+}
+
+fn Past.record(edit self, before: State, after: State) {
+  for was in all_bookings(before) {
+    if @has_begun(was) and after.audition_of(was.key) is none {
+      @learned += was.pieces.map(title => (copy was.pianist, copy title))
+    }
+  }
+
+  @learned.retain(
+    ((id, title)) => after.pianists.get(id) is some(pianist) and not pianist.knows.titles.has(title)
+  )
+}
 
 fn in_minutes(moment: Moment) -> Int { moment.seconds() / 60 }
 
@@ -97,8 +114,9 @@ fn is_legal(state: State, past: Past, booking: Booking, others: [Booking]) -> Bo
   (bench, pianist) =
     (state.instrument_of(booking.key).bench, state.pianists.get(booking.pianist) else return false)
   played = (others + [booking])
-    .filter(each => each.pianist == booking.pianist)
-    .flat_map(each => copy each.pieces)
+      .filter(each => each.pianist == booking.pianist)
+      .flat_map(each => copy each.pieces)
+    + past.learned_by(booking.pianist)
   judges = Set.of(booking.panel)
   5 <= booking.start - booking.warmup_end <= 15
     and (past.has_begun(booking) or not judges.has_any(Set.of(teachers_of(state, booking.key))))
@@ -242,17 +260,18 @@ fn crowded_school() -> State {
   state
 }
 
-// How many of these pieces the pianist neither knows nor is learning for a stored booking.
-fn extra_work(state: State, pianist: Str, pieces: [Text]) -> Int {
+// How many of these pieces the pianist doesn't know, hasn't learned and isn't learning.
+fn extra_work(state: State, past: Past, pianist: Str, pieces: [Text]) -> Int {
   knows = state.pianists.get(pianist)?.knows else panic("this is a pianist's id")
   theirs = all_bookings(state).filter(booking => booking.pianist == pianist)
-  pieces.count(title => not knows.titles.has(title) and not theirs.any(it => it.pieces.has(title)))
+  in_hand = theirs.flat_map(booking => copy booking.pieces) + past.learned_by(pianist)
+  pieces.count(title => not knows.titles.has(title) and not in_hand.has(title))
 }
 
 fn expect_least_extra_work(state: State, past: Past, booking: Booking) {
   able = able_pianists(state, past, booking, booking.pieces)
-  expect able.map(pianist => extra_work(state, pianist, booking.pieces)).min()
-    == extra_work(state, booking.pianist, booking.pieces)
+  expect able.map(pianist => extra_work(state, past, pianist, booking.pieces)).min()
+    == extra_work(state, past, booking.pianist, booking.pieces)
 }
 
 // Checks the offers against the model, and books the first that's at `mark` or later.
@@ -430,16 +449,21 @@ fn compare_with_model(steps: [Step]) {
 
     for was in all_bookings(state) { expect_least_change(state, after, past, step, was) }
     audition_rules.guard(state, after, edit tx)
+    var later = copy past
+    later.record(state, after)
     booked = all_bookings(after)
     begun = all_bookings(state).filter(booking => past.has_begun(booking))
     keeps_begun = step is :cancel(_, _) or begun.all(booking => booked.has(booking))
     is_all_legal = keeps_begun
       and booked.all(
-        booking => is_legal(after, past, booking, booked.filter(other => other.key != booking.key))
+        booking => is_legal(after, later, booking, booked.filter(other => other.key != booking.key))
       )
     expect is_all_legal == (tx.broken_rule is none)
     expect is_all_legal or step.may_be_refused(begun)
-    if is_all_legal { state = after }
+    if is_all_legal {
+      state = after
+      past = later
+    }
   }
 }
 
