@@ -2,7 +2,6 @@
 
 ## Open questions
 - **May an applicant take a teacher off their list?** Yes, so that a mistake can be undone, and no record is kept. So that teacher can then sit, unless they've declared the pupil. An applicant can also avoid a judge by listing them, booking and taking them off again. The alternative is that only the office removes a teacher.
-- **Do a canceled audition's pieces still count against its pianist?** No, even if it had been played. So over a season, a pianist may learn more pieces than they agreed to. The alternative is to count every piece that was played, or that was ever assigned, which would let one applicant use up a limit by changing pieces.
 - **Should the office confirm written teachers?** It doesn't, so a teacher is missed if the name is misspelled, transliterated ("Mueller" for "Müller"), or has an extra word and lacks one ("Sra. Rossi", "MJ Rossi" or "Rossi (cello)" for "Maria Rossi"). The alternatives are that check, or barring every judge who shares a word, which would leave more applicants with no panel.
 - **Should the office's choice of panel and pianist survive a move?** It doesn't, since a move chooses afresh. So a judge whom the office unseated comes back, unless they're declared a teacher or have withdrawn those hours. The alternative is to offer only times that suit the office's choice.
 - **Are "the required core" and "the required number of judges" one number?** Two panels that each keep two of three usual judges may share only one. So an instrument has both, `min_core` and `min_shared`, and both are enforced. `min_shared` can't be more than `min_core`, so that the usual panel is always fair.
@@ -16,7 +15,7 @@
 1. No audition that has yet to begin has a known former teacher on its panel. One that has begun has one only if that came to light after its start, and then its application says who.
 2. Any two applicants for the same instrument share at least the required number of judges, and each panel keeps the required core of the usual one.
 3. My warmup ends shortly before my audition.
-4. A pianist is never assigned more distinct new pieces than they agreed to learn.
+4. A pianist is never assigned more distinct new pieces than they agreed to learn, counting those of auditions that began and were then canceled or withdrawn. That survives a crash.
 5. No person or room is booked for two things at once, or for a time that they didn't offer.
 6. No other applicant can see or change my application. A judge can only give up their own seat, by declaring me a pupil.
 7. My confirmed time and rooms survive a crash, and stay as they are until I or the office move that audition. If it is canceled, my application says why, unless it was withdrawn.
@@ -26,7 +25,9 @@
 - An offer holds nothing. The first to book a time gets it, and other people's bookings are never rearranged to make room.
 - Auditions start on five-minute marks. Warmup is as late as it can be, and rooms and substitutes are tried in the order that the instrument lists them.
 - The pianist is whoever is free and has least to add to what they're already learning, which includes the pieces of an audition that's being moved. Every listed piece counts as accompanied.
-- A pianist's limit covers all of their stored auditions, past ones too. Canceling an audition frees its pieces.
+- A pianist's limit covers all of their stored auditions, past ones too. Canceling or withdrawing before the start frees the pieces.
+- If an audition is canceled or withdrawn after its start, its pieces that are then new to the pianist go on counting, each once. They stay on the music list and in `new_pieces`, and that audition still counts toward `first_needed`, though it leaves `auditions`.
+- Such a piece is forgotten once the pianist lists it as known, even if they later take it off that list. It doesn't stop the office from removing the pianist, and goes with them.
 - Two titles are the same piece if they differ only in case, spacing or unseen marks, as "Op.24" and "op. 24" do. Running two words or two numbers together makes another piece, and so does any other spelling.
 - A written teacher's name bars a judge if either name has all of the other's words, ignoring case, accents, order, whether words are joined or split ("DeLay" and "De Lay"), initials in any alphabet, and the titles that src/names.stet lists, such as "Prof." and "Mme". In Chinese, Japanese and Korean, part of a word counts too. A name with nothing else goes by a title that can be a surname ("Dr. Maestro"), or else by its initials ("Dr. O"). A misspelled name doesn't match, so faculty should be listed by id.
 - One person may be a judge, a pianist and an applicant, but has only one part in any audition, and one set of hours. No time is allowed for moving between auditions.

@@ -59,6 +59,9 @@ api $office GET /judges | jq -r '.judges[] | .id + " " + ({name} | tojson)' |
   while read -r id form; do api $office PUT /judges/$id "$form"; done
 ```
 
+Earlier builds kept no record of an audition that was canceled or withdrawn after its start, so the
+pieces of those aren't counted.
+
 ## Routes
 
 Bodies are JSON, and times are RFC 3339. People are named by the `id` that signing up returns. *Own*
@@ -99,6 +102,9 @@ Wherever an application is shown, `teachers_on_panel` has the ids of the judges 
 now barred for that applicant, in the panel's order, or is `[]`. A teacher who comes to light once an
 audition has begun stays on that panel, and the office decides whether to cancel it.
 
+If an audition is canceled or withdrawn after its start, its new pieces stay on the pianist's music
+list and count against their limit. A pianist starts a new season by listing them as known.
+
 ## How sure it is
 
 **Checked on every change, and the checks are proved to be enough.** A change that would break one of
@@ -106,7 +112,7 @@ these is refused. So they hold for all stored auditions, whether a change books,
 or alters teachers, names, pieces, limits, hours or an instrument.
 - No judge of an audition that has yet to begin is the applicant, a teacher whom they listed by id or by a matching name, or one who declared them a pupil, provided that the clock isn't set back. A change leaves such a judge on a panel only if that audition has begun and is just as it was.
 - Each panel is full, keeps the required core, and shares the required number of judges with every other for its instrument.
-- No pianist has more distinct new pieces than they agreed to learn. A canceled audition's don't count, even if it was played.
+- No pianist has more distinct new pieces than they agreed to learn. That counts those of auditions that began and were then canceled or withdrawn, which no change forgets unless the pianist lists them as known or is removed.
 - No two auditions need the same person or room at the same moment.
 - Whatever hasn't ended is within the hours of its judges, its pianist and its rooms, provided that the clock isn't set back.
 
@@ -114,7 +120,7 @@ or alters teachers, names, pieces, limits, hours or an instrument.
 - The audition that's chosen at booking keeps all five, starts when it was asked to, and has a warmup that's still to come and ends 5 to 15 minutes before it. That gap is also checked whenever an audition is made.
 - A mended panel has no former teacher, is free, and compares fairly with the rest. Mending changes nothing but panels, unless it cancels an audition and says `former_teacher`.
 - When new pieces are accepted, the pianist who's left with them is free and within their limit.
-- No route moves or drops a confirmed audition while changing its pieces or any other row, except to cancel it as `former_teacher`. One that goes leaves a reason, which stays until the application is booked again or withdrawn.
+- No route moves or drops a confirmed audition while changing its pieces or any other row, except to cancel it as `former_teacher`, or to leave its pieces with its pianist as it goes. One that goes leaves a reason, which stays until the application is booked again or withdrawn.
 - `teachers_on_panel` has just those of the panel who are barred. Their order is only tested.
 - The view of an applicant's details, and of each of their applications, doesn't depend on another applicant's rows.
 
@@ -130,7 +136,8 @@ true one, that an audition which has begun is fixed, that nobody has two parts i
 nothing in use is removed, and the quotas.
 
 **Only tested:**
-- Against a model that tries every combination: the offers are just the possible times, a booking's pianist has least to add, a repair leaves other bookings alone and gives up only if no panel or pianist would do, and the checks of the five rules refuse nothing that's fair.
+- Against a model that tries every combination, as time passes: news of a teacher is never refused, the offers are just the possible times, a booking's pianist has least to add, a repair leaves other bookings alone and gives up only if no panel or pianist would do, and the checks of the five rules refuse nothing that's fair.
 - That each route shows a caller only what's theirs, and that no reply tells another applicant of someone's teachers or application before they book, or who has booked. NOTES.md says what a booking does show.
+- That canceling before the start frees the pieces, and that listing a piece as known forgets it.
 - That reseating by the office keeps the time and the rooms.
 - The reports, races, and surviving crashes. test/run.py runs the built server, and slow/full_size.sh does so with 10,000 auditions.

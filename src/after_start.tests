@@ -1,5 +1,6 @@
 // Scenes about what may still happen once an audition has begun.
 import json
+import tasks
 import server/scenarios { kill, power_loss, Reply, start, TestClient, wait }
 import ./scenes { add_pianist, appoint, form_for_instrument, log_in, Person, sign_up, with_server }
 
@@ -217,5 +218,23 @@ test "canceling or withdrawing before the start frees the pieces, even during th
     wait(55m)
     expect office.delete(ann.path("cello") + each("/audition", "")).status() == 204
     expect book(bob, "cello", ["C", "D"], tomorrow("10:00")).status() == 200
+  })
+}
+
+test "whatever fails as a begun audition goes, and whoever races it, its pieces still count"
+    with scenarios {
+  with_server(() => {
+    Cast { office, pat, ann, bob, .. } = open_school()
+    expect bob.apply(["C", "D"], "cello").status() == 200
+    form = json.object().put("start", tomorrow("10:00")).finish()
+    wait(1h)
+    replies = simulate(() => tasks.map_index(3, i => match i {
+      0 => office.delete(ann.path("cello"))
+      1 => bob.client.put("{bob.path("cello")}/audition", form)
+      else => pat.agree([], 1)
+    }))
+
+    expect replies[1..].all(reply => reply.end is not :status(200))
+    expect music_list(pat).json_at("pieces") == to_learn(["A", "B"], today("10:00"))
   })
 }

@@ -104,8 +104,9 @@ fn save(
 fn withdraw(caller: SignedIn<Text>, request: Request, member: Str, instrument: Str) -> Response {
   access.permit(caller, member)
   key = Key { applicant: member, instrument }
-  database.write(request, caller, (state, _) => {
+  database.write(request, caller, (state, tx) => {
     _ = error.found(state.applications.get(key))
+    state.remember_pieces(key, tx.now)
     state.applications.remove(key)
     http.empty(204)
   })

@@ -18,7 +18,9 @@ pub fn guard(before: State, after: State, edit tx: Tx) {
   claim if tx.broken_rule is none
       and after.comes_from(before)
       and promises.are_kept(before, tx.now) {
-    promises.are_kept(after, tx.now) and promises.seats_no_teacher(before, after, tx.now)
+    promises.are_kept(after, tx.now)
+      and promises.seats_no_teacher(before, after, tx.now)
+      and promises.forgets_no_piece(before, after, tx.now)
   }
 
   tx.guard_rule(
@@ -34,6 +36,7 @@ pub fn guard(before: State, after: State, edit tx: Tx) {
   impartial = is_impartial(before, after, tx.now)
   comparable = is_comparable(before, after)
   agreed = keeps_agreements(before, after)
+  remembered = remembers_pieces(before, after, tx.now)
   apart = has_no_clash(before, after)
   in_hours = is_within_hours(before, after, tx.now)
 
@@ -52,6 +55,7 @@ pub fn guard(before: State, after: State, edit tx: Tx) {
     agreed,
     message: "A pianist would have more new pieces than they agreed to learn.",
   )
+  tx.guard_rule("a begun audition's new pieces go on counting", remembered)
   tx.guard_rule(
     "nothing is booked twice",
     apart,
@@ -215,9 +219,13 @@ fn is_within_agreement(state: State, id: Str) -> Bool {
 
   // Someone who isn't a pianist has agreed to nothing.
   pianist = state.pianists.get(id) else return state.accompanied_by(id).is_empty()
-  var to_learn = Set<Text>()
+  var to_learn = pianist.learned_keys()
   keys = state.accompanied_by(id)
   for done, key in keys {
+    invariant every piece: Text {
+      if promises.has_learned(state, id, piece) { to_learn.has(piece) }
+    }
+
     invariant every piece: Text {
       every i in 0..done {
         if plays_for(state, keys[i], id, piece) { to_learn.has(piece) }
@@ -228,6 +236,13 @@ fn is_within_agreement(state: State, id: Str) -> Bool {
   }
 
   to_learn.retain(piece => not pianist.knows.keys.has(piece))
+  prove every piece: Text {
+    if promises.has_learned(state, id, piece)
+        or (any key: Key { plays_for(state, key, id, piece) }) {
+      pianist.knows.keys.has(piece) or to_learn.has(piece)
+    }
+  }
+
   prove every pieces: List<Text> {
     if are_all_new(state, id, pieces) { pieces.size <= to_learn.size }
   } by {
@@ -235,6 +250,30 @@ fn is_within_agreement(state: State, id: Str) -> Bool {
   }
 
   to_learn.size <= pianist.max_new_pieces
+}
+
+fn remembers_pieces(before: State, after: State, now: Moment) -> Bool {
+  claim if result and after.comes_from(before) { promises.forgets_no_piece(before, after, now) }
+
+  all_booked(before, changed(before.applications, after.applications), (key, audition) => {
+    not audition.has_begun(now)
+      or knows_or_learned(after, audition.pianist, music.keys_of(before.repertoire_of(key)))
+  })
+    and changed(before.pianists, after.pianists).all(id => {
+      before.pianists.get(id) is not some(was) or knows_or_learned(after, id, was.learned_keys())
+    })
+}
+
+// A pianist who is removed takes their pieces with them.
+fn knows_or_learned(state: State, id: Str, pieces: Set<Text>) -> Bool {
+  claim every piece: Text {
+    if result and pieces.has(piece) and state.pianists.row(id) is some(saved) {
+      saved.knows.keys.has(piece) or promises.has_learned(state, id, piece)
+    }
+  }
+
+  pianist = state.pianists.get(id) else return true
+  pianist.learned_keys().has_all(pieces.difference(pianist.knows.keys))
 }
 
 fn has_no_clash(before: State, after: State) -> Bool {

@@ -2,6 +2,7 @@
 import server/saved_state
 import ./fixtures { during, letters, minute, pencil_in, small_school, violin }
 import ./music
+import ./state { Pianist }
 
 // Returns why the rules refuse this edit, or "" if they don't. Before it, Ann is booked from minute
 // 60 to 80, with the panel bcx, and the pianist p is learning the piece "m" for her. Dr. Weiss
@@ -85,10 +86,33 @@ test "bookings that are still to come are within hours" {
   expect refusal(state => state.availability.put("x", []), now: 80) == ""
 }
 
+fn withdraw_ann(edit state: State, now: Int) {
+  state.remember_pieces(violin("ann"), minute(now))
+  state.applications.remove(violin("ann"))
+}
+
 test "an audition that has begun can only be canceled, and by the office" {
   why = "has begun"
-  expect refusal(state => state.applications.remove(violin("ann")), now: 59, role: 0) == ""
-  expect refusal(state => state.applications.remove(violin("ann")), now: 60, role: 0).contains(why)
-  expect refusal(state => state.applications.remove(violin("ann")), now: 60) == ""
+  expect refusal(state => withdraw_ann(edit state, 59), now: 59, role: 0) == ""
+  expect refusal(state => withdraw_ann(edit state, 60), now: 60, role: 0).contains(why)
+  expect refusal(state => withdraw_ann(edit state, 60), now: 60) == ""
   expect refusal(state => pencil_in(edit state, violin("ann"), 120), now: 60).contains(why)
+}
+
+test "an audition that has begun can't take its new pieces with it" {
+  why = "go on counting"
+  expect refusal(state => state.applications.remove(violin("ann")), now: 60).contains(why)
+  expect refusal(state => state.cancel_audition(violin("ann"), :by_office), now: 60).contains(why)
+}
+
+test "a piece that was learned is forgotten only if it's listed as known" {
+  var before = small_school()
+  pencil_in(edit before, violin("ann"), 60, pieces: "m")
+  withdraw_ann(edit before, 60)
+
+  title = each("m", "n")
+  var after = copy before, tx = saved_state.fake_tx("p", minute(60))
+  after.pianists.put("p", Pianist { name: "p", knows: music.library([title]) })
+  guard(before, after, edit tx)
+  expect (tx.broken_rule is none) == (title == "m")
 }

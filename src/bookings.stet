@@ -67,8 +67,9 @@ fn book(
 fn cancel(caller: SignedIn<Text>, request: Request, member: Str, instrument: Str) -> Response {
   access.permit(caller, member)
   key = Key { applicant: member, instrument }
-  database.write(request, caller, (state, _) => {
+  database.write(request, caller, (state, tx) => {
     _ = error.found(state.audition_of(key))
+    state.remember_pieces(key, tx.now)
     state.cancel_audition(key, if caller.id == member { :by_applicant } else { :by_office })
     http.empty(204)
   })

@@ -1,6 +1,6 @@
 // The rules on what may become of a confirmed audition. safeguards.stet says who may do it.
 import server/saved_state { Tx }
-import ./state { Key, State }
+import ./state { Key, Pianist, State }
 
 pub fn guard(before: State, after: State, edit tx: Tx) {
   kept_times = tx.keeps_rule("no other change moves a confirmed time", keeps_times(before, after))
@@ -30,7 +30,14 @@ fn edits_only(before: State, after: State, key: Key) -> Bool {
   State { rooms, judges, pianists, availability, instruments, applicants, applications } = after
   rooms.all_changes(before.rooms, (_, _, _) => false)
     and judges.all_changes(before.judges, (_, _, _) => false)
-    and pianists.all_changes(before.pianists, (_, _, _) => false)
+    and pianists.all_changes(before.pianists, (id, was, now) => {
+      // An audition that goes may leave its pieces with its pianist.
+      before.audition_of(key)?.pianist == id
+        and after.audition_of(key) is none
+        and was is some(earlier)
+        and now is some(later)
+        and later == Pianist { ..earlier, learned: later.learned }
+    })
     and availability.all_changes(before.availability, (_, _, _) => false)
     and instruments.all_changes(before.instruments, (_, _, _) => false)
     and applicants.all_changes(before.applicants, (_, _, _) => false)

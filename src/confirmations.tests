@@ -1,6 +1,7 @@
 // These tests break each rule on purpose, as the office, which may do the most.
 import server/saved_state
 import ./fixtures { minute, pencil_in, small_school, violin }
+import ./music { Need }
 import ./state { office_role }
 
 // Returns why the rules refuse this edit, or "" if they don't. Before it, Ann is booked for minute
@@ -43,6 +44,17 @@ test "a confirmed time can be moved or canceled, but never as part of another ch
       else => pencil_in(edit state, violin("cy"), 140)
     }
   }).contains(why)
+}
+
+test "only an audition that goes can leave pieces, and only with its own pianist" {
+  (how, pianist) = (each(0..5), each("p", "q"))
+  learned = Frozen.of(music.distinct_pieces(["m"]).map(piece => Need { piece, at: minute(60) }))
+  why = refusal(state => {
+    disturb_ann(edit state, how)
+    _ = state.pianists.update(pianist, it => it.learned = learned)
+  })
+
+  expect why.contains("moves a confirmed time") == (how < 3 or pianist == "q")
 }
 
 test "new pieces can't move a confirmed time" {

@@ -72,7 +72,7 @@ data PianistEntry is Json { id: Text, name: Text }
 data PianistList is Json { pianists: List<PianistEntry> }
 
 fn pianist_view(state: State, id: Str) -> PianistView {
-  Pianist { name, knows, max_new_pieces } = error.found(state.pianists.get(id))
+  Pianist { name, knows, max_new_pieces, learned: _ } = error.found(state.pianists.get(id))
   PianistView { id, name, knows: knows.titles.value, max_new_pieces }
 }
 
@@ -130,8 +130,9 @@ fn set_repertoire(
   if caller.id != member { fail error.forbidden("only the pianist can agree to this") }
   knows = music.library(form.knows)
   database.write(request, caller, (state, _) => {
-    pianist = error.found(state.pianists.get(member))
-    state.pianists.put(member, Pianist { ..pianist, knows, max_new_pieces: form.max_new_pieces })
+    var pianist = error.found(state.pianists.get(member))
+    pianist.agree(knows, form.max_new_pieces)
+    state.pianists.put(member, pianist)
     http.json_of(200, pianist_view(state, member))
   })
 }

@@ -72,6 +72,19 @@ pub fn add_keys(edit keys: Set<Text>, pieces: [Piece]) {
   for piece in pieces { _ = keys.add(piece.key) }
 }
 
+// A piece, with the start of an audition that has or had it.
+pub data Need { piece: Piece, at: Moment }
+
+// Returns the earliest need for each piece, earliest first.
+pub fn first_needs(needs: [Need]) -> List<Need> {
+  var firsts = List<Need>(), seen = Set<Text>()
+  for need in needs.sorted_by(each => each.at) {
+    if seen.add(need.piece.key) { firsts.push(need) }
+  }
+
+  firsts
+}
+
 // Version 1's keys kept more spaces, so they're made again from the titles.
 data PieceV1 { title: Text, key: Text }
 data LibraryV1 { keys: Frozen<Set<Text>>, titles: Frozen<List<Text>> }

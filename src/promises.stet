@@ -91,8 +91,8 @@ pub spec fn is_rival(key: Key, other: Key) -> Bool {
   other.instrument == key.instrument and other.applicant != key.applicant
 }
 
-// However one lists the different pieces that a pianist is to play and doesn't know, it's no more
-// than they agreed to learn.
+// However one lists the different pieces that a pianist plays or has learned, and doesn't list as
+// known, it's no more than they agreed to learn.
 pub spec fn no_pianist_is_overworked(state: State) -> Bool {
   opaque
   every id: Text { is_within_limit(state, id) }
@@ -108,19 +108,21 @@ pub spec fn is_within_limit(state: State, id: Str) -> Bool {
 
 pub spec fn are_all_new(state: State, id: Str, pieces: [Text]) -> Bool {
   pieces.all_distinct(piece => piece) and every piece in pieces {
-    (any key: Key { plays_for(state, key, id, piece) })
+    (has_learned(state, id, piece) or any key: Key { plays_for(state, key, id, piece) })
       and not (state.pianists.row(id) is some(pianist) and pianist.knows.keys.has(piece))
   }
 }
 
 // However one lists the different pieces that the pianist would play and doesn't know, for this
-// repertoire and for every other stored audition of theirs, it's no more than they agreed to learn.
+// repertoire and for every other stored audition of theirs, along with those that they've learned,
+// it's no more than they agreed to learn.
 pub spec fn has_agreed(state: State, key: Key, repertoire: [Piece], id: Str) -> Bool {
   state.pianists.row(id) is some(pianist) and every pieces: List<Text> {
     if pieces.all_distinct(piece => piece)
         and (every piece in pieces {
           not pianist.knows.keys.has(piece)
             and (repertoire.any(each => each.key == piece)
+              or has_learned(state, id, piece)
               or plays_elsewhere(state, key, id, piece))
         }) {
       pieces.size <= pianist.max_new_pieces
@@ -137,6 +139,31 @@ pub spec fn plays_for(state: State, key: Key, pianist: Str, piece: Str) -> Bool 
     and application.audition is some(audition)
     and audition.pianist == pianist
     and application.repertoire.any(each => each.key == piece)
+}
+
+pub spec fn has_learned(state: State, id: Str, piece: Str) -> Bool {
+  state.pianists.row(id) is some(pianist) and pianist.learned.any(need => need.piece.key == piece)
+}
+
+// The piece is on record from an audition that has begun, whether or not that's still stored.
+spec fn has_played(state: State, id: Str, piece: Str, now: Moment) -> Bool {
+  has_learned(state, id, piece) or any key: Key {
+    plays_for(state, key, id, piece)
+      and state.applications.row(key)?.audition is some(audition)
+      and audition.stage.time.start <= now
+  }
+}
+
+// What a pianist has played stays on record, until they list it as known or are removed.
+pub spec fn forgets_no_piece(before: State, after: State, now: Moment) -> Bool {
+  opaque
+  every id: Text {
+    every piece: Text {
+      if has_played(before, id, piece, now) and after.pianists.row(id) is some(pianist) {
+        pianist.knows.keys.has(piece) or has_played(after, id, piece, now)
+      }
+    }
+  }
 }
 
 pub spec fn nothing_is_booked_twice(state: State) -> Bool {

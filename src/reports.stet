@@ -4,7 +4,7 @@ import json { Json }
 import server/http { Request, SignedIn, Staff }
 import server/verbs { Verbs }
 import ./access
-import ./music
+import ./music { Need }
 import ./planner { Audition }
 import ./state { database, Key, State }
 import ./times { Span }
@@ -176,17 +176,12 @@ fn music_list(caller: SignedIn<Text>, request: Request, member: Str, period: Per
   database.read(request, state => {
     pianist = error.found(state.pianists.get(member))
     keys = state.accompanied_by(member)
-    var pieces = List<ListedPiece>(), seen = Set<Text>()
-    for (key, audition) in in_order(state, keys) {
-      for piece in state.repertoire_of(key) {
-        if not seen.add(piece.key) { continue }
-        pieces.push(ListedPiece {
-          title: piece.title,
-          is_new: not pianist.knows.keys.has(piece.key),
-          first_needed: audition.stage.time.start,
-        })
-      }
-    }
+    pieces = music.first_needs(needs_of(state, keys) + pianist.learned.value)
+      .map(need => ListedPiece {
+        title: need.piece.title,
+        is_new: not pianist.knows.keys.has(need.piece.key),
+        first_needed: need.at,
+      })
 
     MusicList {
       new_pieces: pieces.count(piece => piece.is_new),
@@ -195,4 +190,16 @@ fn music_list(caller: SignedIn<Text>, request: Request, member: Str, period: Per
       auditions: engagements(state, keys, period),
     }
   })
+}
+
+// Each piece comes once, since thousands of auditions may share it.
+fn needs_of(state: State, keys: [Key]) -> List<Need> {
+  var needs = List<Need>(), seen = Set<Text>()
+  for (key, audition) in in_order(state, keys) {
+    for piece in state.repertoire_of(key) {
+      if seen.add(piece.key) { needs.push(Need { piece, at: audition.stage.time.start }) }
+    }
+  }
+
+  needs
 }

@@ -11,10 +11,11 @@ pub fn guard(before: State, after: State, edit tx: Tx) {
   claim if tx.broken_rule is none
       and after.comes_from(before)
       and promises.are_kept(before, tx.now) {
-    promises.are_kept(after, tx.now) and promises.seats_no_teacher(before, after, tx.now)
+    promises.are_kept(after, tx.now)
+      and promises.seats_no_teacher(before, after, tx.now)
+      and promises.forgets_no_piece(before, after, tx.now)
   }
 
-  guard_owners(before, after, edit tx)
   guard_quotas(before, after, edit tx)
   tx.guard_rule(
     "references hold",
@@ -31,6 +32,10 @@ pub fn guard(before: State, after: State, edit tx: Tx) {
 
   // These look up what an application refers to, so they need the references to hold.
   if removes_only_unused { audition_rules.guard(before, after, edit tx) }
+
+  // The first rule that's broken gives the reply. These come last, so that an applicant who cancels
+  // too late is told that, though their change would also have edited the pianist's row.
+  guard_owners(before, after, edit tx)
 }
 
 fn guard_owners(before: State, after: State, edit tx: Tx) {

@@ -8,7 +8,7 @@ import ./planner {
   has_time, is_taken, only_fills, Audition, Choices, Diaries, Diary, longest_visit,
 }
 import ./promises {
-  can_attend, can_host, has_agreed, is_comparable, is_impartial, is_rival, plays_for,
+  can_attend, can_host, has_agreed, has_learned, is_comparable, is_impartial, is_rival, plays_for,
 }
 import ./state { Key, State }
 import ./teachers
@@ -210,7 +210,12 @@ fn workload_of(state: State, id: Str) -> Workload {
     }
   }
 
-  var assigned = Set<Text>()
+  claim every piece: Text {
+    if has_learned(state, id, piece) { result.assigned.has(piece) }
+  }
+
+  pianist = state.pianists.get(id) else panic("this is a pianist's id")
+  var assigned = pianist.learned_keys()
   keys = state.accompanied_by(id)
   for done, key in keys {
     invariant every piece: Text {
@@ -222,7 +227,6 @@ fn workload_of(state: State, id: Str) -> Workload {
     music.add_keys(edit assigned, state.repertoire_of(key))
   }
 
-  pianist = state.pianists.get(id) else panic("this is a pianist's id")
   Workload {
     pianist: id,
     knows: pianist.knows.keys,

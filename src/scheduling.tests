@@ -319,7 +319,10 @@ fn change_teachers(edit state: State, past: Past, who: Who, change: fn(edit Appl
 fn take_step(edit state: State, past: Past, step: Step) {
   match step {
     :book(who, played, mark) => book_an_offer(edit state, past, key_of(who, played), mark)
-    :cancel(who, played) => state.cancel_audition(key_of(who, played), :by_applicant)
+    :cancel(who, played) => {
+      state.remember_pieces(key_of(who, played), minute(past.now))
+      state.cancel_audition(key_of(who, played), :by_applicant)
+    }
     :name_teacher(who, teacher) =>
       change_teachers(edit state, past, who, it => it.faculty_teachers.push_unique(teacher.name))
     :write_teacher(who, surname) =>
@@ -352,7 +355,7 @@ fn take_step(edit state: State, past: Past, step: Step) {
     }
     :agree(pianist, work, max_new_pieces) => {
       knows = music.library([work.name])
-      state.pianists.put(pianist.name, Pianist { name: pianist.name, knows, max_new_pieces })
+      _ = state.pianists.update(pianist.name, it => it.agree(knows, max_new_pieces))
     }
     :set_bench(played, lineup) =>
       _ = state.instruments.update(played.name, it => it.bench = lineup.bench())
@@ -454,7 +457,13 @@ fn compare_with_model(steps: [Step]) {
     booked = all_bookings(after)
     begun = all_bookings(state).filter(booking => past.has_begun(booking))
     keeps_begun = step is :cancel(_, _) or begun.all(booking => booked.has(booking))
+
+    // What a pianist has learned counts even if they have no booking left.
+    keeps_limits = after.pianists.all()
+      .to_list()
+      .all(((id, pianist)) => Set.of(later.learned_by(id)).size <= pianist.max_new_pieces)
     is_all_legal = keeps_begun
+      and keeps_limits
       and booked.all(
         booking => is_legal(after, later, booking, booked.filter(other => other.key != booking.key))
       )

@@ -3,7 +3,7 @@
 import server/saved_state { Tx }
 import server/store
 import ./confirmations
-import ./music { Library, Piece }
+import ./music { Library, Need, Piece }
 import ./panels { Bench }
 import ./planner { Audition, longest_visit }
 import ./safeguards
@@ -22,7 +22,29 @@ pub type OtherNames = List<Name> where it.size <= 5, "can have at most 5 names"
 pub data Judge { name: Name, other_names: OtherNames = [] }
 
 pub type PieceCount = Int where 0 <= it <= 10_000
-pub data Pianist { name: Name, knows: Library = music.library([]), max_new_pieces: PieceCount = 0 }
+
+// `learned` has the new pieces of auditions that began, and were then canceled or withdrawn. They
+// count against the limit until the pianist lists them as known.
+pub data Pianist {
+  name: Name,
+  knows: Library = music.library([]),
+  max_new_pieces: PieceCount = 0,
+  learned: Frozen<List<Need>> = Frozen.of([]),
+}
+
+pub fn Pianist.agree(edit self, take knows: Library, max_new_pieces: PieceCount) {
+  @learned = Frozen.of(@learned.filter(need => not knows.keys.has(need.piece.key)))
+  @knows = knows
+  @max_new_pieces = max_new_pieces
+}
+
+pub fn Pianist.learned_keys(self) -> Set<Text> {
+  claim every piece: Text {
+    result.has(piece) == @learned.any(need => need.piece.key == piece)
+  }
+
+  Set.of(@learned.map(need => copy need.piece.key))
+}
 
 // Rooms in order of preference.
 pub type RoomIds = List<Text> where 1 <= it.size <= 50, "has to be 1 to 50 rooms"
@@ -146,6 +168,20 @@ pub fn State.set_audition(edit self, key: Key, take audition: Audition) {
 pub fn State.cancel_audition(edit self, key: Key, why: Cancellation) {
   application = @applications.get(key) else panic("an audition's application exists")
   @applications.put(key, Application { ..application, audition: none, canceled: why })
+}
+
+// Call this before an audition is canceled or withdrawn. If it has begun, its new pieces go on
+// counting against its pianist.
+pub fn State.remember_pieces(edit self, key: Key, now: Moment) {
+  audition = @audition_of(key) else return
+  if not audition.has_begun(now) { return }
+
+  pianist = @pianists.get(audition.pianist) else panic("an audition's pianist exists")
+  needs = @repertoire_of(key)
+    .filter(piece => not pianist.knows.keys.has(piece.key))
+    .map(piece => Need { piece, at: audition.stage.time.start })
+  learned = Frozen.of(music.first_needs(pianist.learned.value + needs))
+  @pianists.put(audition.pianist, Pianist { ..pianist, learned })
 }
 
 pub fn State.repertoire_of(self, key: Key) -> Frozen<List<Piece>> {
