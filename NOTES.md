@@ -1,15 +1,7 @@
 # Notes
 
 ## Open questions
-- **May an applicant take a teacher off their list?** Yes, so that a mistake can be undone, and no record is kept. So that teacher can then sit, unless they've declared the pupil. An applicant can also avoid a judge by listing them, booking and taking them off again. The alternative is that only the office removes a teacher.
-- **Should the office confirm written teachers?** It doesn't, so a teacher is missed if the name is misspelled, transliterated ("Mueller" for "Müller"), or has an extra word and lacks one ("Sra. Rossi", "MJ Rossi" or "Rossi (cello)" for "Maria Rossi"). The alternatives are that check, or barring every judge who shares a word, which would leave more applicants with no panel.
-- **Should the office's choice of panel and pianist survive a move?** It doesn't, since a move chooses afresh. So a judge whom the office unseated comes back, unless they're declared a teacher or have withdrawn those hours. The alternative is to offer only times that suit the office's choice.
-- **Are "the required core" and "the required number of judges" one number?** Two panels that each keep two of three usual judges may share only one. So an instrument has both, `min_core` and `min_shared`, and both are enforced. `min_shared` can't be more than `min_core`, so that the usual panel is always fair.
-- **May a judge who is only busy be replaced?** The spec replaces former teachers. So offers wait for the other usual judges, and only the office can seat a substitute for another reason.
-- **How soon is "shortly"?** Warmup ends 5 to 15 minutes before the audition.
-- **Does the pianist attend the warmup?** No. They're booked for the audition alone.
-- **May offers hint at other people's bookings?** They have to. A time that's missing, the substitute who's offered, or a refusal can show that someone has booked, with which judges, or that a pianist is learning a piece. None of those says who.
-- **Who may apply?** Anyone who signs up. The office doesn't vet an application before it can be booked, so one account can use up 100 of the pianists' new pieces, and 2,000 can take all the applications. The office can withdraw those, but no route closes an account or changes a password. The alternative is that the office admits each applicant.
+None.
 
 ## Rules that must always hold
 1. No audition that has yet to begin has a known former teacher on its panel. One that has begun has one only if that came to light after its start, and then its application says who.
@@ -29,7 +21,7 @@
 - If an audition is canceled or withdrawn after its start, its pieces that are then new to the pianist go on counting, each once. They stay on the music list and in `new_pieces`, and that audition still counts toward `first_needed`, though it leaves `auditions`.
 - Such a piece is forgotten once the pianist lists it as known, even if they later take it off that list. It doesn't stop the office from removing the pianist, and goes with them.
 - Two titles are the same piece if they differ only in case, spacing or unseen marks, as "Op.24" and "op. 24" do. Running two words or two numbers together makes another piece, and so does any other spelling.
-- A written teacher's name bars a judge if either name has all of the other's words, ignoring case, accents, order, whether words are joined or split ("DeLay" and "De Lay"), initials in any alphabet, and the titles that src/names.stet lists, such as "Prof." and "Mme". In Chinese, Japanese and Korean, part of a word counts too. A name with nothing else goes by a title that can be a surname ("Dr. Maestro"), or else by its initials ("Dr. O"). A misspelled name doesn't match, so faculty should be listed by id.
+- A written teacher's name bars a judge if either name has all of the other's words, ignoring case, accents, order, whether words are joined or split ("DeLay" and "De Lay"), initials in any alphabet, and the titles that src/names.stet lists, such as "Prof." and "Mme". In Chinese, Japanese and Korean, part of a word counts too. A name with nothing else goes by a title that can be a surname ("Dr. Maestro"), or else by its initials ("Dr. O").
 - One person may be a judge, a pianist and an applicant, but has only one part in any audition, and one set of hours. No time is allowed for moving between auditions.
 - If a former teacher comes to light before the audition, it keeps its time and gets another fair panel. Its other usual judges stay, and so do its substitutes where that's fair, even ones no longer listed. An empty seat goes to a usual judge before a substitute. If no such panel is free, it's canceled, and the application says `"canceled": "former_teacher"`. No mail is sent.
 - News of a former teacher is accepted even after an audition has begun, which is at its own start and not its warmup's. That audition stands until the office cancels it, and causes no refusal on account of that teacher. Its whole panel still counts toward `min_shared`.
@@ -40,6 +32,17 @@
 - Changing an instrument's lengths, rooms or substitutes leaves its bookings as they are. Its usual panel, `min_core` and `min_shared` have to suit all of them, so each season needs a new instrument id.
 - A judge stays in the room only between auditions of theirs that are back to back.
 - A room, a judge, a pianist or an instrument can't be removed while something uses it.
-- An id for a room or an instrument is 1 to 40 lower-case letters, digits and hyphens. A name or a title is at most 200 bytes. Auditions and warmups last 5 to 120 minutes.
+- An id for a room or an instrument is 1 to 40 lower-case letters, digits and hyphens. A name or a title is at most 200 bytes.
 - A list has at most 9 usual judges, 10 substitutes, 50 rooms of each kind, 500 spans of hours, 20 teachers of each kind, 5 other names, 20 pieces to play or 2,000 known pieces.
 - There are at most 50,000 accounts, 500 judges, 100 pianists, 200 rooms, 200 instruments and 10,000 applications, of which one applicant may have 5.
+
+### Decided by the owner
+- An applicant may take a teacher off their list, and no record is kept. That teacher can then sit, unless they've declared the pupil.
+- The office doesn't confirm written teachers. README.md says which names are missed.
+- A move chooses the panel and the pianist afresh, so it undoes the office's choice of them.
+- The required core and the required number of shared judges are two numbers, `min_core` and `min_shared`, and both are enforced. `min_shared` can't be more than `min_core`.
+- A judge who is only busy isn't replaced. Offers wait for the usual judges who aren't barred, and only the office can seat a substitute for another reason.
+- Warmup ends 5 to 15 minutes before the audition.
+- The pianist is booked for the audition alone, and not for the warmup.
+- A missing time, an offered substitute or a refusal may show that someone has booked, with which judges, or that a pianist is learning a piece. None of those says who.
+- Anyone who signs up may apply and book, without the office's approval. The office can withdraw an application, but no route closes an account or changes a password.

@@ -105,6 +105,11 @@ audition has begun stays on that panel, and the office decides whether to cancel
 If an audition is canceled or withdrawn after its start, its new pieces stay on the pianist's music
 list and count against their limit. A pianist starts a new season by listing them as known.
 
+## Two limits
+
+- **List faculty teachers by id,** in `faculty_teachers`. Nobody confirms the names in `other_teachers`, and a teacher is missed if the name is misspelled, transliterated ("Mueller" for "Müller"), or both has an extra word and lacks one ("Sra. Rossi", "MJ Rossi" or "Rossi (cello)" for "Maria Rossi").
+- **The lengths of auditions and warmups are multiples of five minutes,** from 5 to 120.
+
 ## How sure it is
 
 **Checked on every change, and the checks are proved to be enough.** A change that would break one of
