@@ -7,18 +7,21 @@ None.
 1. No audition that has yet to begin has a known former teacher on its panel. One that has begun has one only if that came to light after its start, and then its application says who.
 2. Any two applicants for the same instrument share at least the required number of judges, and each panel keeps the required core of the usual one.
 3. My warmup ends shortly before my audition.
-4. A pianist is never assigned more distinct new pieces than they agreed to learn, counting those of auditions that began and were then canceled or withdrawn. That survives a crash.
+4. A pianist is never assigned more distinct new pieces than they agreed to learn, counting those of auditions that began and were then canceled or withdrawn. A piece that they aren't asked to play never counts against them. That survives a crash.
 5. No person or room is booked for two things at once, or for a time that they didn't offer.
 6. No other applicant can see or change my application. A judge can only give up their own seat, by declaring me a pupil.
 7. My confirmed time and rooms survive a crash, and stay as they are until I or the office move that audition. If it is canceled, my application says why, unless it was withdrawn.
 8. Once an audition has begun, nothing about it changes, except that the office may cancel it.
+9. A booked audition has one of our pianists exactly when it has a *staff piece*, which is an accompanied piece in an application with no `own_pianist`. That holds whatever is changed, and after a crash.
+10. Saving my application never moves my audition, or changes its panel.
+11. Every application fits its instrument's `accompaniment`: it has an accompanied piece under `required`, and has none under `none`.
 
 ## Other rules
 - An offer holds nothing. The first to book a time gets it, and other people's bookings are never rearranged to make room.
 - Auditions start on five-minute marks. Warmup is as late as it can be, and rooms and substitutes are tried in the order that the instrument lists them.
-- The pianist is whoever is free and has least to add to what they're already learning, which includes the pieces of an audition that's being moved. Every listed piece counts as accompanied.
+- Our pianist is booked for the whole audition, and is whoever is free and has least to add to what they're already learning, which includes the pieces of an audition that's being moved. Only staff pieces count, there and against the limit, and a title may be one for some applicants and not for others.
 - A pianist's limit covers all of their stored auditions, past ones too. Canceling or withdrawing before the start frees the pieces.
-- If an audition is canceled or withdrawn after its start, its pieces that are then new to the pianist go on counting, each once. They stay on the music list and in `new_pieces`, and that audition still counts toward `first_needed`, though it leaves `auditions`.
+- If an audition is canceled or withdrawn after its start, its staff pieces that are then new to the pianist go on counting, each once. They stay on the music list and in `new_pieces`, and that audition still counts toward `first_needed`, though it leaves `auditions`.
 - Such a piece is forgotten once the pianist lists it as known, even if they later take it off that list. It doesn't stop the office from removing the pianist, and goes with them.
 - Two titles are the same piece if they differ only in case, spacing or unseen marks, as "Op.24" and "op. 24" do. Running two words or two numbers together makes another piece, and so does any other spelling.
 - A written teacher's name bars a judge if either name has all of the other's words, ignoring case, accents, order, whether words are joined or split ("DeLay" and "De Lay"), initials in any alphabet, and the titles that src/names.stet lists, such as "Prof." and "Mme". In Chinese, Japanese and Korean, part of a word counts too. A name with nothing else goes by a title that can be a surname ("Dr. Maestro"), or else by its initials ("Dr. O").
@@ -27,7 +30,9 @@ None.
 - News of a former teacher is accepted even after an audition has begun, which is at its own start and not its warmup's. That audition stands until the office cancels it, and causes no refusal on account of that teacher. Its whole panel still counts toward `min_shared`.
 - A judge's old name stops counting when they're renamed, unless the office adds it to `other_names`.
 - If a judge's new name makes them the teacher of several applicants, those panels are mended one at a time. One that's still to be mended never costs another its audition.
-- A change of pieces keeps the time, with another pianist if need be, and is refused if there's none.
+- A change of staff pieces keeps the pianist if they can take it, and otherwise finds one as at booking, or gets 409 `no_pianist`. So does an audition's first staff piece. If none is left, the pianist is released at once.
+- An `own_pianist` with no piece to accompany gets 400, even where `accompaniment_required` would apply too.
+- Changing an instrument's `accompaniment` never alters an application, so pieces that were saved under `none` stay unaccompanied until they're saved again.
 - Any other change that would break a booking, such as withdrawing hours or lowering a limit, gets 409. Hours that have passed needn't be entered again.
 - Changing an instrument's lengths, rooms or substitutes leaves its bookings as they are. Its usual panel, `min_core` and `min_shared` have to suit all of them, so each season needs a new instrument id.
 - A judge stays in the room only between auditions of theirs that are back to back.
