@@ -210,8 +210,11 @@ fn keeps_agreements(before: State, after: State) -> Bool {
     no_pianist_is_overworked(after)
   }
 
-  all_edited(before, after, (_, audition) => is_within_agreement(after, audition.pianist))
-    and changed(before.pianists, after.pianists).all(id => is_within_agreement(after, id))
+  all_edited(
+    before,
+    after,
+    (_, audition) => audition.pianist is not some(id) or is_within_agreement(after, id),
+  ) and changed(before.pianists, after.pianists).all(id => is_within_agreement(after, id))
 }
 
 fn is_within_agreement(state: State, id: Str) -> Bool {
@@ -257,7 +260,8 @@ fn remembers_pieces(before: State, after: State, now: Moment) -> Bool {
 
   all_booked(before, changed(before.applications, after.applications), (key, audition) => {
     not audition.has_begun(now)
-      or knows_or_learned(after, audition.pianist, music.keys_of(before.repertoire_of(key)))
+      or audition.pianist is not some(id)
+      or knows_or_learned(after, id, music.keys_of(before.repertoire_of(key)))
   })
     and changed(before.pianists, after.pianists).all(id => {
       before.pianists.get(id) is not some(was) or knows_or_learned(after, id, was.learned_keys())
@@ -321,7 +325,7 @@ fn people_at(key: Key, audition: Audition) -> List<(Text, Span)> {
   }
 
   var people = audition.panel.map(judge => (copy judge, audition.stage.time))
-  people.push((audition.pianist, audition.stage.time))
+  if audition.pianist is some(id) { people.push((id, audition.stage.time)) }
   people.push((key.applicant, audition.visit()))
   people
 }
@@ -340,9 +344,8 @@ fn is_within_hours(before: State, after: State, now: Moment) -> Bool {
 fn suits_everyone(state: State, audition: Audition, now: Moment) -> Bool {
   claim if result { promises.is_in_hours(state, audition, now) }
 
-  (audition.panel + [audition.pianist]).all(
-    id => is_open(state.hours_of(id), audition.stage.time, now)
-  )
+  audition.panel.all(id => is_open(state.hours_of(id), audition.stage.time, now))
+    and (audition.pianist is not some(id) or is_open(state.hours_of(id), audition.stage.time, now))
     and [audition.warmup, audition.stage].all(
       slot => is_open(state.room_hours(slot.room), slot.time, now)
     )

@@ -14,10 +14,11 @@ pub const longest_visit = 255m
 
 pub data Slot { room: Text, time: Span }
 
-pub data Audition { warmup: Slot, stage: Slot, panel: Panel, pianist: Text }
+// `pianist` is one of ours, and is none if the audition needs none of them.
+pub data Audition { warmup: Slot, stage: Slot, panel: Panel, pianist: Text? }
   where min_gap <= stage.time.start - warmup.time.end <= max_gap,
     stage.time.end - warmup.time.start <= longest_visit,
-    not panel.has(pianist)
+    pianist is not some(id) or not panel.has(id)
 
 // This covers every audition that can be stored, and has its own copy of the limits.
 pub proof fn warmup_ends_shortly_before(audition: Audition) {
@@ -31,7 +32,7 @@ pub fn Audition.has_begun(self, now: Moment) -> Bool { @stage.time.start <= now 
 
 pub spec fn Audition.needs_person(self, applicant: Str, id: Str, moment: Moment) -> Bool {
   (id == applicant and @warmup.time.start <= moment < @stage.time.end)
-    or ((id == @pianist or @panel.has(id)) and @stage.time.includes(moment))
+    or ((@pianist == id or @panel.has(id)) and @stage.time.includes(moment))
 }
 
 pub spec fn Audition.needs_room(self, id: Str, moment: Moment) -> Bool {
@@ -66,7 +67,7 @@ pub fn Diaries.record(edit self, applicant: Str, audition: Audition) {
     mark_taken(edit @people, judge, audition.stage.time)
   }
 
-  mark_taken(edit @people, audition.pianist, audition.stage.time)
+  if audition.pianist is some(id) { mark_taken(edit @people, id, audition.stage.time) }
   mark_taken(edit @people, applicant, audition.visit())
 }
 
@@ -113,7 +114,7 @@ pub spec fn has_time(diaries: Map<Text, Diary>, id: Str, time: Span) -> Bool {
 // All that could serve one application. Each list is in order of preference.
 pub data Choices {
   panels: List<Panel>,
-  pianists: List<Text>,
+  pianists: List<Text>?,  // none if no pianist is needed
   audition_rooms: List<Text>,
   warmup_rooms: List<Text>,
   audition_minutes: Minutes,
@@ -131,9 +132,15 @@ pub fn plan(
 ) -> Audition? {
   claim if result is some(audition) {
     choices.panels.has(audition.panel)
-      and choices.pianists.has(audition.pianist)
       and choices.audition_rooms.has(audition.stage.room)
       and choices.warmup_rooms.has(audition.warmup.room)
+  }
+
+  claim if result is some(audition) {
+    match audition.pianist {
+      some(id) => choices.pianists is some(ids) and ids.has(id)
+      none => choices.pianists is none
+    }
   }
 
   claim if result is some(audition) {
@@ -145,7 +152,7 @@ pub fn plan(
   claim if result is some(audition) {
     has_time(diaries.rooms, audition.warmup.room, audition.warmup.time)
       and has_time(diaries.rooms, audition.stage.room, audition.stage.time)
-      and has_time(diaries.people, audition.pianist, audition.stage.time)
+      and (audition.pianist is not some(id) or has_time(diaries.people, id, audition.stage.time))
       and every judge in audition.panel { has_time(diaries.people, judge, audition.stage.time) }
   }
 
@@ -158,10 +165,11 @@ pub fn plan(
   time = Span { start, end: start + 1m * choices.audition_minutes }
   room = try choices.audition_rooms.first_where(id => is_free(diaries.rooms, id, time))
   warmup = try find_warmup(choices, diaries, elsewhere, time, now)
-  pianists = choices.pianists.filter(id => is_free(diaries.people, id, time))
+  pianists = (choices.pianists else []).filter(id => is_free(diaries.people, id, time))
   for panel in choices.panels {
     // One person may be both a judge and a pianist, but not at the same audition.
-    pianist = pianists.first_where(id => not panel.has(id)) else continue
+    pianist = pianists.first_where(id => not panel.has(id))
+    if pianist is none and choices.pianists is not none { continue }
     if panel.all(judge => is_free(diaries.people, judge, time)) {
       return Audition { warmup, stage: Slot { room, time }, panel, pianist }
     }

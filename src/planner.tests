@@ -51,3 +51,13 @@ test "the applicant has to be free, from a warmup that's still to come" {
   expect plan_around([], elsewhere: [during(55, 60)]) is none
   expect plan_around([], now: 41) is none
 }
+
+test "an audition goes without a pianist only if it needs none" {
+  var diaries = Diaries {}
+  for id in ["a", "x"] { diaries.people[id] = diary_of(id, []) }
+  for id in ["hall", "studio"] { diaries.rooms[id] = diary_of(id, []) }
+  expect plan(choices(), diaries, [], at(60), at(0)) is none
+  expect plan(Choices { ..choices(), pianists: none }, diaries, [], at(60), at(0)) is some(audition)
+    and audition.pianist is none
+    and audition.panel == ["a", "x"]
+}

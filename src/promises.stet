@@ -204,7 +204,7 @@ pub spec fn all_are_in_hours(state: State, now: Moment) -> Bool {
 // Whatever hasn't ended is at a time that its people and its rooms offered.
 pub spec fn is_in_hours(state: State, audition: Audition, now: Moment) -> Bool {
   (every judge in audition.panel { suits_person(state, judge, audition.stage.time, now) })
-    and suits_person(state, audition.pianist, audition.stage.time, now)
+    and (audition.pianist is not some(id) or suits_person(state, id, audition.stage.time, now))
     and suits_room(state, audition.stage.room, audition.stage.time, now)
     and suits_room(state, audition.warmup.room, audition.warmup.time, now)
 }

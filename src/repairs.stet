@@ -96,8 +96,8 @@ pub fn keep_from_pupils(edit state: State, judge: Str, now: Moment) {
 // Finds another pianist if this application's can't take its new repertoire, and fails if there's
 // none.
 pub fn keep_accompanied(edit state: State, key: Key) {
-  claim if succeeds and state.applications.row(key)?.audition is some(booked) {
-    promises.is_within_limit(state, booked.pianist)
+  claim if succeeds and state.applications.row(key)?.audition?.pianist is some(id) {
+    promises.is_within_limit(state, id)
   }
 
   claim every now: Moment {
@@ -106,7 +106,7 @@ pub fn keep_accompanied(edit state: State, key: Key) {
 
   audition = state.audition_of(key) else return
   willing = scheduling.pianists_for(state, key, state.repertoire_of(key))
-  if willing.has(audition.pianist) { return }
+  if audition.pianist is some(id) and willing.has(id) { return }
 
   free = scheduling.free_among(state, key, willing, audition.stage.time)
   pianist = free.first_where(id => not audition.panel.has(id)) else fail error.conflict(

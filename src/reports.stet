@@ -70,7 +70,7 @@ fn room_schedule(_: Staff<Text>, request: Request, room: Str, period: Period) ->
         }
 
         if purpose is :audition {
-          use.pianist = views.pianist(state, audition.pianist)
+          use.pianist = audition.pianist.map(id => views.pianist(state, id))
           use.panel = audition.panel.map(id => views.judge(state, id))
         }
 

@@ -22,7 +22,8 @@ pub fn propose(state: State, key: Key, start: Moment, now: Moment) -> Audition {
 
   claim if succeeds {
     state.applications.row(key) is some(application)
-      and has_agreed(state, key, application.repertoire, result.pianist)
+      and result.pianist is some(id)
+      and has_agreed(state, key, application.repertoire, id)
   }
 
   claim if succeeds {
@@ -98,7 +99,8 @@ fn choices_for(state: State, key: Key) -> Choices {
 
   claim if succeeds {
     state.applications.row(key) is some(saved)
-      and every id in result.pianists { has_agreed(state, key, saved.repertoire, id) }
+      and result.pianists is some(ids)
+      and every id in ids { has_agreed(state, key, saved.repertoire, id) }
   }
 
   application = error.found(state.applications.get(key))
@@ -158,7 +160,7 @@ pub fn relief_panel(state: State, key: Key, audition: Audition, ignored: Set<Key
   judges = Set.of(audition.panel + bench.usual + bench.substitutes).keys()
   barred = barred_for(state, key, judges)
   able = free_among(state, key, judges, audition.stage.time)
-    .filter(judge => not barred.has(judge) and judge != audition.pianist)
+    .filter(judge => not barred.has(judge) and audition.pianist != judge)
   staying = able.filter(judge => audition.panel.has(judge) and bench.usual.has(judge))
   candidates = able.filter(judge => not staying.has(judge))
   panels.complete(bench, staying, candidates, rival_panels(state, key, ignored).keys())
@@ -246,7 +248,7 @@ pub fn free_among(state: State, key: Key, people: [Text], time: Span) -> List<Te
 // Returns the diaries of the applicant and of all the choices.
 fn diaries_for(state: State, key: Key, choices: Choices, starts: Span) -> Diaries {
   judges = Set.of(choices.panels.flat_map(panel => copy panel)).keys()
-  people = judges + choices.pianists + [key.applicant]
+  people = judges + (choices.pianists else []) + [key.applicant]
   diaries_of(state, key, people, choices.audition_rooms + choices.warmup_rooms, starts)
 }
 

@@ -51,7 +51,7 @@ fn booking_of(state: State, key: Key, audition: Audition) -> Booking {
     key,
     pieces: pieces_of(state, key),
     panel: audition.panel,
-    pianist: audition.pianist,
+    pianist: audition.pianist else panic("every application has a piece to accompany"),
     room: audition.stage.room,
     start: in_minutes(audition.stage.time.start),
     end: in_minutes(audition.stage.time.end),

@@ -99,7 +99,7 @@ pub ApplicationIndexes is store.Indexes<Key, Application> {
       @room.has(booked.warmup.room)
         and @room.has(booked.stage.room)
         and @start.has(booked.warmup.time.start)
-        and @pianist.has(booked.pianist)
+        and (booked.pianist is not some(id) or @pianist.has(id))
         and every judge in booked.panel { @judge.has(judge) }
     }
 
@@ -107,7 +107,7 @@ pub ApplicationIndexes is store.Indexes<Key, Application> {
     @instrument.add(key.instrument)
     audition = application.audition else return
     add_each(edit @judge, audition.panel)
-    @pianist.add(audition.pianist)
+    if audition.pianist is some(id) { @pianist.add(id) }
     @room.add(audition.stage.room)
     if audition.warmup.room != audition.stage.room { @room.add(audition.warmup.room) }
     @start.add(audition.warmup.time.start)
@@ -174,14 +174,15 @@ pub fn State.cancel_audition(edit self, key: Key, why: Cancellation) {
 // counting against its pianist.
 pub fn State.remember_pieces(edit self, key: Key, now: Moment) {
   audition = @audition_of(key) else return
+  id = audition.pianist else return
   if not audition.has_begun(now) { return }
 
-  pianist = @pianists.get(audition.pianist) else panic("an audition's pianist exists")
+  pianist = @pianists.get(id) else panic("an audition's pianist exists")
   needs = @repertoire_of(key)
     .filter(piece => not pianist.knows.keys.has(piece.key))
     .map(piece => Need { piece, at: audition.stage.time.start })
   learned = Frozen.of(music.first_needs(pianist.learned.value + needs))
-  @pianists.put(audition.pianist, Pianist { ..pianist, learned })
+  @pianists.put(id, Pianist { ..pianist, learned })
 }
 
 pub fn State.repertoire_of(self, key: Key) -> Frozen<List<Piece>> {

@@ -9,7 +9,7 @@ pub data SlotView is Json { room: Text, start: Moment, end: Moment }
 pub data AuditionView is Json {
   warmup: SlotView,
   stage: SlotView,
-  pianist: PersonView,
+  pianist: PersonView?,
   panel: List<PersonView>,
 }
 
@@ -17,7 +17,7 @@ pub fn audition(state: State, booked: Audition) -> AuditionView {
   AuditionView {
     warmup: slot(booked.warmup),
     stage: slot(booked.stage),
-    pianist: pianist(state, booked.pianist),
+    pianist: booked.pianist.map(id => pianist(state, id)),
     panel: booked.panel.map(id => judge(state, id)),
   }
 }
