@@ -24,6 +24,7 @@ pub data ApplicationView is Json {
   name: Text,
   instrument: Text,
   repertoire: List<Text>,
+  unaccompanied: List<Text>,
   audition: AuditionView?,
   canceled: Cancellation?,
   teachers_on_panel: List<Text>,
@@ -45,6 +46,7 @@ pub fn view(state: State, key: Key) -> ApplicationView {
     name: state.applicant_of(key).name,
     instrument: key.instrument,
     repertoire: music.titles_of(application.repertoire),
+    unaccompanied: music.unaccompanied_titles(application.repertoire),
     audition: application.audition.map(audition => views.audition(state, audition)),
     canceled: application.canceled,
     teachers_on_panel: scheduling.barred_for(state, key, application.audition?.panel else []),
@@ -76,7 +78,7 @@ fn list_for_applicant(caller: SignedIn<Text>, request: Request, member: Str) -> 
 }
 
 type Repertoire = List<Title> where 1 <= it.size <= 20, "has to be 1 to 20 pieces"
-data ApplicationForm is Json { repertoire: Repertoire }
+data ApplicationForm is Json { repertoire: Repertoire, unaccompanied: List<Title> = [] }
 
 fn save(
   caller: SignedIn<Text>,
@@ -87,7 +89,12 @@ fn save(
 ) -> Response {
   access.permit(caller, member)
   key = Key { applicant: member, instrument }
-  repertoire = Frozen.of(music.distinct_pieces(form.repertoire))
+  pieces = music.with_unaccompanied(music.distinct_pieces(form.repertoire), form.unaccompanied)
+    else fail error.with_field(
+      error.bad_request("has a title that isn't in the repertoire"),
+      "unaccompanied",
+    )
+  repertoire = Frozen.of(pieces)
   database.write(request, caller, (state, _) => {
     if not state.instruments.has(instrument) { fail error.not_found() }
     if not state.applicants.has(member) {

@@ -235,7 +235,7 @@ fn is_within_agreement(state: State, id: Str) -> Bool {
       }
     }
 
-    music.add_keys(edit to_learn, state.repertoire_of(key))
+    music.add_keys(edit to_learn, state.staff_pieces_of(key))
   }
 
   to_learn.retain(piece => not pianist.knows.keys.has(piece))
@@ -261,7 +261,7 @@ fn remembers_pieces(before: State, after: State, now: Moment) -> Bool {
   all_booked(before, changed(before.applications, after.applications), (key, audition) => {
     not audition.has_begun(now)
       or audition.pianist is not some(id)
-      or knows_or_learned(after, id, music.keys_of(before.repertoire_of(key)))
+      or knows_or_learned(after, id, music.keys_of(before.staff_pieces_of(key)))
   })
     and changed(before.pianists, after.pianists).all(id => {
       before.pianists.get(id) is not some(was) or knows_or_learned(after, id, was.learned_keys())

@@ -21,7 +21,8 @@ fn set_up_customer(name: Str) -> Customer {
   _ = applicant.list_teachers([])
   _ = adler.client.put("/judges/{adler.id}/pupils/{applicant.id}", "")
   _ = adler.client.delete("/judges/{adler.id}/pupils/{applicant.id}")
-  _ = applicant.apply(["Air", "{name} waltz"])
+  solos: List<Text> = ["{name} solo", "{name} caprice"]
+  _ = applicant.apply(solos + ["Air", "{name} waltz"], alone: solos)
   (office, pat) = (log_in("office"), enter("/login", "Pat"))
   _ = applicant.book(if name == access_test.names[0] { "10:00" } else { "11:00" })
   _ = pat.agree(["Air", "Minuet"], 2)
@@ -99,6 +100,7 @@ test "saving a row as it's shown changes nothing" with scenarios {
     expect office.put("/judges/{adler}", `{"name":"Adler","other_names":["Weiss"]}`).status() == 200
     expect office.put("/judges/{young}/pupils/{ann.id}", "").status() == 204
     expect ann.list_teachers([], others: ["Weiss"]).int_at("barred_judges.size") == 2
+    expect ann.apply(["Jig", "Solo"], alone: ["Solo"]).status() == 200
     expect ann.book("10:00").status() == 200
 
     (details, pianist) = ("/applicants/{ann.id}", "/pianists/{pat.id}")
@@ -124,7 +126,7 @@ test "saving a row as it's shown changes nothing" with scenarios {
         shown_by: "{details}/applications",
         at: "applications.0",
         saved_by: ann.path(),
-        fields: "repertoire",
+        fields: "repertoire unaccompanied",
       },
     ]
 

@@ -6,7 +6,8 @@ pub type Title = Text where not unicode.trim(it).is_empty() and it.size <= 200
 
 // Two pieces are the same if they have the same `key`, which is the title without its case or
 // spacing. Anything looser could count two pieces as one, and overwork a pianist.
-pub data Piece { title: Text, key: Text }
+// `is_unaccompanied` is how one applicant plays it.
+pub data Piece { title: Text, key: Text, is_unaccompanied: Bool = false }
 
 // Keys are stored, so a change to this needs new versions of Piece and Library.
 fn key_of(title: Str) -> Text {
@@ -50,6 +51,13 @@ pub fn distinct_pieces(titles: [Title]) -> List<Piece> {
   pieces
 }
 
+// Returns the pieces with just these titles unaccompanied, or none if a title isn't one of theirs.
+pub fn with_unaccompanied(pieces: [Piece], titles: [Title]) -> List<Piece>? {
+  alone = keys_of(distinct_pieces(titles))
+  if not keys_of(pieces).has_all(alone) { return none }
+  pieces.map(piece => Piece { ..piece, is_unaccompanied: alone.has(piece.key) })
+}
+
 // The pieces that a pianist knows. It's shared, since every booking reads every pianist's.
 pub data Library { keys: Frozen<Set<Text>>, titles: Frozen<List<Text>> }
 
@@ -59,6 +67,10 @@ pub fn library(titles: [Title]) -> Library {
 }
 
 pub fn titles_of(pieces: [Piece]) -> List<Text> { pieces.map(piece => copy piece.title) }
+
+pub fn unaccompanied_titles(pieces: [Piece]) -> List<Text> {
+  titles_of(pieces.filter(piece => piece.is_unaccompanied))
+}
 
 pub fn keys_of(pieces: [Piece]) -> Set<Text> {
   claim every piece in pieces { result.has(piece.key) }

@@ -1,9 +1,8 @@
 // What the service promises, in terms of the stored rows. Only proofs use these, so they read every
 // row and trust no index.
-import ./music { Piece }
 import ./panels { overlap }
 import ./planner { Audition }
-import ./state { Key, State }
+import ./state { Application, Key, State }
 import ./teachers
 import ./times { Span }
 
@@ -114,14 +113,15 @@ pub spec fn are_all_new(state: State, id: Str, pieces: [Text]) -> Bool {
 }
 
 // However one lists the different pieces that the pianist would play and doesn't know, for this
-// repertoire and for every other stored audition of theirs, along with those that they've learned,
+// application and for every other stored audition of theirs, along with those that they've learned,
 // it's no more than they agreed to learn.
-pub spec fn has_agreed(state: State, key: Key, repertoire: [Piece], id: Str) -> Bool {
+pub spec fn has_agreed(state: State, key: Key, id: Str) -> Bool {
   state.pianists.row(id) is some(pianist) and every pieces: List<Text> {
     if pieces.all_distinct(piece => piece)
         and (every piece in pieces {
           not pianist.knows.keys.has(piece)
-            and (repertoire.any(each => each.key == piece)
+            and ((state.applications.row(key) is some(application)
+                and is_staff_piece(application, piece))
               or has_learned(state, id, piece)
               or plays_elsewhere(state, key, id, piece))
         }) {
@@ -138,7 +138,11 @@ pub spec fn plays_for(state: State, key: Key, pianist: Str, piece: Str) -> Bool 
   state.applications.row(key) is some(application)
     and application.audition is some(audition)
     and audition.pianist == pianist
-    and application.repertoire.any(each => each.key == piece)
+    and is_staff_piece(application, piece)
+}
+
+pub spec fn is_staff_piece(application: Application, piece: Str) -> Bool {
+  application.repertoire.any(each => each.key == piece and not each.is_unaccompanied)
 }
 
 pub spec fn has_learned(state: State, id: Str, piece: Str) -> Bool {

@@ -93,8 +93,8 @@ pub fn keep_from_pupils(edit state: State, judge: Str, now: Moment) {
   keep_impartial(edit state, pupils, now)
 }
 
-// Finds another pianist if this application's can't take its new repertoire, and fails if there's
-// none.
+// Releases this application's pianist if it has no staff piece left. Otherwise finds it one, unless
+// it has one who can take its staff pieces, and fails if there's none.
 pub fn keep_accompanied(edit state: State, key: Key) {
   claim if succeeds and state.applications.row(key)?.audition?.pianist is some(id) {
     promises.is_within_limit(state, id)
@@ -105,7 +105,11 @@ pub fn keep_accompanied(edit state: State, key: Key) {
   }
 
   audition = state.audition_of(key) else return
-  willing = scheduling.pianists_for(state, key, state.repertoire_of(key))
+  if not state.application_of(key).needs_pianist() {
+    return state.set_audition(key, Audition { ..audition, pianist: none })
+  }
+
+  willing = scheduling.pianists_for(state, key)
   if audition.pianist is some(id) and willing.has(id) { return }
 
   free = scheduling.free_among(state, key, willing, audition.stage.time)

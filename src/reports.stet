@@ -140,7 +140,7 @@ fn engagements(state: State, keys: [Key], period: Period) -> List<Engagement> {
       stage: views.slot(audition.stage),
       applicant: views.applicant(state, key),
       instrument: key.instrument,
-      repertoire: music.titles_of(state.repertoire_of(key)),
+      repertoire: music.titles_of(state.application_of(key).repertoire),
     }
   })
 }
@@ -196,7 +196,7 @@ fn music_list(caller: SignedIn<Text>, request: Request, member: Str, period: Per
 fn needs_of(state: State, keys: [Key]) -> List<Need> {
   var needs = List<Need>(), seen = Set<Text>()
   for (key, audition) in in_order(state, keys) {
-    for piece in state.repertoire_of(key) {
+    for piece in state.staff_pieces_of(key) {
       if seen.add(piece.key) { needs.push(Need { piece, at: audition.stage.time.start }) }
     }
   }

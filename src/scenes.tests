@@ -108,8 +108,15 @@ pub fn Person.path(self, instrument: Str = "violin") -> Text {
   "/applicants/{@id}/applications/{instrument}"
 }
 
-pub fn Person.apply(self, repertoire: List<Text>, instrument: Str = "violin") -> Reply {
-  @client.put(@path(instrument), json.object().put("repertoire", repertoire).finish())
+pub fn Person.apply(
+  self,
+  repertoire: List<Text>,
+  instrument: Str = "violin",
+  alone: List<Text> = [],
+) -> Reply {
+  var form = json.object().put("repertoire", repertoire)
+  if not alone.is_empty() { form = form.put("unaccompanied", alone) }
+  @client.put(@path(instrument), form.finish())
 }
 
 // Signs someone up who has applied for the violin. `taught_by` has positions in `judges`.

@@ -2,7 +2,7 @@
 // the diaries and the rival panels, so that it doesn't stand in the way of a move.
 import error
 import ./accompanists { Workload }
-import ./music { Piece }
+import ./music
 import ./panels { Panel }
 import ./planner {
   has_time, is_taken, only_fills, Audition, Choices, Diaries, Diary, longest_visit,
@@ -20,11 +20,7 @@ pub fn propose(state: State, key: Key, start: Moment, now: Moment) -> Audition {
     is_impartial(state, key, result.panel) and is_comparable(state, key, result.panel)
   }
 
-  claim if succeeds {
-    state.applications.row(key) is some(application)
-      and result.pianist is some(id)
-      and has_agreed(state, key, application.repertoire, id)
-  }
+  claim if succeeds and result.pianist is some(id) { has_agreed(state, key, id) }
 
   claim if succeeds {
     result.stage.time.start == start
@@ -97,10 +93,8 @@ fn choices_for(state: State, key: Key) -> Choices {
     }
   }
 
-  claim if succeeds {
-    state.applications.row(key) is some(saved)
-      and result.pianists is some(ids)
-      and every id in ids { has_agreed(state, key, saved.repertoire, id) }
+  claim if succeeds and result.pianists is some(ids) {
+    every id in ids { has_agreed(state, key, id) }
   }
 
   application = error.found(state.applications.get(key))
@@ -113,8 +107,8 @@ fn choices_for(state: State, key: Key) -> Choices {
     )
   }
 
-  pianists = pianists_for(state, key, application.repertoire)
-  if pianists.is_empty() {
+  pianists = if application.needs_pianist() { some(pianists_for(state, key)) } else { none }
+  if pianists is some(willing) and willing.is_empty() {
     fail error.conflict(
       "No pianist knows these pieces, or has agreed to learn enough of them.",
       code: "no_pianist",
@@ -194,11 +188,13 @@ fn rival_panels(state: State, key: Key, ignored: Set<Key>) -> Set<Panel> {
   found
 }
 
-pub fn pianists_for(state: State, key: Key, repertoire: [Piece]) -> List<Text> {
-  claim every id in result { has_agreed(state, key, repertoire, id) }
+// Returns those who could take on this application's staff pieces, best first.
+pub fn pianists_for(state: State, key: Key) -> List<Text> {
+  claim every id in result { has_agreed(state, key, id) }
 
   ids = state.pianists.all().keys().filter(id => id != key.applicant)
-  accompanists.willing_pianists(ids.map(id => workload_of(state, id)), music.keys_of(repertoire))
+  pieces = music.keys_of(state.staff_pieces_of(key))
+  accompanists.willing_pianists(ids.map(id => workload_of(state, id)), pieces)
 }
 
 fn workload_of(state: State, id: Str) -> Workload {
@@ -226,7 +222,7 @@ fn workload_of(state: State, id: Str) -> Workload {
       }
     }
 
-    music.add_keys(edit assigned, state.repertoire_of(key))
+    music.add_keys(edit assigned, state.staff_pieces_of(key))
   }
 
   Workload {

@@ -62,7 +62,7 @@ fn booking_of(state: State, key: Key, audition: Audition) -> Booking {
 }
 
 fn pieces_of(state: State, key: Key) -> List<Text> {
-  state.repertoire_of(key).map(piece => copy piece.title)
+  state.application_of(key).repertoire.map(piece => copy piece.title)
 }
 
 fn all_bookings(state: State) -> List<Booking> {

@@ -83,6 +83,15 @@ pub data Application {
   canceled: Cancellation? = none,
 } where audition is none or canceled is none
 
+// The pieces that one of our pianists has to play.
+pub fn Application.staff_pieces(self) -> Frozen<List<Piece>> {
+  // Most are shared as they are, since every booking reads every other's.
+  if @repertoire.all(piece => not piece.is_unaccompanied) { return @repertoire }
+  Frozen.of(@repertoire.filter(piece => not piece.is_unaccompanied))
+}
+
+pub fn Application.needs_pianist(self) -> Bool { not @staff_pieces().is_empty() }
+
 pub data ApplicationIndexes {
   applicant: store.Index<Text>,
   instrument: store.Index<Text>,
@@ -170,23 +179,27 @@ pub fn State.cancel_audition(edit self, key: Key, why: Cancellation) {
   @applications.put(key, Application { ..application, audition: none, canceled: why })
 }
 
-// Call this before an audition is canceled or withdrawn. If it has begun, its new pieces go on
-// counting against its pianist.
+// Call this before an audition is canceled or withdrawn. If it has begun, its new staff pieces go
+// on counting against its pianist.
 pub fn State.remember_pieces(edit self, key: Key, now: Moment) {
   audition = @audition_of(key) else return
   id = audition.pianist else return
   if not audition.has_begun(now) { return }
 
   pianist = @pianists.get(id) else panic("an audition's pianist exists")
-  needs = @repertoire_of(key)
+  needs = @staff_pieces_of(key)
     .filter(piece => not pianist.knows.keys.has(piece.key))
     .map(piece => Need { piece, at: audition.stage.time.start })
   learned = Frozen.of(music.first_needs(pianist.learned.value + needs))
   @pianists.put(id, Pianist { ..pianist, learned })
 }
 
-pub fn State.repertoire_of(self, key: Key) -> Frozen<List<Piece>> {
-  @applications.read(key, application => copy application.repertoire)
+pub fn State.application_of(self, key: Key) -> Application {
+  @applications.get(key) else panic("the application exists")
+}
+
+pub fn State.staff_pieces_of(self, key: Key) -> Frozen<List<Piece>> {
+  @applications.read(key, application => application.staff_pieces())
     else panic("the application exists")
 }
 

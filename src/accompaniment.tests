@@ -1,0 +1,122 @@
+// Scenes about pieces that are played alone, or with an applicant's own pianist.
+import json
+import server/scenarios { Reply, TestClient }
+import ./scenes {
+  add_pianist, appoint, at, form_for_instrument, hours_form, log_in, Person, room_form, School,
+  sign_up, with_server,
+}
+
+data Cast { school: School, office: TestClient, pat: Person, ann: Person, bob: Person }
+
+// The violin is heard by Adler, Brandt and Costa, or else by Xu. Pat, the only pianist, knows A and
+// will learn one piece. Ann and Bob have yet to apply.
+fn open_school() -> Cast {
+  office = log_in("office")
+  for room in ["hall", "studio"] {
+    expect office.put("/rooms/{room}", room_form("09:00", "12:00")).status() == 200
+  }
+
+  judges = ["Adler", "Brandt", "Costa", "Xu"].map(name => appoint(office, "judges", name, name))
+  school = School { office, judges, pianist: add_pianist(office, "Pat", ["A"], 1) }
+  expect office.put("/instruments/violin", school.instrument_form()).status() == 200
+
+  (ann, bob) = (sign_up("ann"), sign_up("bob"))
+  expect ann.list_teachers([]).status() == 200 and bob.list_teachers([]).status() == 200
+  Cast { school, office, pat: school.pianist, ann, bob }
+}
+
+fn is_refused(reply: Reply, code: Str) -> Bool {
+  reply.status() == 409 and reply.text_at("error") == code
+}
+
+fn has_no_pianist(reply: Reply) -> Bool {
+  reply.status() == 200 and not reply.contains(`"pianist"`)
+}
+
+fn pianist_of(reply: Reply) -> Text { reply.text_at("audition.pianist.name") }
+fn music_list(pianist: Person) -> Reply { pianist.client.get("/pianists/{pianist.id}/music") }
+
+// An audition's times, rooms and panel.
+fn arrangements(reply: Reply) -> List<Text> {
+  ["warmup", "stage", "panel"].map(part => reply.json_at("audition.{part}"))
+}
+
+// Each piece on a music list, with the time of day at which it's first needed.
+fn first_needs(list: Reply) -> List<Text> {
+  List.filled_by(list.int_at("pieces.size"), i => {
+    list.text_at("pieces.{i}.title") + " " + list.text_at("pieces.{i}.first_needed")[11..16]
+  })
+}
+
+test "unaccompanied pieces are some of the repertoire, and don't count against the pianist"
+    with scenarios {
+  with_server(() => {
+    Cast { pat, ann, .. } = open_school()
+    pieces: List<Text> = ["A", "B", "S", "T"]
+    expect ann.apply(pieces, alone: ["t", "S", "s"]).json_at("unaccompanied") == `["S","T"]`
+    expect pianist_of(ann.book("10:00")) == "Pat"
+
+    list = music_list(pat)
+    expect first_needs(list) == ["A 10:00", "B 10:00"] and list.int_at("new_pieces") == 1
+
+    before = ann.application().body
+    stray = ann.apply(pieces, alone: ["Z"])
+    expect stray.status() == 400 and stray.text_at("field") == "unaccompanied"
+    expect is_refused(ann.apply(pieces), "no_pianist") and ann.application().body == before
+    expect ann.apply(["A"]).json_at("unaccompanied") == "[]"
+  })
+}
+
+test "a title counts only for the applicants who want it accompanied" with scenarios {
+  with_server(() => {
+    Cast { pat, ann, bob, .. } = open_school()
+    expect ann.apply(["A", "B"], alone: ["B"]).status() == 200 and ann.book("10:00").status() == 200
+    expect bob.apply(["B"]).status() == 200 and bob.book("11:00").status() == 200
+    expect first_needs(music_list(pat)) == ["A 10:00", "B 11:00"]
+    expect music_list(pat).int_at("new_pieces") == 1
+
+    expect bob.client.delete("{bob.path()}/audition").status() == 204
+    expect first_needs(music_list(pat)) == ["A 10:00"] and music_list(pat).int_at("new_pieces") == 0
+  })
+}
+
+// The viola has other rooms and judges.
+fn add_viola(office: TestClient) {
+  for room in ["annex", "attic"] {
+    expect office.put("/rooms/{room}", room_form("09:00", "12:00")).status() == 200
+  }
+
+  judge = appoint(office, "judges", "Diaz", "Diaz")
+  form = form_for_instrument([judge.id], [], 1).replace("hall", "annex").replace("studio", "attic")
+  expect office.put("/instruments/viola", form).status() == 200
+}
+
+fn book_viola(person: Person, time: Str) -> Reply {
+  person.client.put(
+    "{person.path("viola")}/audition",
+    json.object().put("start", at(time)).finish(),
+  )
+}
+
+test "a first staff piece needs a pianist who is free, and the last one to go frees them"
+    with scenarios {
+  with_server(() => {
+    Cast { office, ann, bob, .. } = open_school()
+    add_viola(office)
+    expect bob.apply(["A"], "viola").status() == 200
+      and pianist_of(book_viola(bob, "10:00")) == "Pat"
+    expect ann.apply(["S"], alone: ["S"]).status() == 200
+    booked = ann.book("10:00")
+    expect has_no_pianist(booked)
+    expect is_refused(ann.apply(["S", "A"], alone: ["S"]), "no_pianist")
+
+    expect bob.client.delete("{bob.path("viola")}/audition").status() == 204
+    gained = ann.apply(["S", "A"], alone: ["S"])
+    expect pianist_of(gained) == "Pat" and arrangements(gained) == arrangements(booked)
+    expect is_refused(book_viola(bob, "10:00"), "time_unavailable")
+
+    released = ann.apply(["S", "A"], alone: ["S", "A"])
+    expect has_no_pianist(released) and arrangements(released) == arrangements(booked)
+    expect pianist_of(book_viola(bob, "10:00")) == "Pat"
+  })
+}
