@@ -1,6 +1,6 @@
 // Scenes about pieces that are played alone, or with an applicant's own pianist.
 import json
-import server/scenarios { Reply, TestClient }
+import server/scenarios { Reply, TestClient, wait }
 import ./scenes {
   add_pianist, appoint, at, form_for_instrument, hours_form, log_in, Person, room_form, School,
   sign_up, with_server,
@@ -118,5 +118,29 @@ test "a first staff piece needs a pianist who is free, and the last one to go fr
     released = ann.apply(["S", "A"], alone: ["S", "A"])
     expect has_no_pianist(released) and arrangements(released) == arrangements(booked)
     expect pianist_of(book_viola(bob, "10:00")) == "Pat"
+  })
+}
+
+test "the office names a pianist just where one is needed, and only their pieces outlast the start"
+    with scenarios {
+  with_server(() => {
+    Cast { school, office, pat, ann, bob } = open_school()
+    expect ann.apply(["B", "S"], alone: ["S"]).status() == 200 and ann.book("10:00").status() == 200
+    expect bob.apply(["S"], alone: ["S"]).status() == 200 and bob.book("11:00").status() == 200
+    for refused in [school.seat(bob, [1, 2, 3], pat), school.seat(ann, [0, 1, 2], none)] {
+      expect refused.status() == 400 and refused.text_at("field") == "pianist"
+    }
+
+    expect has_no_pianist(school.seat(bob, [1, 2, 3], none))
+    expect bob.panel() == ["Brandt", "Costa", "Xu"]
+
+    wait(26h)
+    expect ann.apply(["B", "S"], alone: ["S", "B"]).status() == 409
+    expect bob.apply(["S"]).status() == 409
+    expect pianist_of(ann.apply(["B", "S"], alone: ["s"])) == "Pat"
+
+    part = each("/audition", "")
+    for person in [ann, bob] { expect office.delete(person.path() + part).status() == 204 }
+    expect first_needs(music_list(pat)) == ["B 10:00"] and music_list(pat).int_at("new_pieces") == 1
   })
 }

@@ -35,6 +35,7 @@ pub fn guard(before: State, after: State, edit tx: Tx) {
 
   impartial = is_impartial(before, after, tx.now)
   comparable = is_comparable(before, after)
+  staffed = is_staffed(before, after)
   agreed = keeps_agreements(before, after)
   remembered = remembers_pieces(before, after, tx.now)
   apart = has_no_clash(before, after)
@@ -50,6 +51,7 @@ pub fn guard(before: State, after: State, edit tx: Tx) {
     comparable,
     message: "A booked panel would be the wrong size, lose its core, or share too few judges with another.",
   )
+  tx.guard_rule("an audition has a pianist just when it has a staff piece", staffed)
   tx.guard_rule(
     "no pianist is overworked",
     agreed,
@@ -203,6 +205,16 @@ fn fits(panel: Panel, bench: Bench, booked: Set<Panel>) -> Bool {
   panel.size == bench.usual.size
     and bench.usual.count(judge => panel.has(judge)) >= bench.min_core
     and booked.all(other => other.count(judge => panel.has(judge)) >= bench.min_shared)
+}
+
+fn is_staffed(before: State, after: State) -> Bool {
+  claim if result and after.comes_from(before) and promises.all_are_staffed(before) {
+    promises.all_are_staffed(after)
+  }
+
+  all_edited(before, after, (key, audition) => {
+    (audition.pianist is not none) == after.application_of(key).needs_pianist()
+  })
 }
 
 fn keeps_agreements(before: State, after: State) -> Bool {

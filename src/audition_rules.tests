@@ -57,10 +57,24 @@ test "panels keep their size and core, and share enough judges" {
     .contains(why)
 }
 
+test "an audition has a pianist just when it has a staff piece" {
+  (applicant, pieces, pianist) =
+    (each("ann", "bo"), each("k", "kS", "K", "ST"), each(some("p"), none))
+  why = refusal(
+    state => pencil_in(edit state, violin(applicant), 100, pianist: pianist, pieces: pieces)
+  )
+  if pieces.contains("k") == (pianist is not none) {
+    expect why == ""
+  } else {
+    expect why.contains("has a staff piece")
+  }
+}
+
 test "no pianist is overworked" {
   why = "agreed to learn"
   expect refusal(state => pencil_in(edit state, violin("bo"), 100, pieces: "kmn")) == ""
   expect refusal(state => pencil_in(edit state, violin("bo"), 100, pieces: "no")).contains(why)
+  expect refusal(state => pencil_in(edit state, violin("bo"), 100, pieces: "nOST")) == ""
   expect refusal(state => _ = state.pianists.update("p", p => p.knows = music.library([]))) == ""
   expect refusal(state => _ = state.pianists.update("p", p => p.max_new_pieces = 0)).contains(why)
 }

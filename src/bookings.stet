@@ -75,7 +75,7 @@ fn cancel(caller: SignedIn<Text>, request: Request, member: Str, instrument: Str
   })
 }
 
-data PeopleForm is Json { panel: Panel, pianist: Text }
+data PeopleForm is Json { panel: Panel, pianist: Text? = none }
 
 // For when a judge or a pianist falls ill, or another substitute would suit later applicants
 // better. The rules on every change decide whether these people are fair, willing and free.
@@ -99,7 +99,14 @@ fn set_people(
       )
     }
 
-    if not state.pianists.has(pianist) or panel.has(pianist) {
+    if not state.application_of(key).needs_pianist() {
+      if pianist is not none {
+        fail error.with_field(
+          error.bad_request("has to be left out, since there's no piece for one to play"),
+          "pianist",
+        )
+      }
+    } else if pianist is not some(id) or not state.pianists.has(id) or panel.has(id) {
       fail error.with_field(
         error.bad_request("has to be a pianist who isn't on the panel"),
         "pianist",

@@ -1,5 +1,5 @@
 // A small school as a plain State, for the tests that need no server. Times are in minutes.
-import ./music
+import ./music { Piece }
 import ./panels { Bench }
 import ./planner { Audition, Slot }
 import ./state { Applicant, Application, Instrument, Judge, Key, Pianist, Room, State }
@@ -37,13 +37,21 @@ pub fn small_school() -> State {
   state
 }
 
+// Each letter is a piece, which is unaccompanied if it's a capital.
+pub fn repertoire(pieces: Str) -> Frozen<List<Piece>> {
+  Frozen.of(letters(pieces).map(letter => {
+    title = letter.lower_ascii()
+    Piece { title, key: title, is_unaccompanied: title != letter }
+  }))
+}
+
 // Stores a booking as it's given, whether or not it's allowed.
 pub fn pencil_in(
   edit state: State,
   key: Key,
   start: Int,
   panel: Str = "abc",
-  pianist: Str = "p",
+  pianist: Str? = "p",
   pieces: Str = "k",
   room: Str = "hall",
   warmup_room: Str = "studio",
@@ -59,6 +67,5 @@ pub fn pencil_in(
     pianist,
   }
 
-  repertoire = music.distinct_pieces(pieces.char_list().map(piece => "{piece}"))
-  state.applications.put(key, Application { repertoire: Frozen.of(repertoire), audition })
+  state.applications.put(key, Application { repertoire: repertoire(pieces), audition })
 }

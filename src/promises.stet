@@ -10,6 +10,7 @@ pub spec fn are_kept(state: State, now: Moment) -> Bool {
   opaque
   nobody_will_judge_a_pupil(state, now)
     and all_panels_compare(state)
+    and all_are_staffed(state)
     and no_pianist_is_overworked(state)
     and nothing_is_booked_twice(state)
     and all_are_in_hours(state, now)
@@ -88,6 +89,23 @@ pub spec fn is_comparable_without(
 
 pub spec fn is_rival(key: Key, other: Key) -> Bool {
   other.instrument == key.instrument and other.applicant != key.applicant
+}
+
+pub spec fn all_are_staffed(state: State) -> Bool {
+  opaque
+  every key: Key {
+    if state.applications.row(key)?.audition is some(audition) { is_staffed(state, key, audition) }
+  }
+}
+
+// The audition has one of our pianists exactly when its application has a staff piece.
+pub spec fn is_staffed(state: State, key: Key, audition: Audition) -> Bool {
+  state.applications.row(key) is some(application)
+    and (audition.pianist is not none) == has_staff_piece(application)
+}
+
+pub spec fn has_staff_piece(application: Application) -> Bool {
+  any piece in application.repertoire { not piece.is_unaccompanied }
 }
 
 // However one lists the different pieces that a pianist plays or has learned, and doesn't list as

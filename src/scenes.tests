@@ -149,9 +149,8 @@ pub fn Person.panel(self) -> List<Text> {
 }
 
 // Has the office choose an applicant's panel, by positions in `judges`, and their pianist.
-pub fn School.seat(self, applicant: Person, panel: List<Int>, pianist: Person) -> Reply {
-  form = json.object()
-    .put("panel", panel.map(index => copy @judges[index].id))
-    .put("pianist", pianist.id)
+pub fn School.seat(self, applicant: Person, panel: List<Int>, pianist: Person?) -> Reply {
+  var form = json.object().put("panel", panel.map(index => copy @judges[index].id))
+  if pianist is some(person) { form = form.put("pianist", person.id) }
   @office.put("{applicant.path()}/audition/people", form.finish())
 }
