@@ -1,6 +1,7 @@
 // Scenes about pieces that are played alone, or with an applicant's own pianist.
 import json
-import server/scenarios { Reply, TestClient, wait }
+import tasks
+import server/scenarios { power_loss, Reply, start, TestClient, wait }
 import ./scenes {
   add_pianist, appoint, at, form_for_instrument, hours_form, log_in, Person, room_form, School,
   sign_up, with_server,
@@ -136,11 +137,77 @@ test "the office names a pianist just where one is needed, and only their pieces
 
     wait(26h)
     expect ann.apply(["B", "S"], alone: ["S", "B"]).status() == 409
+    expect ann.apply(["B", "S"], alone: ["S"], own_pianist: "Kim Lee").status() == 409
     expect bob.apply(["S"]).status() == 409
+    expect bob.apply(["S"], own_pianist: "Kim Lee").status() == 409
     expect pianist_of(ann.apply(["B", "S"], alone: ["s"])) == "Pat"
 
     part = each("/audition", "")
     for person in [ann, bob] { expect office.delete(person.path() + part).status() == 204 }
     expect first_needs(music_list(pat)) == ["B 10:00"] and music_list(pat).int_at("new_pieces") == 1
+  })
+}
+
+test "bringing a pianist frees ours, who comes back only if they can" with scenarios {
+  with_server(() => {
+    Cast { ann, bob, .. } = open_school()
+    expect ann.apply(["B"]).status() == 200 and bob.apply(["C"]).status() == 200
+    booked = ann.book("10:00")
+    expect pianist_of(booked) == "Pat" and is_refused(bob.book("11:00"), "no_pianist")
+
+    brought = ann.apply(["B"], own_pianist: "Kim Lee")
+    expect has_no_pianist(brought) and arrangements(brought) == arrangements(booked)
+    expect pianist_of(bob.book("11:00")) == "Pat"
+
+    power_loss()
+    start([])
+    expect is_refused(ann.apply(["B"]), "no_pianist")
+    expect ann.application().text_at("applications.0.own_pianist") == "Kim Lee"
+    back = ann.apply(["A"])
+    expect pianist_of(back) == "Pat" and not back.contains("own_pianist")
+  })
+}
+
+test "an own pianist needs a piece to accompany, and is only a name" with scenarios {
+  with_server(() => {
+    Cast { pat, ann, .. } = open_school()
+    idle = ann.apply(["S"], alone: ["S"], own_pianist: "Kim Lee")
+    expect idle.status() == 400 and idle.text_at("field") == "own_pianist"
+    expect ann.apply(["S"], own_pianist: " ").status() == 400
+
+    expect ann.apply(["B", "C"], own_pianist: each(Text("Pat"), pat.id)).status() == 200
+    expect has_no_pianist(ann.book("10:00")) and music_list(pat).json_at("auditions") == "[]"
+  })
+}
+
+test "whatever fails as applicants trade a pianist's last piece, each has them just if they need them"
+    with scenarios {
+  with_server(() => {
+    Cast { pat, ann, bob, .. } = open_school()
+    (cy, kim) = (sign_up("cy"), "Kim Lee")
+    expect cy.list_teachers([]).status() == 200
+    expect ann.apply(["B"]).status() == 200 and ann.book("10:00").status() == 200
+    expect bob.apply(["C"], own_pianist: kim).status() == 200 and bob.book("10:30").status() == 200
+    expect cy.apply(["D"], own_pianist: kim).status() == 200 and cy.book("11:00").status() == 200
+
+    people = [ann, bob, cy]
+    replies = simulate(() => tasks.map_index(3, i => match i {
+      0 => ann.apply(["B"], own_pianist: kim)
+      1 => bob.apply(["C"])
+      else => cy.apply(["D"])
+    }))
+
+    var needed = List<Text>()
+    for i, time in ["10:00", "10:30", "11:00"] {
+      shown = people[i].application()
+      has_ours = not has_no_pianist(shown)
+      expect has_ours != shown.contains(kim) and people[i].start() == at(time)
+      if replies[i].end is :status(200) { expect has_ours == (i > 0) }
+      if has_ours {
+        needed.push(shown.text_at("applications.0.repertoire.0") + " " + time)
+      }
+    }
+
+    expect needed.size <= 1 and first_needs(music_list(pat)) == needed
   })
 }

@@ -8,7 +8,7 @@ import ./music { Title }
 import ./promises
 import ./repairs
 import ./scheduling
-import ./state { database, Application, Cancellation, Key, State }
+import ./state { database, Application, Cancellation, Key, Name, State }
 import ./views { AuditionView }
 
 pub fn add_routes(edit router: http.Router<Text>) {
@@ -25,6 +25,7 @@ pub data ApplicationView is Json {
   instrument: Text,
   repertoire: List<Text>,
   unaccompanied: List<Text>,
+  own_pianist: Text?,
   audition: AuditionView?,
   canceled: Cancellation?,
   teachers_on_panel: List<Text>,
@@ -47,6 +48,7 @@ pub fn view(state: State, key: Key) -> ApplicationView {
     instrument: key.instrument,
     repertoire: music.titles_of(application.repertoire),
     unaccompanied: music.unaccompanied_titles(application.repertoire),
+    own_pianist: application.own_pianist,
     audition: application.audition.map(audition => views.audition(state, audition)),
     canceled: application.canceled,
     teachers_on_panel: scheduling.barred_for(state, key, application.audition?.panel else []),
@@ -78,7 +80,12 @@ fn list_for_applicant(caller: SignedIn<Text>, request: Request, member: Str) -> 
 }
 
 type Repertoire = List<Title> where 1 <= it.size <= 20, "has to be 1 to 20 pieces"
-data ApplicationForm is Json { repertoire: Repertoire, unaccompanied: List<Title> = [] }
+
+data ApplicationForm is Json {
+  repertoire: Repertoire,
+  unaccompanied: List<Title> = [],
+  own_pianist: Name? = none,
+}
 
 fn save(
   caller: SignedIn<Text>,
@@ -94,15 +101,19 @@ fn save(
       error.bad_request("has a title that isn't in the repertoire"),
       "unaccompanied",
     )
-  repertoire = Frozen.of(pieces)
+  (repertoire, own_pianist) = (Frozen.of(pieces), form.own_pianist)
   database.write(request, caller, (state, _) => {
     if not state.instruments.has(instrument) { fail error.not_found() }
     if not state.applicants.has(member) {
       fail error.conflict("List your name and former teachers first.", code: "no_teachers_listed")
     }
 
+    if own_pianist is not none and not music.has_accompanied(repertoire) {
+      fail error.with_field(error.bad_request("needs a piece to accompany"), "own_pianist")
+    }
+
     was = state.applications.get(key) else Application { repertoire }
-    state.applications.put(key, Application { ..was, repertoire })
+    state.applications.put(key, Application { ..was, repertoire, own_pianist })
     repairs.keep_accompanied(edit state, key)
     http.json_of(200, view(state, key))
   })

@@ -70,6 +70,14 @@ test "an audition has a pianist just when it has a staff piece" {
   }
 }
 
+test "an applicant who brings a pianist has none of ours" {
+  pianist = each(some("p"), none)
+  why = refusal(
+    state => pencil_in(edit state, violin("ann"), 60, pianist: pianist, own_pianist: "Kim")
+  )
+  expect if pianist is none { why == "" } else { why.contains("has a staff piece") }
+}
+
 test "no pianist is overworked" {
   why = "agreed to learn"
   expect refusal(state => pencil_in(edit state, violin("bo"), 100, pieces: "kmn")) == ""

@@ -6,6 +6,12 @@ pub fn guard(before: State, after: State, edit tx: Tx) {
   kept_times = tx.keeps_rule("no other change moves a confirmed time", keeps_times(before, after))
   proved require kept_times
 
+  kept_auditions = tx.keeps_rule(
+    "saving an application keeps its time, rooms and panel",
+    saves_in_place(before, after),
+  )
+  proved require kept_auditions
+
   left_reasons =
     tx.keeps_rule("an audition that goes leaves its reason", leaves_reasons(before, after))
   proved require left_reasons
@@ -42,6 +48,19 @@ fn edits_only(before: State, after: State, key: Key) -> Bool {
     and instruments.all_changes(before.instruments, (_, _, _) => false)
     and applicants.all_changes(before.applicants, (_, _, _) => false)
     and applications.all_changes(before.applications, (other, _, _) => other == key)
+}
+
+// A new program may change an audition's pianist, and nothing else about it.
+fn saves_in_place(before: State, after: State) -> Bool {
+  after.applications.all_changes(before.applications, (_, was, now) => {
+    (some(earlier), some(later)) = (was, now) else return true
+    booked = earlier.audition else return true
+    later.has_same_program(earlier)
+      or (later.audition is some(audition)
+        and audition.warmup == booked.warmup
+        and audition.stage == booked.stage
+        and audition.panel == booked.panel)
+  })
 }
 
 // The reason stays until there's another booking, or the application is withdrawn.

@@ -2,7 +2,7 @@
 import server/saved_state
 import ./fixtures { minute, pencil_in, small_school, violin }
 import ./music { Need }
-import ./state { office_role }
+import ./state { Name, office_role }
 
 // Returns why the rules refuse this edit, or "" if they don't. Before it, Ann is booked for minute
 // 60 and Bo for 120, and Cy has canceled.
@@ -61,6 +61,26 @@ test "new pieces can't move a confirmed time" {
   expect refusal(state => pencil_in(edit state, violin("ann"), 60, pianist: "q", pieces: "m")) == ""
   expect refusal(state => pencil_in(edit state, violin("ann"), 80, pieces: "m"))
     .contains("moves a confirmed time")
+}
+
+test "a new program can't come with another time, room or panel" {
+  (pieces, own_pianist) = each(("K", none), ("k", some(Name("Kim"))))
+  how = each(0..5)
+  why = refusal(
+    state => pencil_in(
+      edit state,
+      violin("ann"),
+      if how == 1 { 80 } else { 60 },
+      panel: if how == 2 { "abx" } else { "abc" },
+      pianist: none,
+      pieces: pieces,
+      room: if how == 3 { "annex" } else { "hall" },
+      warmup_room: if how == 4 { "annex" } else { "studio" },
+      own_pianist: own_pianist,
+    )
+  )
+
+  expect (why == "") == (how == 0)
 }
 
 test "an audition that goes leaves its reason, until there's another" {

@@ -2,7 +2,7 @@
 import ./music { Piece }
 import ./panels { Bench }
 import ./planner { Audition, Slot }
-import ./state { Applicant, Application, Instrument, Judge, Key, Pianist, Room, State }
+import ./state { Applicant, Application, Instrument, Judge, Key, Name, Pianist, Room, State }
 import ./times { Span }
 
 pub fn minute(count: Int) -> Moment { Moment.from_seconds(60 * count) }
@@ -55,6 +55,7 @@ pub fn pencil_in(
   pieces: Str = "k",
   room: Str = "hall",
   warmup_room: Str = "studio",
+  own_pianist: Name? = none,
 ) {
   if not state.applicants.has(key.applicant) {
     state.applicants.put(key.applicant, Applicant { name: key.applicant })
@@ -67,5 +68,5 @@ pub fn pencil_in(
     pianist,
   }
 
-  state.applications.put(key, Application { repertoire: repertoire(pieces), audition })
+  state.applications.put(key, Application { repertoire: repertoire(pieces), own_pianist, audition })
 }

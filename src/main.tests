@@ -22,6 +22,7 @@ fn set_up_customer(name: Str) -> Customer {
   _ = adler.client.put("/judges/{adler.id}/pupils/{applicant.id}", "")
   _ = adler.client.delete("/judges/{adler.id}/pupils/{applicant.id}")
   solos: List<Text> = ["{name} solo", "{name} caprice"]
+  _ = applicant.apply(["Air"], own_pianist: "{name} friend")
   _ = applicant.apply(solos + ["Air", "{name} waltz"], alone: solos)
   (office, pat) = (log_in("office"), enter("/login", "Pat"))
   _ = applicant.book(if name == access_test.names[0] { "10:00" } else { "11:00" })

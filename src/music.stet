@@ -72,6 +72,8 @@ pub fn unaccompanied_titles(pieces: [Piece]) -> List<Text> {
   titles_of(pieces.filter(piece => piece.is_unaccompanied))
 }
 
+pub fn has_accompanied(pieces: [Piece]) -> Bool { pieces.any(piece => not piece.is_unaccompanied) }
+
 pub fn keys_of(pieces: [Piece]) -> Set<Text> {
   claim every piece in pieces { result.has(piece.key) }
 

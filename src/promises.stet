@@ -105,7 +105,8 @@ pub spec fn is_staffed(state: State, key: Key, audition: Audition) -> Bool {
 }
 
 pub spec fn has_staff_piece(application: Application) -> Bool {
-  any piece in application.repertoire { not piece.is_unaccompanied }
+  application.own_pianist is none
+    and any piece in application.repertoire { not piece.is_unaccompanied }
 }
 
 // However one lists the different pieces that a pianist plays or has learned, and doesn't list as
@@ -160,7 +161,8 @@ pub spec fn plays_for(state: State, key: Key, pianist: Str, piece: Str) -> Bool 
 }
 
 pub spec fn is_staff_piece(application: Application, piece: Str) -> Bool {
-  application.repertoire.any(each => each.key == piece and not each.is_unaccompanied)
+  application.own_pianist is none
+    and application.repertoire.any(each => each.key == piece and not each.is_unaccompanied)
 }
 
 pub spec fn has_learned(state: State, id: Str, piece: Str) -> Bool {

@@ -143,10 +143,12 @@ spec fn only_reseats(before: State, after: State) -> Bool {
 
 spec fn is_reseated(was: Application?, now: Application?) -> Bool {
   booked = was?.audition else return now == was
-  now?.repertoire == was?.repertoire and match now?.audition {
-    some(audition) => audition.warmup == booked.warmup
-      and audition.stage == booked.stage
-      and audition.pianist == booked.pianist
-    none => now?.canceled == :former_teacher
-  }
+  now?.repertoire == was?.repertoire
+    and now?.own_pianist == was?.own_pianist
+    and match now?.audition {
+      some(audition) => audition.warmup == booked.warmup
+        and audition.stage == booked.stage
+        and audition.pianist == booked.pianist
+      none => now?.canceled == :former_teacher
+    }
 }

@@ -119,7 +119,7 @@ fn guard_owners(before: State, after: State, edit tx: Tx) {
 // one.
 fn only_unseats(judge: Str, was: Application, now: Application) -> Bool {
   booked = was.audition else return false
-  booked.panel.has(judge) and now.repertoire == was.repertoire and match now.audition {
+  booked.panel.has(judge) and now.has_same_program(was) and match now.audition {
     some(audition) => not audition.panel.has(judge)
       and (audition.warmup, audition.stage) == (booked.warmup, booked.stage)
       and audition.pianist == booked.pianist

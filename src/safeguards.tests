@@ -69,13 +69,14 @@ test "a judge who declares a pupil can give up their seat, and change nothing el
   expect may_step_down(state => state.cancel_audition(ann, :former_teacher))
 
   expect not is_allowed("a", state => pencil_in(edit state, ann, 60, panel: "bcx"))
-  expect not may_step_down(state => match each(0..7) {
+  expect not may_step_down(state => match each(0..8) {
     0 => pencil_in(edit state, ann, 80, panel: "bcx")
     1 => pencil_in(edit state, ann, 60, panel: "bcx", pianist: "q")
     2 => pencil_in(edit state, ann, 60, panel: "bcx", pieces: "m")
     3 => pencil_in(edit state, ann, 60, panel: "bcx", room: "annex")
     4 => state.cancel_audition(ann, :by_applicant)
     5 => state.cancel_audition(ann, :by_office)
+    6 => pencil_in(edit state, ann, 60, panel: "bcx", pianist: none, own_pianist: "Kim")
     else => state.applications.remove(ann)
   })
 }

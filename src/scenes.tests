@@ -113,9 +113,11 @@ pub fn Person.apply(
   repertoire: List<Text>,
   instrument: Str = "violin",
   alone: List<Text> = [],
+  own_pianist: Str? = none,
 ) -> Reply {
   var form = json.object().put("repertoire", repertoire)
   if not alone.is_empty() { form = form.put("unaccompanied", alone) }
+  if own_pianist is some(name) { form = form.put("own_pianist", name) }
   @client.put(@path(instrument), form.finish())
 }
 

@@ -76,21 +76,32 @@ pub Key is Ordered
 
 pub type Cancellation = by_applicant | by_office | former_teacher
 
-// `canceled` says what became of the last booking, until there's another.
+// `own_pianist` is only a name, so nothing is booked or checked for that person. `canceled` says
+// what became of the last booking, until there's another.
 pub data Application {
   repertoire: Frozen<List<Piece>>,  // shared, since every booking reads every other's
+  own_pianist: Name? = none,
   audition: Audition? = none,
   canceled: Cancellation? = none,
 } where audition is none or canceled is none
 
 // The pieces that one of our pianists has to play.
 pub fn Application.staff_pieces(self) -> Frozen<List<Piece>> {
+  if @own_pianist is not none { return Frozen.of([]) }
+
   // Most are shared as they are, since every booking reads every other's.
   if @repertoire.all(piece => not piece.is_unaccompanied) { return @repertoire }
   Frozen.of(@repertoire.filter(piece => not piece.is_unaccompanied))
 }
 
-pub fn Application.needs_pianist(self) -> Bool { not @staff_pieces().is_empty() }
+pub fn Application.needs_pianist(self) -> Bool {
+  @own_pianist is none and music.has_accompanied(@repertoire)
+}
+
+// Whether the two agree in all that an applicant saves.
+pub fn Application.has_same_program(self, other: Application) -> Bool {
+  @repertoire == other.repertoire and @own_pianist == other.own_pianist
+}
 
 pub data ApplicationIndexes {
   applicant: store.Index<Text>,
