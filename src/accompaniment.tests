@@ -37,6 +37,11 @@ fn has_no_pianist(reply: Reply) -> Bool {
 fn pianist_of(reply: Reply) -> Text { reply.text_at("audition.pianist.name") }
 fn music_list(pianist: Person) -> Reply { pianist.client.get("/pianists/{pianist.id}/music") }
 
+fn adlers_schedule(school: School) -> Reply {
+  adler = school.judges[0]
+  adler.client.get("/judges/{adler.id}/schedule")
+}
+
 // An audition's times, rooms and panel.
 fn arrangements(reply: Reply) -> List<Text> {
   ["warmup", "stage", "panel"].map(part => reply.json_at("audition.{part}"))
@@ -52,13 +57,20 @@ fn first_needs(list: Reply) -> List<Text> {
 test "unaccompanied pieces are some of the repertoire, and don't count against the pianist"
     with scenarios {
   with_server(() => {
-    Cast { pat, ann, .. } = open_school()
+    Cast { school, pat, ann, .. } = open_school()
     pieces: List<Text> = ["A", "B", "S", "T"]
     expect ann.apply(pieces, alone: ["t", "S", "s"]).json_at("unaccompanied") == `["S","T"]`
     expect pianist_of(ann.book("10:00")) == "Pat"
 
     list = music_list(pat)
     expect first_needs(list) == ["A 10:00", "B 10:00"] and list.int_at("new_pieces") == 1
+    expect list.json_at("auditions.0.repertoire") == `["A","B"]`
+    expect not list.contains("unaccompanied") and not list.contains(`"S"`)
+
+    heard = adlers_schedule(school)
+    expect heard.json_at("auditions.0.repertoire") == `["A","B","S","T"]`
+    expect heard.json_at("auditions.0.unaccompanied") == `["S","T"]`
+    expect not heard.contains("own_pianist")
 
     before = ann.application().body
     stray = ann.apply(pieces, alone: ["Z"])
@@ -150,13 +162,19 @@ test "the office names a pianist just where one is needed, and only their pieces
 
 test "bringing a pianist frees ours, who comes back only if they can" with scenarios {
   with_server(() => {
-    Cast { ann, bob, .. } = open_school()
+    Cast { school, office, ann, bob, .. } = open_school()
     expect ann.apply(["B"]).status() == 200 and bob.apply(["C"]).status() == 200
     booked = ann.book("10:00")
     expect pianist_of(booked) == "Pat" and is_refused(bob.book("11:00"), "no_pianist")
 
     brought = ann.apply(["B"], own_pianist: "Kim Lee")
     expect has_no_pianist(brought) and arrangements(brought) == arrangements(booked)
+    (hall, heard) = (office.get("/rooms/hall/schedule"), adlers_schedule(school))
+    expect hall.text_at("schedule.0.own_pianist") == "Kim Lee" and has_no_pianist(hall)
+    expect not office.get("/rooms/studio/schedule").contains("Kim Lee")
+    expect heard.text_at("auditions.0.own_pianist") == "Kim Lee"
+    expect heard.json_at("auditions.0.repertoire") == `["B"]`
+    expect heard.json_at("auditions.0.unaccompanied") == "[]"
     expect pianist_of(bob.book("11:00")) == "Pat"
 
     power_loss()

@@ -47,6 +47,7 @@ data RoomUse is Json {
   applicant: PersonView,
   instrument: Text,
   pianist: PersonView? = none,
+  own_pianist: Text? = none,
   panel: List<PersonView>? = none,
 }
 
@@ -71,6 +72,7 @@ fn room_schedule(_: Staff<Text>, request: Request, room: Str, period: Period) ->
 
         if purpose is :audition {
           use.pianist = audition.pianist.map(id => views.pianist(state, id))
+          use.own_pianist = state.application_of(key).own_pianist
           use.panel = audition.panel.map(id => views.judge(state, id))
         }
 
@@ -125,23 +127,36 @@ fn comings_and_goings(auditions: [Audition]) -> List<(Moment, Text, Direction)> 
   movements
 }
 
-// One audition, as its judges and its pianist see it.
+// One audition, as its judges or its pianist see it. A pianist is told only of what they play.
 data Engagement is Json {
   stage: SlotView,
   applicant: PersonView,
   instrument: Text,
   repertoire: List<Text>,
+  unaccompanied: List<Text>? = none,
+  own_pianist: Text? = none,
 }
 
-fn engagements(state: State, keys: [Key], period: Period) -> List<Engagement> {
+type Reader = judge | pianist
+
+fn engagements(state: State, keys: [Key], period: Period, reader: Reader) -> List<Engagement> {
   in_order(state, keys).filter_map(((key, audition)) => {
     if not period.has(audition.stage.time.start) { return none }
-    Engagement {
+    application = state.application_of(key)
+    pieces = if reader is :judge { application.repertoire } else { application.staff_pieces() }
+    var engagement = Engagement {
       stage: views.slot(audition.stage),
       applicant: views.applicant(state, key),
       instrument: key.instrument,
-      repertoire: music.titles_of(state.application_of(key).repertoire),
+      repertoire: music.titles_of(pieces),
     }
+
+    if reader is :judge {
+      engagement.unaccompanied = music.unaccompanied_titles(pieces)
+      engagement.own_pianist = application.own_pianist
+    }
+
+    engagement
   })
 }
 
@@ -156,7 +171,7 @@ fn judge_schedule(
   access.permit(caller, member)
   database.read(request, state => {
     if not state.judges.has(member) { fail error.not_found() }
-    JudgeSchedule { auditions: engagements(state, state.judged_by(member), period) }
+    JudgeSchedule { auditions: engagements(state, state.judged_by(member), period, :judge) }
   })
 }
 
@@ -169,7 +184,7 @@ data MusicList is Json {
   auditions: List<Engagement>,
 }
 
-// `pieces` has each piece once, in the order that they're needed. The period narrows only
+// `pieces` has each staff piece once, in the order that they're needed. The period narrows only
 // `auditions`.
 fn music_list(caller: SignedIn<Text>, request: Request, member: Str, period: Period) -> MusicList {
   access.permit(caller, member)
@@ -187,7 +202,7 @@ fn music_list(caller: SignedIn<Text>, request: Request, member: Str, period: Per
       new_pieces: pieces.count(piece => piece.is_new),
       max_new_pieces: pianist.max_new_pieces,
       pieces,
-      auditions: engagements(state, keys, period),
+      auditions: engagements(state, keys, period, :pianist),
     }
   })
 }
