@@ -1,7 +1,6 @@
 // Scenes about pieces that are played alone, or with an applicant's own pianist.
-import json
 import tasks
-import server/scenarios { power_loss, Reply, start, TestClient, wait }
+import server/scenarios { kill, power_loss, Reply, start, TestClient, wait }
 import ./scenes {
   add_pianist, appoint, at, form_for_instrument, hours_form, log_in, Person, room_form, School,
   sign_up, with_server,
@@ -104,20 +103,13 @@ fn add_viola(office: TestClient) {
   expect office.put("/instruments/viola", form).status() == 200
 }
 
-fn book_viola(person: Person, time: Str) -> Reply {
-  person.client.put(
-    "{person.path("viola")}/audition",
-    json.object().put("start", at(time)).finish(),
-  )
-}
-
 test "a first staff piece needs a pianist who is free, and the last one to go frees them"
     with scenarios {
   with_server(() => {
     Cast { office, ann, bob, .. } = open_school()
     add_viola(office)
     expect bob.apply(["A"], "viola").status() == 200
-      and pianist_of(book_viola(bob, "10:00")) == "Pat"
+      and pianist_of(bob.book("10:00", "viola")) == "Pat"
     expect ann.apply(["S"], alone: ["S"]).status() == 200
     booked = ann.book("10:00")
     expect has_no_pianist(booked)
@@ -126,11 +118,11 @@ test "a first staff piece needs a pianist who is free, and the last one to go fr
     expect bob.client.delete("{bob.path("viola")}/audition").status() == 204
     gained = ann.apply(["S", "A"], alone: ["S"])
     expect pianist_of(gained) == "Pat" and arrangements(gained) == arrangements(booked)
-    expect is_refused(book_viola(bob, "10:00"), "time_unavailable")
+    expect is_refused(bob.book("10:00", "viola"), "time_unavailable")
 
     released = ann.apply(["S", "A"], alone: ["S", "A"])
     expect has_no_pianist(released) and arrangements(released) == arrangements(booked)
-    expect pianist_of(book_viola(bob, "10:00")) == "Pat"
+    expect pianist_of(bob.book("10:00", "viola")) == "Pat"
   })
 }
 
@@ -227,5 +219,72 @@ test "whatever fails as applicants trade a pianist's last piece, each has them j
     }
 
     expect needed.size <= 1 and first_needs(music_list(pat)) == needed
+  })
+}
+
+fn set_accompaniment(school: School, setting: Str, instrument: Str = "violin") -> Reply {
+  form = scenes.with_accompaniment(school.instrument_form(), setting)
+  school.office.put("/instruments/{instrument}", form)
+}
+
+test "a piano applicant plays alone, even in a school with no pianist" with scenarios {
+  with_server(() => {
+    Cast { school, office, pat, ann, .. } = open_school()
+    expect office.delete("/pianists/{pat.id}").status() == 204
+    expect set_accompaniment(school, "none", "piano").text_at("accompaniment") == "none"
+    expect ann.list_teachers([school.judges[0].id]).status() == 200
+    expect ann.apply(["S", "T"], "piano", alone: ["Z"]).status() == 400
+    expect ann.apply(["S", "T"], "piano").json_at("unaccompanied") == `["S","T"]`
+
+    offered = ann.client.get("{ann.path("piano")}/offers")
+    expect offered.int_at("offers.size") > 0 and has_no_pianist(offered)
+    expect has_no_pianist(ann.book("10:00", "piano")) and ann.panel() == ["Brandt", "Costa", "Xu"]
+    expect ann.apply(["S", "T"], "piano", own_pianist: "Kim Lee").status() == 400
+    expect office.put("/instruments/piano", school.instrument_form()).text_at("accompaniment")
+      == "none"
+
+    before = ann.application().body
+    kill()
+    start([])
+    expect ann.application().body == before
+    expect office.get("/instruments").text_at("instruments.0.accompaniment") == "none"
+    expect ann.apply(["S", "T"], "piano", own_pianist: "Kim Lee").status() == 400
+
+    expect set_accompaniment(school, "optional", "piano").status() == 200
+    expect ann.application().body == before
+  })
+}
+
+test "an instrument's accompaniment has to fit every application, booked or not" with scenarios {
+  with_server(() => {
+    Cast { school, office, ann, bob, .. } = open_school()
+    expect office.get("/instruments").text_at("instruments.0.accompaniment") == "optional"
+    expect set_accompaniment(school, "solo").status() == 400
+    expect ann.apply(["S"], alone: ["S"]).status() == 200
+    expect set_accompaniment(school, "required").status() == 409
+    expect ann.apply(["S", "A"], alone: ["S"]).status() == 200
+    expect set_accompaniment(school, "none").status() == 409
+    expect set_accompaniment(school, "required").text_at("accompaniment") == "required"
+
+    expect is_refused(bob.apply(["S"], alone: ["S"]), "accompaniment_required")
+    expect bob.apply(["S"], alone: ["S"], own_pianist: "Kim Lee").status() == 400
+    expect bob.apply(["C", "D"], own_pianist: "Kim Lee").status() == 200
+    expect has_no_pianist(bob.book("10:00"))
+
+    expect ann.client.delete(ann.path()).status() == 204
+    expect set_accompaniment(school, "none").status() == 409
+  })
+}
+
+test "of a new accompaniment and an application that wouldn't fit it, just one is saved"
+    with scenarios {
+  with_server(() => {
+    Cast { school, ann, .. } = open_school()
+    statuses = simulate(only: [], () => tasks.map_index(2, i => match i {
+      0 => set_accompaniment(school, "required").status()
+      else => ann.apply(["S"], alone: ["S"]).status()
+    }))
+
+    expect statuses.sorted() == [200, 409]
   })
 }

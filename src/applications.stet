@@ -101,15 +101,24 @@ fn save(
       error.bad_request("has a title that isn't in the repertoire"),
       "unaccompanied",
     )
-  (repertoire, own_pianist) = (Frozen.of(pieces), form.own_pianist)
+  own_pianist = form.own_pianist
   database.write(request, caller, (state, _) => {
-    if not state.instruments.has(instrument) { fail error.not_found() }
+    accompaniment = error.found(state.instruments.get(instrument)).accompaniment
     if not state.applicants.has(member) {
       fail error.conflict("List your name and former teachers first.", code: "no_teachers_listed")
     }
 
+    repertoire =
+      Frozen.of(if accompaniment is :solo { music.all_unaccompanied(pieces) } else { pieces })
     if own_pianist is not none and not music.has_accompanied(repertoire) {
       fail error.with_field(error.bad_request("needs a piece to accompany"), "own_pianist")
+    }
+
+    if accompaniment is :required and not music.has_accompanied(repertoire) {
+      fail error.conflict(
+        "This instrument needs an accompanied piece.",
+        code: "accompaniment_required",
+      )
     }
 
     was = state.applications.get(key) else Application { repertoire }

@@ -1,6 +1,6 @@
-// The rules that booked auditions have to keep, whichever side of them changes. They're written
-// apart from the code that chooses panels, pianists and times, so that they also check its work.
-// Each looks only at the auditions that a change could affect.
+// The rules that applications and their auditions have to keep, whichever side of them changes.
+// They're written apart from the code that chooses panels, pianists and times, so that they also
+// check its work. Each looks only at the auditions that a change could affect.
 import server/saved_state { Tx }
 import ./edits { changed }
 import ./music
@@ -35,6 +35,7 @@ pub fn guard(before: State, after: State, edit tx: Tx) {
 
   impartial = is_impartial(before, after, tx.now)
   comparable = is_comparable(before, after)
+  suited = suits_instruments(before, after)
   staffed = is_staffed(before, after)
   agreed = keeps_agreements(before, after)
   remembered = remembers_pieces(before, after, tx.now)
@@ -50,6 +51,11 @@ pub fn guard(before: State, after: State, edit tx: Tx) {
     "panels are comparable",
     comparable,
     message: "A booked panel would be the wrong size, lose its core, or share too few judges with another.",
+  )
+  tx.guard_rule(
+    "applications suit their instruments",
+    suited,
+    message: "A stored application wouldn't fit that accompaniment.",
   )
   tx.guard_rule("an audition has a pianist just when it has a staff piece", staffed)
   tx.guard_rule(
@@ -205,6 +211,29 @@ fn fits(panel: Panel, bench: Bench, booked: Set<Panel>) -> Bool {
   panel.size == bench.usual.size
     and bench.usual.count(judge => panel.has(judge)) >= bench.min_core
     and booked.all(other => other.count(judge => panel.has(judge)) >= bench.min_shared)
+}
+
+fn suits_instruments(before: State, after: State) -> Bool {
+  claim if result and after.comes_from(before) and promises.all_suit_their_instruments(before) {
+    promises.all_suit_their_instruments(after)
+  }
+
+  changed(before.applications, after.applications)
+      .all(key => all_suit(after, key.instrument, [key]))
+    and changed(before.instruments, after.instruments).all(id => {
+      all_suit(after, id, after.applications.all_with_key(it => it.instrument, id).keys())
+    })
+}
+
+fn all_suit(state: State, instrument: Str, keys: [Key]) -> Bool {
+  claim every key in keys {
+    if result and key.instrument == instrument { promises.suits_instrument(state, key) }
+  }
+
+  accompaniment = state.instruments.get(instrument)?.accompaniment else return true
+  keys.all(
+    key => state.applications.get(key) is not some(saved) or accompaniment.allows(saved.repertoire)
+  )
 }
 
 fn is_staffed(before: State, after: State) -> Bool {

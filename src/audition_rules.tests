@@ -1,8 +1,8 @@
 // These tests break each rule on purpose, from each side that can break it.
 import server/saved_state
 import ./fixtures { during, letters, minute, pencil_in, small_school, violin }
-import ./music
-import ./state { Pianist }
+import ./music { Accompaniment }
+import ./state { Application, Pianist }
 
 // Returns why the rules refuse this edit, or "" if they don't. Before it, Ann is booked from minute
 // 60 to 80, with the panel bcx, and the pianist p is learning the piece "m" for her. Dr. Weiss
@@ -55,6 +55,23 @@ test "panels keep their size and core, and share enough judges" {
 
   expect refusal(state => _ = state.instruments.update("violin", it => it.bench.min_core = 3))
     .contains(why)
+}
+
+test "an application suits its instrument, whichever of them changes" {
+  (setting, pieces) = (each(Accompaniment.all), each("kS", "ST"))
+  var before = small_school()
+  application = Application { repertoire: fixtures.repertoire(pieces) }
+  if each(true, false) {
+    before.applications.put(violin("bo"), application)
+  } else {
+    _ = before.instruments.update("violin", it => it.accompaniment = setting)
+  }
+
+  var after = copy before, tx = saved_state.fake_tx("office", minute(0), office_role)
+  after.applications.put(violin("bo"), application)
+  _ = after.instruments.update("violin", it => it.accompaniment = setting)
+  guard(before, after, edit tx)
+  expect (tx.broken_rule is none) == (setting != if pieces == "ST" { :required } else { :solo })
 }
 
 test "an audition has a pianist just when it has a staff piece" {

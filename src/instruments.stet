@@ -4,6 +4,7 @@ import format
 import json { Json }
 import server/http { Request, Response, SignedIn, Staff }
 import server/verbs { Verbs }
+import ./music { Accompaniment }
 import ./panels { Bench }
 import ./state { database, Instrument, Name, RoomIds, Slug }
 import ./times { Minutes }
@@ -16,6 +17,7 @@ pub fn add_routes(edit router: http.Router<Text>) {
   router.write("DELETE /instruments/:instrument", remove)
 }
 
+// An `accompaniment` that isn't sent is kept.
 data InstrumentForm is Json {
   name: Name,
   panel: Bench,
@@ -23,14 +25,23 @@ data InstrumentForm is Json {
   warmup_minutes: Minutes,
   audition_rooms: RoomIds,
   warmup_rooms: RoomIds,
+  accompaniment: Accompaniment? = none,
 }
 
 data InstrumentView is Json { id: Text, form: format.Flat<InstrumentForm> }
 data InstrumentList is Json { instruments: List<InstrumentView> }
 
 fn view(id: Str, instrument: Instrument) -> InstrumentView {
-  Instrument { name, bench, audition_minutes, warmup_minutes, audition_rooms, warmup_rooms } =
-    instrument
+  Instrument {
+    name,
+    bench,
+    audition_minutes,
+    warmup_minutes,
+    audition_rooms,
+    warmup_rooms,
+    accompaniment,
+  } = instrument
+
   form = InstrumentForm {
     name,
     panel: bench,
@@ -38,6 +49,7 @@ fn view(id: Str, instrument: Instrument) -> InstrumentView {
     warmup_minutes,
     audition_rooms,
     warmup_rooms,
+    accompaniment,
   }
 
   InstrumentView { id, form: format.Flat(form) }
@@ -52,18 +64,29 @@ fn list(_: SignedIn<Text>, request: Request) -> InstrumentList {
 }
 
 fn save(caller: Staff<Text>, request: Request, instrument: Slug, form: InstrumentForm) -> Response {
-  InstrumentForm { name, panel, audition_minutes, warmup_minutes, audition_rooms, warmup_rooms } =
-    form
-  saved = Instrument {
+  InstrumentForm {
     name,
-    bench: panel,
+    panel,
     audition_minutes,
     warmup_minutes,
     audition_rooms,
     warmup_rooms,
-  }
+    accompaniment,
+  } = form
 
   database.write(request, caller, (state, _) => {
+    saved = Instrument {
+      name,
+      bench: panel,
+      audition_minutes,
+      warmup_minutes,
+      audition_rooms,
+      warmup_rooms,
+      accompaniment: accompaniment
+        else state.instruments.get(instrument)?.accompaniment
+        else :optional,
+    }
+
     state.instruments.put(instrument, saved)
     http.json_of(200, view(instrument, saved))
   })

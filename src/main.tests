@@ -3,7 +3,9 @@ import json
 import server/access_test { Customer }
 import server/request_search
 import server/scenarios { Reply, TestClient }
-import ./scenes { enter, form_for_instrument, log_in, open_school, sign_up, with_server }
+import ./scenes {
+  enter, form_for_instrument, log_in, open_school, sign_up, with_accompaniment, with_server,
+}
 
 fn with_school(scene: fn()) {
   with_server(() => {
@@ -39,7 +41,10 @@ fn set_up_customer(name: Str) -> Customer {
     ("/pianists/{visitor.id}", Text(`{"name":"Visitor"}`)),
     (
       "/instruments/viola",
-      form_for_instrument(copy panel[..2], [xu.id, enter("/login", "Young").id], 1),
+      with_accompaniment(
+        form_for_instrument(copy panel[..2], [xu.id, enter("/login", "Young").id], 1),
+        "optional",
+      ),
     ),
   ] {
     _ = office.put(path, form)
@@ -112,7 +117,7 @@ test "saving a row as it's shown changes nothing" with scenarios {
         shown_by: "/instruments",
         at: "instruments.0",
         saved_by: "/instruments/violin",
-        fields: "name panel audition_minutes warmup_minutes audition_rooms warmup_rooms",
+        fields: "name panel audition_minutes warmup_minutes audition_rooms warmup_rooms accompaniment",
       },
       Resave { shown_by: "/availability/{adler}", fields: "hours" },
       Resave { shown_by: pianist, fields: "name" },

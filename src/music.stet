@@ -1,4 +1,5 @@
 // Pieces of music.
+import json { Json }
 import unicode
 import server/store
 
@@ -58,6 +59,18 @@ pub fn with_unaccompanied(pieces: [Piece], titles: [Title]) -> List<Piece>? {
   pieces.map(piece => Piece { ..piece, is_unaccompanied: alone.has(piece.key) })
 }
 
+// Whether an instrument's applicants may or must have an accompanied piece, or always play `solo`.
+pub type Accompaniment = optional | required | solo
+pub Accompaniment is Json { solo as "none" }
+
+pub fn Accompaniment.allows(self, pieces: [Piece]) -> Bool {
+  match self {
+    :optional => true
+    :required => has_accompanied(pieces)
+    :solo => not has_accompanied(pieces)
+  }
+}
+
 // The pieces that a pianist knows. It's shared, since every booking reads every pianist's.
 pub data Library { keys: Frozen<Set<Text>>, titles: Frozen<List<Text>> }
 
@@ -70,6 +83,10 @@ pub fn titles_of(pieces: [Piece]) -> List<Text> { pieces.map(piece => copy piece
 
 pub fn unaccompanied_titles(pieces: [Piece]) -> List<Text> {
   titles_of(pieces.filter(piece => piece.is_unaccompanied))
+}
+
+pub fn all_unaccompanied(pieces: [Piece]) -> List<Piece> {
+  pieces.map(piece => Piece { ..piece, is_unaccompanied: true })
 }
 
 pub fn has_accompanied(pieces: [Piece]) -> Bool { pieces.any(piece => not piece.is_unaccompanied) }

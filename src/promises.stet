@@ -10,6 +10,7 @@ pub spec fn are_kept(state: State, now: Moment) -> Bool {
   opaque
   nobody_will_judge_a_pupil(state, now)
     and all_panels_compare(state)
+    and all_suit_their_instruments(state)
     and all_are_staffed(state)
     and no_pianist_is_overworked(state)
     and nothing_is_booked_twice(state)
@@ -89,6 +90,22 @@ pub spec fn is_comparable_without(
 
 pub spec fn is_rival(key: Key, other: Key) -> Bool {
   other.instrument == key.instrument and other.applicant != key.applicant
+}
+
+// This covers the applications that aren't booked, too.
+pub spec fn all_suit_their_instruments(state: State) -> Bool {
+  opaque
+  every key: Key { suits_instrument(state, key) }
+}
+
+pub spec fn suits_instrument(state: State, key: Key) -> Bool {
+  application = state.applications.row(key) else return true
+  setting = state.instruments.row(key.instrument)?.accompaniment
+  if every piece in application.repertoire { piece.is_unaccompanied } {
+    setting != :required
+  } else {
+    setting != :solo
+  }
 }
 
 pub spec fn all_are_staffed(state: State) -> Bool {

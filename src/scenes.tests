@@ -95,6 +95,10 @@ pub fn form_for_instrument(usual: List<Text>, substitutes: List<Text>, required:
     + "}"
 }
 
+pub fn with_accompaniment(instrument_form: Str, setting: Str) -> Text {
+  `{"accompaniment":` + json.quote(setting) + "," + instrument_form[1..]
+}
+
 pub fn Person.list_teachers(self, faculty: List<Text>, others: List<Text> = []) -> Reply {
   form = json.object()
     .put("name", @client.name)
@@ -134,8 +138,8 @@ pub fn School.applicant(
   person
 }
 
-pub fn Person.book(self, time: Str) -> Reply {
-  @client.put("{@path()}/audition", json.object().put("start", at(time)).finish())
+pub fn Person.book(self, time: Str, instrument: Str = "violin") -> Reply {
+  @client.put("{@path(instrument)}/audition", json.object().put("start", at(time)).finish())
 }
 
 pub fn Person.application(self) -> Reply { @client.get("/applicants/{@id}/applications") }

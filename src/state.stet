@@ -3,7 +3,7 @@
 import server/saved_state { Tx }
 import server/store
 import ./confirmations
-import ./music { Library, Need, Piece }
+import ./music { Accompaniment, Library, Need, Piece }
 import ./panels { Bench }
 import ./planner { Audition, longest_visit }
 import ./safeguards
@@ -56,6 +56,7 @@ pub data Instrument {
   warmup_minutes: Minutes,
   audition_rooms: RoomIds,
   warmup_rooms: RoomIds,
+  accompaniment: Accompaniment = :optional,
 }
 
 pub type FacultyTeachers = List<Text> where it.size <= 20, "can have at most 20 teachers"
