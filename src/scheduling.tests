@@ -4,16 +4,26 @@ import random
 import server/saved_state
 import ./audition_rules
 import ./fixtures { during, letters, minute, small_school }
+import ./music { Accompaniment, Piece }
 import ./panels { Bench }
 import ./repairs
 import ./state { Applicant, Application, Instrument, Judge, office_role, Pianist }
 
+// What an applicant has saved, by title.
+data Program { titles: List<Text>, alone: List<Text>, own_pianist: Text? }
+
+fn Program.accompanied(self) -> List<Text> { @titles.filter(title => not @alone.has(title)) }
+
+fn Program.for_staff(self) -> List<Text> {
+  if @own_pianist is none { @accompanied() } else { [] }
+}
+
 // An audition in the model. Times are in minutes.
 data Booking {
   key: Key,
-  pieces: List<Text>,
+  program: Program,
   panel: List<Text>,
-  pianist: Text,
+  pianist: Text?,
   room: Text,
   start: Int,
   end: Int,
@@ -34,8 +44,8 @@ fn Past.learned_by(self, pianist: Str) -> List<Text> {
 
 fn Past.record(edit self, before: State, after: State) {
   for was in all_bookings(before) {
-    if @has_begun(was) and after.audition_of(was.key) is none {
-      @learned += was.pieces.map(title => (copy was.pianist, copy title))
+    if @has_begun(was) and after.audition_of(was.key) is none and was.pianist is some(id) {
+      @learned += was.program.for_staff().map(title => (copy id, copy title))
     }
   }
 
@@ -49,9 +59,9 @@ fn in_minutes(moment: Moment) -> Int { moment.seconds() / 60 }
 fn booking_of(state: State, key: Key, audition: Audition) -> Booking {
   Booking {
     key,
-    pieces: pieces_of(state, key),
+    program: program_of(state, key),
     panel: audition.panel,
-    pianist: audition.pianist else panic("every application has a piece to accompany"),
+    pianist: audition.pianist,
     room: audition.stage.room,
     start: in_minutes(audition.stage.time.start),
     end: in_minutes(audition.stage.time.end),
@@ -61,8 +71,27 @@ fn booking_of(state: State, key: Key, audition: Audition) -> Booking {
   }
 }
 
-fn pieces_of(state: State, key: Key) -> List<Text> {
-  state.application_of(key).repertoire.map(piece => copy piece.title)
+fn program_of(state: State, key: Key) -> Program {
+  Application { repertoire, own_pianist, .. } = state.application_of(key)
+  Program {
+    titles: repertoire.map(piece => copy piece.title),
+    alone: repertoire.filter(piece => piece.is_unaccompanied).map(piece => copy piece.title),
+    own_pianist,
+  }
+}
+
+fn fits_instrument(state: State, key: Key) -> Bool {
+  count = program_of(state, key).accompanied().size
+  match state.instrument_of(key).accompaniment {
+    :optional => true
+    :required => count > 0
+    :solo => count == 0
+  }
+}
+
+// Each of our pianists, and nobody.
+fn pianist_choices(state: State) -> List<Text?> {
+  state.pianists.all().keys().map(id => some(copy id)) + [none]
 }
 
 fn all_bookings(state: State) -> List<Booking> {
@@ -73,9 +102,8 @@ fn all_bookings(state: State) -> List<Booking> {
 
 // Who and what a booking needs, from when until when.
 fn needs(booking: Booking) -> List<(Text, Int, Int)> {
-  var needed = (booking.panel + [booking.pianist, booking.room]).map(
-    id => (copy id, booking.start, booking.end)
-  )
+  var needed = (booking.panel + [booking.room]).map(id => (copy id, booking.start, booking.end))
+  if booking.pianist is some(id) { needed.push((id, booking.start, booking.end)) }
   needed.push((booking.warmup_room, booking.warmup_start, booking.warmup_end))
   needed
 }
@@ -111,13 +139,7 @@ fn is_legal(state: State, past: Past, booking: Booking, others: [Booking]) -> Bo
     }
   }
 
-  (bench, pianist) =
-    (state.instrument_of(booking.key).bench, state.pianists.get(booking.pianist) else return false)
-  played = (others + [booking])
-      .filter(each => each.pianist == booking.pianist)
-      .flat_map(each => copy each.pieces)
-    + past.learned_by(booking.pianist)
-  judges = Set.of(booking.panel)
+  (bench, judges) = (state.instrument_of(booking.key).bench, Set.of(booking.panel))
   5 <= booking.start - booking.warmup_end <= 15
     and (past.has_begun(booking) or not judges.has_any(Set.of(teachers_of(state, booking.key))))
     and judges.size == bench.usual.size
@@ -126,8 +148,18 @@ fn is_legal(state: State, past: Past, booking: Booking, others: [Booking]) -> Bo
       other => other.key.instrument != booking.key.instrument
         or judges.intersection(Set.of(other.panel)).size >= bench.min_shared
     )
-    and Set.of(played.filter(title => not pianist.knows.titles.has(title))).size
-      <= pianist.max_new_pieces
+    and has_right_pianist(state, past, booking, others)
+}
+
+fn has_right_pianist(state: State, past: Past, booking: Booking, others: [Booking]) -> Bool {
+  if booking.program.for_staff().is_empty() { return booking.pianist is none }
+  id = booking.pianist else return false
+  pianist = state.pianists.get(id) else return false
+  played = (others + [booking])
+      .filter(each => each.pianist == id)
+      .flat_map(each => each.program.for_staff())
+    + past.learned_by(id)
+  Set.of(played.filter(title => not pianist.knows.titles.has(title))).size <= pianist.max_new_pieces
 }
 
 // Every panel of the right size that can be drawn from `judges`.
@@ -147,15 +179,15 @@ fn possible_panels(state: State, key: Key) -> List<List<Text>> {
 
 fn is_possible(state: State, past: Past, key: Key, start: Int, others: [Booking]) -> Bool {
   if find_booking(state, key) is some(booked) and past.has_begun(booked) { return false }
-  instrument = state.instrument_of(key)
+  (instrument, program) = (state.instrument_of(key), program_of(state, key))
   for panel in possible_panels(state, key) {
-    for pianist in state.pianists.all().keys() {
+    for pianist in pianist_choices(state) {
       for room in instrument.audition_rooms {
         for warmup_room in instrument.warmup_rooms {
           for gap in 5..=15 by 5 {
             booking = Booking {
               key,
-              pieces: pieces_of(state, key),
+              program,
               panel,
               pianist,
               room,
@@ -189,6 +221,18 @@ type Mark = Int where 0 <= it <= 36
 type Surname = weiss | neri
 type Accompanist = p | q | y
 type Few = Int where 0 <= it <= 3
+type Manner = accompanied | first_alone | all_alone | with_kim
+
+fn Manner.program(self, first: Work, second: Work) -> Program {
+  titles = Set.of([Text(first.name), Text(second.name)]).keys()
+  alone: List<Text> = match self {
+    :accompanied | :with_kim => []
+    :first_alone => [first.name]
+    :all_alone => titles
+  }
+
+  Program { titles, alone, own_pianist: if self is :with_kim { "Kim" } else { none } }
+}
 
 type Step =
   | book(Who, Played, Mark)
@@ -198,12 +242,13 @@ type Step =
   | declare_pupil(Teacher, Who)
   | forget_teachers(Who)
   | rename(Teacher, Surname, is_other_name: Bool)
-  | play(Who, Played, Work, Work)
+  | play(Who, Played, Work, Work, Manner)
   | close(Resource, Mark)
   | agree(Accompanist, knows: Work, max_new_pieces: Few)
   | set_bench(Played, Lineup)
   | rearrange(Played, audition: Few, warmup: Few)
-  | reseat(booking: Mark, panel: Mark, Accompanist)
+  | set_accompaniment(Played, Accompaniment)
+  | reseat(booking: Mark, panel: Mark, Accompanist?)
   | wait(Few)
 
 table Lineup | usual: Str | substitutes: Str | min_core: Int | min_shared: Int {
@@ -226,9 +271,16 @@ fn Lineup.bench(self) -> Bench {
 
 // The other steps make their own choices, which the rules never have cause to refuse. So news of a
 // teacher is accepted however and whenever it comes.
-fn Step.may_be_refused(self, begun: [Booking]) -> Bool {
-  if self is :play(who, played, _, _) { return begun.any(it => it.key == key_of(who, played)) }
-  self is :close(_, _) | :agree(_, _, _) | :set_bench(_, _) | :reseat(_, _, _)
+fn Step.may_be_refused(self, begun: [Booking], all_fit: Bool) -> Bool {
+  if self is :play(who, played, _, _, _) {
+    return not all_fit or begun.any(it => it.key == key_of(who, played))
+  }
+
+  self is :close(_, _)
+    | :agree(_, _, _)
+    | :set_bench(_, _)
+    | :set_accompaniment(_, _)
+    | :reseat(_, _, _)
 }
 
 type Steps = List<Step> where it.size <= 24
@@ -261,17 +313,18 @@ fn crowded_school() -> State {
 }
 
 // How many of these pieces the pianist doesn't know, hasn't learned and isn't learning.
-fn extra_work(state: State, past: Past, pianist: Str, pieces: [Text]) -> Int {
-  knows = state.pianists.get(pianist)?.knows else panic("this is a pianist's id")
+fn extra_work(state: State, past: Past, pianist: Text?, program: Program) -> Int {
+  id = pianist else return 0
+  knows = state.pianists.get(id)?.knows else panic("this is a pianist's id")
   theirs = all_bookings(state).filter(booking => booking.pianist == pianist)
-  in_hand = theirs.flat_map(booking => copy booking.pieces) + past.learned_by(pianist)
-  pieces.count(title => not knows.titles.has(title) and not in_hand.has(title))
+  in_hand = theirs.flat_map(booking => booking.program.for_staff()) + past.learned_by(id)
+  program.for_staff().count(title => not knows.titles.has(title) and not in_hand.has(title))
 }
 
 fn expect_least_extra_work(state: State, past: Past, booking: Booking) {
-  able = able_pianists(state, past, booking, booking.pieces)
-  expect able.map(pianist => extra_work(state, past, pianist, booking.pieces)).min()
-    == extra_work(state, past, booking.pianist, booking.pieces)
+  able = able_pianists(state, past, booking, booking.program)
+  expect able.map(pianist => extra_work(state, past, pianist, booking.program)).min()
+    == extra_work(state, past, booking.pianist, booking.program)
 }
 
 // Checks the offers against the model, and books the first that's at `mark` or later.
@@ -300,13 +353,13 @@ fn book_an_offer(edit state: State, past: Past, key: Key, mark: Int) {
 }
 
 // Gives one of the bookings any panel that the office could ask for.
-fn reseat(edit state: State, booking: Int, panel: Int, pianist: Str) {
+fn reseat(edit state: State, booking: Int, panel: Int, pianist: Text?) {
   booked = all_bookings(state)
   if booked.is_empty() { return }
   key = booked[booking % booked.size].key
   (bench, audition) =
     (state.instrument_of(key).bench, state.audition_of(key) else panic("it's booked"))
-  judges = (bench.usual + bench.substitutes + audition.panel).filter(judge => judge != pianist)
+  judges = (bench.usual + bench.substitutes + audition.panel).filter(judge => pianist != judge)
   choices = panels_from(bench, judges)
   state.set_audition(key, Audition { ..audition, panel: choices[panel % choices.size], pianist })
 }
@@ -342,9 +395,19 @@ fn take_step(edit state: State, past: Past, step: Step) {
 
       repairs.keep_from_pupils(edit state, judge.name, minute(past.now))
     }
-    :play(who, played, first, second) => {
-      repertoire = Frozen.of(music.distinct_pieces([first.name, second.name]))
-      _ = state.applications.update(key_of(who, played), it => it.repertoire = repertoire)
+    :play(who, played, first, second, manner) => {
+      program = manner.program(first, second)
+      pieces = program.titles.map(title => Piece {
+        title,
+        key: title,
+        is_unaccompanied: program.alone.has(title),
+      })
+
+      _ = state.applications.update(key_of(who, played), it => {
+        it.repertoire = Frozen.of(pieces)
+        it.own_pianist = program.own_pianist
+      })
+
       repairs.keep_accompanied(edit state, key_of(who, played))
     }
     :close(resource, mark) => {
@@ -364,7 +427,10 @@ fn take_step(edit state: State, past: Past, step: Step) {
       it.warmup_minutes = 5 + 15 * warmup
       swap(edit it.audition_rooms, edit it.warmup_rooms)
     })
-    :reseat(booking, panel, pianist) => reseat(edit state, booking, panel, pianist.name)
+    :set_accompaniment(played, setting) =>
+      _ = state.instruments.update(played.name, it => it.accompaniment = setting)
+    :reseat(booking, panel, pianist) =>
+      reseat(edit state, booking, panel, pianist.map(it => Text(it.name)))
     :wait(_) => {}
   }
 }
@@ -406,12 +472,11 @@ fn expect_relieved(before: State, after: State, past: Past, was: Booking) {
   expect after.applications.get(was.key)?.canceled == :former_teacher
 }
 
-// The pianists who could play these pieces at this booking.
-fn able_pianists(state: State, past: Past, was: Booking, pieces: List<Text>) -> List<Text> {
+// The pianists who could play this program at this booking, which is just none if it needs nobody.
+fn able_pianists(state: State, past: Past, was: Booking, program: Program) -> List<Text?> {
   others = all_but(state, was.key)
-  state.pianists.all()
-    .keys()
-    .filter(pianist => is_legal(state, past, Booking { ..was, pieces, pianist }, others))
+  pianist_choices(state)
+    .filter(pianist => is_legal(state, past, Booking { ..was, program, pianist }, others))
 }
 
 // Expects that the step has changed this booking no more than it had to.
@@ -419,12 +484,13 @@ fn expect_least_change(before: State, after: State, past: Past, step: Step, was:
   match step {
     :book(who, played, _) | :cancel(who, played) if key_of(who, played) == was.key => {}
     :reseat(_, _, _) => {}
-    :play(who, played, _, _) if key_of(who, played) == was.key => {
-      pieces = pieces_of(after, was.key)
-      able = able_pianists(before, past, was, pieces)
-      expect find_booking(after, was.key) is some(now)
-        and now == Booking { ..was, pieces, pianist: now.pianist }
+    :play(who, played, first, second, manner) if key_of(who, played) == was.key => {
+      program = manner.program(first, second)
+      able = able_pianists(before, past, was, program)
+      now = find_booking(after, was.key) else panic("a save keeps its audition")
+      expect now == Booking { ..was, program, pianist: now.pianist }
         and (now.pianist == was.pianist) == able.has(was.pianist)
+      if now.pianist != was.pianist { expect_least_extra_work(before, past, now) }
     }
     else => if not past.has_begun(was)
         and teachers_of(after, was.key).any(judge => was.panel.has(judge)) {
@@ -443,10 +509,10 @@ fn compare_with_model(steps: [Step]) {
     if step is :wait(marks) { past.now += 5 * marks }
     var after = copy state, tx = saved_state.fake_tx("office", minute(past.now), office_role)
     take_step(edit after, past, step) catch error.Error { status: 409, .. } {
-      expect step is :play(who, played, first, second)
+      expect step is :play(who, played, first, second, manner)
         and find_booking(state, key_of(who, played)) is some(was)
-        and (able_pianists(state, past, was, [first.name, second.name]).is_empty()
-          or (past.has_begun(was) and was.pieces != [first.name, second.name]))
+        and (able_pianists(state, past, was, manner.program(first, second)).is_empty()
+          or (past.has_begun(was) and was.program != manner.program(first, second)))
       continue
     }
 
@@ -462,13 +528,15 @@ fn compare_with_model(steps: [Step]) {
     keeps_limits = after.pianists.all()
       .to_list()
       .all(((id, pianist)) => Set.of(later.learned_by(id)).size <= pianist.max_new_pieces)
+    all_fit = after.applications.all().keys().all(key => fits_instrument(after, key))
     is_all_legal = keeps_begun
+      and all_fit
       and keeps_limits
       and booked.all(
         booking => is_legal(after, later, booking, booked.filter(other => other.key != booking.key))
       )
     expect is_all_legal == (tx.broken_rule is none)
-    expect is_all_legal or step.may_be_refused(begun)
+    expect is_all_legal or step.may_be_refused(begun, all_fit)
     if is_all_legal {
       state = after
       past = later
@@ -491,7 +559,8 @@ test "scheduling agrees with the model on a busy day" {
     (who, played, mark) = (one_of(edit rng, Who.all), one_of(edit rng, Played.all), rng.below(37))
     steps.push(match rng.below(10) {
       0 | 1 => :name_teacher(who, one_of(edit rng, Teacher.all))
-      2 | 3 => :play(who, played, one_of(edit rng, Work.all), one_of(edit rng, Work.all))
+      2 | 3 =>
+        :play(who, played, one_of(edit rng, Work.all), one_of(edit rng, Work.all), :accompanied)
       4 => :close(one_of(edit rng, Resource.all), mark)
       else => :book(who, played, mark)
     })
@@ -515,7 +584,7 @@ test "scheduling agrees with the model as the school changes around its bookings
       6 => :declare_pupil(judge, who)
       7 => :forget_teachers(who)
       8 | 9 => :rename(judge, surname, mark % 2 == 0)
-      10 | 11 => :play(who, played, work, one_of(edit rng, Work.all))
+      10 | 11 => :play(who, played, work, one_of(edit rng, Work.all), :accompanied)
       12 => :agree(pianist, work, rng.below(4))
       13 => :set_bench(played, one_of(edit rng, Lineup.all))
       14 => :rearrange(played, rng.below(4), rng.below(4))
@@ -541,12 +610,35 @@ test "scheduling agrees with the model as auditions begin" {
       5 => :declare_pupil(judge, who)
       6 => :forget_teachers(who)
       7 => :rename(judge, surname, mark % 2 == 0)
-      8 | 9 => :play(who, played, work, one_of(edit rng, Work.all))
+      8 | 9 => :play(who, played, work, one_of(edit rng, Work.all), :accompanied)
       10 => :agree(pianist, work, rng.below(4))
       11 => :reseat(mark, rng.below(37), pianist)
       12 => :close(one_of(edit rng, Resource.all), mark)
       13..=15 => :cancel(who, played)
       else => :wait(1 + rng.below(3))
+    })
+  }
+
+  compare_with_model(steps)
+}
+
+// On this day applicants keep changing how they play, before and after their auditions begin.
+test "scheduling agrees with the model as pianists are needed and released" {
+  set_time_limit(120s)
+  var rng = random.new(u64(each(0..200))), steps = List<Step>()
+  for count in 0..60 {
+    (who, played, mark) = (one_of(edit rng, Who.all), one_of(edit rng, Played.all), rng.below(37))
+    (pianist, work) = (one_of(edit rng, Accompanist.all), one_of(edit rng, Work.all))
+    steps.push(match if 6 <= count < 12 { 0 } else { rng.below(20) } {
+      0 | 1 => :book(who, played, mark / 2)
+      2 => :name_teacher(who, one_of(edit rng, Teacher.all))
+      3 => :agree(pianist, work, rng.below(3))
+      4 => :reseat(mark, rng.below(37), if mark % 2 == 0 { pianist } else { none })
+      5 => :close(one_of(edit rng, Resource.all), mark)
+      6 => :cancel(who, played)
+      7 => :set_accompaniment(played, one_of(edit rng, Accompaniment.all))
+      8 | 9 => :wait(1 + rng.below(3))
+      else => :play(who, played, work, one_of(edit rng, Work.all), one_of(edit rng, Manner.all))
     })
   }
 
