@@ -98,7 +98,8 @@ def open_school(office):
 
 
 def book_everyone(judges):
-    """Each applicant has up to five of the usual judges replaced. Half of them share one pianist."""
+    """Each applicant has up to five of the usual judges replaced. Half of them share one pianist.
+    Every other application has an unaccompanied piece."""
     applicants, teachers = join("applicant", APPLICANTS), {}
     for n, applicant in enumerate(applicants):
         teachers[applicant["id"]] = [judge["id"] for i, judge in enumerate(judges[:5]) if n >> i & 1]
@@ -113,7 +114,8 @@ def book_everyone(judges):
         path = f"/applicants/{applicant['id']}/applications/{instrument}"
         pianist = 0 if n % 2 else n // 2 % PIANISTS
         pieces = [title(pianist, (20 * n + i) % 2000) for i in range(20)]
-        call(applicant["token"], "PUT", path, {"repertoire": pieces})
+        alone = pieces[-1:] if n // 2 % 2 else []
+        call(applicant["token"], "PUT", path, {"repertoire": pieces, "unaccompanied": alone})
         call(applicant["token"], "PUT", f"{path}/audition", {"start": next(starts)})
     return applicants, teachers
 
@@ -133,6 +135,22 @@ def make_late_changes(office, judges, pianists, form, applicant):
     call(office, "PUT", "/instruments/viol-0", {**form, "audition_minutes": 10})
     call(pianists[0]["token"], "PUT", f"/pianists/{pianists[0]['id']}/repertoire",
          {"knows": [], "max_new_pieces": 10_000})
+
+
+def change_accompaniment(office, form, applicant):
+    """The applicant gives up their pianist in each way, and then needs one again."""
+    path = f"/applicants/{applicant['id']}/applications/viol-1"
+    pieces = [title(0, number) for number in range(20)]
+    for extra in [{"unaccompanied": pieces * 14}, {"own_pianist": long_name("friend")}]:
+        released = call(applicant["token"], "PUT", path, {"repertoire": pieces, **extra})["audition"]
+        assert "pianist" not in released
+        assert all("pianist" not in offer for offer in call(office, "GET", f"{path}/offers")["offers"])
+        call(office, "PUT", f"{path}/audition/people", {"panel": [judge["id"] for judge in released["panel"]]})
+        regained = call(applicant["token"], "PUT", path, {"repertoire": pieces})["audition"]
+        assert regained.pop("pianist") and regained == released
+
+    call(office, "PUT", "/instruments/viol-1", {**form, "accompaniment": "required"})
+    call(office, "PUT", "/instruments/viol-1", {**form, "accompaniment": "none"}, status=409)
 
 
 def search_in_vain(office, judges, applicant):
@@ -170,6 +188,7 @@ def main():
         judges, pianists, form = open_school(office)
         applicants, teachers = book_everyone(judges)
         make_late_changes(office, judges, pianists, form, applicants[0])
+        change_accompaniment(office, form, applicants[2])
         search_in_vain(office, judges, applicants[31])
         teachers[applicants[0]["id"]].append(judges[0]["id"])
 
