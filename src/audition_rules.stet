@@ -260,6 +260,7 @@ fn keeps_agreements(before: State, after: State) -> Bool {
 
 fn is_within_agreement(state: State, id: Str) -> Bool {
   claim if result { is_within_limit(state, id) }
+  claim if state.pianists.row(id) is not none and is_within_limit(state, id) { result }
 
   // Someone who isn't a pianist has agreed to nothing.
   pianist = state.pianists.get(id) else return state.accompanied_by(id).is_empty()
@@ -274,6 +275,10 @@ fn is_within_agreement(state: State, id: Str) -> Bool {
       every i in 0..done {
         if plays_for(state, keys[i], id, piece) { to_learn.has(piece) }
       }
+    }
+
+    invariant every piece: Text {
+      if to_learn.has(piece) { promises.was_asked(state, id, piece) }
     }
 
     music.add_keys(edit to_learn, state.staff_pieces_of(key))
@@ -293,6 +298,7 @@ fn is_within_agreement(state: State, id: Str) -> Bool {
     pigeonhole(pieces, piece => piece, to_learn.keys())
   }
 
+  prove are_all_new(state, id, to_learn.keys())
   to_learn.size <= pianist.max_new_pieces
 }
 

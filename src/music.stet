@@ -92,13 +92,16 @@ pub fn all_unaccompanied(pieces: [Piece]) -> List<Piece> {
 pub fn has_accompanied(pieces: [Piece]) -> Bool { pieces.any(piece => not piece.is_unaccompanied) }
 
 pub fn keys_of(pieces: [Piece]) -> Set<Text> {
-  claim every piece in pieces { result.has(piece.key) }
+  claim every key: Text { result.has(key) == pieces.any(piece => piece.key == key) }
 
   Set.of(pieces.map(piece => copy piece.key))
 }
 
 pub fn add_keys(edit keys: Set<Text>, pieces: [Piece]) {
   claim keys.has_all(old keys) and every piece in pieces { keys.has(piece.key) }
+  claim every key: Text {
+    if keys.has(key) { (old keys).has(key) or pieces.any(piece => piece.key == key) }
+  }
 
   for piece in pieces { _ = keys.add(piece.key) }
 }
@@ -108,6 +111,8 @@ pub data Need { piece: Piece, at: Moment }
 
 // Returns the earliest need for each piece, earliest first.
 pub fn first_needs(needs: [Need]) -> List<Need> {
+  claim every need in result { needs.has(need) }
+
   var firsts = List<Need>(), seen = Set<Text>()
   for need in needs.sorted_by(each => each.at) {
     if seen.add(need.piece.key) { firsts.push(need) }

@@ -182,6 +182,12 @@ pub spec fn is_staff_piece(application: Application, piece: Str) -> Bool {
     and application.repertoire.any(each => each.key == piece and not each.is_unaccompanied)
 }
 
+// The piece is a staff piece in one of the pianist's auditions, or is on record from one that's
+// gone.
+pub spec fn was_asked(state: State, id: Str, piece: Str) -> Bool {
+  has_learned(state, id, piece) or any key: Key { plays_for(state, key, id, piece) }
+}
+
 pub spec fn has_learned(state: State, id: Str, piece: Str) -> Bool {
   state.pianists.row(id) is some(pianist) and pianist.learned.any(need => need.piece.key == piece)
 }

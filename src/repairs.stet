@@ -100,6 +100,17 @@ pub fn keep_accompanied(edit state: State, key: Key) {
     promises.is_within_limit(state, id)
   }
 
+  claim if succeeds and state.applications.row(key)?.audition is some(booked) {
+    promises.is_staffed(state, key, booked)
+  }
+
+  claim every other: Key {
+    differs_only_in_pianist(
+      (old state).applications.row(other)?.audition,
+      state.applications.row(other)?.audition,
+    )
+  }
+
   claim every now: Moment {
     if fits_timetable(old state, now) { fits_timetable(state, now) }
   }
@@ -118,6 +129,10 @@ pub fn keep_accompanied(edit state: State, key: Key) {
     code: "no_pianist",
   )
   state.set_audition(key, Audition { ..audition, pianist })
+}
+
+spec fn differs_only_in_pianist(was: Audition?, now: Audition?) -> Bool {
+  now?.warmup == was?.warmup and now?.stage == was?.stage and now?.panel == was?.panel
 }
 
 spec fn fits_timetable(state: State, now: Moment) -> Bool {

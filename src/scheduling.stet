@@ -20,6 +20,7 @@ pub fn propose(state: State, key: Key, start: Moment, now: Moment) -> Audition {
     is_impartial(state, key, result.panel) and is_comparable(state, key, result.panel)
   }
 
+  claim if succeeds { promises.is_staffed(state, key, result) }
   claim if succeeds and result.pianist is some(id) { has_agreed(state, key, id) }
 
   claim if succeeds {
@@ -91,6 +92,11 @@ fn choices_for(state: State, key: Key) -> Choices {
     every panel in result.panels {
       is_impartial(state, key, panel) and is_comparable(state, key, panel)
     }
+  }
+
+  claim if succeeds {
+    state.applications.row(key) is some(saved)
+      and (result.pianists is not none) == promises.has_staff_piece(saved)
   }
 
   claim if succeeds and result.pianists is some(ids) {
@@ -212,6 +218,11 @@ fn workload_of(state: State, id: Str) -> Workload {
     if has_learned(state, id, piece) { result.assigned.has(piece) }
   }
 
+  // Nothing counts that they weren't asked to play.
+  claim every piece: Text {
+    if result.assigned.has(piece) { promises.was_asked(state, id, piece) }
+  }
+
   pianist = state.pianists.get(id) else panic("this is a pianist's id")
   var assigned = pianist.learned_keys()
   keys = state.accompanied_by(id)
@@ -220,6 +231,10 @@ fn workload_of(state: State, id: Str) -> Workload {
       every i in 0..done {
         if plays_for(state, keys[i], id, piece) { assigned.has(piece) }
       }
+    }
+
+    invariant every piece: Text {
+      if assigned.has(piece) { promises.was_asked(state, id, piece) }
     }
 
     music.add_keys(edit assigned, state.staff_pieces_of(key))

@@ -6,6 +6,7 @@ import ./confirmations
 import ./music { Accompaniment, Library, Need, Piece }
 import ./panels { Bench }
 import ./planner { Audition, longest_visit }
+import ./promises
 import ./safeguards
 import ./times { Hours, Minutes, Span }
 
@@ -124,6 +125,12 @@ pub ApplicationIndexes is store.Indexes<Key, Application> {
         and every judge in booked.panel { @judge.has(judge) }
     }
 
+    claim every id: Text {
+      if @pianist.has(id) {
+        (old @pianist).has(id) or application.audition?.pianist == id
+      }
+    }
+
     @applicant.add(key.applicant)
     @instrument.add(key.instrument)
     audition = application.audition else return
@@ -194,6 +201,14 @@ pub fn State.cancel_audition(edit self, key: Key, why: Cancellation) {
 // Call this before an audition is canceled or withdrawn. If it has begun, its new staff pieces go
 // on counting against its pianist.
 pub fn State.remember_pieces(edit self, key: Key, now: Moment) {
+  claim every id: Text {
+    every piece: Text {
+      if promises.has_learned(self, id, piece) {
+        promises.has_learned(old self, id, piece) or promises.plays_for(old self, key, id, piece)
+      }
+    }
+  }
+
   audition = @audition_of(key) else return
   id = audition.pianist else return
   if not audition.has_begun(now) { return }
@@ -243,9 +258,7 @@ pub fn State.judged_by(self, judge: Str) -> List<Key> {
 
 pub fn State.accompanied_by(self, pianist: Str) -> List<Key> {
   claim every key: Key {
-    if @applications.row(key)?.audition is some(booked) and booked.pianist == pianist {
-      result.has(key)
-    }
+    result.has(key) == (@applications.row(key)?.audition?.pianist == pianist)
   }
 
   @applications.all_with_key(it => it.pianist, pianist).keys()
