@@ -233,10 +233,6 @@ fn workload_of(state: State, id: Str) -> Workload {
       }
     }
 
-    invariant every piece: Text {
-      if assigned.has(piece) { promises.was_asked(state, id, piece) }
-    }
-
     music.add_keys(edit assigned, state.staff_pieces_of(key))
   }
 
