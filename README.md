@@ -1,8 +1,8 @@
 # Audition panels and accompanists
 
 An HTTP service that books conservatory auditions. Each gets a warmup room, a pianist who knows or
-will learn the pieces, and a panel with none of the applicant's former teachers, which keeps enough
-judges in common with the other panels for a fair comparison. NOTES.md has the finer rules.
+will learn the pieces if it needs one, and a panel with none of the applicant's former teachers, which
+keeps enough judges in common with the other panels for a fair comparison. NOTES.md has the finer rules.
 
 ## Running it
 
@@ -60,7 +60,8 @@ api $office GET /judges | jq -r '.judges[] | .id + " " + ({name} | tojson)' |
 ```
 
 Earlier builds kept no record of an audition that was canceled or withdrawn after its start, so the
-pieces of those aren't counted.
+pieces of those aren't counted. Instruments from before `accompaniment` become `optional`, and their
+applications stay fully accompanied and keep their pianists.
 
 ## Routes
 
@@ -76,7 +77,7 @@ means that person or the office, and anyone else gets 404. `APP` stands for
 | `PUT`, `DELETE /rooms/:room` | office | `name`, `hours` |
 | `PUT`, `DELETE /judges/:id` | office | `name`, and `other_names`, which are kept if they're left out. The reply has both |
 | `PUT`, `DELETE /pianists/:id` | office | `name` |
-| `PUT`, `DELETE /instruments/:instrument` | office | as above |
+| `PUT`, `DELETE /instruments/:instrument` | office | as above, and `accompaniment` |
 | `GET`, `PUT /availability/:id` | own | `hours`, which replace the earlier ones |
 | `GET /pianists/:id` | own | what they know and agreed to |
 | `PUT /pianists/:id/repertoire` | that pianist | `knows`, `max_new_pieces` |
@@ -84,14 +85,14 @@ means that person or the office, and anyone else gets 404. `APP` stands for
 | `PUT`, `DELETE /judges/:id/pupils/:applicant` | own | a judge declares a former pupil |
 | `GET /applicants/:id/applications` | own | each with its `audition`, or why it was `canceled`, and `teachers_on_panel` |
 | `GET /instruments/:instrument/applications` | office | the same, for an instrument |
-| `PUT`, `DELETE APP` | own | `repertoire` |
+| `PUT`, `DELETE APP` | own | `repertoire`, `unaccompanied`, `own_pianist`. Each save replaces all three |
 | `GET APP/offers?from=&limit=` | own | the earliest auditions that could be booked |
 | `PUT`, `DELETE APP/audition` | own | `start` books or moves it |
-| `PUT APP/audition/people` | office | `panel`, `pianist` |
-| `GET /rooms/:room/schedule` | office | the room's warmups and auditions |
+| `PUT APP/audition/people` | office | `panel`, and `pianist` just when there's a staff piece |
+| `GET /rooms/:room/schedule` | office | the room's warmups and auditions, with any `pianist` or `own_pianist` |
 | `GET /rooms/:room/movements` | office | judges' entrances and exits |
-| `GET /judges/:id/schedule` | own | whom they hear, and what's played |
-| `GET /pianists/:id/music` | own | their pieces, which are new, and their auditions |
+| `GET /judges/:id/schedule` | own | whom they hear, with `repertoire`, `unaccompanied` and any `own_pianist` |
+| `GET /pianists/:id/music` | own | their staff pieces, which are new, and their auditions with just those pieces |
 
 The last four take `from` and `to`. A reply with a `next` may have more: pass that as `from` for
 offers, even if the page was empty, and otherwise as `cursor`. A refusal is
@@ -105,6 +106,26 @@ audition has begun stays on that panel, and the office decides whether to cancel
 If an audition is canceled or withdrawn after its start, its new pieces stay on the pianist's music
 list and count against their limit. A pianist starts a new season by listing them as known.
 
+### Playing alone, or with one's own pianist
+
+`unaccompanied` has the titles of the repertoire that are played alone, and is `[]` if it's left out.
+`own_pianist` names someone whom the applicant brings, and needs a piece to accompany. **It's only a
+name: the service books and checks nothing for that person,** even if they're one of ours.
+
+A *staff piece* is an accompanied piece in an application with no own pianist. An audition has one of
+our pianists just when it has a staff piece. Otherwise its offers and its booking leave `pianist` out.
+Saving a booked application keeps its time, rooms and panel. It releases the pianist or finds one as
+needed, and gets 409 `no_pianist` if none can play then. Once the audition has begun, a change gets 409.
+
+An instrument's `accompaniment` is kept if it's left out, and can't be changed to one that a stored
+application wouldn't fit.
+
+| `accompaniment` | Applications |
+|-|-|
+| `optional`, for a new instrument | may do any of the above |
+| `required` | get 409 `accompaniment_required` unless a piece is accompanied, by our pianist or their own |
+| `none` | have every piece saved as unaccompanied |
+
 ## Two limits
 
 - **List faculty teachers by id,** in `faculty_teachers`. Nobody confirms the names in `other_teachers`, and a teacher is missed if the name is misspelled, transliterated ("Mueller" for "Müller"), or both has an extra word and lacks one ("Sra. Rossi", "MJ Rossi" or "Rossi (cello)" for "Maria Rossi").
@@ -117,20 +138,24 @@ these is refused. So they hold for all stored auditions, whether a change books,
 or alters teachers, names, pieces, limits, hours or an instrument.
 - No judge of an audition that has yet to begin is the applicant, a teacher whom they listed by id or by a matching name, or one who declared them a pupil, provided that the clock isn't set back. A change leaves such a judge on a panel only if that audition has begun and is just as it was.
 - Each panel is full, keeps the required core, and shares the required number of judges with every other for its instrument.
-- No pianist has more distinct new pieces than they agreed to learn. That counts those of auditions that began and were then canceled or withdrawn, which no change forgets unless the pianist lists them as known or is removed.
+- An audition has one of our pianists exactly when it has a staff piece.
+- No pianist has more distinct new staff pieces than they agreed to learn. That counts those of auditions that began and were then canceled or withdrawn, which no change forgets unless the pianist lists them as known or is removed.
 - No two auditions need the same person or room at the same moment.
 - Whatever hasn't ended is within the hours of its judges, its pianist and its rooms, provided that the clock isn't set back.
 
+The same goes for every application, booked or not, fitting its instrument's `accompaniment`.
+
 **Proved, without relying on those checks:**
-- The audition that's chosen at booking keeps all five, starts when it was asked to, and has a warmup that's still to come and ends 5 to 15 minutes before it. That gap is also checked whenever an audition is made.
+- The audition that's chosen at booking keeps all six, starts when it was asked to, and has a warmup that's still to come and ends 5 to 15 minutes before it. That gap is also checked whenever an audition is made.
 - A mended panel has no former teacher, is free, and compares fairly with the rest. Mending changes nothing but panels, unless it cancels an audition and says `former_teacher`.
-- When new pieces are accepted, the pianist who's left with them is free and within their limit.
+- When a booked application is saved, it has a pianist exactly when it has a staff piece, and that pianist is free and within their limit. Finding or releasing them changes no audition's time, rooms or panel, and no route changes those along with an application's pieces or own pianist.
+- All that counts against a pianist, when they're chosen and when their limit is checked, is the staff pieces of their auditions and the pieces that are on record from those that are gone. An audition that goes adds only its own staff pieces to that record.
 - No route moves or drops a confirmed audition while changing its pieces or any other row, except to cancel it as `former_teacher`, or to leave its pieces with its pianist as it goes. One that goes leaves a reason, which stays until the application is booked again or withdrawn.
 - `teachers_on_panel` has just those of the panel who are barred. Their order is only tested.
 - The view of an applicant's details, and of each of their applications, doesn't depend on another applicant's rows.
 
 **Where the proofs stop:**
-- Two names are proved to match just when one has all the telling words of the other. Finding a name's words, leaving out its titles and initials, and finding a word that the other name joins or splits are only tested, and the proofs and the checks share that code. The same goes for deciding that two titles are one piece.
+- Two names are proved to match just when one has all the telling words of the other. Finding a name's words, leaving out its titles and initials, and finding a word that the other name joins or splits are only tested, and the proofs and the checks share that code. The same goes for deciding that two titles are one piece, and for marking the ones that a save lists as unaccompanied.
 - They'd allow a service that refused or canceled too much. That it doesn't is only tested.
 - They start from an empty server, and trust the store to return its rows and to discard a change that fails a check. Older bookings aren't looked at again when an upgrade matches more names (see Upgrading).
 
@@ -141,8 +166,8 @@ true one, that an audition which has begun is fixed, that nobody has two parts i
 nothing in use is removed, and the quotas.
 
 **Only tested:**
-- Against a model that tries every combination, as time passes: news of a teacher is never refused, the offers are just the possible times, a booking's pianist has least to add, a repair leaves other bookings alone and gives up only if no panel or pianist would do, and the checks of the five rules refuse nothing that's fair.
+- Against a model that tries every combination, as time passes: news of a teacher is never refused, the offers are just the possible times, a pianist who is chosen has least to add, a repair leaves other bookings alone and gives up only if no panel or pianist would do, and the checks of the rules above refuse nothing that's fair.
 - That each route shows a caller only what's theirs, and that no reply tells another applicant of someone's teachers or application before they book, or who has booked. NOTES.md says what a booking does show.
 - That canceling before the start frees the pieces, and that listing a piece as known forgets it.
 - That reseating by the office keeps the time and the rooms.
-- The reports, races, and surviving crashes. test/run.py runs the built server, and slow/full_size.sh does so with 10,000 auditions.
+- The reports, races, and surviving crashes. test/run.py runs the built server, slow/full_size.sh does so with 10,000 auditions, and test/upgrade.py starts it on an earlier build's data.
