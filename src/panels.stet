@@ -34,10 +34,18 @@ pub fn fair_panels(bench: Bench, barred: [Text], others: [Panel]) -> List<List<T
     every other in others { other.count(judge => panel.has(judge)) >= bench.min_shared }
   }
 
-  full_panels(bench, barred).filter(panel => {
-    in_common(bench.usual, panel) >= bench.min_core
-      and others.all(other => in_common(other, panel) >= bench.min_shared)
-  })
+  full_panels(bench, barred).filter(panel => is_fair(bench, panel, others))
+}
+
+// Whether the panel keeps the core, and shares enough judges with each of the `others`.
+pub fn is_fair(bench: Bench, panel: [Text], others: [Panel]) -> Bool {
+  in_common(bench.usual, panel) >= bench.min_core
+    and others.all(other => in_common(other, panel) >= bench.min_shared)
+}
+
+// The substitute comes last, as on a panel that's chosen at booking.
+pub fn replaced(panel: [Text], judge: Str, substitute: Str) -> List<Text> {
+  panel.filter(each => each != judge) + [substitute]
 }
 
 // Returns a fair panel that has the `seated` judges, if the `candidates` can complete one. Each is
@@ -72,7 +80,7 @@ fn most_in_common(other: [Text], seated: [Text], candidates: [Text], seats: Int)
   in_common(other, seated) + min(seats, in_common(other, candidates))
 }
 
-fn in_common(first: [Text], second: [Text]) -> Int { first.count(judge => second.has(judge)) }
+pub fn in_common(first: [Text], second: [Text]) -> Int { first.count(judge => second.has(judge)) }
 
 // Returns every way to give the barred judges' seats to substitutes. Those that use only earlier
 // substitutes come first, so applicants tend to get the same ones, and share more judges.

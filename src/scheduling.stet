@@ -167,7 +167,7 @@ pub fn relief_panel(state: State, key: Key, audition: Audition, ignored: Set<Key
 }
 
 // Returns the panels of the instrument's other applicants, apart from those that are `ignored`.
-fn rival_panels(state: State, key: Key, ignored: Set<Key>) -> Set<Panel> {
+pub fn rival_panels(state: State, key: Key, ignored: Set<Key>) -> Set<Panel> {
   claim every other: Key {
     if is_rival(key, other)
         and not ignored.has(other)
