@@ -8,6 +8,7 @@ import server/config
 import server/http
 import server/members
 import server/saved_state
+import ./absences
 import ./accounts
 import ./applicants
 import ./applications
@@ -27,6 +28,7 @@ fn add_routes(edit router: http.Router<Text>) {
   applicants.add_routes(edit router)
   applications.add_routes(edit router)
   bookings.add_routes(edit router)
+  absences.add_routes(edit router)
   reports.add_routes(edit router)
   router.health("/healthz", () => true)
 }

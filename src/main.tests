@@ -32,6 +32,7 @@ fn set_up_customer(name: Str) -> Customer {
   panel = [adler.id, enter("/login", "Brandt").id, xu.id]
   people = json.object().put("panel", panel).put("pianist", pat.id).finish()
   _ = office.put("{applicant.path()}/audition/people", people)
+  _ = office.post("/judges/{xu.id}/cover", scenes.span("09:00", "12:00"))
 
   // The office can remove only what isn't in use.
   visitor = sign_up("visitor-{name}")
@@ -71,6 +72,7 @@ fn set_up_customer(name: Str) -> Customer {
       (adler.client, "/pianists/*"),
       (adler.client, "/instruments/* except /instruments"),
       (adler.client, "/members"),
+      (adler.client, "/judges/:member/cover"),
       (pat.client, "/applicants/*"),
       (pat.client, "/rooms/*"),
       (pat.client, "/judges/* except /judges"),

@@ -1,0 +1,208 @@
+import server/scenarios { kill, Reply, start, TestClient, wait }
+import ./scenes {
+  add_pianist, appoint, at, form_for_instrument, hours_form, log_in, Person, room_form, School,
+  sign_up, span, with_server,
+}
+
+data Cast {
+  school: School,
+  office: TestClient,
+  adler: Person,
+  xu: Person,
+  young: Person,
+  ann: Person,
+  bob: Person,
+  cy: Person,
+}
+
+// The cello is heard by Adler, Brandt and Costa, or else by Xu and then Young. Everything is free
+// all day. Ann has booked 10:00 with Pat, Bob 11:00 with no pianist, and Cy 14:00 with Pat.
+fn open_school() -> Cast {
+  office = log_in("office")
+  add_rooms(office, ["hall", "studio"])
+  judges = add_judges(office, ["Adler", "Brandt", "Costa", "Xu", "Young"])
+  school = School { office, judges, pianist: add_pianist(office, "Pat", ["Air"], 0) }
+  expect set_hours(office, school.pianist, "00:00", "23:59") == 200
+  expect office.put("/instruments/cello", school.instrument_form()).status() == 200
+
+  Cast {
+    school,
+    office,
+    adler: judges[0],
+    xu: judges[3],
+    young: judges[4],
+    ann: enroll("Ann", "cello", "10:00", alone: []),
+    bob: enroll("Bob", "cello", "11:00", alone: ["Air"]),
+    cy: enroll("Cy", "cello", "14:00", alone: []),
+  }
+}
+
+fn add_rooms(office: TestClient, rooms: [Str]) {
+  for room in rooms {
+    expect office.put("/rooms/{room}", room_form("00:00", "23:59")).status() == 200
+  }
+}
+
+fn add_judges(office: TestClient, names: [Str]) -> List<Person> {
+  judges = names.map(name => appoint(office, "judges", name, name))
+  for judge in judges { expect set_hours(office, judge, "00:00", "23:59") == 200 }
+  judges
+}
+
+fn enroll(name: Str, instrument: Str, time: Str, alone: List<Text>) -> Person {
+  person = sign_up(name)
+  expect person.list_teachers([]).status() == 200
+  expect person.apply(["Air"], instrument, alone).status() == 200
+  expect person.book(time, instrument).status() == 200
+  person
+}
+
+fn set_hours(office: TestClient, person: Person, from: Str, to: Str) -> Int {
+  office.put("/availability/{person.id}", hours_form(from, to)).status()
+}
+
+fn ask(client: TestClient, judge: Person, from: Str = "09:00", to: Str = "12:00") -> Reply {
+  client.post("/judges/{judge.id}/cover", span(from, to))
+}
+
+fn texts(reply: Reply, list: Str, field: Str) -> List<Text> {
+  List.filled_by(reply.int_at("{list}.size"), i => reply.text_at("{list}.{i}.{field}"))
+}
+
+// Each applicant who is covered, with their substitute.
+fn covered(reply: Reply) -> List<Text> {
+  substitutes = texts(reply, "covered", "substitute.name")
+  applicants = texts(reply, "covered", "applicant.name")
+  List.filled_by(applicants.size, i => "{applicants[i]}: {substitutes[i]}")
+}
+
+fn uncovered(reply: Reply) -> List<Text> { texts(reply, "uncovered", "applicant.name") }
+
+fn is_empty(reply: Reply) -> Bool {
+  reply.status() == 200 and reply.body == `{"covered":[],"uncovered":[]}`
+}
+
+fn schedule(judge: Person) -> Reply { judge.client.get("/judges/{judge.id}/schedule") }
+fn heard_by(judge: Person) -> List<Text> { texts(schedule(judge), "auditions", "applicant.name") }
+
+fn slots(applicant: Person) -> List<Text> {
+  ["warmup", "stage"].map(part => applicant.application().json_at("applications.0.audition.{part}"))
+}
+
+test "a cover changes only the judge's seats in that span, and outlasts a restart" with scenarios {
+  with_server(() => {
+    Cast { office, adler, xu, ann, bob, cy, .. } = open_school()
+    (booked, cys) = (slots(ann) + slots(bob), cy.application().body)
+    (hours, instruments) = (office.get("/availability/{adler.id}"), office.get("/instruments"))
+
+    reply = ask(office, adler)
+    expect covered(reply) == ["Ann: Xu", "Bob: Xu"] and reply.json_at("uncovered") == "[]"
+    expect reply.text_at("covered.0.substitute.id") == xu.id
+    for field in ["0.applicant", "0.instrument", "0.stage", "1.applicant", "1.stage"] {
+      expect reply.json_at("covered.{field}") == schedule(xu).json_at("auditions.{field}")
+    }
+
+    for _ in 0..2 {
+      expect ann.panel() == ["Brandt", "Costa", "Xu"] and bob.panel() == ann.panel()
+      expect slots(ann) + slots(bob) == booked and cy.application().body == cys
+      expect ann.application().text_at("applications.0.audition.pianist.name") == "Pat"
+      expect not bob.application().contains(`"pianist"`)
+      expect heard_by(xu) == ["Ann", "Bob"] and heard_by(adler) == ["Cy"]
+      expect office.get("/availability/{adler.id}").body == hours.body
+      expect office.get("/instruments").body == instruments.body
+      kill()
+      start([])
+    }
+
+    expect is_empty(ask(office, adler))
+  })
+}
+
+test "a substitute has to be free for the whole audition" with scenarios {
+  with_server(() => {
+    Cast { office, adler, xu, .. } = open_school()
+    expect set_hours(office, xu, "00:00", "11:10") == 200
+    expect covered(ask(office, adler)) == ["Ann: Xu", "Bob: Young"]
+    expect set_hours(office, adler, "12:00", "23:59") == 200
+  })
+}
+
+test "an audition that nobody can cover stays as it is, until the office moves it" with scenarios {
+  with_server(() => {
+    Cast { office, adler, xu, young, ann, .. } = open_school()
+    expect set_hours(office, xu, "10:10", "23:59") == 200
+    expect office.put("/availability/{young.id}", `{"hours":[]}`).status() == 200
+    anns = ann.application().body
+
+    reply = ask(office, adler)
+    expect reply.status() == 200 and uncovered(reply) == ["Ann"] and covered(reply) == ["Bob: Xu"]
+    expect ann.application().body == anns and not reply.json_at("uncovered").contains("substitute")
+    for field in ["applicant", "instrument", "stage"] {
+      expect reply.json_at("uncovered.0.{field}") == schedule(adler).json_at("auditions.0.{field}")
+    }
+
+    expect set_hours(office, adler, "12:00", "23:59") == 409
+    expect office.put("{ann.path("cello")}/audition", `{"start":"` + at("15:00") + `"}`).status()
+      == 200
+    expect set_hours(office, adler, "12:00", "23:59") == 200
+  })
+}
+
+test "a warmup doesn't count, and neither does touching an end of the span" with scenarios {
+  with_server(() => {
+    Cast { office, adler, .. } = open_school()
+    expect is_empty(ask(office, adler, "10:20", "11:00"))
+    reply = ask(office, adler, "10:19", "11:00")
+    expect covered(reply) == ["Ann: Xu"] and uncovered(reply) == []
+  })
+}
+
+test "a cover reaches every instrument, and passes over a substitute who is sitting elsewhere"
+    with scenarios {
+  with_server(() => {
+    Cast { office, adler, xu, .. } = open_school()
+    add_rooms(office, ["annex", "attic"])
+    ids = add_judges(office, ["Ek", "Falk", "Zhou"]).map(judge => copy judge.id)
+    viola = form_for_instrument([xu.id, ids[0], ids[1]], [ids[2]], 2)
+      .replace(`"hall"`, `"annex"`)
+      .replace(`"studio"`, `"attic"`)
+    expect office.put("/instruments/viola", viola).status() == 200
+    _ = enroll("Dee", "viola", "10:00", alone: ["Air"])
+
+    expect covered(ask(office, adler)) == ["Ann: Young", "Bob: Xu"]
+    reply = ask(office, xu)
+    expect covered(reply) == ["Dee: Zhou", "Bob: Young"]
+    expect texts(reply, "covered", "instrument") == ["viola", "cello"]
+  })
+}
+
+test "only the office may ask, only about a judge, and for at most 7 days" with scenarios {
+  with_server(() => {
+    Cast { school, office, adler, ann, .. } = open_school()
+    before = office.get("/instruments/cello/applications").body
+    week = span("09:00", "12:00").replace(at("12:00"), "2027-03-09T09:00:00Z")
+    path = "/judges/{adler.id}/cover"
+
+    expect ask(adler.client, adler).status() == 403 and ask(ann.client, adler).status() == 403
+    expect ask(office, school.pianist).status() == 404
+    expect ask(office, adler, "10:00", "10:00").status() == 400
+    expect ask(office, adler, "12:00", "09:00").status() == 400
+    expect office.post(path, week.replace("09T09:00", "09T09:01")).status() == 400
+    expect office.post(path, `{"start":"0000-01-01T00:00:00Z","end":"9999-12-31T23:59:59Z"}`)
+        .status()
+      == 400
+    expect office.get("/instruments/cello/applications").body == before
+    expect covered(office.post(path, week)) == ["Ann: Xu", "Bob: Xu", "Cy: Xu"]
+  })
+}
+
+test "an audition that has begun is in neither list" with scenarios {
+  with_server(() => {
+    Cast { office, adler, ann, .. } = open_school()
+    anns = ann.application().body
+    wait(25h + 5m)
+    reply = ask(office, adler)
+    expect covered(reply) == ["Bob: Xu"] and uncovered(reply) == []
+    expect ann.application().body == anns
+  })
+}
