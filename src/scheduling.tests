@@ -3,6 +3,7 @@
 import random
 import server/saved_state
 import ./audition_rules
+import ./cover
 import ./fixtures { during, letters, minute, small_school }
 import ./music { Accompaniment, Piece }
 import ./panels { Bench }
@@ -249,6 +250,7 @@ type Step =
   | rearrange(Played, audition: Few, warmup: Few)
   | set_accompaniment(Played, Accompaniment)
   | reseat(booking: Mark, panel: Mark, Accompanist?)
+  | cover(Teacher, from: Mark, length: Mark)
   | wait(Few)
 
 table Lineup | usual: Str | substitutes: Str | min_core: Int | min_shared: Int {
@@ -364,6 +366,61 @@ fn reseat(edit state: State, booking: Int, panel: Int, pianist: Text?) {
   state.set_audition(key, Audition { ..audition, panel: choices[panel % choices.size], pianist })
 }
 
+fn Booking.with_substitute(self, judge: Str, substitute: Text?) -> Booking {
+  id = substitute else return self
+  Booking { ..self, panel: @panel.filter(each => each != judge) + [id] }
+}
+
+// The substitutes who could take the judge's seat, if the other bookings were `others`.
+fn able_substitutes(
+  state: State,
+  past: Past,
+  was: Booking,
+  judge: Str,
+  others: [Booking],
+) -> List<Text> {
+  state.instrument_of(was.key).bench.substitutes.filter(id => {
+    not was.panel.has(id) and is_legal(state, past, was.with_substitute(judge, id), others)
+  })
+}
+
+// Covers for the judge, and checks what that did against the model.
+fn cover_for(edit state: State, past: Past, judge: Str, from: Int, to: Int) {
+  before = copy state
+  missed = all_bookings(before)
+    .filter(
+      it => it.panel.has(judge) and not past.has_begun(it) and from < it.end and it.start < to
+    )
+    .sorted_by(it => it.start)
+  rest = all_bookings(before).filter(it => not missed.has(it))
+
+  outcomes = cover.arrange(edit state, judge, during(from, to), minute(past.now))
+  expect outcomes.map(it => copy it.key) == missed.map(it => copy it.key)
+  left = List.filled_by(missed.size, i => missed[i].with_substitute(judge, outcomes[i].substitute))
+  expect all_bookings(state) == (rest + left).sorted_by(it => copy it.key)
+
+  // Nobody is passed over whom the office could have seated, by going through them one at a time.
+  for at, was in missed {
+    listed = before.instrument_of(was.key).bench.substitutes
+    passed_over = match outcomes[at].substitute {
+      some(id) => listed[..listed.find(id) else panic("only a substitute is seated")]
+      none => listed[..]
+    }
+
+    able = able_substitutes(before, past, was, judge, rest + left[..at] + missed[at + 1..])
+    expect not passed_over.any(id => able.has(id))
+  }
+
+  // If they can all have their first choices, they do.
+  first_choices = missed.map(was => {
+    was.with_substitute(judge, able_substitutes(before, past, was, judge, rest).first())
+  })
+
+  if first_choices.all(it => is_legal(before, past, it, first_choices.filter(each => each != it))) {
+    expect left == first_choices
+  }
+}
+
 fn change_teachers(edit state: State, past: Past, who: Who, change: fn(edit Applicant)) {
   _ = state.applicants.update(who.name, change)
   repairs.keep_impartial(edit state, state.keys_of(who.name), minute(past.now))
@@ -431,6 +488,8 @@ fn take_step(edit state: State, past: Past, step: Step) {
       _ = state.instruments.update(played.name, it => it.accompaniment = setting)
     :reseat(booking, panel, pianist) =>
       reseat(edit state, booking, panel, pianist.map(it => Text(it.name)))
+    :cover(judge, from, length) =>
+      cover_for(edit state, past, judge.name, 5 * from, 5 * (from + length + 1))
     :wait(_) => {}
   }
 }
@@ -483,7 +542,7 @@ fn able_pianists(state: State, past: Past, was: Booking, program: Program) -> Li
 fn expect_least_change(before: State, after: State, past: Past, step: Step, was: Booking) {
   match step {
     :book(who, played, _) | :cancel(who, played) if key_of(who, played) == was.key => {}
-    :reseat(_, _, _) => {}
+    :reseat(_, _, _) | :cover(_, _, _) => {}
     :play(who, played, first, second, manner) if key_of(who, played) == was.key => {
       program = manner.program(first, second)
       able = able_pianists(before, past, was, program)
@@ -639,6 +698,28 @@ test "scheduling agrees with the model as pianists are needed and released" {
       7 => :set_accompaniment(played, one_of(edit rng, Accompaniment.all))
       8 | 9 => :wait(1 + rng.below(3))
       else => :play(who, played, work, one_of(edit rng, Work.all), one_of(edit rng, Manner.all))
+    })
+  }
+
+  compare_with_model(steps)
+}
+
+// On this day the panels come to differ, and their judges keep falling ill.
+test "scheduling agrees with the model as absent judges are covered" {
+  set_time_limit(120s)
+  var rng = random.new(u64(each(0..200))), steps = List<Step>()
+  steps.push(:set_bench(:violin, one_of(edit rng, [Lineup.normal, :loose, :reshuffled, :duo])))
+  for count in 0..50 {
+    (who, played, mark) = (one_of(edit rng, Who.all), one_of(edit rng, Played.all), rng.below(37))
+    judge = one_of(edit rng, Teacher.all)
+    steps.push(match if count < 7 { 0 } else { rng.below(20) } {
+      0 => :book(who, played, mark / 2)
+      1 => :name_teacher(who, judge)
+      2 => :close(one_of(edit rng, Resource.all), mark)
+      3 => :wait(1 + rng.below(3))
+      4..=13 => :reseat(mark, rng.below(37), one_of(edit rng, Accompanist.all))
+      14..=16 => :cover(judge, 0, 36)
+      else => :cover(judge, mark / 2, rng.below(20))
     })
   }
 
