@@ -1,4 +1,5 @@
-import server/scenarios { kill, Reply, start, TestClient, wait }
+import tasks
+import server/scenarios { kill, power_loss, Reply, start, TestClient, wait }
 import ./scenes {
   add_pianist, appoint, at, form_for_instrument, hours_form, log_in, Person, room_form, School,
   sign_up, span, with_server,
@@ -204,5 +205,63 @@ test "an audition that has begun is in neither list" with scenarios {
     reply = ask(office, adler)
     expect covered(reply) == ["Bob: Xu"] and uncovered(reply) == []
     expect ann.application().body == anns
+  })
+}
+
+test "of two covers that race for one judge, just one deals with each audition" with scenarios {
+  with_server(() => {
+    Cast { office, adler, .. } = open_school()
+    replies = simulate(only: [], () => tasks.map_index(2, _ => ask(office, adler)))
+    expect covered(replies[0]) + covered(replies[1]) == ["Ann: Xu", "Bob: Xu"]
+    expect replies.any(reply => is_empty(reply))
+  })
+}
+
+test "two judges who are covered at once never cost an audition its core" with scenarios {
+  with_server(() => {
+    Cast { school, office, .. } = open_school()
+    replies = simulate(only: [], () => tasks.map_index(2, i => ask(office, school.judges[i])))
+    expect replies.map(reply => uncovered(reply)).sorted() == [[], ["Ann", "Bob"]]
+    for i, reply in replies {
+      expect heard_by(school.judges[i]) == uncovered(reply) + ["Cy"]
+    }
+  })
+}
+
+test "a substitute who drops out during a cover is either seated or let go" with scenarios {
+  with_server(() => {
+    Cast { office, adler, xu, .. } = open_school()
+    replies = simulate(only: [], () => tasks.map_index(2, i => match i {
+      0 => ask(office, adler)
+      else => xu.client.put("/availability/{xu.id}", hours_form("13:00", "23:59"))
+    }))
+
+    if replies[1].status() == 200 {
+      expect covered(replies[0]) == ["Ann: Young", "Bob: Young"]
+    } else {
+      expect replies[1].status() == 409 and covered(replies[0]) == ["Ann: Xu", "Bob: Xu"]
+    }
+  })
+}
+
+test "whatever fails, a cover is saved whole or not at all, and its reply stays true"
+    with scenarios {
+  with_server(() => {
+    Cast { office, adler, xu, young, ann, bob, cy, .. } = open_school()
+    expect set_hours(office, xu, "10:10", "23:59") == 200
+    expect set_hours(office, young, "12:00", "23:59") == 200
+    booked = slots(ann) + slots(bob) + slots(cy)
+
+    reply = simulate(() => ask(office, adler, "09:00", "15:00"))
+    if reply.end is :status(200) {
+      expect uncovered(reply) == ["Ann"] and covered(reply) == ["Bob: Xu", "Cy: Xu"]
+      power_loss()
+      start([])
+      expect heard_by(adler) == ["Ann"]
+    }
+
+    expect heard_by(adler) + heard_by(xu) == ["Ann", "Bob", "Cy"] and heard_by(xu).size != 1
+    expect uncovered(ask(office, adler, "09:00", "15:00")) == ["Ann"]
+    expect heard_by(xu) == ["Bob", "Cy"] and slots(ann) + slots(bob) + slots(cy) == booked
   })
 }
