@@ -9,7 +9,10 @@ import ./times { Span }
 import ./views { PersonView, SlotView }
 
 pub fn add_routes(edit router: http.Router<Text>) {
-  router.write("POST /judges/:member/cover", cover_for)
+  // A week may have 2,000 auditions, and each compares its judges' names with the teachers'.
+  router.with(http.Options { cpu: 20s }, group => {
+    group.write("POST /judges/:member/cover", cover_for)
+  })
 }
 
 const longest_absence = 7 * 24h

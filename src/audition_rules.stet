@@ -153,14 +153,26 @@ fn is_comparable(before: State, after: State) -> Bool {
     all_panels_compare(after)
   }
 
-  all_edited(before, after, (key, audition) => panel_fits(after, key, audition.panel))
+  // A cover may edit thousands of auditions, so each instrument's panels are gathered just once.
+  edited = changed(before.applications, after.applications)
+    .filter(key => after.audition_of(key) is not none)
+  Set.of(edited.map(key => copy key.instrument)).all(id => panels_fit(after, id, edited))
     and changed(before.instruments, after.instruments).all(id => all_panels_fit(after, id))
 }
 
-fn panel_fits(state: State, key: Key, panel: Panel) -> Bool {
-  claim if result { promises.is_comparable(state, key, panel) }
+fn panels_fit(state: State, instrument: Str, keys: [Key]) -> Bool {
+  claim every key in keys {
+    if result
+        and key.instrument == instrument
+        and state.applications.row(key)?.audition is some(audition) {
+      promises.is_comparable(state, key, audition.panel)
+    }
+  }
 
-  fits(panel, state.instrument_of(key).bench, booked_panels(state, key.instrument))
+  booked = booked_panels(state, instrument)
+  all_booked(state, keys, (key, audition) => {
+    key.instrument != instrument or fits(audition.panel, state.instrument_of(key).bench, booked)
+  })
 }
 
 fn all_panels_fit(state: State, instrument: Str) -> Bool {
@@ -251,11 +263,11 @@ fn keeps_agreements(before: State, after: State) -> Bool {
     no_pianist_is_overworked(after)
   }
 
-  all_edited(
-    before,
-    after,
-    (_, audition) => audition.pianist is not some(id) or is_within_agreement(after, id),
-  ) and changed(before.pianists, after.pianists).all(id => is_within_agreement(after, id))
+  // Each pianist is tested once, however many of their auditions were edited.
+  playing = changed(before.applications, after.applications)
+    .filter_map(key => copy after.audition_of(key)?.pianist)
+  Set.of(playing + changed(before.pianists, after.pianists))
+    .all(id => is_within_agreement(after, id))
 }
 
 fn is_within_agreement(state: State, id: Str) -> Bool {

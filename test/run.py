@@ -162,6 +162,22 @@ def search_in_vain(office, judges, applicant):
     assert page["offers"] == [] and page["next"]
 
 
+def cover_a_week(office, judge):
+    """The judge is on every panel, and has to stay on those that are down to their core.
+    Returns the auditions that they're left with."""
+    week = {"start": at(0), "end": at(1440 * 7)}
+    booked = stages(call(office, "GET", f"/judges/{judge['id']}/schedule")["auditions"])
+    reply = call(office, "POST", f"/judges/{judge['id']}/cover", week)
+    covered, uncovered = stages(reply["covered"]), stages(reply["uncovered"])
+    assert len(covered) > len(uncovered) > 0
+    assert sorted(covered + uncovered) == [start for start in booked if start < week["end"]]
+    return sorted(set(booked) - set(covered))
+
+
+def stages(auditions):
+    return [audition["stage"]["start"] for audition in auditions]
+
+
 def check_reports(office, judges, pianists, teachers):
     auditions = call(office, "GET", "/rooms/room-0/schedule")["schedule"]
     assert len(auditions) == 5 * APPLICANTS
@@ -190,6 +206,7 @@ def main():
         make_late_changes(office, judges, pianists, form, applicants[0])
         change_accompaniment(office, form, applicants[2])
         search_in_vain(office, judges, applicants[31])
+        still_to_hear = cover_a_week(office, judges[7])
         teachers[applicants[0]["id"]].append(judges[0]["id"])
 
         # The bookings are really on the disk.
@@ -197,6 +214,7 @@ def main():
         server.wait()
         server = start()
         check_reports(office, judges, pianists, teachers)
+        assert stages(call(office, "GET", f"/judges/{judges[7]['id']}/schedule")["auditions"]) == still_to_hear
         server.terminate()
         assert server.wait(10) == 0
     finally:
