@@ -153,11 +153,20 @@ fn is_comparable(before: State, after: State) -> Bool {
     all_panels_compare(after)
   }
 
-  // A cover may edit thousands of auditions, so each instrument's panels are gathered just once.
-  edited = changed(before.applications, after.applications)
-    .filter(key => after.audition_of(key) is not none)
-  Set.of(edited.map(key => copy key.instrument)).all(id => panels_fit(after, id, edited))
+  all_fit(after, changed(before.applications, after.applications))
     and changed(before.instruments, after.instruments).all(id => all_panels_fit(after, id))
+}
+
+// A cover may edit thousands of auditions, so each instrument's panels are gathered just once.
+fn all_fit(state: State, keys: [Key]) -> Bool {
+  claim every key in keys {
+    if result and state.applications.row(key)?.audition is some(audition) {
+      promises.is_comparable(state, key, audition.panel)
+    }
+  }
+
+  booked = keys.filter(key => state.audition_of(key) is not none)
+  Set.of(booked.map(key => copy key.instrument)).keys().all(id => panels_fit(state, id, booked))
 }
 
 fn panels_fit(state: State, instrument: Str, keys: [Key]) -> Bool {
@@ -263,11 +272,18 @@ fn keeps_agreements(before: State, after: State) -> Bool {
     no_pianist_is_overworked(after)
   }
 
-  // Each pianist is tested once, however many of their auditions were edited.
-  playing = changed(before.applications, after.applications)
-    .filter_map(key => copy after.audition_of(key)?.pianist)
-  Set.of(playing + changed(before.pianists, after.pianists))
-    .all(id => is_within_agreement(after, id))
+  pianists_of(after, changed(before.applications, after.applications))
+      .all(id => is_within_agreement(after, id))
+    and changed(before.pianists, after.pianists).all(id => is_within_agreement(after, id))
+}
+
+// Each comes once, however many of these auditions are theirs.
+fn pianists_of(state: State, keys: [Key]) -> List<Text> {
+  claim every key in keys {
+    state.applications.row(key)?.audition?.pianist is not some(id) or result.has(id)
+  }
+
+  Set.of(keys.filter_map(key => copy state.audition_of(key)?.pianist)).keys()
 }
 
 fn is_within_agreement(state: State, id: Str) -> Bool {

@@ -1,8 +1,9 @@
 // Gives an absent judge's seats to substitutes. Nothing else about an audition changes.
 import ./panels { Panel }
 import ./planner { Audition }
+import ./promises
 import ./scheduling
-import ./state { Key, State }
+import ./state { Application, Key, State }
 import ./times { Span }
 
 // `substitute` is none if the audition stays as it was.
@@ -10,8 +11,41 @@ pub data Outcome { key: Key, substitute: Text? }
 
 // Returns what became of each audition that the judge would miss, earliest first.
 pub fn arrange(edit state: State, judge: Str, absence: Span, now: Moment) -> List<Outcome> {
+  // It moves and cancels nothing, and takes nobody else's part away.
+  claim identical(state, State { ..old state, applications: state.applications })
+    and state.applications.has_same_origin((old state).applications)
+  claim every key: Key {
+    loses_only(judge, (old state).applications.row(key), state.applications.row(key))
+  }
+
+  // Each audition that the judge would miss has one outcome, and no other is touched.
+  claim result.all_distinct(outcome => outcome.key)
+  claim every key: Key {
+    would_miss(old state, key, judge, absence, now) == any outcome in result { outcome.key == key }
+  }
+
+  claim every key: Key {
+    would_miss(old state, key, judge, absence, now)
+      or state.applications.row(key) == (old state).applications.row(key)
+  }
+
+  claim every outcome in result { is_true(outcome, judge, old state, state) }
+  claim every outcome in result {
+    outcome.substitute is not some(id) or may_step_in(old state, outcome.key, id)
+  }
+
   outcomes = choose(vacancies_of(state, judge, missed_by(state, judge, absence, now)))
-  for outcome in outcomes {
+  for done, outcome in outcomes {
+    invariant every i in 0..done { is_true(outcomes[i], judge, old state, state) }
+    invariant every key: Key {
+      (any i in 0..done { outcomes[i].key == key })
+        or state.applications.row(key) == (old state).applications.row(key)
+    }
+
+    invariant every key: Key {
+      loses_only(judge, (old state).applications.row(key), state.applications.row(key))
+    }
+
     substitute = outcome.substitute else continue
     audition = booked(state, outcome.key)
 
@@ -28,12 +62,21 @@ fn booked(state: State, key: Key) -> Audition {
 }
 
 fn missed_by(state: State, judge: Str, absence: Span, now: Moment) -> List<Key> {
-  state.judged_by(judge)
-    .filter(key => {
-      audition = booked(state, key)
-      not audition.has_begun(now) and audition.stage.time.overlaps(absence)
-    })
-    .sorted_by(key => booked(state, key).stage.time.start)
+  claim result.all_distinct(key => key)
+  claim every key: Key {
+    result.has(key) == would_miss(state, key, judge, absence, now)
+  }
+
+  missed = state.judged_by(judge).filter(key => {
+    state.audition_of(key) is some(audition)
+      and not audition.has_begun(now)
+      and audition.stage.time.overlaps(absence)
+  })
+
+  spec unordered = missed
+  ordered = missed.sorted_by(key => booked(state, key).stage.time.start)
+  proof permutation_distinct(unordered, ordered, key => key)
+  ordered
 }
 
 // A seat to fill. Any of the `candidates` could take it, but for the other vacancies' panels.
@@ -44,6 +87,11 @@ fn Vacancy.filled_by(self, substitute: Str) -> List<Text> {
 }
 
 fn vacancies_of(state: State, judge: Str, keys: [Key]) -> List<Vacancy> {
+  claim result.size == keys.size and every i in 0..keys.size {
+    result[i].key == keys[i]
+      and every id in result[i].candidates { may_step_in(state, keys[i], id) }
+  }
+
   // The panels that this cover leaves alone, by instrument. Finding them reads many rows.
   var settled = Map<Text, List<Panel>>(), vacancies = List<Vacancy>()
   for key in keys {
@@ -59,6 +107,8 @@ fn vacancies_of(state: State, judge: Str, keys: [Key]) -> List<Vacancy> {
 
 // One judge's auditions never overlap, so covering one doesn't change who is free for another.
 fn vacancy_of(state: State, key: Key, judge: Str, settled: [Panel]) -> Vacancy {
+  claim result.key == key and every id in result.candidates { may_step_in(state, key, id) }
+
   (audition, bench) = (booked(state, key), state.instrument_of(key).bench)
   free = scheduling.free_among(state, key, bench.substitutes, audition.stage.time)
     .filter(id => not audition.panel.has(id) and audition.pianist != id)
@@ -77,10 +127,16 @@ fn vacancy_of(state: State, key: Key, judge: Str, settled: [Panel]) -> Vacancy {
 // absent judge in common can only change together. But if it turns out to stay, each choice that
 // doesn't suit it is struck out, and they all choose again. That ends, as the candidates run out.
 fn choose(take vacancies: List<Vacancy>) -> List<Outcome> {
+  claim are_drawn_from(result, old vacancies)
+
   loop {
+    invariant are_narrowed(old vacancies, vacancies)
+
     outcomes = choose_in_order(vacancies)
     var staying = Standing {}, is_done = true
     for at, outcome in reverse outcomes {
+      invariant are_narrowed(old vacancies, vacancies)
+
       edit vacancy = vacancies[at]
       match outcome.substitute {
         none => staying.add(vacancy, vacancy.panel)
@@ -97,6 +153,8 @@ fn choose(take vacancies: List<Vacancy>) -> List<Outcome> {
 
 // Each vacancy gets its first candidate who suits the earlier ones, as they were left.
 fn choose_in_order(vacancies: [Vacancy]) -> List<Outcome> {
+  claim are_drawn_from(result, vacancies)
+
   var earlier = Standing {}, outcomes = List<Outcome>()
   for vacancy in vacancies {
     substitute = vacancy.candidates.first_where(id => earlier.allows(vacancy, id))
@@ -119,4 +177,61 @@ fn Standing.allows(self, vacancy: Vacancy, substitute: Str) -> Bool {
   @seated.all(((instrument, panel)) => {
     instrument != vacancy.key.instrument or panels.in_common(panel, proposed) >= vacancy.min_shared
   })
+}
+
+spec fn would_miss(state: State, key: Key, judge: Str, absence: Span, now: Moment) -> Bool {
+  state.applications.row(key)?.audition is some(audition)
+    and audition.panel.has(judge)
+    and now < audition.stage.time.start
+    and audition.stage.time.start < absence.end
+    and absence.start < audition.stage.time.end
+}
+
+// Only the panel may differ, and it still has everyone but the judge.
+spec fn loses_only(judge: Str, was: Application?, now: Application?) -> Bool {
+  earlier = was?.audition else return now == was
+  now?.repertoire == was?.repertoire
+    and now?.own_pianist == was?.own_pianist
+    and now?.audition is some(later)
+    and later.warmup == earlier.warmup
+    and later.stage == earlier.stage
+    and later.pianist == earlier.pianist
+    and every id in earlier.panel { id == judge or later.panel.has(id) }
+}
+
+// The audition is as it was, or else has just the outcome's substitute in place of the judge.
+spec fn is_true(outcome: Outcome, judge: Str, before: State, after: State) -> Bool {
+  (was, now) = (before.applications.row(outcome.key), after.applications.row(outcome.key))
+  substitute = outcome.substitute else return now == was
+  was?.audition is some(earlier)
+    and now?.audition is some(later)
+    and every id: Text {
+      later.panel.has(id) == (id != judge and (id == substitute or earlier.panel.has(id)))
+    }
+    and later.panel.has(substitute)
+}
+
+// They're a listed substitute who is free, has no part in the audition, and didn't teach its
+// applicant.
+spec fn may_step_in(state: State, key: Key, id: Str) -> Bool {
+  state.applications.row(key)?.audition is some(audition)
+    and state.instruments.row(key.instrument) is some(instrument)
+    and instrument.bench.substitutes.has(id)
+    and not audition.panel.has(id)
+    and audition.pianist != id
+    and promises.can_attend(state, key, id, audition.stage.time)
+    and promises.may_hear(state, id, key.applicant)
+}
+
+spec fn are_drawn_from(outcomes: [Outcome], vacancies: [Vacancy]) -> Bool {
+  outcomes.size == vacancies.size and every i in 0..outcomes.size {
+    outcomes[i].key == vacancies[i].key
+      and (outcomes[i].substitute is not some(id) or vacancies[i].candidates.has(id))
+  }
+}
+
+spec fn are_narrowed(was: [Vacancy], now: [Vacancy]) -> Bool {
+  now.size == was.size and every i in 0..now.size {
+    now[i].key == was[i].key and every id in now[i].candidates { was[i].candidates.has(id) }
+  }
 }

@@ -131,6 +131,12 @@ pub ApplicationIndexes is store.Indexes<Key, Application> {
       }
     }
 
+    claim every id: Text {
+      if @judge.has(id) {
+        (old @judge).has(id) or (application.audition is some(booked) and booked.panel.has(id))
+      }
+    }
+
     @applicant.add(key.applicant)
     @instrument.add(key.instrument)
     audition = application.audition else return
@@ -144,7 +150,7 @@ pub ApplicationIndexes is store.Indexes<Key, Application> {
 
 // A proof can't follow `all_by` if this loop is in `add_keys` itself.
 fn add_each(edit index: store.Index<Text>, ids: [Text]) {
-  claim every id in ids { index.has(id) }
+  claim every id: Text { index.has(id) == (ids.has(id) or (old index).has(id)) }
 
   for id in ids { index.add(id) }
 }
@@ -247,10 +253,10 @@ pub fn State.keys_of(self, applicant: Str) -> List<Key> {
 }
 
 pub fn State.judged_by(self, judge: Str) -> List<Key> {
+  claim result.all_distinct(key => key)
   claim every key: Key {
-    if @applications.row(key)?.audition is some(booked) and booked.panel.has(judge) {
-      result.has(key)
-    }
+    result.has(key)
+      == (@applications.row(key)?.audition is some(booked) and booked.panel.has(judge))
   }
 
   @applications.all_with_key(it => it.judge, judge).keys()
