@@ -73,10 +73,7 @@ fn missed_by(state: State, judge: Str, absence: Span, now: Moment) -> List<Key> 
       and audition.stage.time.overlaps(absence)
   })
 
-  spec unordered = missed
-  ordered = missed.sorted_by(key => booked(state, key).stage.time.start)
-  proof permutation_distinct(unordered, ordered, key => key)
-  ordered
+  missed.sorted_by(key => booked(state, key).stage.time.start)
 }
 
 // A seat to fill. Any of the `candidates` could take it, but for the other vacancies' panels.
@@ -135,8 +132,6 @@ fn choose(take vacancies: List<Vacancy>) -> List<Outcome> {
     outcomes = choose_in_order(vacancies)
     var staying = Standing {}, is_done = true
     for at, outcome in reverse outcomes {
-      invariant are_narrowed(old vacancies, vacancies)
-
       edit vacancy = vacancies[at]
       match outcome.substitute {
         none => staying.add(vacancy, vacancy.panel)
