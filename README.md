@@ -89,6 +89,7 @@ means that person or the office, and anyone else gets 404. `APP` stands for
 | `GET APP/offers?from=&limit=` | own | the earliest auditions that could be booked |
 | `PUT`, `DELETE APP/audition` | own | `start` books or moves it |
 | `PUT APP/audition/people` | office | `panel`, and `pianist` just when there's a staff piece |
+| `POST /judges/:id/cover` | office | `start` and `end` of an absence. The reply has `covered` and `uncovered` |
 | `GET /rooms/:room/schedule` | office | the room's warmups and auditions, with any `pianist` or `own_pianist` |
 | `GET /rooms/:room/movements` | office | judges' entrances and exits |
 | `GET /judges/:id/schedule` | own | whom they hear, with `repertoire`, `unaccompanied` and any `own_pianist` |
@@ -126,6 +127,29 @@ application wouldn't fit.
 | `required` | get 409 `accompaniment_required` unless a piece is accompanied, by our pianist or their own |
 | `none` | have every piece saved as unaccompanied |
 
+### When a judge is absent
+
+A cover deals with each of the judge's auditions, of any instrument, that has yet to begin and overlaps
+the span, which may be up to 7 days long. Warmups don't count, and neither does touching an end.
+Earliest first, the seat goes to the first listed substitute who is free and has no part in that
+audition, didn't teach the applicant, and leaves the panel with its core and enough judges in common
+with the others. If there's none, the audition stays as it is.
+
+`covered` and `uncovered` are earliest first. An entry has `applicant`, `instrument` and `stage`, and
+in `covered` also `substitute`. No hours change, so the judge can still be booked until the last step.
+
+```sh
+# 1. Cover for Brandt, who is ill until 11:00.
+brandt=${judges[1]}
+api $office POST /judges/$brandt/cover '{"start": "2040-03-01T09:00:00Z", "end": "2040-03-01T11:00:00Z"}'
+
+# 2. Move each audition that's uncovered to a time outside that span. Ann's needs Brandt for its core.
+api $office PUT $cello/audition '{"start": "2040-03-01T11:00:00Z"}'
+
+# 3. Take the hours away. This gets 409 while the judge has an audition in them that hasn't ended.
+api $office PUT /availability/$brandt '{"hours": [{"start": "2040-03-01T11:00:00Z", "end": "2040-03-01T12:00:00Z"}]}'
+```
+
 ## Two limits
 
 - **List faculty teachers by id,** in `faculty_teachers`. Nobody confirms the names in `other_teachers`, and a teacher is missed if the name is misspelled, transliterated ("Mueller" for "Müller"), or both has an extra word and lacks one ("Sra. Rossi", "MJ Rossi" or "Rossi (cello)" for "Maria Rossi").
@@ -134,7 +158,7 @@ application wouldn't fit.
 ## How sure it is
 
 **Checked on every change, and the checks are proved to be enough.** A change that would break one of
-these is refused. So they hold for all stored auditions, whether a change books, mends or reseats one,
+these is refused. So they hold for all stored auditions, whether a change books, mends, covers or reseats one,
 or alters teachers, names, pieces, limits, hours or an instrument.
 - No judge of an audition that has yet to begin is the applicant, a teacher whom they listed by id or by a matching name, or one who declared them a pupil, provided that the clock isn't set back. A change leaves such a judge on a panel only if that audition has begun and is just as it was.
 - Each panel is full, keeps the required core, and shares the required number of judges with every other for its instrument.
@@ -148,6 +172,7 @@ The same goes for every application, booked or not, fitting its instrument's `ac
 **Proved, without relying on those checks:**
 - The audition that's chosen at booking keeps all six, starts when it was asked to, and has a warmup that's still to come and ends 5 to 15 minutes before it. That gap is also checked whenever an audition is made.
 - A mended panel has no former teacher, is free, and compares fairly with the rest. Mending changes nothing but panels, unless it cancels an audition and says `former_teacher`.
+- A cover moves and cancels nothing, and changes nobody in an audition but the absent judge. It deals once with each of that judge's auditions that overlaps the span and has yet to begin, and touches no other. Each stays as it was, or has a listed substitute in the judge's place who is free, had no part in it and isn't a former teacher. Sorting those into the reply's two lists, and their order, are only tested.
 - When a booked application is saved, it has a pianist exactly when it has a staff piece, and that pianist is free and within their limit. Finding or releasing them changes no audition's time, rooms or panel, and no route changes those along with an application's pieces or own pianist.
 - All that counts against a pianist, when they're chosen and when their limit is checked, is the staff pieces of their auditions and the pieces that are on record from those that are gone. An audition that goes adds only its own staff pieces to that record.
 - No route moves or drops a confirmed audition while changing its pieces or any other row, except to cancel it as `former_teacher`, or to leave its pieces with its pianist as it goes. One that goes leaves a reason, which stays until the application is booked again or withdrawn.
@@ -156,7 +181,7 @@ The same goes for every application, booked or not, fitting its instrument's `ac
 
 **Where the proofs stop:**
 - Two names are proved to match just when one has all the telling words of the other. Finding a name's words, leaving out its titles and initials, and finding a word that the other name joins or splits are only tested, and the proofs and the checks share that code. The same goes for deciding that two titles are one piece, and for marking the ones that a save lists as unaccompanied.
-- They'd allow a service that refused or canceled too much. That it doesn't is only tested.
+- They'd allow a service that refused or canceled too much, or covered too little. That it doesn't is only tested.
 - They start from an empty server, and trust the store to return its rows and to discard a change that fails a check. Older bookings aren't looked at again when an upgrade matches more names (see Upgrading).
 
 **Only checked at run time,** on every change: who may change each row (so only the applicant or the
@@ -167,6 +192,7 @@ nothing in use is removed, and the quotas.
 
 **Only tested:**
 - Against a model that tries every combination, as time passes: news of a teacher is never refused, the offers are just the possible times, a pianist who is chosen has least to add, a repair leaves other bookings alone and gives up only if no panel or pianist would do, and the checks of the rules above refuse nothing that's fair.
+- Against the same model: the checks never refuse a cover, its auditions all get their first choice of substitute if that's fair, and it passes over nobody whom the office could have seated by hand, going through them in order.
 - That each route shows a caller only what's theirs, and that no reply tells another applicant of someone's teachers or application before they book, or who has booked. NOTES.md says what a booking does show.
 - That canceling before the start frees the pieces, and that listing a piece as known forgets it.
 - That reseating by the office keeps the time and the rooms.
