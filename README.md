@@ -158,29 +158,30 @@ api $office PUT /availability/$brandt '{"hours": [{"start": "2040-03-01T11:00:00
 ## How sure it is
 
 **Checked on every change, and the checks are proved to be enough.** A change that would break one of
-these is refused. So they hold for all stored auditions, whether a change books, mends, covers or reseats one,
-or alters teachers, names, pieces, limits, hours or an instrument.
+these six rules is refused. So they hold for all stored auditions, whether a change books one, gives it
+other people, or alters teachers, names, pieces, limits, hours or an instrument.
 - No judge of an audition that has yet to begin is the applicant, a teacher whom they listed by id or by a matching name, or one who declared them a pupil, provided that the clock isn't set back. A change leaves such a judge on a panel only if that audition has begun and is just as it was.
 - Each panel is full, keeps the required core, and shares the required number of judges with every other for its instrument.
 - An audition has one of our pianists exactly when it has a staff piece.
 - No pianist has more distinct new staff pieces than they agreed to learn. That counts those of auditions that began and were then canceled or withdrawn, which no change forgets unless the pianist lists them as known or is removed.
-- No two auditions need the same person or room at the same moment.
+- No two auditions need the same person or room at the same moment. An applicant's own pianist isn't counted.
 - Whatever hasn't ended is within the hours of its judges, its pianist and its rooms, provided that the clock isn't set back.
 
 The same goes for every application, booked or not, fitting its instrument's `accompaniment`.
 
 **Proved, without relying on those checks:**
-- The audition that's chosen at booking keeps all six, starts when it was asked to, and has a warmup that's still to come and ends 5 to 15 minutes before it. That gap is also checked whenever an audition is made.
-- A mended panel has no former teacher, is free, and compares fairly with the rest. Mending changes nothing but panels, unless it cancels an audition and says `former_teacher`.
+- The audition that's chosen at booking keeps those six rules, starts when it was asked to, and has a warmup that's still to come and ends 5 to 15 minutes before it. That gap is also checked whenever an audition is made.
+- When a former teacher comes to light before an audition, its panel is mended. The new one has no former teacher, is free, and keeps the core and the shared judges. Mending changes nothing but panels, unless it cancels an audition and says `former_teacher`.
 - A cover moves and cancels nothing, and changes nobody in an audition but the absent judge. It deals once with each of that judge's auditions that overlaps the span and has yet to begin, and touches no other. Each stays as it was, or has a listed substitute in the judge's place who is free, had no part in it and isn't a former teacher. Sorting those into the reply's two lists, and their order, are only tested.
 - When a booked application is saved, it has a pianist exactly when it has a staff piece, and that pianist is free and within their limit. Finding or releasing them changes no audition's time, rooms or panel, and no route changes those along with an application's pieces or own pianist.
-- All that counts against a pianist, when they're chosen and when their limit is checked, is the staff pieces of their auditions and the pieces that are on record from those that are gone. An audition that goes adds only its own staff pieces to that record.
-- No route moves or drops a confirmed audition while changing its pieces or any other row, except to cancel it as `former_teacher`, or to leave its pieces with its pianist as it goes. One that goes leaves a reason, which stays until the application is booked again or withdrawn.
+- The check of a pianist's limit counts only the staff pieces of their auditions, and those on record from ones that were canceled or withdrawn. Canceling or withdrawing adds only that audition's staff pieces to the record. That the search for an applicant's pianist ignores that applicant's unaccompanied pieces is only tested.
+- A change to something else, such as pieces, hours or another booking, never moves a booked audition, and cancels one only as `former_teacher`. A canceled audition leaves a reason, which stays until the application is booked again or withdrawn.
 - `teachers_on_panel` has just those of the panel who are barred. Their order is only tested.
-- The view of an applicant's details, and of each of their applications, doesn't depend on another applicant's rows.
+- What's shown of an applicant's details, or of one application, doesn't depend on any other applicant's. Who may see them, and which applications a list has, are only tested.
 
 **Where the proofs stop:**
-- Two names are proved to match just when one has all the telling words of the other. Finding a name's words, leaving out its titles and initials, and finding a word that the other name joins or splits are only tested, and the proofs and the checks share that code. The same goes for deciding that two titles are one piece, and for marking the ones that a save lists as unaccompanied.
+- Two names are proved to match just when one has all of the other's words, apart from titles and initials. Finding the words, the titles and the initials, and matching words that are joined or split, are only tested. A teacher who is missed there is missed by the proofs and the checks too, and REVIEWS.md has some that are.
+- They're about what's stored. That it's what was sent is only tested, which includes joining spans of hours, deciding that two titles are one piece, and marking pieces as unaccompanied.
 - They'd allow a service that refused or canceled too much, or covered too little. That it doesn't is only tested.
 - They start from an empty server, and trust the store to return its rows and to discard a change that fails a check. Older bookings aren't looked at again when an upgrade matches more names (see Upgrading).
 
@@ -191,7 +192,7 @@ true one, that an audition which has begun is fixed, that nobody has two parts i
 nothing in use is removed, and the quotas.
 
 **Only tested:**
-- Against a model that tries every combination, as time passes: news of a teacher is never refused, the offers are just the possible times, a pianist who is chosen has least to add, a repair leaves other bookings alone and gives up only if no panel or pianist would do, and the checks of the rules above refuse nothing that's fair.
+- Against a model that tries every combination, as time passes: news of a teacher is never refused, the offers are just the possible times, a pianist who is chosen has least to add, mending a panel or finding another pianist leaves other bookings alone and gives up only if no panel or pianist would do, and the checks of the rules above refuse nothing that's fair.
 - Against the same model: the checks never refuse a cover, its auditions all get their first choice of substitute if that's fair, and it passes over nobody whom the office could have seated by hand, going through them in order.
 - That each route shows a caller only what's theirs, and that no reply tells another applicant of someone's teachers or application before they book, or who has booked. NOTES.md says what a booking does show.
 - That canceling before the start frees the pieces, and that listing a piece as known forgets it.
