@@ -165,3 +165,15 @@ test "a name in a script without spaces matches its owner's, and nobody else's" 
   expect matches(family + each("", " ") + given, listed)
     == (family == other_family and given == other_given)
 }
+
+test "a name is the same name in each of Unicode's forms, whatever character it has" {
+  for code in 0..0x30000 {
+    c = Char.of(u32(code)) else continue
+    if unicode.nfkd("{c}") == "{c}" { continue }
+    for name in ["{c}", "{c}. Rossi", "Ma{c}ia Rossi"] {
+      for form in [unicode.nfc(name), unicode.nfd(name), unicode.nfkc(name), unicode.nfkd(name)] {
+        expect words_of(form) == words_of(name)
+      }
+    }
+  }
+}
