@@ -2,7 +2,8 @@
 import text_search
 import unicode
 
-// A name's words, without case or accents. Those that are `telling` aren't initials or titles.
+// A name's words, in one of Unicode's forms and without case or accents. Those that are `telling`
+// aren't initials or titles.
 pub data Words { all: List<Text>, telling: List<Text> }
 
 // A false match costs less than a missed one, so it's enough that one name is part of the other.
@@ -65,7 +66,7 @@ pub fn words_of(name: Str) -> Words {
   // A name that has any words at all matches itself.
   claim result.all.is_empty() or is_within(result, result)
 
-  folded = text_search.fold(name)
+  folded = text_search.fold(unicode.nfkc(name))
   all = unicode.split_where(folded, is_separator)
     .filter(word => not word.is_empty())
     .map(word => Text(word))

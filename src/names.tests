@@ -35,6 +35,8 @@ test "giving two names a title doesn't change whether they match, however short 
 test matches {
   "А. Иванова", "Анна Иванова"           => true
   "\u{202a}Rossi\u{202c}", "Maria Rossi" => true
+  "O´Brien", "Mary O'Brien"              => true
+  "Marceŀla", "Marcella Rossi"           => true
   "Dr. Maestro", "Luis Maestro"          => true
   "Herr, A.", "Anna Herr"                => true
   "Herr, A., PhD", "Anna Herr"           => true
