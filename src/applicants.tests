@@ -62,6 +62,22 @@ test "a teacher is barred whichever of Unicode's forms either name is in" with s
   }
 }
 
+test "a teacher is barred despite a title, an initial or a space in either name" with scenarios {
+  (first, second) = each([
+    ("Maria Rossi, Ph.D.", "Maria Elena Rossi"),
+    ("Maria Rossi", "M. Rossi, Ph.D."),
+    ("Maria Dela Cruz", "Maria de LaCruz"),
+    ("Maria E. Rossi", "MariaRossi"),
+    ("சுதா ரகுநாதன்", "சு. ரகுநாதன்"),
+    ("किशोरी आमोणकर", "कि. आमोणकर"),
+  ])
+  if each(true, false) {
+    expect_barred(first, second, true)
+  } else {
+    expect_barred(second, first, true)
+  }
+}
+
 test "a name that's only like a judge's bars nobody" with scenarios {
   (name, written) = each([
     ("김민수", "{decomposed_kim}\u{11a8}"),
