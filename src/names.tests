@@ -5,7 +5,7 @@ fn matches(first: Str, second: Str) -> Bool {
 const plain_titles: List<Text> = [
   "Dr.", "Dra.", "Madam", "Madame", "Miss", "Mlle", "Mme", "Monsieur", "Mr", "Mrs.", "Ms.", "Mx",
   "PhD", "Prof.", "Profesor", "Profesora", "Professeur", "Professor", "Professore", "Professoressa",
-  "Professorin", "Señora", "Signora", "Проф.", "Профессор", "Frau Prof. Dr.",
+  "Professorin", "Señora", "Signora", "Проф.", "Профессор", "Frau Prof. Dr.", "Ph.D.", "Ph. D",
 ]
 
 const titles_that_are_surnames: List<Text> = [
@@ -150,6 +150,57 @@ test "a gap anywhere in either name doesn't stop a match, or make one with anoth
   }
 
   expect matches(full.replace(" ", "").replace("'", ""), full)
+}
+
+// Bit n of `gaps` puts a space after syllable n. The first space also holds `aside`.
+fn respace(syllables: [Str], gaps: Int, aside: Str = "") -> Text {
+  var name = "", unsaid = aside
+  for at, syllable in syllables {
+    name.add(syllable)
+    if ((gaps >> at) & 1) == 1 {
+      name.add(" {unsaid} ")
+      unsaid = ""
+    }
+  }
+
+  name
+}
+
+test "wherever both names' spaces fall, they match their owner's and nobody else's" {
+  (hers, another) = (["ma", "ria", "de", "la", "cruz"], ["ma", "ria", "de", "la", "rosa"])
+  (aside, other_aside) = (each("", "E.", "Prof.", "Ph.D."), each("", "C.", "Dr."))
+  for gaps in 0..16 {
+    for other_gaps in 0..16 {
+      (written, listed) = (respace(hers, gaps, aside), respace(hers, other_gaps, other_aside))
+      expect matches(written, listed) and matches(listed, written)
+      expect matches(written, "Ana {listed} Neri") and matches("Ana {listed} Neri", written)
+      expect not matches(written, respace(another, other_gaps, other_aside))
+    }
+  }
+
+  expect matches("Dela Cruz, Maria {aside}", "Maria {other_aside} de LaCruz")
+}
+
+test "a letter is an initial whatever marks it has, and two letters aren't" {
+  letter = each("K", "க", "क", "ಕ", "ক", "ก")
+  kinds = [unicode.Category.nonspacing_mark, :spacing_mark, :enclosing_mark]
+  for code in 0..0x20000 {
+    mark = Char.of(u32(code)) else continue
+    if not kinds.has(unicode.category(mark)) or unicode.is_default_ignorable(mark) { continue }
+
+    // The Greek iota subscript is a letter in capitals.
+    if unicode.is_lower(mark) { continue }
+    for initial in ["{letter}{mark}", "{letter}{mark}\u{902}"] {
+      expect matches("{initial}. Rossi", "Maria Rossi")
+      expect not matches("{initial}. Neri", "{initial}. Rossi")
+      expect not matches("{initial}{letter} Rossi", "Maria Rossi")
+    }
+  }
+}
+
+test "a surname that's one letter with a vowel sign still names its owner" {
+  written = each("झा", "क. झा", "Dr. K. झा")
+  expect matches(written, "कमल झा") and not matches(written, "कमल दे")
 }
 
 test "a name in a script without spaces matches its owner's, and nobody else's" {
