@@ -152,7 +152,7 @@ api $office PUT /availability/$brandt '{"hours": [{"start": "2040-03-01T11:00:00
 
 ## Two limits
 
-- **List faculty teachers by id,** in `faculty_teachers`. Nobody confirms the names in `other_teachers`, and a teacher is missed if the name is misspelled, transliterated ("Mueller" for "Müller"), or both has an extra word and lacks one ("Sra. Rossi", "MJ Rossi" or "Rossi (cello)" for "Maria Rossi").
+- **List faculty teachers by id,** in `faculty_teachers`. Nobody confirms the names in `other_teachers`, and a teacher is missed if the name is misspelled, transliterated ("Mueller" for "Müller"), or both has an extra word and lacks one ("Sra. Rossi", "MJ Rossi" or "Rossi (cello)" for "Maria Rossi", and "王老师" for "王芳"). So is a name whose words are run together in another order, or around a missing one ("RossiMaria" or "MariaRossi" for "Maria Elena Rossi"), and a one-letter surname that comes with an initial or with a title that can be a surname ("S. O" or "Maestro O" for "Sehun O").
 - **The lengths of auditions and warmups are multiples of five minutes,** from 5 to 120.
 
 ## How sure it is
@@ -180,7 +180,7 @@ The same goes for every application, booked or not, fitting its instrument's `ac
 - What's shown of an applicant's details, or of one application, doesn't depend on any other applicant's. Who may see them, and which applications a list has, are only tested.
 
 **Where the proofs stop:**
-- Two names are proved to match just when one has all of the other's words, apart from titles and initials. Finding the words, the titles and the initials, and matching words that are joined or split, are only tested. A teacher who is missed there is missed by the proofs and the checks too, and REVIEWS.md has some that are.
+- Two names are proved to match just when one has all of the other's words, apart from titles and initials. Finding the words in any of Unicode's forms, the titles and the initials, and matching words that are joined or split, are only tested. A teacher who is missed there is missed by the proofs and the checks too, and Two limits says which are.
 - They're about what's stored. That it's what was sent is only tested, which includes joining spans of hours, deciding that two titles are one piece, and marking pieces as unaccompanied.
 - They'd allow a service that refused or canceled too much, or covered too little. That it doesn't is only tested.
 - They start from an empty server, and trust the store to return its rows and to discard a change that fails a check. Older bookings aren't looked at again when an upgrade matches more names (see Upgrading).

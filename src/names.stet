@@ -3,8 +3,8 @@ import text_search
 import unicode
 
 // A name's words, in one of Unicode's forms and without case or accents. Those that are `telling`
-// aren't initials or titles.
-pub data Words { all: List<Text>, telling: List<Text> }
+// aren't initials or titles. `letters` has each list run together, to rule most words out quickly.
+pub data Words { all: List<Text>, telling: List<Text>, letters: Text }
 
 // A false match costs less than a missed one, so it's enough that one name is part of the other.
 pub fn may_be_same_person(first: Words, second: Words) -> Bool {
@@ -14,9 +14,8 @@ pub fn may_be_same_person(first: Words, second: Words) -> Bool {
 }
 
 spec fn is_within(part: Words, whole: Words) -> Bool {
-  part.telling.size > 0 and every word in part.telling {
-    whole.all.has(word) or is_respaced(word, part.all, whole.all)
-  }
+  part.telling.size > 0
+    and every word in part.telling { whole.all.has(word) or is_respaced(word, part, whole) }
 }
 
 // Either name has all of the other's telling words.
@@ -26,26 +25,44 @@ pub spec fn are_alike(first: Str, second: Str) -> Bool {
 
 fn Words.is_part_of(self, other: Words) -> Bool {
   not @telling.is_empty()
-    and @telling.all(word => other.all.has(word) or is_respaced(word, @all, other.all))
+    and @telling.all(word => other.all.has(word) or is_respaced(word, self, other))
 }
 
 // Whether `word`, which is one of `own`, is in `other` with its breaks elsewhere, as "De Lay" is in
-// "DeLay". Wide scripts need no breaks, so there any part of a word may be a name.
-fn is_respaced(word: Str, own: [Text], other: [Text]) -> Bool {
-  run_spelling(word, other) is not none or other.any(joined => {
-    joined.contains(word)
-      and (is_wide(word) or (run_spelling(joined, own) is some(run) and run.has(word)))
-  })
+// "DeLay". Wide scripts need no breaks, so there any part of a word may be a name. A letter may be
+// an initial or a part of its neighbor, as in "O'Brien", so the names are tried both ways.
+fn is_respaced(word: Str, own: Words, other: Words) -> Bool {
+  if not other.letters.contains(word) { return false }
+  (is_wide(word) and other.all.any(joined => joined.contains(word)))
+    or is_in_shared_run(word, own.all, other.all)
+    or is_in_shared_run(word, own.telling, other.telling)
 }
 
-// Returns neighboring words that together spell `joined`.
-fn run_spelling(joined: Str, words: [Text]) -> [Text]? {
-  for first in 0..words.size {
-    var rest: Str = joined
-    for last in first..words.size {
-      rest = rest.strip_prefix(words[last]) else break
-      if rest.is_empty() { return words[first..=last] }
+// Whether `word` is among neighbors in `own` that spell the same as some neighbors in `other`.
+fn is_in_shared_run(word: Str, own: [Text], other: [Text]) -> Bool {
+  last = own.find_last_where(each => each == word) else return false
+  for first in 0..=last {
+    for start in 0..other.size {
+      if shared_run(own[first..], other[start..]) is some(run) and run.has(word) { return true }
     }
+  }
+
+  false
+}
+
+// Returns the fewest first words of `own` that spell the same as some first words of `other`.
+fn shared_run(own: [Text], other: [Text]) -> [Text]? {
+  var theirs: Str = "", next = 0
+  for at, word in own {
+    var mine: Str = word
+    while not theirs.starts_with(mine) {
+      mine = try mine.strip_prefix(theirs)
+      theirs = try other.get(next)
+      next += 1
+    }
+
+    theirs = theirs.trim_prefix(mine)
+    if theirs.is_empty() { return own[..=at] }
   }
 
   none
@@ -66,19 +83,34 @@ pub fn words_of(name: Str) -> Words {
   // A name that has any words at all matches itself.
   claim result.all.is_empty() or is_within(result, result)
 
-  folded = text_search.fold(unicode.nfkc(name))
-  all = unicode.split_where(folded, is_separator)
-    .filter(word => not word.is_empty())
-    .map(word => Text(word))
+  all = split_words(text_search.fold(unicode.nfkc(name)))
   var telling = all.filter(word => not is_initial(word) and not is_title(word))
   if telling.is_empty() { telling = possible_surname(all) }
   if telling.is_empty() { telling = all }
-  Words { all, telling }
+  letters = all.join("") + " " + telling.join("")
+  Words { all, telling, letters }
 }
 
-// What looks like a title or an initial may be a surname, as in "Maestro, Dr." or "Dr. O".
+// "Ph.D." is one word.
+fn split_words(folded: Str) -> List<Text> {
+  var words = List<Text>()
+  for word in unicode.split_where(folded, is_separator) {
+    if word == "d" and words.last() == "ph" {
+      words[words.size - 1].add(word)
+    } else if not word.is_empty() {
+      words.push(word)
+    }
+  }
+
+  words
+}
+
+// What looks like a title or an initial may be a surname, as in "Maestro, Dr.", "Dr. O" or "क. झा".
 fn possible_surname(words: [Text]) -> List<Text> {
   claim every word in result { words.has(word) }
+
+  syllables = words.filter(word => is_initial(word) and word.char_count() > 1)
+  if not syllables.is_empty() { return syllables }
 
   end = words.find_last_where(word => not mere_titles.has(word)) else return []
   if words[..=end].last_where(word => is_title(word)) is some(title)
@@ -96,6 +128,21 @@ fn is_separator(c: Char) -> Bool {
   c.is_space() or unicode.is_punctuation_or_symbol(c) or unicode.is_default_ignorable(c)
 }
 
-// A wide character, such as 王, is a whole name.
-fn is_initial(word: Str) -> Bool { word.char_count() == 1 and not is_wide(word) }
-fn is_wide(word: Str) -> Bool { unicode.display_width(word) > word.char_count() }
+// One letter, with any marks on it. But a wide character, such as 王, is a whole name.
+fn is_initial(word: Str) -> Bool {
+  var letters = 0
+  for c in word.chars {
+    if not is_mark(c) { letters += 1 }
+    if letters > 1 { return false }
+  }
+
+  not is_wide(word)
+}
+
+fn is_mark(c: Char) -> Bool {
+  unicode.category(c) is :nonspacing_mark | :spacing_mark | :enclosing_mark
+}
+
+fn is_wide(word: Str) -> Bool {
+  word.chars.any(c => unicode.char_width(c) == 2 and not is_mark(c))
+}

@@ -187,9 +187,6 @@ test "a letter is an initial whatever marks it has, and two letters aren't" {
   for code in 0..0x20000 {
     mark = Char.of(u32(code)) else continue
     if not kinds.has(unicode.category(mark)) or unicode.is_default_ignorable(mark) { continue }
-
-    // The Greek iota subscript is a letter in capitals.
-    if unicode.is_lower(mark) { continue }
     for initial in ["{letter}{mark}", "{letter}{mark}\u{902}"] {
       expect matches("{initial}. Rossi", "Maria Rossi")
       expect not matches("{initial}. Neri", "{initial}. Rossi")
@@ -199,7 +196,7 @@ test "a letter is an initial whatever marks it has, and two letters aren't" {
 }
 
 test "a surname that's one letter with a vowel sign still names its owner" {
-  written = each("झा", "क. झा", "Dr. K. झा")
+  written = each("झा", "क. झा", "Dr. K. झा", "Doctor झा")
   expect matches(written, "कमल झा") and not matches(written, "कमल दे")
 }
 
