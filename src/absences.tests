@@ -62,6 +62,11 @@ fn set_hours(office: TestClient, person: Person, from: Str, to: Str) -> Int {
   office.put("/availability/{person.id}", hours_form(from, to)).status()
 }
 
+fn seat(office: TestClient, applicant: Person, panel: List<Text>, pianist: Text?) {
+  form = json.object().put("panel", panel).put("pianist", pianist).finish()
+  expect office.put("{applicant.path("cello")}/audition/people", form).status() == 200
+}
+
 fn ask(client: TestClient, judge: Person, from: Str = "09:00", to: Str = "12:00") -> Reply {
   client.post("/judges/{judge.id}/cover", span(from, to))
 }
@@ -146,6 +151,25 @@ test "an audition that nobody can cover stays as it is, until the office moves i
     expect office.put("{ann.path("cello")}/audition", `{"start":"` + at("15:00") + `"}`).status()
       == 200
     expect set_hours(office, adler, "12:00", "23:59") == 200
+  })
+}
+
+test "a cover seats a substitute who fits the panels as it leaves them" with scenarios {
+  with_server(() => {
+    Cast { school, office, adler, xu, young, ann, bob, cy, .. } = open_school()
+    [wu, zhou] = add_judges(office, ["Wu", "Zhou"]) else panic("there are two")
+    [a, b, c] = school.judges[..3].map(judge => copy judge.id) else panic("there are three")
+    form = form_for_instrument([a, b, c], [wu.id, xu.id, young.id, zhou.id], 1)
+    expect office.put("/instruments/cello", form).status() == 200
+    expect set_hours(office, wu, "00:00", "12:00") == 200
+    expect bob.list_teachers([young.id, zhou.id]).status() == 200
+    seat(office, ann, [a, b, zhou.id], school.pianist.id)
+    seat(office, bob, [a, b, xu.id], none)
+    seat(office, cy, [a, c, young.id], school.pianist.id)
+
+    reply = ask(office, adler, "00:00", "23:59")
+    expect covered(reply) == ["Ann: Xu", "Bob: Wu", "Cy: Xu"] and uncovered(reply) == []
+    expect is_empty(ask(office, adler, "00:00", "23:59"))
   })
 }
 
