@@ -1,25 +1,32 @@
 // Who is passed over, and why. absences.tests has the route.
+import random
 import server/saved_state
 import ./fixtures { during, letters, minute, pencil_in, small_school, violin }
 import ./state { Judge, office_role, Pianist }
 import ./music
+import ./panels { Bench }
 
-// Books ann, bo and cy with these panels, at minutes 30, 60 and 90.
+// Books ann, bo, cy and di with these panels, at minutes 30, 60, 90 and 120.
 fn school_with(seated: [Str]) -> State {
   var state = small_school()
   for at, panel in seated {
-    pencil_in(edit state, violin(["ann", "bo", "cy"][at]), 30 + 30 * at, panel: panel)
+    pencil_in(edit state, violin(["ann", "bo", "cy", "di"][at]), 30 + 30 * at, panel: panel)
   }
 
   state
 }
 
+fn keeps_rules(before: State, after: State) -> Bool {
+  var tx = saved_state.fake_tx("office", minute(0), office_role)
+  saved_state.run_rules(before, after, edit tx)
+  tx.broken_rule is none
+}
+
 // Covers the judge until minute `end`, and returns the panels of the auditions that it dealt with.
 fn covering(before: State, judge: Str, end: Int = 180) -> List<Text> {
-  var after = copy before, tx = saved_state.fake_tx("office", minute(0), office_role)
+  var after = copy before
   outcomes = arrange(edit after, judge, during(0, end), minute(0))
-  saved_state.run_rules(before, after, edit tx)
-  expect tx.broken_rule is none
+  expect keeps_rules(before, after)
   outcomes.map(outcome => booked(after, outcome.key).panel.join(""))
 }
 
@@ -95,4 +102,61 @@ test "an audition that an earlier choice left uncovered has another try" {
   // Ann's first choice would leave Bo with nobody.
   state.availability.put("y", [during(0, 60)])
   expect covering(state, "x") == ["bcz", "acz"]
+}
+
+// The substitutes become w, x, y and z, and panels need only one judge in common.
+fn widen_bench(edit state: State) {
+  for id in letters("wz") {
+    state.judges.put(id, Judge { name: id })
+    state.availability.put(id, [during(0, 180)])
+  }
+
+  bench = Bench { usual: letters("abc"), substitutes: letters("wxyz"), min_core: 1, min_shared: 1 }
+  _ = state.instruments.update("violin", it => it.bench = bench)
+}
+
+test "two that were left over are covered together, once the others' panels are settled" {
+  var state = school_with(["abw", "abz", "axy", "acy"])
+  widen_bench(edit state)
+  _ = state.applicants.update("ann", it => it.faculty_teachers = ["y"])
+  _ = state.applicants.update("di", it => it.faculty_teachers = ["w"])
+  expect covering(state, "a") == ["bwx", "bzy", "axy", "cyx"]
+}
+
+// Six auditions that may have only judge a in common, with pupils of some of the substitutes.
+fn motley_school(edit rng: random.Rng) -> State {
+  var state = small_school()
+  widen_bench(edit state)
+  for at in 0..6 {
+    var others = letters("bcwxyz")
+    rng.shuffle(edit others)
+    pencil_in(edit state, violin("pupil {at}"), 20 + 25 * at, panel: "a{others[0]}{others[1]}")
+    teachers = others[2..].filter(id => "wxyz".contains(id) and rng.below(4) == 0)
+    _ = state.applicants.update("pupil {at}", it => it.faculty_teachers = teachers)
+  }
+
+  state
+}
+
+test "nobody is left uncovered whom the office, or another cover, could then give a substitute" {
+  set_time_limit(120s)
+  var rng = random.new(u64(each(0..20)))
+  for _ in 0..200 {
+    before = motley_school(edit rng)
+    var after = copy before
+    outcomes = arrange(edit after, "a", during(0, 180), minute(0))
+    expect keeps_rules(before, after)
+
+    for outcome in outcomes.filter(it => it.substitute is none) {
+      audition = booked(after, outcome.key)
+      for id in letters("wxyz").filter(it => not audition.panel.has(it)) {
+        var by_hand = copy after
+        panel = Panel(audition.panel[1..] + [id])
+        by_hand.set_audition(outcome.key, Audition { ..audition, panel })
+        expect not keeps_rules(after, by_hand)
+      }
+    }
+
+    expect arrange(edit after, "a", during(0, 180), minute(0)).all(it => it.substitute is none)
+  }
 }
