@@ -17,6 +17,7 @@ None.
 11. Every application fits its instrument's `accompaniment`: it has an accompanied piece under `required`, and has none under `none`.
 12. Covering for an absent judge never moves or cancels my audition, and changes nobody in it but that judge.
 13. Each audition that a cover deals with is in exactly one of its lists, and the judge still sits in just those that are `uncovered`. That survives a crash.
+14. A cover leaves an audition uncovered only if no substitute could take that seat, with the other panels as the cover leaves them.
 
 ## Other rules
 - An offer holds nothing. The first to book a time gets it, and other people's bookings are never rearranged to make room.
@@ -36,7 +37,8 @@ None.
 - A judge's old name stops counting when they're renamed, unless the office adds it to `other_names`.
 - If a judge's new name makes them the teacher of several applicants, those panels are mended one at a time. One that's still to be mended never costs another its audition.
 - A cover keeps rules 1 and 2, so it passes over a substitute who taught the applicant, or whose panel would lack the core or share too few judges with another. The substitute is listed last on the panel.
-- A cover compares panels as they'll be when it's done, so two that need the absent judge in common can both get one substitute. Earlier auditions choose first. A choice that doesn't suit a later panel that's left uncovered is struck out, and they all choose again. Not every combination is tried.
+- A cover compares panels as they'll be when it's done, so two that need the absent judge in common can both get one substitute. Earlier auditions choose first. A choice that doesn't suit a later panel that's left uncovered is struck out, and they all choose again.
+- Those whom a cover has given a substitute then keep them, and the rest start afresh, until that covers nobody more. So repeating a cover at once changes nothing. Not every combination is tried.
 - A change of staff pieces keeps the pianist if they can take it, and otherwise finds one as at booking, or gets 409 `no_pianist`. So does an audition's first staff piece. If none is left, the pianist is released at once.
 - An `own_pianist` with no piece to accompany gets 400, even where `accompaniment_required` would apply too.
 - Changing an instrument's `accompaniment` never alters an application, so pieces that were saved under `none` stay unaccompanied until they're saved again.

@@ -133,7 +133,8 @@ A cover deals with each of the judge's auditions, of any instrument, that has ye
 the span, which may be up to 7 days long. Warmups don't count, and neither does touching an end.
 Earliest first, the seat goes to the first listed substitute who is free and has no part in that
 audition, didn't teach the applicant, and leaves the panel with its core and enough judges in common
-with the others. If there's none, the audition stays as it is.
+with the others. Any that are left are tried again beside the new panels. One stays as it is only if no
+substitute suits the panels as the cover leaves them, and repeating a cover at once covers nobody more.
 
 `covered` and `uncovered` are earliest first. An entry has `applicant`, `instrument` and `stage`, and
 in `covered` also `substitute`. No hours change, so the judge can still be booked until the last step.
@@ -193,7 +194,8 @@ nothing in use is removed, and the quotas.
 
 **Only tested:**
 - Against a model that tries every combination, as time passes: news of a teacher is never refused, the offers are just the possible times, a pianist who is chosen has least to add, mending a panel or finding another pianist leaves other bookings alone and gives up only if no panel or pianist would do, and the checks of the rules above refuse nothing that's fair.
-- Against the same model: the checks never refuse a cover, its auditions all get their first choice of substitute if that's fair, and it passes over nobody whom the office could have seated by hand, going through them in order.
+- Against the same model: the checks never refuse a cover, its auditions all get their first choice of substitute if that's fair, and it passes over nobody whom the office could have seated by hand, going through them in order. That school is small. With more substitutes, an audition may keep one though a second try at another has since made an earlier-listed one fair.
+- On thousands of random sets of panels: a cover leaves nobody uncovered whom the office, or the same cover again, could then give a substitute.
 - That each route shows a caller only what's theirs, and that no reply tells another applicant of someone's teachers or application before they book, or who has booked. NOTES.md says what a booking does show.
 - That canceling before the start frees the pieces, and that listing a piece as known forgets it.
 - That reseating by the office keeps the time and the rooms.

@@ -120,10 +120,47 @@ fn vacancy_of(state: State, key: Key, judge: Str, settled: [Panel]) -> Vacancy {
   Vacancy { key, judge, panel: audition.panel, min_shared: bench.min_shared, candidates }
 }
 
+// A choice may be struck out for a panel that goes on to change. So those who are covered keep
+// their substitutes, and the rest start afresh, as a second cover would, until that covers nobody
+// more.
+fn choose(take vacancies: List<Vacancy>) -> List<Outcome> {
+  claim are_drawn_from(result, old vacancies)
+
+  var left = vacancies.size
+  loop {
+    invariant are_narrowed(old vacancies, vacancies)
+
+    outcomes = choose_together(vacancies)
+    still_left = outcomes.count(outcome => outcome.substitute is none)
+    if still_left == 0 or still_left >= left { return outcomes }
+    left = still_left
+    settle(edit vacancies, outcomes)
+  }
+}
+
+// Leaves each covered vacancy just its substitute, and the others just those who suit its panel.
+fn settle(edit vacancies: List<Vacancy>, outcomes: [Outcome]) {
+  require outcomes.size == vacancies.size
+  claim are_narrowed(old vacancies, vacancies)
+
+  var covered = Standing {}
+  for at, vacancy in vacancies {
+    if outcomes[at].substitute is some(id) { covered.add(vacancy, vacancy.filled_by(id)) }
+  }
+
+  for at, outcome in outcomes {
+    edit vacancy = vacancies[at]
+    vacancy.candidates = vacancy.candidates.filter(id => match outcome.substitute {
+      some(chosen) => id == chosen
+      none => covered.allows(vacancy, id)
+    })
+  }
+}
+
 // A later panel is no reason to pass anyone over while it may still change, since two that need the
 // absent judge in common can only change together. But if it turns out to stay, each choice that
 // doesn't suit it is struck out, and they all choose again. That ends, as the candidates run out.
-fn choose(take vacancies: List<Vacancy>) -> List<Outcome> {
+fn choose_together(take vacancies: List<Vacancy>) -> List<Outcome> {
   claim are_drawn_from(result, old vacancies)
 
   loop {
