@@ -1,6 +1,6 @@
 import tasks
 import server/scenarios { kill, start, wait }
-import ./scenes { add_pianist, at, hours_form, open_school, with_server }
+import ./scenes { add_pianist, at, hours_form, open_school, room_form, with_server }
 
 test "a booking has a warmup, a pianist and a panel without the former teacher" with scenarios {
   with_server(() => {
@@ -37,6 +37,35 @@ test "offers come in pages, and go around other bookings" with scenarios {
     expect rest.text_at("offers.0.stage.start") == at("10:05") and not rest.contains("next")
     expect rest.int_at("offers.size") == 20 and rest.text_at("offers.19.stage.end") == at("12:00")
     expect ann.book("10:05").json_at("audition") == rest.json_at("offers.0")
+  })
+}
+
+test "an application isn't offered the start that it has, and booking that changes nothing"
+    with scenarios {
+  with_server(() => {
+    school = open_school()
+    ann = school.applicant("ann")
+    (booked, offers) = (ann.book("10:00"), "{ann.path()}/offers?limit=2&from=")
+    around = ann.client.get(offers + at("09:55"))
+    expect around.text_at("offers.0.stage.start") == at("09:55")
+    expect around.text_at("offers.1.stage.start") == at("10:05")
+
+    expect school.office.put("/rooms/hall2", room_form("09:00", "12:00")).status() == 200
+    form = school.instrument_form()
+      .replace(`"hall"`, `"hall2"`)
+      .replace(`"audition_minutes":20`, `"audition_minutes":30`)
+    expect school.office.put("/instruments/violin", form).status() == 200
+    later = ann.client.get(offers + at("10:00"))
+    expect later.text_at("offers.0.stage.start") == at("10:05")
+    expect later.text_at("offers.0.stage.end") == at("10:35")
+    expect later.text_at("offers.0.stage.room") == "hall2"
+
+    again = ann.book("10:00")
+    expect again.status() == 200 and again.body == booked.body
+    expect ann.book("10:05").json_at("audition") == later.json_at("offers.0")
+    moved = ann.client.get(offers + at("10:00"))
+    expect moved.text_at("offers.0.stage.start") == at("10:00")
+    expect moved.text_at("offers.1.stage.start") == at("10:10")
   })
 }
 
