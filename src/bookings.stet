@@ -55,11 +55,7 @@ fn book(
   access.permit(caller, member)
   key = Key { applicant: member, instrument }
   database.write(request, caller, (state, tx) => {
-    // Asking again for the same time mustn't swap a panel or a pianist who has been told.
-    if state.audition_of(key)?.stage.time.start != form.start {
-      state.set_audition(key, scheduling.propose(state, key, form.start, tx.now))
-    }
-
+    scheduling.book(edit state, key, form.start, tx.now)
     http.json_of(200, applications.view(state, key))
   })
 }

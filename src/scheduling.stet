@@ -14,8 +14,19 @@ import ./state { Key, State }
 import ./teachers
 import ./times { Span }
 
+// Asking again for the same time mustn't swap a panel or a pianist who has been told.
+pub fn book(edit state: State, key: Key, start: Moment, now: Moment) {
+  if not is_booked_at(state, key, start) {
+    state.set_audition(key, propose(state, key, start, now))
+  }
+}
+
+fn is_booked_at(state: State, key: Key, start: Moment) -> Bool {
+  state.audition_of(key)?.stage.time.start == start
+}
+
 // Returns the audition that this application could have at `start`, or fails with the reason.
-pub fn propose(state: State, key: Key, start: Moment, now: Moment) -> Audition {
+fn propose(state: State, key: Key, start: Moment, now: Moment) -> Audition {
   claim if succeeds {
     is_impartial(state, key, result.panel) and is_comparable(state, key, result.panel)
   }

@@ -329,7 +329,8 @@ fn expect_least_extra_work(state: State, past: Past, booking: Booking) {
     == extra_work(state, past, booking.pianist, booking.program)
 }
 
-// Checks the offers against the model, and books the first that's at `mark` or later.
+// Checks the offers against the model and against what booking each gives, and books the first
+// that's at `mark` or later.
 fn book_an_offer(edit state: State, past: Past, key: Key, mark: Int) {
   others = all_but(state, key)
   offered = offers(
@@ -346,10 +347,14 @@ fn book_an_offer(edit state: State, past: Past, key: Key, mark: Int) {
     List.filled_by(37, i => 5 * i).filter(start => is_possible(state, past, key, start, others))
   expect offered.map(audition => in_minutes(audition.stage.time.start)) == possible
   expect offered.all(audition => is_legal(state, past, booking_of(state, key, audition), others))
+  for offer in offered {
+    var after = copy state
+    book(edit after, key, offer.stage.time.start, minute(past.now))
+    expect after.audition_of(key) == offer
+  }
 
   chosen =
     offered.first_where(audition => audition.stage.time.start >= minute(5 * mark)) else return
-  expect propose(state, key, chosen.stage.time.start, minute(past.now)) == chosen
   expect_least_extra_work(state, past, booking_of(state, key, chosen))
   state.set_audition(key, chosen)
 }
