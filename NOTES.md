@@ -18,6 +18,7 @@ None.
 12. Covering for an absent judge never moves or cancels my audition, and changes nobody in it but that judge.
 13. Each audition that a cover deals with is in exactly one of its lists, and the judge still sits in just those that are `uncovered`. That survives a crash.
 14. A cover leaves an audition uncovered only if no substitute could take that seat, with the other panels as the cover leaves them.
+15. If I book an offer, and nothing has changed since it was made, I get exactly that audition.
 
 ## Other rules
 - An offer holds nothing. The first to book a time gets it, and other people's bookings are never rearranged to make room.

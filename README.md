@@ -100,6 +100,10 @@ offers, even if the page was empty, and otherwise as `cursor`. A refusal is
 `{"error": …, "message": …}`. Offers and bookings get 409 with `no_fair_panel` or `no_pianist` if no
 time would do, and a booking gets `time_unavailable` if just that time won't.
 
+An application's offers leave out the start that it has booked. Booking that start again gets 200 and
+changes nothing, even if the instrument or the teachers have changed since. To be planned afresh at the
+same time, an audition is canceled and booked again.
+
 Wherever an application is shown, `teachers_on_panel` has the ids of the judges on its panel who are
 now barred for that applicant, in the panel's order, or is `[]`. A teacher who comes to light once an
 audition has begun stays on that panel, and the office decides whether to cancel it.
@@ -193,7 +197,7 @@ true one, that an audition which has begun is fixed, that nobody has two parts i
 nothing in use is removed, and the quotas.
 
 **Only tested:**
-- Against a model that tries every combination, as time passes: news of a teacher is never refused, the offers are just the possible times, a pianist who is chosen has least to add, mending a panel or finding another pianist leaves other bookings alone and gives up only if no panel or pianist would do, and the checks of the rules above refuse nothing that's fair.
+- Against a model that tries every combination, as time passes: news of a teacher is never refused, the offers are just the possible times other than the booked one, booking an offer gives exactly that audition, a pianist who is chosen has least to add, mending a panel or finding another pianist leaves other bookings alone and gives up only if no panel or pianist would do, and the checks of the rules above refuse nothing that's fair.
 - Against the same model: the checks never refuse a cover, its auditions all get their first choice of substitute if that's fair, and it passes over nobody whom the office could have seated by hand, going through them in order. That school is small. With more substitutes, an audition may keep one though a second try at another has since made an earlier-listed one fair.
 - On thousands of random sets of panels: a cover leaves nobody uncovered whom the office, or the same cover again, could then give a substitute.
 - That each route shows a caller only what's theirs, and that no reply tells another applicant of someone's teachers or application before they book, or who has booked. NOTES.md says what a booking does show.

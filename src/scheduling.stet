@@ -56,6 +56,7 @@ const days_per_page = 14
 pub data Offers { auditions: List<Audition>, next: Moment? }
 
 // Returns the earliest auditions that this application could have, starting at `from` or later.
+// The start that it has is left out, since booking that changes nothing.
 pub fn offers(state: State, key: Key, from: Moment, limit: Int, now: Moment) -> Offers {
   if state.audition_of(key) is some(booked) and booked.has_begun(now) {
     fail error.conflict("That audition has begun, so it can't be moved.", code: "has_begun")
@@ -76,7 +77,8 @@ pub fn offers(state: State, key: Key, from: Moment, limit: Int, now: Moment) -> 
     elsewhere = diaries.taken_by(key.applicant)
     while next is some(start) and start < day.end {
       if auditions.size == limit { return Offers { auditions, next } }
-      if planner.plan(choices, diaries, elsewhere, start, now) is some(audition) {
+      if not is_booked_at(state, key, start)
+          and planner.plan(choices, diaries, elsewhere, start, now) is some(audition) {
         auditions.push(audition)
       }
 

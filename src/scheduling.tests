@@ -179,7 +179,11 @@ fn possible_panels(state: State, key: Key) -> List<List<Text>> {
 }
 
 fn is_possible(state: State, past: Past, key: Key, start: Int, others: [Booking]) -> Bool {
-  if find_booking(state, key) is some(booked) and past.has_begun(booked) { return false }
+  if find_booking(state, key) is some(booked)
+      and (past.has_begun(booked) or booked.start == start) {
+    return false
+  }
+
   (instrument, program) = (state.instrument_of(key), program_of(state, key))
   for panel in possible_panels(state, key) {
     for pianist in pianist_choices(state) {
