@@ -104,6 +104,30 @@ test "a pianist knows a piece whose title is spaced another way" with scenarios 
   })
 }
 
+test "a pianist knows a piece whose title has another i or other quotes, but not other accents"
+    with scenarios {
+  with_server(() => {
+    (known, sent, is_same) = each([
+      ("Fazıl Say: Sonata", "FAZIL SAY: SONATA", true),
+      ("Saygun: İnci'nin Kitabı", "SAYGUN: İNCİ’NİN KİTABI", true),
+      ("Salut d'amour", "Salut d’amour", true),
+      (`Sonata "Spring"`, "Sonata “Spring”", true),
+      ("Fauré: Élégie", "Faure: Elegie", false),
+    ])
+    school = open_school()
+    pat = school.pianist
+    expect pat.agree([known], 0).status() == 200
+    reply = school.applicant("ann", plays: [sent]).book("10:00")
+    if is_same {
+      expect reply.status() == 200 and reply.text_at("audition.pianist.name") == "Pat"
+    } else {
+      expect reply.status() == 409 and reply.text_at("error") == "no_pianist"
+    }
+
+    expect pat.client.get("/pianists/{pat.id}/music").int_at("new_pieces") == 0
+  })
+}
+
 test "a move may overlap its own time, a failed one keeps it, and canceling frees it"
     with scenarios {
   with_server(() => {

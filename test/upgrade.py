@@ -1,13 +1,10 @@
 #!/usr/bin/env python3
-"""Starts the built server on data that was written before pieces could be unaccompanied.
-In it, Ann has booked the cello with A and B, and Pat knows A and will learn one piece."""
+"""Starts the built server on data that earlier builds wrote."""
 import http.client
 import json
 import os
 import pathlib
 import subprocess
-
-OLD_DATA = pathlib.Path(__file__).with_name("before_accompaniment.tar.gz")
 
 
 def call(token, method, path, body=None):
@@ -23,7 +20,8 @@ def call(token, method, path, body=None):
     return json.loads(text)
 
 
-def check_school(office):
+def check_before_accompaniment(office):
+    """Ann has booked the cello with A and B, and Pat knows A and will learn one piece."""
     [cello] = call(office, "GET", "/instruments")["instruments"]
     assert cello["accompaniment"] == "optional"
 
@@ -47,15 +45,54 @@ def check_school(office):
     assert call(office, "GET", music)["new_pieces"] == 0
 
 
-def main():
-    subprocess.run(["tar", "--no-same-owner", "-xzf", OLD_DATA], check=True)
-    server = subprocess.Popen([os.environ["PROGRAM"]], stdout=subprocess.PIPE)
+def check_before_looser_titles(office):
+    """Pat knows "Fazıl Say: Sonata" and will learn two pieces, which Ann's and Bob's titles used up.
+    Dee, who plays alone, has Adler on her panel though she wrote Adler's other name, decomposed."""
+    def applications():
+        listed = call(office, "GET", "/instruments/cello/applications")["applications"]
+        return {application["name"]: application for application in listed}
+
+    def panel(application):
+        return [judge["name"] for judge in application["audition"]["panel"]]
+
+    old = applications()
+    for name, title, hour in [("Ann", "Salut d'amour", 10), ("Bob", "Salut d’amour", 11)]:
+        audition = old[name]["audition"]
+        assert old[name]["repertoire"] == [title] and old[name]["unaccompanied"] == []
+        assert audition["stage"] == {
+            "room": "hall", "start": f"2100-03-01T{hour}:00:00.000Z", "end": f"2100-03-01T{hour}:20:00.000Z"}
+        assert panel(old[name]) == ["Adler", "Brandt", "Costa"] and audition["pianist"]["name"] == "Pat"
+    assert old["Dee"]["unaccompanied"] == ["S"]
+
+    music = f"/pianists/{audition['pianist']['id']}/music"
+    assert call(office, "GET", music)["new_pieces"] == 1
+    cy = "/applicants/" + call(None, "POST", "/join", {"name": "cy", "password": "a long password"})["id"]
+    call(office, "PUT", cy, {"name": "Cy", "faculty_teachers": [], "other_teachers": []})
+    call(office, "PUT", f"{cy}/applications/cello", {"repertoire": ["FAZIL SAY: SONATA", "B"]})
+    call(office, "PUT", f"{cy}/applications/cello/audition", {"start": "2100-03-01T14:00:00Z"})
+    assert call(office, "GET", music)["new_pieces"] == 2
+
+    # README.md's step for upgrading takes the teacher off, and changes nobody else's audition.
+    assert old["Dee"]["teachers_on_panel"] == [old["Dee"]["audition"]["panel"][0]["id"]]
+    for judge in call(office, "GET", "/judges")["judges"]:
+        call(office, "PUT", f"/judges/{judge['id']}", {"name": judge["name"]})
+    new = applications()
+    assert panel(new["Dee"]) == ["Brandt", "Costa", "Xu"]
+    assert new["Ann"] == old["Ann"] and new["Bob"] == old["Bob"]
+
+
+def start_on(name, check):
+    os.mkdir(name)
+    archive = pathlib.Path(__file__).resolve().with_name(f"{name}.tar.gz")
+    subprocess.run(["tar", "--no-same-owner", "-xzf", archive], cwd=name, check=True)
+    server = subprocess.Popen([os.environ["PROGRAM"]], cwd=name, stdout=subprocess.PIPE)
     try:
         assert server.stdout.readline(), "the server didn't start"
-        check_school(call(None, "POST", "/login", {"name": "office", "password": "office password"})["token"])
+        check(call(None, "POST", "/login", {"name": "office", "password": "office password"})["token"])
     finally:
         server.kill()
         server.wait()
 
 
-main()
+start_on("before_accompaniment", check_before_accompaniment)
+start_on("before_looser_titles", check_before_looser_titles)
