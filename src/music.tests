@@ -40,6 +40,26 @@ test "two titles are one piece just when they're the same work, however they're 
   }
 }
 
+fn is_one_piece(first: Title, second: Title) -> Bool { distinct_pieces([first, second]).size == 1 }
+
+// Each list has all the ways to write one letter or mark.
+const alikes: List<List<Text>> = [
+  ["i", "I", "İ", "ı", "I\u{307}", "i\u{307}"],
+  ["í", "Í", "ı\u{301}", "İ\u{301}"],
+  ["'", "‘", "’"],
+  [`"`, "“", "”"],
+  ["ż", "Ż", "z\u{307}"],
+]
+
+test "a title is the same piece with another character just when that's the same letter or mark" {
+  same = each(alikes)
+  characters =
+    List.filled_by(0x10000, code => code).filter_map(code => Char.of(u32(code))).map(c => "{c}")
+  for other in characters + alikes.flat_map(list => copy list) {
+    expect is_one_piece("Air {same[0]}n G {same[0]}", "Air {other}n G {other}") == same.has(other)
+  }
+}
+
 test "pieces that were saved with version 1's keys are the same as new ones" {
   (title, key) = ("Élégie, Op. 24", "élégie, op. 24")
   expect distinct_pieces([title]) == [Piece.upgrade(PieceV1 { title, key })]
