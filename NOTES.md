@@ -27,7 +27,8 @@ None.
 - A pianist's limit covers all of their stored auditions, past ones too. Canceling or withdrawing before the start frees the pieces.
 - If an audition is canceled or withdrawn after its start, its staff pieces that are then new to the pianist go on counting, each once. They stay on the music list and in `new_pieces`, and that audition still counts toward `first_needed`, though it leaves `auditions`.
 - Such a piece is forgotten once the pianist lists it as known, even if they later take it off that list. It doesn't stop the office from removing the pianist, and goes with them.
-- Two titles are the same piece if they differ only in case, spacing or unseen marks, as "Op.24" and "op. 24" do. Running two words or two numbers together makes another piece, and so does any other spelling.
+- Two titles are the same piece if they differ only in case, spacing or unseen marks, as "Op.24" and "op. 24" do. `I`, `i`, `İ` and `ı` are one letter. `'`, `‘` and `’` are one mark, and so are `"`, `“` and `”`. Running two words or two numbers together makes another piece, and so does any other spelling.
+- Stored titles that have become one piece count once. Both stay in a repertoire or a list of known pieces until it's saved again.
 - A written teacher's name bars a judge if either name has all of the other's words, ignoring case, accents, order, initials and the titles that src/names.stet lists, such as "Prof.", "Mme" and "PhD", which may be written "Ph.D.". An initial is one letter in any alphabet, with any vowel sign or other mark on it. In Chinese, Japanese and Korean, part of a word counts too.
 - Neighboring words count as being in the other name if neighbors there spell the same, as with "DeLay" and "De Lay", or "Dela Cruz" and "de LaCruz". That's tried with both names' titles and initials, and without them. So two names match if, without those, they differ only in where the spaces fall.
 - A name that has only titles and initials goes by its letters that have a vowel sign ("क. झा"), or else by a title that can be a surname ("Dr. Maestro"), or else by its initials ("Dr. O").

@@ -61,7 +61,8 @@ api $office GET /judges | jq -r '.judges[] | .id + " " + ({name} | tojson)' |
 
 Earlier builds kept no record of an audition that was canceled or withdrawn after its start, so the
 pieces of those aren't counted. Instruments from before `accompaniment` become `optional`, and their
-applications stay fully accompanied and keep their pianists.
+applications stay fully accompanied and keep their pianists. Stored titles are compared by today's rule,
+which may lower a pianist's `new_pieces`, and changes no booking.
 
 ## Routes
 
@@ -203,4 +204,4 @@ nothing in use is removed, and the quotas.
 - That each route shows a caller only what's theirs, and that no reply tells another applicant of someone's teachers or application before they book, or who has booked. NOTES.md says what a booking does show.
 - That canceling before the start frees the pieces, and that listing a piece as known forgets it.
 - That reseating by the office keeps the time and the rooms.
-- The reports, races, and surviving crashes. test/run.py runs the built server, slow/full_size.sh does so with 10,000 auditions, and test/upgrade.py starts it on an earlier build's data.
+- The reports, races, and surviving crashes. test/run.py runs the built server, slow/full_size.sh does so with 10,000 auditions, and test/upgrade.py starts it on earlier builds' data.

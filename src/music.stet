@@ -6,7 +6,8 @@ import server/store
 pub type Title = Text where not unicode.trim(it).is_empty() and it.size <= 200
 
 // Two pieces are the same if they have the same `key`, which is the title without its case or
-// spacing. Anything looser could count two pieces as one, and overwork a pianist.
+// spacing, and with plain i's and quotes. Anything looser could count two pieces as one, and
+// overwork a pianist.
 // `is_unaccompanied` is how one applicant plays it.
 pub data Piece { title: Text, key: Text, is_unaccompanied: Bool = false }
 
@@ -24,6 +25,24 @@ fn key_of(title: Str) -> Text {
       last = kind
       is_after_space = false
     }
+  }
+
+  with_plain_forms(key)
+}
+
+// Turkish pairs I with ı and İ with i, and folding leaves İ as an i with a dot. Phones curl quotes.
+const plain_forms: List<(Text, Text)> = [
+  ("ı", "i"),
+  ("i\u{307}", "i"),
+  ("‘", "'"),
+  ("’", "'"),
+  ("“", `"`),
+  ("”", `"`),
+]
+
+fn with_plain_forms(take key: Text) -> Text {
+  for (typed, plain) in plain_forms {
+    if key.contains(typed) { key = unicode.nfc(key.replace(typed, plain)) }
   }
 
   key
@@ -121,23 +140,36 @@ pub fn first_needs(needs: [Need]) -> List<Need> {
   firsts
 }
 
-// Version 1's keys kept more spaces, so they're made again from the titles.
+// Version 1's keys kept more spaces, and version 2's kept each kind of i and quote. So the last
+// upgrade makes them again from the titles.
 data PieceV1 { title: Text, key: Text }
+data PieceV2 { title: Text, key: Text, is_unaccompanied: Bool = false }
 data LibraryV1 { keys: Frozen<Set<Text>>, titles: Frozen<List<Text>> }
+data LibraryV2 { keys: Frozen<Set<Text>>, titles: Frozen<List<Text>> }
 pub PieceV1 is store.Row
 pub LibraryV1 is store.Row
 
-pub Piece is store.Row {
+pub PieceV2 is store.Row {
   version = 2
-  fn upgrade(take old: PieceV1) -> Piece {
+  fn upgrade(take old: PieceV1) -> PieceV2 { PieceV2 { title: old.title, key: old.key } }
+}
+
+pub LibraryV2 is store.Row {
+  version = 2
+  fn upgrade(take old: LibraryV1) -> LibraryV2 { LibraryV2 { keys: old.keys, titles: old.titles } }
+}
+
+pub Piece is store.Row {
+  version = 3
+  fn upgrade(take old: PieceV2) -> Piece {
     _ = old.key
-    Piece { title: old.title, key: key_of(old.title) }
+    Piece { title: old.title, key: key_of(old.title), is_unaccompanied: old.is_unaccompanied }
   }
 }
 
 pub Library is store.Row {
-  version = 2
-  fn upgrade(take old: LibraryV1) -> Library {
+  version = 3
+  fn upgrade(take old: LibraryV2) -> Library {
     _ = old.keys
     Library { keys: Frozen.of(Set.of(old.titles.map(title => key_of(title)))), titles: old.titles }
   }

@@ -62,7 +62,15 @@ test "a title is the same piece with another character just when that's the same
 
 test "pieces that were saved with version 1's keys are the same as new ones" {
   (title, key) = ("Élégie, Op. 24", "élégie, op. 24")
-  expect distinct_pieces([title]) == [Piece.upgrade(PieceV1 { title, key })]
+  expect distinct_pieces([title]) == [Piece.upgrade(PieceV2.upgrade(PieceV1 { title, key }))]
   saved = LibraryV1 { keys: Frozen.of(Set.of([Text(key)])), titles: Frozen.of([title]) }
+  expect Library.upgrade(LibraryV2.upgrade(saved)) == library([title])
+}
+
+test "pieces that were saved with version 2's keys are the same as new ones" {
+  (title, key) = ("Fazıl’s Air", "fazıl’s air")
+  expect all_unaccompanied(distinct_pieces([title]))
+    == [Piece.upgrade(PieceV2 { title, key, is_unaccompanied: true })]
+  saved = LibraryV2 { keys: Frozen.of(Set.of([Text(key)])), titles: Frozen.of([title]) }
   expect Library.upgrade(saved) == library([title])
 }
