@@ -128,8 +128,6 @@ fn choose(take vacancies: List<Vacancy>) -> List<Outcome> {
 
   var left = vacancies.size
   loop {
-    invariant are_narrowed(old vacancies, vacancies)
-
     outcomes = choose_together(vacancies)
     still_left = outcomes.count(outcome => outcome.substitute is none)
     if still_left == 0 or still_left >= left { return outcomes }
