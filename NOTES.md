@@ -4,7 +4,7 @@
 None.
 
 ## Rules that must always hold
-1. No audition that has yet to begin has a known former teacher on its panel. One that has begun has one only if that came to light after its start, and then its application says who.
+1. No audition that has yet to begin has a known former teacher on its panel, including one whom I've named by the rules below, in any of Unicode's forms. One that has begun has one only if that came to light after its start, and then its application says who.
 2. Any two applicants for the same instrument share at least the required number of judges, and each panel keeps the required core of the usual one.
 3. My warmup ends shortly before my audition.
 4. A pianist is never assigned more distinct new pieces than they agreed to learn, counting those of auditions that began and were then canceled or withdrawn. A piece that they aren't asked to play never counts against them. That survives a crash.
