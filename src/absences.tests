@@ -1,5 +1,6 @@
 import tasks
 import server/scenarios { kill, power_loss, Reply, start, TestClient, wait }
+import ./replies { lines }
 import ./scenes {
   add_pianist, appoint, at, form_for_instrument, hours_form, log_in, Person, room_form, School,
   sign_up, span, with_server,
@@ -71,25 +72,20 @@ fn ask(client: TestClient, judge: Person, from: Str = "09:00", to: Str = "12:00"
   client.post("/judges/{judge.id}/cover", span(from, to))
 }
 
-fn texts(reply: Reply, list: Str, field: Str) -> List<Text> {
-  List.filled_by(reply.int_at("{list}.size"), i => reply.text_at("{list}.{i}.{field}"))
-}
-
 // Each applicant who is covered, with their substitute.
 fn covered(reply: Reply) -> List<Text> {
-  substitutes = texts(reply, "covered", "substitute.name")
-  applicants = texts(reply, "covered", "applicant.name")
-  List.filled_by(applicants.size, i => "{applicants[i]}: {substitutes[i]}")
+  lines(reply, "covered", ["applicant.name", "substitute.name"], separator: ": ")
 }
 
-fn uncovered(reply: Reply) -> List<Text> { texts(reply, "uncovered", "applicant.name") }
+fn uncovered(reply: Reply) -> List<Text> { lines(reply, "uncovered", ["applicant.name"]) }
 
 fn is_empty(reply: Reply) -> Bool {
   reply.status() == 200 and reply.body == `{"covered":[],"uncovered":[]}`
 }
 
-fn schedule(judge: Person) -> Reply { judge.client.get("/judges/{judge.id}/schedule") }
-fn heard_by(judge: Person) -> List<Text> { texts(schedule(judge), "auditions", "applicant.name") }
+fn heard_by(judge: Person) -> List<Text> {
+  lines(judge.schedule(), "auditions", ["applicant.name"])
+}
 
 fn slots(applicant: Person) -> List<Text> {
   ["warmup", "stage"].map(part => applicant.application().json_at("applications.0.audition.{part}"))
@@ -105,7 +101,7 @@ test "a cover changes only the judge's seats in that span, and outlasts a restar
     expect covered(reply) == ["Ann: Xu", "Bob: Xu"] and reply.json_at("uncovered") == "[]"
     expect reply.text_at("covered.0.substitute.id") == xu.id
     for field in ["0.applicant", "0.instrument", "0.stage", "1.applicant", "1.stage"] {
-      expect reply.json_at("covered.{field}") == schedule(xu).json_at("auditions.{field}")
+      expect reply.json_at("covered.{field}") == xu.schedule().json_at("auditions.{field}")
     }
 
     for _ in 0..2 {
@@ -144,7 +140,7 @@ test "an audition that nobody can cover stays as it is, until the office moves i
     expect reply.status() == 200 and uncovered(reply) == ["Ann"] and covered(reply) == ["Bob: Xu"]
     expect ann.application().body == anns and not reply.json_at("uncovered").contains("substitute")
     for field in ["applicant", "instrument", "stage"] {
-      expect reply.json_at("uncovered.0.{field}") == schedule(adler).json_at("auditions.0.{field}")
+      expect reply.json_at("uncovered.0.{field}") == adler.schedule().json_at("auditions.0.{field}")
     }
 
     expect set_hours(office, adler, "12:00", "23:59") == 409
@@ -197,7 +193,7 @@ test "a cover reaches every instrument, and passes over a substitute who is sitt
     expect covered(ask(office, adler)) == ["Ann: Young", "Bob: Xu"]
     reply = ask(office, xu)
     expect covered(reply) == ["Dee: Zhou", "Bob: Young"]
-    expect texts(reply, "covered", "instrument") == ["viola", "cello"]
+    expect lines(reply, "covered", ["instrument"]) == ["viola", "cello"]
   })
 }
 

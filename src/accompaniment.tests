@@ -1,6 +1,7 @@
 // Scenes about pieces that are played alone, or with an applicant's own pianist.
 import tasks
 import server/scenarios { kill, power_loss, Reply, start, TestClient, wait }
+import ./replies { is_refused, lines }
 import ./scenes {
   add_pianist, appoint, at, form_for_instrument, hours_form, log_in, Person, room_form, School,
   sign_up, with_server,
@@ -25,21 +26,11 @@ fn open_school() -> Cast {
   Cast { school, office, pat: school.pianist, ann, bob }
 }
 
-fn is_refused(reply: Reply, code: Str) -> Bool {
-  reply.status() == 409 and reply.text_at("error") == code
-}
-
 fn has_no_pianist(reply: Reply) -> Bool {
   reply.status() == 200 and not reply.contains(`"pianist"`)
 }
 
 fn pianist_of(reply: Reply) -> Text { reply.text_at("audition.pianist.name") }
-fn music_list(pianist: Person) -> Reply { pianist.client.get("/pianists/{pianist.id}/music") }
-
-fn adlers_schedule(school: School) -> Reply {
-  adler = school.judges[0]
-  adler.client.get("/judges/{adler.id}/schedule")
-}
 
 // An audition's times, rooms and panel.
 fn arrangements(reply: Reply) -> List<Text> {
@@ -47,11 +38,7 @@ fn arrangements(reply: Reply) -> List<Text> {
 }
 
 // Each piece on a music list, with the time of day at which it's first needed.
-fn first_needs(list: Reply) -> List<Text> {
-  List.filled_by(list.int_at("pieces.size"), i => {
-    list.text_at("pieces.{i}.title") + " " + list.text_at("pieces.{i}.first_needed")[11..16]
-  })
-}
+fn first_needs(list: Reply) -> List<Text> { lines(list, "pieces", ["title", "first_needed"]) }
 
 test "unaccompanied pieces are some of the repertoire, and don't count against the pianist"
     with scenarios {
@@ -61,12 +48,12 @@ test "unaccompanied pieces are some of the repertoire, and don't count against t
     expect ann.apply(pieces, alone: ["t", "S", "s"]).json_at("unaccompanied") == `["S","T"]`
     expect pianist_of(ann.book("10:00")) == "Pat"
 
-    list = music_list(pat)
+    list = pat.music_list()
     expect first_needs(list) == ["A 10:00", "B 10:00"] and list.int_at("new_pieces") == 1
     expect list.json_at("auditions.0.repertoire") == `["A","B"]`
     expect not list.contains("unaccompanied") and not list.contains(`"S"`)
 
-    heard = adlers_schedule(school)
+    heard = school.judges[0].schedule()
     expect heard.json_at("auditions.0.repertoire") == `["A","B","S","T"]`
     expect heard.json_at("auditions.0.unaccompanied") == `["S","T"]`
     expect not heard.contains("own_pianist")
@@ -84,11 +71,12 @@ test "a title counts only for the applicants who want it accompanied" with scena
     Cast { pat, ann, bob, .. } = open_school()
     expect ann.apply(["A", "B"], alone: ["B"]).status() == 200 and ann.book("10:00").status() == 200
     expect bob.apply(["B"]).status() == 200 and bob.book("11:00").status() == 200
-    expect first_needs(music_list(pat)) == ["A 10:00", "B 11:00"]
-    expect music_list(pat).int_at("new_pieces") == 1
+    expect first_needs(pat.music_list()) == ["A 10:00", "B 11:00"]
+    expect pat.music_list().int_at("new_pieces") == 1
 
     expect bob.client.delete("{bob.path()}/audition").status() == 204
-    expect first_needs(music_list(pat)) == ["A 10:00"] and music_list(pat).int_at("new_pieces") == 0
+    expect first_needs(pat.music_list()) == ["A 10:00"]
+      and pat.music_list().int_at("new_pieces") == 0
   })
 }
 
@@ -148,7 +136,8 @@ test "the office names a pianist just where one is needed, and only their pieces
 
     part = each("/audition", "")
     for person in [ann, bob] { expect office.delete(person.path() + part).status() == 204 }
-    expect first_needs(music_list(pat)) == ["B 10:00"] and music_list(pat).int_at("new_pieces") == 1
+    expect first_needs(pat.music_list()) == ["B 10:00"]
+      and pat.music_list().int_at("new_pieces") == 1
   })
 }
 
@@ -161,7 +150,7 @@ test "bringing a pianist frees ours, who comes back only if they can" with scena
 
     brought = ann.apply(["B"], own_pianist: "Kim Lee")
     expect has_no_pianist(brought) and arrangements(brought) == arrangements(booked)
-    (hall, heard) = (office.get("/rooms/hall/schedule"), adlers_schedule(school))
+    (hall, heard) = (office.get("/rooms/hall/schedule"), school.judges[0].schedule())
     expect hall.text_at("schedule.0.own_pianist") == "Kim Lee" and has_no_pianist(hall)
     expect not office.get("/rooms/studio/schedule").contains("Kim Lee")
     expect heard.text_at("auditions.0.own_pianist") == "Kim Lee"
@@ -186,7 +175,7 @@ test "an own pianist needs a piece to accompany, and is only a name" with scenar
     expect ann.apply(["S"], own_pianist: " ").status() == 400
 
     expect ann.apply(["B", "C"], own_pianist: each(Text("Pat"), pat.id)).status() == 200
-    expect has_no_pianist(ann.book("10:00")) and music_list(pat).json_at("auditions") == "[]"
+    expect has_no_pianist(ann.book("10:00")) and pat.music_list().json_at("auditions") == "[]"
   })
 }
 
@@ -218,7 +207,7 @@ test "whatever fails as applicants trade a pianist's last piece, each has them j
       }
     }
 
-    expect needed.size <= 1 and first_needs(music_list(pat)) == needed
+    expect needed.size <= 1 and first_needs(pat.music_list()) == needed
   })
 }
 

@@ -2,6 +2,7 @@
 import json
 import tasks
 import server/scenarios { kill, power_loss, Reply, start, TestClient, wait }
+import ./replies { is_refused }
 import ./scenes { add_pianist, appoint, form_for_instrument, log_in, Person, sign_up, with_server }
 
 fn today(time: Str) -> Text { "2027-03-01T{time}:00.000Z" }
@@ -50,18 +51,9 @@ fn book(person: Person, instrument: Str, pieces: List<Text>, time: Str) -> Reply
   person.client.put("{person.path(instrument)}/audition", json.object().put("start", time).finish())
 }
 
-fn declare(judge: Person, pupil: Person) -> Reply {
-  judge.client.put("/judges/{judge.id}/pupils/{pupil.id}", "")
-}
-
 // Where each is among Ann's applications.
 const cello = "applications.0"
 const viola = "applications.1"
-
-fn panel_at(reply: Reply, application: Str) -> List<Text> {
-  path = "{application}.audition.panel"
-  List.filled_by(reply.int_at("{path}.size"), i => reply.text_at("{path}.{i}.name"))
-}
 
 test "a judge who recognizes a pupil as she plays leaves her later audition" with scenarios {
   with_server(() => {
@@ -69,14 +61,14 @@ test "a judge who recognizes a pupil as she plays leaves her later audition" wit
     expect book(ann, "viola", ["A", "B"], tomorrow("10:00")).status() == 200
     before = ann.application()
     wait(1h)
-    expect declare(adler, ann).status() == 204
+    expect adler.declare(ann).status() == 204
 
     after = ann.application()
     for kept in ["{cello}.audition", "{viola}.audition.warmup", "{viola}.audition.stage"] {
       expect after.json_at(kept) == before.json_at(kept)
     }
 
-    expect panel_at(after, viola) == ["Brandt", "Costa", "Xu"]
+    expect ann.panel(viola) == ["Brandt", "Costa", "Xu"]
     expect after.json_at("{viola}.teachers_on_panel") == "[]"
     expect after.json_at("{cello}.teachers_on_panel") == json.encode([adler.id])
 
@@ -92,7 +84,7 @@ test "a teacher on a panel that has begun causes no refusal, and only the office
     Cast { office, adler, ann, bob, instrument_form, .. } = open_school()
     expect book(ann, "viola", ["A", "B"], tomorrow("10:00")).status() == 200
     wait(1h)
-    expect declare(adler, ann).status() == 204
+    expect adler.declare(ann).status() == 204
 
     expect book(bob, "cello", ["A"], tomorrow("11:00")).status() == 200
     expect offer_both_days(adler).status() == 200
@@ -146,12 +138,6 @@ test "a judge's new name mends one pupil's panel, though another's has begun" wi
   })
 }
 
-fn music_list(pianist: Person) -> Reply { pianist.client.get("/pianists/{pianist.id}/music") }
-
-fn lacks_pianist(reply: Reply) -> Bool {
-  reply.status() == 409 and reply.text_at("error") == "no_pianist"
-}
-
 // The JSON for new pieces on a music list.
 fn to_learn(titles: [Str], first_needed: Str) -> Text {
   pieces = titles.map(title => {
@@ -169,17 +155,17 @@ test "the pieces of an audition that began still count once it's canceled" with 
     power_loss()
     start([])
 
-    expect lacks_pianist(book(bob, "cello", ["C", "D"], tomorrow("10:00")))
-    expect lacks_pianist(bob.client.get("{bob.path("cello")}/offers"))
-    list = music_list(pat)
+    expect is_refused(book(bob, "cello", ["C", "D"], tomorrow("10:00")), "no_pianist")
+    expect is_refused(bob.client.get("{bob.path("cello")}/offers"), "no_pianist")
+    list = pat.music_list()
     expect list.int_at("new_pieces") == 2 and list.json_at("auditions") == "[]"
     expect list.json_at("pieces") == to_learn(["A", "B"], today("10:00"))
     expect pat.agree([], 1).status() == 409
 
     expect book(bob, "cello", ["A"], tomorrow("10:00")).status() == 200
-    expect music_list(pat).int_at("new_pieces") == 2
-    expect music_list(pat).json_at("pieces") == list.json_at("pieces")
-    expect lacks_pianist(bob.apply(["C"], "cello"))
+    expect pat.music_list().int_at("new_pieces") == 2
+    expect pat.music_list().json_at("pieces") == list.json_at("pieces")
+    expect is_refused(bob.apply(["C"], "cello"), "no_pianist")
   })
 }
 
@@ -188,11 +174,11 @@ test "a withdrawn application's pieces count until the pianist lists them as kno
     Cast { office, pat, ann, bob, .. } = open_school()
     wait(1h)
     expect office.delete(ann.path("cello")).status() == 204
-    expect lacks_pianist(book(bob, "cello", ["C", "D"], tomorrow("10:00")))
+    expect is_refused(book(bob, "cello", ["C", "D"], tomorrow("10:00")), "no_pianist")
 
     expect pat.agree(["a", "b"], 2).status() == 200
     expect book(bob, "cello", ["C", "D"], tomorrow("10:00")).status() == 200
-    expect music_list(pat).json_at("pieces") == to_learn(["C", "D"], tomorrow("10:00"))
+    expect pat.music_list().json_at("pieces") == to_learn(["C", "D"], tomorrow("10:00"))
     expect pat.agree([], 2).status() == 200
   })
 }
@@ -204,10 +190,10 @@ test "those pieces outlast a pianist's new name, and go when the pianist is remo
     (path, form) = ("/pianists/{pat.id}", `{"name":"Patricia"}`)
     wait(1h)
     expect office.delete(ann.path("cello")).status() == 204
-    expect office.put(path, form).status() == 200 and music_list(pat).int_at("new_pieces") == 2
+    expect office.put(path, form).status() == 200 and pat.music_list().int_at("new_pieces") == 2
 
     expect office.delete(path).status() == 204
-    expect office.put(path, form).status() == 200 and music_list(pat).json_at("pieces") == "[]"
+    expect office.put(path, form).status() == 200 and pat.music_list().json_at("pieces") == "[]"
   })
 }
 
@@ -235,6 +221,6 @@ test "whatever fails as a begun audition goes, and whoever races it, its pieces 
     }))
 
     expect replies[1..].all(reply => reply.end is not :status(200))
-    expect music_list(pat).json_at("pieces") == to_learn(["A", "B"], today("10:00"))
+    expect pat.music_list().json_at("pieces") == to_learn(["A", "B"], today("10:00"))
   })
 }

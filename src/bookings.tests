@@ -1,5 +1,6 @@
 import tasks
 import server/scenarios { kill, start, wait }
+import ./replies { is_refused }
 import ./scenes { add_pianist, at, hours_form, open_school, room_form, with_server }
 
 test "a booking has a warmup, a pianist and a panel without the former teacher" with scenarios {
@@ -121,10 +122,10 @@ test "a pianist knows a piece whose title has another i or other quotes, but not
     if is_same {
       expect reply.status() == 200 and reply.text_at("audition.pianist.name") == "Pat"
     } else {
-      expect reply.status() == 409 and reply.text_at("error") == "no_pianist"
+      expect is_refused(reply, "no_pianist")
     }
 
-    expect pat.client.get("/pianists/{pat.id}/music").int_at("new_pieces") == 0
+    expect pat.music_list().int_at("new_pieces") == 0
   })
 }
 

@@ -21,7 +21,7 @@ fn set_up_customer(name: Str) -> Customer {
   (adler, xu) = (enter("/login", "Adler"), enter("/login", "Xu"))
   _ = applicant.list_teachers([adler.id, xu.id], others: ["{name} one", "{name} two"])
   _ = applicant.list_teachers([])
-  _ = adler.client.put("/judges/{adler.id}/pupils/{applicant.id}", "")
+  _ = adler.declare(applicant)
   _ = adler.client.delete("/judges/{adler.id}/pupils/{applicant.id}")
   solos: List<Text> = ["{name} solo", "{name} caprice"]
   _ = applicant.apply(["Air"], own_pianist: "{name} friend")

@@ -15,7 +15,7 @@ test "a teacher who comes to light is replaced, whoever says so" with scenarios 
     renamed = `{"name":"Adler","other_names":["Weiss"]}`
     match each(0..3) {
       0 => expect ann.list_teachers([adler.id]).status() == 200
-      1 => expect adler.client.put("/judges/{adler.id}/pupils/{ann.id}", "").status() == 204
+      1 => expect adler.declare(ann).status() == 204
       else => expect school.office.put("/judges/{adler.id}", renamed).status() == 200
     }
 
@@ -34,7 +34,7 @@ test "a busy substitute is passed over, and with none left the audition is cance
     expect ann.list_teachers([adler.id]).status() == 200
     expect ann.panel() == ["Brandt", "Costa", "Young"]
 
-    expect young.client.put("/judges/{young.id}/pupils/{ann.id}", "").status() == 204
+    expect young.declare(ann).status() == 204
     expect ann.application().text_at("applications.0.canceled") == "former_teacher"
     expect not ann.application().contains("audition")
     expect not ann.book("11:00").contains("canceled") and ann.panel() == ["Brandt", "Costa", "Xu"]
@@ -130,7 +130,7 @@ test "a teacher doesn't sit, whether they speak up just before a booking or just
     (ann, adler, xu) = (school.applicant("ann"), school.judges[0], school.judges[3])
     statuses = simulate(only: [], () => tasks.map_index(3, i => match i {
       0 => ann.book("10:00").status()
-      1 => adler.client.put("/judges/{adler.id}/pupils/{ann.id}", "").status()
+      1 => adler.declare(ann).status()
       else => ann.list_teachers([xu.id]).status()
     }))
 
@@ -149,7 +149,7 @@ test "the reason for a lost audition outlasts new pieces and a power failure" wi
     reply = match reason {
       :by_applicant => ann.client.delete("{ann.path()}/audition")
       :by_office => school.office.delete("{ann.path()}/audition")
-      :former_teacher => adler.client.put("/judges/{adler.id}/pupils/{ann.id}", "")
+      :former_teacher => adler.declare(ann)
     }
 
     expect reply.status() == 204 and ann.apply(["Jig"]).status() == 200

@@ -1,4 +1,5 @@
-import server/scenarios { Reply, wait }
+import server/scenarios { wait }
+import ./replies { lines }
 import ./scenes { at, open_school, Person, School, with_server }
 
 // Ann, Bo and Cy play back to back from 10:00, and Di at 11:30. Adler taught Bo.
@@ -11,25 +12,16 @@ fn busy_morning() -> School {
   school
 }
 
-// Returns a line for each item of a list, with the time of day in its field `time` and then
-// `fields`.
-fn lines(reply: Reply, list: Str, time: Str, fields: [Str]) -> List<Text> {
-  List.filled_by(reply.int_at("{list}.size"), i => {
-    rest = fields.map(field => reply.json_at("{list}.{i}.{field}").replace("\"", "")).join(" ")
-    "{reply.text_at("{list}.{i}.{time}")[11..16]} {rest}"
-  })
-}
-
 test "each room has its schedule" with scenarios {
   with_server(() => {
     office = busy_morning().office
-    expect lines(office.get("/rooms/studio/schedule"), "schedule", "start", [
-      "purpose", "applicant.name",
+    expect lines(office.get("/rooms/studio/schedule"), "schedule", [
+      "start", "purpose", "applicant.name",
     ]) == ["09:40 warmup ann", "10:00 warmup bo", "10:20 warmup cy", "11:10 warmup di"]
 
     hall = office.get("/rooms/hall/schedule?from={at("10:20")}&to={at("11:30")}")
-    expect lines(hall, "schedule", "end", [
-      "purpose", "applicant.name", "pianist.name", "panel.2.name",
+    expect lines(hall, "schedule", [
+      "end", "purpose", "applicant.name", "pianist.name", "panel.2.name",
     ]) == ["10:40 audition bo Pat Xu", "11:00 audition cy Pat Costa"]
     expect office.get("/rooms/attic/schedule").status() == 404
   })
@@ -39,7 +31,7 @@ test "a judge leaves for their pupil's audition, and for a break" with scenarios
   with_server(() => {
     school = busy_morning()
     movements = school.office.get("/rooms/hall/movements?to={at("11:30")}")
-    expect lines(movements, "movements", "at", ["judge.name", "action"]) == [
+    expect lines(movements, "movements", ["at", "judge.name", "action"]) == [
       "10:00 Adler enters",
       "10:00 Brandt enters",
       "10:00 Costa enters",
@@ -54,7 +46,7 @@ test "a judge leaves for their pupil's audition, and for a break" with scenarios
     expect school.office.get("/rooms/studio/movements").int_at("movements.size") == 0
 
     (adler, path) = (school.judges[0], "/judges/{school.judges[0].id}/schedule")
-    expect lines(adler.client.get(path), "auditions", "stage.start", ["applicant.name"])
+    expect lines(adler.client.get(path), "auditions", ["stage.start", "applicant.name"])
       == ["10:00 ann", "10:40 cy", "11:30 di"]
     expect school.judges[1].client.get(path).status() == 404
   })
@@ -65,7 +57,7 @@ test "a music list has each piece once, and says which are new" with scenarios {
     school = busy_morning()
     path = "/pianists/{school.pianist.id}/music"
     list = school.pianist.client.get(path)
-    expect lines(list, "pieces", "first_needed", ["title", "is_new"])
+    expect lines(list, "pieces", ["first_needed", "title", "is_new"])
       == ["10:00 Air false", "10:20 Jig true", "11:30 Reel true"]
     expect list.int_at("new_pieces") == 2 and list.int_at("auditions.size") == 4
     expect list.json_at("auditions.3.repertoire") == `["Reel","jig"]`
@@ -90,7 +82,7 @@ test "new pieces stay listed as they were, in whatever order their begun auditio
     if each(false, true) { applicants.reverse() }
     for applicant in applicants {
       expect school.office.delete(applicant.path() + part).status() == 204
-      expect lines(school.office.get(path), "pieces", "first_needed", ["title", "is_new"])
+      expect lines(school.office.get(path), "pieces", ["first_needed", "title", "is_new"])
           .first_items(2)
         == ["10:00 Reel true", "10:00 Jig true"]
     }

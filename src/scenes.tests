@@ -3,6 +3,7 @@
 import json
 import server/scenarios { Reply, TestClient, anonymous, as_user }
 import ./main as server
+import ./replies { lines }
 
 pub fn with_server(scene: fn()) {
   scenarios.run(
@@ -148,11 +149,17 @@ pub fn Person.start(self) -> Text {
   @application().text_at("applications.0.audition.stage.start")
 }
 
-// The names of this person's judges.
-pub fn Person.panel(self) -> List<Text> {
-  (reply, path) = (@application(), "applications.0.audition.panel")
-  List.filled_by(reply.int_at("{path}.size"), i => reply.text_at("{path}.{i}.name"))
+// The names of the judges for one of this person's applications.
+pub fn Person.panel(self, application: Str = "applications.0") -> List<Text> {
+  lines(@application(), "{application}.audition.panel", ["name"])
 }
+
+pub fn Person.declare(self, pupil: Person) -> Reply {
+  @client.put("/judges/{@id}/pupils/{pupil.id}", "")
+}
+
+pub fn Person.schedule(self) -> Reply { @client.get("/judges/{@id}/schedule") }
+pub fn Person.music_list(self) -> Reply { @client.get("/pianists/{@id}/music") }
 
 // Has the office choose an applicant's panel, by positions in `judges`, and their pianist.
 pub fn School.seat(self, applicant: Person, panel: List<Int>, pianist: Person?) -> Reply {
