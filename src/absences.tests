@@ -2,58 +2,19 @@ import tasks
 import server/scenarios { kill, power_loss, Reply, start, TestClient, wait }
 import ./replies { lines }
 import ./scenes {
-  add_pianist, appoint, at, form_for_instrument, hours_form, log_in, Person, room_form, School,
-  sign_up, span, with_server,
+  all_day, at, candidate, hours_form, InstrumentForm, open_school, panel_form, Person, School,
+  Setup, span, with_server,
 }
 
-data Cast {
-  school: School,
-  office: TestClient,
-  adler: Person,
-  xu: Person,
-  young: Person,
-  ann: Person,
-  bob: Person,
-  cy: Person,
+fn open_all_day() -> Setup { Setup { hours: all_day(), max_new_pieces: 0 } }
+
+// Ann books 10:00 with Pat, Bob 11:00 with no pianist, and Cy 14:00 with Pat.
+fn book_three() -> (Person, Person, Person) {
+  (enroll("Ann", "10:00"), enroll("Bob", "11:00", alone: ["Air"]), enroll("Cy", "14:00"))
 }
 
-// The cello is heard by Adler, Brandt and Costa, or else by Xu and then Young. Everything is free
-// all day. Ann has booked 10:00 with Pat, Bob 11:00 with no pianist, and Cy 14:00 with Pat.
-fn open_school() -> Cast {
-  office = log_in("office")
-  add_rooms(office, ["hall", "studio"])
-  judges = add_judges(office, ["Adler", "Brandt", "Costa", "Xu", "Young"])
-  school = School { office, judges, pianist: add_pianist(office, "Pat", ["Air"], 0) }
-  expect set_hours(office, school.pianist, "00:00", "23:59") == 200
-  expect office.put("/instruments/cello", school.instrument_form()).status() == 200
-
-  Cast {
-    school,
-    office,
-    adler: judges[0],
-    xu: judges[3],
-    young: judges[4],
-    ann: enroll("Ann", "cello", "10:00", alone: []),
-    bob: enroll("Bob", "cello", "11:00", alone: ["Air"]),
-    cy: enroll("Cy", "cello", "14:00", alone: []),
-  }
-}
-
-fn add_rooms(office: TestClient, rooms: [Str]) {
-  for room in rooms {
-    expect office.put("/rooms/{room}", room_form("00:00", "23:59")).status() == 200
-  }
-}
-
-fn add_judges(office: TestClient, names: [Str]) -> List<Person> {
-  judges = names.map(name => appoint(office, "judges", name, name))
-  for judge in judges { expect set_hours(office, judge, "00:00", "23:59") == 200 }
-  judges
-}
-
-fn enroll(name: Str, instrument: Str, time: Str, alone: List<Text>) -> Person {
-  person = sign_up(name)
-  expect person.list_teachers([]).status() == 200
+fn enroll(name: Str, time: Str, instrument: Str = "cello", alone: List<Text> = []) -> Person {
+  person = candidate(name)
   expect person.apply(["Air"], instrument, alone).status() == 200
   expect person.book(time, instrument).status() == 200
   person
@@ -61,11 +22,6 @@ fn enroll(name: Str, instrument: Str, time: Str, alone: List<Text>) -> Person {
 
 fn set_hours(office: TestClient, person: Person, from: Str, to: Str) -> Int {
   office.put("/availability/{person.id}", hours_form(from, to)).status()
-}
-
-fn seat(office: TestClient, applicant: Person, panel: List<Text>, pianist: Text?) {
-  form = json.object().put("panel", panel).put("pianist", pianist).finish()
-  expect office.put("{applicant.path("cello")}/audition/people", form).status() == 200
 }
 
 fn ask(client: TestClient, judge: Person, from: Str = "09:00", to: Str = "12:00") -> Reply {
@@ -93,7 +49,8 @@ fn slots(applicant: Person) -> List<Text> {
 
 test "a cover changes only the judge's seats in that span, and outlasts a restart" with scenarios {
   with_server(() => {
-    Cast { office, adler, xu, ann, bob, cy, .. } = open_school()
+    School { office, adler, xu, .. } = open_school(open_all_day())
+    (ann, bob, cy) = book_three()
     (booked, cys) = (slots(ann) + slots(bob), cy.application().body)
     (hours, instruments) = (office.get("/availability/{adler.id}"), office.get("/instruments"))
 
@@ -122,7 +79,8 @@ test "a cover changes only the judge's seats in that span, and outlasts a restar
 
 test "a substitute has to be free for the whole audition" with scenarios {
   with_server(() => {
-    Cast { office, adler, xu, .. } = open_school()
+    School { office, adler, xu, .. } = open_school(open_all_day())
+    _ = book_three()
     expect set_hours(office, xu, "00:00", "11:10") == 200
     expect covered(ask(office, adler)) == ["Ann: Xu", "Bob: Young"]
     expect set_hours(office, adler, "12:00", "23:59") == 200
@@ -131,7 +89,8 @@ test "a substitute has to be free for the whole audition" with scenarios {
 
 test "an audition that nobody can cover stays as it is, until the office moves it" with scenarios {
   with_server(() => {
-    Cast { office, adler, xu, young, ann, .. } = open_school()
+    School { office, adler, xu, young, .. } = open_school(open_all_day())
+    (ann, _, _) = book_three()
     expect set_hours(office, xu, "10:10", "23:59") == 200
     expect office.put("/availability/{young.id}", `{"hours":[]}`).status() == 200
     anns = ann.application().body
@@ -144,24 +103,24 @@ test "an audition that nobody can cover stays as it is, until the office moves i
     }
 
     expect set_hours(office, adler, "12:00", "23:59") == 409
-    expect office.put("{ann.path("cello")}/audition", `{"start":"` + at("15:00") + `"}`).status()
-      == 200
+    expect office.put("{ann.path()}/audition", `{"start":"` + at("15:00") + `"}`).status() == 200
     expect set_hours(office, adler, "12:00", "23:59") == 200
   })
 }
 
 test "a cover seats a substitute who fits the panels as it leaves them" with scenarios {
   with_server(() => {
-    Cast { school, office, adler, xu, young, ann, bob, cy, .. } = open_school()
-    [wu, zhou] = add_judges(office, ["Wu", "Zhou"]) else panic("there are two")
-    [a, b, c] = school.judges[..3].map(judge => copy judge.id) else panic("there are three")
-    form = form_for_instrument([a, b, c], [wu.id, xu.id, young.id, zhou.id], 1)
-    expect office.put("/instruments/cello", form).status() == 200
+    school = open_school(open_all_day())
+    School { office, adler, brandt, costa, xu, young, pat, .. } = school
+    (ann, bob, cy) = book_three()
+    (wu, zhou) = (school.add_judge("Wu"), school.add_judge("Zhou"))
+    panel = panel_form([adler, brandt, costa], [wu, xu, young, zhou], 1)
+    expect school.save(InstrumentForm { panel }).status() == 200
     expect set_hours(office, wu, "00:00", "12:00") == 200
     expect bob.list_teachers([young.id, zhou.id]).status() == 200
-    seat(office, ann, [a, b, zhou.id], school.pianist.id)
-    seat(office, bob, [a, b, xu.id], none)
-    seat(office, cy, [a, c, young.id], school.pianist.id)
+    expect school.seat(ann, [adler, brandt, zhou], pat).status() == 200
+    expect school.seat(bob, [adler, brandt, xu], none).status() == 200
+    expect school.seat(cy, [adler, costa, young], pat).status() == 200
 
     reply = ask(office, adler, "00:00", "23:59")
     expect covered(reply) == ["Ann: Xu", "Bob: Wu", "Cy: Xu"] and uncovered(reply) == []
@@ -171,7 +130,8 @@ test "a cover seats a substitute who fits the panels as it leaves them" with sce
 
 test "a warmup doesn't count, and neither does touching an end of the span" with scenarios {
   with_server(() => {
-    Cast { office, adler, .. } = open_school()
+    School { office, adler, .. } = open_school(open_all_day())
+    _ = book_three()
     expect is_empty(ask(office, adler, "10:20", "11:00"))
     reply = ask(office, adler, "10:19", "11:00")
     expect covered(reply) == ["Ann: Xu"] and uncovered(reply) == []
@@ -181,14 +141,12 @@ test "a warmup doesn't count, and neither does touching an end of the span" with
 test "a cover reaches every instrument, and passes over a substitute who is sitting elsewhere"
     with scenarios {
   with_server(() => {
-    Cast { office, adler, xu, .. } = open_school()
-    add_rooms(office, ["annex", "attic"])
-    ids = add_judges(office, ["Ek", "Falk", "Zhou"]).map(judge => copy judge.id)
-    viola = form_for_instrument([xu.id, ids[0], ids[1]], [ids[2]], 2)
-      .replace(`"hall"`, `"annex"`)
-      .replace(`"studio"`, `"attic"`)
-    expect office.put("/instruments/viola", viola).status() == 200
-    _ = enroll("Dee", "viola", "10:00", alone: ["Air"])
+    school = open_school(open_all_day())
+    School { office, adler, xu, .. } = school
+    _ = book_three()
+    (ek, falk, zhou) = (school.add_judge("Ek"), school.add_judge("Falk"), school.add_judge("Zhou"))
+    school.add_viola(panel_form([xu, ek, falk], [zhou], 2))
+    _ = enroll("Dee", "10:00", "viola", alone: ["Air"])
 
     expect covered(ask(office, adler)) == ["Ann: Young", "Bob: Xu"]
     reply = ask(office, xu)
@@ -199,13 +157,14 @@ test "a cover reaches every instrument, and passes over a substitute who is sitt
 
 test "only the office may ask, only about a judge, and for at most 7 days" with scenarios {
   with_server(() => {
-    Cast { school, office, adler, ann, .. } = open_school()
+    School { office, adler, pat, .. } = open_school(open_all_day())
+    (ann, _, _) = book_three()
     before = office.get("/instruments/cello/applications").body
     week = span("09:00", "12:00").replace(at("12:00"), "2027-03-09T09:00:00Z")
     path = "/judges/{adler.id}/cover"
 
     expect ask(adler.client, adler).status() == 403 and ask(ann.client, adler).status() == 403
-    expect ask(office, school.pianist).status() == 404
+    expect ask(office, pat).status() == 404
     expect ask(office, adler, "10:00", "10:00").status() == 400
     expect ask(office, adler, "12:00", "09:00").status() == 400
     expect office.post(path, week.replace("09T09:00", "09T09:01")).status() == 400
@@ -219,7 +178,8 @@ test "only the office may ask, only about a judge, and for at most 7 days" with 
 
 test "an audition that has begun is in neither list" with scenarios {
   with_server(() => {
-    Cast { office, adler, ann, .. } = open_school()
+    School { office, adler, .. } = open_school(open_all_day())
+    (ann, _, _) = book_three()
     anns = ann.application().body
     wait(25h + 5m)
     reply = ask(office, adler)
@@ -230,7 +190,8 @@ test "an audition that has begun is in neither list" with scenarios {
 
 test "of two covers that race for one judge, just one deals with each audition" with scenarios {
   with_server(() => {
-    Cast { office, adler, .. } = open_school()
+    School { office, adler, .. } = open_school(open_all_day())
+    _ = book_three()
     replies = simulate(only: [], () => tasks.map_index(2, _ => ask(office, adler)))
     expect covered(replies[0]) + covered(replies[1]) == ["Ann: Xu", "Bob: Xu"]
     expect replies.any(reply => is_empty(reply))
@@ -239,18 +200,19 @@ test "of two covers that race for one judge, just one deals with each audition" 
 
 test "two judges who are covered at once never cost an audition its core" with scenarios {
   with_server(() => {
-    Cast { school, office, .. } = open_school()
-    replies = simulate(only: [], () => tasks.map_index(2, i => ask(office, school.judges[i])))
+    School { office, adler, brandt, .. } = open_school(open_all_day())
+    _ = book_three()
+    judges = [adler, brandt]
+    replies = simulate(only: [], () => tasks.map_index(2, i => ask(office, judges[i])))
     expect replies.map(reply => uncovered(reply)).sorted() == [[], ["Ann", "Bob"]]
-    for i, reply in replies {
-      expect heard_by(school.judges[i]) == uncovered(reply) + ["Cy"]
-    }
+    for i, reply in replies { expect heard_by(judges[i]) == uncovered(reply) + ["Cy"] }
   })
 }
 
 test "a substitute who drops out during a cover is either seated or let go" with scenarios {
   with_server(() => {
-    Cast { office, adler, xu, .. } = open_school()
+    School { office, adler, xu, .. } = open_school(open_all_day())
+    _ = book_three()
     replies = simulate(only: [], () => tasks.map_index(2, i => match i {
       0 => ask(office, adler)
       else => xu.client.put("/availability/{xu.id}", hours_form("13:00", "23:59"))
@@ -267,7 +229,8 @@ test "a substitute who drops out during a cover is either seated or let go" with
 test "whatever fails, a cover is saved whole or not at all, and its reply stays true"
     with scenarios {
   with_server(() => {
-    Cast { office, adler, xu, young, ann, bob, cy, .. } = open_school()
+    School { office, adler, xu, young, .. } = open_school(open_all_day())
+    (ann, bob, cy) = book_three()
     expect set_hours(office, xu, "10:10", "23:59") == 200
     expect set_hours(office, young, "12:00", "23:59") == 200
     booked = slots(ann) + slots(bob) + slots(cy)

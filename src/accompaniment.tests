@@ -1,30 +1,14 @@
 // Scenes about pieces that are played alone, or with an applicant's own pianist.
+import json
 import tasks
-import server/scenarios { kill, power_loss, Reply, start, TestClient, wait }
+import server/scenarios { kill, power_loss, Reply, start, wait }
 import ./replies { is_refused, lines }
 import ./scenes {
-  add_pianist, appoint, at, form_for_instrument, hours_form, log_in, Person, room_form, School,
-  sign_up, with_server,
+  at, candidate, ids_of, InstrumentForm, open_school, panel_form, School, Setup, with_server,
 }
 
-data Cast { school: School, office: TestClient, pat: Person, ann: Person, bob: Person }
-
-// The violin is heard by Adler, Brandt and Costa, or else by Xu. Pat, the only pianist, knows A and
-// will learn one piece. Ann and Bob have yet to apply.
-fn open_school() -> Cast {
-  office = log_in("office")
-  for room in ["hall", "studio"] {
-    expect office.put("/rooms/{room}", room_form("09:00", "12:00")).status() == 200
-  }
-
-  judges = ["Adler", "Brandt", "Costa", "Xu"].map(name => appoint(office, "judges", name, name))
-  school = School { office, judges, pianist: add_pianist(office, "Pat", ["A"], 1) }
-  expect office.put("/instruments/violin", school.instrument_form()).status() == 200
-
-  (ann, bob) = (sign_up("ann"), sign_up("bob"))
-  expect ann.list_teachers([]).status() == 200 and bob.list_teachers([]).status() == 200
-  Cast { school, office, pat: school.pianist, ann, bob }
-}
+// Xu is the only substitute. Pat knows A, and will learn one piece.
+const one_new_piece = Setup { is_young_listed: false, knows: ["A"], max_new_pieces: 1 }
 
 fn has_no_pianist(reply: Reply) -> Bool {
   reply.status() == 200 and not reply.contains(`"pianist"`)
@@ -43,7 +27,8 @@ fn first_needs(list: Reply) -> List<Text> { lines(list, "pieces", ["title", "fir
 test "unaccompanied pieces are some of the repertoire, and don't count against the pianist"
     with scenarios {
   with_server(() => {
-    Cast { school, pat, ann, .. } = open_school()
+    School { adler, pat, .. } = open_school(one_new_piece)
+    ann = candidate("ann")
     pieces: List<Text> = ["A", "B", "S", "T"]
     expect ann.apply(pieces, alone: ["t", "S", "s"]).json_at("unaccompanied") == `["S","T"]`
     expect pianist_of(ann.book("10:00")) == "Pat"
@@ -53,7 +38,7 @@ test "unaccompanied pieces are some of the repertoire, and don't count against t
     expect list.json_at("auditions.0.repertoire") == `["A","B"]`
     expect not list.contains("unaccompanied") and not list.contains(`"S"`)
 
-    heard = school.judges[0].schedule()
+    heard = adler.schedule()
     expect heard.json_at("auditions.0.repertoire") == `["A","B","S","T"]`
     expect heard.json_at("auditions.0.unaccompanied") == `["S","T"]`
     expect not heard.contains("own_pianist")
@@ -68,7 +53,8 @@ test "unaccompanied pieces are some of the repertoire, and don't count against t
 
 test "a title counts only for the applicants who want it accompanied" with scenarios {
   with_server(() => {
-    Cast { pat, ann, bob, .. } = open_school()
+    School { pat, .. } = open_school(one_new_piece)
+    (ann, bob) = (candidate("ann"), candidate("bob"))
     expect ann.apply(["A", "B"], alone: ["B"]).status() == 200 and ann.book("10:00").status() == 200
     expect bob.apply(["B"]).status() == 200 and bob.book("11:00").status() == 200
     expect first_needs(pat.music_list()) == ["A 10:00", "B 11:00"]
@@ -80,22 +66,12 @@ test "a title counts only for the applicants who want it accompanied" with scena
   })
 }
 
-// The viola has other rooms and judges.
-fn add_viola(office: TestClient) {
-  for room in ["annex", "attic"] {
-    expect office.put("/rooms/{room}", room_form("09:00", "12:00")).status() == 200
-  }
-
-  judge = appoint(office, "judges", "Diaz", "Diaz")
-  form = form_for_instrument([judge.id], [], 1).replace("hall", "annex").replace("studio", "attic")
-  expect office.put("/instruments/viola", form).status() == 200
-}
-
 test "a first staff piece needs a pianist who is free, and the last one to go frees them"
     with scenarios {
   with_server(() => {
-    Cast { office, ann, bob, .. } = open_school()
-    add_viola(office)
+    school = open_school(one_new_piece)
+    (ann, bob) = (candidate("ann"), candidate("bob"))
+    school.add_viola(panel_form([school.add_judge("Diaz")], [], 1))
     expect bob.apply(["A"], "viola").status() == 200
       and pianist_of(bob.book("10:00", "viola")) == "Pat"
     expect ann.apply(["S"], alone: ["S"]).status() == 200
@@ -117,15 +93,20 @@ test "a first staff piece needs a pianist who is free, and the last one to go fr
 test "the office names a pianist just where one is needed, and only their pieces outlast the start"
     with scenarios {
   with_server(() => {
-    Cast { school, office, pat, ann, bob } = open_school()
+    school = open_school(one_new_piece)
+    School { office, adler, brandt, costa, xu, pat, .. } = school
+    (ann, bob) = (candidate("ann"), candidate("bob"))
     expect ann.apply(["B", "S"], alone: ["S"]).status() == 200 and ann.book("10:00").status() == 200
     expect bob.apply(["S"], alone: ["S"]).status() == 200 and bob.book("11:00").status() == 200
-    for refused in [school.seat(bob, [1, 2, 3], pat), school.seat(ann, [0, 1, 2], none)] {
+    (usual, with_xu) = ([adler, brandt, costa], [brandt, costa, xu])
+    for refused in [school.seat(bob, with_xu, pat), school.seat(ann, usual, none)] {
       expect refused.status() == 400 and refused.text_at("field") == "pianist"
     }
 
-    expect has_no_pianist(school.seat(bob, [1, 2, 3], none))
+    expect has_no_pianist(school.seat(bob, with_xu, none))
     expect bob.panel() == ["Brandt", "Costa", "Xu"]
+    with_null = `{"pianist":null,"panel":` + json.encode(ids_of(with_xu)) + "}"
+    expect has_no_pianist(office.put("{bob.path()}/audition/people", with_null))
 
     wait(26h)
     expect ann.apply(["B", "S"], alone: ["S", "B"]).status() == 409
@@ -143,14 +124,15 @@ test "the office names a pianist just where one is needed, and only their pieces
 
 test "bringing a pianist frees ours, who comes back only if they can" with scenarios {
   with_server(() => {
-    Cast { school, office, ann, bob, .. } = open_school()
+    School { office, adler, .. } = open_school(one_new_piece)
+    (ann, bob) = (candidate("ann"), candidate("bob"))
     expect ann.apply(["B"]).status() == 200 and bob.apply(["C"]).status() == 200
     booked = ann.book("10:00")
     expect pianist_of(booked) == "Pat" and is_refused(bob.book("11:00"), "no_pianist")
 
     brought = ann.apply(["B"], own_pianist: "Kim Lee")
     expect has_no_pianist(brought) and arrangements(brought) == arrangements(booked)
-    (hall, heard) = (office.get("/rooms/hall/schedule"), school.judges[0].schedule())
+    (hall, heard) = (office.get("/rooms/hall/schedule"), adler.schedule())
     expect hall.text_at("schedule.0.own_pianist") == "Kim Lee" and has_no_pianist(hall)
     expect not office.get("/rooms/studio/schedule").contains("Kim Lee")
     expect heard.text_at("auditions.0.own_pianist") == "Kim Lee"
@@ -169,7 +151,8 @@ test "bringing a pianist frees ours, who comes back only if they can" with scena
 
 test "an own pianist needs a piece to accompany, and is only a name" with scenarios {
   with_server(() => {
-    Cast { pat, ann, .. } = open_school()
+    School { pat, .. } = open_school(one_new_piece)
+    ann = candidate("ann")
     idle = ann.apply(["S"], alone: ["S"], own_pianist: "Kim Lee")
     expect idle.status() == 400 and idle.text_at("field") == "own_pianist"
     expect ann.apply(["S"], own_pianist: " ").status() == 400
@@ -182,9 +165,9 @@ test "an own pianist needs a piece to accompany, and is only a name" with scenar
 test "whatever fails as applicants trade a pianist's last piece, each has them just if they need them"
     with scenarios {
   with_server(() => {
-    Cast { pat, ann, bob, .. } = open_school()
-    (cy, kim) = (sign_up("cy"), "Kim Lee")
-    expect cy.list_teachers([]).status() == 200
+    School { pat, .. } = open_school(one_new_piece)
+    (ann, bob) = (candidate("ann"), candidate("bob"))
+    (cy, kim) = (candidate("cy"), "Kim Lee")
     expect ann.apply(["B"]).status() == 200 and ann.book("10:00").status() == 200
     expect bob.apply(["C"], own_pianist: kim).status() == 200 and bob.book("10:30").status() == 200
     expect cy.apply(["D"], own_pianist: kim).status() == 200 and cy.book("11:00").status() == 200
@@ -211,17 +194,18 @@ test "whatever fails as applicants trade a pianist's last piece, each has them j
   })
 }
 
-fn set_accompaniment(school: School, setting: Str, instrument: Str = "violin") -> Reply {
-  form = scenes.with_accompaniment(school.instrument_form(), setting)
-  school.office.put("/instruments/{instrument}", form)
+fn set_accompaniment(school: School, setting: Str, instrument: Str = "cello") -> Reply {
+  school.save(InstrumentForm { ..school.cello, accompaniment: setting }, instrument)
 }
 
 test "a piano applicant plays alone, even in a school with no pianist" with scenarios {
   with_server(() => {
-    Cast { school, office, pat, ann, .. } = open_school()
+    school = open_school(one_new_piece)
+    School { office, pat, .. } = school
+    ann = candidate("ann")
     expect office.delete("/pianists/{pat.id}").status() == 204
     expect set_accompaniment(school, "none", "piano").text_at("accompaniment") == "none"
-    expect ann.list_teachers([school.judges[0].id]).status() == 200
+    expect ann.list_teachers([school.adler.id]).status() == 200
     expect ann.apply(["S", "T"], "piano", alone: ["Z"]).status() == 400
     expect ann.apply(["S", "T"], "piano").json_at("unaccompanied") == `["S","T"]`
 
@@ -229,14 +213,13 @@ test "a piano applicant plays alone, even in a school with no pianist" with scen
     expect offered.int_at("offers.size") > 0 and has_no_pianist(offered)
     expect has_no_pianist(ann.book("10:00", "piano")) and ann.panel() == ["Brandt", "Costa", "Xu"]
     expect ann.apply(["S", "T"], "piano", own_pianist: "Kim Lee").status() == 400
-    expect office.put("/instruments/piano", school.instrument_form()).text_at("accompaniment")
-      == "none"
+    expect school.save(school.cello, "piano").text_at("accompaniment") == "none"
 
     before = ann.application().body
     kill()
     start([])
     expect ann.application().body == before
-    expect office.get("/instruments").text_at("instruments.0.accompaniment") == "none"
+    expect office.get("/instruments").text_at("instruments.1.accompaniment") == "none"
     expect ann.apply(["S", "T"], "piano", own_pianist: "Kim Lee").status() == 400
 
     expect set_accompaniment(school, "optional", "piano").status() == 200
@@ -246,7 +229,9 @@ test "a piano applicant plays alone, even in a school with no pianist" with scen
 
 test "an instrument's accompaniment has to fit every application, booked or not" with scenarios {
   with_server(() => {
-    Cast { school, office, ann, bob, .. } = open_school()
+    school = open_school(one_new_piece)
+    School { office, .. } = school
+    (ann, bob) = (candidate("ann"), candidate("bob"))
     expect office.get("/instruments").text_at("instruments.0.accompaniment") == "optional"
     expect set_accompaniment(school, "solo").status() == 400
     expect ann.apply(["S"], alone: ["S"]).status() == 200
@@ -268,7 +253,8 @@ test "an instrument's accompaniment has to fit every application, booked or not"
 test "of a new accompaniment and an application that wouldn't fit it, just one is saved"
     with scenarios {
   with_server(() => {
-    Cast { school, ann, .. } = open_school()
+    school = open_school(one_new_piece)
+    ann = candidate("ann")
     statuses = simulate(only: [], () => tasks.map_index(2, i => match i {
       0 => set_accompaniment(school, "required").status()
       else => ann.apply(["S"], alone: ["S"]).status()

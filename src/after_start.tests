@@ -1,49 +1,32 @@
 // Scenes about what may still happen once an audition has begun.
 import json
 import tasks
-import server/scenarios { kill, power_loss, Reply, start, TestClient, wait }
+import server/scenarios { kill, power_loss, Reply, start, wait }
 import ./replies { is_refused }
-import ./scenes { add_pianist, appoint, form_for_instrument, log_in, Person, sign_up, with_server }
+import ./scenes { candidate, open_school, Person, School, Setup, with_server }
 
 fn today(time: Str) -> Text { "2027-03-01T{time}:00.000Z" }
 fn tomorrow(time: Str) -> Text { scenes.at(time) }
 
-const both_days = `"hours":[{"start":"2027-03-01T00:00:00Z","end":"2027-03-03T00:00:00Z"}]`
-
-fn offer_both_days(person: Person) -> Reply {
-  person.client.put("/availability/{person.id}", "\{{both_days}}")
+// Xu is the only substitute. Pat knows nothing, and will learn two pieces.
+const both_days = Setup {
+  hours: `{"start":"2027-03-01T00:00:00Z","end":"2027-03-03T00:00:00Z"}`,
+  is_young_listed: false,
+  knows: [],
 }
 
-data Cast {
-  office: TestClient,
-  adler: Person,
-  brandt: Person,
-  pat: Person,
-  ann: Person,
-  bob: Person,
-  instrument_form: Text,
-}
-
-// The cello and the viola are heard by Adler, Brandt and Costa, or else by Xu. Pat knows nothing,
-// and will learn two pieces. Ann has booked the cello for an hour from now, with A and B.
-fn open_school() -> Cast {
-  office = log_in("office")
-  for room in ["hall", "studio"] {
-    expect office.put("/rooms/{room}", `{"name":"Room",` + both_days + "}").status() == 200
-  }
-
-  judges = ["Adler", "Brandt", "Costa", "Xu"].map(name => appoint(office, "judges", name, name))
-  pat = add_pianist(office, "Pat", [], 2)
-  for person in judges + [pat] { expect offer_both_days(person).status() == 200 }
-
-  ids = judges.map(judge => copy judge.id)
-  form = form_for_instrument(copy ids[..3], copy ids[3..], 2)
-  for id in ["cello", "viola"] { expect office.put("/instruments/{id}", form).status() == 200 }
-
-  (ann, bob) = (sign_up("ann"), sign_up("bob"))
-  expect ann.list_teachers([]).status() == 200 and bob.list_teachers([]).status() == 200
+// Returns Ann, who has booked the cello for an hour from now with A and B, and Bob, who has yet to
+// apply.
+fn book_ann() -> (Person, Person) {
+  (ann, bob) = (candidate("ann"), candidate("bob"))
   expect book(ann, "cello", ["A", "B"], today("10:00")).json_at("repertoire") == `["A","B"]`
-  Cast { office, adler: judges[0], brandt: judges[1], pat, ann, bob, instrument_form: form }
+  (ann, bob)
+}
+
+// The viola has the same judges and rooms as the cello.
+fn book_viola_too(school: School, ann: Person) {
+  expect school.save(school.cello, "viola").status() == 200
+  expect book(ann, "viola", ["A", "B"], tomorrow("10:00")).status() == 200
 }
 
 fn book(person: Person, instrument: Str, pieces: List<Text>, time: Str) -> Reply {
@@ -57,8 +40,10 @@ const viola = "applications.1"
 
 test "a judge who recognizes a pupil as she plays leaves her later audition" with scenarios {
   with_server(() => {
-    Cast { adler, ann, .. } = open_school()
-    expect book(ann, "viola", ["A", "B"], tomorrow("10:00")).status() == 200
+    school = open_school(both_days)
+    School { adler, .. } = school
+    (ann, _) = book_ann()
+    book_viola_too(school, ann)
     before = ann.application()
     wait(1h)
     expect adler.declare(ann).status() == 204
@@ -81,15 +66,18 @@ test "a judge who recognizes a pupil as she plays leaves her later audition" wit
 test "a teacher on a panel that has begun causes no refusal, and only the office cancels it"
     with scenarios {
   with_server(() => {
-    Cast { office, adler, ann, bob, instrument_form, .. } = open_school()
-    expect book(ann, "viola", ["A", "B"], tomorrow("10:00")).status() == 200
+    school = open_school(both_days)
+    School { office, adler, .. } = school
+    (ann, bob) = book_ann()
+    book_viola_too(school, ann)
     wait(1h)
     expect adler.declare(ann).status() == 204
 
     expect book(bob, "cello", ["A"], tomorrow("11:00")).status() == 200
-    expect offer_both_days(adler).status() == 200
+    expect adler.client.put("/availability/{adler.id}", `{"hours":[` + school.hours + "]}").status()
+      == 200
     expect office.put("/judges/{adler.id}", `{"name":"Adler"}`).status() == 200
-    expect office.put("/instruments/cello", instrument_form).status() == 200
+    expect school.save(school.cello).status() == 200
     expect book(ann, "cello", ["A", "B"], today("10:00")).json_at("teachers_on_panel")
       == json.encode([adler.id])
 
@@ -103,8 +91,10 @@ test "a teacher on a panel that has begun causes no refusal, and only the office
 
 test "teachers who are listed late cancel only an audition that hasn't begun" with scenarios {
   with_server(() => {
-    Cast { office, adler, brandt, ann, .. } = open_school()
-    expect book(ann, "viola", ["A", "B"], tomorrow("10:00")).status() == 200
+    school = open_school(both_days)
+    School { office, adler, brandt, .. } = school
+    (ann, _) = book_ann()
+    book_viola_too(school, ann)
     before = ann.application()
     wait(1h)
     expect ann.list_teachers([brandt.id, adler.id]).status() == 200
@@ -123,7 +113,8 @@ test "teachers who are listed late cancel only an audition that hasn't begun" wi
 
 test "a judge's new name mends one pupil's panel, though another's has begun" with scenarios {
   with_server(() => {
-    Cast { office, adler, ann, bob, .. } = open_school()
+    School { office, adler, .. } = open_school(both_days)
+    (ann, bob) = book_ann()
     for pupil in [ann, bob] {
       expect pupil.list_teachers([], others: ["Meyer"]).status() == 200
     }
@@ -149,7 +140,8 @@ fn to_learn(titles: [Str], first_needed: Str) -> Text {
 
 test "the pieces of an audition that began still count once it's canceled" with scenarios {
   with_server(() => {
-    Cast { office, pat, ann, bob, .. } = open_school()
+    School { office, pat, .. } = open_school(both_days)
+    (ann, bob) = book_ann()
     wait(1h)
     expect office.delete("{ann.path("cello")}/audition").status() == 204
     power_loss()
@@ -171,7 +163,8 @@ test "the pieces of an audition that began still count once it's canceled" with 
 
 test "a withdrawn application's pieces count until the pianist lists them as known" with scenarios {
   with_server(() => {
-    Cast { office, pat, ann, bob, .. } = open_school()
+    School { office, pat, .. } = open_school(both_days)
+    (ann, bob) = book_ann()
     wait(1h)
     expect office.delete(ann.path("cello")).status() == 204
     expect is_refused(book(bob, "cello", ["C", "D"], tomorrow("10:00")), "no_pianist")
@@ -186,7 +179,8 @@ test "a withdrawn application's pieces count until the pianist lists them as kno
 test "those pieces outlast a pianist's new name, and go when the pianist is removed"
     with scenarios {
   with_server(() => {
-    Cast { office, pat, ann, .. } = open_school()
+    School { office, pat, .. } = open_school(both_days)
+    (ann, _) = book_ann()
     (path, form) = ("/pianists/{pat.id}", `{"name":"Patricia"}`)
     wait(1h)
     expect office.delete(ann.path("cello")).status() == 204
@@ -200,7 +194,8 @@ test "those pieces outlast a pianist's new name, and go when the pianist is remo
 test "canceling or withdrawing before the start frees the pieces, even during the warmup"
     with scenarios {
   with_server(() => {
-    Cast { office, ann, bob, .. } = open_school()
+    School { office, .. } = open_school(both_days)
+    (ann, bob) = book_ann()
     wait(55m)
     expect office.delete(ann.path("cello") + each("/audition", "")).status() == 204
     expect book(bob, "cello", ["C", "D"], tomorrow("10:00")).status() == 200
@@ -210,7 +205,8 @@ test "canceling or withdrawing before the start frees the pieces, even during th
 test "whatever fails as a begun audition goes, and whoever races it, its pieces still count"
     with scenarios {
   with_server(() => {
-    Cast { office, pat, ann, bob, .. } = open_school()
+    School { office, pat, .. } = open_school(both_days)
+    (ann, bob) = book_ann()
     expect bob.apply(["C", "D"], "cello").status() == 200
     form = json.object().put("start", tomorrow("10:00")).finish()
     wait(1h)

@@ -1,10 +1,10 @@
 import server/scenarios
-import ./scenes { open_school, sign_up, with_server }
+import ./scenes { applicant, open_school, sign_up, with_server }
 
 test "an applicant sees which judges their teachers rule out" with scenarios {
   with_server(() => {
     (school, ann) = (open_school(), sign_up("ann"))
-    (adler, brandt) = (school.judges[0].id, school.judges[1].id)
+    (adler, brandt) = (school.adler.id, school.brandt.id)
     expect ann.client.put("/applicants/{ann.id}", `{"name":"Ann"}`).status() == 400
     expect ann.list_teachers(["nobody"]).text_at("field") == "faculty_teachers"
 
@@ -17,10 +17,10 @@ test "an applicant sees which judges their teachers rule out" with scenarios {
 test "a judge declares a pupil, who can't undo that" with scenarios {
   with_server(() => {
     (school, ann) = (open_school(), sign_up("ann"))
-    adler = school.judges[0]
+    adler = school.adler
     path = "/judges/{adler.id}/pupils/{ann.id}"
     expect ann.list_teachers([]).int_at("barred_judges.size") == 0
-    expect school.judges[1].client.put(path, "").status() == 404
+    expect school.brandt.client.put(path, "").status() == 404
     expect adler.client.put(path, "").status() == 204
 
     expect ann.client.delete(path).status() == 404
@@ -34,7 +34,7 @@ test "a judge declares a pupil, who can't undo that" with scenarios {
 fn expect_barred(name: Str, written: Str, is_barred: Bool) {
   with_server(() => {
     school = open_school()
-    (adler, ann) = (school.judges[0], school.applicant("ann"))
+    (adler, ann) = (school.adler, applicant("ann"))
     expect school.office.put("/judges/{adler.id}", "\{\"name\":\"{name}\"}").status() == 200
     barred = ann.list_teachers([], [written]).json_at("barred_judges")
     expect ann.book("10:00").status() == 200
@@ -92,13 +92,13 @@ test "a name that's only like a judge's bars nobody" with scenarios {
 test "a judge's other name, in another form than their pupil wrote, unseats them" with scenarios {
   with_server(() => {
     school = open_school()
-    ann = school.applicant("ann")
+    ann = applicant("ann")
     expect ann.list_teachers([], [decomposed_kim]).status() == 200
     booked = ann.book("10:00")
     expect ann.panel() == ["Adler", "Brandt", "Costa"]
 
     form = `{"name":"Adler","other_names":["김민수"]}`
-    expect school.office.put("/judges/{school.judges[0].id}", form).status() == 200
+    expect school.office.put("/judges/{school.adler.id}", form).status() == 200
     expect ann.panel() == ["Brandt", "Costa", "Xu"]
     for slot in ["audition.warmup", "audition.stage"] {
       expect ann.application().json_at("applications.0.{slot}") == booked.json_at(slot)

@@ -10,7 +10,7 @@ test "an applicant lists their teachers, applies and withdraws" with scenarios {
     expect ann.apply(["Air"], instrument: "kazoo").status() == 404
     expect ann.apply(["Air", "Waltz", "air"]).json_at("repertoire") == `["Air","Waltz"]`
 
-    listed = school.office.get("/instruments/violin/applications")
+    listed = school.office.get("/instruments/cello/applications")
     expect listed.text_at("applications.0.name") == "ann"
     expect ann.client.get("/applicants/{ann.id}/applications").body == listed.body
 

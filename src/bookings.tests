@@ -1,12 +1,12 @@
 import tasks
 import server/scenarios { kill, start, wait }
 import ./replies { is_refused }
-import ./scenes { add_pianist, at, hours_form, open_school, room_form, with_server }
+import ./scenes { applicant, at, hours_form, InstrumentForm, open_school, School, with_server }
 
 test "a booking has a warmup, a pianist and a panel without the former teacher" with scenarios {
   with_server(() => {
     school = open_school()
-    ann = school.applicant("ann", taught_by: [0])
+    ann = applicant("ann", taught_by: [school.adler])
     expect ann.book("10:01").status() == 400
     expect ann.book("09:15").text_at("error") == "time_unavailable"
     expect ann.book("10:00").status() == 200
@@ -25,8 +25,8 @@ test "a booking has a warmup, a pianist and a panel without the former teacher" 
 
 test "offers come in pages, and go around other bookings" with scenarios {
   with_server(() => {
-    school = open_school()
-    (ann, bo) = (school.applicant("ann"), school.applicant("bo"))
+    _ = open_school()
+    (ann, bo) = (applicant("ann"), applicant("bo"))
     expect bo.book("09:45").status() == 200
 
     first = ann.client.get("{ann.path()}/offers?limit=2")
@@ -45,17 +45,15 @@ test "an application isn't offered the start that it has, and booking that chang
     with scenarios {
   with_server(() => {
     school = open_school()
-    ann = school.applicant("ann")
+    ann = applicant("ann")
     (booked, offers) = (ann.book("10:00"), "{ann.path()}/offers?limit=2&from=")
     around = ann.client.get(offers + at("09:55"))
     expect around.text_at("offers.0.stage.start") == at("09:55")
     expect around.text_at("offers.1.stage.start") == at("10:05")
 
-    expect school.office.put("/rooms/hall2", room_form("09:00", "12:00")).status() == 200
-    form = school.instrument_form()
-      .replace(`"hall"`, `"hall2"`)
-      .replace(`"audition_minutes":20`, `"audition_minutes":30`)
-    expect school.office.put("/instruments/violin", form).status() == 200
+    school.add_rooms(["hall2"])
+    form = InstrumentForm { ..school.cello, audition_rooms: ["hall2"], audition_minutes: 30 }
+    expect school.save(form).status() == 200
     later = ann.client.get(offers + at("10:00"))
     expect later.text_at("offers.0.stage.start") == at("10:05")
     expect later.text_at("offers.0.stage.end") == at("10:35")
@@ -73,7 +71,7 @@ test "an application isn't offered the start that it has, and booking that chang
 test "a search of endless hours stops, and says where to go on" with scenarios {
   with_server(() => {
     school = open_school()
-    (ann, judge) = (school.applicant("ann"), school.judges[0])
+    (ann, judge) = (applicant("ann"), school.adler)
     always = `{"hours":[{"start":"0000-01-01T00:00:00Z","end":"9999-12-31T23:59:59Z"}]}`
     expect judge.client.put("/availability/{judge.id}", always).status() == 200
 
@@ -88,20 +86,22 @@ test "a search of endless hours stops, and says where to go on" with scenarios {
 test "a refusal says whether it's the panel or the pianist that can't be had" with scenarios {
   with_server(() => {
     school = open_school()
-    expect school.applicant("ann", taught_by: [0], plays: ["Jig", "Reel"]).book("10:00").status()
+    expect applicant("ann", taught_by: [school.adler], plays: ["Jig", "Reel"])
+        .book("10:00")
+        .status()
       == 200
-    expect school.applicant("bo", taught_by: [1, 3]).book("11:00").text_at("error")
+    expect applicant("bo", taught_by: [school.brandt, school.xu]).book("11:00").text_at("error")
       == "no_fair_panel"
-    expect school.applicant("cy", plays: ["Waltz"]).book("11:00").text_at("error") == "no_pianist"
-    expect school.applicant("di", plays: ["Air", "JIG"]).book("11:00").status() == 200
+    expect applicant("cy", plays: ["Waltz"]).book("11:00").text_at("error") == "no_pianist"
+    expect applicant("di", plays: ["Air", "JIG"]).book("11:00").status() == 200
   })
 }
 
 test "a pianist knows a piece whose title is spaced another way" with scenarios {
   with_server(() => {
     school = open_school()
-    expect school.pianist.agree(["Fauré: Élégie, Op. 24"], 0).status() == 200
-    expect school.applicant("ann", plays: ["Fauré : Élégie, Op.24"]).book("10:00").status() == 200
+    expect school.pat.agree(["Fauré: Élégie, Op. 24"], 0).status() == 200
+    expect applicant("ann", plays: ["Fauré : Élégie, Op.24"]).book("10:00").status() == 200
   })
 }
 
@@ -116,9 +116,9 @@ test "a pianist knows a piece whose title has another i or other quotes, but not
       ("Fauré: Élégie", "Faure: Elegie", false),
     ])
     school = open_school()
-    pat = school.pianist
+    pat = school.pat
     expect pat.agree([known], 0).status() == 200
-    reply = school.applicant("ann", plays: [sent]).book("10:00")
+    reply = applicant("ann", plays: [sent]).book("10:00")
     if is_same {
       expect reply.status() == 200 and reply.text_at("audition.pianist.name") == "Pat"
     } else {
@@ -132,8 +132,8 @@ test "a pianist knows a piece whose title has another i or other quotes, but not
 test "a move may overlap its own time, a failed one keeps it, and canceling frees it"
     with scenarios {
   with_server(() => {
-    school = open_school()
-    (ann, bo) = (school.applicant("ann"), school.applicant("bo"))
+    _ = open_school()
+    (ann, bo) = (applicant("ann"), applicant("bo"))
     expect ann.book("10:00").status() == 200 and ann.book("10:05").status() == 200
     expect bo.book("11:00").status() == 200 and bo.book("10:20").status() == 409
     expect bo.start() == at("11:00")
@@ -146,8 +146,8 @@ test "a move may overlap its own time, a failed one keeps it, and canceling free
 test "a move keeps the pianist who is already learning the pieces" with scenarios {
   with_server(() => {
     school = open_school()
-    (ann, pat) = (school.applicant("ann", plays: ["Jig", "Reel"]), school.pianist)
-    _ = add_pianist(school.office, "Quinn", [], 2)
+    (ann, pat) = (applicant("ann", plays: ["Jig", "Reel"]), school.pat)
+    _ = school.add_pianist("Quinn", [], 2)
     expect pat.client.put("/availability/{pat.id}", hours_form("11:00", "12:00")).status() == 200
     expect ann.book("10:00").text_at("audition.pianist.name") == "Quinn"
     expect ann.book("11:00").text_at("audition.pianist.name") == "Quinn"
@@ -157,33 +157,34 @@ test "a move keeps the pianist who is already learning the pieces" with scenario
 test "what a booking relies on can't be withdrawn" with scenarios {
   with_server(() => {
     school = open_school()
-    expect school.applicant("ann", plays: ["Jig"]).book("10:00").status() == 200
-    judge = school.judges[0]
+    expect applicant("ann", plays: ["Jig"]).book("10:00").status() == 200
+    judge = school.adler
     expect judge.client.put("/availability/{judge.id}", hours_form("10:05", "12:00")).status()
       == 409
     expect judge.client.put("/availability/{judge.id}", hours_form("10:00", "10:20")).status()
       == 200
-    expect school.pianist.agree([], 0).status() == 409
-    expect school.pianist.agree(["Jig"], 0).status() == 200
+    expect school.pat.agree([], 0).status() == 409
+    expect school.pat.agree(["Jig"], 0).status() == 200
   })
 }
 
 test "the office can change who attends, but only within the rules" with scenarios {
   with_server(() => {
     school = open_school()
-    (pat, quinn) = (school.pianist, add_pianist(school.office, "Quinn", [], 0))
-    (ann, bo) = (school.applicant("ann", taught_by: [0]), school.applicant("bo", taught_by: [1, 3]))
+    School { adler, brandt, costa, xu, young, pat, .. } = school
+    quinn = school.add_pianist("Quinn", [], 0)
+    (ann, bo) = (applicant("ann", taught_by: [adler]), applicant("bo", taught_by: [brandt, xu]))
     expect ann.book("10:00").status() == 200 and bo.book("11:00").status() == 409
 
-    expect school.seat(ann, [0, 1, 2], pat).contains("former pupil")
-    expect school.seat(ann, [2, 3, 4], pat).contains("lose its core")
-    expect school.seat(ann, [1, 2, 4], quinn).contains("agreed to learn")
-    expect school.seat(ann, [1, 2, 4], school.judges[0]).status() == 400
-    expect school.seat(ann, [1, 2, 4], pat).status() == 200
+    expect school.seat(ann, [adler, brandt, costa], pat).contains("former pupil")
+    expect school.seat(ann, [costa, xu, young], pat).contains("lose its core")
+    expect school.seat(ann, [brandt, costa, young], quinn).contains("agreed to learn")
+    expect school.seat(ann, [brandt, costa, young], adler).status() == 400
+    expect school.seat(ann, [brandt, costa, young], pat).status() == 200
 
     // Bo needs Young too, so now their panels have two judges in common.
     expect bo.book("11:00").status() == 200 and bo.panel() == ["Adler", "Costa", "Young"]
-    expect school.seat(ann, [1, 2, 3], pat).contains("too few judges")
+    expect school.seat(ann, [brandt, costa, xu], pat).contains("too few judges")
     expect ann.book("10:00").status() == 200 and ann.panel() == ["Brandt", "Costa", "Young"]
   })
 }
@@ -191,9 +192,9 @@ test "the office can change who attends, but only within the rules" with scenari
 test "changing who attends keeps the time and the rooms" with scenarios {
   with_server(() => {
     school = open_school()
-    (ann, quinn) = (school.applicant("ann"), add_pianist(school.office, "Quinn", ["Air"], 0))
+    (ann, quinn) = (applicant("ann"), school.add_pianist("Quinn", ["Air"], 0))
     booked = ann.book("10:00")
-    reseated = school.seat(ann, [0, 1, 3], quinn)
+    reseated = school.seat(ann, [school.adler, school.brandt, school.xu], quinn)
     for slot in ["audition.warmup", "audition.stage"] {
       expect reseated.json_at(slot) == booked.json_at(slot)
     }
@@ -203,10 +204,10 @@ test "changing who attends keeps the time and the rooms" with scenarios {
 test "once an audition has begun, the applicant can't have another try" with scenarios {
   with_server(() => {
     school = open_school()
-    ann = school.applicant("ann")
+    ann = applicant("ann")
     expect ann.book("10:00").status() == 200
     wait(25h + 5m)
-    expect school.applicant("bo").book("10:20").text_at("error") == "time_unavailable"
+    expect applicant("bo").book("10:20").text_at("error") == "time_unavailable"
     expect ann.client.get("{ann.path()}/offers").text_at("error") == "has_begun"
     expect ann.book("11:00").status() == 409 and ann.client.delete(ann.path()).status() == 409
     expect ann.client.delete("{ann.path()}/audition").status() == 409
@@ -218,11 +219,11 @@ test "once an audition has begun, the applicant can't have another try" with sce
 test "of those who race for one time, or for a pianist's last pieces, just one wins"
     with scenarios {
   with_server(() => {
-    school = open_school()
+    _ = open_school()
     is_one_time = each(true, false)
     times = if is_one_time { ["10:00", "10:00", "10:00"] } else { ["10:00", "10:30", "11:00"] }
     rivals = ["ann", "bo", "cy"].map(name => {
-      school.applicant(name, plays: if is_one_time { ["Air"] } else { ["{name} 1", "{name} 2"] })
+      applicant(name, plays: if is_one_time { ["Air"] } else { ["{name} 1", "{name} 2"] })
     })
 
     statuses = simulate(only: [], () => tasks.map_index(3, i => rivals[i].book(times[i]).status()))
@@ -232,8 +233,8 @@ test "of those who race for one time, or for a pianist's last pieces, just one w
 
 test "whatever fails, a confirmed booking is kept" with scenarios {
   with_server(() => {
-    school = open_school()
-    (people, times) = ([school.applicant("ann"), school.applicant("bo")], ["10:00", "11:00"])
+    _ = open_school()
+    (people, times) = ([applicant("ann"), applicant("bo")], ["10:00", "11:00"])
     replies = simulate(() => tasks.map_index(2, i => people[i].book(times[i])))
     for i, reply in replies {
       if reply.end is :status(200) { expect people[i].start() == at(times[i]) }

@@ -1,5 +1,5 @@
 import server/scenarios
-import ./scenes { log_in, open_school, sign_up, span, with_server }
+import ./scenes { applicant, log_in, open_school, sign_up, span, with_server }
 
 test "the office finds a member and appoints them, and they enter their availability"
     with scenarios {
@@ -40,7 +40,7 @@ test "only a pianist says what they know and will learn, and a new name keeps th
 test "a judge keeps their other names until the office sends new ones" with scenarios {
   with_server(() => {
     school = open_school()
-    (ann, adler) = (school.applicant("ann"), "/judges/{school.judges[0].id}")
+    (ann, adler) = (applicant("ann"), "/judges/{school.adler.id}")
     expect school.office.put(adler, `{"name":"Adler","other_names":["Weiss"]}`).status() == 200
     expect ann.list_teachers([], others: ["Eva Weiss"]).int_at("barred_judges.size") == 1
 

@@ -3,9 +3,7 @@ import json
 import server/access_test { Customer }
 import server/request_search
 import server/scenarios { Reply, TestClient }
-import ./scenes {
-  enter, form_for_instrument, log_in, open_school, sign_up, with_accompaniment, with_server,
-}
+import ./scenes { enter, InstrumentForm, log_in, open_school, panel_form, sign_up, with_server }
 
 fn with_school(scene: fn()) {
   with_server(() => {
@@ -29,24 +27,26 @@ fn set_up_customer(name: Str) -> Customer {
   (office, pat) = (log_in("office"), enter("/login", "Pat"))
   _ = applicant.book(if name == access_test.names[0] { "10:00" } else { "11:00" })
   _ = pat.agree(["Air", "Minuet"], 2)
-  panel = [adler.id, enter("/login", "Brandt").id, xu.id]
+  (brandt, young) = (enter("/login", "Brandt"), enter("/login", "Young"))
+  panel = [adler.id, brandt.id, xu.id]
   people = json.object().put("panel", panel).put("pianist", pat.id).finish()
   _ = office.put("{applicant.path()}/audition/people", people)
   _ = office.post("/judges/{xu.id}/cover", scenes.span("09:00", "12:00"))
 
-  // The office can remove only what isn't in use.
+  // The office can remove only what isn't in use. The tests try the first instrument that's
+  // listed, so the bass sorts before the cello.
   visitor = sign_up("visitor-{name}")
+  bass = InstrumentForm {
+    name: "Bass",
+    panel: panel_form([adler, brandt], [xu, young], 1),
+    accompaniment: "optional",
+  }
+
   for (path, form) in [
     ("/rooms/attic", Text(`{"name":"Attic","hours":[]}`)),
     ("/judges/{visitor.id}", Text(`{"name":"Visitor"}`)),
     ("/pianists/{visitor.id}", Text(`{"name":"Visitor"}`)),
-    (
-      "/instruments/viola",
-      with_accompaniment(
-        form_for_instrument(copy panel[..2], [xu.id, enter("/login", "Young").id], 1),
-        "optional",
-      ),
-    ),
+    ("/instruments/bass", json.encode(bass)),
   ] {
     _ = office.put(path, form)
     _ = office.delete(path)
@@ -103,8 +103,8 @@ test "no sequence of requests breaks a rule" (seed: request_search.Seed) with sc
 test "saving a row as it's shown changes nothing" with scenarios {
   with_server(() => {
     school = open_school()
-    (office, pat, ann) = (school.office, school.pianist, school.applicant("ann", plays: ["Jig"]))
-    (adler, young) = (school.judges[0].id, school.judges[4].id)
+    (office, pat, ann) = (school.office, school.pat, scenes.applicant("ann", plays: ["Jig"]))
+    (adler, young) = (school.adler.id, school.young.id)
     expect office.put("/judges/{adler}", `{"name":"Adler","other_names":["Weiss"]}`).status() == 200
     expect office.put("/judges/{young}/pupils/{ann.id}", "").status() == 204
     expect ann.list_teachers([], others: ["Weiss"]).int_at("barred_judges.size") == 2
@@ -118,7 +118,7 @@ test "saving a row as it's shown changes nothing" with scenarios {
       Resave {
         shown_by: "/instruments",
         at: "instruments.0",
-        saved_by: "/instruments/violin",
+        saved_by: "/instruments/cello",
         fields: "name panel audition_minutes warmup_minutes audition_rooms warmup_rooms accompaniment",
       },
       Resave { shown_by: "/availability/{adler}", fields: "hours" },

@@ -2,13 +2,13 @@ import tasks
 import server/scenarios { power_loss, start, wait }
 import ./fixtures { letters, minute, pencil_in, small_school, violin }
 import ./panels { Bench }
-import ./scenes { add_pianist, at, hours_form, open_school, with_server }
+import ./scenes { applicant, at, hours_form, open_school, with_server }
 import ./state { Applicant, Cancellation, Judge }
 
 test "a teacher who comes to light is replaced, whoever says so" with scenarios {
   with_server(() => {
     school = open_school()
-    (ann, adler) = (school.applicant("ann"), school.judges[0])
+    (ann, adler) = (applicant("ann"), school.adler)
     expect ann.list_teachers([], others: ["Eva Weiss"]).status() == 200
     expect ann.book("10:00").status() == 200 and ann.panel() == ["Adler", "Brandt", "Costa"]
 
@@ -27,8 +27,8 @@ test "a busy substitute is passed over, and with none left the audition is cance
     with scenarios {
   with_server(() => {
     school = open_school()
-    ann = school.applicant("ann")
-    (adler, xu, young) = (school.judges[0], school.judges[3], school.judges[4])
+    ann = applicant("ann")
+    (adler, xu, young) = (school.adler, school.xu, school.young)
     expect ann.book("10:00").status() == 200
     expect xu.client.put("/availability/{xu.id}", hours_form("11:00", "12:00")).status() == 200
     expect ann.list_teachers([adler.id]).status() == 200
@@ -99,7 +99,7 @@ test "two applicants who lose the judge that they share can both keep their time
 test "naming a judge afterward doesn't void an audition" with scenarios {
   with_server(() => {
     school = open_school()
-    (ann, adler) = (school.applicant("ann"), school.judges[0])
+    (ann, adler) = (applicant("ann"), school.adler)
     expect ann.book("10:00").status() == 200
     wait(26h)
     expect ann.list_teachers([adler.id]).status() == 200 and ann.start() == at("10:00")
@@ -112,9 +112,9 @@ test "naming a judge afterward doesn't void an audition" with scenarios {
 test "new pieces keep their time, with another pianist if need be" with scenarios {
   with_server(() => {
     school = open_school()
-    ann = school.applicant("ann", plays: ["Jig", "Reel"])
+    ann = applicant("ann", plays: ["Jig", "Reel"])
     expect ann.book("10:00").status() == 200
-    _ = add_pianist(school.office, "Quinn", ["Polka", "Tango", "Waltz"], 0)
+    _ = school.add_pianist("Quinn", ["Polka", "Tango", "Waltz"], 0)
     expect ann.apply(["Polka", "Tango"]).text_at("audition.pianist.name") == "Pat"
     expect ann.apply(["Polka", "Tango", "Waltz"]).text_at("audition.pianist.name") == "Quinn"
     expect ann.apply(["Jig", "Reel", "Waltz"]).text_at("error") == "no_pianist"
@@ -127,7 +127,7 @@ test "a teacher doesn't sit, whether they speak up just before a booking or just
     with scenarios {
   with_server(() => {
     school = open_school()
-    (ann, adler, xu) = (school.applicant("ann"), school.judges[0], school.judges[3])
+    (ann, adler, xu) = (applicant("ann"), school.adler, school.xu)
     statuses = simulate(only: [], () => tasks.map_index(3, i => match i {
       0 => ann.book("10:00").status()
       1 => adler.declare(ann).status()
@@ -142,9 +142,9 @@ test "a teacher doesn't sit, whether they speak up just before a booking or just
 test "the reason for a lost audition outlasts new pieces and a power failure" with scenarios {
   with_server(() => {
     school = open_school()
-    (ann, bo) = (school.applicant("ann", taught_by: [1]), school.applicant("bo"))
+    (ann, bo) = (applicant("ann", taught_by: [school.brandt]), applicant("bo"))
     expect ann.book("10:00").status() == 200 and bo.book("11:00").status() == 200
-    (adler, confirmed) = (school.judges[0], bo.application().body)
+    (adler, confirmed) = (school.adler, bo.application().body)
     reason = each(Cancellation.all)
     reply = match reason {
       :by_applicant => ann.client.delete("{ann.path()}/audition")

@@ -1,14 +1,14 @@
 import server/scenarios { wait }
 import ./replies { lines }
-import ./scenes { at, open_school, Person, School, with_server }
+import ./scenes { applicant, at, open_school, Person, School, with_server }
 
 // Ann, Bo and Cy play back to back from 10:00, and Di at 11:30. Adler taught Bo.
 fn busy_morning() -> School {
   school = open_school()
-  expect school.applicant("di", plays: ["Reel", "jig"]).book("11:30").status() == 200
-  expect school.applicant("bo", taught_by: [0], plays: ["Jig"]).book("10:20").status() == 200
-  expect school.applicant("ann").book("10:00").status() == 200
-  expect school.applicant("cy").book("10:40").status() == 200
+  expect applicant("di", plays: ["Reel", "jig"]).book("11:30").status() == 200
+  expect applicant("bo", taught_by: [school.adler], plays: ["Jig"]).book("10:20").status() == 200
+  expect applicant("ann").book("10:00").status() == 200
+  expect applicant("cy").book("10:40").status() == 200
   school
 }
 
@@ -45,24 +45,24 @@ test "a judge leaves for their pupil's audition, and for a break" with scenarios
     ]
     expect school.office.get("/rooms/studio/movements").int_at("movements.size") == 0
 
-    (adler, path) = (school.judges[0], "/judges/{school.judges[0].id}/schedule")
+    (adler, path) = (school.adler, "/judges/{school.adler.id}/schedule")
     expect lines(adler.client.get(path), "auditions", ["stage.start", "applicant.name"])
       == ["10:00 ann", "10:40 cy", "11:30 di"]
-    expect school.judges[1].client.get(path).status() == 404
+    expect school.brandt.client.get(path).status() == 404
   })
 }
 
 test "a music list has each piece once, and says which are new" with scenarios {
   with_server(() => {
     school = busy_morning()
-    path = "/pianists/{school.pianist.id}/music"
-    list = school.pianist.client.get(path)
+    path = "/pianists/{school.pat.id}/music"
+    list = school.pat.client.get(path)
     expect lines(list, "pieces", ["first_needed", "title", "is_new"])
       == ["10:00 Air false", "10:20 Jig true", "11:30 Reel true"]
     expect list.int_at("new_pieces") == 2 and list.int_at("auditions.size") == 4
     expect list.json_at("auditions.3.repertoire") == `["Reel","jig"]`
     expect school.office.get(path).body == list.body
-    expect school.judges[0].client.get(path).status() == 404
+    expect school.adler.client.get(path).status() == 404
   })
 }
 
@@ -70,25 +70,24 @@ test "new pieces stay listed as they were, in whatever order their begun auditio
     with scenarios {
   with_server(() => {
     school = open_school()
-    var applicants: List<Person> = [
-      school.applicant("ann", plays: ["Reel", "Jig", "Air"]),
-      school.applicant("bo", plays: ["JIG", "REEL"]),
+    var people: List<Person> = [
+      applicant("ann", plays: ["Reel", "Jig", "Air"]),
+      applicant("bo", plays: ["JIG", "REEL"]),
     ]
-    expect applicants[0].book("10:00").status() == 200
-      and applicants[1].book("11:00").status() == 200
+    expect people[0].book("10:00").status() == 200 and people[1].book("11:00").status() == 200
     wait(26h)
 
-    (path, part) = ("/pianists/{school.pianist.id}/music", each("/audition", ""))
-    if each(false, true) { applicants.reverse() }
-    for applicant in applicants {
-      expect school.office.delete(applicant.path() + part).status() == 204
+    (path, part) = ("/pianists/{school.pat.id}/music", each("/audition", ""))
+    if each(false, true) { people.reverse() }
+    for person in people {
+      expect school.office.delete(person.path() + part).status() == 204
       expect lines(school.office.get(path), "pieces", ["first_needed", "title", "is_new"])
           .first_items(2)
         == ["10:00 Reel true", "10:00 Jig true"]
     }
 
     // Air wasn't new when its audition went, so it doesn't count now.
-    expect school.pianist.agree([], 2).status() == 200
+    expect school.pat.agree([], 2).status() == 200
     expect school.office.get(path).int_at("pieces.size") == 2
   })
 }

@@ -1,6 +1,6 @@
 // Helpers for the tests that run the real server on a simulated network, disk and clock. That clock
 // starts on 2027-03-01, just after 09:00.
-import json
+import json { Json }
 import server/scenarios { Reply, TestClient, anonymous, as_user }
 import ./main as server
 import ./replies { lines }
@@ -36,68 +36,9 @@ pub fn room_form(start: Str, end: Str) -> Text {
 
 pub fn hours_form(start: Str, end: Str) -> Text { `{"hours":[` + span(start, end) + "]}" }
 
-// The first three judges are the usual panel, and the other two are substitutes.
-pub data School { office: TestClient, judges: List<Person>, pianist: Person }
-
-// Opens a school that hears the violin in "hall", after a warmup in "studio". Everyone and
-// everything is available from 09:00 to 12:00. The pianist knows Air, and will learn two pieces.
-pub fn open_school() -> School {
-  office = log_in("office")
-  for room in ["hall", "studio"] {
-    expect office.put("/rooms/{room}", room_form("09:00", "12:00")).status() == 200
-  }
-
-  names = ["Adler", "Brandt", "Costa", "Xu", "Young"]
-  judges = names.map(name => appoint(office, "judges", name, name))
-  school = School { office, judges, pianist: add_pianist(office, "Pat", ["Air"], 2) }
-  expect office.put("/instruments/violin", school.instrument_form()).status() == 200
-  school
-}
-
-pub fn appoint(office: TestClient, post: Str, account: Str, name: Str) -> Person {
-  person = sign_up(account)
-  expect office.put("/{post}/{person.id}", json.object().put("name", name).finish()).status() == 200
-  expect person.client.put("/availability/{person.id}", hours_form("09:00", "12:00")).status()
-    == 200
-  person
-}
-
-pub fn add_pianist(
-  office: TestClient,
-  name: Str,
-  knows: List<Text>,
-  max_new_pieces: Int,
-) -> Person {
-  pianist = appoint(office, "pianists", name, name)
-  expect pianist.agree(knows, max_new_pieces).status() == 200
-  pianist
-}
-
 pub fn Person.agree(self, knows: List<Text>, max_new_pieces: Int) -> Reply {
   form = json.object().put("knows", knows).put("max_new_pieces", max_new_pieces).finish()
   @client.put("/pianists/{@id}/repertoire", form)
-}
-
-pub fn School.instrument_form(self) -> Text {
-  ids = @judges.map(judge => copy judge.id)
-  form_for_instrument(copy ids[..3], copy ids[3..], 2)
-}
-
-pub fn form_for_instrument(usual: List<Text>, substitutes: List<Text>, required: Int) -> Text {
-  panel = json.object()
-    .put("usual", usual)
-    .put("substitutes", substitutes)
-    .put("min_core", required)
-    .put("min_shared", required)
-    .finish()
-  `{"name":"Violin","audition_minutes":20,"warmup_minutes":15,"audition_rooms":["hall"],`
-    + `"warmup_rooms":["studio"],"panel":`
-    + panel
-    + "}"
-}
-
-pub fn with_accompaniment(instrument_form: Str, setting: Str) -> Text {
-  `{"accompaniment":` + json.quote(setting) + "," + instrument_form[1..]
 }
 
 pub fn Person.list_teachers(self, faculty: List<Text>, others: List<Text> = []) -> Reply {
@@ -109,14 +50,14 @@ pub fn Person.list_teachers(self, faculty: List<Text>, others: List<Text> = []) 
 }
 
 // The path of this person's application.
-pub fn Person.path(self, instrument: Str = "violin") -> Text {
+pub fn Person.path(self, instrument: Str = "cello") -> Text {
   "/applicants/{@id}/applications/{instrument}"
 }
 
 pub fn Person.apply(
   self,
   repertoire: List<Text>,
-  instrument: Str = "violin",
+  instrument: Str = "cello",
   alone: List<Text> = [],
   own_pianist: Str? = none,
 ) -> Reply {
@@ -126,20 +67,7 @@ pub fn Person.apply(
   @client.put(@path(instrument), form.finish())
 }
 
-// Signs someone up who has applied for the violin. `taught_by` has positions in `judges`.
-pub fn School.applicant(
-  self,
-  name: Str,
-  taught_by: List<Int> = [],
-  plays: List<Text> = ["Air"],
-) -> Person {
-  person = sign_up(name)
-  expect person.list_teachers(taught_by.map(index => copy @judges[index].id)).status() == 200
-  expect person.apply(plays).status() == 200
-  person
-}
-
-pub fn Person.book(self, time: Str, instrument: Str = "violin") -> Reply {
+pub fn Person.book(self, time: Str, instrument: Str = "cello") -> Reply {
   @client.put("{@path(instrument)}/audition", json.object().put("start", at(time)).finish())
 }
 
@@ -161,9 +89,126 @@ pub fn Person.declare(self, pupil: Person) -> Reply {
 pub fn Person.schedule(self) -> Reply { @client.get("/judges/{@id}/schedule") }
 pub fn Person.music_list(self) -> Reply { @client.get("/pianists/{@id}/music") }
 
-// Has the office choose an applicant's panel, by positions in `judges`, and their pianist.
-pub fn School.seat(self, applicant: Person, panel: List<Int>, pianist: Person?) -> Reply {
-  var form = json.object().put("panel", panel.map(index => copy @judges[index].id))
+pub fn ids_of(people: [Person]) -> List<Text> { people.map(person => copy person.id) }
+
+// What the office sends for an instrument. Its types allow values that the server refuses.
+pub data InstrumentForm is Json {
+  name: Text = "Cello",
+  panel: PanelForm,
+  audition_minutes: Int = 20,
+  warmup_minutes: Int = 15,
+  audition_rooms: List<Text> = ["hall"],
+  warmup_rooms: List<Text> = ["studio"],
+  accompaniment: Text? = none,
+}
+
+pub data PanelForm is Json {
+  usual: List<Text>,
+  substitutes: List<Text>,
+  min_core: Int,
+  min_shared: Int,
+}
+
+// `required` is both the size of the core and the number of shared judges.
+pub fn panel_form(usual: [Person], substitutes: [Person], required: Int) -> PanelForm {
+  PanelForm {
+    usual: ids_of(usual),
+    substitutes: ids_of(substitutes),
+    min_core: required,
+    min_shared: required,
+  }
+}
+
+// What differs between the scenes' schools. `hours` is the JSON for the span in which every room
+// and person is available. Pat, the only pianist, `knows` some pieces and will learn others.
+pub data Setup {
+  hours: Text = span("09:00", "12:00"),
+  is_young_listed: Bool = true,
+  knows: List<Text> = ["Air"],
+  max_new_pieces: Int = 2,
+}
+
+pub fn all_day() -> Text { span("00:00", "23:59") }
+
+pub data School {
+  office: TestClient,
+  adler: Person,
+  brandt: Person,
+  costa: Person,
+  xu: Person,
+  young: Person,
+  pat: Person,
+  cello: InstrumentForm,
+  hours: Text,
+}
+
+// Opens a school that hears the cello in "hall", after a warmup in "studio". Its usual panel is
+// Adler, Brandt and Costa, and its substitutes are Xu and then Young.
+pub fn open_school(setup: Setup = Setup {}) -> School {
+  (office, hours) = (log_in("office"), setup.hours)
+  [adler, brandt, costa, xu, young] = ["Adler", "Brandt", "Costa", "Xu", "Young"].map(
+    name => appoint(office, "judges", name, hours)
+  ) else panic("there are five")
+  pat = appoint(office, "pianists", "Pat", hours)
+  expect pat.agree(setup.knows, setup.max_new_pieces).status() == 200
+
+  substitutes: List<Person> = if setup.is_young_listed { [xu, young] } else { [xu] }
+  cello = InstrumentForm { panel: panel_form([adler, brandt, costa], substitutes, 2) }
+  school = School { office, adler, brandt, costa, xu, young, pat, cello, hours }
+  school.add_rooms(["hall", "studio"])
+  expect school.save(cello).status() == 200
+  school
+}
+
+fn appoint(office: TestClient, post: Str, name: Str, hours: Str) -> Person {
+  person = sign_up(name)
+  expect office.put("/{post}/{person.id}", json.object().put("name", name).finish()).status() == 200
+  expect person.client.put("/availability/{person.id}", `{"hours":[` + hours + "]}").status() == 200
+  person
+}
+
+pub fn School.add_rooms(self, rooms: [Str]) {
+  for room in rooms {
+    expect @office.put("/rooms/{room}", `{"name":"Room","hours":[` + @hours + "]}").status() == 200
+  }
+}
+
+pub fn School.add_judge(self, name: Str) -> Person { appoint(@office, "judges", name, @hours) }
+
+pub fn School.add_pianist(self, name: Str, knows: List<Text>, max_new_pieces: Int) -> Person {
+  pianist = appoint(@office, "pianists", name, @hours)
+  expect pianist.agree(knows, max_new_pieces).status() == 200
+  pianist
+}
+
+pub fn School.save(self, form: InstrumentForm, instrument: Str = "cello") -> Reply {
+  @office.put("/instruments/{instrument}", json.encode(form))
+}
+
+// The viola has its own rooms, so it can be heard at the same time as the cello.
+pub fn School.add_viola(self, panel: PanelForm) {
+  @add_rooms(["annex", "attic"])
+  form = InstrumentForm { name: "Viola", panel, audition_rooms: ["annex"], warmup_rooms: ["attic"] }
+  expect @save(form, "viola").status() == 200
+}
+
+// Has the office choose the panel and the pianist for an applicant's cello audition.
+pub fn School.seat(self, applicant: Person, panel: [Person], pianist: Person?) -> Reply {
+  var form = json.object().put("panel", ids_of(panel))
   if pianist is some(person) { form = form.put("pianist", person.id) }
   @office.put("{applicant.path()}/audition/people", form.finish())
+}
+
+// Signs someone up who has listed their teachers, and has yet to apply.
+pub fn candidate(name: Str, taught_by: [Person] = []) -> Person {
+  person = sign_up(name)
+  expect person.list_teachers(ids_of(taught_by)).status() == 200
+  person
+}
+
+// Signs someone up who has applied for the cello.
+pub fn applicant(name: Str, taught_by: [Person] = [], plays: List<Text> = ["Air"]) -> Person {
+  person = candidate(name, taught_by)
+  expect person.apply(plays).status() == 200
+  person
 }
