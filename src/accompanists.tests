@@ -1,5 +1,7 @@
+import ./fixtures { letters }
+
 // Each piece is a letter.
-fn pieces(letters: Str) -> Set<Text> { Set.of(letters.char_list().map(letter => "{letter}")) }
+fn pieces(keys: Str) -> Set<Text> { Set.of(letters(keys)) }
 
 fn workload(pianist: Str, knows: Str, assigned: Str, max_new_pieces: Int) -> Workload {
   Workload { pianist, knows: Frozen.of(pieces(knows)), assigned: pieces(assigned), max_new_pieces }

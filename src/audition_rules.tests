@@ -1,20 +1,18 @@
 // These tests break each rule on purpose, from each side that can break it.
-import server/saved_state
-import ./fixtures { during, letters, minute, pencil_in, small_school, violin }
+import ./fixtures { during, minute, pencil_in, small_school, violin, why_refused }
 import ./music { Accompaniment }
 import ./state { Application, Pianist }
 
 // Returns why the rules refuse this edit, or "" if they don't. Before it, Ann is booked from minute
 // 60 to 80, with the panel bcx, and the pianist p is learning the piece "m" for her. Dr. Weiss
 // taught her.
-fn refusal(make_edit: fn(edit State), now: Int = 0, role: Int = office_role) -> Text {
+fn refusal(make_edit: fn(edit State), now: Int = 0, user: Str = "office") -> Text {
   var before = small_school()
   pencil_in(edit before, violin("ann"), 60, panel: "bcx", pieces: "km")
   _ = before.applicants.update("ann", ann => ann.other_teachers = ["Dr. Weiss"])
-  var after = copy before, tx = saved_state.fake_tx("ann", minute(now), role)
+  var after = copy before
   make_edit(edit after)
-  guard(before, after, edit tx)
-  if tx.broken_rule is some(broken) { "{broken.text()}" } else { "" }
+  why_refused(before, after, user, now, :audition_rules)
 }
 
 test "nobody judges a former pupil" {
@@ -67,11 +65,11 @@ test "an application suits its instrument, whichever of them changes" {
     _ = before.instruments.update("violin", it => it.accompaniment = setting)
   }
 
-  var after = copy before, tx = saved_state.fake_tx("office", minute(0), office_role)
+  var after = copy before
   after.applications.put(violin("bo"), application)
   _ = after.instruments.update("violin", it => it.accompaniment = setting)
-  guard(before, after, edit tx)
-  expect (tx.broken_rule is none) == (setting != if pieces == "ST" { :required } else { :solo })
+  why = why_refused(before, after, rules: :audition_rules)
+  expect (why == "") == (setting != if pieces == "ST" { :required } else { :solo })
 }
 
 test "an audition has a pianist just when it has a staff piece" {
@@ -132,8 +130,8 @@ fn withdraw_ann(edit state: State, now: Int) {
 
 test "an audition that has begun can only be canceled, and by the office" {
   why = "has begun"
-  expect refusal(state => withdraw_ann(edit state, 59), now: 59, role: 0) == ""
-  expect refusal(state => withdraw_ann(edit state, 60), now: 60, role: 0).contains(why)
+  expect refusal(state => withdraw_ann(edit state, 59), now: 59, user: "ann") == ""
+  expect refusal(state => withdraw_ann(edit state, 60), now: 60, user: "ann").contains(why)
   expect refusal(state => withdraw_ann(edit state, 60), now: 60) == ""
   expect refusal(state => pencil_in(edit state, violin("ann"), 120), now: 60).contains(why)
 }
@@ -150,8 +148,8 @@ test "a piece that was learned is forgotten only if it's listed as known" {
   withdraw_ann(edit before, 60)
 
   title = each("m", "n")
-  var after = copy before, tx = saved_state.fake_tx("p", minute(60))
+  var after = copy before
   after.pianists.put("p", Pianist { name: "p", knows: music.library([title]) })
-  guard(before, after, edit tx)
-  expect (tx.broken_rule is none) == (title == "m")
+  why = why_refused(before, after, "p", now: 60, rules: :audition_rules)
+  expect (why == "") == (title == "m")
 }

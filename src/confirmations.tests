@@ -1,8 +1,7 @@
 // These tests break each rule on purpose, as the office, which may do the most.
-import server/saved_state
-import ./fixtures { minute, pencil_in, small_school, violin }
+import ./fixtures { minute, pencil_in, small_school, violin, why_refused }
 import ./music { Need }
-import ./state { Name, office_role }
+import ./state { Name }
 
 // Returns why the rules refuse this edit, or "" if they don't. Before it, Ann is booked for minute
 // 60 and Bo for 120, and Cy has canceled.
@@ -13,10 +12,9 @@ fn refusal(make_edit: fn(edit State)) -> Text {
   }
 
   before.cancel_audition(violin("cy"), :by_applicant)
-  var after = copy before, tx = saved_state.fake_tx("office", minute(0), office_role)
+  var after = copy before
   make_edit(edit after)
-  saved_state.run_rules(before, after, edit tx)
-  if tx.broken_rule is some(broken) { "{broken.text()}" } else { "" }
+  why_refused(before, after)
 }
 
 fn disturb_ann(edit state: State, how: Int) {

@@ -1,8 +1,7 @@
 // Who is passed over, and why. absences.tests has the route.
 import random
-import server/saved_state
-import ./fixtures { during, letters, minute, pencil_in, small_school, violin }
-import ./state { Judge, office_role, Pianist }
+import ./fixtures { during, letters, minute, pencil_in, small_school, violin, why_refused }
+import ./state { Judge, Pianist }
 import ./music
 import ./panels { Bench }
 
@@ -16,17 +15,11 @@ fn school_with(seated: [Str]) -> State {
   state
 }
 
-fn keeps_rules(before: State, after: State) -> Bool {
-  var tx = saved_state.fake_tx("office", minute(0), office_role)
-  saved_state.run_rules(before, after, edit tx)
-  tx.broken_rule is none
-}
-
 // Covers the judge until minute `end`, and returns the panels of the auditions that it dealt with.
 fn covering(before: State, judge: Str, end: Int = 180) -> List<Text> {
   var after = copy before
   outcomes = arrange(edit after, judge, during(0, end), minute(0))
-  expect keeps_rules(before, after)
+  expect why_refused(before, after) == ""
   outcomes.map(outcome => booked(after, outcome.key).panel.join(""))
 }
 
@@ -145,7 +138,7 @@ test "nobody is left uncovered whom the office, or another cover, could then giv
     before = motley_school(edit rng)
     var after = copy before
     outcomes = arrange(edit after, "a", during(0, 180), minute(0))
-    expect keeps_rules(before, after)
+    expect why_refused(before, after) == ""
 
     for outcome in outcomes.filter(it => it.substitute is none) {
       audition = booked(after, outcome.key)
@@ -153,7 +146,7 @@ test "nobody is left uncovered whom the office, or another cover, could then giv
         var by_hand = copy after
         panel = Panel(audition.panel[1..] + [id])
         by_hand.set_audition(outcome.key, Audition { ..audition, panel })
-        expect not keeps_rules(after, by_hand)
+        expect why_refused(after, by_hand) != ""
       }
     }
 

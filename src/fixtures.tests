@@ -1,8 +1,12 @@
 // A small school as a plain State, for the tests that need no server. Times are in minutes.
+import server/saved_state
+import ./audition_rules
 import ./music { Piece }
 import ./panels { Bench }
 import ./planner { Audition, Slot }
-import ./state { Applicant, Application, Instrument, Judge, Key, Name, Pianist, Room, State }
+import ./state {
+  Applicant, Application, Instrument, Judge, Key, Name, office_role, Pianist, Room, State,
+}
 import ./times { Span }
 
 pub fn minute(count: Int) -> Moment { Moment.from_seconds(60 * count) }
@@ -69,4 +73,24 @@ pub fn pencil_in(
   }
 
   state.applications.put(key, Application { repertoire: repertoire(pieces), own_pianist, audition })
+}
+
+// Which rules a change is put to.
+pub type Rules = all_rules | audition_rules
+
+// Returns why the rules refuse `user` this change at minute `now`, or "" if they allow it.
+pub fn why_refused(
+  before: State,
+  after: State,
+  user: Str = "office",
+  now: Int = 0,
+  rules: Rules = :all_rules,
+) -> Text {
+  var tx = saved_state.fake_tx(user, minute(now), if user == "office" { office_role } else { 0 })
+  match rules {
+    :all_rules => saved_state.run_rules(before, after, edit tx)
+    :audition_rules => audition_rules.guard(before, after, edit tx)
+  }
+
+  if tx.broken_rule is some(broken) { "{broken.text()}" } else { "" }
 }

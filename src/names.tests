@@ -1,3 +1,5 @@
+import ./fixtures { letters }
+
 fn matches(first: Str, second: Str) -> Bool {
   may_be_same_person(words_of(first), words_of(second))
 }
@@ -142,7 +144,7 @@ test "a gap anywhere in either name doesn't stop a match, or make one with anoth
   family: Family,
 ) {
   (gap, full) = (each(" ", "-", "'", "\u{200d}"), "{given.plain} {family.plain}")
-  chars = family.plain.char_list().map(c => "{c}")
+  chars = letters(family.plain)
   for at in 1..chars.size {
     split = chars[..at].join("") + gap + chars[at..].join("")
     expect matches(split, full) and matches(family.plain, "{given.plain} {split}")

@@ -1,11 +1,11 @@
-// Each judge is a letter. The usual panel is abc, and the substitutes are x and y.
-fn judges(letters: Str) -> List<Text> { letters.char_list().map(letter => "{letter}") }
+import ./fixtures { letters }
 
+// Each judge is a letter. The usual panel is abc, and the substitutes are x and y.
 fn offered(barred: Str, others: [Str], min_core: Int = 2, min_shared: Int = 2) -> List<Text> {
-  bench = Bench { usual: judges("abc"), substitutes: judges("xy"), min_core, min_shared }
+  bench = Bench { usual: letters("abc"), substitutes: letters("xy"), min_core, min_shared }
   var panels = List<Panel>()
-  for other in others { panels.push(judges(other)) }
-  fair_panels(bench, judges(barred), panels).map(panel => panel.join(""))
+  for other in others { panels.push(letters(other)) }
+  fair_panels(bench, letters(barred), panels).map(panel => panel.join(""))
 }
 
 test "only a former teacher is replaced, and never by another" {
@@ -28,23 +28,23 @@ test "keeping the core isn't enough, since bcx and acy share only one judge" {
 
 test "the largest bench gives every choice of substitutes once" {
   bench = Bench {
-    usual: judges("abcdefghi"),
-    substitutes: judges("0123456789"),
+    usual: letters("abcdefghi"),
+    substitutes: letters("0123456789"),
     min_core: 1,
     min_shared: 1,
   }
 
-  panels = fair_panels(bench, judges("abcde"), [])
+  panels = fair_panels(bench, letters("abcde"), [])
   expect panels.size == 252 and Set.of(panels).size == 252
   expect panels.all(panel => has_no_repeats(panel))
 }
 
 // Five judges from each of two panels won't fit in nine seats, but that shows only near the end.
 test "a search of the largest bench backs up to find a panel, or ends without one" {
-  usual: Panel = judges("abcdefghi")
-  bench = Bench { usual, substitutes: judges("0123456789"), min_core: 5, min_shared: 5 }
-  candidates = judges("a0b1c2d3e4f5g6h7i89")
-  expect complete(bench, [], candidates, [judges("012345678")]) is none
-  expect complete(bench, [], candidates, [judges("i12345678")]) is some(panel)
-    and panel == judges("ab1c2d34i")
+  usual: Panel = letters("abcdefghi")
+  bench = Bench { usual, substitutes: letters("0123456789"), min_core: 5, min_shared: 5 }
+  candidates = letters("a0b1c2d3e4f5g6h7i89")
+  expect complete(bench, [], candidates, [letters("012345678")]) is none
+  expect complete(bench, [], candidates, [letters("i12345678")]) is some(panel)
+    and panel == letters("ab1c2d34i")
 }

@@ -1,5 +1,4 @@
-fn at(minute: Int) -> Moment { Moment.from_seconds(60 * minute) }
-fn during(start: Int, end: Int) -> Span { Span { start: at(start), end: at(end) } }
+import ./fixtures { during, minute }
 
 // Judges are a, x and y, and p and x play the piano.
 fn choices() -> Choices {
@@ -18,7 +17,7 @@ fn plan_around(taken: [(Str, Span)], elsewhere: [Span] = [], now: Int = 0) -> Au
   var diaries = Diaries {}
   for id in ["a", "x", "y", "p"] { diaries.people[id] = diary_of(id, taken) }
   for id in ["hall", "annex", "studio"] { diaries.rooms[id] = diary_of(id, taken) }
-  plan(choices(), diaries, elsewhere, at(60), at(now))
+  plan(choices(), diaries, elsewhere, minute(60), minute(now))
 }
 
 fn diary_of(id: Str, taken: [(Str, Span)]) -> Diary {
@@ -56,8 +55,9 @@ test "an audition goes without a pianist only if it needs none" {
   var diaries = Diaries {}
   for id in ["a", "x"] { diaries.people[id] = diary_of(id, []) }
   for id in ["hall", "studio"] { diaries.rooms[id] = diary_of(id, []) }
-  expect plan(choices(), diaries, [], at(60), at(0)) is none
-  expect plan(Choices { ..choices(), pianists: none }, diaries, [], at(60), at(0)) is some(audition)
+  expect plan(choices(), diaries, [], minute(60), minute(0)) is none
+  expect plan(Choices { ..choices(), pianists: none }, diaries, [], minute(60), minute(0))
+      is some(audition)
     and audition.pianist is none
     and audition.panel == ["a", "x"]
 }

@@ -1,7 +1,6 @@
 // These tests break the rules on purpose. The routes never break most of them, so nothing else
 // would notice if one were weakened.
-import server/saved_state
-import ./fixtures { letters, minute, pencil_in, small_school, violin }
+import ./fixtures { letters, pencil_in, small_school, violin, why_refused }
 import ./music
 import ./panels { Bench }
 import ./state { Application, Key, Room }
@@ -12,11 +11,9 @@ fn is_allowed(user: Str, make_edit: fn(edit State)) -> Bool {
   var before = small_school()
   pencil_in(edit before, violin("ann"), 60)
   declare(edit before, "y")
-  role = if user == "office" { office_role } else { 0 }
-  var after = copy before, tx = saved_state.fake_tx(user, minute(0), role)
+  var after = copy before
   make_edit(edit after)
-  saved_state.run_rules(before, after, edit tx)
-  tx.broken_rule is none
+  why_refused(before, after, user) == ""
 }
 
 // Returns those who may make this edit, out of the office, two applicants, one of Ann's judges, a
@@ -88,11 +85,10 @@ test "a judge who steps down can't take another usual judge's seat away" {
   pencil_in(edit before, violin("ann"), 60)
 
   panel = each("bcx", "bxy", "cxy")
-  var after = copy before, tx = saved_state.fake_tx("a", minute(0), 0)
+  var after = copy before
   declare(edit after, "a")
   pencil_in(edit after, violin("ann"), 60, panel)
-  saved_state.run_rules(before, after, edit tx)
-  expect (tx.broken_rule is none) == (panel == "bcx")
+  expect (why_refused(before, after, "a") == "") == (panel == "bcx")
 }
 
 fn add_applications(edit state: State, count: Int) {

@@ -1,14 +1,12 @@
 // Compares scheduling with a slow model, which is written from the spec and tries every
 // combination.
 import random
-import server/saved_state
-import ./audition_rules
 import ./cover
-import ./fixtures { during, letters, minute, small_school }
+import ./fixtures { during, letters, minute, small_school, why_refused }
 import ./music { Accompaniment, Piece }
 import ./panels { Bench }
 import ./repairs
-import ./state { Applicant, Application, Instrument, Judge, office_role, Pianist }
+import ./state { Applicant, Application, Instrument, Judge, Pianist }
 
 // What an applicant has saved, by title.
 data Program { titles: List<Text>, alone: List<Text>, own_pianist: Text? }
@@ -575,7 +573,7 @@ fn compare_with_model(steps: [Step]) {
   var state = crowded_school(), past = Past {}
   for step in steps {
     if step is :wait(marks) { past.now += 5 * marks }
-    var after = copy state, tx = saved_state.fake_tx("office", minute(past.now), office_role)
+    var after = copy state
     take_step(edit after, past, step) catch error.Error { status: 409, .. } {
       expect step is :play(who, played, first, second, manner)
         and find_booking(state, key_of(who, played)) is some(was)
@@ -585,7 +583,6 @@ fn compare_with_model(steps: [Step]) {
     }
 
     for was in all_bookings(state) { expect_least_change(state, after, past, step, was) }
-    audition_rules.guard(state, after, edit tx)
     var later = copy past
     later.record(state, after)
     booked = all_bookings(after)
@@ -603,7 +600,7 @@ fn compare_with_model(steps: [Step]) {
       and booked.all(
         booking => is_legal(after, later, booking, booked.filter(other => other.key != booking.key))
       )
-    expect is_all_legal == (tx.broken_rule is none)
+    expect is_all_legal == (why_refused(state, after, now: past.now, rules: :audition_rules) == "")
     expect is_all_legal or step.may_be_refused(begun, all_fit)
     if is_all_legal {
       state = after
