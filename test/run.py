@@ -1,47 +1,21 @@
 #!/usr/bin/env python3
 """Fills the built server with the largest rows that it allows, checks the rules against its reports,
 and prints each route's slowest reply. APPLICANTS says how many people apply, for five instruments each."""
-import http.client
 import itertools
-import json
 import os
-import re
-import subprocess
-import time
 from concurrent.futures import ThreadPoolExecutor
 from datetime import datetime, timedelta, timezone
+
+from client import OFFICE, call, log_in_as_office, slowest, start
 
 APPLICANTS = int(os.environ.get("APPLICANTS", 40))
 PIANISTS = min(APPLICANTS // 4, 100)
 INSTRUMENTS = [f"viol-{n}" for n in range(5)]
 OPENING = datetime.now(timezone.utc).replace(minute=0, second=0, microsecond=0) + timedelta(days=30)
-slowest = {}
 
 
-def start():
-    """Starts the server, and waits until it says that it's ready."""
-    settings = {**os.environ, "OFFICE_NAME": "office", "OFFICE_PASSWORD": "office password"}
-    server = subprocess.Popen(
-        [os.environ["PROGRAM"]], env=settings, stdout=subprocess.PIPE, stderr=open("log", "a"))
-    assert server.stdout.readline(), "the server didn't start"
-    return server
-
-
-def call(token, method, path, body=None, status=200, source="127.0.0.1"):
-    connection = http.client.HTTPConnection(
-        "127.0.0.1", int(os.environ["PORT"]), timeout=60, source_address=(source, 0))
-    headers = {"Content-Type": "application/json"}
-    if token:
-        headers["Authorization"] = f"Bearer {token}"
-    began = time.monotonic()
-    connection.request(method, path, None if body is None else json.dumps(body), headers)
-    reply = connection.getresponse()
-    text = reply.read()
-    connection.close()
-    route = method + " " + re.sub(r"/[^/]*\d[^/]*", "/*", path.split("?")[0])
-    slowest[route] = max(slowest.get(route, 0), time.monotonic() - began)
-    assert reply.status == status, (method, path, reply.status, text[:300])
-    return json.loads(text) if text else None
+def start_with_office():
+    return start(OFFICE_NAME=OFFICE["name"], OFFICE_PASSWORD=OFFICE["password"])
 
 
 def join(role, count):
@@ -198,9 +172,9 @@ def check_reports(office, judges, pianists, teachers):
 
 
 def main():
-    server = start()
+    server = start_with_office()
     try:
-        office = call(None, "POST", "/login", {"name": "office", "password": "office password"})["token"]
+        office = log_in_as_office()
         judges, pianists, form = open_school(office)
         applicants, teachers = book_everyone(judges)
         make_late_changes(office, judges, pianists, form, applicants[0])
@@ -212,7 +186,7 @@ def main():
         # The bookings are really on the disk.
         server.kill()
         server.wait()
-        server = start()
+        server = start_with_office()
         check_reports(office, judges, pianists, teachers)
         assert stages(call(office, "GET", f"/judges/{judges[7]['id']}/schedule")["auditions"]) == still_to_hear
         server.terminate()

@@ -1,23 +1,10 @@
 #!/usr/bin/env python3
 """Starts the built server on data that earlier builds wrote."""
-import http.client
-import json
 import os
 import pathlib
 import subprocess
 
-
-def call(token, method, path, body=None):
-    connection = http.client.HTTPConnection("127.0.0.1", int(os.environ["PORT"]), timeout=60)
-    headers = {"Content-Type": "application/json"}
-    if token:
-        headers["Authorization"] = f"Bearer {token}"
-    connection.request(method, path, None if body is None else json.dumps(body), headers)
-    reply = connection.getresponse()
-    text = reply.read()
-    connection.close()
-    assert reply.status == 200, (method, path, reply.status, text[:300])
-    return json.loads(text)
+from client import call, log_in_as_office, start
 
 
 def check_before_accompaniment(office):
@@ -85,10 +72,9 @@ def start_on(name, check):
     os.mkdir(name)
     archive = pathlib.Path(__file__).resolve().with_name(f"{name}.tar.gz")
     subprocess.run(["tar", "--no-same-owner", "-xzf", archive], cwd=name, check=True)
-    server = subprocess.Popen([os.environ["PROGRAM"]], cwd=name, stdout=subprocess.PIPE)
+    server = start(name)
     try:
-        assert server.stdout.readline(), "the server didn't start"
-        check(call(None, "POST", "/login", {"name": "office", "password": "office password"})["token"])
+        check(log_in_as_office())
     finally:
         server.kill()
         server.wait()
