@@ -2,20 +2,18 @@ import tasks
 import server/scenarios { kill, power_loss, Reply, start, TestClient, wait }
 import ./replies { lines }
 import ./scenes {
-  all_day, at, candidate, hours_form, InstrumentForm, open_school, panel_form, Person, School,
-  Setup, span, with_server,
+  all_day, at, candidate, hours_form, InstrumentForm, open_school, panel_form, Person, School, span,
+  with_server,
 }
-
-fn open_all_day() -> Setup { Setup { hours: all_day(), max_new_pieces: 0 } }
 
 // Ann books 10:00 with Pat, Bob 11:00 with no pianist, and Cy 14:00 with Pat.
 fn book_three() -> (Person, Person, Person) {
-  (enroll("Ann", "10:00"), enroll("Bob", "11:00", alone: ["Air"]), enroll("Cy", "14:00"))
+  (enroll("Ann", "10:00"), enroll("Bob", "11:00", alone: ["A"]), enroll("Cy", "14:00"))
 }
 
 fn enroll(name: Str, time: Str, instrument: Str = "cello", alone: List<Text> = []) -> Person {
   person = candidate(name)
-  expect person.apply(["Air"], instrument, alone).status() == 200
+  expect person.apply(["A"], instrument, alone).status() == 200
   expect person.book(time, instrument).status() == 200
   person
 }
@@ -49,7 +47,7 @@ fn slots(applicant: Person) -> List<Text> {
 
 test "a cover changes only the judge's seats in that span, and outlasts a restart" with scenarios {
   with_server(() => {
-    School { office, adler, xu, .. } = open_school(open_all_day())
+    School { office, adler, xu, .. } = open_school(all_day())
     (ann, bob, cy) = book_three()
     (booked, cys) = (slots(ann) + slots(bob), cy.application().body)
     (hours, instruments) = (office.get("/availability/{adler.id}"), office.get("/instruments"))
@@ -79,7 +77,7 @@ test "a cover changes only the judge's seats in that span, and outlasts a restar
 
 test "a substitute has to be free for the whole audition" with scenarios {
   with_server(() => {
-    School { office, adler, xu, .. } = open_school(open_all_day())
+    School { office, adler, xu, .. } = open_school(all_day())
     _ = book_three()
     expect set_hours(office, xu, "00:00", "11:10") == 200
     expect covered(ask(office, adler)) == ["Ann: Xu", "Bob: Young"]
@@ -89,7 +87,7 @@ test "a substitute has to be free for the whole audition" with scenarios {
 
 test "an audition that nobody can cover stays as it is, until the office moves it" with scenarios {
   with_server(() => {
-    School { office, adler, xu, young, .. } = open_school(open_all_day())
+    School { office, adler, xu, young, .. } = open_school(all_day())
     (ann, _, _) = book_three()
     expect set_hours(office, xu, "10:10", "23:59") == 200
     expect office.put("/availability/{young.id}", `{"hours":[]}`).status() == 200
@@ -110,7 +108,7 @@ test "an audition that nobody can cover stays as it is, until the office moves i
 
 test "a cover seats a substitute who fits the panels as it leaves them" with scenarios {
   with_server(() => {
-    school = open_school(open_all_day())
+    school = open_school(all_day())
     School { office, adler, brandt, costa, xu, young, pat, .. } = school
     (ann, bob, cy) = book_three()
     (wu, zhou) = (school.add_judge("Wu"), school.add_judge("Zhou"))
@@ -130,7 +128,7 @@ test "a cover seats a substitute who fits the panels as it leaves them" with sce
 
 test "a warmup doesn't count, and neither does touching an end of the span" with scenarios {
   with_server(() => {
-    School { office, adler, .. } = open_school(open_all_day())
+    School { office, adler, .. } = open_school(all_day())
     _ = book_three()
     expect is_empty(ask(office, adler, "10:20", "11:00"))
     reply = ask(office, adler, "10:19", "11:00")
@@ -141,12 +139,12 @@ test "a warmup doesn't count, and neither does touching an end of the span" with
 test "a cover reaches every instrument, and passes over a substitute who is sitting elsewhere"
     with scenarios {
   with_server(() => {
-    school = open_school(open_all_day())
+    school = open_school(all_day())
     School { office, adler, xu, .. } = school
     _ = book_three()
     (ek, falk, zhou) = (school.add_judge("Ek"), school.add_judge("Falk"), school.add_judge("Zhou"))
     school.add_viola(panel_form([xu, ek, falk], [zhou], 2))
-    _ = enroll("Dee", "10:00", "viola", alone: ["Air"])
+    _ = enroll("Dee", "10:00", "viola", alone: ["A"])
 
     expect covered(ask(office, adler)) == ["Ann: Young", "Bob: Xu"]
     reply = ask(office, xu)
@@ -157,7 +155,7 @@ test "a cover reaches every instrument, and passes over a substitute who is sitt
 
 test "only the office may ask, only about a judge, and for at most 7 days" with scenarios {
   with_server(() => {
-    School { office, adler, pat, .. } = open_school(open_all_day())
+    School { office, adler, pat, .. } = open_school(all_day())
     (ann, _, _) = book_three()
     before = office.get("/instruments/cello/applications").body
     week = span("09:00", "12:00").replace(at("12:00"), "2027-03-09T09:00:00Z")
@@ -178,7 +176,7 @@ test "only the office may ask, only about a judge, and for at most 7 days" with 
 
 test "an audition that has begun is in neither list" with scenarios {
   with_server(() => {
-    School { office, adler, .. } = open_school(open_all_day())
+    School { office, adler, .. } = open_school(all_day())
     (ann, _, _) = book_three()
     anns = ann.application().body
     wait(25h + 5m)
@@ -190,7 +188,7 @@ test "an audition that has begun is in neither list" with scenarios {
 
 test "of two covers that race for one judge, just one deals with each audition" with scenarios {
   with_server(() => {
-    School { office, adler, .. } = open_school(open_all_day())
+    School { office, adler, .. } = open_school(all_day())
     _ = book_three()
     replies = simulate(only: [], () => tasks.map_index(2, _ => ask(office, adler)))
     expect covered(replies[0]) + covered(replies[1]) == ["Ann: Xu", "Bob: Xu"]
@@ -200,7 +198,7 @@ test "of two covers that race for one judge, just one deals with each audition" 
 
 test "two judges who are covered at once never cost an audition its core" with scenarios {
   with_server(() => {
-    School { office, adler, brandt, .. } = open_school(open_all_day())
+    School { office, adler, brandt, .. } = open_school(all_day())
     _ = book_three()
     judges = [adler, brandt]
     replies = simulate(only: [], () => tasks.map_index(2, i => ask(office, judges[i])))
@@ -211,7 +209,7 @@ test "two judges who are covered at once never cost an audition its core" with s
 
 test "a substitute who drops out during a cover is either seated or let go" with scenarios {
   with_server(() => {
-    School { office, adler, xu, .. } = open_school(open_all_day())
+    School { office, adler, xu, .. } = open_school(all_day())
     _ = book_three()
     replies = simulate(only: [], () => tasks.map_index(2, i => match i {
       0 => ask(office, adler)
@@ -229,7 +227,7 @@ test "a substitute who drops out during a cover is either seated or let go" with
 test "whatever fails, a cover is saved whole or not at all, and its reply stays true"
     with scenarios {
   with_server(() => {
-    School { office, adler, xu, young, .. } = open_school(open_all_day())
+    School { office, adler, xu, young, .. } = open_school(all_day())
     (ann, bob, cy) = book_three()
     expect set_hours(office, xu, "10:10", "23:59") == 200
     expect set_hours(office, young, "12:00", "23:59") == 200

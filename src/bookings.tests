@@ -1,7 +1,9 @@
 import tasks
 import server/scenarios { kill, start, wait }
 import ./replies { is_refused }
-import ./scenes { applicant, at, hours_form, InstrumentForm, open_school, School, with_server }
+import ./scenes {
+  all_day, applicant, at, hours_form, InstrumentForm, open_school, School, with_server,
+}
 
 test "a booking has a warmup, a pianist and a panel without the former teacher" with scenarios {
   with_server(() => {
@@ -239,6 +241,31 @@ test "whatever fails, a confirmed booking is kept" with scenarios {
     for i, reply in replies {
       if reply.end is :status(200) { expect people[i].start() == at(times[i]) }
       expect people[i].book(times[i]).status() == 200
+    }
+  })
+}
+
+test "booking the same start keeps the office's panel, and a move chooses afresh" with scenarios {
+  with_server(() => {
+    school = open_school(all_day())
+    ann = applicant("ann", plays: ["A"])
+    expect ann.book("10:00").status() == 200
+    expect school.seat(ann, [school.adler, school.brandt, school.xu], school.pat).status() == 200
+    expect ann.book("10:00").status() == 200 and ann.panel() == ["Adler", "Brandt", "Xu"]
+    expect ann.book("11:00").status() == 200 and ann.panel() == ["Adler", "Brandt", "Costa"]
+  })
+}
+
+test "a page has 50 offers, unless it's given a limit from 1 to 200" with scenarios {
+  with_server(() => {
+    _ = open_school(all_day())
+    ann = applicant("ann", plays: ["A"])
+    path = "{ann.path()}/offers?from={at("09:00")}"
+    page = ann.client.get(path)
+    expect page.int_at("offers.size") == 50 and page.text_at("offers.49.stage.start") == at("13:05")
+    expect page.text_at("next") == at("13:10")
+    for (limit, status) in [(0, 400), (1, 200), (200, 200), (201, 400)] {
+      expect ann.client.get("{path}&limit={limit}").status() == status
     }
   })
 }

@@ -53,3 +53,36 @@ test "a judge keeps their other names until the office sends new ones" with scen
     expect ann.client.get("/applicants/{ann.id}").int_at("barred_judges.size") == 0
   })
 }
+
+test "someone who is a judge and a pianist keeps their hours until they're neither" with scenarios {
+  with_server(() => {
+    school = open_school()
+    (office, zhou, form) = (school.office, school.add_judge("Zhou"), `{"name":"Zhou"}`)
+    hours = "/availability/{zhou.id}"
+    expect office.put("/pianists/{zhou.id}", form).status() == 200
+
+    expect office.delete("/judges/{zhou.id}").status() == 204
+    expect office.get(hours).json_at("hours") == "[{span("09:00", "12:00")}]"
+    expect office.delete("/pianists/{zhou.id}").status() == 204
+    expect office.get(hours).status() == 404
+    expect office.put("/judges/{zhou.id}", form).status() == 200
+    expect office.get(hours).json_at("hours") == "[]"
+  })
+}
+
+test "a judge who is removed and comes back is still barred by id, but not by an other name"
+    with scenarios {
+  with_server(() => {
+    office = open_school().office
+    (eva, ann, bob) = (sign_up("eva"), sign_up("ann"), sign_up("bob"))
+    (path, just_eva) = ("/judges/{eva.id}", json.encode([eva.id]))
+    expect office.put(path, `{"name":"Eva Zhou","other_names":["Eva Meyer"]}`).status() == 200
+    expect ann.list_teachers([eva.id]).json_at("barred_judges") == just_eva
+    expect bob.list_teachers([], others: ["Eva Meyer"]).json_at("barred_judges") == just_eva
+
+    expect office.delete(path).status() == 204
+    expect office.put(path, `{"name":"Eva Zhou"}`).status() == 200
+    expect office.get("/applicants/{ann.id}").json_at("barred_judges") == just_eva
+    expect office.get("/applicants/{bob.id}").json_at("barred_judges") == "[]"
+  })
+}

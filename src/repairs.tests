@@ -2,7 +2,7 @@ import tasks
 import server/scenarios { power_loss, start, wait }
 import ./fixtures { letters, minute, pencil_in, small_school, violin }
 import ./panels { Bench }
-import ./scenes { applicant, at, hours_form, open_school, with_server }
+import ./scenes { all_day, applicant, at, hours_form, open_school, School, Setup, with_server }
 import ./state { Applicant, Cancellation, Judge }
 
 test "a teacher who comes to light is replaced, whoever says so" with scenarios {
@@ -157,5 +157,26 @@ test "the reason for a lost audition outlasts new pieces and a power failure" wi
     start([])
     expect ann.application().text_at("applications.0.canceled") == reason.name
     expect bo.application().body == confirmed
+  })
+}
+
+test "neither a cover nor a mend changes the pianist, though booking again may" with scenarios {
+  with_server(() => {
+    setup = Setup { ..all_day(), is_young_listed: false, knows: [], max_new_pieces: 1 }
+    School { office, adler, xu, .. } = open_school(setup)
+    expect office.put("/pianists/{xu.id}", `{"name":"Xu"}`).status() == 200
+    expect xu.agree(["A"], 0).status() == 200
+    ann = applicant("ann", plays: ["A"])
+    expect ann.book("10:00").text_at("audition.pianist.name") == "Xu"
+    expect ann.panel() == ["Adler", "Brandt", "Costa"]
+
+    booked = ann.application().body
+    expect office.post("/judges/{xu.id}/cover", setup.hours).body == `{"covered":[],"uncovered":[]}`
+    expect ann.application().body == booked
+
+    expect adler.declare(ann).status() == 204
+    expect ann.application().text_at("applications.0.canceled") == "former_teacher"
+    expect ann.book("10:00").text_at("audition.pianist.name") == "Pat"
+    expect ann.panel() == ["Brandt", "Costa", "Xu"]
   })
 }

@@ -1,6 +1,6 @@
 import server/scenarios { wait }
 import ./replies { lines }
-import ./scenes { applicant, at, open_school, Person, School, with_server }
+import ./scenes { all_day, applicant, at, open_school, Person, School, Setup, with_server }
 
 // Ann, Bo and Cy play back to back from 10:00, and Di at 11:30. Adler taught Bo.
 fn busy_morning() -> School {
@@ -89,5 +89,18 @@ test "new pieces stay listed as they were, in whatever order their begun auditio
     // Air wasn't new when its audition went, so it doesn't count now.
     expect school.pat.agree([], 2).status() == 200
     expect school.office.get(path).int_at("pieces.size") == 2
+  })
+}
+
+test "a period narrows a music list's auditions, but not its pieces" with scenarios {
+  with_server(() => {
+    pat = open_school(Setup { ..all_day(), max_new_pieces: 1 }).pat
+    expect applicant("ann", plays: ["B"]).book("10:00").status() == 200
+    expect applicant("bob", plays: ["A"]).book("11:00").status() == 200
+
+    list = pat.client.get("/pianists/{pat.id}/music?from={at("11:00")}")
+    expect lines(list, "auditions", ["applicant.name"]) == ["bob"]
+    expect lines(list, "pieces", ["title", "first_needed"]) == ["B 10:00", "A 11:00"]
+    expect list.int_at("new_pieces") == 1
   })
 }
