@@ -6,9 +6,9 @@ import server/verbs { Verbs }
 import ./access
 import ./music { Title }
 import ./promises
-import ./repairs
-import ./scheduling
+import ./staffing
 import ./state { database, Application, Cancellation, Key, Name, State }
+import ./teachers
 import ./views { AuditionView }
 
 pub fn add_routes(edit router: http.Router<Text>) {
@@ -51,7 +51,7 @@ pub fn view(state: State, key: Key) -> ApplicationView {
     own_pianist: application.own_pianist,
     audition: application.audition.map(audition => views.audition(state, audition)),
     canceled: application.canceled,
-    teachers_on_panel: scheduling.barred_for(state, key, application.audition?.panel else []),
+    teachers_on_panel: teachers.barred_for(state, key, application.audition?.panel else []),
   }
 }
 
@@ -123,7 +123,7 @@ fn save(
 
     was = state.applications.get(key) else Application { repertoire }
     state.applications.put(key, Application { ..was, repertoire, own_pianist })
-    repairs.keep_accompanied(edit state, key)
+    staffing.keep_accompanied(edit state, key)
     http.json_of(200, view(state, key))
   })
 }

@@ -5,7 +5,7 @@ import server/saved_state { Tx }
 import ./edits { changed }
 import ./music
 import ./panels { Bench, Panel }
-import ./planner { Audition, longest_visit, Slot }
+import ./planner { Audition }
 import ./promises {
   all_are_in_hours, nothing_is_booked_twice, all_panels_compare, are_all_new, is_within_limit,
   no_pianist_is_overworked, nobody_will_judge_a_pupil, plays_for,

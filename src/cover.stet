@@ -2,9 +2,11 @@
 import ./panels { Panel }
 import ./planner { Audition }
 import ./promises
-import ./scheduling
+import ./rivals
 import ./state { Application, Key, State }
+import ./teachers
 import ./times { Span }
+import ./timetable
 
 // `substitute` is none if the audition stays as it was.
 pub data Outcome { key: Key, substitute: Text? }
@@ -93,7 +95,7 @@ fn vacancies_of(state: State, judge: Str, keys: [Key]) -> List<Vacancy> {
   var settled = Map<Text, List<Panel>>(), vacancies = List<Vacancy>()
   for key in keys {
     if not settled.has(key.instrument) {
-      settled[key.instrument] = scheduling.rival_panels(state, key, ignored: Set.of(keys)).keys()
+      settled[key.instrument] = rivals.panels_of(state, key, ignored: Set.of(keys)).keys()
     }
 
     vacancies.push(vacancy_of(state, key, judge, settled[key.instrument]))
@@ -107,11 +109,11 @@ fn vacancy_of(state: State, key: Key, judge: Str, settled: [Panel]) -> Vacancy {
   claim result.key == key and every id in result.candidates { may_step_in(state, key, id) }
 
   (audition, bench) = (booked(state, key), state.instrument_of(key).bench)
-  free = scheduling.free_among(state, key, bench.substitutes, audition.stage.time)
+  free = timetable.free_among(state, key, bench.substitutes, audition.stage.time)
     .filter(id => not audition.panel.has(id) and audition.pianist != id)
 
   // Those who stay are tested too, since an upgrade may have found a teacher among them.
-  barred = scheduling.barred_for(state, key, audition.panel + free)
+  barred = teachers.barred_for(state, key, audition.panel + free)
   candidates = free.filter(id => {
     panel = panels.replaced(audition.panel, judge, id)
     not panel.any(each => barred.has(each)) and panels.is_fair(bench, panel, settled)

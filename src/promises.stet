@@ -264,6 +264,10 @@ pub spec fn suits_room(state: State, id: Str, time: Span, now: Moment) -> Bool {
   time.end <= now or (state.rooms.row(id) is some(room) and time.is_within(room.hours))
 }
 
+pub spec fn fits_timetable(state: State, now: Moment) -> Bool {
+  nothing_is_booked_twice(state) and all_are_in_hours(state, now)
+}
+
 // No other application's audition needs this person at any moment of `time`.
 pub spec fn is_unengaged(state: State, key: Key, id: Str, time: Span) -> Bool {
   every other: Key {
@@ -279,14 +283,4 @@ pub spec fn can_attend(state: State, key: Key, id: Str, time: Span) -> Bool {
   state.availability.row(id) is some(hours)
     and time.is_within(hours)
     and is_unengaged(state, key, id, time)
-}
-
-pub spec fn can_host(state: State, key: Key, id: Str, time: Span) -> Bool {
-  state.rooms.row(id) is some(room) and time.is_within(room.hours) and every other: Key {
-    if other != key and state.applications.row(other)?.audition is some(booked) {
-      every moment: Moment {
-        not (time.includes(moment) and booked.needs_room(id, moment))
-      }
-    }
-  }
 }

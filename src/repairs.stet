@@ -1,9 +1,12 @@
-// Mends a booking after what it was based on has changed. Its time and rooms stay as they are.
-import error
+// Mends a panel on which a former teacher has come to light. The audition's time, rooms and pianist
+// stay as they are.
+import ./panels { Panel }
 import ./planner { Audition }
-import ./promises { all_are_in_hours, all_panels_compare, is_impartial, nothing_is_booked_twice }
-import ./scheduling
+import ./promises { all_panels_compare, can_attend, fits_timetable, is_impartial }
+import ./rivals
 import ./state { Application, Key, State }
+import ./teachers
+import ./timetable
 
 // Replaces any former teacher on these applications' panels, and cancels an audition where that
 // can't be done. One that has begun stands, so that nobody can void it by naming a judge.
@@ -21,7 +24,7 @@ pub fn keep_impartial(edit state: State, keys: [Key], now: Moment) {
   affected = keys.filter(key => {
     state.audition_of(key) is some(audition)
       and not audition.has_begun(now)
-      and not scheduling.barred_for(state, key, audition.panel).is_empty()
+      and not teachers.barred_for(state, key, audition.panel).is_empty()
   })
 
   var waiting = Set.of(affected)
@@ -66,8 +69,8 @@ fn relieve(edit state: State, key: Key, edit waiting: Set<Key>) {
 
   _ = waiting.swap_remove(key)
   audition = state.audition_of(key) else return
-  relief = scheduling.relief_panel(state, key, audition, ignored: Set())
-    else scheduling.relief_panel(state, key, audition, ignored: waiting)
+  relief = relief_panel(state, key, audition, ignored: Set())
+    else relief_panel(state, key, audition, ignored: waiting)
   match relief {
     // allow(slow-guard): A panel has at most nine judges.
     some(panel) => state.set_audition(key, Audition { ..audition, panel })
@@ -89,54 +92,27 @@ pub fn keep_from_pupils(edit state: State, judge: Str, now: Moment) {
   }
 
   pupils =
-    state.judged_by(judge).filter(key => not scheduling.barred_for(state, key, [judge]).is_empty())
+    state.judged_by(judge).filter(key => not teachers.barred_for(state, key, [judge]).is_empty())
   keep_impartial(edit state, pupils, now)
 }
 
-// Releases this application's pianist if it has no staff piece left. Otherwise finds it one, unless
-// it has one who can take its staff pieces, and fails if there's none.
-pub fn keep_accompanied(edit state: State, key: Key) {
-  claim if succeeds and state.applications.row(key)?.audition?.pianist is some(id) {
-    promises.is_within_limit(state, id)
+// Returns a fair panel that's free for this booked audition, if there is one. The usual judges who
+// sit on it stay, unless they're barred. The others who sit on it come next, and then the bench.
+fn relief_panel(state: State, key: Key, audition: Audition, ignored: Set<Key>) -> Panel? {
+  claim if result is some(panel) { is_impartial(state, key, panel) }
+  claim if result is some(panel) { promises.is_comparable_without(state, key, panel, ignored) }
+  claim if result is some(panel) {
+    every judge in panel { can_attend(state, key, judge, audition.stage.time) }
   }
 
-  claim if succeeds and state.applications.row(key)?.audition is some(booked) {
-    promises.is_staffed(state, key, booked)
-  }
-
-  claim every other: Key {
-    differs_only_in_pianist(
-      (old state).applications.row(other)?.audition,
-      state.applications.row(other)?.audition,
-    )
-  }
-
-  claim every now: Moment {
-    if fits_timetable(old state, now) { fits_timetable(state, now) }
-  }
-
-  audition = state.audition_of(key) else return
-  if not state.application_of(key).needs_pianist() {
-    return state.set_audition(key, Audition { ..audition, pianist: none })
-  }
-
-  willing = scheduling.pianists_for(state, key)
-  if audition.pianist is some(id) and willing.has(id) { return }
-
-  free = scheduling.free_among(state, key, willing, audition.stage.time)
-  pianist = free.first_where(id => not audition.panel.has(id)) else fail error.conflict(
-    "No pianist can take these pieces at the booked time.",
-    code: "no_pianist",
-  )
-  state.set_audition(key, Audition { ..audition, pianist })
-}
-
-spec fn differs_only_in_pianist(was: Audition?, now: Audition?) -> Bool {
-  now?.warmup == was?.warmup and now?.stage == was?.stage and now?.panel == was?.panel
-}
-
-spec fn fits_timetable(state: State, now: Moment) -> Bool {
-  nothing_is_booked_twice(state) and all_are_in_hours(state, now)
+  bench = state.instrument_of(key).bench
+  judges = Set.of(audition.panel + bench.usual + bench.substitutes).keys()
+  barred = teachers.barred_for(state, key, judges)
+  able = timetable.free_among(state, key, judges, audition.stage.time)
+    .filter(judge => not barred.has(judge) and audition.pianist != judge)
+  staying = able.filter(judge => audition.panel.has(judge) and bench.usual.has(judge))
+  candidates = able.filter(judge => not staying.has(judge))
+  panels.complete(bench, staying, candidates, rivals.panels_of(state, key, ignored).keys())
 }
 
 spec fn the_rest_compare(state: State, waiting: Set<Key>) -> Bool {

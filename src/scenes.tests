@@ -129,7 +129,9 @@ pub data Setup {
 }
 
 // Everything is free all day. Pat knows A, and will learn nothing.
-pub fn all_day() -> Setup { Setup { hours: span("00:00", "23:59"), knows: ["A"], max_new_pieces: 0 } }
+pub fn all_day() -> Setup {
+  Setup { hours: span("00:00", "23:59"), knows: ["A"], max_new_pieces: 0 }
+}
 
 pub data School {
   office: TestClient,

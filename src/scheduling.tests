@@ -6,6 +6,7 @@ import ./fixtures { during, letters, minute, small_school, why_refused }
 import ./music { Accompaniment, Piece }
 import ./panels { Bench }
 import ./repairs
+import ./staffing
 import ./state { Applicant, Application, Instrument, Judge, Pianist }
 
 // What an applicant has saved, by title.
@@ -472,7 +473,7 @@ fn take_step(edit state: State, past: Past, step: Step) {
         it.own_pianist = program.own_pianist
       })
 
-      repairs.keep_accompanied(edit state, key_of(who, played))
+      staffing.keep_accompanied(edit state, key_of(who, played))
     }
     :close(resource, mark) => {
       hours: List<Span> = [during(-1, 5 * mark), during(5 * mark + 12, 195)]

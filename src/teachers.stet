@@ -1,6 +1,6 @@
 // Which judges have taught an applicant.
 import ./names { are_alike, Words }
-import ./state { Applicant, Judge, State }
+import ./state { Applicant, Judge, Key, State }
 
 // The judge with this id is the applicant, or their teacher by either one's word.
 pub spec fn is_barred(id: Str, judge: Judge?, member: Str, applicant: Applicant) -> Bool {
@@ -30,6 +30,11 @@ pub fn barred_among(state: State, judges: [Text], member: Str, applicant: Applic
       or applicant.declared_teachers.has(judge)
       or is_named(state, judge, written)
   })
+}
+
+// Returns the judges among `judges` who may not hear this application.
+pub fn barred_for(state: State, key: Key, judges: [Text]) -> List<Text> {
+  barred_among(state, judges, key.applicant, state.applicant_of(key))
 }
 
 // A teacher may join the faculty after their pupil has listed them, so written names count too.
