@@ -5,6 +5,7 @@ import server/http { Request, Response, SignedIn, Staff }
 import server/verbs { Verbs }
 import ./access
 import ./applications
+import ./offers
 import ./panels { Panel }
 import ./planner { Audition }
 import ./scheduling
@@ -32,7 +33,7 @@ fn list_offers(
   access.permit(caller, member)
   (key, now) = (Key { applicant: member, instrument }, Clock.now())
   database.read(request, state => {
-    found = scheduling.offers(state, key, wanted.from else now, wanted.limit, now)
+    found = offers.earliest(state, key, wanted.from else now, wanted.limit, now)
     OfferPage {
       offers: found.auditions.map(audition => views.audition(state, audition)),
       next: found.next,

@@ -4,6 +4,7 @@ import random
 import ./cover
 import ./fixtures { during, letters, minute, small_school, why_refused }
 import ./music { Accompaniment, Piece }
+import ./offers
 import ./panels { Bench }
 import ./repairs
 import ./staffing
@@ -336,7 +337,7 @@ fn expect_least_extra_work(state: State, past: Past, booking: Booking) {
 // that's at `mark` or later.
 fn book_an_offer(edit state: State, past: Past, key: Key, mark: Int) {
   others = all_but(state, key)
-  offered = offers(
+  offered = offers.earliest(
     state,
     key,
     minute(past.now),

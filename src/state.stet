@@ -213,6 +213,10 @@ pub fn State.audition_of(self, key: Key) -> Audition? {
   try @applications.read(key, application => copy application.audition)
 }
 
+pub fn State.is_booked_at(self, key: Key, start: Moment) -> Bool {
+  @audition_of(key)?.stage.time.start == start
+}
+
 pub fn State.set_audition(edit self, key: Key, take audition: Audition) {
   application = @applications.get(key) else panic("an audition's application exists")
   @applications.put(key, Application { ..application, audition, canceled: none })
