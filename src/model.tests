@@ -130,13 +130,14 @@ pub fn teachers_of(state: State, key: Key) -> List<Text> {
 
 fn last_word(name: Str) -> Text { name.cut_last(' ').1 else name }
 
+pub fn has_hours(state: State, id: Str, start: Int, end: Int) -> Bool {
+  hours = state.availability.get(id) else state.room_hours(id)
+  hours.any(open => open.start <= minute(start) and minute(end) <= open.end)
+}
+
 pub fn is_legal(state: State, past: Past, booking: Booking, others: [Booking]) -> Bool {
   for (id, start, end) in needs(booking) {
-    hours = state.availability.get(id) else state.room_hours(id)
-    if past.now < end
-        and not hours.any(open => open.start <= minute(start) and minute(end) <= open.end) {
-      return false
-    }
+    if past.now < end and not has_hours(state, id, start, end) { return false }
   }
 
   everyone = (others + [booking]).flat_map(

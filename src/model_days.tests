@@ -13,6 +13,20 @@ test "the program agrees with the model" (steps: Steps) {
   compare_with_model(steps)
 }
 
+// The pianist p is learning n already, but wasn't available when Ann played. Her save is refused.
+test "the program agrees with the model on new pieces for an audition that has ended" {
+  booked: List<Step> = [
+    :play(:bo, :cello, :n, :n, :accompanied),
+    :book(:bo, :cello, 20),
+    :play(:ann, :violin, :k, :k, :with_kim),
+    :book(:ann, :violin, 6),
+    :close(:p, 4),
+  ]
+  compare_with_model(
+    booked + List.filled(4, Step.wait(3)) + [:play(:ann, :violin, :n, :n, :accompanied)]
+  )
+}
+
 fn one_of<T: Copy>(edit rng: random.Rng, items: [T]) -> T { copy items[rng.below(items.size)] }
 
 // Generated steps seldom fill the day, so here half of the steps are bookings.

@@ -3,7 +3,7 @@
 import error
 import ./cover
 import ./fixtures { during, letters, minute, small_school, why_refused }
-import ./model { able_pianists, able_substitutes, all_bookings, all_but, Booking, booking_of, extra_work, find_booking, fits_instrument, in_minutes, is_legal, is_possible, panels_from, Past, Program, relief_panels, teachers_of }
+import ./model { able_pianists, able_substitutes, all_bookings, all_but, Booking, booking_of, extra_work, find_booking, fits_instrument, has_hours, in_minutes, is_legal, is_possible, panels_from, Past, Program, relief_panels, teachers_of }
 import ./music { Accompaniment, Piece }
 import ./offers
 import ./panels { Bench }
@@ -115,8 +115,10 @@ fn crowded_school() -> State {
   state
 }
 
+// A booking that has ended is legal whatever the hours are, but nobody is chosen outside theirs.
 fn expect_least_extra_work(state: State, past: Past, booking: Booking) {
   able = able_pianists(state, past, booking, booking.program)
+    .filter(pianist => pianist is not some(id) or has_hours(state, id, booking.start, booking.end))
   expect able.map(pianist => extra_work(state, past, pianist, booking.program)).min()
     == extra_work(state, past, booking.pianist, booking.program)
 }
