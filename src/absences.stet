@@ -3,9 +3,10 @@ import error
 import json { Json }
 import server/http { Request, Response, Staff }
 import server/verbs { Verbs }
-import ./cover { Outcome }
+import ./cover
 import ./state { database, State }
 import ./times { Span }
+import ./vacancies { Outcome }
 import ./views { PersonView, SlotView }
 
 pub fn add_routes(edit router: http.Router<Text>) {

@@ -1,4 +1,5 @@
-// Gives an absent judge's seats to substitutes. Nothing else about an audition changes.
+// Gives an absent judge's seats to substitutes. Nothing else about an audition changes. This finds
+// who could take each seat, and vacancies.stet chooses among them.
 import ./panels { Panel }
 import ./planner { Audition }
 import ./promises
@@ -7,9 +8,7 @@ import ./state { Application, Key, State }
 import ./teachers
 import ./times { Span }
 import ./timetable
-
-// `substitute` is none if the audition stays as it was.
-pub data Outcome { key: Key, substitute: Text? }
+import ./vacancies { fill_in_rounds, Outcome, Vacancy }
 
 // Returns what became of each audition that the judge would miss, earliest first.
 pub fn arrange(edit state: State, judge: Str, absence: Span, now: Moment) -> List<Outcome> {
@@ -31,14 +30,14 @@ pub fn arrange(edit state: State, judge: Str, absence: Span, now: Moment) -> Lis
       or state.applications.row(key) == (old state).applications.row(key)
   }
 
-  claim every outcome in result { is_true(outcome, judge, old state, state) }
+  claim every outcome in result { was_carried_out(outcome, judge, old state, state) }
   claim every outcome in result {
     outcome.substitute is not some(id) or may_step_in(old state, outcome.key, id)
   }
 
-  outcomes = choose(vacancies_of(state, judge, missed_by(state, judge, absence, now)))
+  outcomes = fill_in_rounds(vacancies_of(state, judge, missed_by(state, judge, absence, now)))
   for done, outcome in outcomes {
-    invariant every i in 0..done { is_true(outcomes[i], judge, old state, state) }
+    invariant every i in 0..done { was_carried_out(outcomes[i], judge, old state, state) }
     invariant every key: Key {
       (any i in 0..done { outcomes[i].key == key })
         or state.applications.row(key) == (old state).applications.row(key)
@@ -78,13 +77,6 @@ fn missed_by(state: State, judge: Str, absence: Span, now: Moment) -> List<Key> 
   missed.sorted_by(key => booked(state, key).stage.time.start)
 }
 
-// A seat to fill. Any of the `candidates` could take it, but for the other vacancies' panels.
-data Vacancy { key: Key, judge: Text, panel: Panel, min_shared: Int, candidates: List<Text> }
-
-fn Vacancy.filled_by(self, substitute: Str) -> List<Text> {
-  panels.replaced(@panel, @judge, substitute)
-}
-
 fn vacancies_of(state: State, judge: Str, keys: [Key]) -> List<Vacancy> {
   claim result.size == keys.size and every i in 0..keys.size {
     result[i].key == keys[i]
@@ -92,20 +84,20 @@ fn vacancies_of(state: State, judge: Str, keys: [Key]) -> List<Vacancy> {
   }
 
   // The panels that this cover leaves alone, by instrument. Finding them reads many rows.
-  var settled = Map<Text, List<Panel>>(), vacancies = List<Vacancy>()
+  var outside_panels = Map<Text, List<Panel>>(), vacancies = List<Vacancy>()
   for key in keys {
-    if not settled.has(key.instrument) {
-      settled[key.instrument] = rivals.panels_of(state, key, ignored: Set.of(keys)).keys()
+    if not outside_panels.has(key.instrument) {
+      outside_panels[key.instrument] = rivals.panels_of(state, key, ignored: Set.of(keys)).keys()
     }
 
-    vacancies.push(vacancy_of(state, key, judge, settled[key.instrument]))
+    vacancies.push(vacancy_of(state, key, judge, outside_panels[key.instrument]))
   }
 
   vacancies
 }
 
 // One judge's auditions never overlap, so covering one doesn't change who is free for another.
-fn vacancy_of(state: State, key: Key, judge: Str, settled: [Panel]) -> Vacancy {
+fn vacancy_of(state: State, key: Key, judge: Str, outside_panels: [Panel]) -> Vacancy {
   claim result.key == key and every id in result.candidates { may_step_in(state, key, id) }
 
   (audition, bench) = (booked(state, key), state.instrument_of(key).bench)
@@ -116,99 +108,10 @@ fn vacancy_of(state: State, key: Key, judge: Str, settled: [Panel]) -> Vacancy {
   barred = teachers.barred_for(state, key, audition.panel + free)
   candidates = free.filter(id => {
     panel = panels.replaced(audition.panel, judge, id)
-    not panel.any(each => barred.has(each)) and panels.is_fair(bench, panel, settled)
+    not panel.any(each => barred.has(each)) and panels.is_fair(bench, panel, outside_panels)
   })
 
   Vacancy { key, judge, panel: audition.panel, min_shared: bench.min_shared, candidates }
-}
-
-// A choice may be struck out for a panel that goes on to change. So those who are covered keep
-// their substitutes, and the rest start afresh, as a second cover would, until that covers nobody
-// more.
-fn choose(take vacancies: List<Vacancy>) -> List<Outcome> {
-  claim are_drawn_from(result, old vacancies)
-
-  var left = vacancies.size
-  loop {
-    outcomes = choose_together(vacancies)
-    still_left = outcomes.count(outcome => outcome.substitute is none)
-    if still_left == 0 or still_left >= left { return outcomes }
-    left = still_left
-    settle(edit vacancies, outcomes)
-  }
-}
-
-// Leaves each covered vacancy just its substitute, and the others just those who suit its panel.
-fn settle(edit vacancies: List<Vacancy>, outcomes: [Outcome]) {
-  require outcomes.size == vacancies.size
-  claim are_narrowed(old vacancies, vacancies)
-
-  var covered = Standing {}
-  for at, vacancy in vacancies {
-    if outcomes[at].substitute is some(id) { covered.add(vacancy, vacancy.filled_by(id)) }
-  }
-
-  for at, outcome in outcomes {
-    edit vacancy = vacancies[at]
-    vacancy.candidates = vacancy.candidates.filter(id => match outcome.substitute {
-      some(chosen) => id == chosen
-      none => covered.allows(vacancy, id)
-    })
-  }
-}
-
-// A later panel is no reason to pass anyone over while it may still change, since two that need the
-// absent judge in common can only change together. But if it turns out to stay, each choice that
-// doesn't suit it is struck out, and they all choose again. That ends, as the candidates run out.
-fn choose_together(take vacancies: List<Vacancy>) -> List<Outcome> {
-  claim are_drawn_from(result, old vacancies)
-
-  loop {
-    invariant are_narrowed(old vacancies, vacancies)
-
-    outcomes = choose_in_order(vacancies)
-    var staying = Standing {}, is_done = true
-    for at, outcome in reverse outcomes {
-      edit vacancy = vacancies[at]
-      match outcome.substitute {
-        none => staying.add(vacancy, vacancy.panel)
-        some(id) => if not staying.allows(vacancy, id) {
-          vacancy.candidates.retain(each => each != id)
-          is_done = false
-        }
-      }
-    }
-
-    if is_done { return outcomes }
-  }
-}
-
-// Each vacancy gets its first candidate who suits the earlier ones, as they were left.
-fn choose_in_order(vacancies: [Vacancy]) -> List<Outcome> {
-  claim are_drawn_from(result, vacancies)
-
-  var earlier = Standing {}, outcomes = List<Outcome>()
-  for vacancy in vacancies {
-    substitute = vacancy.candidates.first_where(id => earlier.allows(vacancy, id))
-    earlier.add(vacancy, substitute.map(id => vacancy.filled_by(id)) else vacancy.panel)
-    outcomes.push(Outcome { key: vacancy.key, substitute })
-  }
-
-  outcomes
-}
-
-// Panels that a choice has to suit, each with its instrument.
-data Standing { seated: Set<(Text, List<Text>)> = Set() }
-
-fn Standing.add(edit self, vacancy: Vacancy, panel: [Text]) {
-  _ = @seated.add((vacancy.key.instrument, copy panel))
-}
-
-fn Standing.allows(self, vacancy: Vacancy, substitute: Str) -> Bool {
-  proposed = vacancy.filled_by(substitute)
-  @seated.all(((instrument, panel)) => {
-    instrument != vacancy.key.instrument or panels.in_common(panel, proposed) >= vacancy.min_shared
-  })
 }
 
 spec fn would_miss(state: State, key: Key, judge: Str, absence: Span, now: Moment) -> Bool {
@@ -232,7 +135,7 @@ spec fn loses_only(judge: Str, was: Application?, now: Application?) -> Bool {
 }
 
 // The audition is as it was, or else has just the outcome's substitute in place of the judge.
-spec fn is_true(outcome: Outcome, judge: Str, before: State, after: State) -> Bool {
+spec fn was_carried_out(outcome: Outcome, judge: Str, before: State, after: State) -> Bool {
   (was, now) = (before.applications.row(outcome.key), after.applications.row(outcome.key))
   substitute = outcome.substitute else return now == was
   was?.audition is some(earlier)
@@ -253,17 +156,4 @@ spec fn may_step_in(state: State, key: Key, id: Str) -> Bool {
     and audition.pianist != id
     and promises.can_attend(state, key, id, audition.stage.time)
     and promises.may_hear(state, id, key.applicant)
-}
-
-spec fn are_drawn_from(outcomes: [Outcome], vacancies: [Vacancy]) -> Bool {
-  outcomes.size == vacancies.size and every i in 0..outcomes.size {
-    outcomes[i].key == vacancies[i].key
-      and (outcomes[i].substitute is not some(id) or vacancies[i].candidates.has(id))
-  }
-}
-
-spec fn are_narrowed(was: [Vacancy], now: [Vacancy]) -> Bool {
-  now.size == was.size and every i in 0..now.size {
-    now[i].key == was[i].key and every id in now[i].candidates { was[i].candidates.has(id) }
-  }
 }

@@ -108,7 +108,7 @@ fn widen_bench(edit state: State) {
   _ = state.instruments.update("violin", it => it.bench = bench)
 }
 
-test "two that were left over are covered together, once the others' panels are settled" {
+test "two that were left over are covered together, once the others' substitutes are locked in" {
   var state = school_with(["abw", "abz", "axy", "acy"])
   widen_bench(edit state)
   _ = state.applicants.update("ann", it => it.faculty_teachers = ["y"])

@@ -242,7 +242,12 @@ pub fn extra_work(state: State, past: Past, pianist: Text?, program: Program) ->
 
 // The panels that could take over a booking. Only the office may unseat a usual judge who didn't
 // teach the applicant.
-pub fn relief_panels(state: State, past: Past, was: Booking, others: [Booking]) -> List<List<Text>> {
+pub fn relief_panels(
+  state: State,
+  past: Past,
+  was: Booking,
+  others: [Booking],
+) -> List<List<Text>> {
   (bench, taught) = (state.instrument_of(was.key).bench, teachers_of(state, was.key))
   staying = was.panel.filter(judge => bench.usual.has(judge) and not taught.has(judge))
   panels_from(bench, bench.usual + bench.substitutes + was.panel).filter(panel => {

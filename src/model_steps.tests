@@ -1,9 +1,13 @@
-// Drives the program through a list of steps, and holds its offers, bookings, mends, covers, changes
-// of pianist and guards to the slow model.
+// Drives the program through a list of steps, and holds its offers, bookings, mends, covers,
+// changes of pianist and guards to the slow model.
 import error
 import ./cover
 import ./fixtures { during, letters, minute, small_school, why_refused }
-import ./model { able_pianists, able_substitutes, all_bookings, all_but, Booking, booking_of, extra_work, find_booking, fits_instrument, has_hours, in_minutes, is_legal, is_possible, panels_from, Past, Program, relief_panels, teachers_of }
+import ./model {
+  able_pianists, able_substitutes, all_bookings, all_but, Booking, booking_of, extra_work,
+  find_booking, fits_instrument, has_hours, in_minutes, is_legal, is_possible, panels_from, Past,
+  Program, relief_panels, teachers_of,
+}
 import ./music { Accompaniment, Piece }
 import ./offers
 import ./panels { Bench }
@@ -57,12 +61,12 @@ pub type Step =
   | wait(Few)
 
 pub table Lineup | usual: Str | substitutes: Str | min_core: Int | min_shared: Int {
-  strict     | "abc"      | "xy"             | 3             | 3
-  normal     | "abc"      | "xy"             | 2             | 2
-  loose      | "abc"      | "yx"             | 1             | 1
-  without_x  | "abc"      | "y"              | 1             | 1
-  reshuffled | "abx"      | "cy"             | 2             | 1
-  duo        | "cy"       | "xba"            | 1             | 1
+  strict         | "abc"      | "xy"             | 3             | 3
+  normal         | "abc"      | "xy"             | 2             | 2
+  loose          | "abc"      | "yx"             | 1             | 1
+  without_x      | "abc"      | "y"              | 1             | 1
+  reshuffled     | "abx"      | "cy"             | 2             | 1
+  duo            | "cy"       | "xba"            | 1             | 1
 }
 
 fn Lineup.bench(self) -> Bench {
