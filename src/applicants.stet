@@ -4,7 +4,7 @@ import json { Json }
 import server/http { Request, Response, SignedIn }
 import server/verbs { Verbs }
 import ./access
-import ./repairs
+import ./mending
 import ./state { database, Applicant, FacultyTeachers, Name, OtherTeachers, State }
 import ./teachers
 
@@ -61,7 +61,7 @@ fn save(caller: SignedIn<Text>, request: Request, member: Str, form: ApplicantFo
     }
 
     state.applicants.put(member, Applicant { ..was, name, faculty_teachers, other_teachers })
-    repairs.keep_impartial(edit state, state.keys_of(member), tx.now)
+    mending.mend_panels(edit state, state.keys_of(member), tx.now)
     http.json_of(200, view(state, member))
   })
 }
@@ -72,7 +72,7 @@ fn declare_pupil(caller: SignedIn<Text>, request: Request, judge: Str, member: S
     var applicant = applicant_for_judge(state, judge, member)
     applicant.declared_teachers.push_unique(judge)
     state.applicants.put(member, applicant)
-    repairs.keep_impartial(edit state, state.keys_of(member), tx.now)
+    mending.mend_panels(edit state, state.keys_of(member), tx.now)
     http.empty(204)
   })
 }

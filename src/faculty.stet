@@ -4,8 +4,8 @@ import json { Json }
 import server/http { Request, Response, SignedIn, Staff }
 import server/verbs { Verbs }
 import ./access
+import ./mending
 import ./music { Title }
-import ./repairs
 import ./state { database, Judge, Name, OtherNames, Pianist, PieceCount, State }
 import ./times { Hours }
 
@@ -51,7 +51,7 @@ fn appoint_judge(caller: Staff<Text>, request: Request, member: Str, form: Judge
     _ = error.found(tx.members.get(member))
     other_names = form.other_names else state.judges.get(member)?.other_names else []
     state.judges.put(member, Judge { name: form.name, other_names })
-    repairs.keep_from_pupils(edit state, member, tx.now)
+    mending.mend_for_judge(edit state, member, tx.now)
     http.json_of(200, JudgeView { id: member, name: form.name, other_names })
   })
 }

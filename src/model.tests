@@ -242,7 +242,7 @@ pub fn extra_work(state: State, past: Past, pianist: Text?, program: Program) ->
 
 // The panels that could take over a booking. Only the office may unseat a usual judge who didn't
 // teach the applicant.
-pub fn relief_panels(
+pub fn possible_mends(
   state: State,
   past: Past,
   was: Booking,

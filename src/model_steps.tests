@@ -3,16 +3,16 @@
 import error
 import ./cover
 import ./fixtures { during, letters, minute, small_school, why_refused }
+import ./mending
 import ./model {
   able_pianists, able_substitutes, all_bookings, all_but, Booking, booking_of, extra_work,
   find_booking, fits_instrument, has_hours, in_minutes, is_legal, is_possible, panels_from, Past,
-  Program, relief_panels, teachers_of,
+  Program, possible_mends, teachers_of,
 }
 import ./music { Accompaniment, Piece }
 import ./offers
 import ./panels { Bench }
 import ./planner { Audition }
-import ./repairs
 import ./scheduling
 import ./staffing
 import ./state { Applicant, Application, Instrument, Judge, Key, Pianist, State }
@@ -208,7 +208,7 @@ fn cover_for(edit state: State, past: Past, judge: Str, from: Int, to: Int) {
 
 fn change_teachers(edit state: State, past: Past, who: Who, change: fn(edit Applicant)) {
   _ = state.applicants.update(who.name, change)
-  repairs.keep_impartial(edit state, state.keys_of(who.name), minute(past.now))
+  mending.mend_panels(edit state, state.keys_of(who.name), minute(past.now))
 }
 
 fn take_step(edit state: State, past: Past, step: Step) {
@@ -235,7 +235,7 @@ fn take_step(edit state: State, past: Past, step: Step) {
         },
       )
 
-      repairs.keep_from_pupils(edit state, judge.name, minute(past.now))
+      mending.mend_for_judge(edit state, judge.name, minute(past.now))
     }
     :play(who, played, first, second, manner) => {
       program = manner.program(first, second)
@@ -281,11 +281,11 @@ fn take_step(edit state: State, past: Past, step: Step) {
 
 // Expects that a booking with a teacher on its panel changes only its panel, or else is canceled
 // because no other would do.
-fn expect_relieved(before: State, after: State, past: Past, was: Booking) {
-  relief = relief_panels(after, past, was, all_but(after, was.key))
+fn expect_mended(before: State, after: State, past: Past, was: Booking) {
+  mends = possible_mends(after, past, was, all_but(after, was.key))
   if find_booking(after, was.key) is some(now) {
     expect now == Booking { ..was, panel: now.panel }
-    expect relief.any(panel => panel.sorted() == now.panel.sorted())
+    expect mends.any(panel => panel.sorted() == now.panel.sorted())
     return
   }
 
@@ -293,7 +293,7 @@ fn expect_relieved(before: State, after: State, past: Past, was: Booking) {
   auditioning = all_bookings(before)
     .filter(other => other.warmup_start < was.end and was.start < other.end)
     .map(other => copy other.key.applicant)
-  expect relief.filter(panel => not panel.any(judge => auditioning.has(judge))) == []
+  expect mends.filter(panel => not panel.any(judge => auditioning.has(judge))) == []
   expect after.applications.get(was.key)?.canceled == :former_teacher
 }
 
@@ -312,14 +312,14 @@ fn expect_least_change(before: State, after: State, past: Past, step: Step, was:
     }
     else => if not past.has_begun(was)
         and teachers_of(after, was.key).any(judge => was.panel.has(judge)) {
-      expect_relieved(before, after, past, was)
+      expect_mended(before, after, past, was)
     } else {
       expect find_booking(after, was.key) == was
     }
   }
 }
 
-// Expects that the offers and the repairs are just the model's, and that the rules refuse just what
+// Expects that the offers and the mends are just the model's, and that the rules refuse just what
 // it does.
 pub fn compare_with_model(steps: [Step]) {
   var state = crowded_school(), past = Past {}

@@ -10,14 +10,14 @@ import ./timetable
 
 // Replaces any former teacher on these applications' panels, and cancels an audition where that
 // can't be done. One that has begun stands, so that nobody can void it by naming a judge.
-pub fn keep_impartial(edit state: State, keys: [Key], now: Moment) {
+pub fn mend_panels(edit state: State, keys: [Key], now: Moment) {
   claim every key in keys {
     state.applications.row(key)?.audition is not some(audition)
       or audition.stage.time.start <= now
       or is_impartial(state, key, audition.panel)
   }
 
-  claim only_reseats(old state, state)
+  claim only_mends(old state, state)
   claim if all_panels_compare(old state) { all_panels_compare(state) }
   claim if fits_timetable(old state, now) { fits_timetable(state, now) }
 
@@ -29,7 +29,7 @@ pub fn keep_impartial(edit state: State, keys: [Key], now: Moment) {
 
   var waiting = Set.of(affected)
   for done, key in affected {
-    invariant only_reseats(old state, state)
+    invariant only_mends(old state, state)
     invariant every other: Key {
       if waiting.has(other) { affected[done..].has(other) }
     }
@@ -43,18 +43,36 @@ pub fn keep_impartial(edit state: State, keys: [Key], now: Moment) {
 
     invariant if all_panels_compare(old state) { the_rest_compare(state, waiting) }
 
-    relieve(edit state, key, edit waiting)
+    mend_or_cancel(edit state, key, edit waiting)
   }
 }
 
-// The panels that are `waiting` are about to change too, so it's best to suit them, but they're no
-// reason to cancel.
-fn relieve(edit state: State, key: Key, edit waiting: Set<Key>) {
+// Mends the panels of the judge's pupils. A judge who is given new names may have new pupils, who
+// wrote one of those as a teacher's.
+pub fn mend_for_judge(edit state: State, judge: Str, now: Moment) {
+  claim only_mends(old state, state)
+  claim every key: Key {
+    if (old state).applications.row(key)?.audition is some(was)
+        and was.panel.has(judge)
+        and state.applications.row(key)?.audition is some(audition)
+        and audition.panel.has(judge) {
+      audition.stage.time.start <= now or promises.may_hear(state, judge, key.applicant)
+    }
+  }
+
+  pupils =
+    state.judged_by(judge).filter(key => not teachers.barred_for(state, key, [judge]).is_empty())
+  mend_panels(edit state, pupils, now)
+}
+
+// Mends one panel, or cancels its audition. The panels that are `waiting` are about to change too,
+// so it's best to suit them, but they're no reason to cancel.
+fn mend_or_cancel(edit state: State, key: Key, edit waiting: Set<Key>) {
   claim every other: Key {
     waiting.has(other) == (other != key and (old waiting).has(other))
   }
 
-  claim only_reseats(old state, state) and every other: Key {
+  claim only_mends(old state, state) and every other: Key {
     other == key or identical(state.applications.row(other), (old state).applications.row(other))
   }
 
@@ -69,36 +87,18 @@ fn relieve(edit state: State, key: Key, edit waiting: Set<Key>) {
 
   _ = waiting.swap_remove(key)
   audition = state.audition_of(key) else return
-  relief = relief_panel(state, key, audition, ignored: Set())
-    else relief_panel(state, key, audition, ignored: waiting)
-  match relief {
+  mended = mended_panel(state, key, audition, ignored: Set())
+    else mended_panel(state, key, audition, ignored: waiting)
+  match mended {
     // allow(slow-guard): A panel has at most nine judges.
     some(panel) => state.set_audition(key, Audition { ..audition, panel })
     none => state.cancel_audition(key, :former_teacher)
   }
 }
 
-// Does the same after a judge is given new names, which an applicant may have written as a
-// teacher's.
-pub fn keep_from_pupils(edit state: State, judge: Str, now: Moment) {
-  claim only_reseats(old state, state)
-  claim every key: Key {
-    if (old state).applications.row(key)?.audition is some(was)
-        and was.panel.has(judge)
-        and state.applications.row(key)?.audition is some(audition)
-        and audition.panel.has(judge) {
-      audition.stage.time.start <= now or promises.may_hear(state, judge, key.applicant)
-    }
-  }
-
-  pupils =
-    state.judged_by(judge).filter(key => not teachers.barred_for(state, key, [judge]).is_empty())
-  keep_impartial(edit state, pupils, now)
-}
-
 // Returns a fair panel that's free for this booked audition, if there is one. The usual judges who
 // sit on it stay, unless they're barred. The others who sit on it come next, and then the bench.
-fn relief_panel(state: State, key: Key, audition: Audition, ignored: Set<Key>) -> Panel? {
+fn mended_panel(state: State, key: Key, audition: Audition, ignored: Set<Key>) -> Panel? {
   claim if result is some(panel) { is_impartial(state, key, panel) }
   claim if result is some(panel) { promises.is_comparable_without(state, key, panel, ignored) }
   claim if result is some(panel) {
@@ -124,15 +124,15 @@ spec fn the_rest_compare(state: State, waiting: Set<Key>) -> Bool {
 }
 
 // Nothing has changed but panels, apart from auditions that say they were lost to a former teacher.
-spec fn only_reseats(before: State, after: State) -> Bool {
+spec fn only_mends(before: State, after: State) -> Bool {
   identical(after, State { ..before, applications: after.applications })
     and after.applications.has_same_origin(before.applications)
     and every key: Key {
-      is_reseated(before.applications.row(key), after.applications.row(key))
+      is_kept_or_mended(before.applications.row(key), after.applications.row(key))
     }
 }
 
-spec fn is_reseated(was: Application?, now: Application?) -> Bool {
+spec fn is_kept_or_mended(was: Application?, now: Application?) -> Bool {
   booked = was?.audition else return now == was
   now?.repertoire == was?.repertoire
     and now?.own_pianist == was?.own_pianist

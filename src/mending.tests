@@ -45,7 +45,7 @@ test "a substitute who is playing for the applicant is passed over" {
   var state = small_school()
   pencil_in(edit state, violin("ann"), 60, pianist: "x")
   _ = state.applicants.update("ann", ann => ann.faculty_teachers = ["a"])
-  keep_impartial(edit state, [violin("ann")], minute(0))
+  mend_panels(edit state, [violin("ann")], minute(0))
   expect state.audition_of(violin("ann")) is some(audition) and audition.panel == letters("bcy")
 }
 
@@ -55,7 +55,7 @@ fn panel_of(state: State, applicant: Str) -> Text? {
 
 fn name_teacher(edit state: State, applicant: Str, judge: Str) {
   _ = state.applicants.update(applicant, it => it.faculty_teachers.push(judge))
-  keep_impartial(edit state, [violin(applicant)], minute(0))
+  mend_panels(edit state, [violin(applicant)], minute(0))
 }
 
 test "a judge who is no longer a substitute can stay on a panel that's mended" {
@@ -92,7 +92,7 @@ test "two applicants who lose the judge that they share can both keep their time
   }
 
   state.judges.put("x", Judge { name: "Eva Weiss" })
-  keep_from_pupils(edit state, "x", minute(0))
+  mend_for_judge(edit state, "x", minute(0))
   expect panel_of(state, "ann") == "bcy" and panel_of(state, "bo") == "acy"
 }
 
