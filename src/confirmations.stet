@@ -1,4 +1,4 @@
-// The rules on what may become of a confirmed audition. safeguards.stet says who may do it.
+// The rules on what may become of a confirmed audition. owner_rules.stet says who may do it.
 import server/saved_state { Tx }
 import ./state { Key, Pianist, State }
 

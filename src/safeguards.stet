@@ -1,9 +1,10 @@
-// The rules that every change to the stored data has to pass, whichever route made it.
+// The rules on quotas, and on rows that refer to others. `guard` runs those, and then the ones in
+// audition_rules.stet and owner_rules.stet. `State.rules` runs confirmations.stet's before it.
 import server/saved_state { Tx }
 import ./audition_rules
+import ./owner_rules
 import ./promises
-import ./state { Applicant, Application, Key, office_role, Pianist, State }
-import ./teachers
+import ./state { State }
 
 pub fn guard(before: State, after: State, edit tx: Tx) {
   // The guards read only the rows near a change, but whatever they let through keeps the promises
@@ -35,105 +36,7 @@ pub fn guard(before: State, after: State, edit tx: Tx) {
 
   // The first rule that's broken gives the reply. These come last, so that an applicant who cancels
   // too late is told that, though their change would also have edited the pianist's row.
-  guard_owners(before, after, edit tx)
-}
-
-fn guard_owners(before: State, after: State, edit tx: Tx) {
-  // A new table won't compile until it's listed here.
-  State { rooms, judges, pianists, availability, instruments, applicants, applications } = after
-  is_office = tx.role >= office_role
-
-  set_up_by_office = rooms.all_changes(before.rooms, (_, _, _) => is_office)
-    and instruments.all_changes(before.instruments, (_, _, _) => is_office)
-    and judges.all_changes(before.judges, (_, _, _) => is_office)
-    and pianists.all_changes(
-      before.pianists,
-      (id, was, _) => is_office or (id == tx.user_id and was is not none),
-    )
-  tx.guard_rule("only the office sets up rooms, instruments and people", set_up_by_office)
-
-  own_hours =
-    availability.all_changes(before.availability, (id, _, _) => is_office or id == tx.user_id)
-  tx.guard_rule("only its owner or the office changes availability", own_hours)
-
-  own_details = applicants.all_changes(before.applicants, (id, was, now) => {
-    is_office
-      or id == tx.user_id
-      or (was is some(earlier)
-        and now is some(later)
-        and judges.has(tx.user_id)
-        and later == Applicant { ..earlier, declared_teachers: later.declared_teachers })
-  })
-
-  tx.guard_rule(
-    "a judge can only declare a pupil, and other applicants can change nothing",
-    own_details,
-  )
-
-  own_word = applicants.all_changes(before.applicants, (_, was, now) => {
-    (earlier, later) = (was?.declared_teachers else [], now?.declared_teachers else [])
-    is_office
-      or (earlier + later).all(
-        judge => judge == tx.user_id or earlier.has(judge) == later.has(judge)
-      )
-  })
-
-  tx.guard_rule("only that judge or the office declares a pupil, or takes it back", own_word)
-
-  own_application = applications.all_changes(before.applications, (key, was, now) => {
-    is_stepping_down = was is some(earlier)
-      and now is some(later)
-      and only_unseats(tx.user_id, earlier, later)
-      and after.applicant_of(key).declared_teachers.has(tx.user_id)
-      and keeps_usual_judges(after, key, earlier, later)
-    is_office or key.applicant == tx.user_id or is_stepping_down
-  })
-
-  tx.guard_rule(
-    "only its applicant or the office changes an application, unless a judge steps down",
-    own_application,
-  )
-
-  names_who_canceled = applications.all_changes(before.applications, (key, was, now) => {
-    if now?.canceled == was?.canceled { return true }
-    match now?.canceled {
-      some(:by_applicant) => key.applicant == tx.user_id
-      some(:by_office) => is_office
-      some(:former_teacher) | none => true
-    }
-  })
-
-  tx.guard_rule("a cancellation says who made it", names_who_canceled)
-
-  own_agreement = pianists.all_changes(before.pianists, (id, was, now) => {
-    later = now else return true
-    earlier = was else Pianist { name: later.name }
-    id == tx.user_id
-      or (later.max_new_pieces <= earlier.max_new_pieces and later.knows == earlier.knows)
-  })
-
-  tx.guard_rule("only a pianist says what they know, or agrees to learn more", own_agreement)
-}
-
-// Whether the edit just gives the audition a panel without this judge, or cancels it for want of
-// one.
-fn only_unseats(judge: Str, was: Application, now: Application) -> Bool {
-  booked = was.audition else return false
-  booked.panel.has(judge) and now.has_same_program(was) and match now.audition {
-    some(audition) => not audition.panel.has(judge)
-      and (audition.warmup, audition.stage) == (booked.warmup, booked.stage)
-      and audition.pianist == booked.pianist
-    none => now.canceled == :former_teacher
-  }
-}
-
-// A substitute may have to make way for a fair panel, but a usual judge goes only if they're
-// barred.
-fn keeps_usual_judges(state: State, key: Key, was: Application, now: Application) -> Bool {
-  (some(booked), some(audition)) = (was.audition, now.audition) else return true
-  usual = state.instrument_of(key).bench.usual
-  unseated = booked.panel.filter(judge => usual.has(judge) and not audition.panel.has(judge))
-  teachers.barred_among(state, unseated, key.applicant, state.applicant_of(key)) == unseated
+  owner_rules.guard(before, after, edit tx)
 }
 
 fn references_hold(before: State, after: State) -> Bool {
