@@ -51,16 +51,16 @@ fn save(caller: SignedIn<Text>, request: Request, member: Str, form: ApplicantFo
   ApplicantForm { name, faculty_teachers, other_teachers } = form
   database.write(request, caller, (state, tx) => {
     _ = error.found(tx.members.get(member))
-    was = state.applicants.get(member) else Applicant { name }
+    earlier = state.applicants.get(member) else Applicant { name }
 
     // A teacher who has since left the faculty may stay listed.
     if not faculty_teachers.all(
-      judge => state.judges.has(judge) or was.faculty_teachers.has(judge)
+      judge => state.judges.has(judge) or earlier.faculty_teachers.has(judge)
     ) {
       fail error.with_field(error.bad_request("has an id that isn't a judge's"), "faculty_teachers")
     }
 
-    state.applicants.put(member, Applicant { ..was, name, faculty_teachers, other_teachers })
+    state.applicants.put(member, Applicant { ..earlier, name, faculty_teachers, other_teachers })
     mending.mend_panels(edit state, state.keys_of(member), tx.now)
     http.json_of(200, view(state, member))
   })

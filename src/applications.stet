@@ -121,8 +121,8 @@ fn save(
       )
     }
 
-    was = state.applications.get(key) else Application { repertoire }
-    state.applications.put(key, Application { ..was, repertoire, own_pianist })
+    earlier = state.applications.get(key) else Application { repertoire }
+    state.applications.put(key, Application { ..earlier, repertoire, own_pianist })
     staffing.keep_accompanied(edit state, key)
     http.json_of(200, view(state, key))
   })

@@ -136,9 +136,9 @@ fn hears_no_pupil(state: State, judge: Str, now: Moment) -> Bool {
 }
 
 fn blames_truly(before: State, after: State) -> Bool {
-  after.applications.all_changes(before.applications, (key, was, now) => {
-    lost = was?.audition else return true
-    now?.canceled != :former_teacher or not has_no_teacher(after, key, lost.panel)
+  after.applications.all_changes(before.applications, (key, earlier, later) => {
+    lost = earlier?.audition else return true
+    later?.canceled != :former_teacher or not has_no_teacher(after, key, lost.panel)
   })
 }
 
@@ -339,7 +339,8 @@ fn remembers_pieces(before: State, after: State, now: Moment) -> Bool {
       or knows_or_learned(after, id, music.keys_of(before.staff_pieces_of(key)))
   })
     and changed(before.pianists, after.pianists).all(id => {
-      before.pianists.get(id) is not some(was) or knows_or_learned(after, id, was.learned_keys())
+      before.pianists.get(id) is not some(earlier)
+        or knows_or_learned(after, id, earlier.learned_keys())
     })
 }
 

@@ -20,14 +20,15 @@ pub fn guard(before: State, after: State, edit tx: Tx) {
 // A time or a room changes only by a move, and an audition goes only by a cancellation or a
 // withdrawal. Each of those is a change that does nothing else, unless a teacher came to light.
 fn keeps_times(before: State, after: State) -> Bool {
-  after.applications.all_changes(before.applications, (key, was, now) => {
-    booked = was?.audition else return true
-    is_kept = now?.audition is some(audition)
+  after.applications.all_changes(before.applications, (key, earlier, later) => {
+    booked = earlier?.audition else return true
+    is_kept = later?.audition is some(audition)
       and audition.warmup == booked.warmup
       and audition.stage == booked.stage
     is_kept
-      or now?.canceled == :former_teacher
-      or ((now is none or now?.repertoire == was?.repertoire) and edits_only(before, after, key))
+      or later?.canceled == :former_teacher
+      or ((later is none or later?.repertoire == earlier?.repertoire)
+        and edits_only(before, after, key))
   })
 }
 
@@ -36,13 +37,13 @@ fn edits_only(before: State, after: State, key: Key) -> Bool {
   State { rooms, judges, pianists, availability, instruments, applicants, applications } = after
   rooms.all_changes(before.rooms, (_, _, _) => false)
     and judges.all_changes(before.judges, (_, _, _) => false)
-    and pianists.all_changes(before.pianists, (id, was, now) => {
+    and pianists.all_changes(before.pianists, (id, earlier, later) => {
       // An audition that goes may leave its pieces with its pianist.
       before.audition_of(key)?.pianist == id
         and after.audition_of(key) is none
-        and was is some(earlier)
-        and now is some(later)
-        and later == Pianist { ..earlier, learned: later.learned }
+        and earlier is some(earlier_row)
+        and later is some(later_row)
+        and later_row == Pianist { ..earlier_row, learned: later_row.learned }
     })
     and availability.all_changes(before.availability, (_, _, _) => false)
     and instruments.all_changes(before.instruments, (_, _, _) => false)
@@ -52,11 +53,11 @@ fn edits_only(before: State, after: State, key: Key) -> Bool {
 
 // A new program may change an audition's pianist, and nothing else about it.
 fn saves_in_place(before: State, after: State) -> Bool {
-  after.applications.all_changes(before.applications, (_, was, now) => {
-    (some(earlier), some(later)) = (was, now) else return true
-    booked = earlier.audition else return true
-    later.has_same_program(earlier)
-      or (later.audition is some(audition)
+  after.applications.all_changes(before.applications, (_, earlier, later) => {
+    (some(earlier_row), some(later_row)) = (earlier, later) else return true
+    booked = earlier_row.audition else return true
+    later_row.has_same_program(earlier_row)
+      or (later_row.audition is some(audition)
         and audition.warmup == booked.warmup
         and audition.stage == booked.stage
         and audition.panel == booked.panel)
@@ -65,8 +66,12 @@ fn saves_in_place(before: State, after: State) -> Bool {
 
 // The reason stays until there's another booking, or the application is withdrawn.
 fn leaves_reasons(before: State, after: State) -> Bool {
-  after.applications.all_changes(before.applications, (_, was, now) => {
-    if now is none or now?.audition is not none { return true }
-    if was?.audition is none { now?.canceled == was?.canceled } else { now?.canceled is not none }
+  after.applications.all_changes(before.applications, (_, earlier, later) => {
+    if later is none or later?.audition is not none { return true }
+    if earlier?.audition is none {
+      later?.canceled == earlier?.canceled
+    } else {
+      later?.canceled is not none
+    }
   })
 }

@@ -123,27 +123,27 @@ spec fn would_miss(state: State, key: Key, judge: Str, absence: Span, now: Momen
 }
 
 // Only the panel may differ, and it still has everyone but the judge.
-spec fn loses_only(judge: Str, was: Application?, now: Application?) -> Bool {
-  earlier = was?.audition else return now == was
-  now?.repertoire == was?.repertoire
-    and now?.own_pianist == was?.own_pianist
-    and now?.audition is some(later)
-    and later.warmup == earlier.warmup
-    and later.stage == earlier.stage
-    and later.pianist == earlier.pianist
-    and every id in earlier.panel { id == judge or later.panel.has(id) }
+spec fn loses_only(judge: Str, earlier: Application?, later: Application?) -> Bool {
+  booked = earlier?.audition else return later == earlier
+  later?.repertoire == earlier?.repertoire
+    and later?.own_pianist == earlier?.own_pianist
+    and later?.audition is some(audition)
+    and audition.warmup == booked.warmup
+    and audition.stage == booked.stage
+    and audition.pianist == booked.pianist
+    and every id in booked.panel { id == judge or audition.panel.has(id) }
 }
 
 // The audition is as it was, or else has just the outcome's substitute in place of the judge.
 spec fn was_carried_out(outcome: Outcome, judge: Str, before: State, after: State) -> Bool {
-  (was, now) = (before.applications.row(outcome.key), after.applications.row(outcome.key))
-  substitute = outcome.substitute else return now == was
-  was?.audition is some(earlier)
-    and now?.audition is some(later)
+  (earlier, later) = (before.applications.row(outcome.key), after.applications.row(outcome.key))
+  substitute = outcome.substitute else return later == earlier
+  earlier?.audition is some(booked)
+    and later?.audition is some(audition)
     and every id: Text {
-      later.panel.has(id) == (id != judge and (id == substitute or earlier.panel.has(id)))
+      audition.panel.has(id) == (id != judge and (id == substitute or booked.panel.has(id)))
     }
-    and later.panel.has(substitute)
+    and audition.panel.has(substitute)
 }
 
 // They're a listed substitute who is free, has no part in the audition, and didn't teach its

@@ -52,8 +52,8 @@ pub fn mend_panels(edit state: State, keys: [Key], now: Moment) {
 pub fn mend_for_judge(edit state: State, judge: Str, now: Moment) {
   claim only_mends(old state, state)
   claim every key: Key {
-    if (old state).applications.row(key)?.audition is some(was)
-        and was.panel.has(judge)
+    if (old state).applications.row(key)?.audition is some(booked)
+        and booked.panel.has(judge)
         and state.applications.row(key)?.audition is some(audition)
         and audition.panel.has(judge) {
       audition.stage.time.start <= now or promises.may_hear(state, judge, key.applicant)
@@ -132,14 +132,14 @@ spec fn only_mends(before: State, after: State) -> Bool {
     }
 }
 
-spec fn is_kept_or_mended(was: Application?, now: Application?) -> Bool {
-  booked = was?.audition else return now == was
-  now?.repertoire == was?.repertoire
-    and now?.own_pianist == was?.own_pianist
-    and match now?.audition {
+spec fn is_kept_or_mended(earlier: Application?, later: Application?) -> Bool {
+  booked = earlier?.audition else return later == earlier
+  later?.repertoire == earlier?.repertoire
+    and later?.own_pianist == earlier?.own_pianist
+    and match later?.audition {
       some(audition) => audition.warmup == booked.warmup
         and audition.stage == booked.stage
         and audition.pianist == booked.pianist
-      none => now?.canceled == :former_teacher
+      none => later?.canceled == :former_teacher
     }
 }

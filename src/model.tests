@@ -44,9 +44,11 @@ pub fn Past.learned_by(self, pianist: Str) -> List<Text> {
 }
 
 pub fn Past.record(edit self, before: State, after: State) {
-  for was in all_bookings(before) {
-    if @has_begun(was) and after.audition_of(was.key) is none and was.pianist is some(id) {
-      @learned += was.program.for_staff().map(title => (copy id, copy title))
+  for earlier in all_bookings(before) {
+    if @has_begun(earlier)
+        and after.audition_of(earlier.key) is none
+        and earlier.pianist is some(id) {
+      @learned += earlier.program.for_staff().map(title => (copy id, copy title))
     }
   }
 
@@ -225,10 +227,10 @@ pub fn is_possible(state: State, past: Past, key: Key, start: Int, others: [Book
 }
 
 // The pianists who could play this program at this booking, which is just none if it needs nobody.
-pub fn able_pianists(state: State, past: Past, was: Booking, program: Program) -> List<Text?> {
-  others = all_but(state, was.key)
+pub fn able_pianists(state: State, past: Past, earlier: Booking, program: Program) -> List<Text?> {
+  others = all_but(state, earlier.key)
   pianist_choices(state)
-    .filter(pianist => is_legal(state, past, Booking { ..was, program, pianist }, others))
+    .filter(pianist => is_legal(state, past, Booking { ..earlier, program, pianist }, others))
 }
 
 // How many of these pieces the pianist doesn't know, hasn't learned and isn't learning.
@@ -245,14 +247,14 @@ pub fn extra_work(state: State, past: Past, pianist: Text?, program: Program) ->
 pub fn possible_mends(
   state: State,
   past: Past,
-  was: Booking,
+  earlier: Booking,
   others: [Booking],
 ) -> List<List<Text>> {
-  (bench, taught) = (state.instrument_of(was.key).bench, teachers_of(state, was.key))
-  staying = was.panel.filter(judge => bench.usual.has(judge) and not taught.has(judge))
-  panels_from(bench, bench.usual + bench.substitutes + was.panel).filter(panel => {
+  (bench, taught) = (state.instrument_of(earlier.key).bench, teachers_of(state, earlier.key))
+  staying = earlier.panel.filter(judge => bench.usual.has(judge) and not taught.has(judge))
+  panels_from(bench, bench.usual + bench.substitutes + earlier.panel).filter(panel => {
     staying.all(judge => panel.has(judge))
-      and is_legal(state, past, Booking { ..was, panel }, others)
+      and is_legal(state, past, Booking { ..earlier, panel }, others)
   })
 }
 
@@ -260,11 +262,11 @@ pub fn possible_mends(
 pub fn able_substitutes(
   state: State,
   past: Past,
-  was: Booking,
+  earlier: Booking,
   judge: Str,
   others: [Booking],
 ) -> List<Text> {
-  state.instrument_of(was.key).bench.substitutes.filter(id => {
-    not was.panel.has(id) and is_legal(state, past, was.with_substitute(judge, id), others)
+  state.instrument_of(earlier.key).bench.substitutes.filter(id => {
+    not earlier.panel.has(id) and is_legal(state, past, earlier.with_substitute(judge, id), others)
   })
 }

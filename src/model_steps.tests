@@ -158,7 +158,7 @@ fn book_an_offer(edit state: State, past: Past, key: Key, mark: Int) {
 }
 
 // Gives one of the bookings any panel that the office could ask for.
-pub fn reseat(edit state: State, booking: Int, panel: Int, pianist: Text?) {
+fn reseat(edit state: State, booking: Int, panel: Int, pianist: Text?) {
   booked = all_bookings(state)
   if booked.is_empty() { return }
   key = booked[booking % booked.size].key
@@ -185,20 +185,20 @@ fn cover_for(edit state: State, past: Past, judge: Str, from: Int, to: Int) {
   expect all_bookings(state) == (rest + left).sorted_by(it => copy it.key)
 
   // Nobody is passed over whom the office could have seated, by going through them one at a time.
-  for at, was in missed {
-    listed = before.instrument_of(was.key).bench.substitutes
+  for at, earlier in missed {
+    listed = before.instrument_of(earlier.key).bench.substitutes
     passed_over = match outcomes[at].substitute {
       some(id) => listed[..listed.find(id) else panic("only a substitute is seated")]
       none => listed[..]
     }
 
-    able = able_substitutes(before, past, was, judge, rest + left[..at] + missed[at + 1..])
+    able = able_substitutes(before, past, earlier, judge, rest + left[..at] + missed[at + 1..])
     expect not passed_over.any(id => able.has(id))
   }
 
   // If they can all have their first choices, they do.
-  first_choices = missed.map(was => {
-    was.with_substitute(judge, able_substitutes(before, past, was, judge, rest).first())
+  first_choices = missed.map(earlier => {
+    earlier.with_substitute(judge, able_substitutes(before, past, earlier, judge, rest).first())
   })
 
   if first_choices.all(it => is_legal(before, past, it, first_choices.filter(each => each != it))) {
@@ -281,40 +281,40 @@ fn take_step(edit state: State, past: Past, step: Step) {
 
 // Expects that a booking with a teacher on its panel changes only its panel, or else is canceled
 // because no other would do.
-fn expect_mended(before: State, after: State, past: Past, was: Booking) {
-  mends = possible_mends(after, past, was, all_but(after, was.key))
-  if find_booking(after, was.key) is some(now) {
-    expect now == Booking { ..was, panel: now.panel }
-    expect mends.any(panel => panel.sorted() == now.panel.sorted())
+fn expect_mended(before: State, after: State, past: Past, earlier: Booking) {
+  mends = possible_mends(after, past, earlier, all_but(after, earlier.key))
+  if find_booking(after, earlier.key) is some(later) {
+    expect later == Booking { ..earlier, panel: later.panel }
+    expect mends.any(panel => panel.sorted() == later.panel.sorted())
     return
   }
 
   // A judge who was to be auditioning then isn't free, even if this change goes on to cancel that.
   auditioning = all_bookings(before)
-    .filter(other => other.warmup_start < was.end and was.start < other.end)
+    .filter(other => other.warmup_start < earlier.end and earlier.start < other.end)
     .map(other => copy other.key.applicant)
   expect mends.filter(panel => not panel.any(judge => auditioning.has(judge))) == []
-  expect after.applications.get(was.key)?.canceled == :former_teacher
+  expect after.applications.get(earlier.key)?.canceled == :former_teacher
 }
 
 // Expects that the step has changed this booking no more than it had to.
-fn expect_least_change(before: State, after: State, past: Past, step: Step, was: Booking) {
+fn expect_least_change(before: State, after: State, past: Past, step: Step, earlier: Booking) {
   match step {
-    :book(who, played, _) | :cancel(who, played) if key_of(who, played) == was.key => {}
+    :book(who, played, _) | :cancel(who, played) if key_of(who, played) == earlier.key => {}
     :reseat(_, _, _) | :cover(_, _, _) => {}
-    :play(who, played, first, second, manner) if key_of(who, played) == was.key => {
+    :play(who, played, first, second, manner) if key_of(who, played) == earlier.key => {
       program = manner.program(first, second)
-      able = able_pianists(before, past, was, program)
-      now = find_booking(after, was.key) else panic("a save keeps its audition")
-      expect now == Booking { ..was, program, pianist: now.pianist }
-        and (now.pianist == was.pianist) == able.has(was.pianist)
-      if now.pianist != was.pianist { expect_least_extra_work(before, past, now) }
+      able = able_pianists(before, past, earlier, program)
+      later = find_booking(after, earlier.key) else panic("a save keeps its audition")
+      expect later == Booking { ..earlier, program, pianist: later.pianist }
+        and (later.pianist == earlier.pianist) == able.has(earlier.pianist)
+      if later.pianist != earlier.pianist { expect_least_extra_work(before, past, later) }
     }
-    else => if not past.has_begun(was)
-        and teachers_of(after, was.key).any(judge => was.panel.has(judge)) {
-      expect_mended(before, after, past, was)
+    else => if not past.has_begun(earlier)
+        and teachers_of(after, earlier.key).any(judge => earlier.panel.has(judge)) {
+      expect_mended(before, after, past, earlier)
     } else {
-      expect find_booking(after, was.key) == was
+      expect find_booking(after, earlier.key) == earlier
     }
   }
 }
@@ -328,13 +328,13 @@ pub fn compare_with_model(steps: [Step]) {
     var after = copy state
     take_step(edit after, past, step) catch error.Error { status: 409, .. } {
       expect step is :play(who, played, first, second, manner)
-        and find_booking(state, key_of(who, played)) is some(was)
-        and (able_pianists(state, past, was, manner.program(first, second)).is_empty()
-          or (past.has_begun(was) and was.program != manner.program(first, second)))
+        and find_booking(state, key_of(who, played)) is some(earlier)
+        and (able_pianists(state, past, earlier, manner.program(first, second)).is_empty()
+          or (past.has_begun(earlier) and earlier.program != manner.program(first, second)))
       continue
     }
 
-    for was in all_bookings(state) { expect_least_change(state, after, past, step, was) }
+    for earlier in all_bookings(state) { expect_least_change(state, after, past, step, earlier) }
     var later = copy past
     later.record(state, after)
     booked = all_bookings(after)

@@ -85,10 +85,10 @@ pub spec fn is_taken(diaries: Map<Text, Diary>, id: Str, moment: Moment) -> Bool
   diaries.get(id) is not some(diary) or any taken in diary.taken { taken.includes(moment) }
 }
 
-pub spec fn only_fills(was: Map<Text, Diary>, now: Map<Text, Diary>) -> Bool {
+pub spec fn only_fills(earlier: Map<Text, Diary>, later: Map<Text, Diary>) -> Bool {
   every id: Text {
-    now.get(id)?.open == was.get(id)?.open and every moment: Moment {
-      if is_taken(was, id, moment) { is_taken(now, id, moment) }
+    later.get(id)?.open == earlier.get(id)?.open and every moment: Moment {
+      if is_taken(earlier, id, moment) { is_taken(later, id, moment) }
     }
   }
 }

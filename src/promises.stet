@@ -19,8 +19,8 @@ pub spec fn are_kept(state: State, now: Moment) -> Bool {
 
 pub proof fn are_kept_by_a_new_server(now: Moment) { claim are_kept(State {}, now) }
 
-pub proof fn are_kept_as_time_passes(state: State, earlier: Moment, later: Moment) {
-  claim if are_kept(state, earlier) and earlier <= later { are_kept(state, later) }
+pub proof fn are_kept_as_time_passes(state: State, now: Moment, afterward: Moment) {
+  claim if are_kept(state, now) and now <= afterward { are_kept(state, afterward) }
 }
 
 pub spec fn nobody_will_judge_a_pupil(state: State, now: Moment) -> Bool {

@@ -95,6 +95,8 @@ pub fn keep_accompanied(edit state: State, key: Key) {
   state.set_audition(key, Audition { ..audition, pianist })
 }
 
-spec fn differs_only_in_pianist(was: Audition?, now: Audition?) -> Bool {
-  now?.warmup == was?.warmup and now?.stage == was?.stage and now?.panel == was?.panel
+spec fn differs_only_in_pianist(earlier: Audition?, later: Audition?) -> Bool {
+  later?.warmup == earlier?.warmup
+    and later?.stage == earlier?.stage
+    and later?.panel == earlier?.panel
 }
