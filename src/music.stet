@@ -1,4 +1,6 @@
 // Pieces of music.
+part music_versions
+
 import json { Json }
 import unicode
 import server/store
@@ -11,7 +13,8 @@ pub type Title = Text where not unicode.trim(it).is_empty() and it.size <= 200
 // `is_unaccompanied` is how one applicant plays it.
 pub data Piece { title: Text, key: Text, is_unaccompanied: Bool = false }
 
-// Keys are stored, so a change to this needs new versions of Piece and Library.
+// Keys are stored, so a change to this needs new versions of Piece and Library, in
+// music_versions.stet.
 fn key_of(title: Str) -> Text {
   var key = "", last = Kind.mark, is_after_space = false
   for c in unicode.name_key(title).chars {
@@ -139,42 +142,3 @@ pub fn first_needs(needs: [Need]) -> List<Need> {
 
   firsts
 }
-
-// Version 1's keys kept more spaces, and version 2's kept each kind of i and quote. So the last
-// upgrade makes them again from the titles.
-data PieceV1 { title: Text, key: Text }
-data PieceV2 { title: Text, key: Text, is_unaccompanied: Bool = false }
-data LibraryV1 { keys: Frozen<Set<Text>>, titles: Frozen<List<Text>> }
-data LibraryV2 { keys: Frozen<Set<Text>>, titles: Frozen<List<Text>> }
-pub PieceV1 is store.Row
-pub LibraryV1 is store.Row
-
-pub PieceV2 is store.Row {
-  version = 2
-  fn upgrade(take old: PieceV1) -> PieceV2 { PieceV2 { title: old.title, key: old.key } }
-}
-
-pub LibraryV2 is store.Row {
-  version = 2
-  fn upgrade(take old: LibraryV1) -> LibraryV2 { LibraryV2 { keys: old.keys, titles: old.titles } }
-}
-
-pub Piece is store.Row {
-  version = 3
-  fn upgrade(take old: PieceV2) -> Piece {
-    _ = old.key
-    Piece { title: old.title, key: key_of(old.title), is_unaccompanied: old.is_unaccompanied }
-  }
-}
-
-pub Library is store.Row {
-  version = 3
-  fn upgrade(take old: LibraryV2) -> Library {
-    _ = old.keys
-    Library { keys: Frozen.of(Set.of(old.titles.map(title => key_of(title)))), titles: old.titles }
-  }
-}
-
-expect titles_of(distinct_pieces([
-  "Fauré: Élégie", " FAURÉ:  élégie", "Op. 1 No. 10", "Op. 10 No. 1",
-])) == ["Fauré: Élégie", "Op. 1 No. 10", "Op. 10 No. 1"]

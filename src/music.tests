@@ -1,3 +1,9 @@
+test "a piece is listed once, under the first title that it was given" {
+  expect titles_of(distinct_pieces([
+    "Fauré: Élégie", " FAURÉ:  élégie", "Op. 1 No. 10", "Op. 10 No. 1",
+  ])) == ["Fauré: Élégie", "Op. 1 No. 10", "Op. 10 No. 1"]
+}
+
 // A work's title, in the parts between which people may or may not leave a space.
 const works: List<Text> = [
   "Fauré|:|Élégie|,|Op|.|24",

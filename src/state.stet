@@ -1,5 +1,7 @@
 // The stored data. Rows are kept in memory, and each change is synced to a log on disk before its
 // response is sent.
+part state_versions
+
 import server/saved_state { Tx }
 import server/store
 import ./confirmations
@@ -37,25 +39,6 @@ pub fn Pianist.agree(edit self, take knows: Library, max_new_pieces: PieceCount)
   @learned = Frozen.of(@learned.filter(need => not knows.keys.has(need.piece.key)))
   @knows = knows
   @max_new_pieces = max_new_pieces
-}
-
-// Version 1's keys told more titles apart, so a piece that it has as learned may be a known one.
-data PianistV1 {
-  name: Name,
-  knows: Library = music.library([]),
-  max_new_pieces: PieceCount = 0,
-  learned: Frozen<List<Need>> = Frozen.of([]),
-}
-
-pub PianistV1 is store.Row
-
-pub Pianist is store.Row {
-  version = 2
-  fn upgrade(take old: PianistV1) -> Pianist {
-    var pianist = Pianist { name: old.name, learned: old.learned }
-    pianist.agree(old.knows, old.max_new_pieces)
-    pianist
-  }
 }
 
 pub fn Pianist.learned_keys(self) -> Set<Text> {
