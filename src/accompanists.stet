@@ -1,7 +1,7 @@
 // Which pianists can take on an applicant's pieces. Pieces are named by their keys.
 
 // `assigned` has the staff pieces of every audition that the pianist accompanies, even one being
-// moved, and those that still count from auditions that are gone.
+// moved, and the leftovers of auditions that are gone.
 pub data Workload {
   pianist: Text,
   knows: Frozen<Set<Text>>,

@@ -292,11 +292,11 @@ fn is_within_agreement(state: State, id: Str) -> Bool {
 
   // Someone who isn't a pianist has agreed to nothing.
   pianist = state.pianists.get(id) else return state.accompanied_by(id).is_empty()
-  var to_learn = pianist.learned_keys()
+  var to_learn = pianist.leftover_keys()
   keys = state.accompanied_by(id)
   for done, key in keys {
     invariant every piece: Text {
-      if promises.has_learned(state, id, piece) { to_learn.has(piece) }
+      if promises.has_leftover(state, id, piece) { to_learn.has(piece) }
     }
 
     invariant every piece: Text {
@@ -314,7 +314,7 @@ fn is_within_agreement(state: State, id: Str) -> Bool {
 
   to_learn.retain(piece => not pianist.knows.keys.has(piece))
   prove every piece: Text {
-    if promises.has_learned(state, id, piece)
+    if promises.has_leftover(state, id, piece)
         or (any key: Key { plays_for(state, key, id, piece) }) {
       pianist.knows.keys.has(piece) or to_learn.has(piece)
     }
@@ -336,24 +336,24 @@ fn remembers_pieces(before: State, after: State, now: Moment) -> Bool {
   all_booked(before, changed(before.applications, after.applications), (key, audition) => {
     not audition.has_begun(now)
       or audition.pianist is not some(id)
-      or knows_or_learned(after, id, music.keys_of(before.staff_pieces_of(key)))
+      or knows_or_has_leftovers(after, id, music.keys_of(before.staff_pieces_of(key)))
   })
     and changed(before.pianists, after.pianists).all(id => {
       before.pianists.get(id) is not some(earlier)
-        or knows_or_learned(after, id, earlier.learned_keys())
+        or knows_or_has_leftovers(after, id, earlier.leftover_keys())
     })
 }
 
 // A pianist who is removed takes their pieces with them.
-fn knows_or_learned(state: State, id: Str, pieces: Set<Text>) -> Bool {
+fn knows_or_has_leftovers(state: State, id: Str, pieces: Set<Text>) -> Bool {
   claim every piece: Text {
     if result and pieces.has(piece) and state.pianists.row(id) is some(saved) {
-      saved.knows.keys.has(piece) or promises.has_learned(state, id, piece)
+      saved.knows.keys.has(piece) or promises.has_leftover(state, id, piece)
     }
   }
 
   pianist = state.pianists.get(id) else return true
-  pianist.learned_keys().has_all(pieces.difference(pianist.knows.keys))
+  pianist.leftover_keys().has_all(pieces.difference(pianist.knows.keys))
 }
 
 fn has_no_clash(before: State, after: State) -> Bool {

@@ -142,7 +142,7 @@ test "an audition that has begun can't take its new pieces with it" {
   expect refusal(state => state.cancel_audition(violin("ann"), :by_office), now: 60).contains(why)
 }
 
-test "a piece that was learned is forgotten only if it's listed as known" {
+test "a leftover piece is forgotten only if it's listed as known" {
   var before = small_school()
   pencil_in(edit before, violin("ann"), 60, pieces: "m")
   withdraw_ann(edit before, 60)

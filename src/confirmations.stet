@@ -43,7 +43,7 @@ fn edits_only(before: State, after: State, key: Key) -> Bool {
         and after.audition_of(key) is none
         and earlier is some(earlier_row)
         and later is some(later_row)
-        and later_row == Pianist { ..earlier_row, learned: later_row.learned }
+        and later_row == Pianist { ..earlier_row, leftovers: later_row.leftovers }
     })
     and availability.all_changes(before.availability, (_, _, _) => false)
     and instruments.all_changes(before.instruments, (_, _, _) => false)

@@ -46,10 +46,10 @@ test "a confirmed time can be moved or canceled, but never as part of another ch
 
 test "only an audition that goes can leave pieces, and only with its own pianist" {
   (how, pianist) = (each(0..5), each("p", "q"))
-  learned = Frozen.of(music.distinct_pieces(["m"]).map(piece => Need { piece, at: minute(60) }))
+  leftovers = Frozen.of(music.distinct_pieces(["m"]).map(piece => Need { piece, at: minute(60) }))
   why = refusal(state => {
     disturb_ann(edit state, how)
-    _ = state.pianists.update(pianist, it => it.learned = learned)
+    _ = state.pianists.update(pianist, it => it.leftovers = leftovers)
   })
 
   expect why.contains("moves a confirmed time") == (how < 3 or pianist == "q")

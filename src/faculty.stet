@@ -72,7 +72,7 @@ data PianistEntry is Json { id: Text, name: Text }
 data PianistList is Json { pianists: List<PianistEntry> }
 
 fn pianist_view(state: State, id: Str) -> PianistView {
-  Pianist { name, knows, max_new_pieces, learned: _ } = error.found(state.pianists.get(id))
+  Pianist { name, knows, max_new_pieces, leftovers: _ } = error.found(state.pianists.get(id))
   PianistView { id, name, knows: knows.titles.value, max_new_pieces }
 }
 

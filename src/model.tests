@@ -33,14 +33,14 @@ pub fn Booking.with_substitute(self, judge: Str, substitute: Text?) -> Booking {
   Booking { ..self, panel: @panel.filter(each => each != judge) + [id] }
 }
 
-// What the model keeps for itself, and doesn't read from the State. `learned` has each pianist and
-// title that still counts from an audition that began and is gone.
-pub data Past { now: Int = 0, learned: List<(Text, Text)> = [] }
+// What the model keeps for itself, and doesn't read from the State. `leftovers` has each pianist
+// and title that still counts from an audition that began and is gone.
+pub data Past { now: Int = 0, leftovers: List<(Text, Text)> = [] }
 
 pub fn Past.has_begun(self, booking: Booking) -> Bool { booking.start <= @now }
 
-pub fn Past.learned_by(self, pianist: Str) -> List<Text> {
-  @learned.filter(each => each.0 == pianist).map(each => copy each.1)
+pub fn Past.leftovers_of(self, pianist: Str) -> List<Text> {
+  @leftovers.filter(each => each.0 == pianist).map(each => copy each.1)
 }
 
 pub fn Past.record(edit self, before: State, after: State) {
@@ -48,11 +48,11 @@ pub fn Past.record(edit self, before: State, after: State) {
     if @has_begun(earlier)
         and after.audition_of(earlier.key) is none
         and earlier.pianist is some(id) {
-      @learned += earlier.program.for_staff().map(title => (copy id, copy title))
+      @leftovers += earlier.program.for_staff().map(title => (copy id, copy title))
     }
   }
 
-  @learned.retain(
+  @leftovers.retain(
     ((id, title)) => after.pianists.get(id) is some(pianist) and not pianist.knows.titles.has(title)
   )
 }
@@ -170,7 +170,7 @@ fn has_right_pianist(state: State, past: Past, booking: Booking, others: [Bookin
   played = (others + [booking])
       .filter(each => each.pianist == id)
       .flat_map(each => each.program.for_staff())
-    + past.learned_by(id)
+    + past.leftovers_of(id)
   Set.of(played.filter(title => not pianist.knows.titles.has(title))).size <= pianist.max_new_pieces
 }
 
@@ -233,12 +233,12 @@ pub fn able_pianists(state: State, past: Past, earlier: Booking, program: Progra
     .filter(pianist => is_legal(state, past, Booking { ..earlier, program, pianist }, others))
 }
 
-// How many of these pieces the pianist doesn't know, hasn't learned and isn't learning.
+// How many of these pieces the pianist doesn't know, isn't learning and has no leftover of.
 pub fn extra_work(state: State, past: Past, pianist: Text?, program: Program) -> Int {
   id = pianist else return 0
   knows = state.pianists.get(id)?.knows else panic("this is a pianist's id")
   theirs = all_bookings(state).filter(booking => booking.pianist == pianist)
-  in_hand = theirs.flat_map(booking => booking.program.for_staff()) + past.learned_by(id)
+  in_hand = theirs.flat_map(booking => booking.program.for_staff()) + past.leftovers_of(id)
   program.for_staff().count(title => not knows.titles.has(title) and not in_hand.has(title))
 }
 

@@ -341,10 +341,10 @@ pub fn compare_with_model(steps: [Step]) {
     begun = all_bookings(state).filter(booking => past.has_begun(booking))
     keeps_begun = step is :cancel(_, _) or begun.all(booking => booked.has(booking))
 
-    // What a pianist has learned counts even if they have no booking left.
+    // A pianist's leftovers count even if they have no booking left.
     keeps_limits = after.pianists.all()
       .to_list()
-      .all(((id, pianist)) => Set.of(later.learned_by(id)).size <= pianist.max_new_pieces)
+      .all(((id, pianist)) => Set.of(later.leftovers_of(id)).size <= pianist.max_new_pieces)
     all_fit = after.applications.all().keys().all(key => fits_instrument(after, key))
     is_all_legal = keeps_begun
       and all_fit

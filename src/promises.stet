@@ -126,7 +126,7 @@ pub spec fn has_staff_piece(application: Application) -> Bool {
     and any piece in application.repertoire { not piece.is_unaccompanied }
 }
 
-// However one lists the different pieces that a pianist plays or has learned, and doesn't list as
+// However one lists the different pieces that a pianist plays or has left over, and doesn't list as
 // known, it's no more than they agreed to learn.
 pub spec fn no_pianist_is_overworked(state: State) -> Bool {
   opaque
@@ -143,13 +143,13 @@ pub spec fn is_within_limit(state: State, id: Str) -> Bool {
 
 pub spec fn are_all_new(state: State, id: Str, pieces: [Text]) -> Bool {
   pieces.all_distinct(piece => piece) and every piece in pieces {
-    (has_learned(state, id, piece) or any key: Key { plays_for(state, key, id, piece) })
+    (has_leftover(state, id, piece) or any key: Key { plays_for(state, key, id, piece) })
       and not (state.pianists.row(id) is some(pianist) and pianist.knows.keys.has(piece))
   }
 }
 
 // However one lists the different pieces that the pianist would play and doesn't know, for this
-// application and for every other stored audition of theirs, along with those that they've learned,
+// application and for every other stored audition of theirs, along with their leftovers,
 // it's no more than they agreed to learn.
 pub spec fn has_agreed(state: State, key: Key, id: Str) -> Bool {
   state.pianists.row(id) is some(pianist) and every pieces: List<Text> {
@@ -158,7 +158,7 @@ pub spec fn has_agreed(state: State, key: Key, id: Str) -> Bool {
           not pianist.knows.keys.has(piece)
             and ((state.applications.row(key) is some(application)
                 and is_staff_piece(application, piece))
-              or has_learned(state, id, piece)
+              or has_leftover(state, id, piece)
               or plays_elsewhere(state, key, id, piece))
         }) {
       pieces.size <= pianist.max_new_pieces
@@ -182,19 +182,19 @@ pub spec fn is_staff_piece(application: Application, piece: Str) -> Bool {
     and application.repertoire.any(each => each.key == piece and not each.is_unaccompanied)
 }
 
-// The piece is a staff piece in one of the pianist's auditions, or is on record from one that's
+// The piece is a staff piece in one of the pianist's auditions, or is left over from one that's
 // gone.
 pub spec fn was_asked(state: State, id: Str, piece: Str) -> Bool {
-  has_learned(state, id, piece) or any key: Key { plays_for(state, key, id, piece) }
+  has_leftover(state, id, piece) or any key: Key { plays_for(state, key, id, piece) }
 }
 
-pub spec fn has_learned(state: State, id: Str, piece: Str) -> Bool {
-  state.pianists.row(id) is some(pianist) and pianist.learned.any(need => need.piece.key == piece)
+pub spec fn has_leftover(state: State, id: Str, piece: Str) -> Bool {
+  state.pianists.row(id) is some(pianist) and pianist.leftovers.any(need => need.piece.key == piece)
 }
 
 // The piece is on record from an audition that has begun, whether or not that's still stored.
 spec fn has_played(state: State, id: Str, piece: Str, now: Moment) -> Bool {
-  has_learned(state, id, piece) or any key: Key {
+  has_leftover(state, id, piece) or any key: Key {
     plays_for(state, key, id, piece)
       and state.applications.row(key)?.audition is some(audition)
       and audition.stage.time.start <= now

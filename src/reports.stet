@@ -191,7 +191,7 @@ fn music_list(caller: SignedIn<Text>, request: Request, member: Str, period: Per
   database.read(request, state => {
     pianist = error.found(state.pianists.get(member))
     keys = state.accompanied_by(member)
-    pieces = music.first_needs(needs_of(state, keys) + pianist.learned.value)
+    pieces = music.first_needs(needs_of(state, keys) + pianist.leftovers.value)
       .map(need => ListedPiece {
         title: need.piece.title,
         is_new: not pianist.knows.keys.has(need.piece.key),

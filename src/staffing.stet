@@ -3,7 +3,7 @@ import error
 import ./accompanists { Workload }
 import ./music
 import ./planner { Audition }
-import ./promises { fits_timetable, has_agreed, has_learned, plays_for }
+import ./promises { fits_timetable, has_agreed, has_leftover, plays_for }
 import ./state { Key, State }
 import ./timetable
 
@@ -28,7 +28,7 @@ fn workload_of(state: State, id: Str) -> Workload {
   }
 
   claim every piece: Text {
-    if has_learned(state, id, piece) { result.assigned.has(piece) }
+    if has_leftover(state, id, piece) { result.assigned.has(piece) }
   }
 
   // Nothing counts that they weren't asked to play.
@@ -37,7 +37,7 @@ fn workload_of(state: State, id: Str) -> Workload {
   }
 
   pianist = state.pianists.get(id) else panic("this is a pianist's id")
-  var assigned = pianist.learned_keys()
+  var assigned = pianist.leftover_keys()
   keys = state.accompanied_by(id)
   for done, key in keys {
     invariant every piece: Text {

@@ -26,27 +26,28 @@ pub data Judge { name: Name, other_names: OtherNames = [] }
 
 pub type PieceCount = Int where 0 <= it <= 10_000
 
-// `learned` has the new pieces of auditions that began, and were then canceled or withdrawn. They
-// count against the limit until the pianist lists them as known.
+// A pianist's new pieces are the ones that they don't list in `knows`, among the staff pieces of
+// their stored auditions and their `leftovers`. Those are the new pieces that were left over from
+// auditions that began, and were then canceled or withdrawn. Listing one as known forgets it.
 pub data Pianist {
   name: Name,
   knows: Library = music.library([]),
   max_new_pieces: PieceCount = 0,
-  learned: Frozen<List<Need>> = Frozen.of([]),
+  leftovers: Frozen<List<Need>> = Frozen.of([]),
 }
 
 pub fn Pianist.agree(edit self, take knows: Library, max_new_pieces: PieceCount) {
-  @learned = Frozen.of(@learned.filter(need => not knows.keys.has(need.piece.key)))
+  @leftovers = Frozen.of(@leftovers.filter(need => not knows.keys.has(need.piece.key)))
   @knows = knows
   @max_new_pieces = max_new_pieces
 }
 
-pub fn Pianist.learned_keys(self) -> Set<Text> {
+pub fn Pianist.leftover_keys(self) -> Set<Text> {
   claim every piece: Text {
-    result.has(piece) == @learned.any(need => need.piece.key == piece)
+    result.has(piece) == @leftovers.any(need => need.piece.key == piece)
   }
 
-  Set.of(@learned.map(need => copy need.piece.key))
+  Set.of(@leftovers.map(need => copy need.piece.key))
 }
 
 // Rooms in order of preference.
@@ -215,8 +216,8 @@ pub fn State.cancel_audition(edit self, key: Key, why: Cancellation) {
 pub fn State.remember_pieces(edit self, key: Key, now: Moment) {
   claim every id: Text {
     every piece: Text {
-      if promises.has_learned(self, id, piece) {
-        promises.has_learned(old self, id, piece) or promises.plays_for(old self, key, id, piece)
+      if promises.has_leftover(self, id, piece) {
+        promises.has_leftover(old self, id, piece) or promises.plays_for(old self, key, id, piece)
       }
     }
   }
@@ -229,8 +230,8 @@ pub fn State.remember_pieces(edit self, key: Key, now: Moment) {
   needs = @staff_pieces_of(key)
     .filter(piece => not pianist.knows.keys.has(piece.key))
     .map(piece => Need { piece, at: audition.stage.time.start })
-  learned = Frozen.of(music.first_needs(pianist.learned.value + needs))
-  @pianists.put(id, Pianist { ..pianist, learned })
+  leftovers = Frozen.of(music.first_needs(pianist.leftovers.value + needs))
+  @pianists.put(id, Pianist { ..pianist, leftovers })
 }
 
 pub fn State.application_of(self, key: Key) -> Application {
