@@ -133,8 +133,7 @@ fn withdraw(caller: SignedIn<Text>, request: Request, member: Str, instrument: S
   key = Key { applicant: member, instrument }
   database.write(request, caller, (state, tx) => {
     _ = error.found(state.applications.get(key))
-    state.remember_pieces(key, tx.now)
-    state.applications.remove(key)
+    state.withdraw_application(key, tx.now)
     http.empty(204)
   })
 }

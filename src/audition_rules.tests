@@ -124,8 +124,7 @@ test "bookings that are still to come are within hours" {
 }
 
 fn withdraw_ann(edit state: State, now: Int) {
-  state.remember_pieces(violin("ann"), minute(now))
-  state.applications.remove(violin("ann"))
+  state.withdraw_application(violin("ann"), minute(now))
 }
 
 test "an audition that has begun can only be canceled, and by the office" {
@@ -139,7 +138,8 @@ test "an audition that has begun can only be canceled, and by the office" {
 test "an audition that has begun can't take its new pieces with it" {
   why = "go on counting"
   expect refusal(state => state.applications.remove(violin("ann")), now: 60).contains(why)
-  expect refusal(state => state.cancel_audition(violin("ann"), :by_office), now: 60).contains(why)
+  canceled = Application { repertoire: fixtures.repertoire("km"), canceled: :by_office }
+  expect refusal(state => state.applications.put(violin("ann"), canceled), now: 60).contains(why)
 }
 
 test "a leftover piece is forgotten only if it's listed as known" {

@@ -9,7 +9,7 @@ import ./offers
 import ./panels { Panel }
 import ./planner { Audition }
 import ./scheduling
-import ./state { database, Key }
+import ./state { database, Cancellation, Key }
 import ./views { AuditionView }
 
 pub fn add_routes(edit router: http.Router<Text>) {
@@ -66,8 +66,8 @@ fn cancel(caller: SignedIn<Text>, request: Request, member: Str, instrument: Str
   key = Key { applicant: member, instrument }
   database.write(request, caller, (state, tx) => {
     _ = error.found(state.audition_of(key))
-    state.remember_pieces(key, tx.now)
-    state.cancel_audition(key, if caller.id == member { :by_applicant } else { :by_office })
+    why: Cancellation = if caller.id == member { :by_applicant } else { :by_office }
+    state.cancel_audition(key, why, tx.now)
     http.empty(204)
   })
 }

@@ -11,7 +11,7 @@ fn refusal(make_edit: fn(edit State)) -> Text {
     pencil_in(edit before, violin(applicant), start)
   }
 
-  before.cancel_audition(violin("cy"), :by_applicant)
+  before.cancel_audition(violin("cy"), :by_applicant, minute(0))
   var after = copy before
   make_edit(edit after)
   why_refused(before, after)
@@ -22,7 +22,7 @@ fn disturb_ann(edit state: State, how: Int) {
     0 => pencil_in(edit state, violin("ann"), 80)
     1 => pencil_in(edit state, violin("ann"), 60, room: "annex")
     2 => pencil_in(edit state, violin("ann"), 60, warmup_room: "annex")
-    3 => state.cancel_audition(violin("ann"), :by_office)
+    3 => state.cancel_audition(violin("ann"), :by_office, minute(0))
     else => state.applications.remove(violin("ann"))
   }
 }
@@ -87,6 +87,6 @@ test "an audition that goes leaves its reason, until there's another" {
     .contains(why)
   expect refusal(state => _ = state.applications.update(violin("cy"), it => it.canceled = none))
     .contains(why)
-  expect refusal(state => state.cancel_audition(violin("cy"), :by_office)).contains(why)
+  expect refusal(state => state.cancel_audition(violin("cy"), :by_office, minute(0))).contains(why)
   expect refusal(state => pencil_in(edit state, violin("cy"), 140)) == ""
 }

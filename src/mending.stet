@@ -43,7 +43,7 @@ pub fn mend_panels(edit state: State, keys: [Key], now: Moment) {
 
     invariant if all_panels_compare(old state) { the_rest_compare(state, waiting) }
 
-    mend_or_cancel(edit state, key, edit waiting)
+    mend_or_cancel(edit state, key, edit waiting, now)
   }
 }
 
@@ -67,7 +67,9 @@ pub fn mend_for_judge(edit state: State, judge: Str, now: Moment) {
 
 // Mends one panel, or cancels its audition. The panels that are `waiting` are about to change too,
 // so it's best to suit them, but they're no reason to cancel.
-fn mend_or_cancel(edit state: State, key: Key, edit waiting: Set<Key>) {
+fn mend_or_cancel(edit state: State, key: Key, edit waiting: Set<Key>, now: Moment) {
+  proved require state.applications.row(key)?.audition is not some(booked)
+    or now < booked.stage.time.start
   claim every other: Key {
     waiting.has(other) == (other != key and (old waiting).has(other))
   }
@@ -81,8 +83,8 @@ fn mend_or_cancel(edit state: State, key: Key, edit waiting: Set<Key>) {
   }
 
   claim if the_rest_compare(old state, old waiting) { the_rest_compare(state, waiting) }
-  claim every now: Moment {
-    if fits_timetable(old state, now) { fits_timetable(state, now) }
+  claim every moment: Moment {
+    if fits_timetable(old state, moment) { fits_timetable(state, moment) }
   }
 
   _ = waiting.swap_remove(key)
@@ -92,7 +94,7 @@ fn mend_or_cancel(edit state: State, key: Key, edit waiting: Set<Key>) {
   match mended {
     // allow(slow-guard): A panel has at most nine judges.
     some(panel) => state.set_audition(key, Audition { ..audition, panel })
-    none => state.cancel_audition(key, :former_teacher)
+    none => state.cancel_audition(key, :former_teacher, now)
   }
 }
 

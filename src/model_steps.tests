@@ -214,10 +214,8 @@ fn change_teachers(edit state: State, past: Past, who: Who, change: fn(edit Appl
 fn take_step(edit state: State, past: Past, step: Step) {
   match step {
     :book(who, played, mark) => book_an_offer(edit state, past, key_of(who, played), mark)
-    :cancel(who, played) => {
-      state.remember_pieces(key_of(who, played), minute(past.now))
-      state.cancel_audition(key_of(who, played), :by_applicant)
-    }
+    :cancel(who, played) =>
+      state.cancel_audition(key_of(who, played), :by_applicant, minute(past.now))
     :name_teacher(who, teacher) =>
       change_teachers(edit state, past, who, it => it.faculty_teachers.push_unique(teacher.name))
     :write_teacher(who, surname) =>

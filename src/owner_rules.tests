@@ -1,6 +1,6 @@
 // These tests break the rules on purpose. The routes never break most of them, so nothing else
 // would notice if one were weakened.
-import ./fixtures { letters, pencil_in, small_school, violin, why_refused }
+import ./fixtures { letters, minute, pencil_in, small_school, violin, why_refused }
 import ./music
 import ./panels { Bench }
 import ./state { Room }
@@ -48,9 +48,9 @@ test "a judge's word about a pupil is their own" {
 }
 
 test "a cancellation gives the true reason" {
-  expect who_may(state => state.cancel_audition(violin("ann"), :by_applicant)) == "ann"
-  expect who_may(state => state.cancel_audition(violin("ann"), :by_office)) == "office"
-  expect who_may(state => state.cancel_audition(violin("ann"), :former_teacher)) == ""
+  expect who_may(state => state.cancel_audition(violin("ann"), :by_applicant, minute(0))) == "ann"
+  expect who_may(state => state.cancel_audition(violin("ann"), :by_office, minute(0))) == "office"
+  expect who_may(state => state.cancel_audition(violin("ann"), :former_teacher, minute(0))) == ""
 }
 
 fn may_step_down(make_edit: fn(edit State)) -> Bool {
@@ -63,7 +63,7 @@ fn may_step_down(make_edit: fn(edit State)) -> Bool {
 test "a judge who declares a pupil can give up their seat, and change nothing else" {
   ann = violin("ann")
   expect may_step_down(state => pencil_in(edit state, ann, 60, panel: "bcx"))
-  expect may_step_down(state => state.cancel_audition(ann, :former_teacher))
+  expect may_step_down(state => state.cancel_audition(ann, :former_teacher, minute(0)))
 
   expect not is_allowed("a", state => pencil_in(edit state, ann, 60, panel: "bcx"))
   expect not may_step_down(state => match each(0..8) {
@@ -71,8 +71,8 @@ test "a judge who declares a pupil can give up their seat, and change nothing el
     1 => pencil_in(edit state, ann, 60, panel: "bcx", pianist: "q")
     2 => pencil_in(edit state, ann, 60, panel: "bcx", pieces: "m")
     3 => pencil_in(edit state, ann, 60, panel: "bcx", room: "annex")
-    4 => state.cancel_audition(ann, :by_applicant)
-    5 => state.cancel_audition(ann, :by_office)
+    4 => state.cancel_audition(ann, :by_applicant, minute(0))
+    5 => state.cancel_audition(ann, :by_office, minute(0))
     6 => pencil_in(edit state, ann, 60, panel: "bcx", pianist: none, own_pianist: "Kim")
     else => state.applications.remove(ann)
   })

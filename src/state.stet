@@ -206,14 +206,25 @@ pub fn State.set_audition(edit self, key: Key, take audition: Audition) {
   @applications.put(key, Application { ..application, audition, canceled: none })
 }
 
-pub fn State.cancel_audition(edit self, key: Key, why: Cancellation) {
+pub fn State.cancel_audition(edit self, key: Key, why: Cancellation, now: Moment) {
+  @keep_leftovers(key, now)
   application = @applications.get(key) else panic("an audition's application exists")
   @applications.put(key, Application { ..application, audition: none, canceled: why })
 }
 
-// Call this before an audition is canceled or withdrawn. If it has begun, its new staff pieces go
-// on counting against its pianist.
-pub fn State.remember_pieces(edit self, key: Key, now: Moment) {
+pub fn State.withdraw_application(edit self, key: Key, now: Moment) {
+  @keep_leftovers(key, now)
+  @applications.remove(key)
+}
+
+// If the audition that's about to go has begun, its new staff pieces go on counting against its
+// pianist.
+fn State.keep_leftovers(edit self, key: Key, now: Moment) {
+  claim if (old self).applications.row(key)?.audition is some(booked)
+      and now < booked.stage.time.start {
+    identical(self, old self)
+  }
+
   claim every id: Text {
     every piece: Text {
       if promises.has_leftover(self, id, piece) {
