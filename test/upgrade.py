@@ -68,6 +68,20 @@ def check_before_looser_titles(office):
     assert new["Ann"] == old["Ann"] and new["Bob"] == old["Bob"]
 
 
+def check_before_leftovers(office):
+    """Pat knows A and will learn one piece. Ann's audition, with A and B, was canceled after its start,
+    by a build that called the leftovers `learned`."""
+    [pat] = call(office, "GET", "/pianists")["pianists"]
+    assert call(office, "GET", f"/pianists/{pat['id']}/music") == {
+        "new_pieces": 1, "max_new_pieces": 1, "auditions": [],
+        "pieces": [{"title": "B", "is_new": True, "first_needed": "2027-01-08T14:35:00.000Z"}]}
+
+    [ann] = call(office, "GET", "/instruments/cello/applications")["applications"]
+    path = f"/applicants/{ann['applicant']}/applications/cello"
+    call(office, "PUT", path, {"repertoire": ["C"]})
+    assert call(office, "GET", f"{path}/offers", status=409)["error"] == "no_pianist"
+
+
 def start_on(name, check):
     os.mkdir(name)
     archive = pathlib.Path(__file__).resolve().with_name(f"{name}.tar.gz")
@@ -82,3 +96,4 @@ def start_on(name, check):
 
 start_on("before_accompaniment", check_before_accompaniment)
 start_on("before_looser_titles", check_before_looser_titles)
+start_on("before_leftovers", check_before_leftovers)
